@@ -1,0 +1,38 @@
+# Notes
+
+## Open questions
+The brief is silent on these. Each has the answer that the app gives today.
+
+- **When is a permission "current"?** When it's the owner's latest answer, is less than 30 days old, hasn't been used, and was given for the test as it's described now. The 30 days are our choice.
+- **Does a permission end when a later result makes the test less useful?** No. Both people see the new figures, and the owner can take it back.
+- **May a mineral give more than one result in a test?** Yes. A cell lists every result that the mineral can give, and only a result outside that list contradicts it.
+- **Does "at worst" allow for a test that gives no clear result?** No, since every test would then show the same figure. It's the worst of the results that the test lists.
+- **Do curators see every specimen?** Yes. "Only their own" is taken to be about members of the public.
+
+## Rules that always hold
+### Who may see and do what
+- A **visitor** can only join, sign in and reset a password.
+- A **member** reads the mineral table and the tests, and registers specimens. They see only their own, and can't tell whether anyone else's exists.
+- Only a specimen's **owner** describes it, allows or refuses a test on it, and withdraws it. A specimen never changes hands.
+- A **curator** sees every specimen. Only curators change the table and the tests, ask for permission, start tests, enter results and write reports.
+- An **admin** is a curator who also gives out roles. No role lets anyone answer for an owner.
+
+### Permission
+- No test that leaves a mark is started without the owner's current permission.
+- Such a test gets no result unless it was started first.
+- One permission is good for one attempt, at one test, on one specimen.
+- A permission ends for good if the test's name, method or mark is reworded.
+- A refusal stands until the owner changes it.
+- No test is started on a specimen that has been withdrawn or reported on.
+
+### Narrowing
+- A mineral is ruled out only by a result that contradicts the table, never by a blank in it.
+- Whichever of its results a test gives, no more minerals are left than the "at worst" figure said, and one of its results leaves just that many.
+- The table and the specimens only have results that their test lists.
+
+### The record
+- Every answer, start, result and correction goes in the specimen's history, which is never rewritten.
+
+## Other rules that a user would notice
+- Tests are retired and never deleted. A retired test isn't offered, but its results still count.
+- No two minerals, no two tests and no two results of one test have the same name.
