@@ -1,0 +1,36 @@
+// The tests that the museum can carry out, which are the columns of its table.
+import calls
+import unicode
+import server/backend { Staff, Tx, User }
+import ./reference { Outcome, Terms, Test }
+import ./state { State }
+
+pub data TestDetails { terms: Terms, outcomes: List<Outcome> }
+
+// Gives the oldest first.
+export query list(_user: User, db: State) -> List<Test> { db.tests.all().values() }
+
+export mutation add(_staff: Staff, edit db: State, edit tx: Tx, details: TestDetails) -> Text {
+  id = tx.new_id()
+  check_details(db, id, details)
+  db.tests.insert(id, Test { id, terms: details.terms, outcomes: details.outcomes })
+  id
+}
+
+fn check_details(db: State, id: Str, details: TestDetails) {
+  name = unicode.name_key(details.terms.name)
+  if db.tests.all().values().any(it => it.id != id and unicode.name_key(it.terms.name) == name) {
+    fail calls.invalid("There's already a test with that name.")
+  }
+
+  outcomes = details.outcomes
+  if outcomes.size < 2 {
+    fail calls.invalid("A test needs at least two possible results.")
+  }
+
+  labels = Set.of(outcomes.map(outcome => unicode.name_key(outcome.label)))
+  ids = Set.of(outcomes.map(outcome => outcome.id))
+  if labels.size < outcomes.size or ids.size < outcomes.size {
+    fail calls.invalid("Two of those results are the same.")
+  }
+}

@@ -1,0 +1,30 @@
+// The museum's reference table, which everyone who is signed in may read.
+import json { Json }
+
+// A form shows the message that follows each `where`.
+pub type Name = Text
+  where not it.is_blank() and it.char_count() <= 80, "Enter a name of up to 80 characters."
+
+pub type Paragraph = Text where it.char_count() <= 2_000, "Keep this to 2,000 characters."
+
+pub type Mark = Text
+  where not it.is_blank() and it.char_count() <= 300, "Describe the mark, in up to 300 characters."
+
+// What an owner is told about a test. `mark` is the damage that it does, if it does any.
+pub data Terms { name: Name, method: Paragraph = "", mark: Mark? }
+
+// One of the results that a test can give. Its id is unique within that test.
+pub data Outcome { key id: Int, label: Name }
+
+pub data Test {
+  key id: Text,
+  terms: Terms,
+  outcomes: List<Outcome>,
+  revision: Int = 1,  // This goes up whenever the terms change.
+  is_retired: Bool = false,
+}
+
+// The page is sent the whole row.
+pub Test is Json
+
+pub fn Test.leaves_mark(self) -> Bool { @terms.mark is not none }
