@@ -11,6 +11,11 @@ h1, h2, h3, p, li { overflow-wrap: anywhere }
 
 .cards { display: grid; gap: 1rem; grid-template-columns: repeat(auto-fill, minmax(min(20rem, 100%), 1fr)) }
 .card.stack { --gap: .625rem }
+.cards > .card > footer { margin-top: auto }
+
+dialog.editor { width: 38rem }
+.outcome-field { display: grid; flex: 1; grid-template-columns: 1fr auto; gap: .25rem }
+.outcome-field input { width: 100% }
 
 .tags { display: flex; flex-wrap: wrap; gap: .375rem; margin: 0; padding: 0; list-style: none }
 .tags > li { margin: 0; padding: .0625rem .5rem; border: 1px solid var(--border); border-radius: 1rem; font-size: .8125rem }

@@ -1,5 +1,5 @@
 // The tests that the museum can carry out, which are the columns of its table.
-import calls
+import calls { Edit }
 import unicode
 import server/backend { Staff, Tx, User }
 import ./reference { Outcome, Terms, Test }
@@ -15,6 +15,28 @@ export mutation add(_staff: Staff, edit db: State, edit tx: Tx, details: TestDet
   check_details(db, id, details)
   db.tests.insert(id, Test { id, terms: details.terms, outcomes: details.outcomes })
   id
+}
+
+export mutation update(
+  _staff: Staff,
+  edit db: State,
+  id: Text,
+  change: Edit<TestDetails>,
+) -> TestDetails {
+  saved = find(db, id)
+  details = change.over(TestDetails { terms: saved.terms, outcomes: saved.outcomes })
+  check_details(db, id, details)
+  revision = if details.terms == saved.terms { saved.revision } else { saved.revision + 1 }
+  db.tests.put(id, Test { ..saved, terms: details.terms, outcomes: details.outcomes, revision })
+  details
+}
+
+export mutation set_retired(_staff: Staff, edit db: State, id: Text, is_retired: Bool) {
+  db.tests.put(id, Test { ..find(db, id), is_retired })
+}
+
+pub fn find(db: State, id: Str) -> Test {
+  db.tests.get(id) else fail calls.not_found("There's no such test.")
 }
 
 fn check_details(db: State, id: Str, details: TestDetails) {

@@ -40,3 +40,43 @@ test "a test needs a curator, a name of its own and two different results" {
     }
   })
 }
+
+test "a curator adds a test, rewords it and retires it" with test_tabs {
+  play(() => {
+    curator = signed_in("admin")
+    tab = curator.open_tab("/tests")
+    tab.click("Add a test")
+    tab.type("Name", "Streak")
+    tab.click("It leaves a mark")
+    tab.type("The mark, as an owner would see it", "A worn corner")
+    tab.click("Add a result")
+    for i, label in ["White", "Blue", "Black"] { tab.type("Result {i + 1}", label) }
+    tab.click("Save")
+    expect tab.is_visible("A worn corner") and tab.is_visible("Leaves a mark")
+
+    tab.click("Edit Streak")
+    tab.click("Remove result 2")
+    tab.click("Save")
+    expect tab.texts(css("article li")) == ["White", "Black"]
+    expect curator.send(Server.mineral_tests.list())[0].revision == 1
+
+    tab.click("Edit Streak")
+    tab.click("It leaves a mark")
+    tab.click("Save")
+    tab.click("Retire Streak")
+    expect tab.texts(css("article .badge")) == ["Retired", "Harmless"]
+    expect curator.send(Server.mineral_tests.list())[0].revision == 2
+  })
+}
+
+test "an edit from a screen that's behind can't make a damaging test harmless again" {
+  play(() => {
+    (curator, harmless) = (signed_in("admin"), details("Acid", none, ["Fizz", "None"]))
+    id = curator.send(Server.mineral_tests.add(harmless))
+    damaging = details("Acid", "A dull spot", ["Fizz", "None"])
+    _ = curator.send(Server.mineral_tests.update(id, Edit.of(harmless, damaging)))
+    renamed = details("Vinegar", none, ["Fizz", "None"])
+    expect curator.send(Server.mineral_tests.update(id, Edit.of(harmless, renamed))) fails e
+      and e.code == "changed_elsewhere"
+  })
+}

@@ -49,5 +49,15 @@ pub State is saved_state.Stored {
     is_same_table = tests.all_changes(before.tests, (_, _, _) => false)
     kept_table = tx.keeps_rule("only a curator changes the table", is_curator or is_same_table)
     proved require kept_table
+
+    counts_revisions = tests.all_changes(before.tests, (_, old_test, new_test) => {
+      previous = old_test else return true
+      edited = new_test else return false
+      edited.revision > previous.revision
+        or (edited.revision == previous.revision and edited.terms == previous.terms)
+    })
+
+    kept_revisions = tx.keeps_rule("a test's terms only change by a new revision", counts_revisions)
+    proved require kept_revisions
   }
 }

@@ -36,3 +36,17 @@ test "only a curator changes the table" {
     })
   }
 }
+
+test "a test's terms only change by a new revision" {
+  rule = "a test's terms only change by a new revision"
+  expect broken_by("cora", sample_state(), db => reword(edit db, revision: 2)) == ""
+  expect broken_by("cora", sample_state(), db => reword(edit db, revision: each(0, 1))) == rule
+  expect broken_by("cora", sample_state(), db => db.tests.remove("scratch")) == rule
+}
+
+fn reword(edit db: State, revision: Int) {
+  _ = db.tests.update("scratch", test => {
+    test.terms.mark = "A deep gouge"
+    test.revision = revision
+  })
+}

@@ -1,0 +1,97 @@
+// The form in which a curator adds a test or edits one.
+import editing { Draft }
+import icons { Icon }
+import extra/sortable { Sortable }
+import widgets/dialog
+import ../../src/mineral_tests { TestDetails }
+import ../../src/reference { Outcome, Terms, Test }
+import ./layout { Field }
+
+// `saved` is none for a new test.
+pub view TestEditor(saved: Test?, on.close) {
+  live title = if saved is none { "Add a test" } else { "Edit this test" }
+  live details = saved.map(test => TestDetails { terms: test.terms, outcomes: test.outcomes })
+  var draft = Draft.of(@details).preset((edit new) => {
+    if saved is none {
+      for id in 1..=2 { new.outcomes.add().id.set(id) }
+    }
+  })
+
+  <dialog.AlertDialog aria-label={@title} class="editor" on.close={on.close()}>
+    <h2>{@title}</h2>
+    <form
+      edits={edit @draft}
+      key={saved?.id}
+      on.submit={
+        if saved is some(test) {
+          await Server.mineral_tests.update(test.id, form)
+        } else {
+          _ = await Server.mineral_tests.add(form)
+        }
+        on.close()
+      }
+    >
+      <TermsFields terms={edit @draft.terms}/>
+      if saved?.terms.mark is not none {
+        <p class="alert warning">
+          "If you change any of the above, owners who have allowed this test will have to allow it again."
+        </p>
+      }
+      <OutcomeFields outcomes={edit @draft.outcomes}/>
+      <footer>
+        <button class="primary">"Save"</button>
+        <button type="button" on.click={on.close()}>"Cancel"</button>
+      </footer>
+    </form>
+  </dialog.AlertDialog>
+}
+
+view TermsFields(edit terms: Draft<Terms>) {
+  <Field label="Name" value={edit @terms.name} required autofocus/>
+  <div><label>"How it's done" <textarea value={edit @terms.method}></textarea></label></div>
+  <label><input type="checkbox" checked={edit @terms.mark}/>"It leaves a mark"</label>
+  if @terms.mark.is_on() {
+    <Field label="The mark, as an owner would see it" value={edit @terms.mark} required/>
+  }
+}
+
+view OutcomeFields(edit outcomes: Draft<List<Outcome>>) {
+  live ids = @outcomes.map(outcome => outcome.id.value() else 0)
+
+  fn move(from: Size, to: Size) {
+    moved = @outcomes.remove(from)
+    @outcomes.insert(to, moved)
+  }
+
+  <fieldset class="stack">
+    <legend>"Possible results"</legend>
+    <Sortable
+      items={@ids}
+      id={id => id}
+      name={_ => "result"}
+      label="Possible results"
+      by_handle_only
+      on.move={move(value.from.index, value.to.index)}
+    >
+      view row(id) {
+        i = @ids.find(id) else return
+        <div class="outcome-field">
+          <div><input aria-label="Result {i + 1}" value={edit @outcomes[i].label} required/></div>
+          <button
+            type="button"
+            class="ghost icon"
+            aria-label="Remove result {i + 1}"
+            on.click={_ = @outcomes.remove(i)}
+          >
+            <Icon name={icons.x}/>
+          </button>
+        </div>
+      }
+    </Sortable>
+    <div>
+      <button type="button" class="small" on.click={@outcomes.add().id.set(Random.below(1 << 50))}>
+        <Icon name={icons.plus}/>"Add a result"
+      </button>
+    </div>
+  </fieldset>
+}
