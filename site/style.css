@@ -14,11 +14,17 @@ h1, h2, h3, p, li { overflow-wrap: anywhere }
 .cards > .card > footer { margin-top: auto }
 
 dialog.editor { width: 38rem }
+.editor .columns { --column-width: 9rem; --gap: .75rem }
+.choices { display: flex; flex-flow: row wrap; gap: .375rem 1.125rem }
 .outcome-field { display: grid; flex: 1; grid-template-columns: 1fr auto; gap: .25rem }
 .outcome-field input { width: 100% }
 
 .tags { display: flex; flex-wrap: wrap; gap: .375rem; margin: 0; padding: 0; list-style: none }
 .tags > li { margin: 0; padding: .0625rem .5rem; border: 1px solid var(--border); border-radius: 1rem; font-size: .8125rem }
+
+.crystal { flex: none; width: 1.75rem; height: 1.75rem }
+.mineral { display: flex; align-items: center; gap: .625rem }
+.mineral small { display: block; color: var(--muted-foreground) }
 
 /* The damage that a test does. */
 .mark { display: flex; gap: .5rem; color: var(--warning) }

@@ -13,6 +13,7 @@ test "each route keeps users apart" with scenarios {
     :shared("/_calls/account/join"),
     :shared("/_calls/reset/*"),
     :shared("/_calls/mineral_tests/list"),
+    :shared("/_calls/minerals/list"),
   ])
 }
 
@@ -47,7 +48,11 @@ fn set_up_users(name: Str) -> Customer {
   Customer {
     people: [user],
     staff: [copy admin, copy clerk],  // They may see every user's data.
-    staff_only: ["/_calls/people/*", "/_calls/mineral_tests/* except /_calls/mineral_tests/list"],
+    staff_only: [
+      "/_calls/people/*",
+      "/_calls/mineral_tests/* except /_calls/mineral_tests/list",
+      "/_calls/minerals/* except /_calls/minerals/list",
+    ],
     refused: [(signed_out, "/_calls/account/my_name"), (clerk, only_for_admins)],
     leavers: [(leaver, admin.new_call(Server.people.set_disabled(leaver_id, true)))],
   }

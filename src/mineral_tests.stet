@@ -26,6 +26,10 @@ export mutation update(
   saved = find(db, id)
   details = change.over(TestDetails { terms: saved.terms, outcomes: saved.outcomes })
   check_details(db, id, details)
+  for outcome in saved.outcomes {
+    if not details.outcomes.any(kept => kept.id == outcome.id) { check_unused(db, id, outcome) }
+  }
+
   revision = if details.terms == saved.terms { saved.revision } else { saved.revision + 1 }
   db.tests.put(id, Test { ..saved, terms: details.terms, outcomes: details.outcomes, revision })
   details
@@ -54,5 +58,13 @@ fn check_details(db: State, id: Str, details: TestDetails) {
   ids = Set.of(outcomes.map(outcome => outcome.id))
   if labels.size < outcomes.size or ids.size < outcomes.size {
     fail calls.invalid("Two of those results are the same.")
+  }
+}
+
+fn check_unused(db: State, test_id: Str, outcome: Outcome) {
+  if db.mineral_with_result(test_id, outcome.id) is some(mineral) {
+    fail calls.invalid(
+      "“{outcome.label}” can't be removed, since the table has it for {mineral.name}."
+    )
   }
 }

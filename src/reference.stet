@@ -5,6 +5,7 @@ import json { Json }
 pub type Name = Text
   where not it.is_blank() and it.char_count() <= 80, "Enter a name of up to 80 characters."
 
+pub type Caption = Text where it.char_count() <= 200, "Keep this to 200 characters."
 pub type Paragraph = Text where it.char_count() <= 2_000, "Keep this to 2,000 characters."
 
 pub type Mark = Text
@@ -28,3 +29,23 @@ pub data Test {
 pub Test is Json
 
 pub fn Test.leaves_mark(self) -> Bool { @terms.mark is not none }
+
+pub fn Test.lists(self, outcome_id: Int) -> Bool {
+  @outcomes.any(outcome => outcome.id == outcome_id)
+}
+
+pub type Color = white | gray | black | brown | red | pink | yellow | green | blue | purple
+
+pub data Mineral {
+  id: Text,
+  name: Name,
+  caption: Caption = "",
+  color: Color = :gray,
+  // By a test's id, the ids of all the outcomes that this mineral can give in it. A cell that's
+  // missing or empty is a blank.
+  cells: Map<Text, List<Int>>,
+}
+
+pub fn Mineral.is_known_to_give(self, test_id: Str, outcome_id: Int) -> Bool {
+  @cells.get(test_id) is some(cell) and cell.has(outcome_id)
+}

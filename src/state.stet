@@ -3,7 +3,7 @@
 import server/members
 import server/saved_state
 import server/store
-import ./reference { Test }
+import ./reference { Mineral, Test }
 import ./roles { Role }
 
 // A form shows the message that follows each `where`.
@@ -13,7 +13,8 @@ pub type UserName = Text
 pub type State {
   // By user id. Show these to others, and not email addresses.
   pub names: store.Table<Text, UserName> = store.Table(),
-  pub tests: store.Table<Text, Test> = store.Table(),  // by id
+  pub tests: store.Table<Text, Test> = store.Table(),        // by id
+  pub minerals: store.Table<Text, Mineral> = store.Table(),  // by id
 }
 
 pub State is store.Tables
@@ -40,13 +41,14 @@ pub State is saved_state.Stored {
   // nothing is saved.
   fn rules(before: State, after: State, edit tx: saved_state.Tx) {
     // A new table won't compile until it's listed here.
-    State { names, tests } = after
+    State { names, tests, minerals } = after
     is_curator = tx.role >= Role.curator.rank()
 
     only_own_name = names.all_changes(before.names, (member_id, _, _) => member_id == tx.user_id)
     tx.guard_rule("only a curator sets someone else's name", is_curator or only_own_name)
 
     is_same_table = tests.all_changes(before.tests, (_, _, _) => false)
+      and minerals.all_changes(before.minerals, (_, _, _) => false)
     kept_table = tx.keeps_rule("only a curator changes the table", is_curator or is_same_table)
     proved require kept_table
 
@@ -60,4 +62,37 @@ pub State is saved_state.Stored {
     kept_revisions = tx.keeps_rule("a test's terms only change by a new revision", counts_revisions)
     proved require kept_revisions
   }
+
+  // These are also tested on all the rows when a new release starts.
+  fn invariants(before: State, after: State, edit checks: saved_state.Checks) {
+    State { tests, minerals, .. } = after
+    cells_are_listed = minerals.all_changes(before.minerals, (_, _, saved) => {
+      after.lists_all_results_of(saved else return true)
+    })
+
+    checks.guard_rule("the table only has results that their test lists", cells_are_listed)
+
+    keeps_used_results = tests.all_changes(before.tests, (id, old_test, _) => {
+      previous = old_test else return true
+      previous.outcomes.all(it => after.lists_result(id, it.id) or not after.uses_result(id, it.id))
+    })
+
+    checks.guard_rule("a result that's in use stays listed", keeps_used_results)
+  }
+}
+
+pub fn State.lists_result(self, test_id: Str, outcome_id: Int) -> Bool {
+  @tests.get(test_id) is some(test) and test.lists(outcome_id)
+}
+
+pub fn State.lists_all_results_of(self, mineral: Mineral) -> Bool {
+  mineral.cells.all((test_id, cell) => cell.all(outcome_id => @lists_result(test_id, outcome_id)))
+}
+
+pub fn State.mineral_with_result(self, test_id: Str, outcome_id: Int) -> Mineral? {
+  @minerals.all().values().first_where(mineral => mineral.is_known_to_give(test_id, outcome_id))
+}
+
+fn State.uses_result(self, test_id: Str, outcome_id: Int) -> Bool {
+  @mineral_with_result(test_id, outcome_id) is not none
 }

@@ -1,0 +1,103 @@
+// The table of minerals, with a column for each test.
+import fields
+import extra/data_table { Column, DataTable }
+import ../../src/account
+import ../../src/mineral_tests
+import ../../src/minerals { ListedMineral }
+import ../../src/reference { Test }
+import ./crystal { Crystal }
+import ./layout { Shell }
+import ./mineral_editor { MineralEditor }
+
+view MineralsScreen() at "/minerals" in Shell {
+  live listed = await Server.minerals.list()
+  live tests = await Server.mineral_tests.list()
+  live is_curator = await Server.account.is_curator()
+  var is_adding = false
+  var edited_id: Text? = none
+
+  <title>"Mineral table"</title>
+  <header>
+    <hgroup>
+      <h1>"Mineral table"</h1>
+      <p>"Every result that each mineral can give. A dash is a blank, which never rules it out."</p>
+    </hgroup>
+    if @is_curator {
+      <button class="primary" on.click={@is_adding = true}>"Add a mineral"</button>
+    }
+  </header>
+  <MineralTable
+    listed={@listed}
+    tests={@tests}
+    may_edit={@is_curator}
+    on.open={@edited_id = value}
+  />
+  if @is_adding {
+    <MineralEditor saved={none} tests={@tests} on.close={@is_adding = false}/>
+  }
+  if @listed.first_where(mineral => mineral.id == @edited_id) is some(edited) {
+    <MineralEditor saved={edited} tests={@tests} on.close={@edited_id = none}/>
+  }
+}
+
+data Row { id: Text, name: Text, caption: Text, position: Int }
+
+Row is fields.Fields
+
+view MineralTable(listed: [ListedMineral], tests: [Test], may_edit: Bool, on.open: Text) {
+  live rows = List.filled_by(listed.size, position => {
+    ListedMineral { id, details } = listed[position]
+    Row { id, name: details.name, caption: details.caption, position }
+  })
+
+  live table = data_table.table(@rows, row => row.id, columns(tests), default_sort: "name")
+
+  <DataTable
+    table={@table}
+    label="Minerals"
+    empty="There are no minerals yet."
+    class="pin-first minerals"
+  >
+    view cell(row, field) {
+      mineral = listed.get(row.position) else return
+      if tests.first_where(test => test.id == field) is some(test) {
+        <Results mineral={mineral} test={test}/>
+      } else {
+        <div class="mineral">
+          <Crystal color={mineral.details.color}/>
+          <div>
+            if may_edit {
+              <button class="link" aria-label="Edit {row.name}" on.click={on.open(row.id)}>
+                {row.name}
+              </button>
+            } else {
+              <strong>{row.name}</strong>
+            }
+            <small>{row.caption}</small>
+          </div>
+        </div>
+      }
+    }
+  </DataTable>
+}
+
+fn columns(tests: [Test]) -> List<Column> {
+  var all: List<Column> = [data_table.column("name", "Mineral", also_shows: ["caption"])]
+  for test in tests {
+    label: Text = if test.is_retired { "{test.terms.name} (retired)" } else { test.terms.name }
+    all.push(data_table.column(test.id, label, cell_class: "wrap", has_data: false))
+  }
+
+  all
+}
+
+view Results(mineral: ListedMineral, test: Test) {
+  live cell = mineral.details.cells.first_where(it => it.test_id == test.id)
+  live outcomes = test.outcomes.filter(it => @cell is some(cell) and cell.outcome_ids.has(it.id))
+
+  if @outcomes.is_empty() {
+    <span class="results muted" role="img" aria-label="Blank">"—"</span>
+  } else {
+    <span class="results">{@outcomes.map(outcome => outcome.label).join(" / ")}</span>
+  }
+}

@@ -1,0 +1,37 @@
+// The small museum that most scenes start from. A dash is a blank.
+//
+//                Luster           Magnet    Streak (marks)   Acid (marks)
+//     Calcite    Glassy           No pull   White            Fizz
+//     Hematite   Metallic, Dull   -         Red              No fizz
+//     Magnetite  Metallic         Pulls     Black            No fizz
+//     Pyrite     Metallic         No pull   Black            No fizz
+//     Quartz     Glassy           No pull   -                No fizz
+import server/scenarios { TestClient }
+import ./account { signed_in }
+import ./mineral_tests { details }
+import ./minerals { Cell, MineralDetails }
+
+// The admin, who is a curator too, and the ids of the tests.
+pub data Museum { curator: TestClient, luster: Text, magnet: Text, streak: Text, acid: Text }
+
+pub fn small_museum() -> Museum {
+  curator = signed_in("admin")
+  ids = [
+    details("Luster", none, ["Metallic", "Glassy", "Dull"]),
+    details("Magnet", none, ["Pulls", "No pull"]),
+    details("Streak", "A worn corner", ["White", "Red", "Black"]),
+    details("Acid", "A dull spot", ["Fizz", "No fizz"]),
+  ].map(test => curator.send(Server.mineral_tests.add(test)))
+
+  add_mineral(curator, "Quartz", ids, [[2], [2], [], [2]])
+  add_mineral(curator, "Calcite", ids, [[2], [2], [1], [1]])
+  add_mineral(curator, "Hematite", ids, [[1, 3], [], [2], [2]])
+  add_mineral(curator, "Magnetite", ids, [[1], [1], [3], [2]])
+  add_mineral(curator, "Pyrite", ids, [[1], [2], [3], [2]])
+  Museum { curator, luster: ids[0], magnet: ids[1], streak: ids[2], acid: ids[3] }
+}
+
+fn add_mineral(curator: TestClient, name: Str, test_ids: [Text], row: [List<Int>]) {
+  cells = List.filled_by(row.size, i => Cell { test_id: test_ids[i], outcome_ids: row[i] })
+  _ = curator.send(Server.minerals.add(MineralDetails { name, caption: "", cells }))
+}
