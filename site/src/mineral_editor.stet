@@ -9,7 +9,8 @@ import ./layout { Field }
 // `saved` is none for a new mineral.
 pub view MineralEditor(saved: ListedMineral?, tests: [Test], on.close) {
   live title = if saved is none { "Add a mineral" } else { "Edit this mineral" }
-  var draft = Draft.of(saved?.details).preset((edit new) => {
+  live details = saved.map(mineral => copy mineral.details)
+  var draft = Draft.of(@details).preset((edit new) => {
     if saved is none {
       new.cells.set(tests.map(test => Cell { test_id: test.id, outcome_ids: [] }))
     }

@@ -61,7 +61,7 @@ view TestCard(test: Test, may_edit: Bool) {
       </footer>
     }
     if @is_editing {
-      <TestEditor saved={test} on.close={@is_editing = false}/>
+      <TestEditor saved={copy test} on.close={@is_editing = false}/>
     }
   </article>
 }
