@@ -50,6 +50,7 @@ fn set_up_users(name: Str) -> Customer {
     staff: [copy admin, copy clerk],  // They may see every user's data.
     staff_only: [
       "/_calls/people/*",
+      "/_calls/sample_table/*",
       "/_calls/mineral_tests/* except /_calls/mineral_tests/list",
       "/_calls/minerals/* except /_calls/minerals/list",
     ],

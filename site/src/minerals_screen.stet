@@ -5,6 +5,7 @@ import ../../src/account
 import ../../src/mineral_tests
 import ../../src/minerals { ListedMineral }
 import ../../src/reference { Test }
+import ../../src/sample_table
 import ./crystal { Crystal }
 import ./layout { Shell }
 import ./mineral_editor { MineralEditor }
@@ -26,6 +27,7 @@ view MineralsScreen() at "/minerals" in Shell {
       <button class="primary" on.click={@is_adding = true}>"Add a mineral"</button>
     }
   </header>
+  if @is_curator and @listed.is_empty() and @tests.is_empty() { <SampleOffer/> }
   <MineralTable
     listed={@listed}
     tests={@tests}
@@ -38,6 +40,16 @@ view MineralsScreen() at "/minerals" in Shell {
   if @listed.first_where(mineral => mineral.id == @edited_id) is some(edited) {
     <MineralEditor saved={edited} tests={@tests} on.close={@edited_id = none}/>
   }
+}
+
+view SampleOffer() {
+  <div class="card stack">
+    <h2>"Start from a sample?"</h2>
+    <p class="muted">
+      "It has common minerals and the classic tests. You can change all of it, and should check it before you rely on it."
+    </p>
+    <div><button on.click={await Server.sample_table.load()}>"Load the sample table"</button></div>
+  </div>
 }
 
 data Row { id: Text, name: Text, caption: Text, position: Int }
