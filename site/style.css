@@ -10,8 +10,20 @@ h1, h2, h3, p, li { overflow-wrap: anywhere }
 .prose { white-space: pre-line }
 
 .cards { display: grid; gap: 1rem; grid-template-columns: repeat(auto-fill, minmax(min(20rem, 100%), 1fr)) }
-.card.stack { --gap: .625rem }
-.cards > .card > footer { margin-top: auto }
+article.card, .panel { display: flex; flex-direction: column; gap: .75rem; min-width: 0 }
+article.card > *, .panel > * { margin-block: 0 }
+article.card > dialog, .panel > dialog { margin-block: auto }
+article.card > .actions { margin-top: auto }
+
+/* The link in its heading covers the whole card. */
+.specimen-card { position: relative }
+.specimen-card:hover { border-color: var(--ring) }
+.specimen-card h2 a { color: inherit; text-decoration: none }
+.specimen-card h2 a::after { content: ""; position: absolute; inset: 0 }
+
+.facts { display: grid; grid-template-columns: auto 1fr; gap: .375rem 1rem }
+.facts > * { margin: 0; overflow-wrap: anywhere }
+.facts > dt { color: var(--muted-foreground); white-space: nowrap }
 
 dialog.editor { width: 38rem }
 .editor .columns { --column-width: 9rem; --gap: .75rem }

@@ -1,6 +1,62 @@
-// Who may see and do what. Queries and mutations ask these functions, and don't test the user
-// themselves.
+// Who may see and do what. Queries and mutations get their specimens from these functions, and
+// don't test the user themselves. Those that take a `Staff` are only for curators.
+import calls
 import server/backend { User }
+import server/private_rows { Private }
+import ./records { Specimen }
 import ./roles { Role }
+import ./state { State }
 
 pub fn is_curator(user: User) -> Bool { user.role >= Role.curator.rank() }
+
+// This is the only way to look inside a private row, as main.stet claims.
+pub fn look_inside<T>(user: User, stored: Private<T>) -> read T? {
+  from stored
+
+  claim (result is not none) == (stored.owner == user.id or user.role > Role.member.rank())
+
+  stored.read(private_rows.read_as(if is_curator(user) { stored.owner } else { user.id }))
+}
+
+// A specimen that the caller may see. Only this module can make one, so a function that takes it
+// needs no check of its own.
+pub check Visible {
+  pub readonly id: Text,
+  pub readonly owner_id: Text,
+  pub readonly is_mine: Bool,
+  pub readonly saved: Specimen,
+}
+
+fn find(db: State, user: User, id: Str) -> Visible? {
+  stored = try db.specimens.get(id)
+  saved = try look_inside(user, stored)
+  Visible { id, owner_id: stored.owner, is_mine: stored.owner == user.id, saved }
+}
+
+// Someone else's specimen gets the same refusal as one that doesn't exist.
+pub fn specimen(db: State, user: User, id: Str) -> Visible {
+  claim succeeds
+    == (db.specimens.row(id) is some(row) and (row.owner == user.id or is_curator(user)))
+
+  find(db, user, id) else fail calls.not_found("We can't find that specimen.")
+}
+
+pub fn own_specimen(db: State, user: User, id: Str) -> Visible {
+  found = specimen(db, user, id)
+  if not found.is_mine {
+    fail calls.forbidden("Only the specimen's owner can do that.")
+  }
+
+  found
+}
+
+// Every specimen that the user may see, with the newest first.
+pub fn specimens(db: State, user: User) -> List<Visible> {
+  ids = if is_curator(user) {
+    db.specimens.all().keys()
+  } else {
+    db.specimens.all_with_key(it => it.owner, user.id).keys()
+  }
+
+  ids.reversed().filter_map(id => find(db, user, id))
+}

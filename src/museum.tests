@@ -10,6 +10,8 @@ import server/scenarios { TestClient }
 import ./account { signed_in }
 import ./mineral_tests { details }
 import ./minerals { Cell, MineralDetails }
+import ./records { Description }
+import ./specimens
 
 // The admin, who is a curator too, and the ids of the tests.
 pub data Museum { curator: TestClient, luster: Text, magnet: Text, streak: Text, acid: Text }
@@ -34,4 +36,9 @@ pub fn small_museum() -> Museum {
 fn add_mineral(curator: TestClient, name: Str, test_ids: [Text], row: [List<Int>]) {
   cells = List.filled_by(row.size, i => Cell { test_id: test_ids[i], outcome_ids: row[i] })
   _ = curator.send(Server.minerals.add(MineralDetails { name, caption: "", cells }))
+}
+
+// Returns the new specimen's id.
+pub fn registered(owner: TestClient, name: Str) -> Text {
+  owner.send(Server.specimens.register(Description { name }))
 }

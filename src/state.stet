@@ -1,8 +1,10 @@
 // What the server saves, and the rules that it follows. Rows are held in memory, and each change is
 // synced to a log on disk before the reply is sent.
 import server/members
+import server/private_rows { Private }
 import server/saved_state
 import server/store
+import ./records { Specimen }
 import ./reference { Mineral, Test }
 import ./roles { Role }
 
@@ -15,6 +17,13 @@ pub type State {
   pub names: store.Table<Text, UserName> = store.Table(),
   pub tests: store.Table<Text, Test> = store.Table(),        // by id
   pub minerals: store.Table<Text, Mineral> = store.Table(),  // by id
+  pub specimens: store.Table<Text, Private<Specimen>, store.InMemory, ByOwner> = store.Table(),
+}
+
+pub data ByOwner { owner: store.Index<Text> }
+
+pub ByOwner is store.Indexes<Text, Private<Specimen>> {
+  fn add_keys(edit self, _id: Text, specimen: Private<Specimen>) { @owner.add(specimen.owner) }
 }
 
 pub State is store.Tables
@@ -41,7 +50,7 @@ pub State is saved_state.Stored {
   // nothing is saved.
   fn rules(before: State, after: State, edit tx: saved_state.Tx) {
     // A new table won't compile until it's listed here.
-    State { names, tests, minerals } = after
+    State { names, tests, minerals, specimens } = after
     is_curator = tx.role >= Role.curator.rank()
 
     only_own_name = names.all_changes(before.names, (member_id, _, _) => member_id == tx.user_id)
@@ -61,6 +70,14 @@ pub State is saved_state.Stored {
 
     kept_revisions = tx.keeps_rule("a test's terms only change by a new revision", counts_revisions)
     proved require kept_revisions
+
+    only_own_specimens = specimens.all_changes(before.specimens, (_, old_row, new_row) => {
+      new_row?.owner == tx.user_id and (old_row is none or old_row?.owner == tx.user_id)
+    })
+
+    kept_owners =
+      tx.keeps_rule("a specimen stays its owner's, and only they edit it", only_own_specimens)
+    proved require kept_owners
   }
 
   // These are also tested on all the rows when a new release starts.

@@ -1,5 +1,6 @@
 // These tests break each rule in `State.rules` on purpose. The mutations never do, so nothing else
 // would notice if a rule were weakened or removed.
+import ./records { Description }
 import ./reference { Outcome, Terms }
 
 const yes_or_no: List<Outcome> = [Outcome { id: 1, label: "Yes" }, Outcome { id: 2, label: "No" }]
@@ -10,7 +11,12 @@ fn sample_state() -> State {
     db.tests.put(id, Test { id, terms: Terms { name: id, mark }, outcomes: yes_or_no })
   }
 
+  db.specimens.put("cube", specimen_of("ann", "Cube"))
   db
+}
+
+fn specimen_of(owner: Str, name: Str) -> Private<Specimen> {
+  Private(owner, Specimen { description: Description { name }, registered_at: Moment.epoch() })
 }
 
 // Returns the name of the rule that this edit breaks, or "" if it's allowed. Cora is a curator, and
@@ -49,4 +55,14 @@ fn reword(edit db: State, revision: Int) {
     test.terms.mark = "A deep gouge"
     test.revision = revision
   })
+}
+
+test "a specimen stays its owner's, and only they edit it" {
+  (rule, before) = ("a specimen stays its owner's, and only they edit it", sample_state())
+  expect broken_by("ann", before, db => db.specimens.put("cube", specimen_of("ann", "Die"))) == ""
+  expect broken_by("ann", before, db => db.specimens.remove("cube")) == rule
+  for (user, owner) in [("ann", "bo"), ("bo", "bo"), ("cora", "ann"), ("cora", "cora")] {
+    expect broken_by(user, before, db => db.specimens.put("cube", specimen_of(owner, "Die")))
+      == rule
+  }
 }

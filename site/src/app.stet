@@ -9,6 +9,7 @@ import ./minerals_screen
 import ./people_screen
 import ./reset_screens
 import ./sign_in { SignInForm }
+import ./specimen_screen
 import ./tests_screen
 
 // The page's settings, which an ordinary app leaves as they are.

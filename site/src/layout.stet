@@ -36,6 +36,9 @@ pub view Shell(children: view()) in Layout {
     <header>
       <a class="brand" href="/"><Icon name={icons.gem}/>"May We Scratch It"</a>
       <nav>
+        <a href="/" aria-current={if is_in("specimens") { "page" }}>
+          <Icon name={icons.microscope}/>"Specimens"
+        </a>
         <a href="/minerals" aria-current={if is_in("minerals") { "page" }}>
           <Icon name={icons.table_2}/>"Minerals"
         </a>

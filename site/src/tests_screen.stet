@@ -35,19 +35,19 @@ view TestsScreen() at "/tests" in Shell {
 view TestCard(test: Test, may_edit: Bool) {
   var is_editing = false
 
-  <article class="card stack">
-    <header class="row">
+  <article class="card">
+    <div class="row">
       <h2>{test.terms.name}</h2>
       if test.is_retired { <span class="badge danger">"Retired"</span> }
       <HarmBadge terms={test.terms}/>
-    </header>
+    </div>
     <TermsText terms={test.terms}/>
     <ul class="tags" aria-label="Possible results">
       for outcome in test.outcomes { <li>{outcome.label}</li> }
     </ul>
     if may_edit {
       verb = if test.is_retired { "Bring back" } else { "Retire" }
-      <footer class="row">
+      <div class="row actions">
         <button class="small" aria-label="Edit {test.terms.name}" on.click={@is_editing = true}>
           "Edit"
         </button>
@@ -58,7 +58,7 @@ view TestCard(test: Test, may_edit: Bool) {
         >
           {verb}
         </button>
-      </footer>
+      </div>
     }
     if @is_editing {
       <TestEditor saved={copy test} on.close={@is_editing = false}/>

@@ -1,0 +1,68 @@
+// Registering a specimen, and describing it.
+import calls { Edit }
+import server/backend { Tx, User }
+import server/private_rows { Private }
+import ./access { Visible }
+import ./account
+import ./records { Description, Specimen }
+import ./state { State }
+
+pub data Overview {
+  key id: Text,
+  label: Text,
+  description: Description,
+  owner_name: Text,
+  is_mine: Bool,
+  registered_at: Moment,
+}
+
+export query list(user: User, db: State) -> List<Overview> {
+  access.specimens(db, user).map(specimen => overview(db, specimen))
+}
+
+export query one(user: User, db: State, id: Text) -> Overview {
+  overview(db, access.specimen(db, user, id))
+}
+
+export mutation register(
+  user: User,
+  edit db: State,
+  edit tx: Tx,
+  description: Description,
+) -> Text {
+  id = tx.new_id()
+  db.specimens.insert(id, Private(user.id, Specimen { description, registered_at: tx.now }))
+  id
+}
+
+export mutation describe(
+  user: User,
+  edit db: State,
+  id: Text,
+  change: Edit<Description>,
+) -> Description {
+  specimen = access.own_specimen(db, user, id)
+  description = change.over(specimen.saved.description)
+  db.specimens.put(id, Private(user.id, Specimen { ..specimen.saved, description }))
+  description
+}
+
+fn overview(db: State, specimen: Visible) -> Overview {
+  Overview {
+    id: specimen.id,
+    label: label_for(specimen.id),
+    description: specimen.saved.description,
+    owner_name: account.name_of(db, specimen.owner_id),
+    is_mine: specimen.is_mine,
+    registered_at: specimen.saved.registered_at,
+  }
+}
+
+// The code to write on a specimen's box. It comes from the random end of the id, since a serial
+// number would tell an owner about other people's specimens.
+fn label_for(id: Str) -> Text {
+  end = id.bytes[id.size - 8..].upper_ascii()
+  "{end[..4].utf8_lossy()}-{end[4..].utf8_lossy()}"
+}
+
+expect label_for("0668a13e0a0b907166d4f81be63dd4c1") == "E63D-D4C1"
