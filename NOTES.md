@@ -36,3 +36,5 @@ The brief is silent on these. Each has the answer that the app gives today.
 ## Other rules that a user would notice
 - Tests are retired and never deleted. A retired test isn't offered, but its results still count.
 - No two minerals, no two tests and no two results of one test have the same name.
+- A curator can correct a result, or strike out a test that wasn't really carried out. A test that gave no clear result can be tried again.
+- Candidates always follow the table as it is now, so editing the table changes them for every specimen.

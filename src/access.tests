@@ -51,6 +51,7 @@ fn set_up_users(name: Str) -> Customer {
     staff_only: [
       "/_calls/people/*",
       "/_calls/sample_table/*",
+      "/_calls/trials/*",
       "/_calls/mineral_tests/* except /_calls/mineral_tests/list",
       "/_calls/minerals/* except /_calls/minerals/list",
     ],

@@ -67,4 +67,8 @@ fn check_unused(db: State, test_id: Str, outcome: Outcome) {
       "“{outcome.label}” can't be removed, since the table has it for {mineral.name}."
     )
   }
+
+  if db.has_specimen_with_result(test_id, outcome.id) {
+    fail calls.invalid("“{outcome.label}” can't be removed, since a specimen gave it.")
+  }
 }

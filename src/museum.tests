@@ -6,12 +6,16 @@
 //     Magnetite  Metallic         Pulls     Black            No fizz
 //     Pyrite     Metallic         No pull   Black            No fizz
 //     Quartz     Glassy           No pull   -                No fizz
+import calls { Seen }
 import server/scenarios { TestClient }
 import ./account { signed_in }
+import ./examination
 import ./mineral_tests { details }
 import ./minerals { Cell, MineralDetails }
+import ./prospects
 import ./records { Description }
 import ./specimens
+import ./trials { Slot }
 
 // The admin, who is a curator too, and the ids of the tests.
 pub data Museum { curator: TestClient, luster: Text, magnet: Text, streak: Text, acid: Text }
@@ -41,4 +45,20 @@ fn add_mineral(curator: TestClient, name: Str, test_ids: [Text], row: [List<Int>
 // Returns the new specimen's id.
 pub fn registered(owner: TestClient, name: Str) -> Text {
   owner.send(Server.specimens.register(Description { name }))
+}
+
+// One test on one specimen, as the curator's screen would show it now.
+pub fn Museum.slot(self, specimen_id: Str, test_id: Str) -> Seen<Slot> {
+  tried = @curator.send(Server.examination.of(specimen_id)).steps.map(it => it.slot)
+  untried = @curator.send(Server.prospects.list(specimen_id)).map(it => it.slot)
+  Seen.of((tried + untried).first_where(it => it.test_id == test_id) else panic("it isn't shown"))
+}
+
+pub fn Museum.enter(self, specimen_id: Str, test_id: Str, outcome_id: Int?) {
+  @curator.send(Server.trials.enter_result(@slot(specimen_id, test_id), outcome_id))
+}
+
+// The names of a specimen's candidates.
+pub fn possible(viewer: TestClient, specimen_id: Str) -> Text {
+  viewer.send(Server.examination.of(specimen_id)).candidates.map(it => it.name).join(", ")
 }

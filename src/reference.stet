@@ -34,6 +34,11 @@ pub fn Test.lists(self, outcome_id: Int) -> Bool {
   @outcomes.any(outcome => outcome.id == outcome_id)
 }
 
+pub fn Test.label_of(self, outcome_id: Int) -> Text {
+  @outcomes.first_where(outcome => outcome.id == outcome_id)?.label
+    else panic("a result that's in use stays listed")
+}
+
 pub type Color = white | gray | black | brown | red | pink | yellow | green | blue | purple
 
 pub data Mineral {

@@ -3,13 +3,16 @@ import server/backend
 import server/http
 import ./account
 import ./account_mail
+import ./examination
 import ./mineral_tests
 import ./minerals
 import ./people
+import ./prospects
 import ./reset
 import ./sample_table
 import ./specimens
 import ./state { database }
+import ./trials
 
 // To keep one user from filling the server, add `calls_per_tenant` (`stet doc OVERLOAD`).
 pub fn config() -> http.Config {
@@ -21,12 +24,15 @@ pub fn config() -> http.Config {
 // A file's add_routes serves its queries and mutations.
 pub fn add(edit router: backend.Router) {
   account.add_routes(edit router)
+  examination.add_routes(edit router)
   mineral_tests.add_routes(edit router)
   minerals.add_routes(edit router)
   people.add_routes(edit router)
+  prospects.add_routes(edit router)
   reset.add_routes(edit router)
   sample_table.add_routes(edit router)
   specimens.add_routes(edit router)
+  trials.add_routes(edit router)
   backend.add_sign_out(edit router, database)
   router.background(() => account_mail.send_codes(database))
   router.background(() => account_mail.send_links(database))

@@ -4,7 +4,7 @@ import server/members
 import server/private_rows { Private }
 import server/saved_state
 import server/store
-import ./records { Specimen }
+import ./records { Specimen, Trial }
 import ./reference { Mineral, Test }
 import ./roles { Role }
 
@@ -18,12 +18,24 @@ pub type State {
   pub tests: store.Table<Text, Test> = store.Table(),        // by id
   pub minerals: store.Table<Text, Mineral> = store.Table(),  // by id
   pub specimens: store.Table<Text, Private<Specimen>, store.InMemory, ByOwner> = store.Table(),
+
+  // By the specimen's id and the test's.
+  pub trials: store.Table<(Text, Text), Trial, store.InMemory, ByResult> = store.Table(),
 }
 
 pub data ByOwner { owner: store.Index<Text> }
 
 pub ByOwner is store.Indexes<Text, Private<Specimen>> {
   fn add_keys(edit self, _id: Text, specimen: Private<Specimen>) { @owner.add(specimen.owner) }
+}
+
+// Its keys are a test's id and an outcome's.
+pub data ByResult { result: store.Index<(Text, Int)> }
+
+pub ByResult is store.Indexes<(Text, Text), Trial> {
+  fn add_keys(edit self, key: (Text, Text), trial: Trial) {
+    if trial.progress is :gave(outcome_id) { @result.add((key.1, outcome_id)) }
+  }
 }
 
 pub State is store.Tables
@@ -50,7 +62,7 @@ pub State is saved_state.Stored {
   // nothing is saved.
   fn rules(before: State, after: State, edit tx: saved_state.Tx) {
     // A new table won't compile until it's listed here.
-    State { names, tests, minerals, specimens } = after
+    State { names, tests, minerals, specimens, trials } = after
     is_curator = tx.role >= Role.curator.rank()
 
     only_own_name = names.all_changes(before.names, (member_id, _, _) => member_id == tx.user_id)
@@ -78,16 +90,27 @@ pub State is saved_state.Stored {
     kept_owners =
       tx.keeps_rule("a specimen stays its owner's, and only they edit it", only_own_specimens)
     proved require kept_owners
+
+    only_curators = trials.all_changes(before.trials, (_, _, _) => is_curator)
+    kept_trials = tx.keeps_rule("only a curator starts a test or enters a result", only_curators)
+    proved require kept_trials
   }
 
   // These are also tested on all the rows when a new release starts.
   fn invariants(before: State, after: State, edit checks: saved_state.Checks) {
-    State { tests, minerals, .. } = after
+    State { tests, minerals, trials, .. } = after
     cells_are_listed = minerals.all_changes(before.minerals, (_, _, saved) => {
       after.lists_all_results_of(saved else return true)
     })
 
     checks.guard_rule("the table only has results that their test lists", cells_are_listed)
+
+    results_are_listed = trials.all_changes(before.trials, (key, _, trial) => {
+      some(:gave(outcome_id)) = trial?.progress else return true
+      after.lists_result(key.1, outcome_id)
+    })
+
+    checks.guard_rule("a specimen only has results that their test lists", results_are_listed)
 
     keeps_used_results = tests.all_changes(before.tests, (id, old_test, _) => {
       previous = old_test else return true
@@ -110,6 +133,11 @@ pub fn State.mineral_with_result(self, test_id: Str, outcome_id: Int) -> Mineral
   @minerals.all().values().first_where(mineral => mineral.is_known_to_give(test_id, outcome_id))
 }
 
+pub fn State.has_specimen_with_result(self, test_id: Str, outcome_id: Int) -> Bool {
+  @trials.count_by(it => it.result, (test_id, outcome_id)) > 0
+}
+
 fn State.uses_result(self, test_id: Str, outcome_id: Int) -> Bool {
   @mineral_with_result(test_id, outcome_id) is not none
+    or @has_specimen_with_result(test_id, outcome_id)
 }

@@ -1,6 +1,6 @@
 // These tests break each rule in `State.rules` on purpose. The mutations never do, so nothing else
 // would notice if a rule were weakened or removed.
-import ./records { Description }
+import ./records { Description, Progress }
 import ./reference { Outcome, Terms }
 
 const yes_or_no: List<Outcome> = [Outcome { id: 1, label: "Yes" }, Outcome { id: 2, label: "No" }]
@@ -37,6 +37,7 @@ test "only a curator sets someone else's name" {
 
 test "only a curator changes the table" {
   for (user, expected) in [("cora", ""), ("ann", "only a curator changes the table")] {
+    expect expected == broken_by(user, sample_state(), db => add_iron(edit db, 1))
     expect expected == broken_by(user, sample_state(), db => {
       _ = db.tests.update("scratch", it => { it.is_retired = true })
     })
@@ -65,4 +66,38 @@ test "a specimen stays its owner's, and only they edit it" {
     expect broken_by(user, before, db => db.specimens.put("cube", specimen_of(owner, "Die")))
       == rule
   }
+}
+
+fn set_progress(edit db: State, test_id: Str, progress: Progress, id: Str = "first") {
+  db.trials.put(("cube", test_id), Trial { id, progress })
+}
+
+test "only a curator starts a test or enters a result" {
+  expect broken_by("cora", sample_state(), db => set_progress(edit db, "magnet", :gave(1))) == ""
+  expect broken_by("ann", sample_state(), db => set_progress(edit db, "magnet", :gave(1)))
+    == "only a curator starts a test or enters a result"
+}
+
+fn add_iron(edit db: State, outcome_id: Int) {
+  var cells = Map<Text, List<Int>>()
+  cells["magnet"] = [outcome_id]
+  db.minerals.put("iron", Mineral { id: "iron", name: "Iron", cells })
+}
+
+test "the table and the specimens only have results that their test lists" {
+  expect broken_by("cora", sample_state(), db => add_iron(edit db, 3))
+    == "the table only has results that their test lists"
+  expect broken_by("cora", sample_state(), db => set_progress(edit db, "magnet", :gave(3)))
+    == "a specimen only has results that their test lists"
+
+  var in_use = sample_state()
+  if each(true, false) {
+    add_iron(edit in_use, 2)
+  } else {
+    set_progress(edit in_use, "magnet", :gave(2))
+  }
+
+  expect broken_by("cora", in_use, db => {
+    _ = db.tests.update("magnet", it => it.outcomes.truncate(1))
+  }) == "a result that's in use stays listed"
 }

@@ -1,0 +1,94 @@
+// What the results so far say about a specimen. It's worked out from the table as that is now, so
+// a correction to the table or to a result shows at once.
+import server/backend { User }
+import ./access { Visible }
+import ./minerals
+import ./narrowing { Finding }
+import ./records { Trial }
+import ./reference { Color, Mineral, Test }
+import ./state { State }
+import ./trials { Slot }
+
+// A test that has been tried, and how many minerals were left after it and those before it.
+pub data Step { slot: Slot, result: Text, left: Int }
+
+// `blanks` names the results that couldn't be compared, since the table is blank there.
+pub data Candidate { key id: Text, name: Text, caption: Text, color: Color, blanks: List<Text> }
+
+// `reasons` has a sentence for each result that contradicts the table.
+pub data RuledOut { key id: Text, name: Text, color: Color, reasons: List<Text> }
+
+pub data Examination {
+  mineral_count: Int,
+  steps: List<Step>,
+  candidates: List<Candidate>,
+  ruled_out: List<RuledOut>,
+}
+
+export query of(user: User, db: State, id: Text) -> Examination {
+  specimen = access.specimen(db, user, id)
+  (all, found) = (minerals.by_name(db), findings(db, specimen))
+  Examination {
+    mineral_count: all.size,
+    steps: steps(db, specimen, all),
+    candidates: narrowing.candidates(all, found).map(mineral => as_candidate(db, mineral, found)),
+    ruled_out: all.filter_map(mineral => as_ruled_out(db, mineral, found)),
+  }
+}
+
+// The specimen's clear results, with the earliest first.
+pub fn findings(db: State, specimen: Visible) -> List<Finding> {
+  trials_in_order(db, specimen).filter_map(((test_id, trial)) => as_finding(test_id, trial))
+}
+
+fn as_finding(test_id: Str, trial: Trial) -> Finding? {
+  :gave(outcome_id) = trial.progress else return none
+  Finding { test_id, outcome_id }
+}
+
+// Each comes with its test's id.
+fn trials_in_order(db: State, specimen: Visible) -> List<(Text, Trial)> {
+  rows = db.trials.all().under(specimen.id).map(row => (row.key().1, row.value()))
+  rows.sorted_by(row => copy row.1.id)
+}
+
+fn steps(db: State, specimen: Visible, all: [Mineral]) -> List<Step> {
+  var so_far = List<Finding>(), taken = List<Step>()
+  for (test_id, trial) in trials_in_order(db, specimen) {
+    if as_finding(test_id, trial) is some(finding) { so_far.push(finding) }
+    test = tried_test(db, test_id)
+    taken.push(Step {
+      slot: trials.slot(db, specimen, test),
+      result: trial.progress.in_words(test),
+      left: narrowing.candidates(all, so_far).size,
+    })
+  }
+
+  taken
+}
+
+fn as_candidate(db: State, mineral: Mineral, found: [Finding]) -> Candidate {
+  Mineral { id, name, caption, color, .. } = mineral
+  blanks = found
+    .filter(finding => narrowing.is_blank(mineral, finding.test_id))
+    .map(finding => Text(tried_test(db, finding.test_id).terms.name))
+  Candidate { id, name, caption, color, blanks }
+}
+
+fn as_ruled_out(db: State, mineral: Mineral, found: [Finding]) -> RuledOut? {
+  against = found.filter(finding => narrowing.rules_out(finding, mineral))
+  if against.is_empty() { return none }
+  reasons = against.map(finding => reason(db, finding, mineral))
+  RuledOut { id: mineral.id, name: mineral.name, color: mineral.color, reasons }
+}
+
+fn reason(db: State, finding: Finding, mineral: Mineral) -> Text {
+  test = tried_test(db, finding.test_id)
+  listed = test.outcomes.filter(outcome => mineral.is_known_to_give(test.id, outcome.id))
+  expected = listed.map(outcome => outcome.label).join(" or ")
+  "{test.terms.name}: would be {expected}, but was {test.label_of(finding.outcome_id)}"
+}
+
+fn tried_test(db: State, test_id: Str) -> Test {
+  db.tests.get(test_id) else panic("a test is never deleted")
+}

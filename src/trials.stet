@@ -1,0 +1,86 @@
+// What a curator does at the bench: entering results, and correcting her mistakes.
+import calls { Seen }
+import server/backend { Staff, Tx, User }
+import ./access { Visible }
+import ./mineral_tests
+import ./records { Progress, Trial }
+import ./reference { Outcome, Terms, Test }
+import ./state { State }
+
+// One test on one specimen, as the curator saw it. If a colleague has changed any of this since,
+// her own change is refused.
+pub data Slot {
+  specimen_id: Text,
+  test_id: Text,
+  terms: Terms,
+  outcomes: List<Outcome>,
+  trial_id: Text?,
+  progress: Progress?,
+}
+
+pub fn slot(db: State, specimen: Visible, test: Test) -> Slot {
+  trial = db.trials.get((specimen.id, test.id))
+  Slot {
+    specimen_id: specimen.id,
+    test_id: test.id,
+    terms: test.terms,
+    outcomes: test.outcomes,
+    trial_id: trial?.id,
+    progress: trial?.progress,
+  }
+}
+
+// Enters a result or corrects one. `outcome_id` is none if there was no clear result.
+export mutation enter_result(
+  staff: Staff,
+  edit db: State,
+  edit tx: Tx,
+  seen: Seen<Slot>,
+  outcome_id: Int?,
+) {
+  Slot { specimen_id, test_id, .. } = seen.value
+  specimen = access.specimen(db, User.of_staff(staff), specimen_id)
+  test = mineral_tests.find(db, test_id)
+  seen.check_unchanged(slot(db, specimen, test))
+
+  earlier = db.trials.get((specimen_id, test_id))
+  if earlier is none {
+    check_can_try(db, specimen_id, test_id)
+    if test.leaves_mark() {
+      fail calls.invalid("That test leaves a mark, so start it first, with the owner's permission.")
+    }
+  }
+
+  progress = as_progress(test, outcome_id)
+  db.trials.put((specimen_id, test_id), Trial { id: earlier?.id else tx.new_id(), progress })
+}
+
+// For a test that wasn't really carried out, as when its result was meant for another specimen.
+export mutation strike_out(staff: Staff, edit db: State, seen: Seen<Slot>) {
+  Slot { specimen_id, test_id, .. } = seen.value
+  specimen = access.specimen(db, User.of_staff(staff), specimen_id)
+  test = mineral_tests.find(db, test_id)
+  if not db.trials.has((specimen_id, test_id)) { return }
+  seen.check_unchanged(slot(db, specimen, test))
+  db.trials.remove((specimen_id, test_id))
+}
+
+// Says why this test can't be tried on this specimen now, whatever its owner says.
+pub fn obstacle(db: State, specimen_id: Str, test_id: Str) -> Text? {
+  if db.tests.get(test_id)?.is_retired != false { return "The museum no longer offers that test." }
+  match db.trials.get((specimen_id, test_id))?.progress {
+    some(:under_way) => "That test has already been started."
+    some(:gave(_)) => "That test has already been carried out."
+    some(:unclear) | none => none
+  }
+}
+
+pub fn check_can_try(db: State, specimen_id: Str, test_id: Str) {
+  if obstacle(db, specimen_id, test_id) is some(reason) { fail calls.invalid(reason) }
+}
+
+fn as_progress(test: Test, outcome_id: Int?) -> Progress {
+  id = outcome_id else return :unclear
+  if not test.lists(id) { fail calls.invalid("That isn't one of this test's results.") }
+  :gave(id)
+}

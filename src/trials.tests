@@ -1,0 +1,69 @@
+import calls { Edit }
+import tasks
+import server/scenarios
+import ./account { joined }
+import ./main { play }
+import ./mineral_tests { details }
+import ./museum { possible, registered, small_museum }
+import ./people { invited }
+
+with scenarios
+
+test "each result narrows the candidates, and a correction brings them back" {
+  play(() => {
+    (museum, ann) = (small_museum(), joined("ann"))
+    (cube, other) = (registered(ann, "Cube"), registered(ann, "Other"))
+    museum.enter(cube, museum.luster, 1)
+    expect possible(ann, cube) == "Hematite, Magnetite, Pyrite"
+    museum.enter(cube, museum.magnet, 1)
+    expect possible(ann, cube) == "Hematite, Magnetite"
+    museum.enter(cube, museum.magnet, 2)
+    expect possible(ann, cube) == "Hematite, Pyrite"
+    museum.enter(cube, museum.luster, none)
+    expect possible(ann, cube) == "Calcite, Hematite, Pyrite, Quartz"
+    expect possible(ann, other) == "Calcite, Hematite, Magnetite, Pyrite, Quartz"
+    museum.curator.send(Server.trials.strike_out(museum.slot(cube, museum.magnet)))
+    expect possible(ann, cube) == possible(ann, other)
+  })
+}
+
+test "a result is refused from an owner, or if it isn't listed, or for a test that can't be run" {
+  play(() => {
+    (museum, ann) = (small_museum(), joined("ann"))
+    cube = registered(ann, "Cube")
+    by_owner = Server.trials.enter_result(museum.slot(cube, museum.luster), 1)
+    expect ann.send(by_owner) fails e and e.kind is :forbidden
+    expect museum.enter(cube, museum.magnet, 3) fails e
+      and e.message == "That isn't one of this test's results."
+    expect museum.enter(cube, museum.streak, 1) fails e and e.message.contains("start it first")
+
+    entering = Server.trials.enter_result(museum.slot(cube, museum.magnet), 1)
+    museum.curator.send(Server.mineral_tests.set_retired(museum.magnet, true))
+    expect museum.curator.send(entering) fails e
+      and e.message == "The museum no longer offers that test."
+  })
+}
+
+test "of two curators who enter a result at once, one is told of the other's" {
+  play(() => {
+    (museum, ann, (cora, _)) = (small_museum(), joined("ann"), invited("cora", :curator))
+    seen = museum.slot(registered(ann, "Cube"), museum.magnet)
+    curators = [copy museum.curator, cora]
+    replies =
+      tasks.map_index(2, i => curators[i].post_call(Server.trials.enter_result(seen, i + 1)))
+    expect replies.count(reply => reply.status() == 200) == 1
+    expect replies.count(reply => reply.contains("changed_elsewhere")) == 1
+  })
+}
+
+test "a result that a specimen gave can't be removed from its test" {
+  play(() => {
+    (museum, ann) = (small_museum(), joined("ann"))
+    smell = details("Smell", none, ["None", "Clay", "Eggs"])
+    id = museum.curator.send(Server.mineral_tests.add(smell))
+    museum.enter(registered(ann, "Cube"), id, 3)
+    without_eggs = Edit.of(smell, details("Smell", none, ["None", "Clay"]))
+    expect museum.curator.send(Server.mineral_tests.update(id, without_eggs)) fails e
+      and e.message == "“Eggs” can't be removed, since a specimen gave it."
+  })
+}
