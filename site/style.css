@@ -42,6 +42,29 @@ dialog.editor { width: 38rem }
 .mark { display: flex; gap: .5rem; color: var(--warning) }
 .mark > svg { flex: none; margin-top: .2em }
 
+/* A specimen's screen */
+.workspace { display: grid; gap: 1.5rem; align-items: start }
+.workspace > div { display: grid; gap: 1.5rem; min-width: 0 }
+.workspace section { margin: 0 }
+.workspace section:not(.card) { padding: 0; border: 0 }
+@media (min-width: 60rem) { .workspace { grid-template-columns: 1fr 22rem } }
+
+.candidates > h2 { font: 600 1.5rem/1.2 var(--font-heading) }
+.tray { display: grid; gap: .5rem; grid-template-columns: repeat(auto-fill, minmax(9rem, 1fr)); margin: 0; padding: 0 }
+.tray > li { margin: 0; padding: .5rem .625rem; border-radius: var(--radius); background: var(--muted); line-height: 1.3 }
+.tray.ruled-out { grid-template-columns: repeat(auto-fill, minmax(min(18rem, 100%), 1fr)) }
+.ruled-out .crystal { opacity: .4 }
+.blanks { font-style: italic }
+
+.bar { display: block; width: 100%; height: .5rem; border-radius: .25rem; background: var(--accent); fill: var(--chart-1) }
+.funnel { display: grid; gap: .75rem; padding: 0 }
+.funnel > li, .worst-case { display: flex; flex-wrap: wrap; align-items: baseline; gap: .25rem .5rem; margin: 0 }
+.funnel .left, .worst-case small { margin-inline-start: auto; color: var(--muted-foreground) }
+.worst-case p { margin: 0 }
+.worst-case strong { color: var(--primary-text); font-size: 1.125rem }
+.prospect details { padding: 0; border: 0; font-size: .8125rem }
+.prospect summary { padding-block: .25rem; color: var(--muted-foreground) }
+
 /* Signing in */
 .sign-in { width: 100%; max-width: 24rem; margin-inline: auto }
 .signed-out { visibility: hidden }

@@ -1,11 +1,20 @@
 // One specimen. Its owner and the curators see the same facts, with different buttons.
 import locale
+import ../../src/account
+import ../../src/examination
+import ../../src/prospects
 import ../../src/specimens { Overview }
+import ./candidates { Candidates }
 import ./layout { Shell }
+import ./results { Results }
 import ./specimen_editor { SpecimenEditor }
+import ./untried { Untried }
 
 view SpecimenScreen(id: Text) at "/specimens/{id}" in Shell {
   live specimen = await Server.specimens.one(id)
+  live exam = await Server.examination.of(id)
+  live untried = await Server.prospects.list(id)
+  live is_curator = await Server.account.is_curator()
 
   <title>{@specimen.description.name}</title>
   <header>
@@ -14,14 +23,23 @@ view SpecimenScreen(id: Text) at "/specimens/{id}" in Shell {
       <p>"Label {@specimen.label} · {@specimen.owner_name}"</p>
     </hgroup>
   </header>
-  <About specimen={@specimen}/>
+  <div class="workspace">
+    <div>
+      <Candidates exam={@exam}/>
+      <Untried untried={@untried} is_curator={@is_curator}/>
+    </div>
+    <div>
+      <Results exam={@exam} is_curator={@is_curator}/>
+      <About specimen={@specimen}/>
+    </div>
+  </div>
 }
 
 view About(specimen: Overview) {
   live description = specimen.description
   var is_editing = false
 
-  <section class="panel" aria-label="About it">
+  <section class="card panel" aria-label="About it">
     <div class="row">
       <h2>"About it"</h2>
       if specimen.is_mine {
