@@ -22,7 +22,7 @@ The brief is silent on these. Each has the answer that the app gives today.
 - Such a test gets no result unless it was started first.
 - One permission is good for one attempt, at one test, on one specimen.
 - A permission ends for good if the test's name, method or mark is reworded.
-- A refusal stands until the owner changes it.
+- A refusal stands until the owner changes it, even if the test is later called harmless. A curator can't ask again meanwhile.
 - No test is started on a specimen that has been withdrawn or reported on.
 
 ### Narrowing
@@ -38,3 +38,4 @@ The brief is silent on these. Each has the answer that the app gives today.
 - No two minerals, no two tests and no two results of one test have the same name.
 - A curator can correct a result, or strike out a test that wasn't really carried out. A test that gave no clear result can be tried again.
 - Candidates always follow the table as it is now, so editing the table changes them for every specimen.
+- An owner can allow a test without being asked, and can take that back until the test is started. A yes only counts for the terms and figures that were on their screen, but a no always counts.

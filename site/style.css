@@ -62,6 +62,11 @@ dialog.editor { width: 38rem }
 .funnel .left, .worst-case small { margin-inline-start: auto; color: var(--muted-foreground) }
 .worst-case p { margin: 0 }
 .worst-case strong { color: var(--primary-text); font-size: 1.125rem }
+.banner { display: flex; flex-flow: row wrap; align-items: center; justify-content: space-between; gap: .5rem 1rem }
+.banner a { color: inherit }
+#damaging { scroll-margin-top: 4.5rem }
+.prospect.asked { border-color: var(--warning-mark) }
+.prospect > .actions:empty { display: none }
 .prospect details { padding: 0; border: 0; font-size: .8125rem }
 .prospect summary { padding-block: .25rem; color: var(--muted-foreground) }
 

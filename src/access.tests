@@ -1,19 +1,25 @@
+import calls { Seen }
 import server/access_test { Customer }
-import server/scenarios { anonymous }
+import server/scenarios { TestClient, anonymous }
 import server/two_worlds
 import ./account { joined, signed_in }
 import ./main { play }
+import ./mineral_tests
+import ./museum { agree, prospect, registered, small_museum }
 import ./people { invited }
+import ./trials
 
 // This fails if a user can see or change what's another's, or use what's only for staff. It finds
 // each export by itself. What the app is meant to share is listed here.
 test "each route keeps users apart" with scenarios {
   set_time_limit(5m)
-  access_test.run(play, set_up_users, [
+  access_test.run(play_in_museum, set_up_users, [
     :shared("/_calls/account/join"),
     :shared("/_calls/reset/*"),
     :shared("/_calls/mineral_tests/list"),
     :shared("/_calls/minerals/list"),
+    // Every owner chooses among the same tests.
+    :shared_input("/_calls/permissions/*", "test_id"),
   ])
 }
 
@@ -45,11 +51,13 @@ fn set_up_users(name: Str) -> Customer {
   expect signed_out.post("/_calls/sign_out", "").status() == 204
   ((clerk, _), (leaver, leaver_id)) =
     (invited("clerk-{name}", :curator), invited("left-{name}", :curator))
+  bring_in_specimen(user, admin, name)
   Customer {
     people: [user],
     staff: [copy admin, copy clerk],  // They may see every user's data.
     staff_only: [
       "/_calls/people/*",
+      "/_calls/permissions/ask",
       "/_calls/sample_table/*",
       "/_calls/trials/*",
       "/_calls/mineral_tests/* except /_calls/mineral_tests/list",
@@ -58,4 +66,20 @@ fn set_up_users(name: Str) -> Customer {
     refused: [(signed_out, "/_calls/account/my_name"), (clerk, only_for_admins)],
     leavers: [(leaver, admin.new_call(Server.people.set_disabled(leaver_id, true)))],
   }
+}
+
+// The specimen gets one test that's under way and one that's untried, so that each route has
+// something to work on.
+fn bring_in_specimen(owner: TestClient, curator: TestClient, name: Str) {
+  acid = copy curator.send(Server.mineral_tests.list())[3].id
+  id = registered(owner, "{name}'s cube")
+  agree(owner, id, acid)
+  curator.send(Server.trials.start(Seen.of(prospect(curator, id, acid).slot)))
+}
+
+fn play_in_museum(scene: fn()) {
+  play(() => {
+    _ = small_museum()
+    scene()
+  })
 }

@@ -12,7 +12,8 @@ import ./account { signed_in }
 import ./examination
 import ./mineral_tests { details }
 import ./minerals { Cell, MineralDetails }
-import ./prospects
+import ./permissions
+import ./prospects { Prospect }
 import ./records { Description }
 import ./specimens
 import ./trials { Slot }
@@ -61,4 +62,17 @@ pub fn Museum.enter(self, specimen_id: Str, test_id: Str, outcome_id: Int?) {
 // The names of a specimen's candidates.
 pub fn possible(viewer: TestClient, specimen_id: Str) -> Text {
   viewer.send(Server.examination.of(specimen_id)).candidates.map(it => it.name).join(", ")
+}
+
+pub fn Museum.start(self, specimen_id: Str, test_id: Str) {
+  @curator.send(Server.trials.start(@slot(specimen_id, test_id)))
+}
+
+pub fn prospect(viewer: TestClient, specimen_id: Str, test_id: Str) -> Prospect {
+  untried = viewer.send(Server.prospects.list(specimen_id))
+  untried.first_where(it => it.slot.test_id == test_id) else panic("it isn't offered")
+}
+
+pub fn agree(owner: TestClient, specimen_id: Str, test_id: Str) {
+  owner.send(Server.permissions.allow(Seen.of(prospect(owner, specimen_id, test_id))))
 }

@@ -1,6 +1,7 @@
 // The tests that could still be tried on a specimen, and what each might tell us.
-import server/backend { User }
+import server/backend { Now, User }
 import ./access { Visible }
+import ./consent { Standing }
 import ./examination
 import ./minerals
 import ./narrowing
@@ -14,20 +15,37 @@ pub data Branch { key outcome_id: Int, label: Text, names: List<Text> }
 // `blanks` names the candidates that no result can rule out, since the table is blank there.
 pub data Forecast { possible: Int, worst_case: Int, branches: List<Branch>, blanks: List<Text> }
 
-pub data Prospect { slot: Slot, forecast: Forecast }
+// `consent_id` keeps a yes that arrives late from undoing a newer no.
+pub data Prospect { slot: Slot, forecast: Forecast, standing: Standing, consent_id: Text? }
 
 // Gives the most telling tests first.
-export query list(user: User, db: State, id: Text) -> List<Prospect> {
+export query list(user: User, now: Now, db: State, id: Text) -> List<Prospect> {
   specimen = access.specimen(db, user, id)
   possible = candidates(db, specimen)
-  db.tests.all()
-    .values()
-    .filter(test => trials.obstacle(db, specimen.id, test.id) is none)
-    .map(test => Prospect {
-      slot: trials.slot(db, specimen, test),
-      forecast: forecast(possible, test),
-    })
-    .sorted_by(prospect => prospect.forecast.worst_case)
+  tests = db.tests.all().values().filter(test => trials.obstacle(db, id, test.id) is none)
+  tests
+    .map(test => prospect(db, specimen, test, possible, now))
+    .sorted_by(it => it.forecast.worst_case)
+}
+
+pub fn one(db: State, specimen: Visible, test: Test, now: Moment) -> Prospect {
+  prospect(db, specimen, test, candidates(db, specimen), now)
+}
+
+fn prospect(
+  db: State,
+  specimen: Visible,
+  test: Test,
+  possible: [Mineral],
+  now: Moment,
+) -> Prospect {
+  latest = db.consents.get((specimen.id, test.id))
+  Prospect {
+    slot: trials.slot(db, specimen, test),
+    forecast: forecast(possible, test),
+    standing: consent.standing(latest, test, now),
+    consent_id: latest?.id,
+  }
 }
 
 fn candidates(db: State, specimen: Visible) -> List<Mineral> {

@@ -7,6 +7,7 @@ import ./examination
 import ./mineral_tests
 import ./minerals
 import ./people
+import ./permissions
 import ./prospects
 import ./reset
 import ./sample_table
@@ -28,6 +29,7 @@ pub fn add(edit router: backend.Router) {
   mineral_tests.add_routes(edit router)
   minerals.add_routes(edit router)
   people.add_routes(edit router)
+  permissions.add_routes(edit router)
   prospects.add_routes(edit router)
   reset.add_routes(edit router)
   sample_table.add_routes(edit router)

@@ -4,9 +4,11 @@ import server/members
 import server/private_rows { Private }
 import server/saved_state
 import server/store
+import ./consent { Consent }
 import ./records { Specimen, Trial }
 import ./reference { Mineral, Test }
 import ./roles { Role }
+import ./rules
 
 // A form shows the message that follows each `where`.
 pub type UserName = Text
@@ -19,7 +21,8 @@ pub type State {
   pub minerals: store.Table<Text, Mineral> = store.Table(),  // by id
   pub specimens: store.Table<Text, Private<Specimen>, store.InMemory, ByOwner> = store.Table(),
 
-  // By the specimen's id and the test's.
+  // These go by the specimen's id and the test's.
+  pub consents: store.Table<(Text, Text), Consent> = store.Table(),
   pub trials: store.Table<(Text, Text), Trial, store.InMemory, ByResult> = store.Table(),
 }
 
@@ -62,34 +65,39 @@ pub State is saved_state.Stored {
   // nothing is saved.
   fn rules(before: State, after: State, edit tx: saved_state.Tx) {
     // A new table won't compile until it's listed here.
-    State { names, tests, minerals, specimens, trials } = after
+    State { names, trials, tests: _, minerals: _, specimens: _, consents: _ } = after
     is_curator = tx.role >= Role.curator.rank()
 
     only_own_name = names.all_changes(before.names, (member_id, _, _) => member_id == tx.user_id)
     tx.guard_rule("only a curator sets someone else's name", is_curator or only_own_name)
 
-    is_same_table = tests.all_changes(before.tests, (_, _, _) => false)
-      and minerals.all_changes(before.minerals, (_, _, _) => false)
-    kept_table = tx.keeps_rule("only a curator changes the table", is_curator or is_same_table)
+    may_edit_table = is_curator or rules.leaves_table_alone(before, after)
+    kept_table = tx.keeps_rule("only a curator changes the table", may_edit_table)
     proved require kept_table
 
-    counts_revisions = tests.all_changes(before.tests, (_, old_test, new_test) => {
-      previous = old_test else return true
-      edited = new_test else return false
-      edited.revision > previous.revision
-        or (edited.revision == previous.revision and edited.terms == previous.terms)
-    })
-
-    kept_revisions = tx.keeps_rule("a test's terms only change by a new revision", counts_revisions)
+    kept_revisions = tx.keeps_rule(
+      "a test's terms only change by a new revision",
+      rules.counts_revisions(before, after),
+    )
     proved require kept_revisions
 
-    only_own_specimens = specimens.all_changes(before.specimens, (_, old_row, new_row) => {
-      new_row?.owner == tx.user_id and (old_row is none or old_row?.owner == tx.user_id)
-    })
-
-    kept_owners =
-      tx.keeps_rule("a specimen stays its owner's, and only they edit it", only_own_specimens)
+    kept_owners = tx.keeps_rule(
+      "a specimen stays its owner's, and only they edit it",
+      rules.only_owner_edits(before, after, tx.user_id),
+    )
     proved require kept_owners
+
+    kept_answers = tx.keeps_rule(
+      "only the owner allows or refuses a test",
+      rules.only_owner_answers(before, after, tx.user_id, tx.now),
+    )
+    proved require kept_answers
+
+    kept_permission = tx.keeps_rule(
+      "starting a damaging test uses up a current permission",
+      rules.starts_with_permission(before, after, tx.now),
+    )
+    proved require kept_permission
 
     only_curators = trials.all_changes(before.trials, (_, _, _) => is_curator)
     kept_trials = tx.keeps_rule("only a curator starts a test or enters a result", only_curators)

@@ -1,8 +1,10 @@
 // These tests break each rule in `State.rules` on purpose. The mutations never do, so nothing else
 // would notice if a rule were weakened or removed.
+import ./consent { Stance }
 import ./records { Description, Progress }
 import ./reference { Outcome, Terms }
 
+const now = Moment.epoch() + 1_000h
 const yes_or_no: List<Outcome> = [Outcome { id: 1, label: "Yes" }, Outcome { id: 2, label: "No" }]
 
 fn sample_state() -> State {
@@ -23,7 +25,7 @@ fn specimen_of(owner: Str, name: Str) -> Private<Specimen> {
 // everyone else is a member.
 fn broken_by(user_id: Str, before: State, make_edit: fn(edit State)) -> Text {
   role = if user_id == "cora" { Role.curator } else { Role.member }
-  var after = copy before, tx = saved_state.fake_tx(user_id, Moment.epoch(), role.rank())
+  var after = copy before, tx = saved_state.fake_tx(user_id, now, role.rank())
   make_edit(edit after)
   saved_state.run_rules(before, after, edit tx)
   if tx.broken_rule is some(rule) { "{rule.text()}" } else { "" }
@@ -100,4 +102,65 @@ test "the table and the specimens only have results that their test lists" {
   expect broken_by("cora", in_use, db => {
     _ = db.tests.update("magnet", it => it.outcomes.truncate(1))
   }) == "a result that's in use stays listed"
+}
+
+fn set_stance(
+  edit db: State,
+  stance: Stance,
+  age: Duration = 0s,
+  test_id: Str = "scratch",
+  test_revision: Int = 1,
+) {
+  db.consents.put(("cube", test_id), Consent { id: "id", stance, test_revision, at: now - age })
+}
+
+fn with_stance(stance: Stance, age: Duration = 0s, test_id: Str = "scratch") -> State {
+  var db = sample_state()
+  set_stance(edit db, stance, age, test_id)
+  db
+}
+
+test "only the owner allows or refuses a test" {
+  (rule, before) = ("only the owner allows or refuses a test", sample_state())
+  for stance in [Stance.allowed, Stance.refused] {
+    expect broken_by("ann", before, db => set_stance(edit db, stance)) == ""
+    for user in ["bo", "cora"] {
+      expect broken_by(user, before, db => set_stance(edit db, stance)) == rule
+    }
+  }
+
+  expect broken_by("ann", before, db => set_stance(edit db, :allowed, age: 0s - 1h)) == rule
+  expect broken_by("ann", before, db => set_stance(edit db, :allowed, test_revision: 2)) == rule
+  expect broken_by("cora", with_stance(:refused), db => set_stance(edit db, :asked)) == rule
+  expect broken_by("cora", with_stance(:refused), db => db.consents.remove(("cube", "scratch")))
+    == rule
+}
+
+fn scratch(edit db: State, progress: Progress = :under_way) {
+  set_progress(edit db, "scratch", progress)
+  set_stance(edit db, :ended)
+}
+
+test "starting a damaging test uses up a current permission" {
+  (rule, allowed) =
+    ("starting a damaging test uses up a current permission", with_stance(:allowed, 719h))
+  expect broken_by("cora", allowed, db => scratch(edit db)) == ""
+  expect broken_by("cora", allowed, db => scratch(edit db, :gave(1))) == rule
+  expect broken_by("cora", allowed, db => set_progress(edit db, "scratch", :under_way)) == rule
+
+  var reworded = copy allowed, tried = sample_state()
+  reword(edit reworded, revision: 2)
+  scratch(edit tried, :unclear)
+  for before in [
+    sample_state(),
+    with_stance(:asked),
+    with_stance(:allowed, 720h),
+    reworded,
+    tried,
+  ] {
+    expect broken_by("cora", before, db => scratch(edit db)) == rule
+  }
+
+  no_magnet = with_stance(:refused, test_id: "magnet")
+  expect broken_by("cora", no_magnet, db => set_progress(edit db, "magnet", :gave(1))) == rule
 }

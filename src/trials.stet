@@ -1,8 +1,10 @@
-// What a curator does at the bench: entering results, and correcting her mistakes.
+// What a curator does at the bench: starting tests, entering results, and correcting her mistakes.
 import calls { Seen }
 import server/backend { Staff, Tx, User }
 import ./access { Visible }
+import ./consent { Standing }
 import ./mineral_tests
+import ./permissions
 import ./records { Progress, Trial }
 import ./reference { Outcome, Terms, Test }
 import ./state { State }
@@ -30,6 +32,29 @@ pub fn slot(db: State, specimen: Visible, test: Test) -> Slot {
   }
 }
 
+// The curator does this before she touches the specimen. It uses up the owner's permission.
+export mutation start(staff: Staff, edit db: State, edit tx: Tx, seen: Seen<Slot>) {
+  Slot { specimen_id, test_id, .. } = seen.value
+  specimen = access.specimen(db, User.of_staff(staff), specimen_id)
+  test = mineral_tests.find(db, test_id)
+  check_can_try(db, specimen_id, test_id)
+  standing = consent.standing(db.consents.get((specimen_id, test_id)), test, tx.now)
+  if why_not_start(standing) is some(reason) { fail calls.invalid(reason) }
+  seen.check_unchanged(slot(db, specimen, test))
+
+  db.trials.put((specimen_id, test_id), Trial { id: tx.new_id(), progress: :under_way })
+  permissions.set_stance(edit db, edit tx, (specimen_id, test_id), test, :ended)
+}
+
+table why_not_start(standing: Standing) -> Str? {
+  :allowed(_)          => none
+  :not_needed          => "That test leaves no mark, so just enter its result."
+  :not_asked or :asked => "Don't start. The owner hasn't allowed that test."
+  :refused             => "Don't start. The owner has refused that test."
+  :expired             => "Don't start. The owner's permission has run out."
+  :reworded            => "Don't start. That test has been reworded since the owner allowed it."
+}
+
 // Enters a result or corrects one. `outcome_id` is none if there was no clear result.
 export mutation enter_result(
   staff: Staff,
@@ -46,8 +71,8 @@ export mutation enter_result(
   earlier = db.trials.get((specimen_id, test_id))
   if earlier is none {
     check_can_try(db, specimen_id, test_id)
-    if test.leaves_mark() {
-      fail calls.invalid("That test leaves a mark, so start it first, with the owner's permission.")
+    if consent.is_needed(db.consents.get((specimen_id, test_id)), test) {
+      fail calls.invalid("That test needs the owner's permission, so start it first.")
     }
   }
 
@@ -68,6 +93,10 @@ export mutation strike_out(staff: Staff, edit db: State, seen: Seen<Slot>) {
 // Says why this test can't be tried on this specimen now, whatever its owner says.
 pub fn obstacle(db: State, specimen_id: Str, test_id: Str) -> Text? {
   if db.tests.get(test_id)?.is_retired != false { return "The museum no longer offers that test." }
+  already_tried(db, specimen_id, test_id)
+}
+
+pub fn already_tried(db: State, specimen_id: Str, test_id: Str) -> Text? {
   match db.trials.get((specimen_id, test_id))?.progress {
     some(:under_way) => "That test has already been started."
     some(:gave(_)) => "That test has already been carried out."

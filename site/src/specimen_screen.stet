@@ -8,7 +8,7 @@ import ./candidates { Candidates }
 import ./layout { Shell }
 import ./results { Results }
 import ./specimen_editor { SpecimenEditor }
-import ./untried { Untried }
+import ./untried { OpenQuestions, UnderWay, Untried, Viewer }
 
 view SpecimenScreen(id: Text) at "/specimens/{id}" in Shell {
   live specimen = await Server.specimens.one(id)
@@ -23,10 +23,15 @@ view SpecimenScreen(id: Text) at "/specimens/{id}" in Shell {
       <p>"Label {@specimen.label} · {@specimen.owner_name}"</p>
     </hgroup>
   </header>
+  if @specimen.is_mine { <OpenQuestions untried={@untried}/> }
   <div class="workspace">
     <div>
       <Candidates exam={@exam}/>
-      <Untried untried={@untried} is_curator={@is_curator}/>
+      <UnderWay steps={@exam.steps} is_curator={@is_curator}/>
+      <Untried
+        untried={@untried}
+        viewer={Viewer { is_owner: @specimen.is_mine, is_curator: @is_curator }}
+      />
     </div>
     <div>
       <Results exam={@exam} is_curator={@is_curator}/>

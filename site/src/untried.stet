@@ -1,34 +1,81 @@
-// The tests that could still be tried on a specimen.
+// The tests that are under way on a specimen, and those that could still be tried.
+import ../../src/examination { Step }
 import ../../src/prospects { Prospect }
-import ./forecast { Branches, WorstCase }
+import ./consent_controls { CuratorButtons, OwnerButtons, StandingBadge, StandingNote }
+import ./forecast { Branches, WorstCase, can_tell_apart }
 import ./results { ResultMenu }
 import ./terms { TermsText }
 
-pub view Untried(untried: [Prospect], is_curator: Bool) {
-  live harmless = untried.filter(prospect => prospect.slot.terms.mark is none)
-  live damaging = untried.filter(prospect => prospect.slot.terms.mark is not none)
+// A curator may own a specimen herself, and then has both sides' buttons.
+pub data Viewer { is_owner: Bool, is_curator: Bool }
 
-  <Group title="Harmless tests still to try" listed={@harmless} is_curator={is_curator}/>
-  <Group title="Tests that leave a mark" listed={@damaging} is_curator={is_curator}/>
+// Tells an owner that there are questions for them further down.
+pub view OpenQuestions(untried: [Prospect]) {
+  live names = untried.filter(it => it.standing == :asked).map(it => it.slot.terms.name)
+
+  if @names.is_empty() { return }
+  <div class="alert warning banner" role="status">
+    <span>"A curator is asking for your permission: " <strong>{@names.join(", ")}</strong></span>
+    <a href="#damaging">"See what it would tell us"</a>
+  </div>
 }
 
-view Group(title: Str, listed: [Prospect], is_curator: Bool) {
+pub view UnderWay(steps: [Step], is_curator: Bool) {
+  for step in steps.filter(it => it.slot.progress == :under_way) key step.slot.test_id {
+    <div class="alert primary banner" role="status">
+      <span>"{step.slot.terms.name} is under way."</span>
+      if is_curator {
+        <ResultMenu slot={step.slot} verb="Enter result" class="primary"/>
+      }
+    </div>
+  }
+}
+
+pub view Untried(untried: [Prospect], viewer: Viewer) {
+  live harmless = untried.filter(prospect => prospect.slot.terms.mark is none)
+  live damaging = untried.filter(prospect => prospect.slot.terms.mark is not none)
+  live has_alternative =
+    @harmless.any(it => it.slot.progress is none and can_tell_apart(it.forecast))
+
+  <Group title="Harmless tests still to try" listed={@harmless} viewer={viewer}/>
+  <Group
+    id="damaging"
+    title="Tests that leave a mark"
+    listed={@damaging}
+    viewer={viewer}
+    has_alternative={@has_alternative}
+  />
+}
+
+view Group(
+  title: Str,
+  listed: [Prospect],
+  viewer: Viewer,
+  has_alternative: Bool = false,
+  ...section,
+) {
   if listed.is_empty() { return }
-  <section class="panel" aria-label={title}>
+  <section class="panel" aria-label={title} ...>
     <h2>{title}</h2>
     <div class="cards">
       for prospect in listed key prospect.slot.test_id {
-        <ProspectCard prospect={prospect} is_curator={is_curator}/>
+        <ProspectCard prospect={prospect}>
+          if viewer.is_owner and prospect.standing != :not_needed {
+            <OwnerButtons prospect={prospect} has_alternative={has_alternative}/>
+          }
+          if viewer.is_curator { <CuratorButtons prospect={prospect}/> }
+        </ProspectCard>
       }
     </div>
   </section>
 }
 
-view ProspectCard(prospect: Prospect, is_curator: Bool) {
+// Its children are its buttons.
+view ProspectCard(prospect: Prospect, children: view()) {
   live terms = prospect.slot.terms
 
-  <article class="card prospect" aria-label={@terms.name}>
-    <div class="row"><h3>{@terms.name}</h3></div>
+  <article class="card prospect" class.asked={prospect.standing == :asked} aria-label={@terms.name}>
+    <div class="row"><h3>{@terms.name}</h3><StandingBadge standing={prospect.standing}/></div>
     <WorstCase forecast={prospect.forecast}/>
     <TermsText terms={@terms}/>
     if prospect.slot.progress == :unclear { <p>"The last attempt gave no clear result."</p> }
@@ -36,8 +83,7 @@ view ProspectCard(prospect: Prospect, is_curator: Bool) {
       <summary>"What each result would leave"</summary>
       <Branches forecast={prospect.forecast}/>
     </details>
-    if is_curator and @terms.mark is none {
-      <div class="row actions"><ResultMenu slot={prospect.slot} verb="Enter result"/></div>
-    }
+    <StandingNote standing={prospect.standing}/>
+    <div class="row actions">children()</div>
   </article>
 }

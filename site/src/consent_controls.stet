@@ -1,0 +1,125 @@
+// Where a test stands with the owner, and the buttons with which each side moves that on.
+import calls
+import locale
+import widgets/dialog
+import widgets/toasts
+import ../../share/permission { permission_days }
+import ../../src/consent { Standing }
+import ../../src/permissions
+import ../../src/prospects { Prospect }
+import ../../src/trials
+import ./forecast { Branches, WorstCase }
+import ./results { ResultMenu }
+import ./terms { TermsText }
+
+pub view StandingBadge(standing: Standing) {
+  match standing {
+    :not_needed | :not_asked => {}
+    :asked => <span class="badge warning">"Permission requested"</span>
+    :allowed(_) => <span class="badge success">"Allowed"</span>
+    :refused => <span class="badge danger">"Refused"</span>
+    :expired | :reworded => <span class="badge">"Permission lapsed"</span>
+  }
+}
+
+pub view StandingNote(standing: Standing) {
+  note: Text = match standing {
+    :allowed(until) => "Allowed once, until {locale.date_time(until)}."
+    :expired => "The permission wasn't used within {permission_days} days."
+    :reworded => "This test has been reworded since it was allowed."
+    else => return
+  }
+
+  <p class="standing">{note}</p>
+}
+
+// `has_alternative` says that a harmless test might still narrow things down.
+pub view OwnerButtons(prospect: Prospect, has_alternative: Bool) {
+  live slot = prospect.slot
+  live is_allowed = prospect.standing is :allowed(_)
+  var is_deciding = false
+
+  if not @is_allowed {
+    <button aria-label="Allow {@slot.terms.name}" on.click={@is_deciding = true}>"Allow…"</button>
+  }
+  if prospect.standing != :refused {
+    verb = if @is_allowed { "Take back" } else { "Refuse" }
+    <button
+      aria-label="{verb} {@slot.terms.name}"
+      on.click={await Server.permissions.refuse(@slot.specimen_id, @slot.test_id)}
+    >
+      {verb}
+    </button>
+  }
+  if @is_deciding {
+    <AllowDialog
+      prospect={prospect}
+      has_alternative={has_alternative}
+      on.close={@is_deciding = false}
+    />
+  }
+}
+
+// This shows all that the decision rests on, so only a change after it opens has to stop a yes.
+view AllowDialog(prospect: Prospect, has_alternative: Bool, on.close) {
+  live decision = calls.deciding_on(prospect)
+
+  <dialog.Dialog aria-label="Allow this test?" class="editor" on.close={on.close()}>
+    <div class="panel">
+      <h2>"{prospect.slot.terms.name}: may we?"</h2>
+      <TermsText terms={prospect.slot.terms}/>
+      <WorstCase forecast={prospect.forecast}/>
+      <Branches forecast={prospect.forecast}/>
+      if has_alternative {
+        <p class="alert">
+          "A harmless test might still narrow it down, so you may prefer to wait."
+        </p>
+      }
+      <p>
+        "You'd be allowing one attempt in the next {permission_days} days, which might not give a clear result. You can take that back until the test is started."
+      </p>
+      <div class="row">
+        <button class="end" autofocus on.click={on.close()}>"Not now"</button>
+        <button
+          class="primary"
+          on.click={
+            await Server.permissions.allow(@decision.seen)
+            on.close()
+          }
+        >
+          "Allow this test"
+        </button>
+      </div>
+    </div>
+  </dialog.Dialog>
+}
+
+pub view CuratorButtons(prospect: Prospect) {
+  live slot = prospect.slot
+  live decision = calls.deciding_on(@slot)
+
+  match prospect.standing {
+    :not_needed => <ResultMenu slot={@slot} verb="Enter result"/>
+    :asked | :refused => {}
+    :allowed(_) => {
+      <button
+        class="primary"
+        aria-label="Start {@slot.terms.name}"
+        on.click={
+          await Server.trials.start(@decision.seen)
+          toasts.show("The permission is current. Go ahead.", kind: :success)
+        }
+      >
+        "Start the test"
+      </button>
+    }
+    :not_asked | :expired | :reworded => {
+      <button
+        aria-label="Ask the owner about {@slot.terms.name}"
+        on.click={await Server.permissions.ask(@slot.specimen_id, @slot.test_id)}
+      >
+        "Ask the owner"
+      </button>
+    }
+  }
+}

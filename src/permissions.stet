@@ -1,0 +1,62 @@
+// Asking for permission to mark a specimen, and giving or refusing it.
+import calls { Seen }
+import server/backend { Staff, Tx, User }
+import ./access
+import ./consent { Consent, Stance }
+import ./mineral_tests
+import ./prospects { Prospect }
+import ./reference { Test }
+import ./state { State }
+import ./trials
+
+export mutation ask(staff: Staff, edit db: State, edit tx: Tx, specimen_id: Text, test_id: Text) {
+  specimen = access.specimen(db, User.of_staff(staff), specimen_id)
+  test = mineral_tests.find(db, test_id)
+  check_is_open_question(db, specimen_id, test_id)
+  match consent.standing(db.consents.get((specimen.id, test_id)), test, tx.now) {
+    :asked => return
+    :allowed(_) => fail calls.invalid("The owner has already allowed that test.")
+    :refused =>
+      fail calls.invalid("The owner has refused that test, and only they can change that.")
+    else => set_stance(edit db, edit tx, (specimen_id, test_id), test, :asked)
+  }
+}
+
+// The owner agrees to the terms and the figures that they saw, so it's refused if any has changed.
+export mutation allow(user: User, edit db: State, edit tx: Tx, seen: Seen<Prospect>) {
+  (specimen_id, test_id) = (seen.value.slot.specimen_id, seen.value.slot.test_id)
+  specimen = access.own_specimen(db, user, specimen_id)
+  test = mineral_tests.find(db, test_id)
+  check_is_open_question(db, specimen_id, test_id)
+  seen.check_unchanged(prospects.one(db, specimen, test, tx.now))
+  set_stance(edit db, edit tx, (specimen_id, test_id), test, :allowed)
+}
+
+// This also takes back a permission. It has no `Seen`, since a no has to count even if it comes
+// from a screen that's out of date.
+export mutation refuse(user: User, edit db: State, edit tx: Tx, specimen_id: Text, test_id: Text) {
+  specimen = access.own_specimen(db, user, specimen_id)
+  test = mineral_tests.find(db, test_id)
+  if db.consents.get((specimen.id, test_id))?.stance == :refused { return }
+  if trials.already_tried(db, specimen_id, test_id) is some(reason) { fail calls.invalid(reason) }
+  set_stance(edit db, edit tx, (specimen_id, test_id), test, :refused)
+}
+
+fn check_is_open_question(db: State, specimen_id: Str, test_id: Str) {
+  trials.check_can_try(db, specimen_id, test_id)
+  if not consent.is_needed(
+    db.consents.get((specimen_id, test_id)),
+    mineral_tests.find(db, test_id),
+  ) {
+    fail calls.invalid("That test leaves no mark, so it needs no permission.")
+  }
+}
+
+pub fn set_stance(edit db: State, edit tx: Tx, key: (Text, Text), test: Test, stance: Stance) {
+  db.consents.put(key, Consent {
+    id: tx.new_id(),
+    stance,
+    test_revision: test.revision,
+    at: tx.now,
+  })
+}

@@ -1,0 +1,208 @@
+import calls { Edit }
+import tasks
+import test_tabs { css }
+import server/scenarios { becomes_true, kill, start, wait }
+import ./account { joined, signed_in }
+import ./main { play }
+import ./mineral_tests { details }
+import ./museum { Museum, agree, possible, prospect, registered, small_museum }
+
+with scenarios
+
+test "a permission is good for one attempt, at one test, on one specimen" {
+  play(() => {
+    (museum, ann) = (small_museum(), joined("ann"))
+    (cube, other) = (registered(ann, "Cube"), registered(ann, "Other"))
+    not_allowed = "Don't start. The owner hasn't allowed that test."
+    museum.curator.send(Server.permissions.ask(cube, museum.streak))
+    expect museum.start(cube, museum.streak) fails e and e.message == not_allowed
+
+    agree(ann, cube, museum.streak)
+    expect museum.start(other, museum.streak) fails e and e.message == not_allowed
+    expect museum.start(cube, museum.acid) fails e and e.message == not_allowed
+    museum.start(cube, museum.streak)
+    expect museum.start(cube, museum.streak) fails e and e.message.contains("already been started")
+    museum.enter(cube, museum.streak, none)
+    expect museum.start(cube, museum.streak) fails e and e.message == not_allowed
+
+    agree(ann, cube, museum.streak)
+    museum.start(cube, museum.streak)
+    museum.enter(cube, museum.streak, 2)
+    expect possible(ann, cube) == "Hematite, Quartz"
+  })
+}
+
+test "nobody can answer for the owner" {
+  play(() => {
+    (museum, ann, bo) = (small_museum(), joined("ann"), joined("bo"))
+    cube = registered(ann, "Cube")
+    yes = Server.permissions.allow(Seen.of(prospect(ann, cube, museum.acid)))
+    for answer in [yes, Server.permissions.refuse(cube, museum.acid)] {
+      expect museum.curator.send(answer) fails e and e.kind is :forbidden
+      expect bo.send(answer) fails e and e.kind is :not_found
+    }
+  })
+}
+
+test "a permission that's taken back stays so, through a late yes and a restart" {
+  play(() => {
+    (museum, ann) = (small_museum(), joined("ann"))
+    cube = registered(ann, "Cube")
+    no = Server.permissions.refuse(cube, museum.acid)
+    ann.send(no)
+    late_yes = Server.permissions.allow(Seen.of(prospect(ann, cube, museum.acid)))
+    agree(ann, cube, museum.acid)
+    ann.send(no)
+    kill()
+    start([])
+    expect ann.send(late_yes) fails e and e.code == "changed_elsewhere"
+    expect museum.start(cube, museum.acid) fails e and e.message.contains("has refused")
+    expect museum.curator.send(Server.permissions.ask(cube, museum.acid)) fails e
+      and e.message.contains("only they can change that")
+  })
+}
+
+test "a permission runs out after 30 days" {
+  set_time_limit(2m)
+  play(() => {
+    var museum = small_museum()
+    ann = joined("ann")
+    cube = registered(ann, "Cube")
+    for test_id in [museum.streak, museum.acid] { agree(ann, cube, test_id) }
+    kill()
+    wait(719h)
+    start([])
+    museum.curator = signed_in("admin")
+    museum.start(cube, museum.streak)
+    wait(1h)
+    expect museum.start(cube, museum.acid) fails e and e.message.contains("has run out")
+  })
+}
+
+fn reword_acid(museum: Museum, from: Str?, to: Str?) {
+  change =
+    Edit.of(details("Acid", from, ["Fizz", "No fizz"]), details("Acid", to, ["Fizz", "No fizz"]))
+  _ = museum.curator.send(Server.mineral_tests.update(museum.acid, change))
+}
+
+test "rewording a test ends its permissions, even if it's worded back" {
+  play(() => {
+    (museum, ann) = (small_museum(), joined("ann"))
+    (cube, other) = (registered(ann, "Cube"), registered(ann, "Other"))
+    agree(ann, cube, museum.acid)
+    yes_to_a_spot = Server.permissions.allow(Seen.of(prospect(ann, other, museum.acid)))
+    reword_acid(museum, "A dull spot", "A hole")
+    expect ann.send(yes_to_a_spot) fails e and e.code == "changed_elsewhere"
+    reword_acid(museum, "A hole", "A dull spot")
+    expect museum.start(cube, museum.acid) fails e and e.message.contains("has been reworded")
+  })
+}
+
+test "calling a test harmless doesn't get round a refusal" {
+  play(() => {
+    (museum, ann) = (small_museum(), joined("ann"))
+    cube = registered(ann, "Cube")
+    ann.send(Server.permissions.refuse(cube, museum.acid))
+    reword_acid(museum, "A dull spot", none)
+    expect museum.enter(cube, museum.acid, 1) fails e and e.message.contains("owner's permission")
+    agree(ann, cube, museum.acid)
+    museum.enter(cube, museum.acid, 1)
+  })
+}
+
+test "if an owner says no just as the curator starts, exactly one of them succeeds" {
+  play(() => {
+    (museum, ann) = (small_museum(), joined("ann"))
+    cube = registered(ann, "Cube")
+    agree(ann, cube, museum.acid)
+    rivals = [
+      (copy museum.curator, Server.trials.start(museum.slot(cube, museum.acid))),
+      (copy ann, Server.permissions.refuse(cube, museum.acid)),
+    ]
+    simulate(only: [], () => {
+      replies = tasks.map_index(2, i => rivals[i].0.post_call(rivals[i].1))
+      if museum.slot(cube, museum.acid).value.progress == :under_way {
+        expect replies[0].status() == 200 and replies[1].contains("already been started")
+      } else {
+        expect replies[0].contains("has refused") and replies[1].status() == 200
+      }
+    })
+  })
+}
+
+// ## Through the page
+
+test "a curator asks, the owner allows one test and refuses another, and she runs it"
+    with test_tabs {
+  play(() => {
+    (museum, ann) = (small_museum(), joined("ann"))
+    address = "/specimens/{registered(ann, "Cube")}"
+    (home, bench) = (ann.open_tab(address), museum.curator.open_tab(address))
+    for name in ["Streak", "Acid"] { bench.click("Ask the owner about {name}") }
+    expect not bench.is_visible("Start Acid") and not bench.is_visible("Allow Acid")
+    expect becomes_true(15s, () => home.texts(css(".banner strong")) == ["Streak, Acid"])
+
+    home.click("Refuse Streak")
+    home.click("Allow Acid")
+    expect home.has_text(css("dialog"), "A dull spot")
+    expect home.has_text(css("dialog"), "you may prefer to wait")
+    expect home.texts(css("dialog .worst-case strong")) == ["4 of 5"]
+    home.click("Allow this test")
+    expect home.texts(css(".prospect .badge")) == ["Refused", "Allowed"]
+    expect home.has_text(css(".standing"), "Mar 31, 2027") and not home.is_visible("Start Acid")
+
+    expect becomes_true(15s, () => bench.is_visible("Start Acid"))
+    bench.click("Start Acid")
+    expect bench.is_visible("The permission is current. Go ahead.")
+    expect becomes_true(15s, () => home.is_visible("Acid is under way."))
+    for label in ["Enter result: Acid", "Fizz"] { bench.click(label) }
+    expect becomes_true(15s, () => home.is_visible("Only Calcite is still possible"))
+  })
+}
+
+test "a curator whose screen is behind is told not to start" with test_tabs {
+  play(() => {
+    (museum, ann) = (small_museum(), joined("ann"))
+    cube = registered(ann, "Cube")
+    agree(ann, cube, museum.acid)
+    (home, bench) =
+      (ann.open_tab("/specimens/{cube}"), museum.curator.open_tab("/specimens/{cube}"))
+    bench.set_network(:late_request(2s))
+    bench.click("Start Acid")
+    home.click("Take back Acid")
+    expect becomes_true(
+      15s,
+      () => bench.is_visible("Don't start. The owner has refused that test."),
+    )
+    expect not bench.is_visible("The permission is current. Go ahead.")
+  })
+}
+
+test "an owner who takes back a permission too late is told so" with test_tabs {
+  play(() => {
+    (museum, ann) = (small_museum(), joined("ann"))
+    cube = registered(ann, "Cube")
+    agree(ann, cube, museum.acid)
+    home = ann.open_tab("/specimens/{cube}")
+    home.set_network(:late_request(2s))
+    home.click("Take back Acid")
+    museum.start(cube, museum.acid)
+    expect becomes_true(15s, () => home.is_visible("That test has already been started."))
+  })
+}
+
+test "a yes is stopped once if the figures change while the owner is reading" with test_tabs {
+  play(() => {
+    (museum, ann) = (small_museum(), joined("ann"))
+    cube = registered(ann, "Cube")
+    home = ann.open_tab("/specimens/{cube}")
+    home.click("Allow Acid")
+    museum.enter(cube, museum.luster, 2)
+    expect becomes_true(15s, () => home.texts(css("dialog .worst-case strong")) == ["1 of 2"])
+    expect not home.has_text(css("dialog"), "you may prefer to wait")
+    home.click("Allow this test")
+    expect prospect(ann, cube, museum.acid).standing == :not_asked
+    home.click("Allow this test")
+    expect prospect(ann, cube, museum.acid).standing is :allowed(_)
+  })
+}

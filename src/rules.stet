@@ -1,0 +1,62 @@
+// The conditions that `State.rules` puts on every change. They're written apart from the checks
+// that the mutations make, so that a mistake in one is caught by the other.
+import ../share/permission { permission_days }
+import ./records { Trial }
+import ./state { State }
+
+pub fn leaves_table_alone(before: State, after: State) -> Bool {
+  after.tests.all_changes(before.tests, (_, _, _) => false)
+    and after.minerals.all_changes(before.minerals, (_, _, _) => false)
+}
+
+// A permission names a revision, so an earlier one must never come back.
+pub fn counts_revisions(before: State, after: State) -> Bool {
+  after.tests.all_changes(before.tests, (_, old_test, new_test) => {
+    previous = old_test else return true
+    edited = new_test else return false
+    edited.revision > previous.revision
+      or (edited.revision == previous.revision and edited.terms == previous.terms)
+  })
+}
+
+pub fn only_owner_edits(before: State, after: State, user_id: Str) -> Bool {
+  after.specimens.all_changes(before.specimens, (_, old_row, new_row) => {
+    new_row?.owner == user_id and (old_row is none or old_row?.owner == user_id)
+  })
+}
+
+pub fn only_owner_answers(before: State, after: State, user_id: Str, now: Moment) -> Bool {
+  after.consents.all_changes(before.consents, (key, old_word, new_word) => {
+    word = new_word else return false
+    is_owner = before.specimens.get(key.0)?.owner == user_id
+    match word.stance {
+      :allowed =>
+        is_owner and word.at == now and before.tests.get(key.1)?.revision == word.test_revision
+      :refused => is_owner
+      :asked | :ended => old_word?.stance != :refused
+    }
+  })
+}
+
+pub fn starts_with_permission(before: State, after: State, now: Moment) -> Bool {
+  after.trials.all_changes(before.trials, (key, old_trial, new_trial) => {
+    if not is_new_attempt(old_trial, new_trial) { return true }
+    test = after.tests.get(key.1) else return false
+    latest = before.consents.get(key)
+    if test.terms.mark is none { return latest?.stance != :refused }
+
+    latest is some(word)
+      and word.stance == :allowed
+      and word.test_revision == test.revision
+      and now < word.at + 24h * permission_days
+      and new_trial?.progress == :under_way
+      and after.consents.get(key)?.stance == :ended
+  })
+}
+
+// Any other change to a trial enters its result, corrects that or strikes it out.
+fn is_new_attempt(old_trial: Trial?, new_trial: Trial?) -> Bool {
+  trial = new_trial else return false
+  earlier = old_trial else return true
+  trial.id != earlier.id or (trial.progress == :under_way and earlier.progress != :under_way)
+}
