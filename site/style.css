@@ -70,6 +70,10 @@ dialog.editor { width: 38rem }
 .prospect details { padding: 0; border: 0; font-size: .8125rem }
 .prospect summary { padding-block: .25rem; color: var(--muted-foreground) }
 
+.history { display: grid; gap: .75rem; padding: 0; list-style: none }
+.history li, .history p { margin: 0 }
+.history blockquote { margin: .25rem 0; padding: .5rem .625rem; border: 0; border-radius: var(--radius); background: var(--muted); color: inherit }
+
 /* Signing in */
 .sign-in { width: 100%; max-width: 24rem; margin-inline: auto }
 .signed-out { visibility: hidden }

@@ -3,6 +3,7 @@ import calls { Seen }
 import server/backend { Staff, Tx, User }
 import ./access
 import ./consent { Consent, Stance }
+import ./history
 import ./mineral_tests
 import ./prospects { Prospect }
 import ./reference { Test }
@@ -18,8 +19,11 @@ export mutation ask(staff: Staff, edit db: State, edit tx: Tx, specimen_id: Text
     :allowed(_) => fail calls.invalid("The owner has already allowed that test.")
     :refused =>
       fail calls.invalid("The owner has refused that test, and only they can change that.")
-    else => set_stance(edit db, edit tx, (specimen_id, test_id), test, :asked)
+    else => {}
   }
+
+  set_stance(edit db, edit tx, (specimen_id, test_id), test, :asked)
+  history.record(edit db, edit tx, specimen, :asked(test.terms.name))
 }
 
 // The owner agrees to the terms and the figures that they saw, so it's refused if any has changed.
@@ -30,6 +34,7 @@ export mutation allow(user: User, edit db: State, edit tx: Tx, seen: Seen<Prospe
   check_is_open_question(db, specimen_id, test_id)
   seen.check_unchanged(prospects.one(db, specimen, test, tx.now))
   set_stance(edit db, edit tx, (specimen_id, test_id), test, :allowed)
+  history.record(edit db, edit tx, specimen, :allowed(test.terms))
 }
 
 // This also takes back a permission. It has no `Seen`, since a no has to count even if it comes
@@ -40,6 +45,7 @@ export mutation refuse(user: User, edit db: State, edit tx: Tx, specimen_id: Tex
   if db.consents.get((specimen.id, test_id))?.stance == :refused { return }
   if trials.already_tried(db, specimen_id, test_id) is some(reason) { fail calls.invalid(reason) }
   set_stance(edit db, edit tx, (specimen_id, test_id), test, :refused)
+  history.record(edit db, edit tx, specimen, :refused(test.terms.name))
 }
 
 fn check_is_open_question(db: State, specimen_id: Str, test_id: Str) {

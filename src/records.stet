@@ -1,5 +1,5 @@
 // What the museum keeps about each specimen. Only its owner and the curators may see any of it.
-import ./reference { Caption, Name, Paragraph, Test }
+import ./reference { Caption, Name, Paragraph, Terms, Test }
 
 // What the owner says about it.
 pub data Description { name: Name, found_at: Caption = "", notes: Paragraph = "" }
@@ -19,3 +19,20 @@ pub fn Progress.in_words(self, test: Test) -> Text {
 
 // The latest attempt at one test on one specimen. Ids sort in the order that attempts began.
 pub data Trial { id: Text, progress: Progress }
+
+pub type Message = Text
+  where not it.is_blank() and it.char_count() <= 2_000, "Write a message of up to 2,000 characters."
+
+// An event keeps names and results in the words of the time, since the table may change later.
+pub type Event =
+  | registered
+  | message(Message)
+  | asked(test: Text)
+  | allowed(Terms)
+  | refused(test: Text)
+  | started(test: Text)
+  | entered(test: Text, words: Text)
+  | corrected(test: Text, was: Text, words: Text)
+  | struck_out(test: Text)
+
+pub data Entry { at: Moment, author_id: Text, event: Event }

@@ -4,6 +4,7 @@ import server/http
 import ./account
 import ./account_mail
 import ./examination
+import ./history
 import ./mineral_tests
 import ./minerals
 import ./people
@@ -26,6 +27,7 @@ pub fn config() -> http.Config {
 pub fn add(edit router: backend.Router) {
   account.add_routes(edit router)
   examination.add_routes(edit router)
+  history.add_routes(edit router)
   mineral_tests.add_routes(edit router)
   minerals.add_routes(edit router)
   people.add_routes(edit router)

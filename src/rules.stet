@@ -60,3 +60,13 @@ fn is_new_attempt(old_trial: Trial?, new_trial: Trial?) -> Bool {
   earlier = old_trial else return true
   trial.id != earlier.id or (trial.progress == :under_way and earlier.progress != :under_way)
 }
+
+pub fn keeps_history(before: State, after: State) -> Bool {
+  after.history.all_old_rows(before.history, _ => false)
+    and after.trials.all_changes(before.trials, (key, _, _) => adds_entry(before, after, key.0))
+    and after.consents.all_changes(before.consents, (key, _, _) => adds_entry(before, after, key.0))
+}
+
+fn adds_entry(before: State, after: State, specimen_id: Str) -> Bool {
+  after.history.count_under(specimen_id) > before.history.count_under(specimen_id)
+}

@@ -4,6 +4,7 @@ import server/backend { Tx, User }
 import server/private_rows { Private }
 import ./access { Visible }
 import ./account
+import ./history
 import ./records { Description, Specimen }
 import ./state { State }
 
@@ -32,6 +33,7 @@ export mutation register(
 ) -> Text {
   id = tx.new_id()
   db.specimens.insert(id, Private(user.id, Specimen { description, registered_at: tx.now }))
+  history.record(edit db, edit tx, access.specimen(db, user, id), :registered)
   id
 }
 

@@ -5,7 +5,7 @@ import server/private_rows { Private }
 import server/saved_state
 import server/store
 import ./consent { Consent }
-import ./records { Specimen, Trial }
+import ./records { Entry, Specimen, Trial }
 import ./reference { Mineral, Test }
 import ./roles { Role }
 import ./rules
@@ -24,6 +24,9 @@ pub type State {
   // These go by the specimen's id and the test's.
   pub consents: store.Table<(Text, Text), Consent> = store.Table(),
   pub trials: store.Table<(Text, Text), Trial, store.InMemory, ByResult> = store.Table(),
+
+  // By the specimen's id and the entry's.
+  pub history: store.Table<(Text, Text), Private<Entry>> = store.Table(),
 }
 
 pub data ByOwner { owner: store.Index<Text> }
@@ -65,7 +68,7 @@ pub State is saved_state.Stored {
   // nothing is saved.
   fn rules(before: State, after: State, edit tx: saved_state.Tx) {
     // A new table won't compile until it's listed here.
-    State { names, trials, tests: _, minerals: _, specimens: _, consents: _ } = after
+    State { names, trials, tests: _, minerals: _, specimens: _, consents: _, history: _ } = after
     is_curator = tx.role >= Role.curator.rank()
 
     only_own_name = names.all_changes(before.names, (member_id, _, _) => member_id == tx.user_id)
@@ -102,6 +105,12 @@ pub State is saved_state.Stored {
     only_curators = trials.all_changes(before.trials, (_, _, _) => is_curator)
     kept_trials = tx.keeps_rule("only a curator starts a test or enters a result", only_curators)
     proved require kept_trials
+
+    kept_history = tx.keeps_rule(
+      "the history is complete, and is never rewritten",
+      rules.keeps_history(before, after),
+    )
+    proved require kept_history
   }
 
   // These are also tested on all the rows when a new release starts.

@@ -72,6 +72,7 @@ test "a specimen stays its owner's, and only they edit it" {
 
 fn set_progress(edit db: State, test_id: Str, progress: Progress, id: Str = "first") {
   db.trials.put(("cube", test_id), Trial { id, progress })
+  add_entry(edit db)
 }
 
 test "only a curator starts a test or enters a result" {
@@ -112,6 +113,7 @@ fn set_stance(
   test_revision: Int = 1,
 ) {
   db.consents.put(("cube", test_id), Consent { id: "id", stance, test_revision, at: now - age })
+  add_entry(edit db)
 }
 
 fn with_stance(stance: Stance, age: Duration = 0s, test_id: Str = "scratch") -> State {
@@ -163,4 +165,23 @@ test "starting a damaging test uses up a current permission" {
 
   no_magnet = with_stance(:refused, test_id: "magnet")
   expect broken_by("cora", no_magnet, db => set_progress(edit db, "magnet", :gave(1))) == rule
+}
+
+fn add_entry(edit db: State) {
+  entry = Entry { at: now, author_id: "ann", event: :registered }
+  db.history.put(("cube", "{db.history.size()}"), Private("ann", entry))
+}
+
+test "the history is complete, and is never rewritten" {
+  rule = "the history is complete, and is never rewritten"
+  expect broken_by("cora", with_stance(:asked), db => db.history.remove(("cube", "0"))) == rule
+  expect rule == broken_by("cora", sample_state(), db => {
+    if each(true, false) {
+      set_stance(edit db, :asked)
+    } else {
+      set_progress(edit db, "magnet", :unclear)
+    }
+
+    db.history.remove(("cube", "0"))
+  })
 }

@@ -3,9 +3,10 @@ import calls { Seen }
 import server/backend { Staff, Tx, User }
 import ./access { Visible }
 import ./consent { Standing }
+import ./history
 import ./mineral_tests
 import ./permissions
-import ./records { Progress, Trial }
+import ./records { Event, Progress, Trial }
 import ./reference { Outcome, Terms, Test }
 import ./state { State }
 
@@ -44,6 +45,7 @@ export mutation start(staff: Staff, edit db: State, edit tx: Tx, seen: Seen<Slot
 
   db.trials.put((specimen_id, test_id), Trial { id: tx.new_id(), progress: :under_way })
   permissions.set_stance(edit db, edit tx, (specimen_id, test_id), test, :ended)
+  history.record(edit db, edit tx, specimen, :started(test.terms.name))
 }
 
 table why_not_start(standing: Standing) -> Str? {
@@ -77,17 +79,20 @@ export mutation enter_result(
   }
 
   progress = as_progress(test, outcome_id)
+  if earlier?.progress == progress { return }
   db.trials.put((specimen_id, test_id), Trial { id: earlier?.id else tx.new_id(), progress })
+  history.record(edit db, edit tx, specimen, result_event(test, earlier?.progress, progress))
 }
 
 // For a test that wasn't really carried out, as when its result was meant for another specimen.
-export mutation strike_out(staff: Staff, edit db: State, seen: Seen<Slot>) {
+export mutation strike_out(staff: Staff, edit db: State, edit tx: Tx, seen: Seen<Slot>) {
   Slot { specimen_id, test_id, .. } = seen.value
   specimen = access.specimen(db, User.of_staff(staff), specimen_id)
   test = mineral_tests.find(db, test_id)
   if not db.trials.has((specimen_id, test_id)) { return }
   seen.check_unchanged(slot(db, specimen, test))
   db.trials.remove((specimen_id, test_id))
+  history.record(edit db, edit tx, specimen, :struck_out(test.terms.name))
 }
 
 // Says why this test can't be tried on this specimen now, whatever its owner says.
@@ -112,4 +117,11 @@ fn as_progress(test: Test, outcome_id: Int?) -> Progress {
   id = outcome_id else return :unclear
   if not test.lists(id) { fail calls.invalid("That isn't one of this test's results.") }
   :gave(id)
+}
+
+fn result_event(test: Test, earlier: Progress?, progress: Progress) -> Event {
+  match earlier {
+    none | some(:under_way) => :entered(test.terms.name, progress.in_words(test))
+    some(was) => :corrected(test.terms.name, was.in_words(test), progress.in_words(test))
+  }
 }

@@ -2,9 +2,11 @@
 import locale
 import ../../src/account
 import ../../src/examination
+import ../../src/history
 import ../../src/prospects
 import ../../src/specimens { Overview }
 import ./candidates { Candidates }
+import ./history_panel { History }
 import ./layout { Shell }
 import ./results { Results }
 import ./specimen_editor { SpecimenEditor }
@@ -14,6 +16,7 @@ view SpecimenScreen(id: Text) at "/specimens/{id}" in Shell {
   live specimen = await Server.specimens.one(id)
   live exam = await Server.examination.of(id)
   live untried = await Server.prospects.list(id)
+  live lines = await Server.history.list(id)
   live is_curator = await Server.account.is_curator()
 
   <title>{@specimen.description.name}</title>
@@ -36,6 +39,7 @@ view SpecimenScreen(id: Text) at "/specimens/{id}" in Shell {
     <div>
       <Results exam={@exam} is_curator={@is_curator}/>
       <About specimen={@specimen}/>
+      <History specimen_id={id} lines={@lines}/>
     </div>
   </div>
 }

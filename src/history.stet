@@ -1,0 +1,60 @@
+// A specimen's history, which also carries the messages between its owner and the curators.
+import server/backend { Tx, User }
+import server/private_rows { Private }
+import ./access { Visible }
+import ./account
+import ./records { Entry, Event, Message }
+import ./state { State }
+
+// `summary` follows the author's name, and `quote` is any longer text that goes with it.
+pub data Line { key id: Text, at: Moment, author: Text, summary: Text, quote: Text? }
+
+// Gives the newest first.
+export query list(user: User, db: State, id: Text) -> List<Line> {
+  specimen = access.specimen(db, user, id)
+  var lines = List<Line>()
+  for row in db.history.all().under(specimen.id).reversed() {
+    stored = row.value()
+    entry = access.look_inside(user, stored) else panic("an entry has its specimen's owner")
+    lines.push(Line {
+      id: row.key().1,
+      at: entry.at,
+      author: account.name_of(db, entry.author_id),
+      summary: summary(entry.event),
+      quote: quote(entry.event),
+    })
+  }
+
+  lines
+}
+
+export mutation send_message(user: User, edit db: State, edit tx: Tx, id: Text, text: Message) {
+  record(edit db, edit tx, access.specimen(db, user, id), :message(text))
+}
+
+pub fn record(edit db: State, edit tx: Tx, specimen: Visible, take event: Event) {
+  entry = Entry { at: tx.now, author_id: tx.user_id, event }
+  db.history.insert((specimen.id, tx.new_id()), Private(specimen.owner_id, entry))
+}
+
+fn summary(event: Event) -> Text {
+  match event {
+    :registered => "registered it"
+    :message(_) => "wrote"
+    :asked(test) => "asked permission for {test}"
+    :allowed(terms) => "allowed {terms.name}"
+    :refused(test) => "refused {test}"
+    :started(test) => "started {test}"
+    :entered(test, words) => "entered {test}: {words}"
+    :corrected(test, was, words) => "changed {test} from {was} to {words}"
+    :struck_out(test) => "noted that {test} wasn't carried out"
+  }
+}
+
+fn quote(event: Event) -> Text? {
+  match event {
+    :message(text) => text
+    :allowed(terms) => terms.mark.map(mark => "The mark agreed to: {mark}")
+    else => none
+  }
+}
