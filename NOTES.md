@@ -40,3 +40,5 @@ The brief is silent on these. Each has the answer that the app gives today.
 - Candidates always follow the table as it is now, so editing the table changes them for every specimen.
 - An owner can allow a test without being asked, and can take that back until the test is started. A yes only counts for the terms and figures that were on their screen, but a no always counts.
 - The owner and the curators can write messages in a specimen's history. There are no notes that the owner can't see.
+- A report names one of the remaining candidates, or none. It can't be written while a test is under way, and it stays as written if the table changes. Its results can't be corrected until a curator reopens it.
+- A report or a withdrawal ends any requests and unused permissions, and reopening doesn't bring them back. A test that was already under way at a withdrawal still gets its result.

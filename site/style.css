@@ -70,6 +70,12 @@ dialog.editor { width: 38rem }
 .prospect details { padding: 0; border: 0; font-size: .8125rem }
 .prospect summary { padding-block: .25rem; color: var(--muted-foreground) }
 
+/* This looks like the label in a display case. */
+.report { align-items: center; padding: 2rem; outline: 1px solid var(--ring); outline-offset: -.5rem; text-align: center }
+.report > small { color: var(--muted-foreground); letter-spacing: .12em; text-transform: uppercase }
+.report > h2 { color: var(--primary-text); font: 600 2.25rem/1.1 var(--font-heading) }
+.report > p { max-width: 40rem }
+
 .history { display: grid; gap: .75rem; padding: 0; list-style: none }
 .history li, .history p { margin: 0 }
 .history blockquote { margin: .25rem 0; padding: .5rem .625rem; border: 0; border-radius: var(--radius); background: var(--muted); color: inherit }

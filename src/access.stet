@@ -3,7 +3,7 @@
 import calls
 import server/backend { User }
 import server/private_rows { Private }
-import ./records { Specimen }
+import ./records { Report, Specimen }
 import ./roles { Role }
 import ./state { State }
 
@@ -25,12 +25,14 @@ pub check Visible {
   pub readonly owner_id: Text,
   pub readonly is_mine: Bool,
   pub readonly saved: Specimen,
+  pub readonly report: Report?,
 }
 
 fn find(db: State, user: User, id: Str) -> Visible? {
   stored = try db.specimens.get(id)
   saved = try look_inside(user, stored)
-  Visible { id, owner_id: stored.owner, is_mine: stored.owner == user.id, saved }
+  report = if db.reports.get(id) is some(row) { copy look_inside(user, row) } else { none }
+  Visible { id, owner_id: stored.owner, is_mine: stored.owner == user.id, saved, report }
 }
 
 // Someone else's specimen gets the same refusal as one that doesn't exist.

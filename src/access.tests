@@ -57,6 +57,8 @@ fn set_up_users(name: Str) -> Customer {
     staff: [copy admin, copy clerk],  // They may see every user's data.
     staff_only: [
       "/_calls/people/*",
+      "/_calls/closing/report",
+      "/_calls/closing/reopen",
       "/_calls/permissions/ask",
       "/_calls/sample_table/*",
       "/_calls/trials/*",

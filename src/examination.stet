@@ -36,6 +36,14 @@ export query of(user: User, db: State, id: Text) -> Examination {
   }
 }
 
+pub fn candidates(db: State, specimen: Visible) -> List<Mineral> {
+  narrowing.candidates(minerals.by_name(db), findings(db, specimen))
+}
+
+pub fn has_test_under_way(db: State, specimen: Visible) -> Bool {
+  db.trials.all().under(specimen.id).values().any(trial => trial.progress == :under_way)
+}
+
 // The specimen's clear results, with the earliest first.
 pub fn findings(db: State, specimen: Visible) -> List<Finding> {
   trials_in_order(db, specimen).filter_map(((test_id, trial)) => as_finding(test_id, trial))

@@ -48,6 +48,9 @@ fn summary(event: Event) -> Text {
     :entered(test, words) => "entered {test}: {words}"
     :corrected(test, was, words) => "changed {test} from {was} to {words}"
     :struck_out(test) => "noted that {test} wasn't carried out"
+    :reported(report) => "reported it as {report.mineral else "not identified"}"
+    :withdrawn => "withdrew it"
+    :reopened => "reopened it"
   }
 }
 
@@ -55,6 +58,7 @@ fn quote(event: Event) -> Text? {
   match event {
     :message(text) => text
     :allowed(terms) => terms.mark.map(mark => "The mark agreed to: {mark}")
+    :reported(report) if not report.remarks.is_blank() => report.remarks
     else => none
   }
 }

@@ -3,7 +3,6 @@ import server/backend { Now, User }
 import ./access { Visible }
 import ./consent { Standing }
 import ./examination
-import ./minerals
 import ./narrowing
 import ./reference { Mineral, Test }
 import ./state { State }
@@ -21,7 +20,7 @@ pub data Prospect { slot: Slot, forecast: Forecast, standing: Standing, consent_
 // Gives the most telling tests first.
 export query list(user: User, now: Now, db: State, id: Text) -> List<Prospect> {
   specimen = access.specimen(db, user, id)
-  possible = candidates(db, specimen)
+  possible = examination.candidates(db, specimen)
   tests = db.tests.all().values().filter(test => trials.obstacle(db, id, test.id) is none)
   tests
     .map(test => prospect(db, specimen, test, possible, now))
@@ -29,7 +28,7 @@ export query list(user: User, now: Now, db: State, id: Text) -> List<Prospect> {
 }
 
 pub fn one(db: State, specimen: Visible, test: Test, now: Moment) -> Prospect {
-  prospect(db, specimen, test, candidates(db, specimen), now)
+  prospect(db, specimen, test, examination.candidates(db, specimen), now)
 }
 
 fn prospect(
@@ -46,10 +45,6 @@ fn prospect(
     standing: consent.standing(latest, test, now),
     consent_id: latest?.id,
   }
-}
-
-fn candidates(db: State, specimen: Visible) -> List<Mineral> {
-  narrowing.candidates(minerals.by_name(db), examination.findings(db, specimen))
 }
 
 fn forecast(possible: [Mineral], test: Test) -> Forecast {

@@ -1,4 +1,5 @@
 // What the museum keeps about each specimen. Only its owner and the curators may see any of it.
+import json { Json }
 import ./reference { Caption, Name, Paragraph, Terms, Test }
 
 // What the owner says about it.
@@ -20,6 +21,12 @@ pub fn Progress.in_words(self, test: Test) -> Text {
 // The latest attempt at one test on one specimen. Ids sort in the order that attempts began.
 pub data Trial { id: Text, progress: Progress }
 
+// `mineral` is none if the curator couldn't say. `possible` has the candidates at the time.
+pub data Report { mineral: Text?, remarks: Paragraph, possible: List<Text> }
+
+// The owner is sent the whole row.
+pub Report is Json
+
 pub type Message = Text
   where not it.is_blank() and it.char_count() <= 2_000, "Write a message of up to 2,000 characters."
 
@@ -34,5 +41,8 @@ pub type Event =
   | entered(test: Text, words: Text)
   | corrected(test: Text, was: Text, words: Text)
   | struck_out(test: Text)
+  | reported(Report)
+  | withdrawn
+  | reopened
 
 pub data Entry { at: Moment, author_id: Text, event: Event }

@@ -3,6 +3,7 @@ import server/backend
 import server/http
 import ./account
 import ./account_mail
+import ./closing
 import ./examination
 import ./history
 import ./mineral_tests
@@ -26,6 +27,7 @@ pub fn config() -> http.Config {
 // A file's add_routes serves its queries and mutations.
 pub fn add(edit router: backend.Router) {
   account.add_routes(edit router)
+  closing.add_routes(edit router)
   examination.add_routes(edit router)
   history.add_routes(edit router)
   mineral_tests.add_routes(edit router)

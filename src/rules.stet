@@ -54,6 +54,21 @@ pub fn starts_with_permission(before: State, after: State, now: Moment) -> Bool 
   })
 }
 
+pub fn closed_by_right_person(before: State, after: State, user_id: Str, is_curator: Bool) -> Bool {
+  after.reports.all_changes(before.reports, (_, _, _) => is_curator)
+    and after.withdrawals.all_changes(
+      before.withdrawals,
+      (id, _, _) => before.specimens.get(id)?.owner == user_id,
+    )
+}
+
+pub fn starts_only_while_open(before: State, after: State) -> Bool {
+  after.trials.all_changes(before.trials, (key, old_trial, new_trial) => {
+    is_closed = before.withdrawals.has(key.0) or before.reports.has(key.0)
+    not (is_closed and is_new_attempt(old_trial, new_trial))
+  })
+}
+
 // Any other change to a trial enters its result, corrects that or strikes it out.
 fn is_new_attempt(old_trial: Trial?, new_trial: Trial?) -> Bool {
   trial = new_trial else return false

@@ -5,7 +5,7 @@ import server/private_rows { Private }
 import ./access { Visible }
 import ./account
 import ./history
-import ./records { Description, Specimen }
+import ./records { Description, Report, Specimen }
 import ./state { State }
 
 pub data Overview {
@@ -15,6 +15,8 @@ pub data Overview {
   owner_name: Text,
   is_mine: Bool,
   registered_at: Moment,
+  is_withdrawn: Bool,
+  report: Report?,
 }
 
 export query list(user: User, db: State) -> List<Overview> {
@@ -57,6 +59,8 @@ fn overview(db: State, specimen: Visible) -> Overview {
     owner_name: account.name_of(db, specimen.owner_id),
     is_mine: specimen.is_mine,
     registered_at: specimen.saved.registered_at,
+    is_withdrawn: db.withdrawals.has(specimen.id),
+    report: specimen.report,
   }
 }
 

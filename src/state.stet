@@ -5,7 +5,7 @@ import server/private_rows { Private }
 import server/saved_state
 import server/store
 import ./consent { Consent }
-import ./records { Entry, Specimen, Trial }
+import ./records { Entry, Report, Specimen, Trial }
 import ./reference { Mineral, Test }
 import ./roles { Role }
 import ./rules
@@ -19,7 +19,11 @@ pub type State {
   pub names: store.Table<Text, UserName> = store.Table(),
   pub tests: store.Table<Text, Test> = store.Table(),        // by id
   pub minerals: store.Table<Text, Mineral> = store.Table(),  // by id
+
+  // These go by the specimen's id.
   pub specimens: store.Table<Text, Private<Specimen>, store.InMemory, ByOwner> = store.Table(),
+  pub reports: store.Table<Text, Private<Report>> = store.Table(),
+  pub withdrawals: store.Table<Text, Moment> = store.Table(),
 
   // These go by the specimen's id and the test's.
   pub consents: store.Table<(Text, Text), Consent> = store.Table(),
@@ -68,7 +72,18 @@ pub State is saved_state.Stored {
   // nothing is saved.
   fn rules(before: State, after: State, edit tx: saved_state.Tx) {
     // A new table won't compile until it's listed here.
-    State { names, trials, tests: _, minerals: _, specimens: _, consents: _, history: _ } = after
+    State {
+      names,
+      trials,
+      tests: _,
+      minerals: _,
+      specimens: _,
+      consents: _,
+      history: _,
+      reports: _,
+      withdrawals: _,
+    } = after
+
     is_curator = tx.role >= Role.curator.rank()
 
     only_own_name = names.all_changes(before.names, (member_id, _, _) => member_id == tx.user_id)
@@ -105,6 +120,18 @@ pub State is saved_state.Stored {
     only_curators = trials.all_changes(before.trials, (_, _, _) => is_curator)
     kept_trials = tx.keeps_rule("only a curator starts a test or enters a result", only_curators)
     proved require kept_trials
+
+    kept_closers = tx.keeps_rule(
+      "only a curator reports, and only the owner withdraws",
+      rules.closed_by_right_person(before, after, tx.user_id, is_curator),
+    )
+    proved require kept_closers
+
+    kept_closed = tx.keeps_rule(
+      "no test is started on a closed specimen",
+      rules.starts_only_while_open(before, after),
+    )
+    proved require kept_closed
 
     kept_history = tx.keeps_rule(
       "the history is complete, and is never rewritten",

@@ -185,3 +185,26 @@ test "the history is complete, and is never rewritten" {
     db.history.remove(("cube", "0"))
   })
 }
+
+fn close(edit db: State, by_report: Bool) {
+  if by_report {
+    db.reports.put("cube", Private("ann", Report { mineral: none, remarks: "", possible: [] }))
+  } else {
+    db.withdrawals.put("cube", now)
+  }
+}
+
+test "only a curator reports, and only the owner withdraws" {
+  for (by_report, right, wrong) in [(true, "cora", "ann"), (false, "ann", "cora")] {
+    expect broken_by(right, sample_state(), db => close(edit db, by_report)) == ""
+    expect broken_by(wrong, sample_state(), db => close(edit db, by_report))
+      == "only a curator reports, and only the owner withdraws"
+  }
+}
+
+test "no test is started on a closed specimen" {
+  var before = with_stance(:allowed)
+  close(edit before, by_report: each(true, false))
+  expect broken_by("cora", before, db => scratch(edit db))
+    == "no test is started on a closed specimen"
+}

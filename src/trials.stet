@@ -2,6 +2,7 @@
 import calls { Seen }
 import server/backend { Staff, Tx, User }
 import ./access { Visible }
+import ./closing
 import ./consent { Standing }
 import ./history
 import ./mineral_tests
@@ -78,6 +79,7 @@ export mutation enter_result(
     }
   }
 
+  check_has_no_report(db, specimen_id)
   progress = as_progress(test, outcome_id)
   if earlier?.progress == progress { return }
   db.trials.put((specimen_id, test_id), Trial { id: earlier?.id else tx.new_id(), progress })
@@ -91,12 +93,14 @@ export mutation strike_out(staff: Staff, edit db: State, edit tx: Tx, seen: Seen
   test = mineral_tests.find(db, test_id)
   if not db.trials.has((specimen_id, test_id)) { return }
   seen.check_unchanged(slot(db, specimen, test))
+  check_has_no_report(db, specimen_id)
   db.trials.remove((specimen_id, test_id))
   history.record(edit db, edit tx, specimen, :struck_out(test.terms.name))
 }
 
 // Says why this test can't be tried on this specimen now, whatever its owner says.
 pub fn obstacle(db: State, specimen_id: Str, test_id: Str) -> Text? {
+  if closing.why_closed(db, specimen_id) is some(reason) { return reason }
   if db.tests.get(test_id)?.is_retired != false { return "The museum no longer offers that test." }
   already_tried(db, specimen_id, test_id)
 }
@@ -111,6 +115,12 @@ pub fn already_tried(db: State, specimen_id: Str, test_id: Str) -> Text? {
 
 pub fn check_can_try(db: State, specimen_id: Str, test_id: Str) {
   if obstacle(db, specimen_id, test_id) is some(reason) { fail calls.invalid(reason) }
+}
+
+fn check_has_no_report(db: State, specimen_id: Str) {
+  if db.reports.has(specimen_id) {
+    fail calls.invalid("This specimen's report rests on that result. Reopen it first.")
+  }
 }
 
 fn as_progress(test: Test, outcome_id: Int?) -> Progress {

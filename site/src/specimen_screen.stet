@@ -6,6 +6,7 @@ import ../../src/history
 import ../../src/prospects
 import ../../src/specimens { Overview }
 import ./candidates { Candidates }
+import ./closing_controls { ReportButton, ReportCard, WithdrawButton, WithdrawnNotice }
 import ./history_panel { History }
 import ./layout { Shell }
 import ./results { Results }
@@ -25,7 +26,17 @@ view SpecimenScreen(id: Text) at "/specimens/{id}" in Shell {
       <h1>{@specimen.description.name}</h1>
       <p>"Label {@specimen.label} · {@specimen.owner_name}"</p>
     </hgroup>
+    if not @specimen.is_withdrawn and @specimen.report is none {
+      if @specimen.is_mine { <WithdrawButton specimen_id={id}/> }
+      if @is_curator {
+        <ReportButton specimen_id={id} candidates={@exam.candidates}/>
+      }
+    }
   </header>
+  if @specimen.is_withdrawn { <WithdrawnNotice specimen={@specimen}/> }
+  if @specimen.report is some(report) {
+    <ReportCard specimen_id={id} report={report} is_curator={@is_curator}/>
+  }
   if @specimen.is_mine { <OpenQuestions untried={@untried}/> }
   <div class="workspace">
     <div>

@@ -1,0 +1,79 @@
+// Writing a report or withdrawing a specimen, and what's shown afterward.
+import calls
+import widgets/dialog
+import ../../src/closing { Shortlist }
+import ../../src/examination { Candidate }
+import ../../src/records { Report }
+import ../../src/specimens { Overview }
+
+pub view WithdrawButton(specimen_id: Str) {
+  <button
+    class="ghost"
+    on.click={
+      detail = "No more tests will be started, and any permissions that you've given will end."
+      if await dialog.confirm("Withdraw this specimen?", detail, accept: "Withdraw it") {
+        await Server.closing.withdraw(specimen_id)
+      }
+    }
+  >
+    "Withdraw"
+  </button>
+}
+
+pub view WithdrawnNotice(specimen: Overview) {
+  <div class="alert banner" role="status">
+    <span>"This specimen has been withdrawn, so no test will be started."</span>
+    if specimen.is_mine {
+      <button on.click={await Server.closing.resubmit(specimen.id)}>"Submit it again"</button>
+    }
+  </div>
+}
+
+pub view ReportButton(specimen_id: Str, candidates: [Candidate]) {
+  live shortlist = Shortlist { specimen_id, names: candidates.map(candidate => candidate.name) }
+  var is_writing = false
+
+  <button on.click={@is_writing = true}>"Write the report"</button>
+  if @is_writing {
+    <ReportForm shortlist={@shortlist} on.close={@is_writing = false}/>
+  }
+}
+
+view ReportForm(shortlist: Shortlist, on.close) {
+  live decision = calls.deciding_on(shortlist)
+
+  <dialog.AlertDialog aria-label="Report" on.close={on.close()}>
+    <h2>"Report to the owner"</h2>
+    <form on.submit={await Server.closing.report(@decision.seen, form)}>
+      <label>
+        "What is it?"
+        <select name="mineral" value={if shortlist.names is [only] { only } else { "" }}>
+          <option value="">"We can't say for certain"</option>
+          for name in shortlist.names { <option value={name}>{name}</option> }
+        </select>
+      </label>
+      <div><label>"Remarks" <textarea name="remarks"></textarea></label></div>
+      <p class="muted">"This ends the examination, and any permissions that haven't been used."</p>
+      <footer>
+        <button class="primary">"Send the report"</button>
+        <button type="button" on.click={on.close()}>"Cancel"</button>
+      </footer>
+    </form>
+  </dialog.AlertDialog>
+}
+
+pub view ReportCard(specimen_id: Str, report: Report, is_curator: Bool) {
+  live others = report.possible.filter(name => name != report.mineral)
+
+  <section class="card panel report" aria-label="The museum's report">
+    <small>"The museum's report"</small>
+    <h2>{report.mineral else "Not identified for certain"}</h2>
+    if not report.remarks.is_blank() { <p class="prose">{report.remarks}</p> }
+    if not @others.is_empty() {
+      <p class="muted">"The tests didn't rule out {@others.join(", ")}."</p>
+    }
+    if is_curator {
+      <button class="small" on.click={await Server.closing.reopen(specimen_id)}>"Reopen"</button>
+    }
+  </section>
+}

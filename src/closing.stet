@@ -1,0 +1,84 @@
+// The two ways in which an examination ends: a curator's report, or the owner's withdrawal.
+import calls { Seen }
+import server/backend { Staff, Tx, User }
+import server/private_rows { Private }
+import ./access { Visible }
+import ./examination
+import ./history
+import ./mineral_tests
+import ./permissions
+import ./records { Report }
+import ./reference { Paragraph }
+import ./state { State }
+
+// The names of the candidates that the curator saw as she wrote her report.
+pub data Shortlist { specimen_id: Text, names: List<Text> }
+
+// `mineral` is none if she can't say which it is.
+export mutation report(
+  staff: Staff,
+  edit db: State,
+  edit tx: Tx,
+  seen: Seen<Shortlist>,
+  mineral: Text?,
+  remarks: Paragraph,
+) {
+  specimen = access.specimen(db, User.of_staff(staff), seen.value.specimen_id)
+  check_is_open(db, specimen.id)
+  if examination.has_test_under_way(db, specimen) {
+    fail calls.invalid("A test is under way. Enter its result first.")
+  }
+
+  possible = examination.candidates(db, specimen).map(candidate => Text(candidate.name))
+  seen.check_unchanged(Shortlist { specimen_id: specimen.id, names: possible })
+  if mineral is some(name) and not possible.has(name) {
+    fail calls.invalid("That mineral isn't one of the candidates.")
+  }
+
+  written = Report { mineral, remarks, possible }
+  db.reports.insert(specimen.id, Private(specimen.owner_id, written))
+  end_permissions(edit db, edit tx, specimen)
+  history.record(edit db, edit tx, specimen, :reported(written))
+}
+
+// The history keeps the report.
+export mutation reopen(staff: Staff, edit db: State, edit tx: Tx, id: Text) {
+  specimen = access.specimen(db, User.of_staff(staff), id)
+  if not db.reports.has(id) { return }
+  db.reports.remove(id)
+  history.record(edit db, edit tx, specimen, :reopened)
+}
+
+export mutation withdraw(user: User, edit db: State, edit tx: Tx, id: Text) {
+  specimen = access.own_specimen(db, user, id)
+  check_is_open(db, id)
+  db.withdrawals.insert(id, tx.now)
+  end_permissions(edit db, edit tx, specimen)
+  history.record(edit db, edit tx, specimen, :withdrawn)
+}
+
+export mutation resubmit(user: User, edit db: State, edit tx: Tx, id: Text) {
+  specimen = access.own_specimen(db, user, id)
+  if not db.withdrawals.has(id) { return }
+  db.withdrawals.remove(id)
+  history.record(edit db, edit tx, specimen, :reopened)
+}
+
+pub fn why_closed(db: State, specimen_id: Str) -> Text? {
+  if db.withdrawals.has(specimen_id) { return "This specimen has been withdrawn by its owner." }
+  if db.reports.has(specimen_id) { return "This specimen's report has already been written." }
+  none
+}
+
+fn check_is_open(db: State, specimen_id: Str) {
+  if why_closed(db, specimen_id) is some(reason) { fail calls.invalid(reason) }
+}
+
+// Otherwise, reopening a specimen would revive a permission that its owner thought was over.
+fn end_permissions(edit db: State, edit tx: Tx, specimen: Visible) {
+  for key in db.consents.all().under(specimen.id).keys() {
+    if db.consents.get(key)?.stance is some(:asked | :allowed) {
+      permissions.set_stance(edit db, edit tx, key, mineral_tests.find(db, key.1), :ended)
+    }
+  }
+}

@@ -1,0 +1,86 @@
+import test_tabs { css }
+import server/scenarios
+import ./account { joined }
+import ./main { play }
+import ./museum { agree, possible, prospect, registered, small_museum }
+import ./trials
+
+with scenarios
+
+test "the owner reads a curator's report, and reopening it revives no permission" with test_tabs {
+  play(() => {
+    (museum, ann) = (small_museum(), joined("ann"))
+    shard = registered(ann, "Shard")
+    museum.enter(shard, museum.luster, 2)
+    agree(ann, shard, museum.acid)
+    bench = museum.curator.open_tab("/specimens/{shard}")
+    bench.click("Write the report")
+    bench.type("What is it?", "Quartz")
+    bench.type("Remarks", "Its six sides give it away.")
+    bench.click("Send the report")
+
+    home = ann.open_tab("/specimens/{shard}")
+    expect home.texts(css(".report h2, .report p"))
+      == ["Quartz", "Its six sides give it away.", "The tests didn't rule out Calcite."]
+    expect home.count(css(".prospect")) == 0 and not home.is_visible("Reopen")
+    expect museum.enter(shard, museum.luster, 1) fails e and e.message.contains("Reopen it first")
+
+    bench.click("Reopen")
+    expect bench.is_visible("Ask the owner about Acid")
+  })
+}
+
+test "a report can't name a mineral that's ruled out, or go ahead of a result" {
+  play(() => {
+    (museum, ann) = (small_museum(), joined("ann"))
+    (shard, curator) = (registered(ann, "Shard"), museum.curator)
+    museum.enter(shard, museum.luster, 2)
+    seen = Seen.of(Shortlist { specimen_id: shard, names: ["Calcite", "Quartz"] })
+    expect curator.send(Server.closing.report(seen, "Pyrite", "")) fails e
+      and e.message == "That mineral isn't one of the candidates."
+
+    quartz = Server.closing.report(seen, "Quartz", "")
+    expect ann.send(quartz) fails e and e.kind is :forbidden
+    agree(ann, shard, museum.acid)
+    museum.start(shard, museum.acid)
+    expect curator.send(quartz) fails e and e.message.contains("under way")
+    museum.enter(shard, museum.acid, 1)
+    expect curator.send(quartz) fails e and e.code == "changed_elsewhere"
+  })
+}
+
+test "withdrawing a specimen ends its permissions, and keeps its refusals" with test_tabs {
+  play(() => {
+    (museum, ann) = (small_museum(), joined("ann"))
+    cube = registered(ann, "Cube")
+    agree(ann, cube, museum.acid)
+    ann.send(Server.permissions.refuse(cube, museum.streak))
+    late_calls = [
+      Server.trials.start(museum.slot(cube, museum.acid)),
+      Server.trials.enter_result(museum.slot(cube, museum.luster), 1),
+    ]
+
+    home = ann.open_tab("/specimens/{cube}")
+    for label in ["Withdraw", "Withdraw it"] { home.click(label) }
+    for call in late_calls {
+      expect museum.curator.send(call) fails e and e.message.contains("has been withdrawn")
+    }
+
+    expect museum.curator.send(Server.closing.resubmit(cube)) fails e and e.kind is :forbidden
+    home.click("Submit it again")
+    expect prospect(ann, cube, museum.acid).standing == :not_asked
+    expect prospect(ann, cube, museum.streak).standing == :refused
+  })
+}
+
+test "a test that was under way when its specimen was withdrawn still gets its result" {
+  play(() => {
+    (museum, ann) = (small_museum(), joined("ann"))
+    cube = registered(ann, "Cube")
+    agree(ann, cube, museum.acid)
+    museum.start(cube, museum.acid)
+    ann.send(Server.closing.withdraw(cube))
+    museum.enter(cube, museum.acid, 1)
+    expect possible(ann, cube) == "Calcite"
+  })
+}
