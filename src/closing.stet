@@ -37,8 +37,8 @@ export mutation report(
 
   written = Report { mineral, remarks, possible }
   db.reports.insert(specimen.id, Private(specimen.owner_id, written))
-  end_permissions(edit db, edit tx, specimen)
   history.record(edit db, edit tx, specimen, :reported(written))
+  end_permissions(edit db, edit tx, specimen)
 }
 
 // The history keeps the report.
@@ -53,8 +53,8 @@ export mutation withdraw(user: User, edit db: State, edit tx: Tx, id: Text) {
   specimen = access.own_specimen(db, user, id)
   check_is_open(db, id)
   db.withdrawals.insert(id, tx.now)
-  end_permissions(edit db, edit tx, specimen)
   history.record(edit db, edit tx, specimen, :withdrawn)
+  end_permissions(edit db, edit tx, specimen)
 }
 
 export mutation resubmit(user: User, edit db: State, edit tx: Tx, id: Text) {
@@ -76,9 +76,15 @@ fn check_is_open(db: State, specimen_id: Str) {
 
 // Otherwise, reopening a specimen would revive a permission that its owner thought was over.
 fn end_permissions(edit db: State, edit tx: Tx, specimen: Visible) {
-  for key in db.consents.all().under(specimen.id).keys() {
-    if db.consents.get(key)?.stance is some(:asked | :allowed) {
-      permissions.set_stance(edit db, edit tx, key, mineral_tests.find(db, key.1), :ended)
+  original = copy db.consents  // Reading from this shows the prover that no refusal is ended.
+  for (_, test_id) in original.all().under(specimen.id).keys() {
+    invariant every other: (Text, Text) {
+      other.0 == specimen.id or identical(db.consents.row(other), original.row(other))
+    }
+
+    key = (specimen.id, test_id)
+    if original.get(key)?.stance is some(:asked | :allowed) {
+      permissions.set_stance(edit db, edit tx, key, mineral_tests.find(db, test_id), :ended)
     }
   }
 }
