@@ -21,7 +21,7 @@ The brief is silent on these. Each has the answer that the app gives today.
 - No test that leaves a mark is started without the owner's current permission.
 - Such a test gets no result unless it was started first.
 - One permission is good for one attempt, at one test, on one specimen.
-- A permission ends for good if the test's name, method or mark is reworded.
+- A permission ends for good if the test's name, method or mark is reworded, or if the test is retired.
 - A refusal stands until the owner changes it, even if the test is later called harmless. A curator can't ask again meanwhile.
 - No test is started on a specimen that has been withdrawn or reported on.
 

@@ -14,7 +14,7 @@ pub type Standing =
   | allowed(until: Moment)
   | refused
   | expired
-  | reworded  // It was allowed, but the test's terms have changed since.
+  | revised  // It was allowed, but the test has a new revision.
 
 // A refusal stands even if a curator later decides that the test is harmless.
 pub fn is_needed(latest: Consent?, test: Test) -> Bool {
@@ -36,7 +36,7 @@ pub fn standing(latest: Consent?, test: Test, now: Moment) -> Standing {
     :ended => :not_asked
     :asked => :asked
     :refused => :refused
-    :allowed if word.test_revision != test.revision => :reworded
+    :allowed if word.test_revision != test.revision => :revised
     :allowed if now >= until => :expired
     :allowed => :allowed(until)
   }

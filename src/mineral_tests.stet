@@ -35,8 +35,12 @@ export mutation update(
   details
 }
 
+// Owners aren't offered a retired test, so they couldn't take back a permission for it. A new
+// revision ends those.
 export mutation set_retired(_staff: Staff, edit db: State, id: Text, is_retired: Bool) {
-  db.tests.put(id, Test { ..find(db, id), is_retired })
+  saved = find(db, id)
+  if saved.is_retired == is_retired { return }
+  db.tests.put(id, Test { ..saved, is_retired, revision: saved.revision + 1 })
 }
 
 pub fn find(db: State, id: Str) -> Test {

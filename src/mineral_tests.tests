@@ -63,9 +63,9 @@ test "a curator adds a test, rewords it and retires it" with test_tabs {
     tab.click("Edit Streak")
     tab.click("It leaves a mark")
     tab.click("Save")
+    expect curator.send(Server.mineral_tests.list())[0].revision == 2
     tab.click("Retire Streak")
     expect tab.texts(css("article .badge")) == ["Retired", "Harmless"]
-    expect curator.send(Server.mineral_tests.list())[0].revision == 2
   })
 }
 

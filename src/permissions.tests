@@ -94,7 +94,20 @@ test "rewording a test ends its permissions, even if it's worded back" {
     reword_acid(museum, "A dull spot", "A hole")
     expect ann.send(yes_to_a_spot) fails e and e.code == "changed_elsewhere"
     reword_acid(museum, "A hole", "A dull spot")
-    expect museum.start(cube, museum.acid) fails e and e.message.contains("has been reworded")
+    expect museum.start(cube, museum.acid) fails e and e.message.contains("has been revised")
+  })
+}
+
+test "bringing back a retired test doesn't bring back its permissions" {
+  play(() => {
+    (museum, ann) = (small_museum(), joined("ann"))
+    cube = registered(ann, "Cube")
+    agree(ann, cube, museum.acid)
+    for is_retired in [true, false] {
+      museum.curator.send(Server.mineral_tests.set_retired(museum.acid, is_retired))
+    }
+
+    expect museum.start(cube, museum.acid) fails e and e.message.contains("has been revised")
   })
 }
 

@@ -21,7 +21,7 @@ pub data Test {
   key id: Text,
   terms: Terms,
   outcomes: List<Outcome>,
-  revision: Int = 1,  // This goes up whenever the terms change.
+  revision: Int = 1,  // This goes up whenever the terms change, or it's retired or brought back.
   is_retired: Bool = false,
 }
 

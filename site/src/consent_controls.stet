@@ -18,7 +18,7 @@ pub view StandingBadge(standing: Standing) {
     :asked => <span class="badge warning">"Permission requested"</span>
     :allowed(_) => <span class="badge success">"Allowed"</span>
     :refused => <span class="badge danger">"Refused"</span>
-    :expired | :reworded => <span class="badge">"Permission lapsed"</span>
+    :expired | :revised => <span class="badge">"Permission lapsed"</span>
   }
 }
 
@@ -26,7 +26,7 @@ pub view StandingNote(standing: Standing) {
   note: Text = match standing {
     :allowed(until) => "Allowed once, until {locale.date_time(until)}."
     :expired => "The permission wasn't used within {permission_days} days."
-    :reworded => "This test has been reworded since it was allowed."
+    :revised => "This test has been revised since it was allowed."
     else => return
   }
 
@@ -113,7 +113,7 @@ pub view CuratorButtons(prospect: Prospect) {
         "Start the test"
       </button>
     }
-    :not_asked | :expired | :reworded => {
+    :not_asked | :expired | :revised => {
       <button
         aria-label="Ask the owner about {@slot.terms.name}"
         on.click={await Server.permissions.ask(@slot.specimen_id, @slot.test_id)}
