@@ -7,6 +7,7 @@ import ./main { play }
 import ./mineral_tests
 import ./museum { agree, prospect, registered, small_museum }
 import ./people { invited }
+import ./photos { tiny_photo }
 import ./trials
 
 // This fails if a user can see or change what's another's, or use what's only for staff. It finds
@@ -75,6 +76,7 @@ fn set_up_users(name: Str) -> Customer {
 fn bring_in_specimen(owner: TestClient, curator: TestClient, name: Str) {
   acid = copy curator.send(Server.mineral_tests.list())[3].id
   id = registered(owner, "{name}'s cube")
+  owner.send(Server.photos.set(id, tiny_photo()))
   agree(owner, id, acid)
   curator.send(Server.trials.start(Seen.of(prospect(curator, id, acid).slot)))
 }

@@ -1,11 +1,13 @@
 // What the museum keeps about each specimen. Only its owner and the curators may see any of it.
 import json { Json }
+import server/backend_uploads { SavedFile }
 import ./reference { Caption, Name, Paragraph, Terms, Test }
 
 // What the owner says about it.
 pub data Description { name: Name, found_at: Caption = "", notes: Paragraph = "" }
 
-pub data Specimen { description: Description, registered_at: Moment }
+pub data Photo { id: Text, file: SavedFile }
+pub data Specimen { description: Description, registered_at: Moment, photo: Photo? = none }
 
 // `gave` has the id of one of the test's outcomes.
 pub type Progress = under_way | unclear | gave(Int)

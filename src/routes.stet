@@ -1,6 +1,7 @@
 // The server's routes.
 import server/backend
 import server/http
+import server/verbs { Verbs }
 import ./account
 import ./account_mail
 import ./closing
@@ -10,6 +11,7 @@ import ./mineral_tests
 import ./minerals
 import ./people
 import ./permissions
+import ./photos
 import ./prospects
 import ./reset
 import ./sample_table
@@ -34,11 +36,13 @@ pub fn add(edit router: backend.Router) {
   minerals.add_routes(edit router)
   people.add_routes(edit router)
   permissions.add_routes(edit router)
+  photos.add_routes(edit router)
   prospects.add_routes(edit router)
   reset.add_routes(edit router)
   sample_table.add_routes(edit router)
   specimens.add_routes(edit router)
   trials.add_routes(edit router)
+  router.stream("GET /photos/:id", photos.send)
   backend.add_sign_out(edit router, database)
   router.background(() => account_mail.send_codes(database))
   router.background(() => account_mail.send_links(database))

@@ -12,6 +12,7 @@ pub data Overview {
   key id: Text,
   label: Text,
   description: Description,
+  photo_id: Text?,
   owner_name: Text,
   is_mine: Bool,
   registered_at: Moment,
@@ -56,6 +57,7 @@ fn overview(db: State, specimen: Visible) -> Overview {
     id: specimen.id,
     label: label_for(specimen.id),
     description: specimen.saved.description,
+    photo_id: specimen.saved.photo?.id,
     owner_name: account.name_of(db, specimen.owner_id),
     is_mine: specimen.is_mine,
     registered_at: specimen.saved.registered_at,

@@ -55,7 +55,7 @@ table why_not_start(standing: Standing) -> Str? {
   :not_asked or :asked => "Don't start. The owner hasn't allowed that test."
   :refused             => "Don't start. The owner has refused that test."
   :expired             => "Don't start. The owner's permission has run out."
-  :revised            => "Don't start. That test has been revised since the owner allowed it."
+  :revised             => "Don't start. That test has been revised since the owner allowed it."
 }
 
 // Enters a result or corrects one. `outcome_id` is none if there was no clear result.

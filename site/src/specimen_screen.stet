@@ -9,6 +9,7 @@ import ./candidates { Candidates }
 import ./closing_controls { ReportButton, ReportCard, WithdrawButton, WithdrawnNotice }
 import ./history_panel { History }
 import ./layout { Shell }
+import ./photo { PhotoPanel }
 import ./results { Results }
 import ./specimen_editor { SpecimenEditor }
 import ./untried { OpenQuestions, UnderWay, Untried, Viewer }
@@ -66,6 +67,7 @@ view About(specimen: Overview) {
         <button class="small ghost end" on.click={@is_editing = true}>"Edit details"</button>
       }
     </div>
+    <PhotoPanel specimen={specimen}/>
     <dl class="facts">
       if not @description.found_at.is_blank() { <dt>"Found"</dt><dd>{@description.found_at}</dd> }
       if not @description.notes.is_blank() {

@@ -1,0 +1,46 @@
+// A specimen's photo, which its owner can add, replace or remove.
+import icons { Icon }
+import uploads
+import extra/zoomable { Zoomable }
+import ../../src/photos
+import ../../src/specimens { Overview }
+
+// The photo's id is in the address so that the browser fetches a new one.
+pub view Picture(specimen: Overview) {
+  if specimen.photo_id is some(photo_id) {
+    <img src="/photos/{specimen.id}?photo={photo_id}" alt={specimen.description.name}/>
+  }
+}
+
+pub view PhotoPanel(specimen: Overview) {
+  if specimen.photo_id is not none {
+    <Zoomable label="Photo"><Picture specimen={specimen}/></Zoomable>
+  }
+  if specimen.is_mine {
+    <PhotoButtons specimen_id={specimen.id} photo_id={specimen.photo_id}/>
+  }
+}
+
+view PhotoButtons(specimen_id: Str, photo_id: Text?) {
+  action upload(files: List<File>) {
+    queue if running
+
+    file = copy (files.first() else return)
+    _ = await uploads.send(file, () => await Server.photos.set(specimen_id, file))
+  }
+
+  <uploads.DropZone on.files={upload(value)}>
+    <div class="row">
+      <uploads.FileButton class="small" accept="image/*" multiple={false} on.files={upload(value)}>
+        <Icon name={icons.camera}/>
+        if photo_id is none { "Add a photo" } else { "Replace photo" }
+      </uploads.FileButton>
+      if photo_id is some(shown) {
+        <button class="small ghost" on.click={await Server.photos.remove(specimen_id, shown)}>
+          "Remove photo"
+        </button>
+      }
+    </div>
+    <uploads.UploadList/>
+  </uploads.DropZone>
+}
