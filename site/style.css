@@ -20,6 +20,11 @@ article.card > .actions { margin-top: auto }
 .specimen-card:hover { border-color: var(--ring) }
 .specimen-card h2 a { color: inherit; text-decoration: none }
 .specimen-card h2 a::after { content: ""; position: absolute; inset: 0 }
+.thumbnail { display: grid; place-items: center; height: 9rem; overflow: hidden; border-radius: var(--radius); background: var(--selected); color: var(--primary-text) }
+.thumbnail > svg { width: 2.5rem; height: 2.5rem; stroke-width: 1 }
+.thumbnail > img { width: 100%; height: 9rem; object-fit: cover }
+
+.bench td small { display: block; color: var(--muted-foreground) }
 
 .facts { display: grid; grid-template-columns: auto 1fr; gap: .375rem 1rem }
 .facts > * { margin: 0; overflow-wrap: anywhere }

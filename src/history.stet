@@ -12,20 +12,10 @@ pub data Line { key id: Text, at: Moment, author: Text, summary: Text, quote: Te
 // Gives the newest first.
 export query list(user: User, db: State, id: Text) -> List<Line> {
   specimen = access.specimen(db, user, id)
-  var lines = List<Line>()
-  for row in db.history.all().under(specimen.id).reversed() {
-    stored = row.value()
-    entry = access.look_inside(user, stored) else panic("an entry has its specimen's owner")
-    lines.push(Line {
-      id: row.key().1,
-      at: entry.at,
-      author: account.name_of(db, entry.author_id),
-      summary: summary(entry.event),
-      quote: quote(entry.event),
-    })
-  }
-
-  lines
+  db.history.all()
+    .under(specimen.id)
+    .reversed()
+    .map(row => as_line(db, user, row.key().1, row.value()))
 }
 
 export mutation send_message(user: User, edit db: State, edit tx: Tx, id: Text, text: Message) {
@@ -35,6 +25,25 @@ export mutation send_message(user: User, edit db: State, edit tx: Tx, id: Text, 
 pub fn record(edit db: State, edit tx: Tx, specimen: Visible, take event: Event) {
   entry = Entry { at: tx.now, author_id: tx.user_id, event }
   db.history.insert((specimen.id, tx.new_id()), Private(specimen.owner_id, entry))
+}
+
+pub fn latest(db: State, user: User, specimen: Visible) -> Line {
+  for row in db.history.all().under(specimen.id).reversed() {
+    return as_line(db, user, row.key().1, row.value())
+  }
+
+  panic("registering a specimen begins its history")
+}
+
+fn as_line(db: State, user: User, id: Str, stored: Private<Entry>) -> Line {
+  entry = access.look_inside(user, stored) else panic("an entry has its specimen's owner")
+  Line {
+    id,
+    at: entry.at,
+    author: account.name_of(db, entry.author_id),
+    summary: summary(entry.event),
+    quote: quote(entry.event),
+  }
 }
 
 fn summary(event: Event) -> Text {

@@ -42,6 +42,13 @@ pub fn candidates(minerals: [Mineral], findings: [Finding]) -> List<Mineral> {
   minerals.filter(mineral => not findings.any(finding => rules_out(finding, mineral)))
 }
 
+// This copies no minerals, so it suits a long list of specimens.
+pub fn count_candidates(minerals: [Mineral], findings: [Finding]) -> Size {
+  claim result == candidates(minerals, findings).size
+
+  minerals.count(mineral => not findings.any(finding => rules_out(finding, mineral)))
+}
+
 // The candidates that would be left if `test` gave this outcome.
 pub fn left_by(possible: [Mineral], test: Test, outcome_id: Int) -> List<Mineral> {
   finding = Finding { test_id: test.id, outcome_id }

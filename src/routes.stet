@@ -17,6 +17,7 @@ import ./reset
 import ./sample_table
 import ./specimens
 import ./state { database }
+import ./summaries
 import ./trials
 
 // To keep one user from filling the server, add `calls_per_tenant` (`stet doc OVERLOAD`).
@@ -41,6 +42,7 @@ pub fn add(edit router: backend.Router) {
   reset.add_routes(edit router)
   sample_table.add_routes(edit router)
   specimens.add_routes(edit router)
+  summaries.add_routes(edit router)
   trials.add_routes(edit router)
   router.stream("GET /photos/:id", photos.send)
   backend.add_sign_out(edit router, database)

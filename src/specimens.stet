@@ -20,10 +20,6 @@ pub data Overview {
   report: Report?,
 }
 
-export query list(user: User, db: State) -> List<Overview> {
-  access.specimens(db, user).map(specimen => overview(db, specimen))
-}
-
 export query one(user: User, db: State, id: Text) -> Overview {
   overview(db, access.specimen(db, user, id))
 }
@@ -52,7 +48,7 @@ export mutation describe(
   description
 }
 
-fn overview(db: State, specimen: Visible) -> Overview {
+pub fn overview(db: State, specimen: Visible) -> Overview {
   Overview {
     id: specimen.id,
     label: label_for(specimen.id),

@@ -3,6 +3,7 @@ import server/scenarios { anonymous, wait }
 import ./account { join_by_form, joined, signed_in }
 import ./main { play }
 import ./museum { registered }
+import ./summaries
 
 with scenarios
 
@@ -37,7 +38,7 @@ test "a specimen is registered once, whatever the network does" with test_tabs {
     tab.set_network(each(:lost_request(1), :lost_reply(1), :repeat(5s)))
     tab.click("Register")
     wait(45s)
-    expect ann.send(Server.specimens.list()).size == 1 and tab.texts(css("h1")) == ["Cube"]
+    expect ann.send(Server.summaries.list()).size == 1 and tab.texts(css("h1")) == ["Cube"]
   })
 }
 
@@ -46,8 +47,8 @@ test "owners see only their own specimens, and curators see them all" {
     (ann, bo, curator) = (joined("ann"), joined("bo"), signed_in("admin"))
     (cube, pebble, shard) =
       (registered(ann, "Cube"), registered(bo, "Pebble"), registered(ann, "Shard"))
-    expect ann.send(Server.specimens.list()).map(it => it.id) == [shard, cube]
-    expect curator.send(Server.specimens.list()).map(it => it.id) == [shard, pebble, cube]
+    expect ann.send(Server.summaries.list()).map(it => it.id) == [shard, cube]
+    expect curator.send(Server.summaries.list()).map(it => it.id) == [shard, pebble, cube]
     for id in [cube, "no such id"] {
       expect bo.send(Server.specimens.one(id)) fails e
         and e.message == "We can't find that specimen."

@@ -1,28 +1,39 @@
 // The first screen, which lists the specimens that this person may see.
 import icons { Icon }
-import ../../src/specimens { Overview }
+import ../../src/account
+import ../../src/summaries { Summary }
+import ./bar { Bar }
+import ./bench { Bench }
 import ./layout { Shell }
+import ./photo { Picture }
 import ./specimen_editor { SpecimenEditor }
+import ./stage { StageBadge, answer_so_far }
 
 view HomeScreen() at "/" in Shell {
-  live listed = await Server.specimens.list()
+  live listed = await Server.summaries.list()
+  live is_curator = await Server.account.is_curator()
   var is_registering = false
 
   <title>"Specimens"</title>
   <header>
     <hgroup>
-      <h1>"Your specimens"</h1>
-      <p>"We'll never leave a mark on one without your permission."</p>
+      if @is_curator {
+        <h1>"The bench"</h1>
+        <p>"Every specimen, with those that you can work on first."</p>
+      } else {
+        <h1>"Your specimens"</h1>
+        <p>"We'll never leave a mark on one without your permission."</p>
+      }
     </hgroup>
-    <button class="primary" on.click={@is_registering = true}>"Register a specimen"</button>
+    <button class.primary={not @is_curator} on.click={@is_registering = true}>"Register a specimen"</button>
   </header>
-  <OwnSpecimens listed={@listed}/>
+  if @is_curator { <Bench listed={@listed}/> } else { <OwnSpecimens listed={@listed}/> }
   if @is_registering {
     <SpecimenEditor saved={none} on.close={@is_registering = false}/>
   }
 }
 
-view OwnSpecimens(listed: [Overview]) {
+view OwnSpecimens(listed: [Summary]) {
   if listed.is_empty() {
     <div class="empty">
       <Icon name={icons.gem}/>
@@ -31,13 +42,25 @@ view OwnSpecimens(listed: [Overview]) {
     </div>
   }
   <div class="cards">
-    for specimen in listed { <SpecimenCard specimen={specimen}/> }
+    for summary in listed { <SpecimenCard summary={summary}/> }
   </div>
 }
 
-view SpecimenCard(specimen: Overview) {
+view SpecimenCard(summary: Summary) {
+  live specimen = summary.specimen
+
   <article class="card specimen-card">
-    <h2><a href="/specimens/{specimen.id}">{specimen.description.name}</a></h2>
-    <p class="muted">"Label {specimen.label}"</p>
+    <div class="thumbnail">
+      if @specimen.photo_id is none { <Icon name={icons.gem}/> } else { <Picture specimen={@specimen}/> }
+    </div>
+    <div class="row">
+      <h2><a href="/specimens/{summary.id}">{@specimen.description.name}</a></h2>
+      <StageBadge stage={summary.stage} is_mine={true}/>
+    </div>
+    <div class="row actions">
+      <strong class="answer">{answer_so_far(summary)}</strong>
+      <small class="muted end">"Label {@specimen.label}"</small>
+    </div>
+    <Bar part={summary.possible} whole={summary.mineral_count}/>
   </article>
 }

@@ -1,0 +1,56 @@
+// How far each specimen has got, for the first screen.
+import server/backend { Now, User }
+import ./access { Visible }
+import ./consent { Standing }
+import ./examination
+import ./history { Line }
+import ./narrowing
+import ./reference { Test }
+import ./specimens { Overview }
+import ./state { State }
+import ./trials
+
+// These are in the order that a curator should attend to them.
+pub type Stage = under_way | allowed | new | examining | asked | reported | withdrawn
+
+pub data Summary {
+  key id: Text,
+  specimen: Overview,
+  stage: Stage,
+  possible: Int,
+  mineral_count: Int,
+  latest: Line,
+}
+
+export query list(user: User, now: Now, db: State) -> List<Summary> {
+  (minerals, tests) = (db.minerals.all().values(), db.tests.all().values())
+  access.specimens(db, user).map(specimen => Summary {
+    id: specimen.id,
+    specimen: specimens.overview(db, specimen),
+    stage: stage(db, specimen, standings(db, specimen, tests, now)),
+    possible: narrowing.count_candidates(minerals, examination.findings(db, specimen)),
+    mineral_count: minerals.size,
+    latest: history.latest(db, user, specimen),
+  })
+}
+
+fn stage(db: State, specimen: Visible, open: [Standing]) -> Stage {
+  if db.withdrawals.has(specimen.id) { return :withdrawn }
+  if specimen.report is not none { return :reported }
+
+  // What matters most to an owner is that there's a question for them.
+  if specimen.is_mine and open.has(:asked) { return :asked }
+  if examination.has_test_under_way(db, specimen) { return :under_way }
+  if open.any(standing => standing is :allowed(_)) { return :allowed }
+  if open.has(:asked) { return :asked }
+  if db.trials.count_under(specimen.id) == 0 { :new } else { :examining }
+}
+
+// Where each test that could still be tried stands with the owner.
+fn standings(db: State, specimen: Visible, tests: [Test], now: Moment) -> List<Standing> {
+  tests.filter_map(test => {
+    latest = try db.consents.get((specimen.id, test.id))
+    if trials.obstacle(db, specimen.id, test.id) is not none { return none }
+    consent.standing(latest, test, now)
+  })
+}

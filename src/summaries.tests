@@ -1,0 +1,49 @@
+import calls { Seen }
+import test_tabs { css }
+import server/scenarios
+import ./account { joined }
+import ./closing { Shortlist }
+import ./main { play }
+import ./museum { agree, registered, small_museum }
+import ./permissions
+
+test "the first screen says how far each specimen has got" with scenarios, test_tabs {
+  play(() => {
+    (museum, ann, bo) = (small_museum(), joined("ann"), joined("bo"))
+    curator = museum.curator
+    [a, b, c, d] = ["A", "B", "C", "D"].map(name => registered(ann, name)) else never
+    [e, f, _, _] = ["E", "F", "G", "H"].map(name => registered(bo, name)) else never
+    museum.enter(a, museum.luster, 3)
+    shortlist = Seen.of(Shortlist { specimen_id: a, names: ["Hematite"] })
+    curator.send(Server.closing.report(shortlist, "Hematite", ""))
+    ann.send(Server.closing.withdraw(b))
+    museum.enter(c, museum.luster, 1)
+    for id in [d, e] { curator.send(Server.permissions.ask(id, museum.streak)) }
+    agree(ann, d, museum.acid)
+    agree(bo, f, museum.acid)
+    museum.start(f, museum.acid)
+
+    bench = curator.open_tab("/")
+    expect bench.texts(css(".stats dd")) == ["1", "1", "2", "1"]
+    cells = bench.texts(css(".row-link, .owner, .badge, .latest, .answer"))
+    expect cells.chunks(5).map(row => row.join(", ")) == [
+      "F, bo, Test under way, Admin started Acid, 5 of 5 possible",
+      "D, ann, Test allowed, ann allowed Acid, 5 of 5 possible",
+      "G, bo, Not yet examined, bo registered it, 5 of 5 possible",
+      "H, bo, Not yet examined, bo registered it, 5 of 5 possible",
+      "C, ann, Being examined, Admin entered Luster: Metallic, 3 of 5 possible",
+      "E, bo, Waiting for owner, Admin asked permission for Streak, 5 of 5 possible",
+      "A, ann, Reported, Admin reported it as Hematite, Hematite",
+      "B, ann, Withdrawn, ann withdrew it, 5 of 5 possible",
+    ]
+
+    home = ann.open_tab("/")
+    expect home.texts(css("article h2, .badge, .answer")).chunks(3).map(card => card.join(", "))
+      == [
+        "D, Needs your answer, 5 of 5 possible",
+        "C, Being examined, 3 of 5 possible",
+        "B, Withdrawn, 5 of 5 possible",
+        "A, Reported, Hematite",
+      ]
+  })
+}
