@@ -43,3 +43,4 @@ The brief is silent on these. Each has the answer that the app gives today.
 - A report names one of the remaining candidates, or none. It can't be written while a test is under way, and it stays as written if the table changes. Its results can't be corrected until a curator reopens it.
 - A report or a withdrawal ends any requests and unused permissions, and reopening doesn't bring them back. A test that was already under way at a withdrawal still gets its result.
 - A specimen can have one photo of up to 10 MB, and an owner 500 photos or 500 MB in all. It's kept as it came, so the curators can read any location that the camera put in it.
+- An owner is mailed a link when a curator asks for permission, writes a message or reports. Curators get no mail about specimens.

@@ -9,6 +9,7 @@ import ./examination
 import ./history
 import ./mineral_tests
 import ./minerals
+import ./owner_mail
 import ./people
 import ./permissions
 import ./photos
@@ -48,6 +49,7 @@ pub fn add(edit router: backend.Router) {
   backend.add_sign_out(edit router, database)
   router.background(() => account_mail.send_codes(database))
   router.background(() => account_mail.send_links(database))
+  router.background(() => owner_mail.send_queued())
 }
 
 // Says who sent each request.
