@@ -20,17 +20,22 @@ article.card > .actions { margin-top: auto }
 .specimen-card:hover { border-color: var(--ring) }
 .specimen-card h2 a { color: inherit; text-decoration: none }
 .specimen-card h2 a::after { content: ""; position: absolute; inset: 0 }
-.thumbnail { display: grid; place-items: center; height: 9rem; overflow: hidden; border-radius: var(--radius); background: var(--selected); color: var(--primary-text) }
+.specimen-card .badge { position: absolute; top: 1.75rem; inset-inline-start: 1.75rem; pointer-events: none }
+.thumbnail { display: grid; place-items: center; height: 9rem; overflow: hidden; border-radius: var(--radius); background: var(--muted); color: var(--primary-text) }
+.zoomable-frame img { width: 100%; height: 15rem; object-fit: contain }
 .thumbnail > svg { width: 2.5rem; height: 2.5rem; stroke-width: 1 }
 .thumbnail > img { width: 100%; height: 9rem; object-fit: cover }
 
+.stats { margin-bottom: 1.75rem }
 .bench td small { display: block; color: var(--muted-foreground) }
 
-.facts { display: grid; grid-template-columns: auto 1fr; gap: .375rem 1rem }
+.facts { display: grid; grid-template-columns: fit-content(45%) 1fr; align-items: baseline; gap: .375rem 1rem }
 .facts > * { margin: 0; overflow-wrap: anywhere }
-.facts > dt { color: var(--muted-foreground); white-space: nowrap }
+.facts > dt { color: var(--muted-foreground) }
 
 dialog.editor { width: 38rem }
+.editor form > footer { position: sticky; bottom: -1.5rem; padding-bottom: 1rem; background: var(--popover) }
+.editor form > footer:last-child { margin-bottom: -1.5rem }
 .editor .columns { --column-width: 9rem; --gap: .75rem }
 .choices { display: flex; flex-flow: row wrap; gap: .375rem 1.125rem }
 .outcome-field { display: grid; flex: 1; grid-template-columns: 1fr auto; gap: .25rem }
@@ -42,6 +47,7 @@ dialog.editor { width: 38rem }
 .crystal { flex: none; width: 1.75rem; height: 1.75rem }
 .mineral { display: flex; align-items: center; gap: .625rem }
 .mineral small { display: block; color: var(--muted-foreground) }
+.minerals td.wrap { min-width: 6.5rem }
 
 /* The damage that a test does. */
 .mark { display: flex; gap: .5rem; color: var(--warning) }
@@ -68,6 +74,7 @@ dialog.editor { width: 38rem }
 .worst-case p { margin: 0 }
 .worst-case strong { color: var(--primary-text); font-size: 1.125rem }
 .banner { display: flex; flex-flow: row wrap; align-items: center; justify-content: space-between; gap: .5rem 1rem }
+.banner .floating-panel { color: var(--foreground) }
 .banner a { color: inherit }
 #damaging { scroll-margin-top: 4.5rem }
 .prospect.asked { border-color: var(--warning-mark) }
@@ -86,6 +93,12 @@ dialog.editor { width: 38rem }
 .history blockquote { margin: .25rem 0; padding: .5rem .625rem; border: 0; border-radius: var(--radius); background: var(--muted); color: inherit }
 
 /* Signing in */
+.welcome { display: grid; gap: 2rem 4rem; align-content: center; align-items: center; max-width: 62rem; min-height: 100dvh; margin-inline: auto; padding: 1.5rem }
+.welcome h1 { font-size: clamp(2rem, 5vw, 3.25rem); line-height: 1.1 }
+.welcome h1 + p { color: var(--muted-foreground); font-size: 1.25rem }
+.welcome ol { display: grid; gap: .625rem; font-size: 1rem }
+.welcome .crystal { width: 2.75rem; height: 2.75rem }
+@media (min-width: 50rem) { .welcome { grid-template-columns: 1fr 22rem } }
 .sign-in { width: 100%; max-width: 24rem; margin-inline: auto }
 .signed-out { visibility: hidden }
 .sign-in-again { width: 26rem; border: 0; background: none; box-shadow: none }

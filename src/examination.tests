@@ -46,9 +46,9 @@ test "when nothing fits, a curator can correct a result or strike it out" with t
     museum.enter(cube, museum.magnet, 1)
     bench = museum.curator.open_tab("/specimens/{cube}")
     expect bench.is_visible("Nothing in our table fits")
-    for label in ["Correct: Luster", "Dull"] { bench.click(label) }
+    for label in ["Change: Luster", "Dull"] { bench.click(label) }
     expect bench.is_visible("Only Hematite is still possible")
-    for label in ["Correct: Luster", "It wasn't carried out"] { bench.click(label) }
+    for label in ["Change: Luster", "It wasn't carried out"] { bench.click(label) }
     expect bench.texts(css(".tray strong")) == ["Hematite", "Magnetite"]
   })
 }

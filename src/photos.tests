@@ -22,12 +22,12 @@ test "an owner adds a photo that only they and the curators see, and removes it"
     tab = ann.open_tab("/specimens/{cube}")
     tab.add_file("cube.png", "image/png", tiny_photo().bytes)
     tab.type(css("input[type=file]"), "cube.png")
-    expect tab.count(css("img")) == 1
-    expect [copy ann, curator, bo, anonymous()].map(it => it.get("/photos/{cube}").status())
+    address = tab.attribute(css("img"), "src") else never
+    expect [copy ann, curator, bo, anonymous()].map(it => it.get(address).status())
       == [200, 200, 404, 401]
 
     tab.click("Remove photo")
-    expect tab.count(css("img")) == 0 and ann.get("/photos/{cube}").status() == 404
+    expect tab.count(css("img")) == 0 and ann.get(address).status() == 404
   })
 }
 

@@ -53,15 +53,27 @@ pub view Bench(listed: [Summary]) {
 
   <dl class="stats">
     for stage in [Stage.under_way, Stage.allowed, Stage.new, Stage.asked] key stage {
-      <div><dt>{stage_label(stage, false)}</dt><dd>"{listed.count(it => it.stage == stage)}"</dd></div>
+      <div>
+        <dt>{stage_label(stage, false)}</dt><dd>"{listed.count(it => it.stage == stage)}"</dd>
+      </div>
     }
   </dl>
-  <DataTable table={@table} label="Specimens" empty="Nobody has registered a specimen yet." class="bench">
+  <DataTable
+    table={@table}
+    label="Specimens"
+    empty="Nobody has registered a specimen yet."
+    class="bench"
+  >
     view cell(row, field) {
       match field {
-        "name" => <div><a class="row-link" href="/specimens/{row.id}">{row.name}</a><small>{row.label}</small></div>
+        "name" => <div>
+          <a class="row-link" href="/specimens/{row.id}">{row.name}</a><small>{row.label}</small>
+        </div>
         "stage" => <StageBadge stage={row.stage} is_mine={row.is_mine}/>
-        "latest_at" => <div><span class="latest">{row.latest}</span><small><RelativeTime at={row.latest_at} is_past={true}/></small></div>
+        "latest_at" => <div>
+          <span class="latest">{row.latest}</span>
+          <small><RelativeTime at={row.latest_at} is_past={true}/></small>
+        </div>
         "possible" => <span class="answer">{row.answer}</span>
         else => <span class="owner">{row.owner}</span>
       }

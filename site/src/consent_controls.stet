@@ -69,6 +69,7 @@ view AllowDialog(prospect: Prospect, has_alternative: Bool, on.close) {
       <h2>"{prospect.slot.terms.name}: may we?"</h2>
       <TermsText terms={prospect.slot.terms}/>
       <WorstCase forecast={prospect.forecast}/>
+      <h3>"What each result would leave"</h3>
       <Branches forecast={prospect.forecast}/>
       if has_alternative {
         <p class="alert">

@@ -31,7 +31,7 @@ pub view Branches(forecast: Forecast) {
   <dl class="facts branches">
     for branch in forecast.branches {
       <dt>{branch.label}</dt>
-      <dd>
+      <dd class.muted={branch.names.is_empty()}>
         if branch.names.is_empty() { "Nothing in our table" } else { {branch.names.join(", ")} }
       </dd>
     }

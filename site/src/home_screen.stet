@@ -25,7 +25,9 @@ view HomeScreen() at "/" in Shell {
         <p>"We'll never leave a mark on one without your permission."</p>
       }
     </hgroup>
-    <button class.primary={not @is_curator} on.click={@is_registering = true}>"Register a specimen"</button>
+    <button class.primary={not @is_curator} on.click={@is_registering = true}>
+      "Register a specimen"
+    </button>
   </header>
   if @is_curator { <Bench listed={@listed}/> } else { <OwnSpecimens listed={@listed}/> }
   if @is_registering {
@@ -51,7 +53,11 @@ view SpecimenCard(summary: Summary) {
 
   <article class="card specimen-card">
     <div class="thumbnail">
-      if @specimen.photo_id is none { <Icon name={icons.gem}/> } else { <Picture specimen={@specimen}/> }
+      if @specimen.photo_id is none {
+        <Icon name={icons.gem}/>
+      } else {
+        <Picture specimen={@specimen}/>
+      }
     </div>
     <div class="row">
       <h2><a href="/specimens/{summary.id}">{@specimen.description.name}</a></h2>

@@ -96,11 +96,15 @@ view MineralTable(listed: [ListedMineral], tests: [Test], may_edit: Bool, on.ope
 fn columns(tests: [Test]) -> List<Column> {
   var all: List<Column> = [data_table.column("name", "Mineral", also_shows: ["caption"])]
   for test in tests {
-    label: Text = if test.is_retired { "{test.terms.name} (retired)" } else { test.terms.name }
-    all.push(data_table.column(test.id, label, cell_class: "wrap", has_data: false))
+    all.push(data_table.column(test.id, heading(test), cell_class: "wrap", has_data: false))
   }
 
   all
+}
+
+fn heading(test: Test) -> Text {
+  if test.is_retired { return "{test.terms.name} (retired)" }
+  if test.terms.mark is none { test.terms.name } else { "{test.terms.name} (marks)" }
 }
 
 view Results(mineral: ListedMineral, test: Test) {

@@ -5,7 +5,7 @@ import ../../src/examination { Examination }
 import ../../src/trials { Slot }
 import ./bar { Bar }
 
-pub view Results(exam: Examination, is_curator: Bool) {
+pub view Results(exam: Examination, may_change: Bool) {
   <section class="card panel" aria-label="Results so far">
     <h2>"Results so far"</h2>
     <ol class="funnel">
@@ -17,8 +17,8 @@ pub view Results(exam: Examination, is_curator: Bool) {
       for step in exam.steps key step.slot.test_id {
         <li>
           <span class="step">"{step.slot.terms.name}: " <strong>{step.result}</strong></span>
-          if is_curator and step.slot.progress != :under_way {
-            <ResultMenu slot={step.slot} verb="Correct" class="small ghost"/>
+          if may_change and step.slot.progress != :under_way {
+            <ResultMenu slot={step.slot} verb="Change" class="small link"/>
           }
           <span class="left">"{step.left} left"</span>
           <Bar part={step.left} whole={exam.mineral_count}/>

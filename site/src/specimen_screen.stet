@@ -20,6 +20,7 @@ view SpecimenScreen(id: Text) at "/specimens/{id}" in Shell {
   live untried = await Server.prospects.list(id)
   live lines = await Server.history.list(id)
   live is_curator = await Server.account.is_curator()
+  live is_open = not @specimen.is_withdrawn and @specimen.report is none
 
   <title>{@specimen.description.name}</title>
   <header>
@@ -27,13 +28,18 @@ view SpecimenScreen(id: Text) at "/specimens/{id}" in Shell {
       <h1>{@specimen.description.name}</h1>
       <p>"Label {@specimen.label} · {@specimen.owner_name}"</p>
     </hgroup>
-    if not @specimen.is_withdrawn and @specimen.report is none {
+    if @is_open {
       if @specimen.is_mine { <WithdrawButton specimen_id={id}/> }
       if @is_curator {
         <ReportButton specimen_id={id} candidates={@exam.candidates}/>
       }
     }
   </header>
+  if @specimen.is_mine and @is_open and @exam.steps.is_empty() {
+    <div class="alert">
+      "If you haven't yet, bring it to the museum in a box or bag marked {@specimen.label}."
+    </div>
+  }
   if @specimen.is_withdrawn { <WithdrawnNotice specimen={@specimen}/> }
   if @specimen.report is some(report) {
     <ReportCard specimen_id={id} report={report} is_curator={@is_curator}/>
@@ -49,7 +55,7 @@ view SpecimenScreen(id: Text) at "/specimens/{id}" in Shell {
       />
     </div>
     <div>
-      <Results exam={@exam} is_curator={@is_curator}/>
+      <Results exam={@exam} may_change={@is_curator and @specimen.report is none}/>
       <About specimen={@specimen}/>
       <History specimen_id={id} lines={@lines}/>
     </div>

@@ -14,9 +14,9 @@ pub table stage_label(stage: Stage, is_mine: Bool) -> Str {
 
 table tone(stage: Stage) -> Literal {
   :under_way or :allowed => "primary"
-  :asked => "warning"
-  :reported => "success"
-  else => ""
+  :asked                 => "warning"
+  :reported              => "success"
+  else                   => ""
 }
 
 pub view StageBadge(stage: Stage, is_mine: Bool) {

@@ -65,6 +65,9 @@ view OutcomeFields(edit outcomes: Draft<List<Outcome>>) {
 
   <fieldset class="stack">
     <legend>"Possible results"</legend>
+    <small class="muted">
+      "Renaming one renames it for every mineral and specimen that has it."
+    </small>
     <Sortable
       items={@ids}
       id={id => id}
