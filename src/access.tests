@@ -1,5 +1,6 @@
 import calls { Seen }
 import server/access_test { Customer }
+import server/request_search
 import server/scenarios { TestClient, anonymous }
 import server/two_worlds
 import ./account { joined, signed_in }
@@ -7,6 +8,7 @@ import ./main { play }
 import ./mineral_tests
 import ./museum { agree, prospect, registered, small_museum }
 import ./people { invited }
+import ./permissions
 import ./photos { tiny_photo }
 import ./trials
 
@@ -37,6 +39,31 @@ test "only staff can tell what a member's email address is" with scenarios {
       () => admin.post_call(Server.people.invite("Ann", "amy@example.com", :member)),
     )
   })
+}
+
+test "nobody else can tell what an owner has allowed, or what their specimen gave" with scenarios {
+  set_time_limit(10m)
+  two_worlds.run(play, worlds => {
+    (museum, ann, bo) = (small_museum(), joined("ann"), joined("bo"))
+    (cube, _) = (registered(ann, "Cube"), registered(bo, "Pebble"))
+    yes = Server.permissions.allow(Seen.of(prospect(ann, cube, museum.acid)))
+    _ = worlds.secretly(owner: ann, outsiders: [copy bo], () => {
+      reply = ann.post_call(yes)
+      museum.start(cube, museum.acid)
+      museum.enter(cube, museum.acid, 1)
+      reply
+    })
+
+    expect bo.send(yes) fails e and e.kind is :not_found
+    expect bo.send(Server.permissions.ask(cube, museum.acid)) fails e and e.kind is :forbidden
+    expect bo.send(Server.photos.set(cube, tiny_photo())) fails e and e.kind is :not_found
+  })
+}
+
+// A seed takes half a minute, so this tries just two.
+test "no request breaks a rule or crashes the server" with scenarios {
+  set_time_limit(10m)
+  request_search.run(play_in_museum, each(1, 2), set_up_users)
 }
 
 // List what a lower role may use after `except`, so that a route that's added later is refused too.

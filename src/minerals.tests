@@ -1,5 +1,5 @@
 import test_tabs { css }
-import server/scenarios
+import server/scenarios { wait }
 import ./account { joined }
 import ./main { play }
 import ./mineral_tests { details }
@@ -60,5 +60,33 @@ test "the table never has a result that its test doesn't list" {
     )
     expect museum.curator.send(Server.mineral_tests.update(museum.luster, without_dull)) fails e
       and e.message == "“Dull” can't be removed, since the table has it for Hematite."
+  })
+}
+
+test "reordering a test's results doesn't change what the table says" with test_tabs {
+  play(() => {
+    tab = small_museum().curator.open_tab("/tests")
+    tab.click("Edit Luster")
+    tab.click(css("dialog li:first-child [aria-label='Move result']"))
+    for key in ["down", "down", "enter"] { tab.press(key) }
+    tab.click("Save")
+    expect tab.texts(css("article li"))[..3] == ["Glassy", "Dull", "Metallic"]
+    tab.visit("/minerals")
+    expect tab.texts(css(".results")).chunks(4).map(row => row[0])
+      == ["Glassy", "Dull / Metallic", "Metallic", "Metallic", "Glassy"]
+  })
+}
+
+test "two curators who edit different cells of a mineral both keep their change" with test_tabs {
+  play(() => {
+    curator = small_museum().curator
+    (first, second) =
+      (curator.open_tab("/minerals"), curator.open_tab("/minerals", browser: "laptop"))
+    for label in ["Edit Hematite", "Pulls"] { second.click(label) }
+    for label in ["Edit Hematite", "Black", "Save"] { first.click(label) }
+    wait(15s)
+    for _ in 0..2 { second.click("Save") }  // The first press only points out the other change.
+    expect second.texts(css(".results"))[4..8]
+      == ["Metallic / Dull", "Pulls", "Red / Black", "No fizz"]
   })
 }

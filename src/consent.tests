@@ -1,0 +1,62 @@
+import test_tabs { css }
+import server/scenarios
+import ./account { joined }
+import ./closing
+import ./main { play }
+import ./mineral_tests
+import ./museum { Museum, agree, registered, small_museum }
+import ./permissions
+
+with scenarios
+
+type Move = ask | allow | refuse | revise | withdraw_and_resubmit | attempt
+
+// The model is one flag: the owner's last word was yes, and nothing has ended that since.
+test "an attempt works exactly when there's an unused yes" (moves: [Move; 10]) {
+  set_time_limit(5m)
+  play(() => {
+    (museum, ann) = (small_museum(), joined("ann"))
+    cube = registered(ann, "Cube")
+    var has_yes = false
+    for move in moves {
+      match move {
+        :ask => _ = museum.curator.post_call(Server.permissions.ask(cube, museum.acid))
+        :allow => agree(ann, cube, museum.acid)
+        :refuse => ann.send(Server.permissions.refuse(cube, museum.acid))
+        :revise => revise_acid(museum)
+        :withdraw_and_resubmit => {
+          ann.send(Server.closing.withdraw(cube))
+          ann.send(Server.closing.resubmit(cube))
+        }
+        :attempt if has_yes => {
+          museum.start(cube, museum.acid)
+          museum.enter(cube, museum.acid, none)
+        }
+        :attempt =>
+          expect museum.start(cube, museum.acid) fails e and e.message.starts_with("Don't start.")
+      }
+
+      if move != :ask { has_yes = move == :allow }
+    }
+  })
+}
+
+fn revise_acid(museum: Museum) {
+  for is_retired in [true, false] {
+    museum.curator.send(Server.mineral_tests.set_retired(museum.acid, is_retired))
+  }
+}
+
+test "an owner is shown that a permission has lapsed, and can give it again" with test_tabs {
+  play(() => {
+    (museum, ann) = (small_museum(), joined("ann"))
+    cube = registered(ann, "Cube")
+    agree(ann, cube, museum.acid)
+    revise_acid(museum)
+    tab = ann.open_tab("/specimens/{cube}")
+    expect tab.texts(css(".prospect .badge, .standing"))
+      == ["Permission lapsed", "This test has been revised since it was allowed."]
+    for label in ["Allow Acid", "Allow this test"] { tab.click(label) }
+    museum.start(cube, museum.acid)
+  })
+}
