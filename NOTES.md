@@ -36,7 +36,7 @@ The brief is silent on these. Each has the answer that the app gives today.
 ## Other rules that a user would notice
 - Tests are retired and never deleted. A retired test isn't offered, but its results still count.
 - No two minerals, no two tests and no two results of one test have the same name.
-- A curator can correct a result, or strike out a test that wasn't really carried out. A test that gave no clear result can be tried again.
+- A curator can correct a result, or strike out a test that wasn't really carried out. A test that gave no clear result can be tried again. A correction needs no permission, and ends any that was given for a second attempt.
 - Candidates always follow the table as it is now, so editing the table changes them for every specimen.
 - An owner can allow a test without being asked, and can take that back until the test is started. A yes only counts for the terms and figures that were on their screen, but a no always counts.
 - The owner and the curators can write messages in a specimen's history. There are no notes that the owner can't see.

@@ -60,3 +60,17 @@ test "an owner is shown that a permission has lapsed, and can give it again" wit
     museum.start(cube, museum.acid)
   })
 }
+
+test "a yes to a second attempt ends if the first one's result is corrected instead" {
+  play(() => {
+    (museum, ann) = (small_museum(), joined("ann"))
+    cube = registered(ann, "Cube")
+    agree(ann, cube, museum.acid)
+    museum.start(cube, museum.acid)
+    museum.enter(cube, museum.acid, none)
+    agree(ann, cube, museum.acid)
+    museum.enter(cube, museum.acid, 1)
+    museum.enter(cube, museum.acid, none)
+    expect museum.start(cube, museum.acid) fails e and e.message.contains("hasn't allowed")
+  })
+}

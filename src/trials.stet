@@ -84,6 +84,12 @@ export mutation enter_result(
   if earlier?.progress == progress { return }
   db.trials.put((specimen_id, test_id), Trial { id: earlier?.id else tx.new_id(), progress })
   history.record(edit db, edit tx, specimen, result_event(test, earlier?.progress, progress))
+
+  // The owner is no longer offered this test, so couldn't take back a yes to a second attempt.
+  key = (specimen_id, test_id)
+  if db.consents.get(key)?.stance is some(:asked | :allowed) {
+    permissions.set_stance(edit db, edit tx, key, test, :ended)
+  }
 }
 
 // For a test that wasn't really carried out, as when its result was meant for another specimen.
