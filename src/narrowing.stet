@@ -76,6 +76,8 @@ pub proof fn worst_case_is_kept(
   require test.lists(outcome_id)
   require later == findings + [Finding { test_id: test.id, outcome_id }]
   claim candidates(minerals, later).size <= worst_case(candidates(minerals, findings), test)
+  claim candidates(minerals, later).size
+    == left_by(candidates(minerals, findings), test, outcome_id).size
 
   newest = Finding { test_id: test.id, outcome_id }
   prove every mineral in minerals {
@@ -90,8 +92,6 @@ pub proof fn worst_case_is_kept(
     it => not rules_out(newest, it),
     it => not later.any(finding => contradicts_table(finding, it)),
   )
-  prove candidates(minerals, later).size
-    == left_by(candidates(minerals, findings), test, outcome_id).size
 }
 
 // Filtering by one condition and then another leaves as many as filtering by both at once.

@@ -25,6 +25,16 @@ pub fn only_owner_edits(before: State, after: State, user_id: Str) -> Bool {
   })
 }
 
+// A private row can be opened by whoever it names as its owner.
+pub fn files_under_owner(before: State, after: State) -> Bool {
+  after.history.all_changes(before.history, (key, _, entry) => {
+    entry is none or entry?.owner == after.specimens.get(key.0)?.owner
+  })
+    and after.reports.all_changes(before.reports, (id, _, report) => {
+      report is none or report?.owner == after.specimens.get(id)?.owner
+    })
+}
+
 pub fn only_owner_answers(before: State, after: State, user_id: Str, now: Moment) -> Bool {
   after.consents.all_changes(before.consents, (key, old_word, new_word) => {
     word = new_word else return false

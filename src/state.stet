@@ -108,6 +108,12 @@ pub State is saved_state.Stored {
     )
     proved require kept_owners
 
+    kept_filing = tx.keeps_rule(
+      "a history or a report belongs to its specimen's owner",
+      rules.files_under_owner(before, after),
+    )
+    proved require kept_filing
+
     kept_answers = tx.keeps_rule(
       "only the owner allows or refuses a test",
       rules.only_owner_answers(before, after, tx.user_id, tx.now),

@@ -208,3 +208,11 @@ test "no test is started on a closed specimen" {
   expect broken_by("cora", before, db => scratch(edit db))
     == "no test is started on a closed specimen"
 }
+
+test "a history or a report belongs to its specimen's owner" {
+  rule = "a history or a report belongs to its specimen's owner"
+  entry = Private("bo", Entry { at: now, author_id: "cora", event: :reopened })
+  expect broken_by("cora", sample_state(), db => db.history.put(("cube", "0"), entry)) == rule
+  report = Private("bo", Report { mineral: none, remarks: "", possible: [] })
+  expect broken_by("cora", sample_state(), db => db.reports.put("cube", report)) == rule
+}
