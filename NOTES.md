@@ -7,6 +7,7 @@ The brief is silent on these. Each has the answer that the app gives today.
 - **Does a permission end when a later result makes the test less useful?** No. Both people see the new figures, and the owner can take it back.
 - **May a mineral give more than one result in a test?** Yes. A cell lists every result that the mineral can give, and only a result outside that list contradicts it.
 - **Does "at worst" allow for a test that gives no clear result?** No, since every test would then show the same figure. It's the worst of the results that the test lists.
+- **Who decides that a test is harmless?** The curators, and we trust them. If one unticks "It leaves a mark", the test needs no permission, except from owners who had refused it.
 - **Do curators see every specimen?** Yes. "Only their own" is taken to be about members of the public.
 
 ## Rules that always hold
@@ -38,9 +39,12 @@ The brief is silent on these. Each has the answer that the app gives today.
 - No two minerals, no two tests and no two results of one test have the same name.
 - A curator can correct a result, or strike out a test that wasn't really carried out. A test that gave no clear result can be tried again. A correction needs no permission, and ends any that was given for a second attempt.
 - Candidates always follow the table as it is now, so editing the table changes them for every specimen.
-- An owner can allow a test without being asked, and can take that back until the test is started. A yes only counts for the terms and figures that were on their screen, but a no always counts.
+- An owner can allow a test without being asked, and can take that back until the test is started. A yes only counts for the terms and figures that were on their screen, but a no counts even from a screen that's out of date.
 - The owner and the curators can write messages in a specimen's history. There are no notes that the owner can't see.
 - A report names one of the remaining candidates, or none. It can't be written while a test is under way, and it stays as written if the table changes. Its results can't be corrected until a curator reopens it.
 - A report or a withdrawal ends any requests and unused permissions, and reopening doesn't bring them back. A test that was already under way at a withdrawal still gets its result.
 - A specimen can have one photo of up to 10 MB, and an owner 500 photos or 500 MB in all. It's kept as it came, so the curators can read any location that the camera put in it.
 - An owner is mailed a link when a curator asks for permission, writes a message or reports. Curators get no mail about specimens.
+- Renaming one of a test's results renames it everywhere but the history. A result that's in use can't be removed.
+- A curator can register a specimen of her own, and then answers for it as its owner.
+- Specimens are withdrawn and never deleted.
