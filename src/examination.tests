@@ -28,6 +28,7 @@ test "an owner watches the candidates narrow as a curator enters results" with t
     expect home.texts(css(".funnel .left")) == ["5 minerals", "4 left", "2 left"]
     expect home.attribute(css(".funnel li:last-child rect"), "width") == "40%"
 
+    expect home.is_visible("Possible (2)")
     home.click("Ruled out (3)")
     expect home.texts(css(".tray strong")) == ["Calcite", "Magnetite", "Quartz"]
     expect home.texts(css(".tray small")) == [

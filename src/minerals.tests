@@ -11,6 +11,8 @@ test "a member reads every cell of the table, and can't change it" with test_tab
   play(() => {
     (_, ann) = (small_museum(), joined("ann"))
     tab = ann.open_tab("/minerals")
+    expect tab.texts(css("thead th"))
+      == ["Mineral", "Luster", "Magnet", "Streak (marks)", "Acid (marks)"]
     expect tab.texts(css(".mineral strong"))
       == ["Calcite", "Hematite", "Magnetite", "Pyrite", "Quartz"]
     expect tab.texts(css(".results")).chunks(4).map(row => row.join(", ")) == [

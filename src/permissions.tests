@@ -162,6 +162,7 @@ test "a curator asks, the owner allows one test and refuses another, and she run
     expect home.texts(css("dialog .worst-case strong")) == ["4 of 5"]
     home.click("Allow this test")
     expect home.texts(css(".prospect .badge")) == ["Refused", "Allowed"]
+    expect home.count(css(".banner")) == 0
     expect home.has_text(css(".standing"), "Mar 31, 2027") and not home.is_visible("Start Acid")
 
     expect becomes_true(15s, () => bench.is_visible("Start Acid"))

@@ -38,6 +38,7 @@ test "the first screen says how far each specimen has got" with scenarios, test_
     ]
 
     home = ann.open_tab("/")
+    expect home.attribute(css("article:nth-child(2) .bar rect"), "width") == "60%"
     expect home.texts(css("article h2, .badge, .answer")).chunks(3).map(card => card.join(", "))
       == [
         "D, Needs your answer, 5 of 5 possible",
