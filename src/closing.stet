@@ -76,8 +76,24 @@ fn check_is_open(db: State, specimen_id: Str) {
 
 // Otherwise, reopening a specimen would revive a permission that its owner thought was over.
 fn end_permissions(edit db: State, edit tx: Tx, specimen: Visible) {
+  claim if succeeds {
+    every key: (Text, Text) {
+      if key.0 == specimen.id { db.consents.row(key)?.stance is not some(:asked | :allowed) }
+    }
+  }
+
   original = copy db.consents  // Reading from this shows the prover that no refusal is ended.
-  for (_, test_id) in original.all().under(specimen.id).keys() {
+  keys = original.keys_in(:under(specimen.id))
+  for done, (_, test_id) in keys {
+    invariant every i in 0..done {
+      db.consents.row(keys[i])?.stance is not some(:asked | :allowed)
+    }
+
+    invariant every other: (Text, Text) {
+      identical(db.consents.row(other), original.row(other))
+        or db.consents.row(other)?.stance == :ended
+    }
+
     invariant every other: (Text, Text) {
       other.0 == specimen.id or identical(db.consents.row(other), original.row(other))
     }

@@ -1,6 +1,7 @@
 // The conditions that `State.rules` puts on every change. They're written apart from the checks
 // that the mutations make, so that a mistake in one is caught by the other.
 import ../share/permission { permission_days }
+import ./consent { Consent }
 import ./records { Trial }
 import ./state { State }
 
@@ -15,7 +16,9 @@ pub fn counts_revisions(before: State, after: State) -> Bool {
     previous = old_test else return true
     edited = new_test else return false
     edited.revision > previous.revision
-      or (edited.revision == previous.revision and edited.terms == previous.terms)
+      or (edited.revision == previous.revision
+        and edited.terms == previous.terms
+        and edited.is_retired == previous.is_retired)
   })
 }
 
@@ -74,10 +77,50 @@ pub fn closed_by_right_person(before: State, after: State, user_id: Str, is_cura
 
 pub fn starts_only_while_open(before: State, after: State) -> Bool {
   after.trials.all_changes(before.trials, (key, old_trial, new_trial) => {
-    is_closed = before.withdrawals.has(key.0) or before.reports.has(key.0)
-    not (is_closed and is_new_attempt(old_trial, new_trial))
+    not is_new_attempt(old_trial, new_trial) or (is_open(before, key) and is_open(after, key))
   })
 }
+
+// The specimen is being examined, and the museum offers the test.
+fn is_open(db: State, key: (Text, Text)) -> Bool {
+  not db.withdrawals.has(key.0)
+    and not db.reports.has(key.0)
+    and db.tests.get(key.1)?.is_retired == false
+}
+
+// An owner is only shown a test that could be tried, so they couldn't take back a yes to any other.
+pub fn asks_and_allows_only_while_open(before: State, after: State) -> Bool {
+  after.consents.all_changes(before.consents, (key, _, word) => {
+    not is_pending(word)
+      or (is_open(after, key) and after.trials.get(key)?.progress is none | some(:unclear))
+  })
+}
+
+pub fn results_end_permissions(before: State, after: State) -> Bool {
+  after.trials.all_changes(before.trials, (key, _, trial) => {
+    trial is none or not is_pending(after.consents.get(key))
+  })
+}
+
+pub fn closing_ends_permissions(before: State, after: State) -> Bool {
+  after.withdrawals.all_changes(before.withdrawals, (id, _, withdrawal) => {
+    withdrawal is none or has_nothing_pending(after, id)
+  })
+    and after.reports.all_changes(before.reports, (id, _, report) => {
+      report is none or has_nothing_pending(after, id)
+    })
+}
+
+fn has_nothing_pending(db: State, specimen_id: Str) -> Bool {
+  claim result == every key: (Text, Text) {
+    if key.0 == specimen_id { not is_pending(db.consents.row(key)) }
+  }
+
+  db.consents.keys_in(:under(specimen_id)).all(key => not is_pending(db.consents.get(key)))
+}
+
+// A request that hasn't been answered, or a yes that hasn't been used.
+fn is_pending(word: Consent?) -> Bool { word?.stance is some(:asked | :allowed) }
 
 // Any other change to a trial enters its result, corrects that or strikes it out.
 fn is_new_attempt(old_trial: Trial?, new_trial: Trial?) -> Bool {

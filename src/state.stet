@@ -97,7 +97,7 @@ pub State is saved_state.Stored {
     proved require kept_table
 
     kept_revisions = tx.keeps_rule(
-      "a test's terms only change by a new revision",
+      "a test is only reworded, retired or brought back by a new revision",
       rules.counts_revisions(before, after),
     )
     proved require kept_revisions
@@ -137,10 +137,28 @@ pub State is saved_state.Stored {
     proved require kept_closers
 
     kept_closed = tx.keeps_rule(
-      "no test is started on a closed specimen",
+      "no test is started on a closed specimen, or once it's retired",
       rules.starts_only_while_open(before, after),
     )
     proved require kept_closed
+
+    kept_questions = tx.keeps_rule(
+      "only a test that could be tried is asked for or allowed",
+      rules.asks_and_allows_only_while_open(before, after),
+    )
+    proved require kept_questions
+
+    kept_results_end = tx.keeps_rule(
+      "a result or a correction ends any permission for that test",
+      rules.results_end_permissions(before, after),
+    )
+    proved require kept_results_end
+
+    kept_closing_ends = tx.keeps_rule(
+      "a report or a withdrawal ends the specimen's requests and permissions",
+      rules.closing_ends_permissions(before, after),
+    )
+    proved require kept_closing_ends
 
     kept_history = tx.keeps_rule(
       "the history is complete, and is never rewritten",

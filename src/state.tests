@@ -40,17 +40,29 @@ test "only a curator sets someone else's name" {
 test "only a curator changes the table" {
   for (user, expected) in [("cora", ""), ("ann", "only a curator changes the table")] {
     expect expected == broken_by(user, sample_state(), db => add_iron(edit db, 1))
-    expect expected == broken_by(user, sample_state(), db => {
-      _ = db.tests.update("scratch", it => { it.is_retired = true })
-    })
+    expect expected
+      == broken_by(user, sample_state(), db => set_retired(edit db, true, revision: 2))
   }
 }
 
-test "a test's terms only change by a new revision" {
-  rule = "a test's terms only change by a new revision"
+test "a test is only reworded, retired or brought back by a new revision" {
+  rule = "a test is only reworded, retired or brought back by a new revision"
   expect broken_by("cora", sample_state(), db => reword(edit db, revision: 2)) == ""
   expect broken_by("cora", sample_state(), db => reword(edit db, revision: each(0, 1))) == rule
   expect broken_by("cora", sample_state(), db => db.tests.remove("scratch")) == rule
+  expect broken_by("cora", sample_state(), db => set_retired(edit db, true, revision: 1)) == rule
+
+  var retired = sample_state()
+  set_retired(edit retired, true, revision: 2)
+  expect broken_by("cora", retired, db => set_retired(edit db, false, revision: 3)) == ""
+  expect broken_by("cora", retired, db => set_retired(edit db, false, revision: each(1, 2))) == rule
+}
+
+fn set_retired(edit db: State, is_retired: Bool, revision: Int) {
+  _ = db.tests.update("scratch", test => {
+    test.is_retired = is_retired
+    test.revision = revision
+  })
 }
 
 fn reword(edit db: State, revision: Int) {
@@ -202,11 +214,63 @@ test "only a curator reports, and only the owner withdraws" {
   }
 }
 
-test "no test is started on a closed specimen" {
+type Obstacle = report | withdrawal | retirement
+
+// This leaves any permission in place, so that only the obstacle itself can stop a change.
+fn obstruct(edit db: State, obstacle: Obstacle) {
+  match obstacle {
+    :report => close(edit db, by_report: true)
+    :withdrawal => close(edit db, by_report: false)
+    :retirement => set_retired(edit db, true, revision: 1)
+  }
+}
+
+test "no test is started on a closed specimen, or once it's retired" {
   var before = with_stance(:allowed)
-  close(edit before, by_report: each(true, false))
+  obstruct(edit before, each(:report, :withdrawal, :retirement))
   expect broken_by("cora", before, db => scratch(edit db))
-    == "no test is started on a closed specimen"
+    == "no test is started on a closed specimen, or once it's retired"
+}
+
+test "only a test that could be tried is asked for or allowed" {
+  rule = "only a test that could be tried is asked for or allowed"
+  (user, stance) = each(("cora", Stance.asked), ("ann", Stance.allowed))
+  for obstacle in Obstacle.all {
+    var before = sample_state()
+    obstruct(edit before, obstacle)
+    expect broken_by(user, before, db => set_stance(edit db, stance)) == rule
+  }
+
+  for (progress, expected) in [
+    (Progress.unclear, ""),
+    (Progress.under_way, rule),
+    (Progress.gave(1), rule),
+  ] {
+    var before = sample_state()
+    scratch(edit before, progress)
+    expect broken_by(user, before, db => set_stance(edit db, stance)) == expected
+  }
+}
+
+test "a result or a correction ends any permission for that test" {
+  var before = sample_state()
+  scratch(edit before, :unclear)
+  set_stance(edit before, each(:asked, :allowed))
+  expect broken_by("cora", before, db => scratch(edit db, :gave(1))) == ""
+  expect broken_by("cora", before, db => set_progress(edit db, "scratch", :gave(1)))
+    == "a result or a correction ends any permission for that test"
+}
+
+test "a report or a withdrawal ends the specimen's requests and permissions" {
+  (by_report, user) = each((true, "cora"), (false, "ann"))
+  before = with_stance(each(:asked, :allowed))
+  expect broken_by(user, before, db => close(edit db, by_report))
+    == "a report or a withdrawal ends the specimen's requests and permissions"
+  expect broken_by(user, with_stance(:refused), db => close(edit db, by_report)) == ""
+  expect "" == broken_by(user, before, db => {
+    close(edit db, by_report)
+    set_stance(edit db, :ended)
+  })
 }
 
 test "a history or a report belongs to its specimen's owner" {
