@@ -4,6 +4,7 @@
 The brief is silent on these. Each has the answer that the app gives today.
 
 - **When is a permission "current"?** When it's the owner's latest answer, is less than 30 days old, hasn't been used, and was given for the test as it's described now. The 30 days are our choice.
+- **Is a result that follows "no clear result" a correction or a second attempt?** The app can't see the bench. If the attempt was started with a permission, it's a correction. If the test was harmless then, so that nothing was started, it's a second attempt. An unclear result that was saved before the app kept track of this counts as never started.
 - **Does a permission end when a later result makes the test less useful?** No. Both people see the new figures, and the owner can take it back.
 - **May a mineral give more than one result in a test?** Yes. A cell lists every result that the mineral can give, and only a result outside that list contradicts it.
 - **Does "at worst" allow for a test that gives no clear result?** No, since every test would then show the same figure. It's the worst of the results that the test lists.
@@ -20,11 +21,12 @@ The brief is silent on these. Each has the answer that the app gives today.
 
 ### Permission
 - No test that leaves a mark is started without the owner's current permission.
-- Such a test gets no result unless it was started first.
+- Such a test gets no result unless it was started first. The one exception is correcting a clear result that was entered while the test was harmless.
+- A harmless test gets no first result, and none in place of an unclear one that was never started, if it's retired or refused, or if the specimen has been withdrawn or reported on.
 - One permission is good for one attempt, at one test, on one specimen.
-- A permission ends for good if the test's name, method or mark is reworded, or if the test is retired.
+- A permission ends for good if the test's name, method or mark is reworded, if the test is retired, or if the specimen is withdrawn or reported on.
 - A refusal stands until the owner changes it, even if the test is later called harmless. A curator can't ask again meanwhile.
-- No test is started on a specimen that has been withdrawn or reported on.
+- No test is started, asked for or allowed if it's retired, or if the specimen has been withdrawn or reported on.
 
 ### Narrowing
 - A mineral is ruled out only by a result that contradicts the table, never by a blank in it.
@@ -37,12 +39,12 @@ The brief is silent on these. Each has the answer that the app gives today.
 ## Other rules that a user would notice
 - Tests are retired and never deleted. A retired test isn't offered, but its results still count.
 - No two minerals, no two tests and no two results of one test have the same name.
-- A curator can correct a result, or strike out a test that wasn't really carried out. A test that gave no clear result can be tried again. A correction needs no permission, and ends any that was given for a second attempt.
+- A curator can correct a result, or strike out a test that wasn't really carried out. A test that gave no clear result can be tried again. A correction needs no permission, even after a withdrawal or once the test is retired, and ends any that was given for a second attempt.
 - Candidates always follow the table as it is now, so editing the table changes them for every specimen.
 - An owner can allow a test without being asked, and can take that back until the test is started. A yes only counts for the terms and figures that were on their screen, but a no counts even from a screen that's out of date.
 - The owner and the curators can write messages in a specimen's history. There are no notes that the owner can't see.
 - A report names one of the remaining candidates, or none. It can't be written while a test is under way, and it stays as written if the table changes. Its results can't be corrected until a curator reopens it.
-- A report or a withdrawal ends any requests and unused permissions, and reopening doesn't bring them back. A test that was already under way at a withdrawal still gets its result.
+- A report or a withdrawal also ends any requests, and reopening doesn't bring them back. A test that was already under way at a withdrawal still gets its result.
 - A specimen can have one photo of up to 10 MB, and an owner 500 photos or 500 MB in all. It's kept as it came, so the curators can read any location that the camera put in it.
 - An owner is mailed a link when a curator asks for permission, writes a message or reports. Curators get no mail about specimens.
 - Renaming one of a test's results renames it everywhere but the history. A result that's in use can't be removed.

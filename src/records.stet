@@ -21,7 +21,8 @@ pub fn Progress.in_words(self, test: Test) -> Text {
 }
 
 // The latest attempt at one test on one specimen. Ids sort in the order that attempts began.
-pub data Trial { id: Text, progress: Progress }
+// `was_started` says that it used up a permission, which a harmless test's attempt doesn't.
+pub data Trial { id: Text, progress: Progress, was_started: Bool = false }
 
 // `mineral` is none if the curator couldn't say. `possible` has the candidates at the time.
 pub data Report { mineral: Text?, remarks: Paragraph, possible: List<Text> }

@@ -126,7 +126,24 @@ fn is_pending(word: Consent?) -> Bool { word?.stance is some(:asked | :allowed) 
 fn is_new_attempt(old_trial: Trial?, new_trial: Trial?) -> Bool {
   trial = new_trial else return false
   earlier = old_trial else return true
-  trial.id != earlier.id or (trial.progress == :under_way and earlier.progress != :under_way)
+  if trial.id != earlier.id { return true }
+  match (earlier.progress, trial.progress) {
+    (:under_way, _) => false
+    (_, :under_way) => true
+    (:unclear, :gave(_)) => not earlier.was_started
+    else => false
+  }
+}
+
+// Otherwise a harmless attempt could pass for a permitted one, and take a result later.
+pub fn notes_only_real_starts(before: State, after: State) -> Bool {
+  after.trials.all_changes(before.trials, (_, old_trial, new_trial) => {
+    trial = new_trial else return true
+    if not trial.was_started or trial.progress == :under_way { return true }
+    old_trial is some(earlier)
+      and earlier.id == trial.id
+      and (earlier.was_started or earlier.progress == :under_way)
+  })
 }
 
 pub fn keeps_history(before: State, after: State) -> Bool {

@@ -126,6 +126,12 @@ pub State is saved_state.Stored {
     )
     proved require kept_permission
 
+    kept_starts = tx.keeps_rule(
+      "an attempt only counts as started if it was",
+      rules.notes_only_real_starts(before, after),
+    )
+    proved require kept_starts
+
     only_curators = trials.all_changes(before.trials, (_, _, _) => is_curator)
     kept_trials = tx.keeps_rule("only a curator starts a test or enters a result", only_curators)
     proved require kept_trials

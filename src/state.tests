@@ -82,8 +82,14 @@ test "a specimen stays its owner's, and only they edit it" {
   }
 }
 
-fn set_progress(edit db: State, test_id: Str, progress: Progress, id: Str = "first") {
-  db.trials.put(("cube", test_id), Trial { id, progress })
+fn set_progress(
+  edit db: State,
+  test_id: Str,
+  progress: Progress,
+  id: Str = "first",
+  was_started: Bool = false,
+) {
+  db.trials.put(("cube", test_id), Trial { id, progress, was_started })
   add_entry(edit db)
 }
 
@@ -151,7 +157,7 @@ test "only the owner allows or refuses a test" {
 }
 
 fn scratch(edit db: State, progress: Progress = :under_way) {
-  set_progress(edit db, "scratch", progress)
+  set_progress(edit db, "scratch", progress, was_started: true)
   set_stance(edit db, :ended)
 }
 
@@ -177,6 +183,27 @@ test "starting a damaging test uses up a current permission" {
 
   no_magnet = with_stance(:refused, test_id: "magnet")
   expect broken_by("cora", no_magnet, db => set_progress(edit db, "magnet", :gave(1))) == rule
+}
+
+test "an unclear attempt that was never started only takes a result as a new attempt would" {
+  var marked = sample_state(), harmless = sample_state()
+  set_progress(edit marked, "scratch", :unclear)
+  expect broken_by("cora", marked, db => set_progress(edit db, "scratch", :gave(1)))
+    == "starting a damaging test uses up a current permission"
+
+  set_progress(edit harmless, "magnet", :unclear)
+  expect broken_by("cora", harmless, db => set_progress(edit db, "magnet", :gave(1))) == ""
+  close(edit harmless, by_report: false)
+  expect broken_by("cora", harmless, db => set_progress(edit db, "magnet", :gave(1)))
+    == "no test is started on a closed specimen, or once it's retired"
+}
+
+test "an attempt only counts as started if it was" {
+  var before = sample_state()
+  if each(true, false) { set_progress(edit before, "magnet", :gave(1)) }
+  expect "an attempt only counts as started if it was" == broken_by("cora", before, db => {
+    set_progress(edit db, "magnet", :unclear, was_started: true)
+  })
 }
 
 fn add_entry(edit db: State) {

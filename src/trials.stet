@@ -44,7 +44,8 @@ export mutation start(staff: Staff, edit db: State, edit tx: Tx, seen: Seen<Slot
   if why_not_start(standing) is some(reason) { fail calls.invalid(reason) }
   seen.check_unchanged(slot(db, specimen, test))
 
-  db.trials.put((specimen_id, test_id), Trial { id: tx.new_id(), progress: :under_way })
+  trial = Trial { id: tx.new_id(), progress: :under_way, was_started: true }
+  db.trials.put((specimen_id, test_id), trial)
   permissions.set_stance(edit db, edit tx, (specimen_id, test_id), test, :ended)
   history.record(edit db, edit tx, specimen, :started(test.terms.name))
 }
@@ -72,7 +73,11 @@ export mutation enter_result(
   seen.check_unchanged(slot(db, specimen, test))
 
   earlier = db.trials.get((specimen_id, test_id))
-  if earlier is none {
+  was_started = earlier is some(trial) and (trial.was_started or trial.progress == :under_way)
+
+  // An unclear test is offered again. Unless it was started, nothing tells a correction of it from
+  // a second attempt, so it's checked as one.
+  if not was_started and earlier?.progress is none | some(:unclear) {
     check_can_try(db, specimen_id, test_id)
     if consent.is_needed(db.consents.get((specimen_id, test_id)), test) {
       fail calls.invalid("That test needs the owner's permission, so start it first.")
@@ -82,7 +87,8 @@ export mutation enter_result(
   check_has_no_report(db, specimen_id)
   progress = as_progress(test, outcome_id)
   if earlier?.progress == progress { return }
-  db.trials.put((specimen_id, test_id), Trial { id: earlier?.id else tx.new_id(), progress })
+  id = earlier?.id else tx.new_id()
+  db.trials.put((specimen_id, test_id), Trial { id, progress, was_started })
   history.record(edit db, edit tx, specimen, result_event(test, earlier?.progress, progress))
 
   // The owner is no longer offered this test, so couldn't take back a yes to a second attempt.

@@ -2,10 +2,12 @@ import calls { Edit }
 import tasks
 import server/scenarios
 import ./account { joined }
+import ./closing
 import ./main { play }
 import ./mineral_tests { details }
-import ./museum { possible, registered, small_museum }
+import ./museum { Museum, agree, possible, registered, small_museum }
 import ./people { invited }
+import ./permissions
 
 with scenarios
 
@@ -65,5 +67,63 @@ test "a result that a specimen gave can't be removed from its test" {
     without_eggs = Edit.of(smell, details("Smell", none, ["None", "Clay"]))
     expect museum.curator.send(Server.mineral_tests.update(id, without_eggs)) fails e
       and e.message == "“Eggs” can't be removed, since a specimen gave it."
+  })
+}
+
+test "an unclear harmless test needs a permission for its result once it leaves a mark" {
+  play(() => {
+    (museum, ann) = (small_museum(), joined("ann"))
+    cube = registered(ann, "Cube")
+    museum.enter(cube, museum.magnet, none)
+    mark_magnet(museum)
+    expect museum.enter(cube, museum.magnet, 1) fails e and e.message.contains("start it first")
+    agree(ann, cube, museum.magnet)
+    expect museum.enter(cube, museum.magnet, 1) fails e and e.message.contains("start it first")
+    museum.start(cube, museum.magnet)
+    museum.enter(cube, museum.magnet, 1)
+    expect possible(ann, cube) == "Hematite, Magnetite"
+  })
+}
+
+fn mark_magnet(museum: Museum) {
+  labels = ["Pulls", "No pull"]
+  change = Edit.of(details("Magnet", none, labels), details("Magnet", "A scuff", labels))
+  _ = museum.curator.send(Server.mineral_tests.update(museum.magnet, change))
+}
+
+test "an unclear harmless test takes no result after a withdrawal, a refusal or its retirement" {
+  play(() => {
+    (museum, ann) = (small_museum(), joined("ann"))
+    (cube, shard, pebble) =
+      (registered(ann, "Cube"), registered(ann, "Shard"), registered(ann, "Pebble"))
+    for id in [cube, shard, pebble] { museum.enter(id, museum.magnet, none) }
+
+    ann.send(Server.closing.withdraw(cube))
+    expect museum.enter(cube, museum.magnet, 1) fails e and e.message.contains("been withdrawn")
+    ann.send(Server.closing.resubmit(cube))
+    museum.enter(cube, museum.magnet, 1)
+
+    ann.send(Server.permissions.refuse(shard, museum.magnet))
+    expect museum.enter(shard, museum.magnet, 1) fails e and e.message.contains("permission")
+
+    museum.curator.send(Server.mineral_tests.set_retired(museum.magnet, true))
+    expect museum.enter(pebble, museum.magnet, 1) fails e and e.message.contains("no longer offers")
+  })
+}
+
+test "a clear result or a started attempt can be corrected without a permission" {
+  play(() => {
+    (museum, ann) = (small_museum(), joined("ann"))
+    cube = registered(ann, "Cube")
+    museum.enter(cube, museum.magnet, 1)
+    mark_magnet(museum)
+    agree(ann, cube, museum.acid)
+    museum.start(cube, museum.acid)
+    museum.enter(cube, museum.acid, none)
+    ann.send(Server.closing.withdraw(cube))
+
+    museum.enter(cube, museum.magnet, 2)
+    for outcome_id in [some(2), none, some(1)] { museum.enter(cube, museum.acid, outcome_id) }
+    expect possible(ann, cube) == "Calcite"
   })
 }
