@@ -2,6 +2,7 @@
 // a correction to the table or to a result shows at once.
 import server/backend { User }
 import ./access { Visible }
+import ./evidence { contradicted, excluded_minerals, names_of, possible_minerals }
 import ./minerals
 import ./narrowing { Finding }
 import ./records { Trial }
@@ -26,18 +27,35 @@ pub data Examination {
 }
 
 export query of(user: User, db: State, id: Text) -> Examination {
+  claim if succeeds { result.mineral_count == db.minerals.size() }
+  claim if succeeds {
+    is_permutation(result.candidates.map(it => it.name), names_of(possible_minerals(db, id)))
+  }
+
+  claim if succeeds {
+    is_permutation(result.ruled_out.map(it => it.name), names_of(excluded_minerals(db, id)))
+  }
+
   specimen = access.specimen(db, user, id)
   (all, found) = (minerals.by_name(db), findings(db, specimen))
+  possible = narrowing.candidates(all, found)
+  proof evidence.narrowed_by(db, id, all, found)
+  proof evidence.have_same_names(possible, possible_minerals(db, id))
+  proof evidence.have_same_names(contradicted(all, found), excluded_minerals(db, id))
   Examination {
     mineral_count: all.size,
     steps: steps(db, specimen, all),
-    candidates: narrowing.candidates(all, found).map(mineral => as_candidate(db, mineral, found)),
-    ruled_out: all.filter_map(mineral => as_ruled_out(db, mineral, found)),
+    candidates: as_candidates(db, possible, found),
+    ruled_out: ruled_out(db, all, found),
   }
 }
 
 pub fn candidates(db: State, specimen: Visible) -> List<Mineral> {
-  narrowing.candidates(minerals.by_name(db), findings(db, specimen))
+  claim is_permutation(result, possible_minerals(db, specimen.id))
+
+  (all, found) = (minerals.by_name(db), findings(db, specimen))
+  proof evidence.narrowed_by(db, specimen.id, all, found)
+  narrowing.candidates(all, found)
 }
 
 pub fn has_test_under_way(db: State, specimen: Visible) -> Bool {
@@ -46,6 +64,8 @@ pub fn has_test_under_way(db: State, specimen: Visible) -> Bool {
 
 // The specimen's clear results, with the earliest first.
 pub fn findings(db: State, specimen: Visible) -> List<Finding> {
+  claim evidence.are_findings_of(db, specimen.id, result)
+
   trials_in_order(db, specimen).filter_map(((test_id, trial)) => as_finding(test_id, trial))
 }
 
@@ -56,7 +76,12 @@ fn as_finding(test_id: Str, trial: Trial) -> Finding? {
 
 // Each comes with its test's id.
 fn trials_in_order(db: State, specimen: Visible) -> List<(Text, Trial)> {
-  rows = db.trials.all().under(specimen.id).map(row => (row.key().1, row.value()))
+  claim every (test_id, trial) in result { db.trials.row((specimen.id, test_id)) == trial }
+  claim every test_id: Text {
+    if db.trials.row((specimen.id, test_id)) is some(trial) { result.has((test_id, trial)) }
+  }
+
+  rows = db.trials.all().under(specimen.id).to_list().map(((key, trial)) => (key.1, trial))
   rows.sorted_by(row => copy row.1.id)
 }
 
@@ -75,7 +100,15 @@ fn steps(db: State, specimen: Visible, all: [Mineral]) -> List<Step> {
   taken
 }
 
+fn as_candidates(db: State, possible: [Mineral], found: [Finding]) -> List<Candidate> {
+  claim identical(result.map(it => it.name), names_of(possible))
+
+  possible.map(mineral => as_candidate(db, mineral, found))
+}
+
 fn as_candidate(db: State, mineral: Mineral, found: [Finding]) -> Candidate {
+  claim result.name == mineral.name
+
   Mineral { id, name, caption, color, .. } = mineral
   blanks = found
     .filter(finding => narrowing.is_blank(mineral, finding.test_id))
@@ -83,7 +116,23 @@ fn as_candidate(db: State, mineral: Mineral, found: [Finding]) -> Candidate {
   Candidate { id, name, caption, color, blanks }
 }
 
+fn ruled_out(db: State, all: [Mineral], found: [Finding]) -> List<RuledOut> {
+  claim identical(result.map(it => it.name), names_of(contradicted(all, found)))
+
+  var listed = List<RuledOut>()
+  for at, mineral in all {
+    invariant identical(listed.map(it => it.name), names_of(contradicted(all[..at], found)))
+
+    if as_ruled_out(db, mineral, found) is some(shown) { listed.push(shown) }
+  }
+
+  listed
+}
+
 fn as_ruled_out(db: State, mineral: Mineral, found: [Finding]) -> RuledOut? {
+  claim (result is not none) == found.any(finding => narrowing.contradicts_table(finding, mineral))
+  claim if result is some(shown) { shown.name == mineral.name }
+
   against = found.filter(finding => narrowing.rules_out(finding, mineral))
   if against.is_empty() { return none }
   reasons = against.map(finding => reason(db, finding, mineral))

@@ -2,6 +2,7 @@
 import calls { Edit, Seen }
 import unicode
 import server/backend { Staff, Tx, User }
+import ./evidence
 import ./reference { Caption, Color, Mineral, Name }
 import ./state { State }
 
@@ -41,6 +42,8 @@ export mutation remove(_staff: Staff, edit db: State, seen: Seen<ListedMineral>)
 }
 
 pub fn by_name(db: State) -> List<Mineral> {
+  claim is_permutation(result, evidence.saved_minerals(db))
+
   db.minerals.all().values().sorted_by(mineral => unicode.name_key(mineral.name))
 }
 

@@ -5,7 +5,7 @@ import ./reference { Mineral, Test }
 pub data Finding { test_id: Text, outcome_id: Int }
 
 // The brief's rule, for the claims below: the table has an answer here, and it's a different one.
-spec fn contradicts_table(finding: Finding, mineral: Mineral) -> Bool {
+pub spec fn contradicts_table(finding: Finding, mineral: Mineral) -> Bool {
   mineral.cells.get(finding.test_id) is some(cell)
     and cell.size > 0
     and every listed in cell { listed != finding.outcome_id }

@@ -2,6 +2,7 @@
 import server/backend { Now, User }
 import ./access { Visible }
 import ./consent { Standing }
+import ./evidence { count_left, possible_minerals }
 import ./examination
 import ./narrowing
 import ./reference { Mineral, Test }
@@ -17,8 +18,51 @@ pub data Forecast { possible: Int, worst_case: Int, branches: List<Branch>, blan
 // `consent_id` keeps a yes that arrives late from undoing a newer no.
 pub data Prospect { slot: Slot, forecast: Forecast, standing: Standing, consent_id: Text? }
 
+// Its figures are those that the saved table and the specimen's saved results give.
+spec fn has_true_figures(db: State, specimen_id: Str, test: Test, shown: Forecast) -> Bool {
+  shown.possible == possible_minerals(db, specimen_id).size
+    and shown.branches.size == test.outcomes.size
+    and (every i in 0..test.outcomes.size {
+      shown.branches[i].label == test.outcomes[i].label
+        and shown.branches[i].names.size
+          == count_left(db, specimen_id, test.id, test.outcomes[i].id)
+    })
+    and (every outcome in test.outcomes {
+      count_left(db, specimen_id, test.id, outcome.id) <= shown.worst_case
+    })
+    and (test.outcomes.is_empty() or any outcome in test.outcomes {
+      count_left(db, specimen_id, test.id, outcome.id) == shown.worst_case
+    })
+}
+
+spec fn describes(db: State, specimen_id: Str, test: Test, shown: Prospect) -> Bool {
+  opaque
+
+  shown.slot.specimen_id == specimen_id
+    and shown.slot.test_id == test.id
+    and shown.slot.terms == test.terms
+    and has_true_figures(db, specimen_id, test, shown.forecast)
+}
+
 // Gives the most telling tests first.
 export query list(user: User, now: Now, db: State, id: Text) -> List<Prospect> {
+  spec saved_tests = db.tests.all().values()
+  claim if succeeds {
+    every shown in result {
+      any test in saved_tests {
+        trials.obstacle(db, id, test.id) is none and describes(db, id, test, shown)
+      }
+    }
+  }
+
+  claim if succeeds {
+    every test in saved_tests {
+      if trials.obstacle(db, id, test.id) is none {
+        any shown in result { describes(db, id, test, shown) }
+      }
+    }
+  }
+
   specimen = access.specimen(db, user, id)
   possible = examination.candidates(db, specimen)
   tests = db.tests.all().values().filter(test => trials.obstacle(db, id, test.id) is none)
@@ -28,6 +72,8 @@ export query list(user: User, now: Now, db: State, id: Text) -> List<Prospect> {
 }
 
 pub fn one(db: State, specimen: Visible, test: Test, now: Moment) -> Prospect {
+  claim describes(db, specimen.id, test, result)
+
   prospect(db, specimen, test, examination.candidates(db, specimen), now)
 }
 
@@ -38,6 +84,16 @@ fn prospect(
   possible: [Mineral],
   now: Moment,
 ) -> Prospect {
+  proved require is_permutation(possible, possible_minerals(db, specimen.id))
+  claim describes(db, specimen.id, test, result)
+
+  prove every outcome in test.outcomes {
+    narrowing.left_by(possible, test, outcome.id).size
+      == count_left(db, specimen.id, test.id, outcome.id)
+  } by {
+    evidence.left_is_counted(db, specimen.id, possible, test, outcome.id)
+  }
+
   latest = db.consents.get((specimen.id, test.id))
   Prospect {
     slot: trials.slot(db, specimen, test),

@@ -2,10 +2,11 @@
 import server/backend { Now, User }
 import ./access { Visible }
 import ./consent { Standing }
+import ./evidence
 import ./examination
 import ./history { Line }
 import ./narrowing
-import ./reference { Test }
+import ./reference { Mineral, Test }
 import ./specimens { Overview }
 import ./state { State }
 import ./trials
@@ -23,15 +24,29 @@ pub data Summary {
 }
 
 export query list(user: User, now: Now, db: State) -> List<Summary> {
+  claim succeeds and every summary in result {
+    summary.possible == evidence.possible_minerals(db, summary.id).size
+      and summary.mineral_count == db.minerals.size()
+  }
+
   (minerals, tests) = (db.minerals.all().values(), db.tests.all().values())
   access.specimens(db, user).map(specimen => Summary {
     id: specimen.id,
     specimen: specimens.overview(db, specimen),
     stage: stage(db, specimen, standings(db, specimen, tests, now)),
-    possible: narrowing.count_candidates(minerals, examination.findings(db, specimen)),
+    possible: count_candidates(db, specimen, minerals),
     mineral_count: minerals.size,
     latest: history.latest(db, user, specimen),
   })
+}
+
+fn count_candidates(db: State, specimen: Visible, minerals: [Mineral]) -> Size {
+  proved require identical(minerals, evidence.saved_minerals(db))
+  claim result == evidence.possible_minerals(db, specimen.id).size
+
+  found = examination.findings(db, specimen)
+  proof evidence.narrowed_by(db, specimen.id, minerals, found)
+  narrowing.count_candidates(minerals, found)
 }
 
 fn stage(db: State, specimen: Visible, open: [Standing]) -> Stage {

@@ -112,6 +112,12 @@ export mutation strike_out(staff: Staff, edit db: State, edit tx: Tx, seen: Seen
 
 // Says why this test can't be tried on this specimen now, whatever its owner says.
 pub fn obstacle(db: State, specimen_id: Str, test_id: Str) -> Text? {
+  claim (result is none)
+    == (db.withdrawals.row(specimen_id) is none
+      and db.reports.row(specimen_id) is none
+      and db.tests.row(test_id)?.is_retired == false
+      and db.trials.row((specimen_id, test_id))?.progress is none | some(:unclear))
+
   if closing.why_closed(db, specimen_id) is some(reason) { return reason }
   if db.tests.get(test_id)?.is_retired != false { return "The museum no longer offers that test." }
   already_tried(db, specimen_id, test_id)
