@@ -9,7 +9,7 @@ import ./state { State }
 
 pub fn is_curator(user: User) -> Bool { user.role >= Role.curator.rank() }
 
-// This is the only way to look inside a private row, as main.stet claims.
+// This is the only way for an export to look inside a private row, as main.stet claims.
 pub fn look_inside<T>(user: User, stored: Private<T>) -> read T? {
   from stored
 

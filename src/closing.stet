@@ -3,6 +3,7 @@ import calls { Seen }
 import server/backend { Staff, Tx, User }
 import server/private_rows { Private }
 import ./access { Visible }
+import ./evidence
 import ./examination
 import ./history
 import ./mineral_tests
@@ -29,7 +30,9 @@ export mutation report(
     fail calls.invalid("A test is under way. Enter its result first.")
   }
 
-  possible = examination.candidates(db, specimen).map(candidate => Text(candidate.name))
+  candidates = examination.candidates(db, specimen)
+  proof evidence.have_same_names(candidates, evidence.possible_minerals(db, specimen.id))
+  possible = candidates.map(candidate => Text(candidate.name))
   seen.check_unchanged(Shortlist { specimen_id: specimen.id, names: possible })
   if mineral is some(name) and not possible.has(name) {
     fail calls.invalid("That mineral isn't one of the candidates.")

@@ -22,6 +22,12 @@ pub spec fn are_findings_of(db: State, specimen_id: Str, found: [Finding]) -> Bo
   }
 }
 
+pub spec fn has_test_under_way(db: State, specimen_id: Str) -> Bool {
+  any key: (Text, Text) {
+    key.0 == specimen_id and db.trials.row(key)?.progress == :under_way
+  }
+}
+
 pub spec fn saved_minerals(db: State) -> List<Mineral> { db.minerals.entries().map(row => row.1) }
 
 pub spec fn possible_minerals(db: State, specimen_id: Str) -> List<Mineral> {

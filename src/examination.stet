@@ -59,6 +59,8 @@ pub fn candidates(db: State, specimen: Visible) -> List<Mineral> {
 }
 
 pub fn has_test_under_way(db: State, specimen: Visible) -> Bool {
+  claim result == evidence.has_test_under_way(db, specimen.id)
+
   db.trials.all().under(specimen.id).values().any(trial => trial.progress == :under_way)
 }
 

@@ -17,8 +17,9 @@ import ./people
 import ./routes
 import ./state { database }
 
-// Only access.look_inside can open a private row.
-claim never uses private_rows.read_as except [access.look_inside]
+// Only access.look_inside can open a private row for a caller. The rules also look inside them, but
+// can only let a change through or stop it.
+claim never uses private_rows.read_as except [access.look_inside, state.State.rules]
 
 fn main() {
   system.private_file_modes()  // so that this machine's other users can't read what it saves

@@ -1,9 +1,17 @@
 // The conditions that `State.rules` puts on every change. They're written apart from the checks
 // that the mutations make, so that a mistake in one is caught by the other.
+import server/private_rows { Private }
 import ../share/permission { permission_days }
 import ./consent { Consent }
 import ./records { Trial }
 import ./state { State }
+
+// This opens anyone's row, so main.stet claims that it's only reached from `State.rules`.
+pub fn contents<T>(stored: Private<T>) -> read T {
+  from stored
+
+  stored.read(private_rows.read_as(stored.owner)) else never
+}
 
 pub fn leaves_table_alone(before: State, after: State) -> Bool {
   after.tests.all_changes(before.tests, (_, _, _) => false)

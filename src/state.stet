@@ -8,6 +8,7 @@ import server/store
 import ./consent { Consent }
 import ./records { Entry, Report, Specimen, Trial }
 import ./reference { Mineral, Test }
+import ./report_rules
 import ./roles { Role }
 import ./rules
 
@@ -165,6 +166,22 @@ pub State is saved_state.Stored {
       rules.closing_ends_permissions(before, after),
     )
     proved require kept_closing_ends
+
+    kept_reports =
+      tx.keeps_rule("a report stays as written", report_rules.stay_as_written(before, after))
+    proved require kept_reports
+
+    kept_conclusions = tx.keeps_rule(
+      "a report names a remaining candidate or none, once no test is under way",
+      report_rules.follow_from_results(before, after),
+    )
+    proved require kept_conclusions
+
+    kept_frozen = tx.keeps_rule(
+      "a specimen's results don't change while it has a report",
+      report_rules.freeze_results(before, after),
+    )
+    proved require kept_frozen
 
     kept_history = tx.keeps_rule(
       "the history is complete, and is never rewritten",

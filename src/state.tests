@@ -307,3 +307,58 @@ test "a history or a report belongs to its specimen's owner" {
   report = Private("bo", Report { mineral: none, remarks: "", possible: [] })
   expect broken_by("cora", sample_state(), db => db.reports.put("cube", report)) == rule
 }
+
+fn write_report(edit db: State, mineral: Text?, possible: List<Text>, remarks: Str = "") {
+  db.reports.put("cube", Private("ann", Report { mineral, remarks, possible }))
+}
+
+// The cube is pulled by a magnet. That fits Iron, rules out Lead, and the table is blank for Tin.
+fn narrowed_down() -> State {
+  var db = sample_state(), no_pull = Map<Text, List<Int>>()
+  add_iron(edit db, 1)
+  no_pull["magnet"] = [2]
+  db.minerals.put("lead", Mineral { id: "lead", name: "Lead", cells: no_pull })
+  db.minerals.put("tin", Mineral { id: "tin", name: "Tin", cells: Map() })
+  set_progress(edit db, "magnet", :gave(1))
+  db
+}
+
+test "a report names a remaining candidate or none, once no test is under way" {
+  (rule, before) =
+    ("a report names a remaining candidate or none, once no test is under way", narrowed_down())
+  for mineral in [none, some("Iron"), some("Tin")] {
+    expect broken_by("cora", before, db => write_report(edit db, mineral, ["Iron", "Tin"])) == ""
+  }
+
+  expect broken_by("cora", before, db => write_report(edit db, each("Lead", "Gold"), [
+    "Iron", "Tin",
+  ])) == rule
+  expect broken_by("cora", before, db => write_report(edit db, "Lead", ["Iron", "Lead", "Tin"]))
+    == rule
+  expect broken_by("cora", before, db => write_report(edit db, "Iron", ["Iron"])) == rule
+
+  var busy = copy before, withdrawn = copy before
+  scratch(edit busy)
+  close(edit withdrawn, by_report: false)
+  for unready in [busy, withdrawn] {
+    expect broken_by("cora", unready, db => write_report(edit db, none, ["Iron", "Tin"])) == rule
+  }
+}
+
+test "a report stays as written, and freezes its results" {
+  var before = narrowed_down()
+  write_report(edit before, "Iron", ["Iron", "Tin"])
+  expect broken_by("cora", before, db => db.minerals.remove("iron")) == ""
+  expect broken_by("cora", before, db => db.reports.remove("cube")) == ""
+  expect broken_by("cora", before, db => write_report(edit db, "Tin", ["Iron", "Tin"]))
+    == "a report stays as written"
+
+  rule = "a specimen's results don't change while it has a report"
+  expect broken_by("cora", before, db => set_progress(edit db, "magnet", each(:gave(2), :unclear)))
+    == rule
+  expect broken_by("cora", before, db => db.trials.remove(("cube", "magnet"))) == rule
+  expect rule == broken_by("cora", narrowed_down(), db => {
+    write_report(edit db, "Iron", ["Iron", "Tin"])
+    set_progress(edit db, "magnet", :gave(2))
+  })
+}

@@ -1,0 +1,83 @@
+// The conditions that `State.rules` puts on reports.
+import ./evidence
+import ./narrowing { Finding }
+import ./reference { Mineral }
+import ./rules
+import ./state { State }
+
+pub fn follow_from_results(before: State, after: State) -> Bool {
+  after.reports.all_changes(before.reports, (id, _, stored) => {
+    report = rules.contents(stored else return true)
+    are_candidates(before, id, report.possible)
+      and (report.mineral is none or report.possible.any(name => name == report.mineral))
+      and not has_test_under_way(before, id)
+      and not after.withdrawals.has(id)
+  })
+}
+
+pub fn stay_as_written(before: State, after: State) -> Bool {
+  after.reports.all_changes(
+    before.reports,
+    (_, old_row, new_row) => old_row is none or new_row is none,
+  )
+}
+
+pub fn freeze_results(before: State, after: State) -> Bool {
+  after.trials.all_changes(before.trials, (key, _, _) => {
+    not before.reports.has(key.0) and not after.reports.has(key.0)
+  })
+}
+
+fn are_candidates(db: State, specimen_id: Str, names: [Text]) -> Bool {
+  claim result
+    == is_permutation(names, evidence.names_of(evidence.possible_minerals(db, specimen_id)))
+
+  left = db.minerals.all().values().filter(mineral => fits_results(db, specimen_id, mineral))
+  proof filter_same(
+    evidence.saved_minerals(db),
+    it => fits_results(db, specimen_id, it),
+    it => evidence.is_possible(db, specimen_id, it),
+  )
+  prove identical(left, evidence.possible_minerals(db, specimen_id))
+  expected = left.map(mineral => Text(mineral.name))
+  have_same_items(names, expected)
+}
+
+fn have_same_items(first: [Text], second: [Text]) -> Bool {
+  claim result == is_permutation(first, second)
+
+  (a, b) = (first.sorted(), second.sorted())
+  prove if is_permutation(first, second) { a == b } by { permutation_sorted(a, b, (x, y) => x < y) }
+
+  a == b
+}
+
+fn fits_results(db: State, specimen_id: Str, mineral: Mineral) -> Bool {
+  claim result == evidence.is_possible(db, specimen_id, mineral)
+
+  keys = db.trials.keys_in(:under(specimen_id))
+  prove every finding: Finding {
+    if evidence.gave(db, specimen_id, finding) { keys.has((specimen_id, finding.test_id)) }
+  }
+
+  keys.all(key => fits_result(db, key, mineral))
+}
+
+fn fits_result(db: State, key: (Text, Text), mineral: Mineral) -> Bool {
+  claim result == every finding: Finding {
+    if finding.test_id == key.1 and evidence.gave(db, key.0, finding) {
+      not narrowing.contradicts_table(finding, mineral)
+    }
+  }
+
+  some(:gave(outcome_id)) = db.trials.get(key)?.progress else return true
+  prove evidence.gave(db, key.0, Finding { test_id: key.1, outcome_id })
+  cell = mineral.cells.get(key.1) else return true
+  cell.is_empty() or cell.has(outcome_id)
+}
+
+fn has_test_under_way(db: State, specimen_id: Str) -> Bool {
+  claim result == evidence.has_test_under_way(db, specimen_id)
+
+  db.trials.keys_in(:under(specimen_id)).any(key => db.trials.get(key)?.progress == :under_way)
+}
