@@ -30,18 +30,24 @@ export mutation report(
     fail calls.invalid("A test is under way. Enter its result first.")
   }
 
-  candidates = examination.candidates(db, specimen)
-  proof evidence.have_same_names(candidates, evidence.possible_minerals(db, specimen.id))
-  possible = candidates.map(candidate => Text(candidate.name))
+  possible = candidate_names(db, specimen)
   seen.check_unchanged(Shortlist { specimen_id: specimen.id, names: possible })
   if mineral is some(name) and not possible.has(name) {
     fail calls.invalid("That mineral isn't one of the candidates.")
   }
 
   written = Report { mineral, remarks, possible }
+  end_permissions(edit db, edit tx, specimen)
   db.reports.insert(specimen.id, Private(specimen.owner_id, written))
   history.record(edit db, edit tx, specimen, :reported(written))
-  end_permissions(edit db, edit tx, specimen)
+}
+
+fn candidate_names(db: State, specimen: Visible) -> List<Text> {
+  claim is_permutation(result, evidence.names_of(evidence.possible_minerals(db, specimen.id)))
+
+  candidates = examination.candidates(db, specimen)
+  proof evidence.have_same_names(candidates, evidence.possible_minerals(db, specimen.id))
+  candidates.map(candidate => Text(candidate.name))
 }
 
 // The history keeps the report.

@@ -59,10 +59,7 @@ fn check_is_open_question(db: State, specimen_id: Str, test_id: Str) {
 }
 
 pub fn set_stance(edit db: State, edit tx: Tx, key: (Text, Text), test: Test, stance: Stance) {
-  db.consents.put(key, Consent {
-    id: tx.new_id(),
-    stance,
-    test_revision: test.revision,
-    at: tx.now,
-  })
+  id = tx.new_id()
+  if db.consents.get(key)?.id == id { panic("an id is never given twice") }
+  db.consents.put(key, Consent { id, stance, test_revision: test.revision, at: tx.now })
 }

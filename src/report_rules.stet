@@ -1,13 +1,14 @@
 // The conditions that `State.rules` puts on reports.
+import server/private_rows { read_as }
 import ./evidence
 import ./narrowing { Finding }
 import ./reference { Mineral }
-import ./rules
 import ./state { State }
 
 pub fn follow_from_results(before: State, after: State) -> Bool {
-  after.reports.all_changes(before.reports, (id, _, stored) => {
-    report = rules.contents(stored else return true)
+  after.reports.all_changes(before.reports, (id, _, row) => {
+    stored = row else return true
+    report = stored.read(read_as(stored.owner)) else return false
     are_candidates(before, id, report.possible)
       and (report.mineral is none or report.possible.any(name => name == report.mineral))
       and not has_test_under_way(before, id)

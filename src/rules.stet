@@ -1,17 +1,9 @@
 // The conditions that `State.rules` puts on every change. They're written apart from the checks
 // that the mutations make, so that a mistake in one is caught by the other.
-import server/private_rows { Private }
 import ../share/permission { permission_days }
 import ./consent { Consent }
 import ./records { Trial }
 import ./state { State }
-
-// This opens anyone's row, so main.stet claims that it's only reached from `State.rules`.
-pub fn contents<T>(stored: Private<T>) -> read T {
-  from stored
-
-  stored.read(private_rows.read_as(stored.owner)) else never
-}
 
 pub fn leaves_table_alone(before: State, after: State) -> Bool {
   after.tests.all_changes(before.tests, (_, _, _) => false)
@@ -152,14 +144,4 @@ pub fn notes_only_real_starts(before: State, after: State) -> Bool {
       and earlier.id == trial.id
       and (earlier.was_started or earlier.progress == :under_way)
   })
-}
-
-pub fn keeps_history(before: State, after: State) -> Bool {
-  after.history.all_old_rows(before.history, _ => false)
-    and after.trials.all_changes(before.trials, (key, _, _) => adds_entry(before, after, key.0))
-    and after.consents.all_changes(before.consents, (key, _, _) => adds_entry(before, after, key.0))
-}
-
-fn adds_entry(before: State, after: State, specimen_id: Str) -> Bool {
-  after.history.count_under(specimen_id) > before.history.count_under(specimen_id)
 }

@@ -6,6 +6,7 @@ import server/private_rows { Private }
 import server/saved_state
 import server/store
 import ./consent { Consent }
+import ./history_rules
 import ./records { Entry, Report, Specimen, Trial }
 import ./reference { Mineral, Test }
 import ./report_rules
@@ -185,9 +186,27 @@ pub State is saved_state.Stored {
 
     kept_history = tx.keeps_rule(
       "the history is complete, and is never rewritten",
-      rules.keeps_history(before, after),
+      history_rules.only_grows(before, after),
     )
     proved require kept_history
+
+    kept_authors = tx.keeps_rule(
+      "an entry has the time, and names the owner or the curator who made it",
+      history_rules.is_signed(before, after, tx.user_id, is_curator, tx.now),
+    )
+    proved require kept_authors
+
+    kept_told = tx.keeps_rule(
+      "each change to a specimen has an entry that says what it was",
+      history_rules.tells_of_each_change(before, after),
+    )
+    proved require kept_told
+
+    kept_true = tx.keeps_rule(
+      "an entry only tells of what happened",
+      history_rules.tells_only_of_changes(before, after),
+    )
+    proved require kept_true
   }
 
   // These are also tested on all the rows when a new release starts.

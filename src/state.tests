@@ -1,7 +1,7 @@
 // These tests break each rule in `State.rules` on purpose. The mutations never do, so nothing else
 // would notice if a rule were weakened or removed.
 import ./consent { Stance }
-import ./records { Description, Progress }
+import ./records { Description, Event, Progress }
 import ./reference { Outcome, Terms }
 
 const now = Moment.epoch() + 1_000h
@@ -89,8 +89,19 @@ fn set_progress(
   id: Str = "first",
   was_started: Bool = false,
 ) {
+  earlier = db.trials.get(("cube", test_id))?.progress
   db.trials.put(("cube", test_id), Trial { id, progress, was_started })
-  add_entry(edit db)
+  add_entry(edit db, "cora", match (earlier, progress) {
+    (_, :under_way) => :started(test_id)
+    (none | some(:under_way), _) => :entered(test_id, words_for(progress))
+    (some(was), _) => :corrected(test_id, words_for(was), words_for(progress))
+  })
+}
+
+table words_for(progress: Progress) -> Str {
+  :gave(1) => "Yes"
+  :gave(_) => "No"
+  else     => "No clear result"
 }
 
 test "only a curator starts a test or enters a result" {
@@ -131,7 +142,12 @@ fn set_stance(
   test_revision: Int = 1,
 ) {
   db.consents.put(("cube", test_id), Consent { id: "id", stance, test_revision, at: now - age })
-  add_entry(edit db)
+  match stance {
+    :asked => add_entry(edit db, "cora", :asked(test_id))
+    :allowed => add_entry(edit db, "ann", :allowed(db.tests.get(test_id)?.terms else never))
+    :refused => add_entry(edit db, "ann", :refused(test_id))
+    :ended => {}
+  }
 }
 
 fn with_stance(stance: Stance, age: Duration = 0s, test_id: Str = "scratch") -> State {
@@ -206,8 +222,8 @@ test "an attempt only counts as started if it was" {
   })
 }
 
-fn add_entry(edit db: State) {
-  entry = Entry { at: now, author_id: "ann", event: :registered }
+fn add_entry(edit db: State, author_id: Str, event: Event, at: Moment = now) {
+  entry = Entry { at, author_id, event }
   db.history.put(("cube", "{db.history.size()}"), Private("ann", entry))
 }
 
@@ -227,9 +243,10 @@ test "the history is complete, and is never rewritten" {
 
 fn close(edit db: State, by_report: Bool) {
   if by_report {
-    db.reports.put("cube", Private("ann", Report { mineral: none, remarks: "", possible: [] }))
+    write_report(edit db, none, [])
   } else {
     db.withdrawals.put("cube", now)
+    add_entry(edit db, "ann", :withdrawn)
   }
 }
 
@@ -308,8 +325,10 @@ test "a history or a report belongs to its specimen's owner" {
   expect broken_by("cora", sample_state(), db => db.reports.put("cube", report)) == rule
 }
 
-fn write_report(edit db: State, mineral: Text?, possible: List<Text>, remarks: Str = "") {
-  db.reports.put("cube", Private("ann", Report { mineral, remarks, possible }))
+fn write_report(edit db: State, mineral: Text?, possible: List<Text>) {
+  report = Report { mineral, remarks: "", possible }
+  db.reports.put("cube", Private("ann", report))
+  add_entry(edit db, "cora", :reported(report))
 }
 
 // The cube is pulled by a magnet. That fits Iron, rules out Lead, and the table is blank for Tin.
@@ -349,7 +368,11 @@ test "a report stays as written, and freezes its results" {
   var before = narrowed_down()
   write_report(edit before, "Iron", ["Iron", "Tin"])
   expect broken_by("cora", before, db => db.minerals.remove("iron")) == ""
-  expect broken_by("cora", before, db => db.reports.remove("cube")) == ""
+  expect "" == broken_by("cora", before, db => {
+    db.reports.remove("cube")
+    add_entry(edit db, "cora", :reopened)
+  })
+
   expect broken_by("cora", before, db => write_report(edit db, "Tin", ["Iron", "Tin"]))
     == "a report stays as written"
 
@@ -361,4 +384,86 @@ test "a report stays as written, and freezes its results" {
     write_report(edit db, "Iron", ["Iron", "Tin"])
     set_progress(edit db, "magnet", :gave(2))
   })
+}
+
+test "an entry has the time, and names the owner or the curator who made it" {
+  rule = "an entry has the time, and names the owner or the curator who made it"
+  for (user, author, at, expected) in [
+    ("ann", "ann", now, ""),
+    ("cora", "cora", now, ""),
+    ("cora", "ann", now, rule),
+    ("bo", "bo", now, rule),
+    ("ann", "ann", now - 1s, rule),
+  ] {
+    expect broken_by(user, sample_state(), db => add_entry(edit db, author, :message("Hi"), at))
+      == expected
+  }
+}
+
+// Replaces what the latest entry says.
+fn retell(edit db: State, author_id: Str, event: Event) {
+  db.history.remove(("cube", "{db.history.size() - 1}"))
+  add_entry(edit db, author_id, event)
+}
+
+test "each change to a specimen has an entry that says what it was" {
+  (rule, before) = ("each change to a specimen has an entry that says what it was", sample_state())
+  for wrong in [
+    Event.message("Hi"),
+    :refused("scratch"),
+    :allowed(Terms { name: "scratch", mark: "A dot" }),
+  ] {
+    expect rule == broken_by("ann", before, db => {
+      set_stance(edit db, :allowed)
+      retell(edit db, "ann", wrong)
+    })
+  }
+
+  for wrong in [Event.entered("magnet", "No"), :entered("scratch", "Yes"), :started("magnet")] {
+    expect rule == broken_by("cora", before, db => {
+      set_progress(edit db, "magnet", :gave(1))
+      retell(edit db, "cora", wrong)
+    })
+  }
+
+  for wrong in [Event.entered("magnet", "No"), :corrected("magnet", "No", "Yes")] {
+    expect rule == broken_by("cora", narrowed_down(), db => {
+      set_progress(edit db, "magnet", :gave(2))
+      retell(edit db, "cora", wrong)
+    })
+  }
+
+  (by_report, user) = each((true, "cora"), (false, "ann"))
+  expect rule == broken_by(user, before, db => {
+    close(edit db, by_report)
+    retell(edit db, user, :reported(Report { mineral: "Gold", remarks: "", possible: [] }))
+  })
+
+  var closed = copy before
+  close(edit closed, by_report)
+  expect rule == broken_by(user, closed, db => {
+    db.reports.remove("cube")
+    db.withdrawals.remove("cube")
+  })
+
+  expect broken_by("ann", before, db => db.specimens.put("die", specimen_of("ann", "Die"))) == rule
+}
+
+test "an entry only tells of what happened" {
+  event = each(
+    Event.registered,
+    :asked("scratch"),
+    :allowed(Terms { name: "scratch", mark: "A line" }),
+    :refused("scratch"),
+    :started("scratch"),
+    :entered("magnet", "Yes"),
+    :corrected("magnet", "No", "Yes"),
+    :struck_out("scratch"),
+    :reported(Report { mineral: none, remarks: "", possible: [] }),
+    :withdrawn,
+    :reopened,
+  )
+
+  expect broken_by("cora", narrowed_down(), db => add_entry(edit db, "cora", event))
+    == "an entry only tells of what happened"
 }
