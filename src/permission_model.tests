@@ -1,0 +1,212 @@
+// Plays drawn moves on one test and one specimen, against the server and against a model that's
+// written from NOTES.md. The server has to accept exactly the moves that the model does, so this
+// also fails if it refuses too much.
+import calls { Edit, Seen }
+import random
+import server/scenarios { TestClient, kill, start, wait }
+import ./account { joined, signed_in }
+import ./closing { Shortlist }
+import ./examination
+import ./history
+import ./main { play }
+import ./mineral_tests { TestDetails }
+import ./museum { prospect, registered, small_museum }
+import ./permissions
+import ./prospects { Prospect }
+import ./records { Progress }
+import ./trials { Slot }
+import ./reference
+
+type Move =
+  | ask
+  | allow
+  | refuse
+  | start
+  | enter_first
+  | enter_second
+  | enter_unclear
+  | strike_out
+  | reword
+  | switch_mark
+  | retire
+  | bring_back
+  | withdraw
+  | resubmit
+  | report
+  | reopen
+  | wait_15_days
+
+type Answer = nothing | asked | yes(days_left: Int) | no
+
+data Model {
+  answer: Answer = :nothing,
+  progress: Progress? = none,
+  was_started: Bool = false,
+  leaves_mark: Bool = true,
+  is_retired: Bool = false,
+  is_withdrawn: Bool = false,
+  is_reported: Bool = false,
+  history_size: Int = 1,
+}
+
+fn Model.is_untried(self) -> Bool { @progress is none | some(:unclear) }
+fn Model.is_open(self) -> Bool { not @is_withdrawn and not @is_reported }
+fn Model.is_offered(self) -> Bool { @is_open() and not @is_retired and @is_untried() }
+fn Model.needs_permission(self) -> Bool { @leaves_mark or @answer == :no }
+fn Model.may_start(self) -> Bool { @is_offered() and @leaves_mark and @answer is :yes(_) }
+
+fn Model.accepts(self, move: Move) -> Bool {
+  match move {
+    :ask => @is_offered() and @leaves_mark and @answer is :nothing | :asked
+    :allow => @is_offered() and @needs_permission()
+    :refuse => @is_untried() or @answer == :no
+    :start => @may_start()
+    :enter_first | :enter_second | :enter_unclear => {
+      is_correction = @was_started or not @is_untried()
+      if is_correction { not @is_reported } else { @is_offered() and not @needs_permission() }
+    }
+    :strike_out => @progress is none or not @is_reported
+    :withdraw => @is_open()
+    :report => @is_open() and @progress != :under_way
+    else => true
+  }
+}
+
+// Makes a move that it accepts.
+fn Model.make(edit self, move: Move) {
+  earlier = copy self
+  match move {
+    :ask => @answer = :asked
+    :allow => @answer = :yes(30)
+    :refuse => @answer = :no
+    :start => (@progress, @was_started, @answer) = (:under_way, true, :nothing)
+    :enter_first => @progress = :gave(1)
+    :enter_second => @progress = :gave(2)
+    :enter_unclear => @progress = :unclear
+    :strike_out => (@progress, @was_started) = (none, false)
+    :switch_mark => @leaves_mark = not @leaves_mark
+    :retire | :bring_back => @is_retired = move == :retire
+    :withdraw | :resubmit => @is_withdrawn = move == :withdraw
+    :report | :reopen => @is_reported = move == :report
+    :wait_15_days => if @answer is :yes(days) {
+      @answer = if days > 15 { :yes(days - 15) } else { :nothing }
+    }
+    :reword => {}
+  }
+
+  is_about_museum = move is :reword | :switch_mark | :retire | :bring_back | :wait_15_days
+  if not is_about_museum and (move == :allow or self != earlier) { @history_size += 1 }
+
+  has_new_result = @progress is not none and @progress != earlier.progress
+  ends_requests = has_new_result or not @is_open()
+  ends_yes = ends_requests or @is_retired or move is :reword | :switch_mark
+  if (ends_requests and @answer == :asked) or (ends_yes and @answer is :yes(_)) {
+    @answer = :nothing
+  }
+}
+
+// `offer` is the test as the owner last saw it, which is all that they have once it isn't offered.
+data Bench { curator: TestClient, owner: TestClient, id: Text, test_id: Text, offer: Prospect }
+
+fn Bench.slot(self) -> Seen<Slot> {
+  tried = @curator.send(Server.examination.of(@id)).steps.first()
+  if tried is some(step) { return Seen.of(step.slot) }
+  Seen.of(Slot { ..@offer.slot, terms: @details().terms, trial_id: none, progress: none })
+}
+
+fn Bench.details(self) -> TestDetails {
+  listed = @curator.send(Server.mineral_tests.list())
+  test = listed.first_where(it => it.id == @test_id) else panic("a test is never deleted")
+  TestDetails { terms: test.terms, outcomes: test.outcomes }
+}
+
+fn Bench.make(edit self, move: Move) {
+  match move {
+    :ask => @curator.send(Server.permissions.ask(@id, @test_id))
+    :allow => @owner.send(Server.permissions.allow(Seen.of(@offer)))
+    :refuse => @owner.send(Server.permissions.refuse(@id, @test_id))
+    :start => @curator.send(Server.trials.start(@slot()))
+    :enter_first => @curator.send(Server.trials.enter_result(@slot(), 1))
+    :enter_second => @curator.send(Server.trials.enter_result(@slot(), 2))
+    :enter_unclear => @curator.send(Server.trials.enter_result(@slot(), none))
+    :strike_out => @curator.send(Server.trials.strike_out(@slot()))
+    :reword => @edit_terms(terms => terms.method = "{terms.method}.")
+    :switch_mark =>
+      @edit_terms(terms => terms.mark = if terms.mark is none { "A spot" } else { none })
+    :retire | :bring_back =>
+      @curator.send(Server.mineral_tests.set_retired(@test_id, move == :retire))
+    :withdraw => @owner.send(Server.closing.withdraw(@id))
+    :resubmit => @owner.send(Server.closing.resubmit(@id))
+    :report => {
+      names = @curator.send(Server.examination.of(@id)).candidates.map(it => it.name)
+      @curator.send(Server.closing.report(Seen.of(Shortlist { specimen_id: @id, names }), none, ""))
+    }
+    :reopen => @curator.send(Server.closing.reopen(@id))
+    :wait_15_days => {
+      kill()
+      wait(24h * 15)
+      start([])
+      (@curator, @owner) = (signed_in("admin"), signed_in("ann"))
+    }
+  }
+}
+
+fn Bench.edit_terms(self, change: fn(edit reference.Terms)) {
+  saved = @details()
+  var edited = copy saved
+  change(edit edited.terms)
+  _ = @curator.send(Server.mineral_tests.update(@test_id, Edit.of(saved, edited)))
+}
+
+fn Bench.compare(edit self, model: Model) {
+  offer = @owner.send(Server.prospects.list(@id)).first_where(it => it.slot.test_id == @test_id)
+  expect (offer is not none) == model.is_offered()
+  if offer is some(shown) {
+    expect (shown.standing is :allowed(_)) == model.may_start()
+    expect (shown.standing == :refused) == (model.answer == :no)
+    expect (shown.standing == :asked) == (model.answer == :asked and model.leaves_mark)
+    expect (shown.standing == :not_needed) == (not model.needs_permission())
+    @offer = shown
+  }
+
+  expect @owner.send(Server.examination.of(@id)).steps.first()?.slot.progress == model.progress
+  expect @owner.send(Server.history.list(@id)).size == model.history_size
+}
+
+// With even odds, the specimen would nearly always be closed, or the test retired or tried.
+table weight(move: Move) -> Int {
+  :allow                                  => 6
+  :start or :strike_out or :enter_unclear => 4
+  :bring_back or :resubmit or :reopen     => 4
+  :ask or :refuse or :switch_mark or :wait_15_days => 2
+  else                                    => 1
+}
+
+test "the server takes just the moves that the permission rules allow" (seed: u32) with scenarios {
+  set_time_limit(5m)
+  play(() => {
+    (museum, owner) = (small_museum(), joined("ann"))
+    (id, test_id) = (registered(owner, "Cube"), copy museum.acid)
+    var bench = Bench {
+      curator: museum.curator,
+      owner,
+      id,
+      test_id,
+      offer: prospect(owner, id, test_id),
+    }
+
+    var model = Model {}, rng = random.new(seed)
+    bag = Move.all.flat_map(move => List.filled(weight(move), move))
+    for _ in 0..200 {
+      move = bag[rng.below(bag.size)]
+      if model.accepts(move) {
+        bench.make(move)
+        model.make(move)
+      } else {
+        expect bench.make(move) fails e and e.kind is :invalid
+      }
+
+      bench.compare(model)
+    }
+  })
+}
