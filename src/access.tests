@@ -4,12 +4,16 @@ import server/request_search
 import server/scenarios { TestClient, anonymous }
 import server/two_worlds
 import ./account { joined, signed_in }
+import ./closing
+import ./history
 import ./main { play }
 import ./mineral_tests
-import ./museum { agree, prospect, registered, small_museum }
+import ./museum { agree, prospect, registered, shortlist, small_museum }
 import ./people { invited }
 import ./permissions
 import ./photos { tiny_photo }
+import ./records { Description }
+import ./specimens
 import ./trials
 
 // This fails if a user can see or change what's another's, or use what's only for staff. It finds
@@ -57,6 +61,45 @@ test "nobody else can tell what an owner has allowed, or what their specimen gav
     expect bo.send(yes) fails e and e.kind is :not_found
     expect bo.send(Server.permissions.ask(cube, museum.acid)) fails e and e.kind is :forbidden
     expect bo.send(Server.photos.set(cube, tiny_photo())) fails e and e.kind is :not_found
+  })
+}
+
+type Secret = specimen | refusal | message | photo | withdrawal | report
+
+test "nobody else can tell that a specimen exists, or what's been done with it" with scenarios {
+  set_time_limit(10m)
+  secret = each(Secret.all)
+  two_worlds.run(play, worlds => {
+    (museum, ann, bo) = (small_museum(), joined("ann"), joined("bo"))
+    (cube, pebble) = (registered(ann, "Cube"), registered(bo, "Pebble"))
+
+    // A server's first upload takes a few milliseconds longer, whatever is in it, and that would
+    // shift every later time in one world. So both begin with a different picture from Ann's.
+    var earlier = tiny_photo()
+    earlier.bytes.push(0)
+    bo.send(Server.photos.set(pebble, earlier))
+
+    _ = worlds.secretly(owner: ann, outsiders: [copy bo, anonymous()], () => match secret {
+      :specimen => ann.post_call(Server.specimens.register(Description { name: "Nugget" }))
+      :refusal => ann.post_call(Server.permissions.refuse(cube, museum.acid))
+      :message => {
+        museum.curator.send(Server.history.send_message(cube, "It may be gold."))
+        ann.post_call(Server.history.send_message(cube, "Keep that quiet."))
+      }
+      :photo => ann.post_call(Server.photos.set(cube, tiny_photo()))
+      :withdrawal => ann.post_call(Server.closing.withdraw(cube))
+      :report => museum.curator.post_call(
+        Server.closing.report(shortlist(ann, cube), "Pyrite", "Fool's gold.")
+      )
+    })
+
+    // Bo does the same things, which would show a shared counter, name, answer or file.
+    _ = registered(bo, "Nugget")
+    bo.send(Server.photos.set(pebble, tiny_photo()))
+    agree(bo, pebble, museum.acid)
+    expect bo.send(Server.photos.set(cube, tiny_photo())) fails e and e.kind is :not_found
+    expect bo.send(Server.permissions.ask(cube, museum.acid)) fails e and e.kind is :forbidden
+    worlds.also_get(["/photos/{cube}", "/photos/{pebble}"])
   })
 }
 

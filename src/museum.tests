@@ -9,6 +9,7 @@
 import calls { Seen }
 import server/scenarios { TestClient }
 import ./account { signed_in }
+import ./closing { Shortlist }
 import ./examination
 import ./mineral_tests { details }
 import ./minerals { Cell, MineralDetails }
@@ -75,4 +76,10 @@ pub fn prospect(viewer: TestClient, specimen_id: Str, test_id: Str) -> Prospect 
 
 pub fn agree(owner: TestClient, specimen_id: Str, test_id: Str) {
   owner.send(Server.permissions.allow(Seen.of(prospect(owner, specimen_id, test_id))))
+}
+
+// A specimen's candidates, as the form for its report would show them now.
+pub fn shortlist(viewer: TestClient, specimen_id: Str) -> Seen<Shortlist> {
+  names = viewer.send(Server.examination.of(specimen_id)).candidates.map(it => it.name)
+  Seen.of(Shortlist { specimen_id, names })
 }

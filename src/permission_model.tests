@@ -5,12 +5,12 @@ import calls { Edit, Seen }
 import random
 import server/scenarios { TestClient, kill, start, wait }
 import ./account { joined, signed_in }
-import ./closing { Shortlist }
+import ./closing
 import ./examination
 import ./history
 import ./main { play }
 import ./mineral_tests { TestDetails }
-import ./museum { prospect, registered, small_museum }
+import ./museum { prospect, registered, shortlist, small_museum }
 import ./permissions
 import ./prospects { Prospect }
 import ./records { Progress }
@@ -137,10 +137,7 @@ fn Bench.make(edit self, move: Move) {
       @curator.send(Server.mineral_tests.set_retired(@test_id, move == :retire))
     :withdraw => @owner.send(Server.closing.withdraw(@id))
     :resubmit => @owner.send(Server.closing.resubmit(@id))
-    :report => {
-      names = @curator.send(Server.examination.of(@id)).candidates.map(it => it.name)
-      @curator.send(Server.closing.report(Seen.of(Shortlist { specimen_id: @id, names }), none, ""))
-    }
+    :report => @curator.send(Server.closing.report(shortlist(@curator, @id), none, ""))
     :reopen => @curator.send(Server.closing.reopen(@id))
     :wait_15_days => {
       kill()
