@@ -54,6 +54,11 @@ pub fn own_specimen(db: State, user: User, id: Str) -> Visible {
 
 // Every specimen that the user may see, with the newest first.
 pub fn specimens(db: State, user: User) -> List<Visible> {
+  claim every listed in result {
+    db.specimens.row(listed.id) is some(row)
+      and (row.owner == user.id or user.role > Role.member.rank())
+  }
+
   ids = if is_curator(user) {
     db.specimens.all().keys()
   } else {

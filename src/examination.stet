@@ -27,6 +27,7 @@ pub data Examination {
 }
 
 export query of(user: User, db: State, id: Text) -> Examination {
+  claim succeeds == (db.specimens.row(id) is some(row) and (row.owner == user.id or user.role > 0))
   claim if succeeds { result.mineral_count == db.minerals.size() }
   claim if succeeds {
     is_permutation(result.candidates.map(it => it.name), names_of(possible_minerals(db, id)))

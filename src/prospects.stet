@@ -47,6 +47,7 @@ spec fn describes(db: State, specimen_id: Str, test: Test, shown: Prospect) -> B
 // Gives the most telling tests first.
 export query list(user: User, now: Now, db: State, id: Text) -> List<Prospect> {
   spec saved_tests = db.tests.all().values()
+  claim succeeds == (db.specimens.row(id) is some(row) and (row.owner == user.id or user.role > 0))
   claim if succeeds {
     every shown in result {
       any test in saved_tests {

@@ -29,6 +29,12 @@ export query list(user: User, now: Now, db: State) -> List<Summary> {
       and summary.mineral_count == db.minerals.size()
   }
 
+  claim if succeeds {
+    every summary in result {
+      db.specimens.row(summary.id) is some(row) and (row.owner == user.id or user.role > 0)
+    }
+  }
+
   (minerals, tests) = (db.minerals.all().values(), db.tests.all().values())
   access.specimens(db, user).map(specimen => Summary {
     id: specimen.id,
