@@ -1,4 +1,4 @@
-import calls { Seen }
+import calls { Edit, Seen }
 import server/access_test { Customer }
 import server/request_search
 import server/scenarios { TestClient, anonymous }
@@ -7,12 +7,14 @@ import ./account { joined, signed_in }
 import ./closing
 import ./history
 import ./main { play }
-import ./mineral_tests
-import ./museum { agree, prospect, registered, shortlist, small_museum }
+import ./mineral_tests { details }
+import ./minerals { ListedMineral, MineralDetails }
+import ./museum { Museum, agree, prospect, registered, shortlist, small_museum }
 import ./people { invited }
 import ./permissions
 import ./photos { tiny_photo }
 import ./records { Description }
+import ./roles { Role }
 import ./specimens
 import ./trials
 
@@ -103,10 +105,10 @@ test "nobody else can tell that a specimen exists, or what's been done with it" 
   })
 }
 
-// A seed takes half a minute, so this tries just two.
+// A seed takes most of a minute, so this tries just three.
 test "no request breaks a rule or crashes the server" with scenarios {
   set_time_limit(10m)
-  request_search.run(play_in_museum, each(1, 2), set_up_users)
+  request_search.run(play_in_museum, each(1, 2, 3), set_up_for_search)
 }
 
 // List what a lower role may use after `except`, so that a route that's added later is refused too.
@@ -149,6 +151,69 @@ fn bring_in_specimen(owner: TestClient, curator: TestClient, name: Str) {
   owner.send(Server.photos.set(id, tiny_photo()))
   agree(owner, id, acid)
   curator.send(Server.trials.start(Seen.of(prospect(curator, id, acid).slot)))
+}
+
+// The search seldom makes up a working `Seen` or `Edit`, so this sends each route one to replay.
+fn set_up_for_search(name: Str) -> Customer {
+  customer = set_up_users(name)
+  (owner, curator) = (customer.people[0], signed_in("admin"))
+  ids = curator.send(Server.mineral_tests.list()).map(it => it.id)
+  museum = Museum { curator, luster: ids[0], magnet: ids[1], streak: ids[2], acid: ids[3] }
+  examine_to_the_end(museum, owner, registered(owner, "{name}'s shard"))
+  edit_table(museum, name)
+  edit_people(museum.curator, name)
+  customer
+}
+
+fn examine_to_the_end(museum: Museum, owner: TestClient, id: Str) {
+  described = owner.send(Server.specimens.one(id)).description
+  _ = owner.send(Server.specimens.describe(id, Edit.of(described, Description { name: "Chip" })))
+  owner.send(Server.history.send_message(id, "Please be gentle."))
+  owner.send(Server.photos.set(id, tiny_photo()))
+  owner.send(Server.photos.remove(id, owner.send(Server.specimens.one(id)).photo_id else never))
+  museum.enter(id, museum.magnet, 1)
+  museum.curator.send(Server.trials.strike_out(museum.slot(id, museum.magnet)))
+  museum.enter(id, museum.luster, none)
+  museum.curator.send(Server.permissions.ask(id, museum.streak))
+  owner.send(Server.permissions.refuse(id, museum.streak))
+  agree(owner, id, museum.acid)
+  museum.curator.send(Server.closing.report(shortlist(owner, id), "Quartz", ""))
+  museum.curator.send(Server.closing.reopen(id))
+  owner.send(Server.closing.withdraw(id))
+  owner.send(Server.closing.resubmit(id))
+}
+
+// This puts everything back as it was, so that its requests still fit when they're replayed.
+fn edit_table(museum: Museum, name: Str) {
+  (curator, labels) = (museum.curator, ["Pulls", "No pull"])
+  (harmless, marking) = (details("Magnet", none, labels), details("Magnet", "A scuff", labels))
+  for change in [Edit.of(harmless, marking), Edit.of(marking, harmless)] {
+    _ = curator.send(Server.mineral_tests.update(museum.magnet, change))
+  }
+
+  for is_retired in [true, false] {
+    curator.send(Server.mineral_tests.set_retired(museum.streak, is_retired))
+  }
+
+  first = copy curator.send(Server.minerals.list())[0]
+  captioned = MineralDetails { ..first.details, caption: "Common" }
+  _ = curator.send(Server.minerals.update(first.id, Edit.of(first.details, captioned)))
+  _ = curator.send(Server.minerals.update(first.id, Edit.of(captioned, first.details)))
+
+  added = MineralDetails { ..first.details, name: "{name}ite" }
+  id = curator.send(Server.minerals.add(added))
+  curator.send(Server.minerals.remove(Seen.of(ListedMineral { id, details: added })))
+}
+
+fn edit_people(admin: TestClient, name: Str) {
+  admin.send(Server.people.invite("Guest", "guest-{name}@example.com", :member))
+  guest = admin.send(Server.people.list()).first_where(it => it.is_invited) else never
+  admin.send(Server.people.withdraw(guest.id))
+  (_, helper_id) = invited("helper-{name}")
+  for role in [Role.curator, Role.member] { admin.send(Server.people.set_role(helper_id, role)) }
+  for is_disabled in [true, false] {
+    admin.send(Server.people.set_disabled(helper_id, is_disabled))
+  }
 }
 
 fn play_in_museum(scene: fn()) {
