@@ -212,6 +212,12 @@ pub State is saved_state.Stored {
   // These are also tested on all the rows when a new release starts.
   fn invariants(before: State, after: State, edit checks: saved_state.Checks) {
     State { tests, minerals, trials, .. } = after
+
+    // The claims go by a test's own id, and the cells, answers and results by its key.
+    ids_are_keys = tests.all_changes(before.tests, (id, _, test) => test is none or test?.id == id)
+      and minerals.all_changes(before.minerals, (id, _, saved) => saved is none or saved?.id == id)
+    checks.guard_rule("a test or a mineral is saved under its own id", ids_are_keys)
+
     cells_are_listed = minerals.all_changes(before.minerals, (_, _, saved) => {
       after.lists_all_results_of(saved else return true)
     })

@@ -116,6 +116,17 @@ fn add_iron(edit db: State, outcome_id: Int) {
   db.minerals.put("iron", Mineral { id: "iron", name: "Iron", cells })
 }
 
+test "a test or a mineral is saved under its own id" {
+  expect "a test or a mineral is saved under its own id"
+    == broken_by("cora", narrowed_down(), db => {
+      if each(true, false) {
+        _ = db.tests.update("scratch", it => { it.id = "magnet" })
+      } else {
+        _ = db.minerals.update("iron", it => { it.id = "lead" })
+      }
+    })
+}
+
 test "the table and the specimens only have results that their test lists" {
   expect broken_by("cora", sample_state(), db => add_iron(edit db, 3))
     == "the table only has results that their test lists"
