@@ -7,6 +7,7 @@ import server/saved_state
 import server/store
 import ./consent { Consent }
 import ./history_rules
+import ./lasting_permission
 import ./records { Entry, Report, Specimen, Trial }
 import ./reference { Mineral, Test }
 import ./report_rules
@@ -207,6 +208,13 @@ pub State is saved_state.Stored {
       history_rules.tells_only_of_changes(before, after),
     )
     proved require kept_true
+
+    if not tx.skips_proof {
+      proved require if lasting_permission.hides_no_yes(before) {
+        lasting_permission.hides_no_yes(after)
+          and lasting_permission.revives_no_yes(before, after, tx.user_id, tx.now)
+      }
+    }
   }
 
   // These are also tested on all the rows when a new release starts.
