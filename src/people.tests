@@ -58,3 +58,14 @@ test "an admin can disable another, even the first, but not themselves" with sce
     expect ann.send(Server.people.set_disabled(ann_id, true)) fails e and e.kind is :forbidden
   })
 }
+
+test "withdrawing an invitation ends its link" with scenarios {
+  play(() => {
+    (admin, since) = (signed_in("admin"), checkpoint())
+    admin.send(Server.people.invite("ann", "ann@example.com", :curator))
+    accepting = Server.reset.set_password(mailed_code("ann", since), "a-password")
+    admin.send(Server.people.withdraw(id_of(admin, "ann")))
+    expect admin.send(Server.people.list()).map(it => it.email) == ["admin@example.com"]
+    expect anonymous().send(accepting) fails e and e.kind is :invalid
+  })
+}

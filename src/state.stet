@@ -81,10 +81,10 @@ pub State is saved_state.Stored {
     State {
       names,
       trials,
+      consents,
       tests: _,
       minerals: _,
       specimens: _,
-      consents: _,
       history: _,
       reports: _,
       withdrawals: _,
@@ -122,6 +122,11 @@ pub State is saved_state.Stored {
       rules.only_owner_answers(before, after, tx.user_id, tx.now),
     )
     proved require kept_answers
+
+    only_curators_ask =
+      consents.all_changes(before.consents, (_, _, word) => is_curator or word?.stance != :asked)
+    kept_askers = tx.keeps_rule("only a curator asks for permission", only_curators_ask)
+    proved require kept_askers
 
     kept_permission = tx.keeps_rule(
       "starting a damaging test uses up a current permission",

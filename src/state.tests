@@ -183,6 +183,12 @@ test "only the owner allows or refuses a test" {
     == rule
 }
 
+test "only a curator asks for permission" {
+  expect broken_by("cora", sample_state(), db => set_stance(edit db, :asked)) == ""
+  expect broken_by(each("ann", "bo"), sample_state(), db => set_stance(edit db, :asked))
+    == "only a curator asks for permission"
+}
+
 fn scratch(edit db: State, progress: Progress = :under_way) {
   set_progress(edit db, "scratch", progress, was_started: true)
   set_stance(edit db, :ended)
