@@ -1,5 +1,6 @@
 #!/usr/bin/env python3
-# Runs the built server with 300 minerals and 1,000 specimens, and checks the curator's list.
+# Runs the built server with 300 minerals and 1,000 specimens, and checks the curator's list and
+# a report.
 import json, os, subprocess, time, urllib.request
 
 URL = os.environ["URL"]
@@ -47,6 +48,14 @@ try:
 
     # Seven of the sample's minerals can be metallic, and the 276 others are blank.
     assert [summary["possible"] for summary in listed] == [283] * 1000
+
+    # The rules work a report's candidates out again before it's saved.
+    specimen_id = listed[0]["id"]
+    names = [candidate["name"] for candidate in call("examination/of", id=specimen_id)["candidates"]]
+    started = time.monotonic()
+    call("closing/report", seen={"specimen_id": specimen_id, "names": names}, mineral=names[-1], remarks="")
+    print(f"Writing a report took {time.monotonic() - started:.3f} s.")
+    assert len(names) == 283 and call("specimens/one", id=specimen_id)["report"]["possible"] == names
 finally:
     server.terminate()
     server.wait()
