@@ -34,7 +34,8 @@ The brief is silent on these. Each has the answer that the app gives today.
 - The table and the specimens only have results that their test lists.
 
 ### The record
-- Every answer, start, result and correction goes in the specimen's history, which is never rewritten.
+- Every request, answer, start, result, correction, report, withdrawal and reopening goes in the specimen's history, which is never rewritten. An entry says what really happened, who did it and when.
+- A report names one of the remaining candidates, or none. It can't be written while a test is under way, and it stays as written if the table changes. Its results can't be corrected until a curator reopens it.
 
 ## Other rules that a user would notice
 - Tests are retired and never deleted. A retired test isn't offered, but its results still count.
@@ -43,7 +44,6 @@ The brief is silent on these. Each has the answer that the app gives today.
 - Candidates always follow the table as it is now, so editing the table changes them for every specimen.
 - An owner can allow a test without being asked, and can take that back until the test is started. A yes only counts for the terms and figures that were on their screen, but a no counts even from a screen that's out of date.
 - The owner and the curators can write messages in a specimen's history. There are no notes that the owner can't see.
-- A report names one of the remaining candidates, or none. It can't be written while a test is under way, and it stays as written if the table changes. Its results can't be corrected until a curator reopens it.
 - A report or a withdrawal also ends any requests, and reopening doesn't bring them back. A test that was already under way at a withdrawal still gets its result.
 - A specimen can have one photo of up to 10 MB, and an owner 500 photos or 500 MB in all. It's kept as it came, so the curators can read any location that the camera put in it.
 - An owner is mailed a link when a curator asks for permission, writes a message or reports. Curators get no mail about specimens.

@@ -13,24 +13,57 @@ Open http://127.0.0.1:8081 and sign in as that admin, who is also a curator. Und
     stet accept                                               # records the saved types, after they change
 
 ## What's proved
-For every change that the server can make (src/rules.stet):
-- A test that leaves a mark is only recorded as started if its owner's latest answer is a yes, given less than 30 days ago to the test as it's worded now. Starting uses that up, and a first result can't be entered without a start.
-- Only the owner allows, refuses, edits or withdraws, and nobody else can lift a refusal. Only curators change the table, the results and the reports.
-- No test is started on a specimen that's withdrawn or reported on.
-- Each answer, start and result adds to the specimen's history, and no entry is ever changed. What the entry says is only tested.
+The proofs take Stet's store and its sign-in on trust.
 
-For any table and any results (src/narrowing.stet):
-- The candidates are exactly the minerals that no result contradicts, and a blank contradicts nothing.
-- "At worst" is exactly the most that any of a test's listed results would leave.
+### For every change that the server can make
+The server also checks these before it saves each change. They say nothing about rows that an earlier release saved.
 
-Collecting a specimen's results for those two, and showing the answers, is only tested.
+Permission (src/rules.stet):
+- A test that leaves a mark is only recorded as started if its owner's latest answer is a yes, given less than 30 days ago to the test as it's worded now. Starting uses that up.
+- Such a test gets no result without a start, even if it was unclear while it was harmless. The exception is correcting a clear result from that time.
+- No test is started, asked for, allowed or given a first result if it's retired, or if its specimen is withdrawn or reported on. A test that's already under way can still get its result. A test that's refused is neither started nor given a first result. An unclear attempt that was never started counts as no result here.
+- Rewording a test, retiring it, entering its result, withdrawing the specimen and reporting on it each end a permission.
+- Only the owner allows, refuses, edits or withdraws, and nobody else can lift a refusal. Only curators ask for permission, or change the table, the results and the reports.
 
-A specimen's description, photo, history and report can only be opened for its owner or a curator (src/access.stet). That no reply gives away someone else's specimen, results or answers is only tested.
+Reports (src/report_rules.stet):
+- A report lists exactly the candidates of the time, and names one of them or none. It isn't written while a test is under way or the specimen is withdrawn.
+- Until it's reopened, it stays as written and its specimen's results don't change.
+
+The history (src/history_rules.stet):
+- Each registration, request, answer, start, result, correction, striking out, report, withdrawal and reopening adds an entry that says what happened, with the test's name, the terms agreed to, the result or the report. Every entry but a message tells of such a change.
+- An entry has the time of its change, and names the owner or the curator who made it. No entry is ever changed or removed. Turning entries into sentences is only tested.
+
+Two more are proved and not checked as it runs (src/lasting_permission.stet). They hold from an empty museum, or from any data of which the first is true:
+- A yes that could be used is always for a test that its owner is still offered.
+- A yes that has ended in one of the ways above never comes back, unless the owner gives a new one.
+
+### For what an owner is sent
+These hold of the server's replies, for any saved table and results (src/evidence.stet, and the claims in examination.stet, prospects.stet and summaries.stet):
+- The candidates named are exactly the minerals that none of this specimen's clear results contradicts, and the rest are named as ruled out. A blank contradicts nothing, and a retired test's result still counts. The first screen's count is the number of those candidates.
+- Each test that could still be tried is listed, and no other. "At worst" is exactly the most that any of its listed results would leave, and each result has the right number of minerals under it.
+- An owner is never refused their own specimen's candidates or forecasts.
+
+Which minerals are named under each result, the count after each step, the notes on blanks and the reasons for ruling out are only tested.
+
+### For privacy
+- A specimen's description, photo, history and report can only be opened for its owner or a curator (src/access.stet), or by the rules above. Its results, answers and withdrawal have no such lock.
+- A member's list has only their own specimens.
+- A member who names someone else's specimen gets just the refusal that they'd get for one that doesn't exist (src/privacy.stet). That covers the eleven calls that are listed there, and not uploading or fetching a photo.
+
+That no other reply depends on someone else's specimen is only tested.
+
+## What's checked as it runs
+Before each change is saved, and on all the rows when a new release starts, the server checks that the table and the specimens only have results that their test lists, and that each test and mineral is saved under its own id. It also checks each change so that only a curator sets someone else's name.
 
 ## What's only tested
-Everything else, including all of the page and the mail. Scenes play several people at once, with stale screens, races, lost replies and restarts. They check that a permitted test really can be started, and that closing a specimen or retiring a test ends its permissions. Before each change is saved, the server checks that the table and the specimens only have results that their test lists.
+Everything else, including all of the page, the mail, and that names are unique.
+- **That a valid change is accepted.** Drawn runs of 200 moves compare the server with a model of the permission rules, through time, rewording, retirement, withdrawals, reports and corrections (src/permission_model.tests).
+- **The narrowing in the replies** is compared with a plain model on drawn tables (src/evidence.tests). The reasons for ruling out have fixed examples.
+- **Secrets between owners.** Scenes are played in two worlds, which differ in whether another's specimen exists, or in its yes and result, refusal, messages, photo, withdrawal or report (src/access.tests). How long a reply takes isn't compared, and the first upload that a server ever gets takes a little longer.
+- **Generated requests** look for a broken rule or a crash. They don't get as far as loading the sample table, withdrawing an invitation or resetting a password, which have scenes.
+- **Several people at once,** with stale screens, races, lost replies and restarts.
 
-The app can't know what happens at the bench. It relies on the curator to press Start before she touches the specimen.
+The app can't know what happens at the bench. It relies on the curator to press Start before she touches the specimen, and not to pass off a second attempt as a correction.
 
 ## Where things are
 - src/ is the server. Begin with reference.stet, records.stet and consent.stet for the data, and state.stet for its rules. routes.stet lists the files that the page calls.

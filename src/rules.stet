@@ -122,7 +122,8 @@ fn has_nothing_pending(db: State, specimen_id: Str) -> Bool {
 // A request that hasn't been answered, or a yes that hasn't been used.
 fn is_pending(word: Consent?) -> Bool { word?.stance is some(:asked | :allowed) }
 
-// Any other change to a trial enters its result, corrects that or strikes it out.
+// A result in place of an unclear attempt that was never started counts as a new attempt too. Any
+// other change to a trial enters its result, corrects that or strikes it out.
 fn is_new_attempt(old_trial: Trial?, new_trial: Trial?) -> Bool {
   trial = new_trial else return false
   earlier = old_trial else return true
