@@ -80,3 +80,19 @@ test "an edit from a screen that's behind can't make a damaging test harmless ag
       and e.code == "changed_elsewhere"
   })
 }
+
+test "emptying a test's mark doesn't make the test harmless" with test_tabs {
+  play(() => {
+    curator = signed_in("admin")
+    _ = curator.send(Server.mineral_tests.add(details("Acid", "A dull spot", ["Fizz", "None"])))
+    tab = curator.open_tab("/tests")
+    tab.click("Edit Acid")
+    tab.type("The mark, as an owner would see it", "")
+    tab.click("Save")
+    expect curator.send(Server.mineral_tests.list())[0].terms.mark == "A dull spot"
+
+    tab.type("The mark, as an owner would see it", "A pit")
+    tab.click("Save")
+    expect curator.send(Server.mineral_tests.list())[0].terms.mark == "A pit"
+  })
+}
