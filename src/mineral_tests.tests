@@ -96,3 +96,51 @@ test "emptying a test's mark doesn't make the test harmless" with test_tabs {
     expect curator.send(Server.mineral_tests.list())[0].terms.mark == "A pit"
   })
 }
+
+type Gesture = click_box | type_mark | type_nothing | type_spaces | type_too_much
+
+fn Gesture.text(self) -> Text? {
+  match self {
+    :click_box => none
+    :type_mark => "A pit"
+    :type_nothing => ""
+    :type_spaces => " \u{a0}"
+    :type_too_much => "x".repeat(301)
+  }
+}
+
+test "whatever is typed, a test is only saved as harmless if the curator left its box unticked" (
+  left_mark: Bool,
+  gestures: [Gesture; 4],
+) with test_tabs {
+  set_time_limit(5m)
+  play(() => {
+    curator = signed_in("admin")
+    saved: Text? = if left_mark { "A dull spot" } else { none }
+    _ = curator.send(Server.mineral_tests.add(details("Acid", saved, ["Fizz", "None"])))
+    tab = curator.open_tab("/tests")
+    tab.click("Edit Acid")
+
+    var is_ticked = left_mark, typed: Text = saved else ""
+    for gesture in gestures {
+      match gesture.text() {
+        none => {
+          tab.click("It leaves a mark")
+          is_ticked = not is_ticked
+        }
+        some(text) => if is_ticked {
+          tab.type("The mark, as an owner would see it", text)
+          typed = text
+        }
+      }
+
+      expect tab.is_checked("It leaves a mark") == is_ticked
+    }
+
+    tab.click("Save")
+    is_refused = is_ticked and typed is not "A dull spot" | "A pit"
+    expected: Text? = if is_refused { saved } else if is_ticked { typed } else { none }
+    expect curator.send(Server.mineral_tests.list())[0].terms.mark == expected
+    expect tab.is_visible("Edit this test") == is_refused
+  })
+}
