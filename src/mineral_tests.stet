@@ -2,10 +2,26 @@
 import calls { Edit }
 import unicode
 import server/backend { Staff, Tx, User }
-import ./reference { Outcome, Terms, Test }
+import ./reference { Mark, Name, Outcome, Paragraph, Terms, Test }
 import ./state { State }
 
-pub data TestDetails { terms: Terms, outcomes: List<Outcome> }
+// A form turns a bare `Mark?` into none when its field is emptied, which would make the test
+// harmless. This record is there until its box is unticked.
+pub data Damage { mark: Mark }
+
+pub data TestDetails {
+  name: Name,
+  method: Paragraph = "",
+  damage: Damage?,
+  outcomes: List<Outcome>,
+}
+
+fn TestDetails.terms(self) -> Terms { Terms { name: @name, method: @method, mark: @damage?.mark } }
+
+pub fn details_of(test: Test) -> TestDetails {
+  Terms { name, method, mark } = test.terms
+  TestDetails { name, method, damage: mark.map(it => Damage { mark: it }), outcomes: test.outcomes }
+}
 
 // Gives the oldest first.
 export query list(_user: User, db: State) -> List<Test> { db.tests.all().values() }
@@ -13,7 +29,7 @@ export query list(_user: User, db: State) -> List<Test> { db.tests.all().values(
 export mutation add(_staff: Staff, edit db: State, edit tx: Tx, details: TestDetails) -> Text {
   id = tx.new_id()
   check_details(db, id, details)
-  db.tests.insert(id, Test { id, terms: details.terms, outcomes: details.outcomes })
+  db.tests.insert(id, Test { id, terms: details.terms(), outcomes: details.outcomes })
   id
 }
 
@@ -24,14 +40,15 @@ export mutation update(
   change: Edit<TestDetails>,
 ) -> TestDetails {
   saved = find(db, id)
-  details = change.over(TestDetails { terms: saved.terms, outcomes: saved.outcomes })
+  details = change.over(details_of(saved))
   check_details(db, id, details)
   for outcome in saved.outcomes {
     if not details.outcomes.any(kept => kept.id == outcome.id) { check_unused(db, id, outcome) }
   }
 
-  revision = if details.terms == saved.terms { saved.revision } else { saved.revision + 1 }
-  db.tests.put(id, Test { ..saved, terms: details.terms, outcomes: details.outcomes, revision })
+  terms = details.terms()
+  revision = if terms == saved.terms { saved.revision } else { saved.revision + 1 }
+  db.tests.put(id, Test { ..saved, terms, outcomes: details.outcomes, revision })
   details
 }
 
@@ -48,7 +65,7 @@ pub fn find(db: State, id: Str) -> Test {
 }
 
 fn check_details(db: State, id: Str, details: TestDetails) {
-  name = unicode.name_key(details.terms.name)
+  name = unicode.name_key(details.name)
   if db.tests.all().values().any(it => it.id != id and unicode.name_key(it.terms.name) == name) {
     fail calls.invalid("There's already a test with that name.")
   }

@@ -8,7 +8,8 @@ with scenarios
 // The results get the ids 1, 2 and so on.
 pub fn details(name: Str, mark: Str?, labels: [Str]) -> TestDetails {
   TestDetails {
-    terms: Terms { name, mark },
+    name,
+    damage: mark.map(it => Damage { mark: it }),
     outcomes: List.filled_by(labels.size, i => Outcome { id: i + 1, label: labels[i] }),
   }
 }
@@ -62,6 +63,7 @@ test "a curator adds a test, rewords it and retires it" with test_tabs {
 
     tab.click("Edit Streak")
     tab.click("It leaves a mark")
+    expect tab.has_text(css("dialog .warning"), "will no longer need permission")
     tab.click("Save")
     expect curator.send(Server.mineral_tests.list())[0].revision == 2
     tab.click("Retire Streak")

@@ -9,13 +9,13 @@ import ./closing
 import ./examination
 import ./history
 import ./main { play }
-import ./mineral_tests { TestDetails }
+import ./mineral_tests { Damage, TestDetails, details_of }
 import ./museum { prospect, registered, shortlist, small_museum }
 import ./permissions
 import ./prospects { Prospect }
 import ./records { Progress }
 import ./trials { Slot }
-import ./reference
+import ./reference { Test }
 
 type Move =
   | ask
@@ -111,13 +111,12 @@ data Bench { curator: TestClient, owner: TestClient, id: Text, test_id: Text, of
 fn Bench.slot(self) -> Seen<Slot> {
   tried = @curator.send(Server.examination.of(@id)).steps.first()
   if tried is some(step) { return Seen.of(step.slot) }
-  Seen.of(Slot { ..@offer.slot, terms: @details().terms, trial_id: none, progress: none })
+  Seen.of(Slot { ..@offer.slot, terms: @test().terms, trial_id: none, progress: none })
 }
 
-fn Bench.details(self) -> TestDetails {
+fn Bench.test(self) -> Test {
   listed = @curator.send(Server.mineral_tests.list())
-  test = listed.first_where(it => it.id == @test_id) else panic("a test is never deleted")
-  TestDetails { terms: test.terms, outcomes: test.outcomes }
+  listed.first_where(it => it.id == @test_id) else panic("a test is never deleted")
 }
 
 fn Bench.make(edit self, move: Move) {
@@ -130,9 +129,9 @@ fn Bench.make(edit self, move: Move) {
     :enter_second => @curator.send(Server.trials.enter_result(@slot(), 2))
     :enter_unclear => @curator.send(Server.trials.enter_result(@slot(), none))
     :strike_out => @curator.send(Server.trials.strike_out(@slot()))
-    :reword => @edit_terms(terms => terms.method = "{terms.method}.")
+    :reword => @edit_test(it => it.method = "{it.method}.")
     :switch_mark =>
-      @edit_terms(terms => terms.mark = if terms.mark is none { "A spot" } else { none })
+      @edit_test(it => it.damage = if it.damage is none { Damage { mark: "A spot" } } else { none })
     :retire | :bring_back =>
       @curator.send(Server.mineral_tests.set_retired(@test_id, move == :retire))
     :withdraw => @owner.send(Server.closing.withdraw(@id))
@@ -148,10 +147,10 @@ fn Bench.make(edit self, move: Move) {
   }
 }
 
-fn Bench.edit_terms(self, change: fn(edit reference.Terms)) {
-  saved = @details()
+fn Bench.edit_test(self, change: fn(edit TestDetails)) {
+  saved = details_of(@test())
   var edited = copy saved
-  change(edit edited.terms)
+  change(edit edited)
   _ = @curator.send(Server.mineral_tests.update(@test_id, Edit.of(saved, edited)))
 }
 

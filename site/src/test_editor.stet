@@ -3,14 +3,14 @@ import editing { Draft }
 import icons { Icon }
 import extra/sortable { Sortable }
 import widgets/dialog
-import ../../src/mineral_tests { TestDetails }
+import ../../src/mineral_tests { Damage, TestDetails }
 import ../../src/reference { Outcome, Terms, Test }
 import ./layout { Field }
 
 // `saved` is none for a new test.
 pub view TestEditor(saved: Test?, on.close) {
   live title = if saved is none { "Add a test" } else { "Edit this test" }
-  live details = saved.map(test => TestDetails { terms: test.terms, outcomes: test.outcomes })
+  live details = saved.map(details_of)
   var draft = Draft.of(@details).preset((edit new) => {
     if saved is none {
       for id in 1..=2 { new.outcomes.add().id.set(id) }
@@ -31,10 +31,16 @@ pub view TestEditor(saved: Test?, on.close) {
         on.close()
       }
     >
-      <TermsFields terms={edit @draft.terms}/>
+      <Field label="Name" value={edit @draft.name} required autofocus/>
+      <div><label>"How it's done" <textarea value={edit @draft.method}></textarea></label></div>
+      <DamageFields damage={edit @draft.damage}/>
       if saved?.terms.mark is not none {
         <p class="alert warning">
-          "If you change any of the above, owners who have allowed this test will have to allow it again."
+          if @draft.damage.is_on() {
+            "If you change any of the above, owners who have allowed this test will have to allow it again."
+          } else {
+            "This test will no longer need permission, except from owners who have refused it."
+          }
         </p>
       }
       <OutcomeFields outcomes={edit @draft.outcomes}/>
@@ -46,12 +52,15 @@ pub view TestEditor(saved: Test?, on.close) {
   </dialog.AlertDialog>
 }
 
-view TermsFields(edit terms: Draft<Terms>) {
-  <Field label="Name" value={edit @terms.name} required autofocus/>
-  <div><label>"How it's done" <textarea value={edit @terms.method}></textarea></label></div>
-  <label><input type="checkbox" checked={edit @terms.mark}/>"It leaves a mark"</label>
-  if @terms.mark.is_on() {
-    <Field label="The mark, as an owner would see it" value={edit @terms.mark} required/>
+fn details_of(test: Test) -> TestDetails {
+  Terms { name, method, mark } = test.terms
+  TestDetails { name, method, damage: mark.map(it => Damage { mark: it }), outcomes: test.outcomes }
+}
+
+view DamageFields(edit damage: Draft<Damage?>) {
+  <label><input type="checkbox" checked={edit @damage}/>"It leaves a mark"</label>
+  if @damage.is_on() {
+    <Field label="The mark, as an owner would see it" value={edit @damage.mark} required/>
   }
 }
 
