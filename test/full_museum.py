@@ -1,0 +1,49 @@
+#!/usr/bin/env python3
+# Fills the built server's memory, and checks that an owner can still take back a permission. A
+# full server goes on taking a curator's small changes, so she could otherwise use it.
+from concurrent.futures import ThreadPoolExecutor
+from urllib.error import HTTPError
+from built_server import admin, joined, running
+
+
+def status_of(client, route, **arguments):
+    try:
+        client.call(route, **arguments)
+        return 200
+    except HTTPError as refusal:
+        return refusal.code
+
+
+def acid_on(specimen_id):
+    untried = owner.call("prospects/list", id=specimen_id)
+    return next(prospect for prospect in untried if prospect["slot"]["terms"]["name"] == "Acid")
+
+
+def allow_acid():
+    specimen_id = owner.call("specimens/register", description={"name": "Cube"})
+    prospect = acid_on(specimen_id)
+    owner.call("permissions/allow", seen=prospect)
+    return prospect["slot"]
+
+
+def add_large_specimen(_):
+    return status_of(curator, "specimens/register", description={"name": "Filler", "notes": "💎" * 2000})
+
+
+# Each round adds a third of a percent, so this stops well before the curators are refused too.
+def fill_server(specimen_id):
+    with ThreadPoolExecutor(8) as pool:
+        for _ in range(400):
+            if status_of(owner, "history/send_message", id=specimen_id, text="Any news?") == 507:
+                return
+            list(pool.map(add_large_specimen, range(48)))
+    raise SystemExit("The server didn't fill up.")
+
+
+with running(STET_MEMORY="128M"):
+    curator, owner = admin(), joined("ann")
+    curator.call("sample_table/load")
+    kept, slot = allow_acid(), allow_acid()
+    fill_server(kept["specimen_id"])
+    owner.call("permissions/refuse", specimen_id=slot["specimen_id"], test_id=slot["test_id"])
+    assert status_of(curator, "trials/start", seen=slot) == 400
