@@ -1,6 +1,6 @@
 #!/usr/bin/env python3
-# Fills the built server's memory, and checks that an owner can still take back a permission. A
-# full server goes on taking a curator's small changes, so she could otherwise use it.
+# Fills the built server's memory, and checks that each way in which an owner ends a permission
+# still works. A full server goes on taking a curator's small changes, so she could otherwise use it.
 from concurrent.futures import ThreadPoolExecutor
 from urllib.error import HTTPError
 from built_server import admin, joined, running
@@ -40,10 +40,27 @@ def fill_server(specimen_id):
     raise SystemExit("The server didn't fill up.")
 
 
+WAYS_TO_SAY_NO = {
+    "permissions/refuse": lambda slot: {"specimen_id": slot["specimen_id"], "test_id": slot["test_id"]},
+    "closing/withdraw": lambda slot: {"id": slot["specimen_id"]},
+}
+
 with running(STET_MEMORY="128M"):
     curator, owner = admin(), joined("ann")
     curator.call("sample_table/load")
-    kept, slot = allow_acid(), allow_acid()
+    kept, slots = allow_acid(), {route: allow_acid() for route in WAYS_TO_SAY_NO}
     fill_server(kept["specimen_id"])
-    owner.call("permissions/refuse", specimen_id=slot["specimen_id"], test_id=slot["test_id"])
-    assert status_of(curator, "trials/start", seen=slot) == 400
+
+    # For each way, the status of the owner's no and then of the curator's start.
+    statuses = {
+        route: (
+            status_of(owner, route, **WAYS_TO_SAY_NO[route](slot)),
+            status_of(curator, "trials/start", seen=slot),
+        )
+        for route, slot in slots.items()
+    }
+    assert statuses == {route: (200, 400) for route in WAYS_TO_SAY_NO}, statuses
+
+    # The server is still full for any other change by an owner, and still lets a curator start.
+    assert status_of(owner, "history/send_message", id=kept["specimen_id"], text="Any news?") == 507
+    assert status_of(curator, "trials/start", seen=kept) == 200
