@@ -60,6 +60,10 @@ fn check_is_open_question(db: State, specimen_id: Str, test_id: Str) {
 
 pub fn set_stance(edit db: State, edit tx: Tx, key: (Text, Text), test: Test, stance: Stance) {
   id = tx.new_id()
-  if db.consents.get(key)?.id == id { panic("an id is never given twice") }
+  latest = db.consents.get(key)
+  if latest?.id == id { panic("an id is never given twice") }
+
+  // A full server still lets a curator start a test, so it has to let the owner stop her.
+  if latest?.stance == :allowed and stance != :allowed { tx.allow_when_full() }
   db.consents.put(key, Consent { id, stance, test_revision: test.revision, at: tx.now })
 }

@@ -1,5 +1,5 @@
 # What the scripts here use to start the built server and call it.
-import contextlib, json, os, pathlib, re, subprocess, time, urllib.request
+import contextlib, json, os, pathlib, re, subprocess, time, urllib.request, uuid
 
 URL = os.environ["URL"]
 PASSWORD = "a-long-password"
@@ -19,7 +19,7 @@ class Client:
         )
 
     def call(self, route, **arguments):
-        headers = {"content-type": "application/json", "origin": URL}
+        headers = {"content-type": "application/json", "origin": URL, "idempotency-key": uuid.uuid4().hex}
         request = urllib.request.Request(f"{URL}/_calls/{route}", json.dumps(arguments).encode(), headers)
         return json.load(self.browser.open(request, timeout=60))
 
