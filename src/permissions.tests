@@ -6,6 +6,7 @@ import ./account { joined, signed_in }
 import ./main { play }
 import ./mineral_tests { details }
 import ./museum { Museum, agree, possible, prospect, registered, small_museum }
+import ./people { invited }
 
 with scenarios
 
@@ -120,6 +121,20 @@ test "calling a test harmless doesn't get round a refusal" {
     expect museum.enter(cube, museum.acid, 1) fails e and e.message.contains("owner's permission")
     agree(ann, cube, museum.acid)
     museum.enter(cube, museum.acid, 1)
+  })
+}
+
+test "a permission can't be used while its owner is locked out, and so can't take it back" {
+  play(() => {
+    (museum, (ann, ann_id)) = (small_museum(), invited("ann"))
+    cube = registered(ann, "Cube")
+    agree(ann, cube, museum.acid)
+    museum.curator.send(Server.people.set_disabled(ann_id, true))
+    expect ann.send(Server.permissions.refuse(cube, museum.acid)) fails e and e.kind is :signed_out
+    expect museum.start(cube, museum.acid) fails e and e.message.contains("account is disabled")
+
+    museum.curator.send(Server.people.set_disabled(ann_id, false))
+    museum.start(cube, museum.acid)
   })
 }
 
