@@ -1,5 +1,6 @@
 // The conditions that `State.rules` puts on every change. They're written apart from the checks
 // that the mutations make, so that a mistake in one is caught by the other.
+import server/members { Members }
 import ../share/permission { permission_days }
 import ./consent { Consent }
 import ./records { Trial }
@@ -64,6 +65,15 @@ pub fn starts_with_permission(before: State, after: State, now: Moment) -> Bool 
       and now < word.at + 24h * permission_days
       and new_trial?.progress == :under_way
       and after.consents.get(key)?.stance == :ended
+  })
+}
+
+// A yes only stands for an owner's wishes while they're free to take it back.
+pub fn starts_only_while_owner_can_answer(before: State, after: State, accounts: Members) -> Bool {
+  after.trials.all_changes(before.trials, (key, _, trial) => {
+    if trial?.progress != :under_way { return true }
+    specimen = after.specimens.get(key.0) else return false
+    accounts.get(specimen.owner)?.disabled != true
   })
 }
 

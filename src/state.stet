@@ -134,6 +134,12 @@ pub State is saved_state.Stored {
     )
     proved require kept_permission
 
+    kept_say = tx.keeps_rule(
+      "no test is started while its owner is locked out",
+      rules.starts_only_while_owner_can_answer(before, after, tx.members),
+    )
+    proved require kept_say
+
     kept_starts = tx.keeps_rule(
       "an attempt only counts as started if it was",
       rules.notes_only_real_starts(before, after),

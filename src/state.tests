@@ -218,6 +218,20 @@ test "starting a damaging test uses up a current permission" {
   expect broken_by("cora", no_magnet, db => set_progress(edit db, "magnet", :gave(1))) == rule
 }
 
+test "no test is started while its owner is locked out" {
+  var tx = saved_state.fake_tx("cora", now, Role.curator.rank()), before = with_stance(:allowed)
+  owner_id = members.add_account(edit tx, "ann@example.com", members.no_password(), database).id
+  members.disable(edit tx, owner_id, members.allowed_by_app(), database)
+  before.specimens.put("cube", specimen_of(owner_id, "Cube"))
+
+  var after = copy before
+  after.trials.put(("cube", "scratch"), Trial { id: "first", progress: :under_way })
+  set_stance(edit after, :ended)
+  saved_state.run_rules(before, after, edit tx)
+  expect tx.broken_rule is some(rule)
+    and "{rule.text()}" == "no test is started while its owner is locked out"
+}
+
 test "an unclear attempt that was never started only takes a result as a new attempt would" {
   var marked = sample_state(), harmless = sample_state()
   set_progress(edit marked, "scratch", :unclear)
