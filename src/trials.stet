@@ -42,6 +42,10 @@ export mutation start(staff: Staff, edit db: State, edit tx: Tx, seen: Seen<Slot
   check_can_try(db, specimen_id, test_id)
   standing = consent.standing(db.consents.get((specimen_id, test_id)), test, tx.now)
   if why_not_start(standing) is some(reason) { fail calls.invalid(reason) }
+  if tx.members.get(specimen.owner_id)?.disabled == true {
+    fail calls.invalid("Don't start. The owner's account is disabled, so they can't change their mind.")
+  }
+
   seen.check_unchanged(slot(db, specimen, test))
 
   trial = Trial { id: tx.new_id(), progress: :under_way, was_started: true }
