@@ -63,6 +63,19 @@ test "a permission that's taken back stays so, through a late yes and a restart"
   })
 }
 
+test "a yes that's delayed can't undo a later no, even if that repeats a refusal" {
+  play(() => {
+    (museum, ann) = (small_museum(), joined("ann"))
+    cube = registered(ann, "Cube")
+    no = Server.permissions.refuse(cube, museum.acid)
+    ann.send(no)
+    late_yes = Server.permissions.allow(Seen.of(prospect(ann, cube, museum.acid)))
+    ann.send(no)
+    expect ann.send(late_yes) fails e and e.code == "changed_elsewhere"
+    expect museum.start(cube, museum.acid) fails e and e.message.contains("has refused")
+  })
+}
+
 test "a permission runs out after 30 days" {
   set_time_limit(2m)
   play(() => {
