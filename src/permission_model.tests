@@ -105,8 +105,16 @@ fn Model.make(edit self, move: Move) {
   }
 }
 
-// `offer` is the test as the owner last saw it, which is all that they have once it isn't offered.
-data Bench { curator: TestClient, owner: TestClient, id: Text, test_id: Text, offer: Prospect }
+data Bench {
+  curator: TestClient,
+  owner: TestClient,
+  id: Text,
+  test_id: Text,
+  // The test as the owner last saw it, which is all that they have once it isn't offered.
+  offer: Prospect,
+  // The test as they saw it before their latest no. A yes to that is older than the no.
+  offer_before_no: Prospect? = none,
+}
 
 fn Bench.slot(self) -> Seen<Slot> {
   tried = @curator.send(Server.examination.of(@id)).steps.first()
@@ -123,7 +131,10 @@ fn Bench.make(edit self, move: Move) {
   match move {
     :ask => @curator.send(Server.permissions.ask(@id, @test_id))
     :allow => @owner.send(Server.permissions.allow(Seen.of(@offer)))
-    :refuse => @owner.send(Server.permissions.refuse(@id, @test_id))
+    :refuse => {
+      @owner.send(Server.permissions.refuse(@id, @test_id))
+      @offer_before_no = copy @offer
+    }
     :start => @curator.send(Server.trials.start(@slot()))
     :enter_first => @curator.send(Server.trials.enter_result(@slot(), 1))
     :enter_second => @curator.send(Server.trials.enter_result(@slot(), 2))
@@ -155,6 +166,11 @@ fn Bench.edit_test(self, change: fn(edit TestDetails)) {
 }
 
 fn Bench.compare(edit self, model: Model) {
+  if @offer_before_no is some(older) {
+    expect @owner.send(Server.permissions.allow(Seen.of(older))) fails e
+      and (e.code == "changed_elsewhere" or e.kind is :invalid)
+  }
+
   offer = @owner.send(Server.prospects.list(@id)).first_where(it => it.slot.test_id == @test_id)
   expect (offer is not none) == model.is_offered()
   if offer is some(shown) {
