@@ -59,7 +59,7 @@ fn Model.accepts(self, move: Move) -> Bool {
   match move {
     :ask => @is_offered() and @leaves_mark and @answer is :nothing | :asked
     :allow => @is_offered() and @needs_permission()
-    :refuse => @is_untried() or @answer == :no
+    :refuse => @is_untried()
     :start => @may_start()
     :enter_first | :enter_second | :enter_unclear => {
       is_correction = @was_started or not @is_untried()
@@ -95,7 +95,7 @@ fn Model.make(edit self, move: Move) {
   }
 
   is_about_museum = move is :reword | :switch_mark | :retire | :bring_back | :wait_15_days
-  if not is_about_museum and (move == :allow or self != earlier) { @history_size += 1 }
+  if not is_about_museum and (move is :allow | :refuse or self != earlier) { @history_size += 1 }
 
   has_new_result = @progress is not none and @progress != earlier.progress
   ends_requests = has_new_result or not @is_open()

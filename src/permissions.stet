@@ -38,11 +38,11 @@ export mutation allow(user: User, edit db: State, edit tx: Tx, seen: Seen<Prospe
 }
 
 // This also takes back a permission. It has no `Seen`, since a no has to count even if it comes
-// from a screen that's out of date.
+// from a screen that's out of date. A repeated no is saved too, and so stops a yes that's on its
+// way.
 export mutation refuse(user: User, edit db: State, edit tx: Tx, specimen_id: Text, test_id: Text) {
   specimen = access.own_specimen(db, user, specimen_id)
   test = mineral_tests.find(db, test_id)
-  if db.consents.get((specimen.id, test_id))?.stance == :refused { return }
   if trials.already_tried(db, specimen_id, test_id) is some(reason) { fail calls.invalid(reason) }
   set_stance(edit db, edit tx, (specimen_id, test_id), test, :refused)
   history.record(edit db, edit tx, specimen, :refused(test.terms.name))
