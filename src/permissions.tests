@@ -233,6 +233,25 @@ test "an owner who takes back a permission too late is told so" with test_tabs {
   })
 }
 
+test "an owner who lifts a refusal of a harmless test is told what that means, and can undo it"
+    with test_tabs {
+  play(() => {
+    (museum, ann) = (small_museum(), joined("ann"))
+    cube = registered(ann, "Cube")
+    ann.send(Server.permissions.refuse(cube, museum.acid))
+    reword_acid(museum, "A dull spot", none)
+    home = ann.open_tab("/specimens/{cube}")
+    home.click("Allow Acid")
+    expect not home.has_text(css("dialog"), "one attempt")
+    expect home.has_text(css("dialog"), "they won't need to ask you again")
+    home.click("Allow this test")
+    expect not home.is_visible("Allow Acid")
+
+    home.click("Refuse Acid")
+    expect museum.enter(cube, museum.acid, 1) fails e and e.message.contains("owner's permission")
+  })
+}
+
 test "a yes is stopped once if the figures change while the owner is reading" with test_tabs {
   play(() => {
     (museum, ann) = (small_museum(), joined("ann"))
