@@ -3,6 +3,7 @@
 // also fails if it refuses too much.
 import calls { Edit, Seen }
 import random
+import test_tabs
 import server/scenarios { TestClient, kill, start, wait }
 import ./account { joined, signed_in }
 import ./closing
@@ -194,23 +195,24 @@ table weight(move: Move) -> Int {
   else                                    => 1
 }
 
+fn Bench.new() -> Bench {
+  (museum, owner) = (small_museum(), joined("ann"))
+  (id, test_id) = (registered(owner, "Cube"), copy museum.acid)
+  Bench { curator: museum.curator, owner, id, test_id, offer: prospect(owner, id, test_id) }
+}
+
+fn drawn_moves(seed: u32, count: Size) -> List<Move> {
+  var rng = random.new(seed), moves = List<Move>()
+  bag = Move.all.flat_map(move => List.filled(weight(move), move))
+  for _ in 0..count { moves.push(bag[rng.below(bag.size)]) }
+  moves
+}
+
 test "the server takes just the moves that the permission rules allow" (seed: u32) with scenarios {
   set_time_limit(5m)
   play(() => {
-    (museum, owner) = (small_museum(), joined("ann"))
-    (id, test_id) = (registered(owner, "Cube"), copy museum.acid)
-    var bench = Bench {
-      curator: museum.curator,
-      owner,
-      id,
-      test_id,
-      offer: prospect(owner, id, test_id),
-    }
-
-    var model = Model {}, rng = random.new(seed)
-    bag = Move.all.flat_map(move => List.filled(weight(move), move))
-    for _ in 0..200 {
-      move = bag[rng.below(bag.size)]
+    var bench = Bench(), model = Model {}
+    for move in drawn_moves(seed, 200) {
       if model.accepts(move) {
         bench.make(move)
         model.make(move)
@@ -219,6 +221,27 @@ test "the server takes just the moves that the permission rules allow" (seed: u3
       }
 
       bench.compare(model)
+    }
+  })
+}
+
+test "once an owner has had a say in a test, their page lets them refuse it for as long as it's offered"
+    with scenarios, test_tabs {
+  set_time_limit(5m)
+  moves = drawn_moves(each(1, 2, 3), 100)
+  play(() => {
+    var bench = Bench(), model = Model {}, has_had_say = false
+    for move in moves {
+      if not model.accepts(move) { continue }
+      bench.make(move)
+      model.make(move)
+      bench.compare(model)
+      if move is :ask | :allow | :refuse { has_had_say = true }
+
+      home = bench.owner.open_tab("/specimens/{bench.id}")
+      may_refuse = model.is_offered() and model.answer != :no and (model.leaves_mark or has_had_say)
+      expect may_refuse == (home.is_visible("Refuse Acid") or home.is_visible("Take back Acid"))
+      home.close()
     }
   })
 }
