@@ -39,7 +39,7 @@ pub view OwnerButtons(prospect: Prospect, has_alternative: Bool) {
   live is_allowed = prospect.standing is :allowed(_)
   var is_deciding = false
 
-  if not @is_allowed {
+  if not @is_allowed and prospect.standing != :not_needed {
     <button aria-label="Allow {@slot.terms.name}" on.click={@is_deciding = true}>"Allow…"</button>
   }
   if prospect.standing != :refused {
@@ -77,7 +77,11 @@ view AllowDialog(prospect: Prospect, has_alternative: Bool, on.close) {
         </p>
       }
       <p>
-        "You'd be allowing one attempt in the next {permission_days} days, which might not give a clear result. You can take that back until the test is started."
+        if prospect.slot.terms.mark is none {
+          "The curators say that this test leaves no mark. If you lift your refusal, they won't need to ask you again. You can refuse it again until it's carried out."
+        } else {
+          "You'd be allowing one attempt in the next {permission_days} days, which might not give a clear result. You can take that back until the test is started."
+        }
       </p>
       <div class="row">
         <button class="end" autofocus on.click={on.close()}>"Not now"</button>

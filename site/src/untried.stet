@@ -60,7 +60,7 @@ view Group(
     <div class="cards">
       for prospect in listed key prospect.slot.test_id {
         <ProspectCard prospect={prospect}>
-          if viewer.is_owner and prospect.standing != :not_needed {
+          if viewer.is_owner and has_say(prospect) {
             <OwnerButtons prospect={prospect} has_alternative={has_alternative}/>
           }
           if viewer.is_curator { <CuratorButtons prospect={prospect}/> }
@@ -68,6 +68,11 @@ view Group(
       }
     </div>
   </section>
+}
+
+// An owner who has been asked or has answered keeps their say if the test is later called harmless.
+fn has_say(prospect: Prospect) -> Bool {
+  prospect.standing != :not_needed or prospect.consent_id is not none
 }
 
 // Its children are its buttons.
