@@ -1,0 +1,1 @@
+// How much one member may add in a day.
