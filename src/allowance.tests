@@ -1,7 +1,10 @@
-import server/scenarios
-import ./account { joined }
+import server/scenarios { TestClient, kill, start, wait }
+import ./account { joined, signed_in }
+import ./closing
+import ./history
 import ./main { play }
-import ./museum { registered }
+import ./museum { Museum, agree, registered, small_museum }
+import ./permissions
 
 with scenarios
 
@@ -12,5 +15,73 @@ test "one member can't go on registering specimens, and doesn't stop another" {
     for _ in 0..1_000 { _ = registered(ann, "Cube") }
     expect registered(ann, "Cube") fails e and e.message.contains("try again tomorrow")
     expect registered(bo, "Pebble") succeeds
+  })
+}
+
+// Each thing that an owner can repeat to add rows, apart from registering.
+type Habit = write | allow | refuse | change_mind | withdraw_and_resubmit
+
+fn Habit.act(self, museum: Museum, owner: TestClient, id: Str) {
+  match self {
+    :write => owner.send(Server.history.send_message(id, "Any news?"))
+    :allow => agree(owner, id, museum.acid)
+    :refuse => owner.send(Server.permissions.refuse(id, museum.acid))
+    :change_mind => for habit in [Habit.refuse, Habit.allow] { habit.act(museum, owner, id) }
+    :withdraw_and_resubmit => {
+      owner.send(Server.closing.withdraw(id))
+      owner.send(Server.closing.resubmit(id))
+    }
+  }
+}
+
+test "whatever a member repeats, it stops after a thousand times in a day" {
+  set_time_limit(5m)
+  habit = each(Habit.all)
+  play(() => {
+    (museum, ann) = (small_museum(), joined("ann"))
+    cube = registered(ann, "Cube")
+    if habit == :refuse { habit.act(museum, ann, cube) }  // The first no is free.
+    for _ in 1..1_000 { habit.act(museum, ann, cube) }
+    expect habit.act(museum, ann, cube) fails e and e.message.contains("try again tomorrow")
+  })
+}
+
+test "a member who has reached the limit can still say no, and starts afresh a day later" {
+  set_time_limit(5m)
+  play(() => {
+    museum = small_museum()
+    ann = joined("ann")
+    (cube, shard) = (registered(ann, "Cube"), registered(ann, "Shard"))
+    for id in [cube, shard] { agree(ann, id, museum.acid) }
+    for _ in 4..1_000 { ann.send(Server.history.send_message(cube, "Any news?")) }
+
+    ann.send(Server.permissions.refuse(cube, museum.acid))
+    ann.send(Server.permissions.refuse(cube, museum.streak))
+    ann.send(Server.closing.withdraw(shard))
+    museum.curator.send(Server.history.send_message(cube, "Not yet."))
+
+    kill()
+    wait(23h)
+    start([])
+    expect registered(signed_in("ann"), "Nugget") fails e and e.kind is :invalid
+    wait(1h)
+    expect registered(signed_in("ann"), "Nugget") succeeds
+  })
+}
+
+test "a collector can bring in 100 specimens in a day, with three messages and two answers each" {
+  set_time_limit(5m)
+  play(() => {
+    (museum, ann) = (small_museum(), joined("ann"))
+    for _ in 0..100 {
+      id = registered(ann, "Cube")
+      for _ in 0..3 {
+        ann.send(Server.history.send_message(id, "Underside only, please."))
+      }
+
+      for test_id in [museum.streak, museum.acid] { agree(ann, id, test_id) }
+    }
+
+    expect registered(ann, "One more") succeeds
   })
 }
