@@ -3,6 +3,7 @@ import server/backend { Tx, User }
 import server/private_rows { Private }
 import ./access { Visible }
 import ./account
+import ./allowance
 import ./owner_mail
 import ./records { Entry, Event, Message }
 import ./state { State }
@@ -24,6 +25,8 @@ export mutation send_message(user: User, edit db: State, edit tx: Tx, id: Text, 
 }
 
 pub fn record(edit db: State, edit tx: Tx, specimen: Visible, take event: Event) {
+  // Nothing may keep an owner from saying no. Only repeating a no counts, in `permissions.refuse`.
+  if event is not :refused(_) | :withdrawn { allowance.spend(edit db, tx) }
   owner_mail.queue_if_wanted(edit tx, specimen, event)
   entry = Entry { at: tx.now, author_id: tx.user_id, event }
   db.history.insert((specimen.id, tx.new_id()), Private(specimen.owner_id, entry))

@@ -2,6 +2,7 @@
 import calls { Seen }
 import server/backend { Staff, Tx, User }
 import ./access
+import ./allowance
 import ./consent { Consent, Stance }
 import ./history
 import ./mineral_tests
@@ -44,6 +45,7 @@ export mutation refuse(user: User, edit db: State, edit tx: Tx, specimen_id: Tex
   specimen = access.own_specimen(db, user, specimen_id)
   test = mineral_tests.find(db, test_id)
   if trials.already_tried(db, specimen_id, test_id) is some(reason) { fail calls.invalid(reason) }
+  if db.consents.get((specimen_id, test_id))?.stance == :refused { allowance.spend(edit db, tx) }
   set_stance(edit db, edit tx, (specimen_id, test_id), test, :refused)
   history.record(edit db, edit tx, specimen, :refused(test.terms.name))
 }

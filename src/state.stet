@@ -21,6 +21,7 @@ pub type UserName = Text
 pub type State {
   // By user id. Show these to others, and not email addresses.
   pub names: store.Table<Text, UserName> = store.Table(),
+  pub usage: store.Table<Text, Usage> = store.Table(),  // by user id
   pub tests: store.Table<Text, Test> = store.Table(),        // by id
   pub minerals: store.Table<Text, Mineral> = store.Table(),  // by id
 
@@ -36,6 +37,9 @@ pub type State {
   // By the specimen's id and the entry's.
   pub history: store.Table<(Text, Text), Private<Entry>> = store.Table(),
 }
+
+// How many history entries a member has added in their current day.
+pub data Usage { since: Moment, entries: Int = 0 }
 
 pub data ByOwner { owner: store.Index<Text> }
 
@@ -82,6 +86,7 @@ pub State is saved_state.Stored {
       names,
       trials,
       consents,
+      usage: _,
       tests: _,
       minerals: _,
       specimens: _,
