@@ -1,9 +1,10 @@
 import test_tabs { css }
-import server/scenarios
+import server/scenarios { becomes_true }
 import ./account { joined }
 import ./main { play }
 import ./museum { agree, possible, prospect, registered, small_museum }
 import ./trials
+import ./specimens
 
 with scenarios
 
@@ -82,5 +83,25 @@ test "a test that was under way when its specimen was withdrawn still gets its r
     ann.send(Server.closing.withdraw(cube))
     museum.enter(cube, museum.acid, 1)
     expect possible(ann, cube) == "Calcite"
+  })
+}
+
+test "a curator keeps her remarks if the specimen is withdrawn while she writes" with test_tabs {
+  play(() => {
+    (museum, ann) = (small_museum(), joined("ann"))
+    cube = registered(ann, "Cube")
+    bench = museum.curator.open_tab("/specimens/{cube}")
+    bench.click("Write the report")
+    bench.type("Remarks", "A long account.")
+    ann.send(Server.closing.withdraw(cube))
+    expect becomes_true(15s, () => bench.count(css(".prospect")) == 0)
+    expect bench.is_visible("Report to the owner") and bench.value("Remarks") == "A long account."
+    bench.click("Send the report")
+    expect bench.is_visible("This specimen has been withdrawn by its owner.")
+
+    ann.send(Server.closing.resubmit(cube))
+    bench.click("Send the report")
+    expect ann.send(Server.specimens.one(cube)).report?.remarks == "A long account."
+    expect bench.count(css("dialog")) == 0
   })
 }
