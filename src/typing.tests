@@ -1,0 +1,67 @@
+// Screens follow other people's changes, which mustn't cost anyone what they're typing.
+import calls { Edit, Seen }
+import test_tabs { css }
+import server/scenarios { wait }
+import ./account { signed_in }
+import ./closing
+import ./main { play }
+import ./mineral_tests { details }
+import ./minerals
+import ./museum { Museum, registered, shortlist, small_museum }
+
+with scenarios, test_tabs
+
+// The curator owns the specimen, so she has every form.
+table Form    | screen: Str | opener: Str        | field: Str {
+  report      | "specimen"  | "Write the report" | "Remarks"
+  description | "specimen"  | "Edit details"     | "Anything we should know?"
+  message     | "specimen"  | "Message"          | "Message"
+  mineral     | "/minerals" | "Edit Calcite"     | "Formula or caption"
+  test        | "/tests"    | "Edit Acid"        | "How it's done"
+}
+
+type Change = withdraw | report | enter_result | remove_mineral | retire_test
+
+fn Change.make(self, museum: Museum, id: Str) {
+  curator = museum.curator
+  match self {
+    :withdraw => curator.send(Server.closing.withdraw(id))
+    :report => curator.send(Server.closing.report(shortlist(curator, id), none, ""))
+    :enter_result => museum.enter(id, museum.luster, 1)
+    :remove_mineral =>
+      curator.send(Server.minerals.remove(Seen.of(curator.send(Server.minerals.list())[0])))
+    :retire_test => curator.send(Server.mineral_tests.set_retired(museum.acid, true))
+  }
+}
+
+test "what's typed in a form stays, whatever is changed elsewhere" {
+  (opened, change) = (each(Form.all), each(Change.all))
+  play(() => {
+    museum = small_museum()
+    id = registered(museum.curator, "Cube")
+    address: Text = if opened.screen == "specimen" { "/specimens/{id}" } else { opened.screen }
+    tab = museum.curator.open_tab(address)
+    tab.click(opened.opener)
+    tab.type(opened.field, "Hard to write twice")
+    change.make(museum, id)
+    wait(15s)
+    expect tab.value(opened.field) == "Hard to write twice"
+  })
+}
+
+test "a mineral can still be saved after a result that was ticked for it is removed" {
+  play(() => {
+    curator = signed_in("admin")
+    smell = details("Smell", none, ["None", "Clay", "Eggs"])
+    id = curator.send(Server.mineral_tests.add(smell))
+    tab = curator.open_tab("/minerals")
+    tab.click("Add a mineral")
+    tab.type("Name", "Kaolinite")
+    for label in ["Clay", "Eggs"] { tab.click(label) }
+    without_eggs = Edit.of(smell, details("Smell", none, ["None", "Clay"]))
+    _ = curator.send(Server.mineral_tests.update(id, without_eggs))
+    wait(15s)
+    tab.click("Save")
+    expect tab.texts(css(".mineral button, .results")) == ["Kaolinite", "Clay"]
+  })
+}
