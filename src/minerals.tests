@@ -45,6 +45,7 @@ test "a curator adds a mineral, edits its cells and removes it" with test_tabs {
 
     for label in ["Edit Azurite", "Remove", "Remove it"] { tab.click(label) }
     expect tab.count(css(".mineral")) == 5 and not tab.is_visible("Edit Azurite")
+    expect tab.count(css("dialog")) == 0
   })
 }
 

@@ -29,11 +29,12 @@ pub view WithdrawnNotice(specimen: Overview) {
   </div>
 }
 
-pub view ReportButton(specimen_id: Str, candidates: [Candidate]) {
+// The form stays if someone else closes the specimen, so that its remarks aren't lost.
+pub view ReportButton(specimen_id: Str, candidates: [Candidate], is_open: Bool) {
   live shortlist = Shortlist { specimen_id, names: candidates.map(candidate => candidate.name) }
   var is_writing = false
 
-  <button on.click={@is_writing = true}>"Write the report"</button>
+  if is_open { <button on.click={@is_writing = true}>"Write the report"</button> }
   if @is_writing {
     <ReportForm shortlist={@shortlist} on.close={@is_writing = false}/>
   }
@@ -44,7 +45,12 @@ view ReportForm(shortlist: Shortlist, on.close) {
 
   <dialog.AlertDialog aria-label="Report" on.close={on.close()}>
     <h2>"Report to the owner"</h2>
-    <form on.submit={await Server.closing.report(@decision.seen, form)}>
+    <form
+      on.submit={
+        await Server.closing.report(@decision.seen, form)
+        on.close()
+      }
+    >
       <label>
         "What is it?"
         <select name="mineral" value={if shortlist.names is [only] { only } else { "" }}>

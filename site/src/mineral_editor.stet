@@ -50,13 +50,22 @@ pub view MineralEditor(saved: ListedMineral?, tests: [Test], on.close) {
       <footer>
         <button class="primary">"Save"</button>
         <button type="button" on.click={on.close()}>"Cancel"</button>
-        if saved is some(mineral) { <RemoveButton mineral={mineral}/> }
+        if saved is some(mineral) { <RemoveButton mineral={mineral} on.remove={on.close()}/> }
       </footer>
     </form>
   </dialog.AlertDialog>
 }
 
 view CellFields(test: Test, edit cell: Draft<Cell>) {
+  // A result that a colleague removes has no box left to untick, and would stop every save.
+  task untick_removed {
+    restart on test.outcomes
+
+    ticked = @cell.outcome_ids.value() else return
+    listed = ticked.filter(id => test.outcomes.any(outcome => outcome.id == id))
+    if listed != ticked { @cell.outcome_ids.set(listed) }
+  }
+
   <fieldset class="choices">
     <legend>{test.terms.name}</legend>
     for outcome in test.outcomes {
@@ -68,7 +77,7 @@ view CellFields(test: Test, edit cell: Draft<Cell>) {
   </fieldset>
 }
 
-view RemoveButton(mineral: ListedMineral) {
+view RemoveButton(mineral: ListedMineral, on.remove) {
   live decision = calls.deciding_on(mineral)
 
   <button
@@ -79,6 +88,7 @@ view RemoveButton(mineral: ListedMineral) {
       detail = "It will no longer be a candidate for any specimen."
       if await dialog.confirm(question, detail, accept: "Remove it", is_destructive: true) {
         await Server.minerals.remove(@decision.seen)
+        await on.remove()
       }
     }
   >

@@ -15,7 +15,7 @@ view MineralsScreen() at "/minerals" in Shell {
   live tests = await Server.mineral_tests.list()
   live is_curator = await Server.account.is_curator()
   var is_adding = false
-  var edited_id: Text? = none
+  var opened: ListedMineral? = none
 
   <title>"Mineral table"</title>
   <header>
@@ -32,13 +32,15 @@ view MineralsScreen() at "/minerals" in Shell {
     listed={@listed}
     tests={@tests}
     may_edit={@is_curator}
-    on.open={@edited_id = value}
+    on.open={@opened = @listed.first_where(mineral => mineral.id == value)}
   />
   if @is_adding {
     <MineralEditor saved={none} tests={@tests} on.close={@is_adding = false}/>
   }
-  if @listed.first_where(mineral => mineral.id == @edited_id) is some(edited) {
-    <MineralEditor saved={edited} tests={@tests} on.close={@edited_id = none}/>
+  if @opened is some(opened) {
+    // The form stays if a colleague removes the mineral, so that its typing isn't lost.
+    saved = @listed.first_where(mineral => mineral.id == opened.id) else opened
+    <MineralEditor saved={saved} tests={@tests} on.close={@opened = none}/>
   }
 }
 
