@@ -29,7 +29,7 @@ fn read_test(id: Str, line: Str) -> Test {
   labels = split(results, '/')
   Test {
     id,
-    terms: Terms { name, method, mark: reference.Mark.of(mark) },
+    terms: Terms { name, method, mark: if mark == "" { none } else { mark } },
     outcomes: List.filled_by(labels.size, i => Outcome { id: i + 1, label: labels[i] }),
   }
 }
