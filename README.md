@@ -18,10 +18,11 @@ The proofs take Stet's store and its sign-in on trust.
 ### For every change that the server can make
 The server also checks these before it saves each change. They say nothing about rows that an earlier release saved.
 
-Permission (src/rules.stet):
+Permission (src/rules.stet), where a test leaves a mark if the saved table says so at the time:
 - A test that leaves a mark is only recorded as started if its owner's latest answer is a yes, given less than 30 days ago to the test as it's worded now. Starting uses that up.
 - Such a test gets no result without a start, even if it was unclear while it was harmless. The exception is correcting a clear result from that time.
 - No test is started, asked for, allowed or given a first result if it's retired, or if its specimen is withdrawn or reported on. A test that's already under way can still get its result. A test that's refused is neither started nor given a first result. An unclear attempt that was never started counts as no result here.
+- No test is started while its owner's account is disabled.
 - Rewording a test, retiring it, entering its result, withdrawing the specimen and reporting on it each end a permission.
 - Only the owner allows, refuses, edits or withdraws, and nobody else can lift a refusal. Only curators ask for permission, or change the table, the results and the reports.
 
@@ -34,7 +35,7 @@ The history (src/history_rules.stet):
 - An entry has the time of its change, and names the owner or the curator who made it. No entry is ever changed or removed. Turning entries into sentences is only tested.
 
 Two more are proved and not checked as it runs (src/lasting_permission.stet). They hold from an empty museum, or from any data of which the first is true:
-- A yes that could be used is always for a test that its owner is still offered.
+- A yes that could be used is always for a test that its owner is still offered. That their page has a button to take it back, and that the server saves their no, are only tested.
 - A yes that has ended in one of the ways above never comes back, unless the owner gives a new one.
 
 ### For what an owner is sent
@@ -56,12 +57,14 @@ That no other reply depends on someone else's specimen is only tested.
 Before each change is saved, and on all the rows when a new release starts, the server checks that the table and the specimens only have results that their test lists, and that each test and mineral is saved under its own id. It also checks each change so that only a curator sets someone else's name.
 
 ## What's only tested
-Everything else, including all of the page, the mail, and that names are unique.
-- **That a valid change is accepted.** Drawn runs of 200 moves compare the server with a model of the permission rules, through time, rewording, retirement, withdrawals, reports and corrections (src/permission_model.tests).
+Everything else, including all of the page, the mail, the daily limit, and that names are unique.
+- **That a valid change is accepted.** Drawn runs of 200 moves compare the server with a model of the permission rules, through time, rewording, retirement, withdrawals, reports and corrections (src/permission_model.tests). They also check that a yes from before a no is never taken, and three shorter runs check the owner's buttons.
+- **That a damaging test isn't saved as harmless by accident,** with drawn edits in its form (src/mineral_tests.tests).
+- **That an owner can end a permission when the server's memory is full** (test/full_museum.py). They have to be signed in already, since a server that's fuller still refuses sign-ins.
 - **The narrowing in the replies** is compared with a plain model on drawn tables (src/evidence.tests). The reasons for ruling out have fixed examples.
 - **Secrets between owners.** Scenes are played in two worlds, which differ in whether another's specimen exists, or in its yes and result, refusal, messages, photo, withdrawal or report (src/access.tests). How long a reply takes isn't compared, and the first upload that a server ever gets takes a little longer.
 - **Generated requests** look for a broken rule or a crash. They don't get as far as loading the sample table, withdrawing an invitation or resetting a password, which have scenes.
-- **Several people at once,** with stale screens, races, lost replies and restarts.
+- **Several people at once,** with stale screens, races, lost replies and restarts. What's typed in a form has to outlast their changes (src/typing.tests).
 
 The app can't know what happens at the bench. It relies on the curator to press Start before she touches the specimen, and not to pass off a second attempt as a correction.
 
