@@ -21,7 +21,7 @@ pub type UserName = Text
 pub type State {
   // By user id. Show these to others, and not email addresses.
   pub names: store.Table<Text, UserName> = store.Table(),
-  pub usage: store.Table<Text, Usage> = store.Table(),  // by user id
+  pub usage: store.Table<Text, Usage> = store.Table(),       // by user id
   pub tests: store.Table<Text, Test> = store.Table(),        // by id
   pub minerals: store.Table<Text, Mineral> = store.Table(),  // by id
 

@@ -43,7 +43,9 @@ export mutation start(staff: Staff, edit db: State, edit tx: Tx, seen: Seen<Slot
   standing = consent.standing(db.consents.get((specimen_id, test_id)), test, tx.now)
   if why_not_start(standing) is some(reason) { fail calls.invalid(reason) }
   if tx.members.get(specimen.owner_id)?.disabled == true {
-    fail calls.invalid("Don't start. The owner's account is disabled, so they can't change their mind.")
+    fail calls.invalid(
+      "Don't start. The owner's account is disabled, so they can't change their mind."
+    )
   }
 
   seen.check_unchanged(slot(db, specimen, test))

@@ -34,7 +34,9 @@ pub view ReportButton(specimen_id: Str, candidates: [Candidate], is_open: Bool) 
   live shortlist = Shortlist { specimen_id, names: candidates.map(candidate => candidate.name) }
   var is_writing = false
 
-  if is_open { <button on.click={@is_writing = true}>"Write the report"</button> }
+  if is_open {
+    <button on.click={@is_writing = true}>"Write the report"</button>
+  }
   if @is_writing {
     <ReportForm shortlist={@shortlist} on.close={@is_writing = false}/>
   }
