@@ -1,6 +1,6 @@
 # May We Scratch It
 
-A museum's portal for identifying minerals. An owner registers a specimen, and watches the candidates narrow as a curator enters results. For each untried test they see how many minerals could be left at worst, and they allow or refuse the ones that leave a mark. The curator ends with a report. NOTES.md has the rules and the open questions.
+A museum's portal for identifying minerals. An owner registers a specimen, and watches the candidates narrow as a curator enters results. For each untried test they see how many minerals could be left at worst, and they allow or refuse the ones that leave a mark. The curator ends with a report. NOTES.md has the rules.
 
 ## Starting it
 It's written in Stet. Its tests and `stet run --watch` need Node 22.15 or later, and the scripts in test/ need Chromium and Python 3.
