@@ -6,16 +6,18 @@
 //     Magnetite  Metallic         Pulls     Black            No fizz
 //     Pyrite     Metallic         No pull   Black            No fizz
 //     Quartz     Glassy           No pull   -                No fizz
-import calls { Seen }
+import calls { Edit, Seen }
 import server/scenarios { TestClient }
 import ./account { signed_in }
 import ./closing { Shortlist }
 import ./examination
-import ./mineral_tests { details }
+import ./history
+import ./mineral_tests { Damage, TestDetails, details, details_of }
 import ./minerals { Cell, MineralDetails }
 import ./permissions
 import ./prospects { Prospect }
 import ./records { Description }
+import ./sample_table
 import ./specimens
 import ./trials { Slot }
 
@@ -39,6 +41,14 @@ pub fn small_museum() -> Museum {
   Museum { curator, luster: ids[0], magnet: ids[1], streak: ids[2], acid: ids[3] }
 }
 
+// The app's sample table, which has 24 minerals.
+pub fn sample_museum() -> Museum {
+  curator = signed_in("admin")
+  curator.send(Server.sample_table.load())
+  ids = curator.send(Server.mineral_tests.list()).map(test => test.id)
+  Museum { curator, luster: ids[0], magnet: ids[2], streak: ids[5], acid: ids[6] }
+}
+
 fn add_mineral(curator: TestClient, name: Str, test_ids: [Text], row: [List<Int>]) {
   cells = List.filled_by(row.size, i => Cell { test_id: test_ids[i], outcome_ids: row[i] })
   _ = curator.send(Server.minerals.add(MineralDetails { name, caption: "", cells }))
@@ -58,6 +68,29 @@ pub fn Museum.slot(self, specimen_id: Str, test_id: Str) -> Seen<Slot> {
 
 pub fn Museum.enter(self, specimen_id: Str, test_id: Str, outcome_id: Int?) {
   @curator.send(Server.trials.enter_result(@slot(specimen_id, test_id), outcome_id))
+}
+
+pub fn Museum.strike_out(self, specimen_id: Str, test_id: Str) {
+  @curator.send(Server.trials.strike_out(@slot(specimen_id, test_id)))
+}
+
+// Makes a test leave this mark, or calls it harmless.
+pub fn Museum.set_mark(self, test_id: Str, mark: Str?) {
+  test = @curator.send(Server.mineral_tests.list()).first_where(it => it.id == test_id) else never
+  saved = details_of(test)
+  edited = TestDetails { ..saved, damage: mark.map(it => Damage { mark: it }) }
+  _ = @curator.send(Server.mineral_tests.update(test_id, Edit.of(saved, edited)))
+}
+
+// A specimen's results, and how many candidates they leave.
+pub fn results(viewer: TestClient, specimen_id: Str) -> (Text, Int) {
+  exam = viewer.send(Server.examination.of(specimen_id))
+  (exam.steps.map(it => "{it.slot.terms.name}: {it.result}").join(", "), exam.candidates.size)
+}
+
+// What a specimen's history says, with the newest first.
+pub fn told(viewer: TestClient, specimen_id: Str) -> List<Text> {
+  viewer.send(Server.history.list(specimen_id)).map(line => line.summary)
 }
 
 // The names of a specimen's candidates.

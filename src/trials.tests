@@ -1,11 +1,12 @@
 import calls { Edit }
 import tasks
-import server/scenarios
+import test_tabs { css }
+import server/scenarios { TestClient, kill, start }
 import ./account { joined }
 import ./closing
 import ./main { play }
 import ./mineral_tests { details }
-import ./museum { Museum, agree, possible, registered, small_museum }
+import ./museum { Museum, agree, possible, registered, results, sample_museum, small_museum, told }
 import ./people { invited }
 import ./permissions
 
@@ -125,5 +126,91 @@ test "a clear result or a started attempt can be corrected without a permission"
     museum.enter(cube, museum.magnet, 2)
     for outcome_id in [some(2), none, some(1)] { museum.enter(cube, museum.acid, outcome_id) }
     expect possible(ann, cube) == "Calcite"
+  })
+}
+
+// ## Striking out
+// In the sample table, outcome 1 is Streak's White and Luster's Metallic, and 2 is Luster's Glassy.
+
+fn attempt_streak(museum: Museum, owner: TestClient, id: Str, outcome_id: Int?) {
+  agree(owner, id, museum.streak)
+  museum.start(id, museum.streak)
+  museum.enter(id, museum.streak, outcome_id)
+}
+
+test "striking out a second attempt brings back the first, and not its permission" with test_tabs {
+  play(() => {
+    (museum, ann) = (sample_museum(), joined("ann"))
+    cube = registered(ann, "Cube")
+    attempt_streak(museum, ann, cube, none)
+    agree(ann, cube, museum.streak)
+    museum.start(cube, museum.streak)
+    museum.strike_out(cube, museum.streak)
+    expect results(ann, cube) == ("Streak: No clear result", 24)
+    expect ann.open_tab("/").texts(css(".badge")) == ["Being examined"]
+    expect museum.start(cube, museum.streak) fails e and e.message.contains("hasn't allowed")
+
+    museum.enter(cube, museum.streak, 1)
+    expect results(ann, cube) == ("Streak: White", 15)
+    expect told(ann, cube)[0] == "changed Streak from No clear result to White"
+  })
+}
+
+test "three attempts are struck out one at a time, even after a restart" {
+  play(() => {
+    (museum, ann) = (sample_museum(), joined("ann"))
+    cube = registered(ann, "Cube")
+    for outcome_id in [none, none, some(1)] { attempt_streak(museum, ann, cube, outcome_id) }
+    kill()
+    start([])
+    for left in ["Streak: No clear result", "Streak: No clear result", ""] {
+      museum.strike_out(cube, museum.streak)
+      expect results(ann, cube) == (left, 24)
+    }
+
+    for line in ["started Streak", "noted that Streak wasn't carried out"] {
+      expect told(ann, cube).count(it => it == line) == 3
+    }
+  })
+}
+
+test "a result after an unclear attempt that was never started is a second attempt" {
+  play(() => {
+    (museum, ann) = (sample_museum(), joined("ann"))
+    cube = registered(ann, "Cube")
+    for outcome_id in [none, some(1)] { museum.enter(cube, museum.luster, outcome_id) }
+    expect results(ann, cube) == ("Luster: Metallic", 7)
+    expect told(ann, cube)[0] == "entered Luster: Metallic"
+    museum.enter(cube, museum.luster, 2)
+    expect told(ann, cube)[0] == "changed Luster from Metallic to Glassy"
+    museum.strike_out(cube, museum.luster)
+    expect results(ann, cube) == ("Luster: No clear result", 24)
+  })
+}
+
+test "an attempt that was never started doesn't come back as one that was" {
+  play(() => {
+    (museum, ann) = (sample_museum(), joined("ann"))
+    cube = registered(ann, "Cube")
+    museum.enter(cube, museum.luster, none)
+    museum.set_mark(museum.luster, "A polished patch")
+    agree(ann, cube, museum.luster)
+    museum.start(cube, museum.luster)
+    museum.strike_out(cube, museum.luster)
+    expect results(ann, cube) == ("Luster: No clear result", 24)
+    expect museum.enter(cube, museum.luster, 1) fails e and e.message.contains("start it first")
+  })
+}
+
+test "an attempt comes back to its place among the results" {
+  play(() => {
+    (museum, ann) = (small_museum(), joined("ann"))
+    cube = registered(ann, "Cube")
+    museum.enter(cube, museum.luster, none)
+    museum.enter(cube, museum.magnet, 1)
+    museum.enter(cube, museum.luster, 1)
+    expect results(ann, cube).0 == "Magnet: Pulls, Luster: Metallic"
+    museum.strike_out(cube, museum.luster)
+    expect results(ann, cube).0 == "Luster: No clear result, Magnet: Pulls"
   })
 }
