@@ -8,10 +8,9 @@ import server/scenarios { TestClient, kill, start, wait }
 import ./account { joined, signed_in }
 import ./closing
 import ./examination
-import ./history
 import ./main { play }
 import ./mineral_tests { Damage, TestDetails, details_of }
-import ./museum { prospect, registered, shortlist, small_museum }
+import ./museum { prospect, registered, shortlist, small_museum, told }
 import ./permissions
 import ./prospects { Prospect }
 import ./records { Progress }
@@ -39,18 +38,22 @@ type Move =
 
 type Answer = nothing | asked | yes(days_left: Int) | no
 
+data Attempt { progress: Progress, was_started: Bool }
+
 data Model {
   answer: Answer = :nothing,
-  progress: Progress? = none,
-  was_started: Bool = false,
+  attempts: List<Attempt> = [],
   leaves_mark: Bool = true,
   is_retired: Bool = false,
   is_withdrawn: Bool = false,
   is_reported: Bool = false,
   history_size: Int = 1,
+  corrections: Int = 0,
 }
 
-fn Model.is_untried(self) -> Bool { @progress is none | some(:unclear) }
+fn Model.progress(self) -> Progress? { @attempts.last()?.progress }
+fn Model.is_untried(self) -> Bool { @progress() is none | some(:unclear) }
+fn Model.is_new_attempt(self) -> Bool { @is_untried() and @attempts.last()?.was_started != true }
 fn Model.is_open(self) -> Bool { not @is_withdrawn and not @is_reported }
 fn Model.is_offered(self) -> Bool { @is_open() and not @is_retired and @is_untried() }
 fn Model.needs_permission(self) -> Bool { @leaves_mark or @answer == :no }
@@ -62,13 +65,14 @@ fn Model.accepts(self, move: Move) -> Bool {
     :allow => @is_offered() and @needs_permission()
     :refuse => @is_untried()
     :start => @may_start()
-    :enter_first | :enter_second | :enter_unclear => {
-      is_correction = @was_started or not @is_untried()
-      if is_correction { not @is_reported } else { @is_offered() and not @needs_permission() }
+    :enter_first | :enter_second | :enter_unclear => if @is_new_attempt() {
+      @is_offered() and not @needs_permission()
+    } else {
+      not @is_reported
     }
-    :strike_out => @progress is none or not @is_reported
+    :strike_out => @attempts.is_empty() or not @is_reported
     :withdraw => @is_open()
-    :report => @is_open() and @progress != :under_way
+    :report => @is_open() and @progress() != :under_way
     else => true
   }
 }
@@ -80,11 +84,11 @@ fn Model.make(edit self, move: Move) {
     :ask => @answer = :asked
     :allow => @answer = :yes(30)
     :refuse => @answer = :no
-    :start => (@progress, @was_started, @answer) = (:under_way, true, :nothing)
-    :enter_first => @progress = :gave(1)
-    :enter_second => @progress = :gave(2)
-    :enter_unclear => @progress = :unclear
-    :strike_out => (@progress, @was_started) = (none, false)
+    :start => @attempts.push(Attempt { progress: :under_way, was_started: true })
+    :enter_first => @enter(:gave(1))
+    :enter_second => @enter(:gave(2))
+    :enter_unclear => @enter(:unclear)
+    :strike_out => _ = @attempts.pop()
     :switch_mark => @leaves_mark = not @leaves_mark
     :retire | :bring_back => @is_retired = move == :retire
     :withdraw | :resubmit => @is_withdrawn = move == :withdraw
@@ -98,12 +102,23 @@ fn Model.make(edit self, move: Move) {
   is_about_museum = move is :reword | :switch_mark | :retire | :bring_back | :wait_15_days
   if not is_about_museum and (move is :allow | :refuse or self != earlier) { @history_size += 1 }
 
-  has_new_result = @progress is not none and @progress != earlier.progress
-  ends_requests = has_new_result or not @is_open()
+  was_tried = move != :strike_out and @attempts != earlier.attempts
+  ends_requests = was_tried or not @is_open()
   ends_yes = ends_requests or @is_retired or move is :reword | :switch_mark
   if (ends_requests and @answer == :asked) or (ends_yes and @answer is :yes(_)) {
     @answer = :nothing
   }
+}
+
+fn Model.enter(edit self, progress: Progress) {
+  if @is_new_attempt() {
+    @attempts.push(Attempt { progress, was_started: false })
+    return
+  }
+
+  latest = @attempts.pop() else never
+  if latest.progress != :under_way and latest.progress != progress { @corrections += 1 }
+  @attempts.push(Attempt { ..latest, progress })
 }
 
 data Bench {
@@ -182,8 +197,10 @@ fn Bench.compare(edit self, model: Model) {
     @offer = shown
   }
 
-  expect @owner.send(Server.examination.of(@id)).steps.first()?.slot.progress == model.progress
-  expect @owner.send(Server.history.list(@id)).size == model.history_size
+  expect @owner.send(Server.examination.of(@id)).steps.first()?.slot.progress == model.progress()
+  lines = told(@owner, @id)
+  expect lines.size == model.history_size
+  expect lines.count(line => line.starts_with("changed")) == model.corrections
 }
 
 // With even odds, the specimen would nearly always be closed, or the test retired or tried.
