@@ -29,6 +29,7 @@ There are none.
 
 ### The record
 - Every request, answer, start, result, correction, report, withdrawal and reopening goes in the specimen's history, which is never rewritten. An entry says what really happened, who did it and when.
+- Striking out takes away a test's latest attempt and no other, and never brings back a permission. The attempt before it comes back exactly as it stood, unless an earlier release overwrote it.
 - A report names one of the remaining candidates, or none. It can't be written while a test is under way, and it stays as written if the table changes. Its results can't be corrected until a curator reopens it.
 
 ## Other rules that a user would notice
@@ -36,7 +37,8 @@ There are none.
 - Tests are retired and never deleted. A retired test isn't offered, but its results still count.
 - No two minerals, no two tests and no two results of one test have the same name.
 - A curator can correct a result, or strike out a test that wasn't really carried out. A test that gave no clear result can be tried again. A correction needs no permission, even after a refusal or a withdrawal or once the test is retired, and ends any that was given for a second attempt.
-- A result that follows "No clear result" is a correction if that attempt was started with a permission, and a second attempt if it was never started. An unclear result that was saved before the app kept track of this counts as never started.
+- Striking out leaves a request or an unused permission for that test as it is.
+- A result that follows "No clear result" is a correction if that attempt was started with a permission, and a second attempt if it was never started, even if it's unclear too. The history says "changed" of the one and "entered" of the other. An unclear result that was saved before the app kept track of this counts as never started.
 - Candidates always follow the table as it is now, so editing the table changes them for every specimen.
 - An owner can allow a test without being asked, and can take that back until the test is started. A yes only counts for the terms and figures that were on their screen, but a no counts even from a screen that's out of date. They can take a yes back, or withdraw a specimen that has one, even when the server is too full for their other changes.
 - A permission doesn't end when a later result makes its test less useful. Both people see the new figures.

@@ -26,12 +26,16 @@ Permission (src/rules.stet), where a test leaves a mark if the saved table says 
 - Rewording a test, retiring it, entering its result, withdrawing the specimen and reporting on it each end a permission.
 - Only the owner allows, refuses, edits or withdraws, and nobody else can lift a refusal. Only curators ask for permission, or change the table, the results and the reports.
 
+Attempts (src/rules.stet):
+- Striking out takes away a test's latest attempt and no other. The one before comes back as it was when the test was tried again, and the owner's answer stays as it is.
+- No other change loses an attempt, or alters any but the latest.
+
 Reports (src/report_rules.stet):
 - A report lists exactly the candidates of the time, and names one of them or none. It isn't written while a test is under way or the specimen is withdrawn.
 - Until it's reopened, it stays as written and its specimen's results don't change.
 
 The history (src/history_rules.stet):
-- Each registration, request, answer, start, result, correction, striking out, report, withdrawal and reopening adds an entry that says what happened, with the test's name, the terms agreed to, the result or the report. Every entry but a message tells of such a change.
+- Each registration, request, answer, start, result, correction, striking out, report, withdrawal and reopening adds an entry that says what happened, with the test's name, the terms agreed to, the result or the report. Every entry but a message tells of such a change, and a new attempt is never told as a correction.
 - An entry has the time of its change, and names the owner or the curator who made it. No entry is ever changed or removed. Turning entries into sentences is only tested.
 
 Two more are proved and not checked as it runs (src/lasting_permission.stet). They hold from an empty museum, or from any data of which the first is true:

@@ -4,6 +4,7 @@ import server/private_rows { Private, read_as }
 import ./consent { Consent }
 import ./records { Event, Progress, Report, Trial }
 import ./reference { Test }
+import ./rules { is_new_attempt, is_striking_out }
 import ./state { State }
 
 pub fn only_grows(before: State, after: State) -> Bool {
@@ -115,15 +116,16 @@ fn tells_of_trial(
 ) -> Bool {
   test = db.tests.get(test_id) else return false
   (was, progress) = (old_trial?.progress, new_trial?.progress)
+  if is_striking_out(old_trial, new_trial) { return event == :struck_out(test.terms.name) }
+  is_first_result = was == :under_way or is_new_attempt(old_trial, new_trial)
   match event {
     :started(name) => name == test.terms.name and progress == :under_way
-    :entered(name, words) => name == test.terms.name
-      and was is none | some(:under_way)
-      and is_result(words, test, progress)
+    :entered(name, words) =>
+      name == test.terms.name and is_first_result and is_result(words, test, progress)
     :corrected(name, old_words, words) => name == test.terms.name
+      and not is_first_result
       and is_result(old_words, test, was)
       and is_result(words, test, progress)
-    :struck_out(name) => name == test.terms.name and progress is none
     else => false
   }
 }

@@ -22,7 +22,15 @@ pub fn Progress.in_words(self, test: Test) -> Text {
 
 // The latest attempt at one test on one specimen. Ids sort in the order that attempts began.
 // `was_started` says that it used up a permission, which a harmless test's attempt doesn't.
-pub data Trial { id: Text, progress: Progress, was_started: Bool = false }
+pub data Trial {
+  id: Text,
+  progress: Progress,
+  was_started: Bool = false,
+  earlier: List<UnclearAttempt> = [],  // with the oldest first
+}
+
+// A test is only tried again after it has given no clear result.
+pub data UnclearAttempt { id: Text, was_started: Bool }
 
 // `mineral` is none if the curator couldn't say. `possible` has the candidates at the time.
 pub data Report { mineral: Text?, remarks: Paragraph, possible: List<Text> }

@@ -3,7 +3,7 @@
 import server/members { Members }
 import ../share/permission { permission_days }
 import ./consent { Consent }
-import ./records { Trial }
+import ./records { Trial, UnclearAttempt }
 import ./state { State }
 
 pub fn leaves_table_alone(before: State, after: State) -> Bool {
@@ -107,8 +107,8 @@ pub fn asks_and_allows_only_while_open(before: State, after: State) -> Bool {
 }
 
 pub fn results_end_permissions(before: State, after: State) -> Bool {
-  after.trials.all_changes(before.trials, (key, _, trial) => {
-    trial is none or not is_pending(after.consents.get(key))
+  after.trials.all_changes(before.trials, (key, old_trial, new_trial) => {
+    is_striking_out(old_trial, new_trial) or not is_pending(after.consents.get(key))
   })
 }
 
@@ -134,10 +134,11 @@ fn is_pending(word: Consent?) -> Bool { word?.stance is some(:asked | :allowed) 
 
 // A result in place of an unclear attempt that was never started counts as a new attempt too. Any
 // other change to a trial enters its result, corrects that or strikes it out.
-fn is_new_attempt(old_trial: Trial?, new_trial: Trial?) -> Bool {
+pub fn is_new_attempt(old_trial: Trial?, new_trial: Trial?) -> Bool {
   trial = new_trial else return false
   earlier = old_trial else return true
-  if trial.id != earlier.id { return true }
+  if is_striking_out(old_trial, new_trial) { return false }
+  if trial.id != earlier.id or trial.earlier.size > earlier.earlier.size { return true }
   match (earlier.progress, trial.progress) {
     (:under_way, _) => false
     (_, :under_way) => true
@@ -146,10 +147,37 @@ fn is_new_attempt(old_trial: Trial?, new_trial: Trial?) -> Bool {
   }
 }
 
+pub fn is_striking_out(old_trial: Trial?, new_trial: Trial?) -> Bool {
+  trial = new_trial else return true
+  old_trial is some(struck) and trial.earlier.size < struck.earlier.size
+}
+
+pub fn keeps_other_attempts(before: State, after: State) -> Bool {
+  after.trials.all_changes(before.trials, (key, old_trial, new_trial) => {
+    if is_striking_out(old_trial, new_trial) {
+      comes_next(new_trial, old_trial) and after.consents.get(key) == before.consents.get(key)
+    } else if is_new_attempt(old_trial, new_trial) {
+      comes_next(old_trial, new_trial)
+    } else {
+      new_trial?.earlier == old_trial?.earlier
+    }
+  })
+}
+
+// `longer` has all of `shorter`'s attempts, just as they are, and then one more.
+fn comes_next(shorter: Trial?, longer: Trial?) -> Bool {
+  kept = longer?.earlier else return false
+  latest = shorter else return kept.is_empty()
+  latest.progress == :unclear
+    and kept.last() == UnclearAttempt { id: latest.id, was_started: latest.was_started }
+    and kept[..kept.size - 1] == latest.earlier
+}
+
 // Otherwise a harmless attempt could pass for a permitted one, and take a result later.
 pub fn notes_only_real_starts(before: State, after: State) -> Bool {
   after.trials.all_changes(before.trials, (_, old_trial, new_trial) => {
     trial = new_trial else return true
+    if is_striking_out(old_trial, new_trial) { return true }
     if not trial.was_started or trial.progress == :under_way { return true }
     old_trial is some(earlier)
       and earlier.id == trial.id

@@ -201,6 +201,12 @@ pub State is saved_state.Stored {
     )
     proved require kept_frozen
 
+    kept_attempts = tx.keeps_rule(
+      "only striking out takes an attempt away, and then just the latest",
+      rules.keeps_other_attempts(before, after),
+    )
+    proved require kept_attempts
+
     kept_history = tx.keeps_rule(
       "the history is complete, and is never rewritten",
       history_rules.only_grows(before, after),

@@ -1,7 +1,7 @@
 // These tests break each rule in `State.rules` on purpose. The mutations never do, so nothing else
 // would notice if a rule were weakened or removed.
 import ./consent { Stance }
-import ./records { Description, Event, Progress }
+import ./records { Description, Event, Progress, UnclearAttempt }
 import ./reference { Outcome, Terms }
 
 const now = Moment.epoch() + 1_000h
@@ -239,10 +239,61 @@ test "an unclear attempt that was never started only takes a result as a new att
     == "starting a damaging test uses up a current permission"
 
   set_progress(edit harmless, "magnet", :unclear)
-  expect broken_by("cora", harmless, db => set_progress(edit db, "magnet", :gave(1))) == ""
+  expect broken_by("cora", harmless, db => try_magnet_again(edit db)) == ""
   close(edit harmless, by_report: false)
   expect broken_by("cora", harmless, db => set_progress(edit db, "magnet", :gave(1)))
     == "no test is started on a closed specimen, or once it's retired"
+}
+
+const first_attempt = UnclearAttempt { id: "first", was_started: false }
+
+fn try_magnet_again(edit db: State, earlier: List<UnclearAttempt> = [first_attempt]) {
+  db.trials.put(("cube", "magnet"), Trial { id: "second", progress: :gave(1), earlier })
+  add_entry(edit db, "cora", :entered("magnet", "Yes"))
+}
+
+fn strike_out_magnet(edit db: State, left: Trial?) {
+  key: (Text, Text) = ("cube", "magnet")
+  if left is some(trial) { db.trials.put(key, trial) } else { db.trials.remove(key) }
+  add_entry(edit db, "cora", :struck_out("magnet"))
+}
+
+test "only striking out takes an attempt away, and then just the latest" {
+  rule = "only striking out takes an attempt away, and then just the latest"
+  var once = sample_state()
+  set_progress(edit once, "magnet", :unclear)
+  expect broken_by("cora", once, db => strike_out_magnet(edit db, none)) == ""
+  for wrong in [List<UnclearAttempt>(), [UnclearAttempt { ..first_attempt, was_started: true }]] {
+    expect broken_by("cora", once, db => try_magnet_again(edit db, wrong)) == rule
+  }
+
+  var twice = copy once
+  try_magnet_again(edit twice)
+  first = Trial { id: "first", progress: :unclear }
+  expect broken_by("cora", twice, db => strike_out_magnet(edit db, first)) == ""
+  for wrong in [
+    none,
+    some(Trial { ..first, id: "second" }),
+    some(Trial { ..first, progress: :gave(2) }),
+    some(Trial { ..first, was_started: true }),
+  ] {
+    expect broken_by("cora", twice, db => strike_out_magnet(edit db, wrong)) == rule
+  }
+
+  expect rule == broken_by("cora", twice, db => {
+    strike_out_magnet(edit db, first)
+    set_stance(edit db, :asked, test_id: "magnet")
+  })
+}
+
+test "a second attempt isn't told as a correction of the first" {
+  var before = sample_state()
+  set_progress(edit before, "magnet", :unclear)
+  expect "each change to a specimen has an entry that says what it was"
+    == broken_by("cora", before, db => {
+      try_magnet_again(edit db)
+      retell(edit db, "cora", :corrected("magnet", "No clear result", "Yes"))
+    })
 }
 
 test "an attempt only counts as started if it was" {

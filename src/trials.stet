@@ -7,7 +7,7 @@ import ./consent { Standing }
 import ./history
 import ./mineral_tests
 import ./permissions
-import ./records { Event, Progress, Trial }
+import ./records { Event, Progress, Trial, UnclearAttempt }
 import ./reference { Outcome, Terms, Test }
 import ./state { State }
 
@@ -50,8 +50,7 @@ export mutation start(staff: Staff, edit db: State, edit tx: Tx, seen: Seen<Slot
 
   seen.check_unchanged(slot(db, specimen, test))
 
-  trial = Trial { id: tx.new_id(), progress: :under_way, was_started: true }
-  db.trials.put((specimen_id, test_id), trial)
+  add_attempt(edit db, edit tx, (specimen_id, test_id), :under_way)
   permissions.set_stance(edit db, edit tx, (specimen_id, test_id), test, :ended)
   history.record(edit db, edit tx, specimen, :started(test.terms.name))
 }
@@ -78,41 +77,61 @@ export mutation enter_result(
   test = mineral_tests.find(db, test_id)
   seen.check_unchanged(slot(db, specimen, test))
 
-  earlier = db.trials.get((specimen_id, test_id))
-  was_started = earlier is some(trial) and (trial.was_started or trial.progress == :under_way)
-
-  // An unclear test is offered again. Unless it was started, nothing tells a correction of it from
-  // a second attempt, so it's checked as one.
-  if not was_started and earlier?.progress is none | some(:unclear) {
+  key = (specimen_id, test_id)
+  if db.trials.get(key) is some(trial) and takes_result(trial) {
+    check_has_no_report(db, specimen_id)
+    progress = as_progress(test, outcome_id)
+    if trial.progress == progress { return }
+    was_started = trial.was_started or trial.progress == :under_way
+    db.trials.put(key, Trial { ..trial, progress, was_started })
+    history.record(edit db, edit tx, specimen, result_event(test, trial.progress, progress))
+  } else {
     check_can_try(db, specimen_id, test_id)
-    if consent.is_needed(db.consents.get((specimen_id, test_id)), test) {
+    if consent.is_needed(db.consents.get(key), test) {
       fail calls.invalid("That test needs the owner's permission, so start it first.")
     }
+
+    progress = as_progress(test, outcome_id)
+    add_attempt(edit db, edit tx, key, progress)
+    history.record(edit db, edit tx, specimen, :entered(test.terms.name, progress.in_words(test)))
   }
 
-  check_has_no_report(db, specimen_id)
-  progress = as_progress(test, outcome_id)
-  if earlier?.progress == progress { return }
-  id = earlier?.id else tx.new_id()
-  db.trials.put((specimen_id, test_id), Trial { id, progress, was_started })
-  history.record(edit db, edit tx, specimen, result_event(test, earlier?.progress, progress))
-
   // The owner is no longer offered this test, so couldn't take back a yes to a second attempt.
-  key = (specimen_id, test_id)
   if db.consents.get(key)?.stance is some(:asked | :allowed) {
     permissions.set_stance(edit db, edit tx, key, test, :ended)
   }
 }
 
-// For a test that wasn't really carried out, as when its result was meant for another specimen.
+// An unclear test is offered again. Unless it was started, nothing tells a correction of it from a
+// second attempt, so it's taken as one.
+fn takes_result(trial: Trial) -> Bool { trial.was_started or trial.progress != :unclear }
+
+// Any latest attempt has to be an unclear one, as `check_can_try` makes sure.
+fn add_attempt(edit db: State, edit tx: Tx, key: (Text, Text), progress: Progress) {
+  var trial = Trial { id: tx.new_id(), progress, was_started: progress == :under_way }
+  if db.trials.get(key) is some(latest) {
+    trial.earlier = latest.earlier
+    trial.earlier.push(UnclearAttempt { id: latest.id, was_started: latest.was_started })
+  }
+
+  db.trials.put(key, trial)
+}
+
+// For a latest attempt that wasn't really made, as when its result was meant for another specimen.
 export mutation strike_out(staff: Staff, edit db: State, edit tx: Tx, seen: Seen<Slot>) {
   Slot { specimen_id, test_id, .. } = seen.value
   specimen = access.specimen(db, User.of_staff(staff), specimen_id)
   test = mineral_tests.find(db, test_id)
-  if not db.trials.has((specimen_id, test_id)) { return }
+  key = (specimen_id, test_id)
+  var earlier = db.trials.get(key)?.earlier else return
   seen.check_unchanged(slot(db, specimen, test))
   check_has_no_report(db, specimen_id)
-  db.trials.remove((specimen_id, test_id))
+  match earlier.pop() {
+    some(UnclearAttempt { id, was_started }) =>
+      db.trials.put(key, Trial { id, progress: :unclear, was_started, earlier })
+    none => db.trials.remove(key)
+  }
+
   history.record(edit db, edit tx, specimen, :struck_out(test.terms.name))
 }
 
@@ -153,9 +172,7 @@ fn as_progress(test: Test, outcome_id: Int?) -> Progress {
   :gave(id)
 }
 
-fn result_event(test: Test, earlier: Progress?, progress: Progress) -> Event {
-  match earlier {
-    none | some(:under_way) => :entered(test.terms.name, progress.in_words(test))
-    some(was) => :corrected(test.terms.name, was.in_words(test), progress.in_words(test))
-  }
+fn result_event(test: Test, was: Progress, progress: Progress) -> Event {
+  if was == :under_way { return :entered(test.terms.name, progress.in_words(test)) }
+  :corrected(test.terms.name, was.in_words(test), progress.in_words(test))
 }
