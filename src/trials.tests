@@ -1,7 +1,7 @@
 import calls { Edit }
 import tasks
 import test_tabs { css }
-import server/scenarios { TestClient, kill, start }
+import server/scenarios { TestClient, becomes_true, kill, start, wait }
 import ./account { joined }
 import ./closing
 import ./main { play }
@@ -212,5 +212,25 @@ test "an attempt comes back to its place among the results" {
     expect results(ann, cube).0 == "Magnet: Pulls, Luster: Metallic"
     museum.strike_out(cube, museum.luster)
     expect results(ann, cube).0 == "Luster: No clear result, Magnet: Pulls"
+  })
+}
+
+test "striking out asks first, and cancelling changes nothing" with test_tabs {
+  play(() => {
+    (museum, ann) = (sample_museum(), joined("ann"))
+    cube = registered(ann, "Cube")
+    attempt_streak(museum, ann, cube, 1)
+    (bench, history) = (museum.curator.open_tab("/specimens/{cube}"), told(ann, cube))
+    for label in ["Change: Streak", "It wasn't carried out"] { bench.click(label) }
+    expect results(ann, cube) == ("Streak: White", 15)
+    expect bench.texts(css("dialog h2, dialog p")) == [
+      "Strike out Streak?",
+      "This removes its latest result, “White”. Trying again would need a new permission from the owner.",
+    ]
+
+    bench.click("Cancel")
+    expect results(ann, cube) == ("Streak: White", 15) and told(ann, cube) == history
+    for label in ["Change: Streak", "It wasn't carried out", "Strike it out"] { bench.click(label) }
+    expect results(ann, cube) == ("", 24)
   })
 }
