@@ -234,3 +234,84 @@ test "striking out asks first, and cancelling changes nothing" with test_tabs {
     expect results(ann, cube) == ("", 24)
   })
 }
+
+// Each place that Streak's latest attempt can be in, and a menu that offers to strike it out.
+table Situation   | menu: Str              | struck: Str {
+  under_way       | "Enter result: Streak" | "under way"
+  clear           | "Change: Streak"       | "White"
+  unclear         | "Change: Streak"       | "No clear result"
+  allowed_again   | "Change: Streak"       | "No clear result"
+  allowed_revised | "Change: Streak"       | "No clear result"
+  harmless        | "Change: Streak"       | "White"
+  harmless_offer  | "Enter result: Streak" | "No clear result"
+  harmless_no     | "Change: Streak"       | "No clear result"
+}
+
+fn Situation.set_up(self, museum: Museum, owner: TestClient, id: Str) {
+  agree(owner, id, museum.streak)
+  museum.start(id, museum.streak)
+  if self == :under_way { return }
+  museum.enter(id, museum.streak, if @struck == "White" { 1 } else { none })
+  if self is :allowed_again | :allowed_revised { agree(owner, id, museum.streak) }
+  if self == :allowed_revised { museum.set_mark(museum.streak, "A flat corner") }
+  if self == :harmless_no { owner.send(Server.permissions.refuse(id, museum.streak)) }
+  if self is :harmless | :harmless_offer | :harmless_no { museum.set_mark(museum.streak, none) }
+}
+
+test "every menu asks before striking out, and warns just when the test then needs a permission"
+    with test_tabs {
+  situation = each(Situation.all)
+  play(() => {
+    (museum, ann) = (small_museum(), joined("ann"))
+    cube = registered(ann, "Cube")
+    situation.set_up(museum, ann, cube)
+    (bench, history) = (museum.curator.open_tab("/specimens/{cube}"), told(ann, cube))
+    for label in [situation.menu, "It wasn't carried out"] { bench.click(label) }
+    expect told(ann, cube) == history
+    expect bench.has_text(css("dialog"), "Streak")
+      and bench.has_text(css("dialog"), situation.struck)
+    was_warned = bench.has_text(css("dialog"), "new permission")
+    bench.click("Strike it out")
+    expect results(ann, cube).0 == ""
+
+    slot = museum.slot(cube, museum.streak)
+    tries = [Server.trials.start(slot), Server.trials.enter_result(slot, 1)]
+    expect was_warned == tries.all(call => museum.curator.post_call(call).status() == 400)
+  })
+}
+
+type Meddling = correct | correct_and_undo | strike_out | replace
+
+fn Meddling.act(self, museum: Museum, owner: TestClient, id: Str) {
+  if self is :correct | :correct_and_undo { museum.enter(id, museum.streak, 2) }
+  if self == :correct_and_undo { museum.enter(id, museum.streak, 1) }
+  if self is :strike_out | :replace { museum.strike_out(id, museum.streak) }
+  if self == :replace { attempt_streak(museum, owner, id, 1) }
+}
+
+test "confirming is refused if a colleague has changed the result, whether or not that's on screen"
+    with test_tabs {
+  (situation, meddling, is_on_screen) =
+    (each(Situation.under_way, Situation.clear), each(Meddling.all), each(true, false))
+  play(() => {
+    (museum, ann, (cora, _)) = (small_museum(), joined("ann"), invited("cora", :curator))
+    cube = registered(ann, "Cube")
+    situation.set_up(museum, ann, cube)
+    bench = cora.open_tab("/specimens/{cube}")
+    for label in [situation.menu, "It wasn't carried out"] { bench.click(label) }
+    if not is_on_screen {
+      bench.set_network(:late_request(5s))
+      bench.click("Strike it out")
+    }
+
+    meddling.act(museum, ann, cube)
+    history = told(ann, cube)
+    if is_on_screen {
+      wait(15s)
+      bench.click("Strike it out")
+    }
+
+    expect becomes_true(15s, () => bench.screen().contains("so nothing was struck out"))
+    expect told(ann, cube) == history
+  })
+}
