@@ -37,6 +37,7 @@ There are none.
 - Tests are retired and never deleted. A retired test isn't offered, but its results still count.
 - No two minerals, no two tests and no two results of one test have the same name.
 - A curator can correct a result, or strike out a test that wasn't really carried out. A test that gave no clear result can be tried again. A correction needs no permission, even after a refusal or a withdrawal or once the test is retired, and ends any that was given for a second attempt.
+- Striking out asks first, naming the test and the attempt, and says so if trying again would need a new permission. It's refused if that result has changed since the question was asked, even if it was changed back.
 - Striking out leaves a request or an unused permission for that test as it is.
 - A result that follows "No clear result" is a correction if that attempt was started with a permission, and a second attempt if it was never started, even if it's unclear too. The history says "changed" of the one and "entered" of the other. An unclear result that was saved before the app kept track of this counts as never started.
 - Candidates always follow the table as it is now, so editing the table changes them for every specimen.

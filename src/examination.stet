@@ -2,6 +2,7 @@
 // a correction to the table or to a result shows at once.
 import server/backend { User }
 import ./access { Visible }
+import ./consent
 import ./evidence { contradicted, excluded_minerals, names_of, possible_minerals }
 import ./minerals
 import ./narrowing { Finding }
@@ -11,7 +12,8 @@ import ./state { State }
 import ./trials { Slot }
 
 // A test that has been tried, and how many minerals were left after it and those before it.
-pub data Step { slot: Slot, result: Text, left: Int }
+// `needs_permission` is about another attempt.
+pub data Step { slot: Slot, result: Text, left: Int, needs_permission: Bool }
 
 // `blanks` names the results that couldn't be compared, since the table is blank there.
 pub data Candidate { key id: Text, name: Text, caption: Text, color: Color, blanks: List<Text> }
@@ -97,6 +99,7 @@ fn steps(db: State, specimen: Visible, all: [Mineral]) -> List<Step> {
       slot: trials.slot(db, specimen, test),
       result: trial.progress.in_words(test),
       left: narrowing.candidates(all, so_far).size,
+      needs_permission: consent.is_needed(db.consents.get((specimen.id, test_id)), test),
     })
   }
 

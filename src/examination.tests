@@ -49,7 +49,7 @@ test "when nothing fits, a curator can correct a result or strike it out" with t
     expect bench.is_visible("Nothing in our table fits")
     for label in ["Change: Luster", "Dull"] { bench.click(label) }
     expect bench.is_visible("Only Hematite is still possible")
-    for label in ["Change: Luster", "It wasn't carried out"] { bench.click(label) }
+    for label in ["Change: Luster", "It wasn't carried out", "Strike it out"] { bench.click(label) }
     expect bench.texts(css(".tray strong")) == ["Hematite", "Magnetite"]
   })
 }

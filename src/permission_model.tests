@@ -135,7 +135,13 @@ data Bench {
 fn Bench.slot(self) -> Seen<Slot> {
   tried = @curator.send(Server.examination.of(@id)).steps.first()
   if tried is some(step) { return Seen.of(step.slot) }
-  Seen.of(Slot { ..@offer.slot, terms: @test().terms, trial_id: none, progress: none })
+  Seen.of(Slot {
+    ..@offer.slot,
+    terms: @test().terms,
+    trial_id: none,
+    revision: none,
+    progress: none,
+  })
 }
 
 fn Bench.test(self) -> Test {

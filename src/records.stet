@@ -27,6 +27,7 @@ pub data Trial {
   progress: Progress,
   was_started: Bool = false,
   earlier: List<UnclearAttempt> = [],  // with the oldest first
+  revision: Int = 0,  // This goes up at each change, so one that's been undone still shows.
 }
 
 // A test is only tried again after it has given no clear result.

@@ -19,6 +19,7 @@ pub data Slot {
   terms: Terms,
   outcomes: List<Outcome>,
   trial_id: Text?,
+  revision: Int?,
   progress: Progress?,
 }
 
@@ -30,6 +31,7 @@ pub fn slot(db: State, specimen: Visible, test: Test) -> Slot {
     terms: test.terms,
     outcomes: test.outcomes,
     trial_id: trial?.id,
+    revision: trial?.revision,
     progress: trial?.progress,
   }
 }
@@ -83,7 +85,7 @@ export mutation enter_result(
     progress = as_progress(test, outcome_id)
     if trial.progress == progress { return }
     was_started = trial.was_started or trial.progress == :under_way
-    db.trials.put(key, Trial { ..trial, progress, was_started })
+    db.trials.put(key, Trial { ..trial, progress, was_started, revision: trial.revision + 1 })
     history.record(edit db, edit tx, specimen, result_event(test, trial.progress, progress))
   } else {
     check_can_try(db, specimen_id, test_id)
@@ -110,6 +112,7 @@ fn takes_result(trial: Trial) -> Bool { trial.was_started or trial.progress != :
 fn add_attempt(edit db: State, edit tx: Tx, key: (Text, Text), progress: Progress) {
   var trial = Trial { id: tx.new_id(), progress, was_started: progress == :under_way }
   if db.trials.get(key) is some(latest) {
+    trial.revision = latest.revision + 1
     trial.earlier = latest.earlier
     trial.earlier.push(UnclearAttempt { id: latest.id, was_started: latest.was_started })
   }
@@ -122,13 +125,23 @@ export mutation strike_out(staff: Staff, edit db: State, edit tx: Tx, seen: Seen
   Slot { specimen_id, test_id, .. } = seen.value
   specimen = access.specimen(db, User.of_staff(staff), specimen_id)
   test = mineral_tests.find(db, test_id)
+  seen.check_unchanged(
+    slot(db, specimen, test),
+    message: "That test or its result has changed, so nothing was struck out.",
+  )
+
   key = (specimen_id, test_id)
-  var earlier = db.trials.get(key)?.earlier else return
-  seen.check_unchanged(slot(db, specimen, test))
+  latest = db.trials.get(key) else return
   check_has_no_report(db, specimen_id)
+  var earlier = copy latest.earlier
   match earlier.pop() {
-    some(UnclearAttempt { id, was_started }) =>
-      db.trials.put(key, Trial { id, progress: :unclear, was_started, earlier })
+    some(UnclearAttempt { id, was_started }) => db.trials.put(key, Trial {
+      id,
+      progress: :unclear,
+      was_started,
+      earlier,
+      revision: latest.revision + 1,
+    })
     none => db.trials.remove(key)
   }
 

@@ -312,6 +312,7 @@ test "confirming is refused if a colleague has changed the result, whether or no
     }
 
     expect becomes_true(15s, () => bench.screen().contains("so nothing was struck out"))
+    wait(5s)  // for the late request
     expect told(ann, cube) == history
   })
 }

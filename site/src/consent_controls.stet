@@ -104,7 +104,7 @@ pub view CuratorButtons(prospect: Prospect) {
   live decision = calls.deciding_on(@slot)
 
   match prospect.standing {
-    :not_needed => <ResultMenu slot={@slot} verb="Enter result"/>
+    :not_needed => <ResultMenu slot={@slot} lacks_permission={false} verb="Enter result"/>
     :asked | :refused => {}
     :allowed(_) => {
       <button

@@ -53,7 +53,11 @@ view SpecimenScreen(id: Text) at "/specimens/{id}" in Shell {
       />
     </div>
     <div>
-      <Results exam={@exam} may_change={@is_curator and @specimen.report is none}/>
+      <Results
+        exam={@exam}
+        untried={@untried}
+        may_change={@is_curator and @specimen.report is none}
+      />
       <About specimen={@specimen}/>
       <History specimen_id={id} lines={@lines}/>
     </div>

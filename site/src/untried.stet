@@ -25,7 +25,12 @@ pub view UnderWay(steps: [Step], is_curator: Bool) {
     <div class="alert primary banner" role="status">
       <span>"{step.slot.terms.name} is under way."</span>
       if is_curator {
-        <ResultMenu slot={step.slot} verb="Enter result" class="primary"/>
+        <ResultMenu
+          slot={step.slot}
+          lacks_permission={step.needs_permission}
+          verb="Enter result"
+          class="primary"
+        />
       }
     </div>
   }
