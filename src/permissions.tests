@@ -5,7 +5,9 @@ import server/scenarios { becomes_true, kill, start, wait }
 import ./account { joined, signed_in }
 import ./main { play }
 import ./mineral_tests { details }
-import ./museum { Museum, agree, possible, prospect, registered, small_museum }
+import ./museum {
+  Museum, agree, possible, prospect, registered, results, sample_museum, small_museum,
+}
 import ./people { invited }
 
 with scenarios
@@ -265,5 +267,37 @@ test "a yes is stopped once if the figures change while the owner is reading" wi
     expect prospect(ann, cube, museum.acid).standing == :not_asked
     home.click("Allow this test")
     expect prospect(ann, cube, museum.acid).standing is :allowed(_)
+  })
+}
+
+test "calling a test harmless doesn't get round a request that's waiting" with test_tabs {
+  play(() => {
+    (museum, ann, bo) = (sample_museum(), joined("ann"), joined("bo"))
+    (cube, pebble) = (registered(ann, "Cube"), registered(bo, "Pebble"))
+    museum.curator.send(Server.permissions.ask(cube, museum.streak))
+    museum.set_mark(museum.streak, none)
+    expect museum.enter(cube, museum.streak, 1) fails e
+      and e.message == "That test is still waiting for the owner's permission."
+    museum.enter(pebble, museum.streak, 1)
+    expect ann.open_tab("/").texts(css(".badge")) == ["Needs your answer"]
+    expect museum.curator.open_tab("/").is_visible("Waiting for owner")
+
+    (home, bench) =
+      (ann.open_tab("/specimens/{cube}"), museum.curator.open_tab("/specimens/{cube}"))
+    for tab in [home, bench] {
+      expect tab.texts(css(".prospect .badge, .standing")) == [
+        "Permission requested",
+        "The museum now calls this test harmless, but it's still waiting for the owner's answer.",
+      ]
+    }
+
+    expect not bench.is_visible("Enter result: Streak")
+    expect home.attribute(css(".banner a"), "href") == "#harmless"
+    expect home.texts(css("#harmless .asked h3")) == ["Streak"]
+    home.click("Allow Streak")
+    expect home.has_text(css("dialog"), "If you allow it, they won't need to ask you again.")
+    home.click("Allow this test")
+    museum.enter(cube, museum.streak, 1)
+    expect results(ann, cube) == ("Streak: White", 15)
   })
 }
