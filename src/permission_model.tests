@@ -56,12 +56,12 @@ fn Model.is_untried(self) -> Bool { @progress() is none | some(:unclear) }
 fn Model.is_new_attempt(self) -> Bool { @is_untried() and @attempts.last()?.was_started != true }
 fn Model.is_open(self) -> Bool { not @is_withdrawn and not @is_reported }
 fn Model.is_offered(self) -> Bool { @is_open() and not @is_retired and @is_untried() }
-fn Model.needs_permission(self) -> Bool { @leaves_mark or @answer == :no }
+fn Model.needs_permission(self) -> Bool { @leaves_mark or @answer is :no | :asked }
 fn Model.may_start(self) -> Bool { @is_offered() and @leaves_mark and @answer is :yes(_) }
 
 fn Model.accepts(self, move: Move) -> Bool {
   match move {
-    :ask => @is_offered() and @leaves_mark and @answer is :nothing | :asked
+    :ask => @is_offered() and @needs_permission() and @answer is :nothing | :asked
     :allow => @is_offered() and @needs_permission()
     :refuse => @is_untried()
     :start => @may_start()
@@ -198,7 +198,7 @@ fn Bench.compare(edit self, model: Model) {
   if offer is some(shown) {
     expect (shown.standing is :allowed(_)) == model.may_start()
     expect (shown.standing == :refused) == (model.answer == :no)
-    expect (shown.standing == :asked) == (model.answer == :asked and model.leaves_mark)
+    expect (shown.standing == :asked) == (model.answer == :asked)
     expect (shown.standing == :not_needed) == (not model.needs_permission())
     @offer = shown
   }
@@ -211,10 +211,11 @@ fn Bench.compare(edit self, model: Model) {
 
 // With even odds, the specimen would nearly always be closed, or the test retired or tried.
 table weight(move: Move) -> Int {
-  :allow                                  => 6
+  :allow or :ask                          => 6
   :start or :strike_out or :enter_unclear => 4
   :bring_back or :resubmit or :reopen     => 4
-  :ask or :refuse or :switch_mark or :wait_15_days => 2
+  :switch_mark                            => 4
+  :refuse or :wait_15_days                => 2
   else                                    => 1
 }
 

@@ -57,7 +57,7 @@ pub fn starts_with_permission(before: State, after: State, now: Moment) -> Bool 
     if not is_new_attempt(old_trial, new_trial) { return true }
     test = after.tests.get(key.1) else return false
     latest = before.consents.get(key)
-    if test.terms.mark is none { return latest?.stance != :refused }
+    if test.terms.mark is none { return latest?.stance is not some(:refused | :asked) }
 
     latest is some(word)
       and word.stance == :allowed
@@ -65,6 +65,18 @@ pub fn starts_with_permission(before: State, after: State, now: Moment) -> Bool 
       and now < word.at + 24h * permission_days
       and new_trial?.progress == :under_way
       and after.consents.get(key)?.stance == :ended
+  })
+}
+
+// Otherwise one change could drop the question, and the next go ahead without an answer.
+pub fn keeps_requests_waiting(before: State, after: State) -> Bool {
+  after.consents.all_changes(before.consents, (key, old_word, new_word) => {
+    if old_word?.stance != :asked or new_word?.stance != :ended { return true }
+    (old_trial, new_trial) = (before.trials.get(key), after.trials.get(key))
+    is_corrected = old_trial?.progress != new_trial?.progress
+      and not is_new_attempt(old_trial, new_trial)
+      and not is_striking_out(old_trial, new_trial)
+    is_corrected or after.withdrawals.has(key.0) or after.reports.has(key.0)
   })
 }
 

@@ -139,6 +139,12 @@ pub State is saved_state.Stored {
     )
     proved require kept_permission
 
+    kept_requests = tx.keeps_rule(
+      "only an answer, a correction, a report or a withdrawal ends a request",
+      rules.keeps_requests_waiting(before, after),
+    )
+    proved require kept_requests
+
     kept_say = tx.keeps_rule(
       "no test is started while its owner is locked out",
       rules.starts_only_while_owner_can_answer(before, after, tx.members),

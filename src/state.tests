@@ -214,8 +214,17 @@ test "starting a damaging test uses up a current permission" {
     expect broken_by("cora", before, db => scratch(edit db)) == rule
   }
 
-  no_magnet = with_stance(:refused, test_id: "magnet")
+  no_magnet = with_stance(each(:refused, :asked), test_id: "magnet")
   expect broken_by("cora", no_magnet, db => set_progress(edit db, "magnet", :gave(1))) == rule
+}
+
+test "only an answer, a correction, a report or a withdrawal ends a request" {
+  for stance in [Stance.allowed, Stance.refused] {
+    expect broken_by("ann", with_stance(:asked), db => set_stance(edit db, stance)) == ""
+  }
+
+  expect broken_by("cora", with_stance(:asked), db => set_stance(edit db, :ended))
+    == "only an answer, a correction, a report or a withdrawal ends a request"
 }
 
 test "no test is started while its owner is locked out" {
