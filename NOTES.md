@@ -14,12 +14,13 @@ There are none.
 ### Permission
 - No test that leaves a mark is started without the owner's current permission. A permission is current if it's their latest answer, is less than 30 days old, hasn't been used, and was given for the test as it's described now.
 - Such a test gets no result unless it was started first. The one exception is correcting a clear result that was entered while the test was harmless.
-- A harmless test gets no first result, and none in place of an unclear one that was never started, if it's retired or refused, or if the specimen has been withdrawn or reported on.
+- A harmless test gets no first result, and none in place of an unclear one that was never started, if it's retired, refused or waiting for an answer, or if the specimen has been withdrawn or reported on.
 - One permission is good for one attempt, at one test, on one specimen.
 - A permission ends for good if the test's name, method or mark is reworded, if the test is retired, or if the specimen is withdrawn or reported on.
 - No test is started while its owner's account is disabled. Their permission can be used again if they're let back in before it runs out.
 - A yes that was sent before a no never undoes it.
 - A refusal stands until the owner changes it, even if the test is later called harmless. A curator can't ask again meanwhile.
+- A waiting request stands as a refusal does. That test isn't started on that specimen, or given a new attempt's result, until the owner allows it, even if it's later called harmless. Only their answer, a correction, a report or a withdrawal ends the request.
 - No test is started, asked for or allowed if it's retired, or if the specimen has been withdrawn or reported on.
 
 ### Narrowing
@@ -33,7 +34,7 @@ There are none.
 - A report names one of the remaining candidates, or none. It can't be written while a test is under way, and it stays as written if the table changes. Its results can't be corrected until a curator reopens it.
 
 ## Other rules that a user would notice
-- One curator alone may call a test harmless, and nobody is told. It then needs no permission, except from owners who have refused it.
+- One curator alone may call a test harmless, and nobody is told. It then needs no permission, except from owners who have refused it or have a request waiting. Both pages show such a request, and say that the museum now calls the test harmless.
 - Tests are retired and never deleted. A retired test isn't offered, but its results still count.
 - No two minerals, no two tests and no two results of one test have the same name.
 - A curator can correct a result, or strike out a test that wasn't really carried out. A test that gave no clear result can be tried again. A correction needs no permission, even after a refusal or a withdrawal or once the test is retired, and ends any that was given for a second attempt.
@@ -43,7 +44,7 @@ There are none.
 - Candidates always follow the table as it is now, so editing the table changes them for every specimen.
 - An owner can allow a test without being asked, and can take that back until the test is started. A yes only counts for the terms and figures that were on their screen, but a no counts even from a screen that's out of date. They can take a yes back, or withdraw a specimen that has one, even when the server is too full for their other changes.
 - A permission doesn't end when a later result makes its test less useful. Both people see the new figures.
-- An owner who has been asked about a test, or has answered, can still refuse it after it's called harmless. Allowing a harmless test just lifts a refusal, with no limit of time or attempts.
+- An owner who has been asked about a test, or has answered, can still refuse it after it's called harmless. Allowing a harmless test just lifts a refusal or answers a request, with no limit of time or attempts.
 - Anyone may join, and each member may add 1,000 history entries a day. Registering, writing, allowing, resubmitting and repeating a refusal count toward that. Their day is the 24 hours from the first of those. A new refusal and a withdrawal are always taken, and curators have no limit.
 - The owner and the curators can write messages in a specimen's history. There are no notes that the owner can't see.
 - A report or a withdrawal also ends any requests, and reopening doesn't bring them back. A test that was already under way at a withdrawal still gets its result.

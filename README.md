@@ -21,7 +21,8 @@ The server also checks these before it saves each change. They say nothing about
 Permission (src/rules.stet), where a test leaves a mark if the saved table says so at the time:
 - A test that leaves a mark is only recorded as started if its owner's latest answer is a yes, given less than 30 days ago to the test as it's worded now. Starting uses that up.
 - Such a test gets no result without a start, even if it was unclear while it was harmless. The exception is correcting a clear result from that time.
-- No test is started, asked for, allowed or given a first result if it's retired, or if its specimen is withdrawn or reported on. A test that's already under way can still get its result. A test that's refused is neither started nor given a first result. An unclear attempt that was never started counts as no result here.
+- No test is started, asked for, allowed or given a first result if it's retired, or if its specimen is withdrawn or reported on. A test that's already under way can still get its result. A test that's refused, or waiting for the owner's answer, is neither started nor given a first result, even if it's now called harmless. An unclear attempt that was never started counts as no result here.
+- A request waits until the owner answers, the test's result is corrected, or the specimen is withdrawn or reported on.
 - No test is started while its owner's account is disabled.
 - Rewording a test, retiring it, entering its result, withdrawing the specimen and reporting on it each end a permission.
 - Only the owner allows, refuses, edits or withdraws, and nobody else can lift a refusal. Only curators ask for permission, or change the table, the results and the reports.

@@ -76,7 +76,7 @@ dialog.editor { width: 38rem }
 .banner { display: flex; flex-flow: row wrap; align-items: center; justify-content: space-between; gap: .5rem 1rem }
 .banner .floating-panel { color: var(--foreground) }
 .banner a { color: inherit }
-#damaging { scroll-margin-top: 4.5rem }
+#harmless, #damaging { scroll-margin-top: 4.5rem }
 .prospect.asked { border-color: var(--warning-mark) }
 .prospect > .actions:empty { display: none }
 .prospect details { padding: 0; border: 0; font-size: .8125rem }

@@ -16,9 +16,9 @@ pub type Standing =
   | expired
   | revised  // It was allowed, but the test has a new revision.
 
-// A refusal stands even if a curator later decides that the test is harmless.
+// A refusal or a waiting request stands even if a curator later decides that the test is harmless.
 pub fn is_needed(latest: Consent?, test: Test) -> Bool {
-  test.leaves_mark() or latest?.stance == :refused
+  test.leaves_mark() or latest?.stance is some(:refused | :asked)
 }
 
 pub fn standing(latest: Consent?, test: Test, now: Moment) -> Standing {

@@ -89,6 +89,10 @@ export mutation enter_result(
     history.record(edit db, edit tx, specimen, result_event(test, trial.progress, progress))
   } else {
     check_can_try(db, specimen_id, test_id)
+    if not test.leaves_mark() and db.consents.get(key)?.stance == :asked {
+      fail calls.invalid("That test is still waiting for the owner's permission.")
+    }
+
     if consent.is_needed(db.consents.get(key), test) {
       fail calls.invalid("That test needs the owner's permission, so start it first.")
     }

@@ -22,8 +22,10 @@ pub view StandingBadge(standing: Standing) {
   }
 }
 
-pub view StandingNote(standing: Standing) {
-  note: Text = match standing {
+pub view StandingNote(prospect: Prospect) {
+  note: Text = match prospect.standing {
+    :asked if prospect.slot.terms.mark is none =>
+      "The museum now calls this test harmless, but it's still waiting for the owner's answer."
     :allowed(until) => "Allowed once, until {locale.date_time(until)}."
     :expired => "The permission wasn't used within {permission_days} days."
     :revised => "This test has been revised since it was allowed."
@@ -78,7 +80,8 @@ view AllowDialog(prospect: Prospect, has_alternative: Bool, on.close) {
       }
       <p>
         if prospect.slot.terms.mark is none {
-          "The curators say that this test leaves no mark. If you lift your refusal, they won't need to ask you again. You can refuse it again until it's carried out."
+          choice = if prospect.standing == :refused { "lift your refusal" } else { "allow it" }
+          "The curators say that this test leaves no mark. If you {choice}, they won't need to ask you again. You can still refuse it until it's carried out."
         } else {
           "You'd be allowing one attempt in the next {permission_days} days, which might not give a clear result. You can take that back until the test is started."
         }

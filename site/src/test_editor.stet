@@ -39,7 +39,7 @@ pub view TestEditor(saved: Test?, on.close) {
           if @draft.damage.is_on() {
             "If you change any of the above, owners who have allowed this test will have to allow it again."
           } else {
-            "This test will no longer need permission, except from owners who have refused it."
+            "This test will no longer need permission, except from owners who have refused it or have yet to answer a request."
           }
         </p>
       }

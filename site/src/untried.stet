@@ -11,12 +11,14 @@ pub data Viewer { is_owner: Bool, is_curator: Bool }
 
 // Tells an owner that there are questions for them further down.
 pub view OpenQuestions(untried: [Prospect]) {
-  live names = untried.filter(it => it.standing == :asked).map(it => it.slot.terms.name)
+  live asked = untried.filter(it => it.standing == :asked).map(it => copy it.slot.terms)
+  live names = @asked.map(terms => terms.name)
+  live section = if @asked.any(terms => terms.mark is none) { "harmless" } else { "damaging" }
 
   if @names.is_empty() { return }
   <div class="alert warning banner" role="status">
     <span>"A curator is asking for your permission: " <strong>{@names.join(", ")}</strong></span>
-    <a href="#damaging">"See what it would tell us"</a>
+    <a href="#{@section}">"See what it would tell us"</a>
   </div>
 }
 
@@ -42,7 +44,7 @@ pub view Untried(untried: [Prospect], viewer: Viewer) {
   live has_alternative =
     @harmless.any(it => it.slot.progress is none and can_tell_apart(it.forecast))
 
-  <Group title="Harmless tests still to try" listed={@harmless} viewer={viewer}/>
+  <Group id="harmless" title="Harmless tests still to try" listed={@harmless} viewer={viewer}/>
   <Group
     id="damaging"
     title="Tests that leave a mark"
@@ -93,7 +95,7 @@ view ProspectCard(prospect: Prospect, children: view()) {
       <summary>"What each result would leave"</summary>
       <Branches forecast={prospect.forecast}/>
     </details>
-    <StandingNote standing={prospect.standing}/>
+    <StandingNote prospect={prospect}/>
     <div class="row actions">children()</div>
   </article>
 }
