@@ -1,8 +1,11 @@
 import test_tabs { css }
-import server/scenarios { becomes_true }
+import server/scenarios { TestClient, becomes_true, wait }
 import ./account { joined }
 import ./main { play }
-import ./museum { agree, possible, prospect, registered, small_museum }
+import ./museum {
+  agree, possible, prospect, registered, sample_museum, shortlist, small_museum, told,
+}
+import ./people { invited }
 import ./trials
 import ./specimens
 
@@ -103,5 +106,27 @@ test "a curator keeps her remarks if the specimen is withdrawn while she writes"
     bench.click("Send the report")
     expect ann.send(Server.specimens.one(cube)).report?.remarks == "A long account."
     expect bench.count(css("dialog")) == 0
+  })
+}
+
+fn send_report(curator: TestClient, id: Str, mineral: Text?, remarks: Str = "") {
+  curator.send(Server.closing.report(shortlist(curator, id), mineral, remarks))
+}
+
+test "a Reopen that arrives late doesn't take down a colleague's newer report" with test_tabs {
+  play(() => {
+    (museum, ann, (cora, _)) = (sample_museum(), joined("ann"), invited("cora", :curator))
+    cube = registered(ann, "Cube")
+    send_report(cora, cube, "Apatite")
+    (bench, other_bench) =
+      (museum.curator.open_tab("/specimens/{cube}"), cora.open_tab("/specimens/{cube}"))
+    bench.set_network(:late_request(5s))
+    bench.click("Reopen")
+    other_bench.click("Reopen")
+    send_report(cora, cube, "Azurite")
+    wait(6s)
+    expect ann.send(Server.specimens.one(cube)).report?.mineral == "Azurite"
+    expect told(ann, cube).count(line => line == "reopened it") == 1
+    expect bench.screen().contains("The report has changed")
   })
 }
