@@ -130,3 +130,40 @@ test "a Reopen that arrives late doesn't take down a colleague's newer report" w
     expect bench.screen().contains("The report has changed")
   })
 }
+
+type Sequel = nothing | reopened | other_mineral | other_remarks | same_words
+
+test "Reopen takes down just the report that it was pressed for" with test_tabs {
+  (sequel, is_pressed_first) = (each(Sequel.all), each(true, false))
+  play(() => {
+    (museum, ann, (cora, _)) = (small_museum(), joined("ann"), invited("cora", :curator))
+    cube = registered(ann, "Cube")
+    send_report(cora, cube, "Pyrite")
+    (bench, other_bench) =
+      (museum.curator.open_tab("/specimens/{cube}"), cora.open_tab("/specimens/{cube}"))
+    if is_pressed_first {
+      bench.set_network(:late_request(5s))
+      bench.click("Reopen")
+    }
+
+    if sequel != :nothing { other_bench.click("Reopen") }
+    match sequel {
+      :nothing | :reopened => {}
+      :other_mineral => send_report(cora, cube, "Quartz")
+      :other_remarks => send_report(cora, cube, "Pyrite", "I've checked.")
+      :same_words => send_report(cora, cube, "Pyrite")
+    }
+
+    // Otherwise the new report comes onto her screen just as she presses.
+    if not is_pressed_first {
+      wait(1s)
+      if sequel != :reopened { bench.click("Reopen") }
+    }
+
+    wait(6s)
+    is_replaced = sequel is not :nothing | :reopened
+    expect (ann.send(Server.specimens.one(cube)).report is not none) == is_replaced
+    expect bench.screen().contains("The report has changed") == is_replaced
+    expect told(ann, cube).count(line => line == "reopened it") == 1
+  })
+}
