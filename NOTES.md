@@ -32,6 +32,7 @@ There are none.
 - Every request, answer, start, result, correction, report, withdrawal and reopening goes in the specimen's history, which is never rewritten. An entry says what really happened, who did it and when.
 - Striking out takes away a test's latest attempt and no other, and never brings back a permission. The attempt before it comes back exactly as it stood, unless an earlier release overwrote it.
 - A report names one of the remaining candidates, or none. It can't be written while a test is under way, and it stays as written if the table changes. Its results can't be corrected until a curator reopens it.
+- Reopen only takes down the report that the curator saw. If another has replaced it, even in the same words, she's told that it has changed. If there's none, it does nothing.
 
 ## Other rules that a user would notice
 - One curator alone may call a test harmless, and nobody is told. It then needs no permission, except from owners who have refused it or have a request waiting. Both pages show such a request, and say that the museum now calls the test harmless.

@@ -9,7 +9,7 @@ import ./history
 import ./main { play }
 import ./mineral_tests { details }
 import ./minerals { ListedMineral, MineralDetails }
-import ./museum { Museum, agree, prospect, registered, shortlist, small_museum }
+import ./museum { Museum, agree, prospect, registered, shortlist, shown_report, small_museum }
 import ./people { invited }
 import ./permissions
 import ./photos { tiny_photo }
@@ -178,7 +178,7 @@ fn examine_to_the_end(museum: Museum, owner: TestClient, id: Str) {
   owner.send(Server.permissions.refuse(id, museum.streak))
   agree(owner, id, museum.acid)
   museum.curator.send(Server.closing.report(shortlist(owner, id), "Quartz", ""))
-  museum.curator.send(Server.closing.reopen(id))
+  museum.curator.send(Server.closing.reopen(shown_report(owner, id)))
   owner.send(Server.closing.withdraw(id))
   owner.send(Server.closing.resubmit(id))
 }

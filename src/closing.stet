@@ -2,6 +2,7 @@
 import calls { Seen }
 import server/backend { Staff, Tx, User }
 import server/private_rows { Private }
+import ../share/reopening { report_has_changed }
 import ./access { Visible }
 import ./evidence
 import ./examination
@@ -36,7 +37,7 @@ export mutation report(
     fail calls.invalid("That mineral isn't one of the candidates.")
   }
 
-  written = Report { mineral, remarks, possible }
+  written = Report { id: tx.new_id(), mineral, remarks, possible }
   end_permissions(edit db, edit tx, specimen)
   db.reports.insert(specimen.id, Private(specimen.owner_id, written))
   history.record(edit db, edit tx, specimen, :reported(written))
@@ -50,10 +51,16 @@ fn candidate_names(db: State, specimen: Visible) -> List<Text> {
   candidates.map(candidate => Text(candidate.name))
 }
 
+// Which report the curator had on her screen.
+pub data ShownReport { specimen_id: Text, report_id: Text? }
+
 // The history keeps the report.
-export mutation reopen(staff: Staff, edit db: State, edit tx: Tx, id: Text) {
+export mutation reopen(staff: Staff, edit db: State, edit tx: Tx, seen: Seen<ShownReport>) {
+  id = seen.value.specimen_id
   specimen = access.specimen(db, User.of_staff(staff), id)
-  if not db.reports.has(id) { return }
+  report_id = specimen.report?.id else return
+  seen.check_unchanged(ShownReport { specimen_id: id, report_id }, message: report_has_changed)
+
   db.reports.remove(id)
   history.record(edit db, edit tx, specimen, :reopened)
 }

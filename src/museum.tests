@@ -9,7 +9,7 @@
 import calls { Edit, Seen }
 import server/scenarios { TestClient }
 import ./account { signed_in }
-import ./closing { Shortlist }
+import ./closing { Shortlist, ShownReport }
 import ./examination
 import ./history
 import ./mineral_tests { Damage, TestDetails, details, details_of }
@@ -115,4 +115,9 @@ pub fn agree(owner: TestClient, specimen_id: Str, test_id: Str) {
 pub fn shortlist(viewer: TestClient, specimen_id: Str) -> Seen<Shortlist> {
   names = viewer.send(Server.examination.of(specimen_id)).candidates.map(it => it.name)
   Seen.of(Shortlist { specimen_id, names })
+}
+
+pub fn shown_report(viewer: TestClient, specimen_id: Str) -> Seen<ShownReport> {
+  report_id = viewer.send(Server.specimens.one(specimen_id)).report?.id
+  Seen.of(ShownReport { specimen_id, report_id })
 }

@@ -10,7 +10,7 @@ import ./closing
 import ./examination
 import ./main { play }
 import ./mineral_tests { Damage, TestDetails, details_of }
-import ./museum { prospect, registered, shortlist, small_museum, told }
+import ./museum { prospect, registered, shortlist, shown_report, small_museum, told }
 import ./permissions
 import ./prospects { Prospect }
 import ./records { Progress }
@@ -170,7 +170,7 @@ fn Bench.make(edit self, move: Move) {
     :withdraw => @owner.send(Server.closing.withdraw(@id))
     :resubmit => @owner.send(Server.closing.resubmit(@id))
     :report => @curator.send(Server.closing.report(shortlist(@curator, @id), none, ""))
-    :reopen => @curator.send(Server.closing.reopen(@id))
+    :reopen => @curator.send(Server.closing.reopen(shown_report(@curator, @id)))
     :wait_15_days => {
       kill()
       wait(24h * 15)

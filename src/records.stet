@@ -34,7 +34,8 @@ pub data Trial {
 pub data UnclearAttempt { id: Text, was_started: Bool }
 
 // `mineral` is none if the curator couldn't say. `possible` has the candidates at the time.
-pub data Report { mineral: Text?, remarks: Paragraph, possible: List<Text> }
+// `id` tells it from a later report in the same words, and is empty if an earlier release saved it.
+pub data Report { id: Text = "", mineral: Text?, remarks: Paragraph, possible: List<Text> }
 
 // The owner is sent the whole row.
 pub Report is Json

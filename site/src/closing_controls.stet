@@ -1,9 +1,9 @@
 // Writing a report or withdrawing a specimen, and what's shown afterward.
 import calls
 import widgets/dialog
-import ../../src/closing { Shortlist }
+import ../../share/reopening { report_has_changed }
+import ../../src/closing { Shortlist, ShownReport }
 import ../../src/examination { Candidate }
-import ../../src/records { Report }
 import ../../src/specimens { Overview }
 
 pub view WithdrawButton(specimen_id: Str) {
@@ -70,18 +70,29 @@ view ReportForm(shortlist: Shortlist, on.close) {
   </dialog.AlertDialog>
 }
 
-pub view ReportCard(specimen_id: Str, report: Report, is_curator: Bool) {
-  live others = report.possible.filter(name => name != report.mineral)
+// This stays while there's no report, so that it notices if a colleague replaces one.
+pub view ReportCard(specimen: Overview, is_curator: Bool) {
+  live decision =
+    calls.deciding_on(ShownReport { specimen_id: specimen.id, report_id: specimen.report?.id })
+
+  fn reopen() {
+    await Server.closing.reopen(@decision.seen) catch e {
+      fail if e.code == "changed_elsewhere" { calls.invalid(report_has_changed) } else { e }
+    }
+  }
+
+  report = specimen.report else return
+  others = report.possible.filter(name => name != report.mineral)
 
   <section class="card panel report" aria-label="The museum's report">
     <small>"The museum's report"</small>
     <h2>{report.mineral else "Not identified for certain"}</h2>
     if not report.remarks.is_blank() { <p class="prose">{report.remarks}</p> }
-    if not @others.is_empty() {
-      <p class="muted">"The tests didn't rule out {@others.join(", ")}."</p>
+    if not others.is_empty() {
+      <p class="muted">"The tests didn't rule out {others.join(", ")}."</p>
     }
     if is_curator {
-      <button class="small" on.click={await Server.closing.reopen(specimen_id)}>"Reopen"</button>
+      <button class="small" on.click={await reopen()}>"Reopen"</button>
     }
   </section>
 }

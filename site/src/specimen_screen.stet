@@ -39,9 +39,7 @@ view SpecimenScreen(id: Text) at "/specimens/{id}" in Shell {
     </div>
   }
   if @specimen.is_withdrawn { <WithdrawnNotice specimen={@specimen}/> }
-  if @specimen.report is some(report) {
-    <ReportCard specimen_id={id} report={report} is_curator={@is_curator}/>
-  }
+  <ReportCard specimen={@specimen} is_curator={@is_curator}/>
   if @specimen.is_mine { <OpenQuestions untried={@untried}/> }
   <div class="workspace">
     <div>
