@@ -49,7 +49,7 @@ There are none.
 - Anyone may join, and each member may add 1,000 history entries a day. Registering, writing, allowing, resubmitting and repeating a refusal count toward that. Their day is the 24 hours from the first of those. A new refusal and a withdrawal are always taken, and curators have no limit.
 - The owner and the curators can write messages in a specimen's history. There are no notes that the owner can't see.
 - A report or a withdrawal also ends any requests, and reopening doesn't bring them back. A test that was already under way at a withdrawal still gets its result.
-- A specimen can have one photo of up to 10 MB, and an owner 500 photos or 500 MB in all. A photo is kept as it came, with any location that's saved in it.
+- A specimen can have one photo of up to 10 MB, and an owner 500 photos or 500 MB in all. A photo is kept as it came. Before an owner chooses one, the page says that curators can read anything that's saved in it, including where it was taken.
 - A specimen's label is eight random hexadecimal digits, and nothing stops two specimens from having the same one.
 - An owner is mailed a link when a curator asks for permission, writes a message or reports. Curators get no mail about specimens.
 - Renaming one of a test's results renames it everywhere but the history. A result that's in use can't be removed.

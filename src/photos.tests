@@ -31,6 +31,16 @@ test "an owner adds a photo that only they and the curators see, and removes it"
   })
 }
 
+test "an owner is told what a photo gives away before they add or replace one" with test_tabs {
+  play(() => {
+    ann = joined("ann")
+    cube = registered(ann, "Cube")
+    if each(false, true) { ann.send(Server.photos.set(cube, tiny_photo())) }
+    warning = "Curators can read anything that's saved in a photo, including where it was taken."
+    expect ann.open_tab("/specimens/{cube}").is_visible(warning)
+  })
+}
+
 test "a photo has to be a picture, from the owner" {
   play(() => {
     ann = joined("ann")

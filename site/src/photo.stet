@@ -29,6 +29,9 @@ view PhotoButtons(specimen_id: Str, photo_id: Text?) {
     _ = await uploads.send(file, () => await Server.photos.set(specimen_id, file))
   }
 
+  <p class="muted">
+    "Curators can read anything that's saved in a photo, including where it was taken."
+  </p>
   <uploads.DropZone on.files={upload(value)}>
     <div class="row">
       <uploads.FileButton class="small" accept="image/*" multiple={false} on.files={upload(value)}>
