@@ -3,9 +3,12 @@ import test_tabs { css }
 import server/scenarios
 import ./account { joined }
 import ./closing { Shortlist }
+import ./history
 import ./main { play }
-import ./museum { agree, registered, small_museum }
+import ./museum { agree, registered, shortlist, small_museum }
 import ./permissions
+import ./records { Description }
+import ./specimens
 
 test "the first screen says how far each specimen has got" with scenarios, test_tabs {
   play(() => {
@@ -46,5 +49,23 @@ test "the first screen says how far each specimen has got" with scenarios, test_
         "B, Withdrawn, 5 of 5 possible",
         "A, Reported, Hematite",
       ]
+  })
+}
+
+test "the first screen is sent none of the long texts that are saved with a specimen"
+    with scenarios, test_tabs {
+  play(() => {
+    (museum, ann) = (small_museum(), joined("ann"))
+    long = "Unshown"
+    _ = ann.send(Server.specimens.register(Description { name: "A", found_at: long, notes: long }))
+    [b, c, d] = ["B", "C", "D"].map(name => registered(ann, name)) else never
+    ann.send(Server.history.send_message(b, long))
+    museum.set_mark(museum.acid, long)
+    agree(ann, c, museum.acid)
+    museum.curator.send(Server.closing.report(shortlist(ann, d), none, long))
+    for viewer in [museum.curator, ann] {
+      received = viewer.open_tab("/").received_text()
+      expect received.contains("registered it") and not received.contains(long)
+    }
   })
 }
