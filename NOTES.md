@@ -54,4 +54,5 @@ There are none.
 - An owner is mailed a link when a curator asks for permission, writes a message or reports. Curators get no mail about specimens.
 - Renaming one of a test's results renames it everywhere but the history. A result that's in use can't be removed.
 - A curator can register a specimen of her own, and then answers for it as its owner.
+- The bench opens with 30,000 specimens, and long notes don't slow it. Its search, sorting, filter and four counts cover every specimen.
 - Specimens are withdrawn and never deleted.

@@ -63,15 +63,23 @@ Before each change is saved, and on all the rows when a new release starts, the 
 
 ## What's only tested
 Everything else, including all of the page, the mail, the daily limit, and that names are unique.
-- **That a valid change is accepted.** Drawn runs of 200 moves compare the server with a model of the permission rules, through time, rewording, retirement, withdrawals, reports and corrections (src/permission_model.tests). They also check that a yes from before a no is never taken, and three shorter runs check the owner's buttons.
+- **That a valid change is accepted.** Drawn runs of 200 moves compare the server with a model of the permission rules, through time, rewording, retirement, withdrawals, reports, corrections and striking out (src/permission_model.tests). They also check that a yes from before a no is never taken, and three shorter runs check the owner's buttons.
+- **That striking out and Reopen only act on what the curator saw,** and that striking out asks first (src/trials.tests and src/closing.tests).
 - **That a damaging test isn't saved as harmless by accident,** with drawn edits in its form (src/mineral_tests.tests).
 - **That an owner can end a permission when the server's memory is full** (test/full_museum.py). They have to be signed in already, since a server that's fuller still refuses sign-ins.
 - **The narrowing in the replies** is compared with a plain model on drawn tables (src/evidence.tests). The reasons for ruling out have fixed examples.
 - **Secrets between owners.** Scenes are played in two worlds, which differ in whether another's specimen exists, or in its yes and result, refusal, messages, photo, withdrawal or report (src/access.tests). How long a reply takes isn't compared, and the first upload that a server ever gets takes a little longer.
 - **Generated requests** look for a broken rule or a crash. They don't get as far as loading the sample table, withdrawing an invitation or resetting a password, which have scenes.
+- **That the bench loads with 30,000 specimens** that have the longest notes (test/crowded_bench.py).
 - **Several people at once,** with stale screens, races, lost replies and restarts. What's typed in a form has to outlast their changes (src/typing.tests).
 
 The app can't know what happens at the bench. It relies on the curator to press Start before she touches the specimen, and not to pass off a second attempt as a correction.
+
+## How many specimens the bench takes
+The bench fetches a short line for every specimen, and searches, sorts and counts them in the browser. Notes, messages and remarks aren't read or sent, so their length makes no difference. These figures are from one 8-core machine with the sample table, and leave out the network.
+- With 30,000 specimens that have short names and the longest notes, it fetches 7 MB before compression, and opens in half a second. A server with 1 GB can serve them.
+- It still grows with the number of specimens, and stops loading once the list needs more than a request's 256 MiB. If every specimen and owner has the longest name, in emoji, that's between 70,000 and 80,000 specimens. With short names, the server still listed 450,000, in a second.
+- All rows are in the server's memory, which has to hold about 8 KB for each of the longest notes. Nothing is deleted, so someone with enough accounts can still reach either limit.
 
 ## Where things are
 - src/ is the server. Begin with reference.stet, records.stet and consent.stet for the data, and state.stet for its rules. routes.stet lists the files that the page calls.

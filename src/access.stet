@@ -19,20 +19,41 @@ pub fn look_inside<T>(user: User, stored: Private<T>) -> read T? {
 }
 
 // A specimen that the caller may see. Only this module can make one, so a function that takes it
-// needs no check of its own.
-pub check Visible {
-  pub readonly id: Text,
-  pub readonly owner_id: Text,
-  pub readonly is_mine: Bool,
-  pub readonly saved: Specimen,
-  pub readonly report: Report?,
-}
+// needs no check of its own. It has none of the specimen's text, so a long list of them is cheap.
+pub check Visible { pub readonly id: Text, pub readonly owner_id: Text, pub readonly is_mine: Bool }
 
 fn find(db: State, user: User, id: Str) -> Visible? {
-  stored = try db.specimens.get(id)
-  saved = try look_inside(user, stored)
-  report = if db.reports.get(id) is some(row) { copy look_inside(user, row) } else { none }
-  Visible { id, owner_id: stored.owner, is_mine: stored.owner == user.id, saved, report }
+  owner_id = try db.specimens.read(id, stored => copy stored.owner)
+  if owner_id != user.id and not is_curator(user) { return none }
+  Visible { id, owner_id, is_mine: owner_id == user.id }
+}
+
+// Returns what `pick` takes from the specimen's row, and copies nothing else.
+pub fn read_specimen<R: Owned>(
+  db: State,
+  user: User,
+  specimen: Visible,
+  pick: fn(Specimen) -> R,
+) -> R {
+  db.specimens.read(specimen.id, stored => pick(open(user, stored)))
+    else panic("a specimen is never deleted")
+}
+
+// The same for its report, if it has one.
+pub fn read_report<R: Owned>(
+  db: State,
+  user: User,
+  specimen: Visible,
+  pick: fn(Report) -> R,
+) -> R? {
+  db.reports.read(specimen.id, stored => pick(open(user, stored)))
+}
+
+// For a row of a specimen that's `Visible` to this user.
+pub fn open<T>(user: User, stored: Private<T>) -> read T {
+  from stored
+
+  look_inside(user, stored) else panic("a specimen's rows are its owner's")
 }
 
 // Someone else's specimen gets the same refusal as one that doesn't exist.

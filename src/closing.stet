@@ -58,7 +58,7 @@ pub data ShownReport { specimen_id: Text, report_id: Text? }
 export mutation reopen(staff: Staff, edit db: State, edit tx: Tx, seen: Seen<ShownReport>) {
   id = seen.value.specimen_id
   specimen = access.specimen(db, User.of_staff(staff), id)
-  report_id = specimen.report?.id else return
+  report_id = access.read_report(db, User.of_staff(staff), specimen, it => copy it.id) else return
   seen.check_unchanged(ShownReport { specimen_id: id, report_id }, message: report_has_changed)
 
   db.reports.remove(id)

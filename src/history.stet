@@ -32,16 +32,22 @@ pub fn record(edit db: State, edit tx: Tx, specimen: Visible, take event: Event)
   db.history.insert((specimen.id, tx.new_id()), Private(specimen.owner_id, entry))
 }
 
-pub fn latest(db: State, user: User, specimen: Visible) -> Line {
+// The newest line, without its quote.
+pub data Latest { at: Moment, words: Text }
+
+pub fn latest(db: State, user: User, specimen: Visible) -> Latest {
   for row in db.history.all().under(specimen.id).reversed() {
-    return as_line(db, user, row.key().1, row.value())
+    return row.read(stored => {
+      Entry { at, author_id, event } = access.open(user, stored)
+      Latest { at, words: "{account.name_of(db, author_id)} {summary(event)}" }
+    })
   }
 
   panic("registering a specimen begins its history")
 }
 
 fn as_line(db: State, user: User, id: Str, stored: Private<Entry>) -> Line {
-  entry = access.look_inside(user, stored) else panic("an entry has its specimen's owner")
+  entry = access.open(user, stored)
   Line {
     id,
     at: entry.at,

@@ -18,7 +18,8 @@ NewPhoto is backend_uploads.Change {
     }
 
     photo = Photo { id: tx.new_id(), file }
-    db.specimens.put(@specimen_id, Private(user.id, Specimen { ..specimen.saved, photo }))
+    edited = access.read_specimen(db, user, specimen, saved => Specimen { ..saved, photo })
+    db.specimens.put(@specimen_id, Private(user.id, edited))
   }
 }
 
@@ -28,14 +29,16 @@ export mutation set(_user: User, id: Text, photo: calls.Upload<10_000_000>) -> A
 }
 
 export mutation remove(user: User, edit db: State, id: Text, photo_id: Text) {
-  specimen = access.own_specimen(db, user, id)
-  if specimen.saved.photo?.id != photo_id { return }
-  db.specimens.put(id, Private(user.id, Specimen { ..specimen.saved, photo: none }))
+  saved = access.read_specimen(db, user, access.own_specimen(db, user, id), it => copy it)
+  if saved.photo?.id != photo_id { return }
+  db.specimens.put(id, Private(user.id, Specimen { ..saved, photo: none }))
 }
 
 pub fn send(caller: http.SignedIn<Text>, edit out: http.Stream, request: Request, id: Str) {
   folder = database.upload_folder()
   backend_uploads.send(request, caller, database.state(), folder, edit out, (db, user) => {
-    access.specimen(db, user, id).saved.photo?.file else fail calls.not_found()
+    specimen = access.specimen(db, user, id)
+    access.read_specimen(db, user, specimen, saved => copy saved.photo)?.file
+      else fail calls.not_found()
   })
 }

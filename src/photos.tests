@@ -26,6 +26,7 @@ test "an owner adds a photo that only they and the curators see, and removes it"
     expect [copy ann, curator, bo, anonymous()].map(it => it.get(address).status())
       == [200, 200, 404, 401]
 
+    expect ann.open_tab("/").attribute(css(".thumbnail img"), "src") == address
     tab.click("Remove photo")
     expect tab.count(css("img")) == 0 and ann.get(address).status() == 404
   })

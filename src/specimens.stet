@@ -2,7 +2,7 @@
 import calls { Edit }
 import server/backend { Tx, User }
 import server/private_rows { Private }
-import ./access { Visible }
+import ./access
 import ./account
 import ./history
 import ./records { Description, Report, Specimen }
@@ -21,7 +21,19 @@ pub data Overview {
 }
 
 export query one(user: User, db: State, id: Text) -> Overview {
-  overview(db, access.specimen(db, user, id))
+  specimen = access.specimen(db, user, id)
+  saved = access.read_specimen(db, user, specimen, it => copy it)
+  Overview {
+    id: specimen.id,
+    label: label_for(specimen.id),
+    description: saved.description,
+    photo_id: saved.photo?.id,
+    owner_name: account.name_of(db, specimen.owner_id),
+    is_mine: specimen.is_mine,
+    registered_at: saved.registered_at,
+    is_withdrawn: db.withdrawals.has(specimen.id),
+    report: access.read_report(db, user, specimen, it => copy it),
+  }
 }
 
 export mutation register(
@@ -42,29 +54,15 @@ export mutation describe(
   id: Text,
   change: Edit<Description>,
 ) -> Description {
-  specimen = access.own_specimen(db, user, id)
-  description = change.over(specimen.saved.description)
-  db.specimens.put(id, Private(user.id, Specimen { ..specimen.saved, description }))
+  saved = access.read_specimen(db, user, access.own_specimen(db, user, id), it => copy it)
+  description = change.over(saved.description)
+  db.specimens.put(id, Private(user.id, Specimen { ..saved, description }))
   description
-}
-
-pub fn overview(db: State, specimen: Visible) -> Overview {
-  Overview {
-    id: specimen.id,
-    label: label_for(specimen.id),
-    description: specimen.saved.description,
-    photo_id: specimen.saved.photo?.id,
-    owner_name: account.name_of(db, specimen.owner_id),
-    is_mine: specimen.is_mine,
-    registered_at: specimen.saved.registered_at,
-    is_withdrawn: db.withdrawals.has(specimen.id),
-    report: specimen.report,
-  }
 }
 
 // The code to write on a specimen's box. It comes from the random end of the id, since a serial
 // number would tell an owner about other people's specimens.
-fn label_for(id: Str) -> Text {
+pub fn label_for(id: Str) -> Text {
   end = id.bytes[id.size - 8..].upper_ascii()
   "{end[..4].utf8_lossy()}-{end[4..].utf8_lossy()}"
 }

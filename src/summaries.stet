@@ -1,26 +1,33 @@
 // How far each specimen has got, for the first screen.
 import server/backend { Now, User }
 import ./access { Visible }
+import ./account
 import ./consent { Standing }
 import ./evidence
 import ./examination
-import ./history { Line }
+import ./history { Latest }
 import ./narrowing
 import ./reference { Mineral, Test }
-import ./specimens { Overview }
+import ./specimens
 import ./state { State }
 import ./trials
 
 // These are in the order that a curator should attend to them.
 pub type Stage = under_way | allowed | new | examining | asked | reported | withdrawn
 
+// A curator is sent one for every specimen, so it has only what the first screen shows.
 pub data Summary {
   key id: Text,
-  specimen: Overview,
+  name: Text,
+  label: Text,
+  photo_id: Text?,
+  owner_name: Text,
+  is_mine: Bool,
+  reported_as: Text?,
   stage: Stage,
   possible: Int,
   mineral_count: Int,
-  latest: Line,
+  latest: Latest,
 }
 
 export query list(user: User, now: Now, db: State) -> List<Summary> {
@@ -38,7 +45,12 @@ export query list(user: User, now: Now, db: State) -> List<Summary> {
   (minerals, tests) = (db.minerals.all().values(), db.tests.all().values())
   access.specimens(db, user).map(specimen => Summary {
     id: specimen.id,
-    specimen: specimens.overview(db, specimen),
+    name: access.read_specimen(db, user, specimen, saved => Text(saved.description.name)),
+    label: specimens.label_for(specimen.id),
+    photo_id: access.read_specimen(db, user, specimen, saved => saved.photo?.id),
+    owner_name: account.name_of(db, specimen.owner_id),
+    is_mine: specimen.is_mine,
+    reported_as: access.read_report(db, user, specimen, report => copy report.mineral) else none,
     stage: stage(db, specimen, standings(db, specimen, tests, now)),
     possible: count_candidates(db, specimen, minerals),
     mineral_count: minerals.size,
@@ -57,7 +69,7 @@ fn count_candidates(db: State, specimen: Visible, minerals: [Mineral]) -> Size {
 
 fn stage(db: State, specimen: Visible, open: [Standing]) -> Stage {
   if db.withdrawals.has(specimen.id) { return :withdrawn }
-  if specimen.report is not none { return :reported }
+  if db.reports.has(specimen.id) { return :reported }
 
   // What matters most to an owner is that there's a question for them.
   if specimen.is_mine and open.has(:asked) { return :asked }

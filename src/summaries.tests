@@ -1,6 +1,6 @@
 import calls { Seen }
 import test_tabs { css }
-import server/scenarios
+import server/scenarios { becomes_true }
 import ./account { joined }
 import ./closing { Shortlist }
 import ./history
@@ -67,5 +67,24 @@ test "the first screen is sent none of the long texts that are saved with a spec
       received = viewer.open_tab("/").received_text()
       expect received.contains("registered it") and not received.contains(long)
     }
+  })
+}
+
+test "the bench counts and finds a specimen that isn't on its first page"
+    with scenarios, test_tabs {
+  play(() => {
+    (museum, ann, bo) = (small_museum(), joined("ann"), joined("bo"))
+    notes = "💎".repeat(2_000)
+    for _ in 0..30 {
+      _ = bo.send(Server.specimens.register(Description { name: "Find", notes }))
+    }
+
+    cube = ann.send(Server.specimens.register(Description { name: "Cube", notes }))
+    bench = museum.curator.open_tab("/")
+    expect bench.texts(css(".stats dd")) == ["0", "0", "31", "0"] and not bench.is_visible("Cube")
+    bench.type(css("input[type=search]"), ann.send(Server.specimens.one(cube)).label)
+    expect becomes_true(5s, () => bench.texts(css(".row-link")) == ["Cube"])
+    bench.click("Cube")
+    expect bench.texts(css(".facts .prose")) == [notes]
   })
 }

@@ -21,17 +21,17 @@ data Row {
 Row is fields.Fields
 
 fn Row.new(summary: Summary) -> Row {
-  Summary { id, specimen, stage, possible, latest, .. } = summary
+  Summary { id, name, label, owner_name, is_mine, stage, possible, latest, .. } = summary
   Row {
     id,
-    name: specimen.description.name,
-    label: specimen.label,
-    owner: specimen.owner_name,
-    is_mine: specimen.is_mine,
+    name,
+    label,
+    owner: owner_name,
+    is_mine,
     stage,
     possible,
     answer: answer_so_far(summary),
-    latest: "{latest.author} {latest.summary}",
+    latest: latest.words,
     latest_at: latest.at,
   }
 }

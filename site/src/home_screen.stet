@@ -49,23 +49,21 @@ view OwnSpecimens(listed: [Summary]) {
 }
 
 view SpecimenCard(summary: Summary) {
-  live specimen = summary.specimen
-
   <article class="card specimen-card">
     <div class="thumbnail">
-      if @specimen.photo_id is none {
-        <Icon name={icons.gem}/>
+      if summary.photo_id is some(photo_id) {
+        <Picture specimen_id={summary.id} photo_id={photo_id} name={summary.name}/>
       } else {
-        <Picture specimen={@specimen}/>
+        <Icon name={icons.gem}/>
       }
     </div>
     <div class="row">
-      <h2><a href="/specimens/{summary.id}">{@specimen.description.name}</a></h2>
+      <h2><a href="/specimens/{summary.id}">{summary.name}</a></h2>
       <StageBadge stage={summary.stage} is_mine={true}/>
     </div>
     <div class="row actions">
       <strong class="answer">{answer_so_far(summary)}</strong>
-      <small class="muted end">"Label {@specimen.label}"</small>
+      <small class="muted end">"Label {summary.label}"</small>
     </div>
     <Bar part={summary.possible} whole={summary.mineral_count}/>
   </article>

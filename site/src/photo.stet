@@ -6,15 +6,15 @@ import ../../src/photos
 import ../../src/specimens { Overview }
 
 // The photo's id is in the address so that the browser fetches a new one.
-pub view Picture(specimen: Overview) {
-  if specimen.photo_id is some(photo_id) {
-    <img src="/photos/{specimen.id}?photo={photo_id}" alt={specimen.description.name}/>
-  }
+pub view Picture(specimen_id: Str, photo_id: Str, name: Str) {
+  <img src="/photos/{specimen_id}?photo={photo_id}" alt={name}/>
 }
 
 pub view PhotoPanel(specimen: Overview) {
-  if specimen.photo_id is not none {
-    <Zoomable label="Photo"><Picture specimen={specimen}/></Zoomable>
+  if specimen.photo_id is some(photo_id) {
+    <Zoomable label="Photo">
+      <Picture specimen_id={specimen.id} photo_id={photo_id} name={specimen.description.name}/>
+    </Zoomable>
   }
   if specimen.is_mine {
     <PhotoButtons specimen_id={specimen.id} photo_id={specimen.photo_id}/>

@@ -25,5 +25,5 @@ pub view StageBadge(stage: Stage, is_mine: Bool) {
 
 // The mineral that was reported, or else how many are still possible.
 pub fn answer_so_far(summary: Summary) -> Text {
-  summary.specimen.report?.mineral else "{summary.possible} of {summary.mineral_count} possible"
+  summary.reported_as else "{summary.possible} of {summary.mineral_count} possible"
 }
