@@ -76,10 +76,11 @@ Everything else, including all of the page, the mail, the daily limit, and that 
 The app can't know what happens at the bench. It relies on the curator to press Start before she touches the specimen, and not to pass off a second attempt as a correction.
 
 ## How many specimens the bench takes
-The bench fetches a short line for every specimen, and searches, sorts and counts them in the browser. Notes, messages and remarks aren't read or sent, so their length makes no difference. These figures are from one 8-core machine with the sample table, and leave out the network.
+The bench fetches a short line for every specimen, and searches, sorts and counts them in the browser. Notes, messages and remarks aren't sent, and long ones don't slow it. These figures are from one 8-core machine with the sample table, and leave out the network.
 - With 30,000 specimens that have short names and the longest notes, it fetches 7 MB before compression, and opens in half a second. A server with 1 GB can serve them.
 - It still grows with the number of specimens, and stops loading once the list needs more than a request's 256 MiB. If every specimen and owner has the longest name, in emoji, that's between 70,000 and 80,000 specimens. With short names, the server still listed 450,000, in a second.
-- All rows are in the server's memory, which has to hold about 8 KB for each of the longest notes. Nothing is deleted, so someone with enough accounts can still reach either limit.
+- Each specimen that has a result is compared with every mineral, so a much larger table is slower, and a request may take 10 seconds of processor time.
+- All rows are in the server's memory, which has to hold about 8 KB for each of the longest notes. Nothing is deleted, so someone with enough accounts can still fill that, or stop the bench.
 
 ## Where things are
 - src/ is the server. Begin with reference.stet, records.stet and consent.stet for the data, and state.stet for its rules. routes.stet lists the files that the page calls.
