@@ -23,6 +23,15 @@ There are none.
 - A waiting request stands as a refusal does. That test isn't started on that specimen, or given a new attempt's result, until the owner allows it, even if it's later called harmless. Only their answer, a correction, a report or a withdrawal ends the request.
 - No test is started, asked for or allowed if it's retired, or if the specimen has been withdrawn or reported on.
 
+### Plans
+A plan is one to four tests that leave a mark, in the owner's order. The free tests are the harmless ones that have no attempt yet, and aren't retired, refused or waiting for an answer. A test is needed if one of its results would rule out some of the candidates and keep others.
+- A plan's permissions follow all the rules above. A planned test is also only started while it's needed and no free test is, no test is under way on the specimen, and no earlier test of the plan is needed and still has its permission.
+- A plan's figure is the most candidates that any combination of clear results from the free tests and the plan's would leave. If the table stays as it is and the plan is followed with clear results, no more are left than that. A figure is exact, or there's none.
+- A plan is allowed whole or not at all, only by the owner, and only for the terms and figures that they saw. Its permissions take the place of any earlier request or answer for those tests.
+- A new plan ends the old one's unused permissions. So does taking the plan back, which counts as refusing those tests. Refusing one test takes only that one out. Allowing one by itself takes it out too, and gives a permission with no conditions.
+- Rewording or retiring a test that still has its permission ends the whole plan for good, whatever is then done about that test.
+- The history has a plan's order, its marks and its figure.
+
 ### Narrowing
 - A mineral is ruled out only by a result that contradicts the table, never by a blank in it. A cell lists every result that the mineral can give, and only a result outside that list contradicts it.
 - Whichever of its results a test gives, no more minerals are left than the "at worst" figure said, and one of its results leaves just that many. The figure doesn't allow for an attempt that gives no clear result.
@@ -44,7 +53,15 @@ There are none.
 - A result that follows "No clear result" is a correction if that attempt was started with a permission, and a second attempt if it was never started, even if it's unclear too. The history says "changed" of the one and "entered" of the other. An unclear result that was saved before the app kept track of this counts as never started.
 - Candidates always follow the table as it is now, so editing the table changes them for every specimen.
 - An owner can allow a test without being asked, and can take that back until the test is started. A yes only counts for the terms and figures that were on their screen, but a no counts even from a screen that's out of date. They can take a yes back, or withdraw a specimen that has one, even when the server is too full for their other changes.
-- A permission doesn't end when a later result makes its test less useful. Both people see the new figures.
+- A permission doesn't end when a later result makes its test less useful. Both people see the new figures. A planned test that isn't needed keeps its permission, since a correction or an edit to the table may make it needed.
+- Both pages suggest the plan with the lowest figure, leaving out refused tests. Ties go to the fewest tests, and then to those that come first on the Tests page, which also gives the order. If none beats the free tests alone, they say that no mark is sure to help.
+- A curator can ask for the suggested tests together, with one mail. That passes over any that are already asked for or allowed, and is refused whole if the owner has refused one.
+- Where the table is too large to work out a figure, the page says that there's none. An owner can still allow a plan, and the history says that it had no figure.
+- A plan's figure counts on the results and the free tests of the time. It may not hold after a result is corrected or struck out, or a test is refused.
+- Both pages show the plan in order, and whether each test is done, under way, next, waiting, not needed now or in need of a new permission. A withdrawal or a report takes the plan away.
+- Taking a plan back from a screen that's out of date refuses the tests that it showed as allowed, and also those of any newer plan. A test that has been started is passed over, and the owner is told.
+- The lists say "Test allowed" only if a test can be started now, and so not while the owner's account is disabled.
+- A specimen's page has the results and the plan before the tests, and a link to the messages. A test that's asked about comes first in its group.
 - An owner who has been asked about a test, or has answered, can still refuse it after it's called harmless. Allowing a harmless test just lifts a refusal or answers a request, with no limit of time or attempts.
 - Anyone may join, and each member may add 1,000 history entries a day. Registering, writing, allowing, resubmitting and repeating a refusal count toward that. Their day is the 24 hours from the first of those. A new refusal and a withdrawal are always taken, and curators have no limit.
 - The owner and the curators can write messages in a specimen's history. There are no notes that the owner can't see.
