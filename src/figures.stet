@@ -1,10 +1,15 @@
 // How many candidates several tests could leave between them, and which few would leave the fewest.
 // The combinations of results multiply, so a search that would take too long gives no answer.
+import ../share/plan_size { max_plan_size }
 import ./narrowing { Finding }
 import ./reference { Mineral, Test }
 
-// This counts work and not time, so the same table always gets the same answer.
-const steps_allowed = 600_000_000
+// This counts work and not time, so the same table always gets the same answer. Trying all that ten
+// tests of six results could give, on 300 candidates, takes 680 million steps and about 0.6 s.
+const steps_allowed = 1_400_000_000
+
+// There are about 100,000 plans of this many tests, and all are listed at once.
+const max_options = 40
 
 // Some of the candidates, with a bit for each.
 type Group = List<u64>
@@ -28,6 +33,49 @@ pub fn figure(possible: [Mineral], tests: [Test]) -> Int? {
   } catch _ {
     none
   }
+}
+
+// `tests` is empty if no plan beats the free tests alone.
+pub data BestPlan { tests: List<Test>, figure: Int }
+
+// The plan with the lowest figure. Ties go to the fewest tests, and then to the earliest of
+// `options`. It's none if there are too many combinations to tell.
+pub fn best_plan(possible: [Mineral], free: [Test], options: [Test]) -> BestPlan? {
+  if options.size > max_options { return none }
+  plans = plans_in_order(free.size, options.size)
+  (best, lowest) = Search(possible, free + options).lowest(plans) catch _ { return none }
+  BestPlan { tests: plans[best][free.size..].map(at => options[at - free.size]), figure: lowest }
+}
+
+// Each plan lists the positions of the free tests and then its own. They're in the order that
+// settles ties, so the first has no tests of its own.
+fn plans_in_order(free_count: Size, option_count: Size) -> List<List<Size>> {
+  var plans: List<List<Size>> = [List.filled_by(free_count, at => at)], done = 0
+  while done < plans.size and plans[done].size < free_count + max_plan_size {
+    shorter = copy plans[done]
+    next = shorter.last().map(at => at + 1) else 0
+    for at in next..free_count + option_count { plans.push(shorter + [at]) }
+    done += 1
+  }
+
+  plans
+}
+
+// The position of the first plan that has the lowest figure, and that figure.
+fn Search.lowest(self, plans: [List<Size>]) -> (Int, Int) {
+  var steps_left = steps_allowed, floors = List<(Int, Int)>()
+  for at, plan in plans { floors.push((@first_try(plan, edit steps_left), at)) }
+
+  // Once a good plan is known, one bad combination is enough to drop another.
+  var best = plans.size, lowest = Int.max_value() - 1
+  for (floor, at) in floors.sorted() {
+    losing = if at < best { lowest + 1 } else { lowest }
+    if floor >= losing { continue }
+    most = @most_left(@everyone, plans[at], floor, losing, edit steps_left)
+    if most < losing { (best, lowest) = (at, most) }
+  }
+
+  (best, lowest)
 }
 
 fn Search.new(possible: [Mineral], tests: [Test]) -> Search {

@@ -64,3 +64,38 @@ test "a figure agrees with trying every combination" (seed: u32) {
   possible = drawn_minerals(edit rng, count, tests, blank_odds, widest: 3)
   expect figure(possible, tests) == plain_figure(possible, tests)
 }
+
+// Tries every set of up to four options.
+fn plain_best_plan(possible: [Mineral], free: [Test], options: [Test]) -> BestPlan {
+  var sets: List<List<Test>> = [[]]
+  for option in options {
+    sets += sets.filter(it => it.size < 4).map(it => it + [option])
+  }
+
+  plans = sets.map(tests => BestPlan { tests, figure: plain_figure(possible, free + tests) })
+  plans.min_by(it => (it.figure, it.tests.size, it.tests.map(test => test.id))) else never
+}
+
+test "the best plan agrees with trying every plan" (seed: u32) {
+  var rng = random.new(seed)
+  tests = List.filled_by(rng.below(8), number => test_with(number, 2 + rng.below(2)))
+  (count, blank_odds) = (rng.below(70), rng.below(60))
+  possible = drawn_minerals(edit rng, count, tests, blank_odds, widest: 2)
+  free_count = min(rng.below(3), tests.size)
+  (free, options) = (tests[..free_count], tests[free_count..])
+  expect best_plan(possible, free, options) == plain_best_plan(possible, free, options)
+}
+
+test "a plan has no more than four tests, however much a fifth would help" {
+  tests = List.filled_by(5, number => test_with(number, 2))
+  rows = List.filled_by(32, bits => List.filled_by(5, at => [(bits >> at) & 1].list()))
+  expect best_plan(minerals_with(rows), [], tests) == BestPlan { tests: tests[..4], figure: 2 }
+}
+
+test "there's no suggestion among more than 40 tests, and no figure for more than 500" {
+  tests = List.filled_by(501, number => test_with(number, 2))
+  possible = minerals_with([List.filled(500, [0].list()) + [[0]], List.filled(500, []) + [[1]]])
+  expect best_plan(possible, [], tests[..40]) == BestPlan { tests: [], figure: 2 }
+  expect best_plan(possible, [], tests[..41]) is none
+  expect figure(possible, tests[1..]) == 1 and figure(possible, tests) is none
+}
