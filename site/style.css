@@ -72,7 +72,9 @@ dialog.editor { width: 38rem }
 .funnel > li, .worst-case { display: flex; flex-wrap: wrap; align-items: baseline; gap: .25rem .5rem; margin: 0 }
 .funnel .left, .worst-case small { margin-inline-start: auto; color: var(--muted-foreground) }
 .worst-case p { margin: 0 }
-.worst-case strong { color: var(--primary-text); font-size: 1.125rem }
+.worst-case strong, .figure strong { color: var(--primary-text); font-size: 1.125rem }
+.figures { display: grid; gap: .75rem 1.5rem; grid-template-columns: repeat(auto-fit, minmax(min(12rem, 100%), 1fr)) }
+.figure p { margin: 0 0 .25rem }
 .banner { display: flex; flex-flow: row wrap; align-items: center; justify-content: space-between; gap: .5rem 1rem }
 .banner .floating-panel { color: var(--foreground) }
 .banner a { color: inherit }

@@ -17,6 +17,7 @@ import ./minerals { Cell, MineralDetails }
 import ./permissions
 import ./prospects { Prospect }
 import ./records { Description }
+import ./reference { Test }
 import ./sample_table
 import ./specimens
 import ./trials { Slot }
@@ -68,6 +69,22 @@ pub fn Museum.slot(self, specimen_id: Str, test_id: Str) -> Seen<Slot> {
 
 pub fn Museum.enter(self, specimen_id: Str, test_id: Str, outcome_id: Int?) {
   @curator.send(Server.trials.enter_result(@slot(specimen_id, test_id), outcome_id))
+}
+
+pub fn Museum.named(self, name: Str) -> Test {
+  listed = @curator.send(Server.mineral_tests.list())
+  listed.first_where(it => it.terms.name == name) else panic("there's no such test")
+}
+
+pub fn Museum.id_of(self, name: Str) -> Text { @named(name).id }
+
+// Enters results, each by its test's name and its own.
+pub fn Museum.observe(self, specimen_id: Str, observed: [(Str, Str)]) {
+  for (name, label) in observed {
+    test = @named(name)
+    outcome = test.outcomes.first_where(it => it.label == label) else panic("it isn't listed")
+    @enter(specimen_id, test.id, outcome.id)
+  }
 }
 
 pub fn Museum.strike_out(self, specimen_id: Str, test_id: Str) {

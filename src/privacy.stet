@@ -12,6 +12,7 @@ import ./prospects { Prospect }
 import ./records { Description, Message }
 import ./specimens
 import ./state { State }
+import ./suggestions
 
 // The exports that a member may call with a specimen's id, apart from the upload of a photo. Add a
 // case for each new one.
@@ -19,6 +20,7 @@ pub type Call =
   | overview
   | examination
   | prospects
+  | suggestion
   | history
   | describe(Edit<Description>)
   | send_message(Message)
@@ -50,6 +52,7 @@ pub fn refusal_of(
       :overview => _ = specimens.one(user, db, id)
       :examination => _ = examination.of(user, db, id)
       :prospects => _ = prospects.list(user, now, db, id)
+      :suggestion => _ = suggestions.of(user, db, id)
       :history => _ = history.list(user, db, id)
       :describe(change) => _ = specimens.describe(user, edit db, id, change)
       :send_message(text) => history.send_message(user, edit db, edit tx, id, text)

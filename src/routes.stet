@@ -18,6 +18,7 @@ import ./reset
 import ./sample_table
 import ./specimens
 import ./state { database }
+import ./suggestions
 import ./summaries
 import ./trials
 
@@ -43,6 +44,7 @@ pub fn add(edit router: backend.Router) {
   reset.add_routes(edit router)
   sample_table.add_routes(edit router)
   specimens.add_routes(edit router)
+  suggestions.add_routes(edit router)
   summaries.add_routes(edit router)
   trials.add_routes(edit router)
   router.stream("GET /photos/:id", photos.send)

@@ -12,6 +12,7 @@ import ./layout { Shell }
 import ./photo { PhotoPanel }
 import ./results { Results }
 import ./specimen_editor { SpecimenEditor }
+import ./suggested_plan { SuggestedPlan }
 import ./untried { OpenQuestions, UnderWay, Untried, Viewer }
 
 view SpecimenScreen(id: Text) at "/specimens/{id}" in Shell {
@@ -45,6 +46,7 @@ view SpecimenScreen(id: Text) at "/specimens/{id}" in Shell {
     <div>
       <Candidates exam={@exam}/>
       <UnderWay steps={@exam.steps} is_curator={@is_curator}/>
+      if @is_open { <SuggestedPlan specimen_id={id} untried={@untried}/> }
       <Untried
         untried={@untried}
         viewer={Viewer { is_owner: @specimen.is_mine, is_curator: @is_curator }}

@@ -1,0 +1,44 @@
+// The plan that would leave the fewest of a specimen's candidates.
+import server/backend { User }
+import ./access
+import ./consent
+import ./examination
+import ./figures
+import ./reference { Test }
+import ./state { State }
+import ./trials
+
+// How many of the candidates could be left after the free tests alone, and after a plan as well.
+// Either is none if the table is too large to tell.
+pub data Figures { possible: Int, free: Int?, planned: Int? }
+
+// `tests` is empty if there's no figure, or if no plan beats the free tests alone.
+pub data Suggestion { tests: List<Test>, figures: Figures }
+
+export query of(user: User, db: State, id: Text) -> Suggestion {
+  specimen = access.specimen(db, user, id)
+  (possible, free) = (examination.candidates(db, specimen), free_tests(db, id))
+  options = marking_tests(db, id).filter(test => db.consents.get((id, test.id))?.stance != :refused)
+  free_figure = figures.figure(possible, free)
+  best = if free_figure is none { none } else { figures.best_plan(possible, free, options) }
+  Suggestion {
+    tests: best?.tests else [],
+    figures: Figures { possible: possible.size, free: free_figure, planned: best?.figure },
+  }
+}
+
+// The harmless tests that have no attempt yet, and aren't retired, refused or waiting for an
+// answer.
+pub fn free_tests(db: State, specimen_id: Str) -> List<Test> {
+  db.tests.all().values().filter(test => {
+    key: (Text, Text) = (specimen_id, test.id)
+    not (test.is_retired or db.trials.has(key) or consent.is_needed(db.consents.get(key), test))
+  })
+}
+
+// The tests that leave a mark and could be tried now, in the order of the Tests page.
+fn marking_tests(db: State, specimen_id: Str) -> List<Test> {
+  db.tests.all()
+    .values()
+    .filter(test => test.leaves_mark() and trials.obstacle(db, specimen_id, test.id) is none)
+}

@@ -1,0 +1,93 @@
+// The figures for the sample table are those that the museum gave when it asked for plans.
+import test_tabs { css }
+import server/scenarios { TestClient, becomes_true }
+import ./account { joined }
+import ./closing
+import ./main { play }
+import ./mineral_tests { details }
+import ./museum { Museum, agree, registered, sample_museum, small_museum }
+import ./permissions
+
+with scenarios
+
+fn suggested(viewer: TestClient, id: Str) -> (Text, Int?, Int?) {
+  Suggestion { tests, figures } = viewer.send(Server.suggestions.of(id))
+  (tests.map(test => test.terms.name).join(", "), figures.free, figures.planned)
+}
+
+test "both pages show the suggestion, which leaves out a refused test" with test_tabs {
+  play(() => {
+    (museum, ann) = (sample_museum(), joined("ann"))
+    cube = registered(ann, "Cube")
+    tabs = [ann, museum.curator].map(viewer => viewer.open_tab("/specimens/{cube}"))
+    shown = css(".suggestion strong")
+    for tab in tabs {
+      expect tab.texts(shown) == ["Scratch, then Acid", "8 of 24", "3 of 24"]
+    }
+
+    ann.send(Server.permissions.refuse(cube, museum.id_of("Scratch")))
+    for tab in tabs {
+      expect becomes_true(15s, () => {
+        tab.texts(shown) == ["Streak, then Cleavage", "8 of 24", "3 of 24"]
+      })
+    }
+
+    ann.send(Server.closing.withdraw(cube))
+    expect becomes_true(15s, () => tabs[1].count(css(".suggestion")) == 0)
+  })
+}
+
+test "both pages say when no mark is sure to help" with test_tabs {
+  play(() => {
+    (museum, ann) = (sample_museum(), joined("ann"))
+    cube = registered(ann, "Cube")
+    museum.observe(cube, [("Luster", "Pearly"), ("Heft", "Medium")])
+    agree(ann, cube, museum.id_of("Cleavage"))
+    museum.start(cube, museum.id_of("Cleavage"))
+    museum.observe(cube, [("Cleavage", "Rhombs")])
+    for viewer in [ann, museum.curator] {
+      expect viewer.open_tab("/specimens/{cube}").texts(css(".advice, .figure strong"))
+        == ["No mark is sure to help.", "2 of 2"]
+    }
+  })
+}
+
+type Loss = attempt | retirement | refusal | request
+
+// Luster and Magnet leave two at worst, and Magnet alone leaves four.
+test "a harmless test isn't free once it's tried, retired, refused or waiting for an answer" {
+  loss = each(Loss.all)
+  play(() => {
+    (museum, ann) = (small_museum(), joined("ann"))
+    cube = registered(ann, "Cube")
+    expect suggested(ann, cube).1 == 2
+    match loss {
+      :attempt => museum.enter(cube, museum.luster, none)
+      :retirement => museum.curator.send(Server.mineral_tests.set_retired(museum.luster, true))
+      :refusal => ann.send(Server.permissions.refuse(cube, museum.luster))
+      :request => {
+        museum.set_mark(museum.luster, "A scuff")
+        museum.curator.send(Server.permissions.ask(cube, museum.luster))
+        museum.set_mark(museum.luster, none)
+      }
+    }
+
+    expect suggested(ann, cube) == ("Streak", some(4), some(2))
+  })
+}
+
+test "a table that's too large gets no figure, and the rest of the page works" with test_tabs {
+  set_time_limit(2m)
+  play(() => {
+    (museum, ann) = (small_museum(), joined("ann"))
+    for number in 0..39 {
+      _ = museum.curator.send(Server.mineral_tests.add(details("{number}", "A dot", ["Yes", "No"])))
+    }
+
+    home = ann.open_tab("/specimens/{registered(ann, "Cube")}")
+    expect home.texts(css(".advice, .figure strong"))
+      == ["There's no figure to suggest a plan by, since our table is too large.", "2 of 5"]
+    for label in ["Allow Acid", "Allow this test"] { home.click(label) }
+    expect home.texts(css(".prospect .badge")) == ["Allowed"]
+  })
+}
