@@ -80,7 +80,7 @@ dialog.editor { width: 38rem }
 .banner a { color: inherit }
 #harmless, #damaging { scroll-margin-top: 4.5rem }
 .prospect.asked { border-color: var(--warning-mark) }
-.prospect > .actions:empty { display: none }
+.prospect > .actions:empty, .suggestion > .actions:empty { display: none }
 .prospect details { padding: 0; border: 0; font-size: .8125rem }
 .prospect summary { padding-block: .25rem; color: var(--muted-foreground) }
 

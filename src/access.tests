@@ -133,6 +133,7 @@ fn set_up_users(name: Str) -> Customer {
       "/_calls/closing/report",
       "/_calls/closing/reopen",
       "/_calls/permissions/ask",
+      "/_calls/permissions/ask_together",
       "/_calls/sample_table/*",
       "/_calls/trials/*",
       "/_calls/mineral_tests/* except /_calls/mineral_tests/list",
@@ -175,6 +176,7 @@ fn examine_to_the_end(museum: Museum, owner: TestClient, id: Str) {
   museum.curator.send(Server.trials.strike_out(museum.slot(id, museum.magnet)))
   museum.enter(id, museum.luster, none)
   museum.curator.send(Server.permissions.ask(id, museum.streak))
+  museum.curator.send(Server.permissions.ask_together(id, [museum.streak, museum.acid]))
   owner.send(Server.permissions.refuse(id, museum.streak))
   agree(owner, id, museum.acid)
   museum.curator.send(Server.closing.report(shortlist(owner, id), "Quartz", ""))

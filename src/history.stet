@@ -62,6 +62,7 @@ fn summary(event: Event) -> Text {
     :registered => "registered it"
     :message(_) => "wrote"
     :asked(test) => "asked permission for {test}"
+    :asked_together(tests) => "asked permission for {tests.join(", ")}"
     :allowed(terms) => "allowed {terms.name}"
     :refused(test) => "refused {test}"
     :started(test) => "started {test}"

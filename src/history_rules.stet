@@ -75,12 +75,9 @@ fn did_happen(before: State, after: State, id: Str, event: Event) -> Bool {
   match event {
     :message(_) => true
     :registered => not before.specimens.has(id) and after.specimens.has(id)
-    :asked(_) | :allowed(_) | :refused(_) => not after.consents.all_changes(
-      before.consents,
-      (key, _, word) => {
-        not (key.0 == id and tells_of_word(event, after, key.1, word))
-      },
-    )
+    :asked(_) | :allowed(_) | :refused(_) => changes_word(before, after, id, event)
+    :asked_together(names) =>
+      names.all(name => changes_word(before, after, id, :asked(name)))
     :started(_) | :entered(_, _) | :corrected(_, _, _) | :struck_out(_) =>
       not after.trials.all_changes(before.trials, (key, old_trial, new_trial) => {
         not (key.0 == id and tells_of_trial(event, after, key.1, old_trial, new_trial))
@@ -92,6 +89,12 @@ fn did_happen(before: State, after: State, id: Str, event: Event) -> Bool {
   }
 }
 
+fn changes_word(before: State, after: State, id: Str, event: Event) -> Bool {
+  not after.consents.all_changes(before.consents, (key, _, word) => {
+    not (key.0 == id and tells_of_word(event, after, key.1, word))
+  })
+}
+
 fn tells_of_report(event: Event, row: Private<Report>?) -> Bool {
   stored = row else return event is :reopened
   event is :reported(told) and stored.read(read_as(stored.owner)) is some(report) and told == report
@@ -101,6 +104,7 @@ fn tells_of_word(event: Event, db: State, test_id: Str, word: Consent?) -> Bool 
   test = db.tests.get(test_id) else return false
   match event {
     :asked(name) => word?.stance == :asked and name == test.terms.name
+    :asked_together(names) => word?.stance == :asked and names.has(test.terms.name)
     :allowed(terms) => word?.stance == :allowed and terms == test.terms
     :refused(name) => word?.stance == :refused and name == test.terms.name
     else => false

@@ -23,7 +23,7 @@ Notices is jobs.Queue {
 }
 
 table subject_for(event: Event) -> Str? {
-  :asked(_)    => "May we mark your specimen?"
+  :asked(_) or :asked_together(_) => "May we mark your specimen?"
   :message(_)  => "A curator has written about your specimen"
   :reported(_) => "Your specimen's report is ready"
   else         => none

@@ -6,6 +6,7 @@ import ./allowance
 import ./consent { Consent, Stance }
 import ./history
 import ./mineral_tests
+import ./plans
 import ./prospects { Prospect }
 import ./reference { Test }
 import ./state { State }
@@ -25,6 +26,32 @@ export mutation ask(staff: Staff, edit db: State, edit tx: Tx, specimen_id: Text
 
   set_stance(edit db, edit tx, (specimen_id, test_id), test, :asked)
   history.record(edit db, edit tx, specimen, :asked(test.terms.name))
+}
+
+// Asks about the tests of a suggested plan, with one mail. It passes over any that have been asked
+// for or allowed already.
+export mutation ask_together(
+  staff: Staff,
+  edit db: State,
+  edit tx: Tx,
+  specimen_id: Text,
+  test_ids: List<Text>,
+) {
+  specimen = access.specimen(db, User.of_staff(staff), specimen_id)
+  var unasked = List<Test>()
+  for test in plans.checked_tests(db, specimen_id, test_ids) {
+    match consent.standing(db.consents.get((specimen.id, test.id)), test, tx.now) {
+      :asked | :allowed(_) => {}
+      :refused => fail calls.invalid(
+        "The owner has refused {test.terms.name}, and only they can change that."
+      )
+      else => unasked.push(test)
+    }
+  }
+
+  if unasked.is_empty() { return }
+  for test in unasked { set_stance(edit db, edit tx, (specimen_id, test.id), test, :asked) }
+  history.record(edit db, edit tx, specimen, :asked_together(unasked.map(it => it.terms.name)))
 }
 
 // The owner agrees to the terms and the figures that they saw, so it's refused if any has changed.

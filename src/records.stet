@@ -57,5 +57,6 @@ pub type Event =
   | reported(Report)
   | withdrawn
   | reopened
+  | asked_together(tests: List<Text>)
 
 pub data Entry { at: Moment, author_id: Text, event: Event }

@@ -544,6 +544,7 @@ test "an entry only tells of what happened" {
   event = each(
     Event.registered,
     :asked("scratch"),
+    :asked_together(["scratch"]),
     :allowed(Terms { name: "scratch", mark: "A line" }),
     :refused("scratch"),
     :started("scratch"),

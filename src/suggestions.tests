@@ -1,11 +1,11 @@
 // The figures for the sample table are those that the museum gave when it asked for plans.
 import test_tabs { css }
-import server/scenarios { TestClient, becomes_true }
+import server/scenarios { TestClient, becomes_true, checkpoint, wait }
 import ./account { joined }
 import ./closing
 import ./main { play }
 import ./mineral_tests { details }
-import ./museum { Museum, agree, registered, sample_museum, small_museum }
+import ./museum { Museum, agree, registered, sample_museum, small_museum, told }
 import ./permissions
 
 with scenarios
@@ -34,6 +34,44 @@ test "both pages show the suggestion, which leaves out a refused test" with test
 
     ann.send(Server.closing.withdraw(cube))
     expect becomes_true(15s, () => tabs[1].count(css(".suggestion")) == 0)
+  })
+}
+
+test "a curator asks for the suggested tests together, with one mail" with test_tabs {
+  play(() => {
+    (museum, ann) = (sample_museum(), joined("ann"))
+    (cube, since) = (registered(ann, "Cube"), checkpoint())
+    (home, bench) =
+      (ann.open_tab("/specimens/{cube}"), museum.curator.open_tab("/specimens/{cube}"))
+    expect not home.is_visible("Ask for these tests")
+    bench.click("Ask for these tests")
+    expect not bench.is_visible("Ask for these tests")
+
+    // A colleague's screen may be behind.
+    museum.curator.send(Server.permissions.ask_together(cube, [
+      museum.id_of("Scratch"),
+      museum.acid,
+    ]))
+    wait(20s)
+    expect since.outgoing_calls("MAIL ann@example.com").size == 1
+    expect home.texts(css(".asked h3")) == ["Scratch", "Acid"]
+    expect told(ann, cube) == ["asked permission for Scratch, Acid", "registered it"]
+  })
+}
+
+test "asking together gets round no refusal, and ends no permission" {
+  play(() => {
+    (museum, ann) = (small_museum(), joined("ann"))
+    cube = registered(ann, "Cube")
+    ask = Server.permissions.ask_together(cube, [museum.streak, museum.acid])
+    ann.send(Server.permissions.refuse(cube, museum.acid))
+    expect museum.curator.send(ask) fails e and e.message.contains("has refused Acid")
+    expect told(ann, cube) == ["refused Acid", "registered it"]
+
+    agree(ann, cube, museum.acid)
+    museum.curator.send(ask)
+    expect told(ann, cube)[0] == "asked permission for Streak"
+    museum.start(cube, museum.acid)
   })
 }
 

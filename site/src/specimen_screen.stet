@@ -22,6 +22,7 @@ view SpecimenScreen(id: Text) at "/specimens/{id}" in Shell {
   live lines = await Server.history.list(id)
   live is_curator = await Server.account.is_curator()
   live is_open = not @specimen.is_withdrawn and @specimen.report is none
+  live viewer = Viewer { is_owner: @specimen.is_mine, is_curator: @is_curator }
 
   <title>{@specimen.description.name}</title>
   <header>
@@ -46,11 +47,8 @@ view SpecimenScreen(id: Text) at "/specimens/{id}" in Shell {
     <div>
       <Candidates exam={@exam}/>
       <UnderWay steps={@exam.steps} is_curator={@is_curator}/>
-      if @is_open { <SuggestedPlan specimen_id={id} untried={@untried}/> }
-      <Untried
-        untried={@untried}
-        viewer={Viewer { is_owner: @specimen.is_mine, is_curator: @is_curator }}
-      />
+      if @is_open { <SuggestedPlan specimen_id={id} untried={@untried} viewer={@viewer}/> }
+      <Untried untried={@untried} viewer={@viewer}/>
     </div>
     <div>
       <Results

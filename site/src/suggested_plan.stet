@@ -1,9 +1,11 @@
 // The plan that would tell us the most.
+import ../../src/permissions
 import ../../src/prospects { Prospect }
 import ../../src/suggestions { Suggestion }
 import ./plan_figures { PlanFigures }
+import ./untried { Viewer }
 
-pub view SuggestedPlan(specimen_id: Str, untried: [Prospect]) {
+pub view SuggestedPlan(specimen_id: Str, untried: [Prospect], viewer: Viewer) {
   var suggestion: Suggestion? = none
 
   // This can take a second or two, so it doesn't hold up the screen or follow every save. Whatever
@@ -31,8 +33,18 @@ pub view SuggestedPlan(specimen_id: Str, untried: [Prospect]) {
         }
       </p>
       <PlanFigures figures={shown.figures} has_plan={not shown.tests.is_empty()}/>
+      test_ids = shown.tests.map(test => test.id)
+      <div class="row actions">
+        if viewer.is_curator and untried.any(it => test_ids.has(it.slot.test_id) and may_ask(it)) {
+          <button on.click={await Server.permissions.ask_together(specimen_id, test_ids)}>
+            "Ask for these tests"
+          </button>
+        }
+      </div>
     } else {
       <p class="muted">"Working it out…"</p>
     }
   </section>
 }
+
+fn may_ask(prospect: Prospect) -> Bool { prospect.standing is :not_asked | :expired | :revised }
