@@ -179,6 +179,7 @@ fn examine_to_the_end(museum: Museum, owner: TestClient, id: Str) {
   museum.curator.send(Server.permissions.ask_together(id, [museum.streak, museum.acid]))
   owner.send(Server.permissions.refuse(id, museum.streak))
   agree(owner, id, museum.acid)
+  museum.allow_plan(owner, id, ["Streak", "Acid"])
   museum.curator.send(Server.closing.report(shortlist(owner, id), "Quartz", ""))
   museum.curator.send(Server.closing.reopen(shown_report(owner, id)))
   owner.send(Server.closing.withdraw(id))

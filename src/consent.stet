@@ -4,16 +4,25 @@ import ./reference { Test }
 
 pub type Stance = asked | allowed | refused | ended
 
-// The latest word on one test for one specimen. Each new one has a new id.
-pub data Consent { id: Text, stance: Stance, test_revision: Int, at: Moment }
+// The latest word on one test for one specimen. Each new one has a new id. A yes that
+// `is_planned` only counts while its test is in the specimen's plan.
+pub data Consent {
+  id: Text,
+  stance: Stance,
+  test_revision: Int,
+  at: Moment,
+  is_planned: Bool = false,
+}
 
 pub type Standing =
   | not_needed
   | not_asked
   | asked
   | allowed(until: Moment)
+  | planned(until: Moment)  // It's allowed, but only when its turn comes.
   | refused
   | expired
+  | plan_ended
   | revised  // It was allowed, but the test has a new revision.
 
 // A refusal or a waiting request stands even if a curator later decides that the test is harmless.
@@ -21,13 +30,14 @@ pub fn is_needed(latest: Consent?, test: Test) -> Bool {
   test.leaves_mark() or latest?.stance is some(:refused | :asked)
 }
 
-pub fn standing(latest: Consent?, test: Test, now: Moment) -> Standing {
-  claim (result is :allowed(_))
-    == (test.terms.mark is not none
-      and latest is some(given)
-      and given.stance == :allowed
-      and given.test_revision == test.revision
-      and now < given.at + 720h)
+pub fn standing(latest: Consent?, test: Test, is_in_plan: Bool, now: Moment) -> Standing {
+  spec is_current = test.terms.mark is not none
+    and latest is some(given)
+    and given.stance == :allowed
+    and given.test_revision == test.revision
+    and now < given.at + 720h
+  claim (result is :allowed(_)) == (is_current and latest?.is_planned == false)
+  claim (result is :planned(_)) == (is_current and latest?.is_planned == true and is_in_plan)
 
   if not is_needed(latest, test) { return :not_needed }
   word = latest else return :not_asked
@@ -37,7 +47,9 @@ pub fn standing(latest: Consent?, test: Test, now: Moment) -> Standing {
     :asked => :asked
     :refused => :refused
     :allowed if word.test_revision != test.revision => :revised
+    :allowed if word.is_planned and not is_in_plan => :plan_ended
     :allowed if now >= until => :expired
+    :allowed if word.is_planned => :planned(until)
     :allowed => :allowed(until)
   }
 }

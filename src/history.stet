@@ -6,6 +6,7 @@ import ./account
 import ./allowance
 import ./owner_mail
 import ./records { Entry, Event, Message }
+import ./reference { Terms }
 import ./state { State }
 
 // `summary` follows the author's name, and `quote` is any longer text that goes with it.
@@ -64,6 +65,7 @@ fn summary(event: Event) -> Text {
     :asked(test) => "asked permission for {test}"
     :asked_together(tests) => "asked permission for {tests.join(", ")}"
     :allowed(terms) => "allowed {terms.name}"
+    :allowed_plan(tests, _) => "allowed a plan: {tests.map(it => it.name).join(", then ")}"
     :refused(test) => "refused {test}"
     :started(test) => "started {test}"
     :entered(test, words) => "entered {test}: {words}"
@@ -79,7 +81,18 @@ fn quote(event: Event) -> Text? {
   match event {
     :message(text) => text
     :allowed(terms) => terms.mark.map(mark => "The mark agreed to: {mark}")
+    :allowed_plan(tests, figure) => plan_in_words(tests, figure)
     :reported(report) if not report.remarks.is_blank() => report.remarks
     else => none
   }
+}
+
+fn plan_in_words(tests: [Terms], figure: Int?) -> Text {
+  marks = tests.filter_map(terms => terms.mark.map(mark => "{terms.name}: {mark}"))
+  promise: Text = match figure {
+    some(left) => "At worst, {left} left."
+    none => "There was no figure."
+  }
+
+  "The marks agreed to, if they're needed:\n{marks.join("\n")}\n{promise}"
 }

@@ -2,8 +2,8 @@
 // and each entry but a message tells of a change.
 import server/private_rows { Private, read_as }
 import ./consent { Consent }
-import ./records { Event, Progress, Report, Trial }
-import ./reference { Test }
+import ./records { Event, Plan, Progress, Report, Trial }
+import ./reference { Terms, Test }
 import ./rules { is_new_attempt, is_striking_out }
 import ./state { State }
 
@@ -78,6 +78,9 @@ fn did_happen(before: State, after: State, id: Str, event: Event) -> Bool {
     :asked(_) | :allowed(_) | :refused(_) => changes_word(before, after, id, event)
     :asked_together(names) =>
       names.all(name => changes_word(before, after, id, :asked(name)))
+    :allowed_plan(tests, figure) => after.plans.get(id) is some(plan)
+      and tells_of_plan(tests, figure, after, plan)
+      and tests.all(terms => changes_word(before, after, id, :allowed(terms)))
     :started(_) | :entered(_, _) | :corrected(_, _, _) | :struck_out(_) =>
       not after.trials.all_changes(before.trials, (key, old_trial, new_trial) => {
         not (key.0 == id and tells_of_trial(event, after, key.1, old_trial, new_trial))
@@ -95,6 +98,11 @@ fn changes_word(before: State, after: State, id: Str, event: Event) -> Bool {
   })
 }
 
+fn tells_of_plan(told: [Terms], figure: Int?, db: State, plan: Plan) -> Bool {
+  figure == plan.figure
+    and told.map(terms => some(terms)) == plan.test_ids.map(id => db.tests.get(id)?.terms)
+}
+
 fn tells_of_report(event: Event, row: Private<Report>?) -> Bool {
   stored = row else return event is :reopened
   event is :reported(told) and stored.read(read_as(stored.owner)) is some(report) and told == report
@@ -106,6 +114,7 @@ fn tells_of_word(event: Event, db: State, test_id: Str, word: Consent?) -> Bool 
     :asked(name) => word?.stance == :asked and name == test.terms.name
     :asked_together(names) => word?.stance == :asked and names.has(test.terms.name)
     :allowed(terms) => word?.stance == :allowed and terms == test.terms
+    :allowed_plan(tests, _) => word?.stance == :allowed and tests.has(test.terms)
     :refused(name) => word?.stance == :refused and name == test.terms.name
     else => false
   }

@@ -15,6 +15,7 @@ import ./history
 import ./mineral_tests { Damage, TestDetails, details, details_of }
 import ./minerals { Cell, MineralDetails }
 import ./permissions
+import ./plans { Proposal }
 import ./prospects { Prospect }
 import ./records { Description }
 import ./reference { Test }
@@ -126,6 +127,15 @@ pub fn prospect(viewer: TestClient, specimen_id: Str, test_id: Str) -> Prospect 
 
 pub fn agree(owner: TestClient, specimen_id: Str, test_id: Str) {
   owner.send(Server.permissions.allow(Seen.of(prospect(owner, specimen_id, test_id))))
+}
+
+// A plan of the tests that have these names, as its owner would see it now.
+pub fn Museum.proposal(self, owner: TestClient, specimen_id: Str, names: [Str]) -> Proposal {
+  owner.send(Server.plans.propose(specimen_id, names.map(name => @id_of(name))))
+}
+
+pub fn Museum.allow_plan(self, owner: TestClient, specimen_id: Str, names: [Str]) {
+  owner.send(Server.plans.allow(Seen.of(@proposal(owner, specimen_id, names))))
 }
 
 // A specimen's candidates, as the form for its report would show them now.

@@ -49,6 +49,26 @@ pub fn count_candidates(minerals: [Mineral], findings: [Finding]) -> Size {
   minerals.count(mineral => not findings.any(finding => rules_out(finding, mineral)))
 }
 
+// This copies no minerals either.
+pub fn positions_of_candidates(minerals: [Mineral], findings: [Finding]) -> List<Size> {
+  var positions = List<Size>()
+  for at, mineral in minerals {
+    if not findings.any(finding => rules_out(finding, mineral)) { positions.push(at) }
+  }
+
+  positions
+}
+
+// Whether one of the test's results would rule out some of the minerals at these positions, and
+// keep others.
+pub fn tells_apart(test: Test, minerals: [Mineral], positions: [Size]) -> Bool {
+  test.outcomes.any(outcome => {
+    finding = Finding { test_id: test.id, outcome_id: outcome.id }
+    positions.any(at => rules_out(finding, minerals[at]))
+      and positions.any(at => not rules_out(finding, minerals[at]))
+  })
+}
+
 // The candidates that would be left if `test` gave this outcome.
 pub fn left_by(possible: [Mineral], test: Test, outcome_id: Int) -> List<Mineral> {
   finding = Finding { test_id: test.id, outcome_id }

@@ -16,9 +16,9 @@ export mutation ask(staff: Staff, edit db: State, edit tx: Tx, specimen_id: Text
   specimen = access.specimen(db, User.of_staff(staff), specimen_id)
   test = mineral_tests.find(db, test_id)
   check_is_open_question(db, specimen_id, test_id)
-  match consent.standing(db.consents.get((specimen.id, test_id)), test, tx.now) {
+  match plans.standing(db, specimen.id, test, tx.now) {
     :asked => return
-    :allowed(_) => fail calls.invalid("The owner has already allowed that test.")
+    :allowed(_) | :planned(_) => fail calls.invalid("The owner has already allowed that test.")
     :refused =>
       fail calls.invalid("The owner has refused that test, and only they can change that.")
     else => {}
@@ -40,8 +40,8 @@ export mutation ask_together(
   specimen = access.specimen(db, User.of_staff(staff), specimen_id)
   var unasked = List<Test>()
   for test in plans.checked_tests(db, specimen_id, test_ids) {
-    match consent.standing(db.consents.get((specimen.id, test.id)), test, tx.now) {
-      :asked | :allowed(_) => {}
+    match plans.standing(db, specimen.id, test, tx.now) {
+      :asked | :allowed(_) | :planned(_) => {}
       :refused => fail calls.invalid(
         "The owner has refused {test.terms.name}, and only they can change that."
       )
@@ -50,7 +50,10 @@ export mutation ask_together(
   }
 
   if unasked.is_empty() { return }
-  for test in unasked { set_stance(edit db, edit tx, (specimen_id, test.id), test, :asked) }
+  for test in unasked {
+    set_stance(edit db, edit tx, (specimen_id, test.id), test, :asked)
+  }
+
   history.record(edit db, edit tx, specimen, :asked_together(unasked.map(it => it.terms.name)))
 }
 
@@ -87,12 +90,19 @@ fn check_is_open_question(db: State, specimen_id: Str, test_id: Str) {
   }
 }
 
-pub fn set_stance(edit db: State, edit tx: Tx, key: (Text, Text), test: Test, stance: Stance) {
+pub fn set_stance(
+  edit db: State,
+  edit tx: Tx,
+  key: (Text, Text),
+  test: Test,
+  stance: Stance,
+  is_planned: Bool = false,
+) {
   id = tx.new_id()
   latest = db.consents.get(key)
   if latest?.id == id { panic("an id is never given twice") }
 
   // A full server still lets a curator start a test, so it has to let the owner stop her.
   if latest?.stance == :allowed and stance != :allowed { tx.allow_when_full() }
-  db.consents.put(key, Consent { id, stance, test_revision: test.revision, at: tx.now })
+  db.consents.put(key, Consent { id, stance, test_revision: test.revision, at: tx.now, is_planned })
 }

@@ -8,6 +8,7 @@ import ./examination
 import ./history
 import ./permissions
 import ./photos
+import ./plans { Proposal }
 import ./prospects { Prospect }
 import ./records { Description, Message }
 import ./specimens
@@ -27,6 +28,8 @@ pub type Call =
   | remove_photo(photo_id: Text)
   | allow(Seen<Prospect>)
   | refuse(test_id: Text)
+  | propose_plan(test_ids: List<Text>)
+  | allow_plan(Seen<Proposal>)
   | withdraw
   | resubmit
 
@@ -43,7 +46,8 @@ pub fn refusal_of(
   // This doesn't use access.stet, or a mistake there would change the rule along with the code.
   spec is_missing_or_anothers = user.role <= 0 and (old db).specimens.row(id)?.owner != user.id
   claim if is_missing_or_anothers
-      and (if call is :allow(seen) { seen.value.slot.specimen_id == id }) {
+      and (if call is :allow(seen) { seen.value.slot.specimen_id == id })
+      and (if call is :allow_plan(seen) { seen.value.specimen_id == id }) {
     identical(result, some(Refusal.by_app(calls.not_found("We can't find that specimen."))))
   }
 
@@ -59,6 +63,8 @@ pub fn refusal_of(
       :remove_photo(photo_id) => photos.remove(user, edit db, id, photo_id)
       :allow(seen) => permissions.allow(user, edit db, edit tx, seen)
       :refuse(test_id) => permissions.refuse(user, edit db, edit tx, id, test_id)
+      :propose_plan(test_ids) => _ = plans.propose(user, db, id, test_ids)
+      :allow_plan(seen) => plans.allow(user, edit db, edit tx, seen)
       :withdraw => closing.withdraw(user, edit db, edit tx, id)
       :resubmit => closing.resubmit(user, edit db, edit tx, id)
     }

@@ -5,6 +5,7 @@ import ./consent { Standing }
 import ./evidence { count_left, possible_minerals }
 import ./examination
 import ./narrowing
+import ./plans
 import ./reference { Mineral, Test }
 import ./state { State }
 import ./trials { Slot }
@@ -99,7 +100,7 @@ fn prospect(
   Prospect {
     slot: trials.slot(db, specimen, test),
     forecast: forecast(possible, test),
-    standing: consent.standing(latest, test, now),
+    standing: plans.standing(db, specimen.id, test, now),
     consent_id: latest?.id,
   }
 }

@@ -33,6 +33,10 @@ pub data Trial {
 // A test is only tried again after it has given no clear result.
 pub data UnclearAttempt { id: Text, was_started: Bool }
 
+// The tests that an owner allowed together, in their order. The attempts that have later ids than
+// the plan's were made since. `figure` is none if the table was too large to tell.
+pub data Plan { id: Text, test_ids: List<Text>, figure: Int? }
+
 // `mineral` is none if the curator couldn't say. `possible` has the candidates at the time.
 // `id` tells it from a later report in the same words, and is empty if an earlier release saved it.
 pub data Report { id: Text = "", mineral: Text?, remarks: Paragraph, possible: List<Text> }
@@ -58,5 +62,6 @@ pub type Event =
   | withdrawn
   | reopened
   | asked_together(tests: List<Text>)
+  | allowed_plan(tests: List<Terms>, figure: Int?)
 
 pub data Entry { at: Moment, author_id: Text, event: Event }

@@ -13,6 +13,7 @@ import ./owner_mail
 import ./people
 import ./permissions
 import ./photos
+import ./plans
 import ./prospects
 import ./reset
 import ./sample_table
@@ -40,6 +41,7 @@ pub fn add(edit router: backend.Router) {
   people.add_routes(edit router)
   permissions.add_routes(edit router)
   photos.add_routes(edit router)
+  plans.add_routes(edit router)
   prospects.add_routes(edit router)
   reset.add_routes(edit router)
   sample_table.add_routes(edit router)

@@ -8,7 +8,7 @@ import server/store
 import ./consent { Consent }
 import ./history_rules
 import ./lasting_permission
-import ./records { Entry, Report, Specimen, Trial }
+import ./records { Entry, Plan, Report, Specimen, Trial }
 import ./reference { Mineral, Test }
 import ./report_rules
 import ./roles { Role }
@@ -29,6 +29,7 @@ pub type State {
   pub specimens: store.Table<Text, Private<Specimen>, store.InMemory, ByOwner> = store.Table(),
   pub reports: store.Table<Text, Private<Report>> = store.Table(),
   pub withdrawals: store.Table<Text, Moment> = store.Table(),
+  pub plans: store.Table<Text, Plan> = store.Table(),
 
   // These go by the specimen's id and the test's.
   pub consents: store.Table<(Text, Text), Consent> = store.Table(),
@@ -93,6 +94,7 @@ pub State is saved_state.Stored {
       history: _,
       reports: _,
       withdrawals: _,
+      plans: _,
     } = after
 
     is_curator = tx.role >= Role.curator.rank()

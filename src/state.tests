@@ -546,6 +546,7 @@ test "an entry only tells of what happened" {
     :asked("scratch"),
     :asked_together(["scratch"]),
     :allowed(Terms { name: "scratch", mark: "A line" }),
+    :allowed_plan([Terms { name: "scratch", mark: "A line" }], 1),
     :refused("scratch"),
     :started("scratch"),
     :entered("magnet", "Yes"),

@@ -1,6 +1,6 @@
 // The plan that would leave the fewest of a specimen's candidates.
 import server/backend { User }
-import ./access
+import ./access { Visible }
 import ./consent
 import ./examination
 import ./figures
@@ -27,13 +27,23 @@ export query of(user: User, db: State, id: Text) -> Suggestion {
   }
 }
 
-// The harmless tests that have no attempt yet, and aren't retired, refused or waiting for an
-// answer.
-pub fn free_tests(db: State, specimen_id: Str) -> List<Test> {
-  db.tests.all().values().filter(test => {
-    key: (Text, Text) = (specimen_id, test.id)
-    not (test.is_retired or db.trials.has(key) or consent.is_needed(db.consents.get(key), test))
-  })
+// The figures for a plan of these tests, which their order doesn't change.
+pub fn figures_for(db: State, specimen: Visible, test_ids: [Text]) -> Figures {
+  (possible, free) = (examination.candidates(db, specimen), free_tests(db, specimen.id))
+  chosen = marking_tests(db, specimen.id).filter(test => test_ids.has(test.id))
+  free_figure = figures.figure(possible, free)
+  planned = if free_figure is none { none } else { figures.figure(possible, free + chosen) }
+  Figures { possible: possible.size, free: free_figure, planned }
+}
+
+fn free_tests(db: State, specimen_id: Str) -> List<Test> {
+  db.tests.all().values().filter(test => is_free(db, specimen_id, test))
+}
+
+// It's harmless, has no attempt yet, and isn't retired, refused or waiting for an answer.
+pub fn is_free(db: State, specimen_id: Str, test: Test) -> Bool {
+  key: (Text, Text) = (specimen_id, test.id)
+  not (test.is_retired or db.trials.has(key) or consent.is_needed(db.consents.get(key), test))
 }
 
 // The tests that leave a mark and could be tried now, in the order of the Tests page.

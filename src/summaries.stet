@@ -7,6 +7,7 @@ import ./evidence
 import ./examination
 import ./history { Latest }
 import ./narrowing
+import ./plans
 import ./reference { Mineral, Test }
 import ./specimens
 import ./state { State }
@@ -82,8 +83,8 @@ fn stage(db: State, specimen: Visible, open: [Standing]) -> Stage {
 // Where each test that could still be tried stands with the owner.
 fn standings(db: State, specimen: Visible, tests: [Test], now: Moment) -> List<Standing> {
   tests.filter_map(test => {
-    latest = try db.consents.get((specimen.id, test.id))
+    if not db.consents.has((specimen.id, test.id)) { return none }
     if trials.obstacle(db, specimen.id, test.id) is not none { return none }
-    consent.standing(latest, test, now)
+    plans.standing(db, specimen.id, test, now)
   })
 }

@@ -7,9 +7,11 @@ import ./consent { Standing }
 import ./history
 import ./mineral_tests
 import ./permissions
+import ./plans
 import ./records { Event, Progress, Trial, UnclearAttempt }
 import ./reference { Outcome, Terms, Test }
 import ./state { State }
+import ./turns { Turn }
 
 // One test on one specimen, as the curator saw it. If a colleague has changed any of this since,
 // her own change is refused.
@@ -42,8 +44,12 @@ export mutation start(staff: Staff, edit db: State, edit tx: Tx, seen: Seen<Slot
   specimen = access.specimen(db, User.of_staff(staff), specimen_id)
   test = mineral_tests.find(db, test_id)
   check_can_try(db, specimen_id, test_id)
-  standing = consent.standing(db.consents.get((specimen_id, test_id)), test, tx.now)
+  standing = plans.standing(db, specimen_id, test, tx.now)
   if why_not_start(standing) is some(reason) { fail calls.invalid(reason) }
+  if standing is :planned(_) and why_wait(turns.of(db, specimen, test_id, tx.now)) is some(reason) {
+    fail calls.invalid(reason)
+  }
+
   if tx.members.get(specimen.owner_id)?.disabled == true {
     fail calls.invalid(
       "Don't start. The owner's account is disabled, so they can't change their mind."
@@ -58,12 +64,23 @@ export mutation start(staff: Staff, edit db: State, edit tx: Tx, seen: Seen<Slot
 }
 
 table why_not_start(standing: Standing) -> Str? {
-  :allowed(_)          => none
+  :allowed(_) or :planned(_) => none
   :not_needed          => "That test leaves no mark, so just enter its result."
   :not_asked or :asked => "Don't start. The owner hasn't allowed that test."
   :refused             => "Don't start. The owner has refused that test."
   :expired             => "Don't start. The owner's permission has run out."
+  :plan_ended => "Don't start. The plan that allowed that test has ended."
   :revised             => "Don't start. That test has been revised since the owner allowed it."
+}
+
+fn why_wait(turn: Turn) -> Text? {
+  match turn {
+    :next => none
+    :not_needed => "Don't start. That test isn't needed now."
+    :after_result(test) => "Don't start. {test} is under way."
+    :after_free(tests) => "Don't start. The harmless tests come first: {tests.join(", ")}."
+    :after_earlier(test) => "Don't start. {test} comes first in the owner's plan."
+  }
 }
 
 // Enters a result or corrects one. `outcome_id` is none if there was no clear result.

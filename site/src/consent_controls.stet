@@ -17,8 +17,9 @@ pub view StandingBadge(standing: Standing) {
     :not_needed | :not_asked => {}
     :asked => <span class="badge warning">"Permission requested"</span>
     :allowed(_) => <span class="badge success">"Allowed"</span>
+    :planned(_) => <span class="badge success">"In the plan"</span>
     :refused => <span class="badge danger">"Refused"</span>
-    :expired | :revised => <span class="badge">"Permission lapsed"</span>
+    :expired | :plan_ended | :revised => <span class="badge">"Permission lapsed"</span>
   }
 }
 
@@ -27,6 +28,8 @@ pub view StandingNote(prospect: Prospect) {
     :asked if prospect.slot.terms.mark is none =>
       "The museum now calls this test harmless, but it's still waiting for the owner's answer."
     :allowed(until) => "Allowed once, until {locale.date_time(until)}."
+    :planned(until) => "Allowed once, if it's needed when its turn comes, until {locale.date_time(until)}."
+    :plan_ended => "The plan that allowed this test has ended."
     :expired => "The permission wasn't used within {permission_days} days."
     :revised => "This test has been revised since it was allowed."
     else => return
@@ -109,7 +112,7 @@ pub view CuratorButtons(prospect: Prospect) {
   match prospect.standing {
     :not_needed => <ResultMenu slot={@slot} lacks_permission={false} verb="Enter result"/>
     :asked | :refused => {}
-    :allowed(_) => {
+    :allowed(_) | :planned(_) => {
       <button
         class="primary"
         aria-label="Start {@slot.terms.name}"
@@ -121,7 +124,7 @@ pub view CuratorButtons(prospect: Prospect) {
         "Start the test"
       </button>
     }
-    :not_asked | :expired | :revised => {
+    :not_asked | :expired | :plan_ended | :revised => {
       <button
         aria-label="Ask the owner about {@slot.terms.name}"
         on.click={await Server.permissions.ask(@slot.specimen_id, @slot.test_id)}

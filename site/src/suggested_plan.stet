@@ -47,4 +47,4 @@ pub view SuggestedPlan(specimen_id: Str, untried: [Prospect], viewer: Viewer) {
   </section>
 }
 
-fn may_ask(prospect: Prospect) -> Bool { prospect.standing is :not_asked | :expired | :revised }
+fn may_ask(prospect: Prospect) -> Bool { prospect.standing is :not_asked | :expired | :plan_ended | :revised }

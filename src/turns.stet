@@ -1,0 +1,62 @@
+// A planned test is only started if it's needed, and nothing else should come first.
+import ./access { Visible }
+import ./examination
+import ./narrowing
+import ./plans
+import ./reference { Mineral, Test }
+import ./state { State }
+import ./suggestions
+
+// Those that wait have the names of the tests that they're waiting for.
+pub type Turn =
+  | next
+  | not_needed
+  | after_result(test: Text)
+  | after_free(tests: List<Text>)
+  | after_earlier(test: Text)
+
+// Where a test that has its plan's permission stands now.
+pub fn of(db: State, specimen: Visible, test_id: Str, now: Moment) -> Turn {
+  needed = needed_tests(db, specimen, db.minerals.all().values(), db.tests.all().values())
+  among(needed, db, specimen, test_id, now)
+}
+
+// The same, for a caller who has all the needed tests.
+pub fn among(needed: [Test], db: State, specimen: Visible, test_id: Str, now: Moment) -> Turn {
+  if not needed.any(test => test.id == test_id) { return :not_needed }
+  if examination.has_test_under_way(db, specimen) {
+    return :after_result(name_under_way(db, specimen))
+  }
+
+  free = needed.filter(test => suggestions.is_free(db, specimen.id, test))
+  if not free.is_empty() { return :after_free(free.map(test => test.terms.name)) }
+
+  for earlier_id in db.plans.get(specimen.id)?.test_ids else [] {
+    if earlier_id == test_id { break }
+    earlier = needed.first_where(test => test.id == earlier_id) else continue
+    if plans.standing(db, specimen.id, earlier, now) is :planned(_) {
+      return :after_earlier(earlier.terms.name)
+    }
+  }
+
+  :next
+}
+
+// The tests that have a result which would rule out some of the candidates and keep others.
+pub fn needed_tests(
+  db: State,
+  specimen: Visible,
+  minerals: [Mineral],
+  tests: [Test],
+) -> List<Test> {
+  possible = narrowing.positions_of_candidates(minerals, examination.findings(db, specimen))
+  tests.filter(test => narrowing.tells_apart(test, minerals, possible))
+}
+
+fn name_under_way(db: State, specimen: Visible) -> Text {
+  for test in db.tests.all().values() {
+    if db.trials.get((specimen.id, test.id))?.progress == :under_way { return test.terms.name }
+  }
+
+  panic("a test is never deleted")
+}
