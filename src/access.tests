@@ -17,6 +17,7 @@ import ./records { Description }
 import ./roles { Role }
 import ./specimens
 import ./trials
+import ./plans
 
 // This fails if a user can see or change what's another's, or use what's only for staff. It finds
 // each export by itself. What the app is meant to share is listed here.
@@ -180,6 +181,8 @@ fn examine_to_the_end(museum: Museum, owner: TestClient, id: Str) {
   owner.send(Server.permissions.refuse(id, museum.streak))
   agree(owner, id, museum.acid)
   museum.allow_plan(owner, id, ["Streak", "Acid"])
+  _ = owner.send(Server.plans.take_back(id, [museum.streak, museum.acid]))
+  museum.allow_plan(owner, id, ["Acid"])
   museum.curator.send(Server.closing.report(shortlist(owner, id), "Quartz", ""))
   museum.curator.send(Server.closing.reopen(shown_report(owner, id)))
   owner.send(Server.closing.withdraw(id))

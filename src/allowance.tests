@@ -5,6 +5,7 @@ import ./history
 import ./main { play }
 import ./museum { Museum, agree, registered, small_museum }
 import ./permissions
+import ./plans
 
 with scenarios
 
@@ -19,13 +20,15 @@ test "one member can't go on registering specimens, and doesn't stop another" {
 }
 
 // Each thing that an owner can repeat to add rows, apart from registering.
-type Habit = write | allow | refuse | change_mind | withdraw_and_resubmit
+type Habit = write | allow | refuse | change_mind | withdraw_and_resubmit | plan | take_back_plan
 
 fn Habit.act(self, museum: Museum, owner: TestClient, id: Str) {
   match self {
     :write => owner.send(Server.history.send_message(id, "Any news?"))
     :allow => agree(owner, id, museum.acid)
     :refuse => owner.send(Server.permissions.refuse(id, museum.acid))
+    :plan => museum.allow_plan(owner, id, ["Streak", "Acid"])
+    :take_back_plan => _ = owner.send(Server.plans.take_back(id, [museum.streak, museum.acid]))
     :change_mind => for habit in [Habit.refuse, Habit.allow] { habit.act(museum, owner, id) }
     :withdraw_and_resubmit => {
       owner.send(Server.closing.withdraw(id))
@@ -40,7 +43,7 @@ test "whatever a member repeats, it stops after a thousand times in a day" {
   play(() => {
     (museum, ann) = (small_museum(), joined("ann"))
     cube = registered(ann, "Cube")
-    if habit == :refuse { habit.act(museum, ann, cube) }  // The first no is free.
+    if habit is :refuse | :take_back_plan { habit.act(museum, ann, cube) }  // The first no is free.
     for _ in 1..1_000 { habit.act(museum, ann, cube) }
     expect habit.act(museum, ann, cube) fails e and e.message.contains("try again tomorrow")
   })
@@ -66,6 +69,18 @@ test "a member who has reached the limit can still say no, and starts afresh a d
     expect registered(signed_in("ann"), "Nugget") fails e and e.kind is :invalid
     wait(1h)
     expect registered(signed_in("ann"), "Nugget") succeeds
+  })
+}
+
+test "a member who has reached the limit can still take a plan back, though part of it is refused" {
+  set_time_limit(5m)
+  play(() => {
+    (museum, ann) = (small_museum(), joined("ann"))
+    cube = registered(ann, "Cube")
+    museum.allow_plan(ann, cube, ["Streak", "Acid"])
+    for _ in 2..1_000 { ann.send(Server.history.send_message(cube, "Any news?")) }
+    ann.send(Server.permissions.refuse(cube, museum.streak))
+    expect ann.send(Server.plans.take_back(cube, [museum.streak, museum.acid])) succeeds
   })
 }
 

@@ -98,6 +98,7 @@ fn end_permissions(edit db: State, edit tx: Tx, specimen: Visible) {
     }
   }
 
+  db.plans.remove(specimen.id)
   original = copy db.consents  // Reading from this shows the prover that no refusal is ended.
   keys = original.keys_in(:under(specimen.id))
   for done, (_, test_id) in keys {

@@ -26,8 +26,8 @@ export mutation send_message(user: User, edit db: State, edit tx: Tx, id: Text, 
 }
 
 pub fn record(edit db: State, edit tx: Tx, specimen: Visible, take event: Event) {
-  // Nothing may keep an owner from saying no. Only repeating a no counts, in `permissions.refuse`.
-  if event is not :refused(_) | :withdrawn { allowance.spend(edit db, tx) }
+  // Nothing may keep an owner from saying no. Only repeating a no counts, which its mutation sees to.
+  if event is not :refused(_) | :took_back_plan(_) | :withdrawn { allowance.spend(edit db, tx) }
   owner_mail.queue_if_wanted(edit tx, specimen, event)
   entry = Entry { at: tx.now, author_id: tx.user_id, event }
   db.history.insert((specimen.id, tx.new_id()), Private(specimen.owner_id, entry))
@@ -67,6 +67,7 @@ fn summary(event: Event) -> Text {
     :allowed(terms) => "allowed {terms.name}"
     :allowed_plan(tests, _) => "allowed a plan: {tests.map(it => it.name).join(", then ")}"
     :refused(test) => "refused {test}"
+    :took_back_plan(tests) => "took back the plan, and so refused {tests.join(", ")}"
     :started(test) => "started {test}"
     :entered(test, words) => "entered {test}: {words}"
     :corrected(test, was, words) => "changed {test} from {was} to {words}"

@@ -81,6 +81,8 @@ fn did_happen(before: State, after: State, id: Str, event: Event) -> Bool {
     :allowed_plan(tests, figure) => after.plans.get(id) is some(plan)
       and tells_of_plan(tests, figure, after, plan)
       and tests.all(terms => changes_word(before, after, id, :allowed(terms)))
+    :took_back_plan(names) => not after.plans.has(id)
+      and names.all(name => changes_word(before, after, id, :refused(name)))
     :started(_) | :entered(_, _) | :corrected(_, _, _) | :struck_out(_) =>
       not after.trials.all_changes(before.trials, (key, old_trial, new_trial) => {
         not (key.0 == id and tells_of_trial(event, after, key.1, old_trial, new_trial))
@@ -115,6 +117,7 @@ fn tells_of_word(event: Event, db: State, test_id: Str, word: Consent?) -> Bool 
     :asked_together(names) => word?.stance == :asked and names.has(test.terms.name)
     :allowed(terms) => word?.stance == :allowed and terms == test.terms
     :allowed_plan(tests, _) => word?.stance == :allowed and tests.has(test.terms)
+    :took_back_plan(names) => word?.stance == :refused and names.has(test.terms.name)
     :refused(name) => word?.stance == :refused and name == test.terms.name
     else => false
   }

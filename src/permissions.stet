@@ -104,5 +104,6 @@ pub fn set_stance(
 
   // A full server still lets a curator start a test, so it has to let the owner stop her.
   if latest?.stance == :allowed and stance != :allowed { tx.allow_when_full() }
+  plans.make_way(edit db, key, stance)
   db.consents.put(key, Consent { id, stance, test_revision: test.revision, at: tx.now, is_planned })
 }

@@ -1,9 +1,10 @@
 // A plan is a few tests that leave a mark, which an owner allows in one step.
 import calls { Seen }
-import server/backend { Now, Tx, User }
+import server/backend { Tx, User }
 import ../share/plan_size { max_plan_size }
 import ./access { Visible }
-import ./consent { Standing }
+import ./allowance
+import ./consent { Stance, Standing }
 import ./history
 import ./mineral_tests
 import ./permissions
@@ -66,6 +67,34 @@ export mutation allow(user: User, edit db: State, edit tx: Tx, seen: Seen<Propos
   history.record(edit db, edit tx, specimen, :allowed_plan(tests.map(test => test.terms), figure))
 }
 
+// Refuses the tests that the plan still allows. A no has to count even from a screen that's out of
+// date, so it also refuses those that the owner was shown. Returns the names of any of those that
+// have been started since.
+export mutation take_back(
+  user: User,
+  edit db: State,
+  edit tx: Tx,
+  id: Text,
+  shown_ids: List<Text>,
+) -> List<Text> {
+  specimen = access.own_specimen(db, user, id)
+  meant_ids = unused(db, id) + shown_ids
+  meant = db.tests.all().values().filter(test => meant_ids.has(test.id))
+  tests = meant.filter(test => trials.already_tried(db, id, test.id) is none)
+  if not tests.is_empty() {
+    is_repeat = tests.all(test => db.consents.get((id, test.id))?.stance == :refused)
+    if is_repeat { allowance.spend(edit db, tx) }
+    db.plans.remove(id)
+    for test in tests {
+      permissions.set_stance(edit db, edit tx, (id, test.id), test, :refused)
+    }
+
+    history.record(edit db, edit tx, specimen, :took_back_plan(tests.map(it => it.terms.name)))
+  }
+
+  meant.filter(test => trials.already_tried(db, id, test.id) is not none).map(it => it.terms.name)
+}
+
 pub fn standing(db: State, specimen_id: Str, test: Test, now: Moment) -> Standing {
   latest = db.consents.get((specimen_id, test.id))
   is_in_plan = latest?.is_planned == true and unused(db, specimen_id).has(test.id)
@@ -75,11 +104,37 @@ pub fn standing(db: State, specimen_id: Str, test: Test, now: Moment) -> Standin
 // The ids of the tests whose permissions from the specimen's plan haven't been used or ended.
 fn unused(db: State, specimen_id: Str) -> List<Text> {
   plan = db.plans.get(specimen_id) else return []
-  plan.test_ids.filter(test_id => {
-    db.consents.get((specimen_id, test_id)) is some(word)
-      and word.stance == :allowed
-      and word.is_planned
+  if is_revised(db, specimen_id, plan) { return [] }
+  plan.test_ids.filter(test_id => planned_revision(db, (specimen_id, test_id)) is not none)
+}
+
+// Rewording or retiring a test that still has its permission ends the whole plan. That's worked out
+// here, so that a curator's one edit doesn't have to rewrite every plan in the museum.
+fn is_revised(db: State, specimen_id: Str, plan: Plan) -> Bool {
+  plan.test_ids.any(test_id => {
+    planned_revision(db, (specimen_id, test_id)) is some(revision)
+      and db.tests.read(test_id, test => test.revision) != revision
   })
+}
+
+// The revision of a test that a plan's yes was given for, if that yes is the latest word on it.
+fn planned_revision(db: State, key: (Text, Text)) -> Int? {
+  word = try db.consents.get(key)
+  if word.stance == :allowed and word.is_planned { word.test_revision } else { none }
+}
+
+// Keeps the specimen's plan in step, just before a test's latest word is replaced.
+pub fn make_way(edit db: State, key: (Text, Text), stance: Stance) {
+  (specimen_id, test_id) = key
+  plan = db.plans.get(specimen_id) else return
+  if not plan.test_ids.has(test_id) { return }
+
+  // The word that's going may be all that shows that the plan has ended.
+  if is_revised(db, specimen_id, plan) {
+    db.plans.remove(specimen_id)
+  } else if stance is :allowed | :refused {
+    db.plans.put(specimen_id, Plan { ..plan, test_ids: plan.test_ids.filter(id => id != test_id) })
+  }
 }
 
 // The tests that have these ids, in the same order, if they could make a plan now.

@@ -1,8 +1,10 @@
 // The figures for the sample table are those that the museum gave when it asked for plans.
+import tasks
 import server/scenarios { TestClient }
 import ./account { joined }
+import ./closing
 import ./main { play }
-import ./museum { Museum, prospect, registered, sample_museum, told }
+import ./museum { Museum, agree, prospect, registered, sample_museum, told }
 
 with scenarios
 
@@ -12,6 +14,14 @@ pub data Visit { museum: Museum, ann: TestClient, id: Text }
 pub fn Visit.new() -> Visit {
   (museum, ann) = (sample_museum(), joined("ann"))
   Visit { museum, id: registered(ann, "Cube"), ann }
+}
+
+// Ann has allowed Streak and then Cleavage. Galena and Gold are left, and Streak is next.
+pub fn at_streak() -> Visit {
+  visit = Visit()
+  visit.allow(["Streak", "Cleavage"])
+  visit.observe([("Luster", "Metallic"), ("Heft", "Very heavy")])
+  visit
 }
 
 pub fn Visit.allow(self, names: [Str]) { @museum.allow_plan(@ann, @id, names) }
@@ -116,5 +126,157 @@ test "a plan has one to four different tests that leave a mark and could be trie
       expect ann.send(Server.plans.allow(Seen.of(Proposal { ..valid, tests }))) fails e
         and e.message == reason
     }
+  })
+}
+
+// ## Changing a plan
+
+const plan_has_ended = "Don't start. The plan that allowed that test has ended."
+
+test "a test that's refused, or gives no clear result, makes way for the next" {
+  is_refused = each(true, false)
+  play(() => {
+    visit = at_streak()
+    if is_refused {
+      visit.refuse("Streak")
+      expect visit.why_not("Streak") == "Don't start. The owner has refused that test."
+    } else {
+      visit.start("Streak")
+      visit.museum.enter(visit.id, visit.museum.streak, none)
+      expect visit.why_not("Streak") == "Don't start. The owner hasn't allowed that test."
+    }
+
+    visit.start("Cleavage")
+  })
+}
+
+test "a test that's allowed by itself has no conditions, and holds up no other" {
+  play(() => {
+    visit = at_streak()
+    agree(visit.ann, visit.id, visit.museum.id_of("Cleavage"))
+    visit.start("Streak")
+    visit.observe([("Streak", "Yellow")])
+    visit.start("Cleavage")
+  })
+
+  play(() => {
+    visit = at_streak()
+    agree(visit.ann, visit.id, visit.museum.streak)
+    visit.start("Cleavage")
+    visit.start("Streak")
+  })
+}
+
+test "a new plan ends the old one's permissions" {
+  play(() => {
+    visit = at_streak()
+    visit.allow(["Scratch"])
+    for name in ["Streak", "Cleavage"] { expect visit.why_not(name) == plan_has_ended }
+    visit.start("Scratch")
+  })
+}
+
+type Revision = rewording | calling_harmless | retirement
+
+fn Revision.make(self, museum: Museum, test_id: Str) {
+  match self {
+    :rewording => museum.set_mark(test_id, "A gouge")
+    :calling_harmless => museum.set_mark(test_id, none)
+    :retirement => for is_retired in [true, false] {
+      museum.curator.send(Server.mineral_tests.set_retired(test_id, is_retired))
+    }
+  }
+}
+
+test "revising a test that has its permission ends the whole plan, whatever comes of that test" {
+  (revision, sequel) = (each(Revision.all), each("refuse", "allow", "ask"))
+  play(() => {
+    visit = at_streak()
+    Visit { museum, ann, id } = visit
+    revision.make(museum, museum.streak)
+    expect visit.why_not("Streak").starts_with("Don't start. That test has been revised")
+      or (revision == :calling_harmless and visit.standing("Streak") == :not_needed)
+    expect visit.why_not("Cleavage") == plan_has_ended
+    match (sequel, revision) {
+      ("refuse", _) => visit.refuse("Streak")
+      (_, :calling_harmless) => museum.enter(id, museum.streak, none)
+      ("allow", _) => agree(ann, id, museum.streak)
+      else => museum.curator.send(Server.permissions.ask(id, museum.streak))
+    }
+
+    expect visit.why_not("Cleavage") == plan_has_ended
+  })
+}
+
+test "revising a test that's been used or taken out leaves the plan alone" {
+  (revision, is_used) = (each(Revision.all), each(true, false))
+  play(() => {
+    visit = at_streak()
+    if is_used {
+      visit.start("Streak")
+      visit.museum.enter(visit.id, visit.museum.streak, none)
+    } else {
+      visit.refuse("Streak")
+    }
+
+    revision.make(visit.museum, visit.museum.streak)
+    visit.start("Cleavage")
+  })
+}
+
+fn Visit.take_back(self, shown: [Str]) -> List<Text> {
+  @ann.send(Server.plans.take_back(@id, shown.map(name => @museum.id_of(name))))
+}
+
+test "taking a plan back refuses its tests, and stops a plan that's on its way" {
+  play(() => {
+    visit = at_streak()
+    Visit { museum, ann, id } = visit
+    late_yes = Seen.of(museum.proposal(ann, id, ["Scratch"]))
+    expect museum.curator.send(Server.plans.take_back(id, [])) fails e and e.kind is :forbidden
+    expect visit.take_back(["Streak", "Cleavage"]).is_empty()
+    expect ["Streak", "Cleavage"].all(name => visit.standing(name) == :refused)
+    expect ann.send(Server.plans.allow(late_yes)) fails e and e.code == "changed_elsewhere"
+    expect told(ann, id)[0] == "took back the plan, and so refused Streak, Cleavage"
+  })
+}
+
+test "taking a plan back from an old screen refuses what it showed, and any newer plan" {
+  play(() => {
+    visit = at_streak()
+    visit.start("Streak")
+    visit.allow(["Scratch"])
+    agree(visit.ann, visit.id, visit.museum.id_of("Cleavage"))
+    expect visit.take_back(["Streak", "Cleavage"]) == ["Streak"]
+    expect ["Scratch", "Cleavage"].all(name => visit.standing(name) == :refused)
+  })
+}
+
+test "a plan doesn't come back with a specimen that was withdrawn" {
+  play(() => {
+    visit = at_streak()
+    visit.ann.send(Server.closing.withdraw(visit.id))
+    visit.ann.send(Server.closing.resubmit(visit.id))
+    expect ["Streak", "Cleavage"].all(name => visit.standing(name) == :not_asked)
+  })
+}
+
+test "if two curators start as the owner takes her plan back, at most its first test is started" {
+  play(() => {
+    visit = at_streak()
+    Visit { museum, ann, id } = visit
+    ids = [museum.streak, museum.id_of("Cleavage")]
+    starts = ids.map(test_id => Server.trials.start(museum.slot(id, test_id)))
+    simulate(only: [], () => {
+      replies = tasks.map_index(3, i => if i < 2 {
+        museum.curator.post_call(starts[i])
+      } else {
+        ann.post_call(Server.plans.take_back(id, ids))
+      })
+
+      is_started = museum.slot(id, museum.streak).value.progress == :under_way
+      expect replies.map(reply => reply.status()) == [if is_started { 200 } else { 400 }, 400, 200]
+      expect replies[2].contains("Streak") == is_started and visit.standing("Cleavage") == :refused
+    })
   })
 }

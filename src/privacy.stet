@@ -30,6 +30,7 @@ pub type Call =
   | refuse(test_id: Text)
   | propose_plan(test_ids: List<Text>)
   | allow_plan(Seen<Proposal>)
+  | take_back_plan(shown_ids: List<Text>)
   | withdraw
   | resubmit
 
@@ -65,6 +66,7 @@ pub fn refusal_of(
       :refuse(test_id) => permissions.refuse(user, edit db, edit tx, id, test_id)
       :propose_plan(test_ids) => _ = plans.propose(user, db, id, test_ids)
       :allow_plan(seen) => plans.allow(user, edit db, edit tx, seen)
+      :take_back_plan(shown_ids) => _ = plans.take_back(user, edit db, edit tx, id, shown_ids)
       :withdraw => closing.withdraw(user, edit db, edit tx, id)
       :resubmit => closing.resubmit(user, edit db, edit tx, id)
     }

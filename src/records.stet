@@ -63,5 +63,6 @@ pub type Event =
   | reopened
   | asked_together(tests: List<Text>)
   | allowed_plan(tests: List<Terms>, figure: Int?)
+  | took_back_plan(tests: List<Text>)
 
 pub data Entry { at: Moment, author_id: Text, event: Event }

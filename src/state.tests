@@ -548,6 +548,7 @@ test "an entry only tells of what happened" {
     :allowed(Terms { name: "scratch", mark: "A line" }),
     :allowed_plan([Terms { name: "scratch", mark: "A line" }], 1),
     :refused("scratch"),
+    :took_back_plan(["scratch"]),
     :started("scratch"),
     :entered("magnet", "Yes"),
     :corrected("magnet", "No", "Yes"),
