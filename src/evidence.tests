@@ -90,7 +90,9 @@ test "an owner is sent what a plain model works out" (rows: Rows, columns: [Colu
   expect exam.ruled_out.map(it => it.name) == names(everything.filter(i => not kept.has(i)))
   expect exam.candidates.map(it => it.blanks)
     == kept.map(i => clear.filter(t => rows[i][t] == 0).map(t => "T{t}"))
-  expect summaries.list(ann, Moment.epoch(), db).first_where(it => it.id == cube)?.possible
+  expect summaries
+      .of(ann, Moment.epoch(), db, _ => false)
+      .first_where(it => it.id == cube)?.possible
     == kept.size
 
   listed = prospects.list(ann, Moment.epoch(), db, cube)

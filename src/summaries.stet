@@ -1,5 +1,5 @@
 // How far each specimen has got, for the first screen.
-import server/backend { Now, User }
+import server/backend { Now, Request, User }
 import ./access { Visible }
 import ./account
 import ./consent { Standing }
@@ -10,8 +10,9 @@ import ./narrowing
 import ./plans
 import ./reference { Mineral, Test }
 import ./specimens
-import ./state { State }
+import ./state { State, database }
 import ./trials
+import ./turns
 
 // These are in the order that a curator should attend to them.
 pub type Stage = under_way | allowed | new | examining | asked | reported | withdrawn
@@ -31,7 +32,13 @@ pub data Summary {
   latest: Latest,
 }
 
-export query list(user: User, now: Now, db: State) -> List<Summary> {
+// The accounts aren't part of the State, so this has to read that for itself.
+export query list(user: User, now: Now, request: Request) -> List<Summary> {
+  accounts = database.members()
+  database.read(request, db => of(user, now, db, id => accounts.get(id)?.disabled == true))
+}
+
+pub fn of(user: User, now: Moment, db: State, is_locked_out: fn(Str) -> Bool) -> List<Summary> {
   claim succeeds and every summary in result {
     summary.possible == evidence.possible_minerals(db, summary.id).size
       and summary.mineral_count == db.minerals.size()
@@ -52,7 +59,7 @@ export query list(user: User, now: Now, db: State) -> List<Summary> {
     owner_name: account.name_of(db, specimen.owner_id),
     is_mine: specimen.is_mine,
     reported_as: access.read_report(db, user, specimen, report => copy report.mineral) else none,
-    stage: stage(db, specimen, standings(db, specimen, tests, now)),
+    stage: stage(db, specimen, minerals, tests, now, is_locked_out),
     possible: count_candidates(db, specimen, minerals),
     mineral_count: minerals.size,
     latest: history.latest(db, user, specimen),
@@ -68,14 +75,25 @@ fn count_candidates(db: State, specimen: Visible, minerals: [Mineral]) -> Size {
   narrowing.count_candidates(minerals, found)
 }
 
-fn stage(db: State, specimen: Visible, open: [Standing]) -> Stage {
+fn stage(
+  db: State,
+  specimen: Visible,
+  minerals: [Mineral],
+  tests: [Test],
+  now: Moment,
+  is_locked_out: fn(Str) -> Bool,
+) -> Stage {
   if db.withdrawals.has(specimen.id) { return :withdrawn }
   if db.reports.has(specimen.id) { return :reported }
 
   // What matters most to an owner is that there's a question for them.
+  open = standings(db, specimen, tests, now)
   if specimen.is_mine and open.has(:asked) { return :asked }
   if examination.has_test_under_way(db, specimen) { return :under_way }
-  if open.any(standing => standing is :allowed(_)) { return :allowed }
+  has_turn = open.any(standing => standing is :allowed(_))
+    or (open.any(standing => standing is :planned(_))
+      and turns.has_next(db, specimen, minerals, tests, now))
+  if has_turn and not is_locked_out(specimen.owner_id) { return :allowed }
   if open.has(:asked) { return :asked }
   if db.trials.count_under(specimen.id) == 0 { :new } else { :examining }
 }

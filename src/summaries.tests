@@ -1,12 +1,14 @@
 import calls { Seen }
-import test_tabs { css }
-import server/scenarios { becomes_true }
+import test_tabs { BrowserTab, css }
+import server/scenarios { becomes_true, wait }
 import ./account { joined }
 import ./closing { Shortlist }
 import ./history
 import ./main { play }
 import ./museum { agree, registered, shortlist, small_museum }
+import ./people { invited }
 import ./permissions
+import ./plans { Visit }
 import ./records { Description }
 import ./specimens
 
@@ -86,5 +88,41 @@ test "the bench counts and finds a specimen that isn't on its first page"
     expect becomes_true(5s, () => bench.texts(css(".row-link")) == ["Cube"])
     bench.click("Cube")
     expect bench.texts(css(".facts .prose")) == [notes]
+  })
+}
+
+test "the lists only say that a planned test is allowed while it can be started"
+    with scenarios, test_tabs {
+  play(() => {
+    visit = Visit()
+    tabs = [visit.museum.curator, visit.ann].map(viewer => viewer.open_tab("/"))
+    visit.allow(["Streak", "Cleavage"])
+    expect_stage(tabs, "Not yet examined")
+    visit.observe([("Luster", "Metallic")])
+    expect_stage(tabs, "Being examined")
+    visit.observe([("Heft", "Very heavy")])
+    expect_stage(tabs, "Test allowed")
+    visit.start("Streak")
+    expect_stage(tabs, "Test under way")
+    visit.observe([("Streak", "Yellow")])
+    expect_stage(tabs, "Being examined")
+  })
+}
+
+fn expect_stage(tabs: [BrowserTab], label: Str) {
+  wait(15s)
+  for tab in tabs { expect tab.texts(css(".badge")) == [label] }
+}
+
+test "the bench doesn't say that a test is allowed while its owner is locked out"
+    with scenarios, test_tabs {
+  play(() => {
+    (museum, (ann, ann_id)) = (small_museum(), invited("ann"))
+    agree(ann, registered(ann, "Cube"), museum.acid)
+    bench = museum.curator.open_tab("/")
+    for (is_disabled, label) in [(true, "Not yet examined"), (false, "Test allowed")] {
+      museum.curator.send(Server.people.set_disabled(ann_id, is_disabled))
+      expect_stage([bench], label)
+    }
   })
 }

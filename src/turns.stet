@@ -21,8 +21,22 @@ pub fn of(db: State, specimen: Visible, test_id: Str, now: Moment) -> Turn {
   among(needed, db, specimen, test_id, now)
 }
 
-// The same, for a caller who has all the needed tests.
-pub fn among(needed: [Test], db: State, specimen: Visible, test_id: Str, now: Moment) -> Turn {
+// Whether it's the turn of any test in the specimen's plan.
+pub fn has_next(
+  db: State,
+  specimen: Visible,
+  minerals: [Mineral],
+  tests: [Test],
+  now: Moment,
+) -> Bool {
+  needed = needed_tests(db, specimen, minerals, tests)
+  needed.any(test => {
+    plans.standing(db, specimen.id, test, now) is :planned(_)
+      and among(needed, db, specimen, test.id, now) == :next
+  })
+}
+
+fn among(needed: [Test], db: State, specimen: Visible, test_id: Str, now: Moment) -> Turn {
   if not needed.any(test => test.id == test_id) { return :not_needed }
   if examination.has_test_under_way(db, specimen) {
     return :after_result(name_under_way(db, specimen))
@@ -43,7 +57,7 @@ pub fn among(needed: [Test], db: State, specimen: Visible, test_id: Str, now: Mo
 }
 
 // The tests that have a result which would rule out some of the candidates and keep others.
-pub fn needed_tests(
+fn needed_tests(
   db: State,
   specimen: Visible,
   minerals: [Mineral],
