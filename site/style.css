@@ -73,12 +73,16 @@ dialog.editor { width: 38rem }
 .funnel .left, .worst-case small { margin-inline-start: auto; color: var(--muted-foreground) }
 .worst-case p { margin: 0 }
 .worst-case strong, .figure strong { color: var(--primary-text); font-size: 1.125rem }
+.plan > ol { display: grid; gap: .5rem }
+.plan li { margin: 0 }
+.turn { flex: 1; color: var(--muted-foreground) }
+.turn.next { color: var(--primary-text); font-weight: 600 }
 .figures { display: grid; gap: .75rem 1.5rem; grid-template-columns: repeat(auto-fit, minmax(min(12rem, 100%), 1fr)) }
 .figure p { margin: 0 0 .25rem }
 .banner { display: flex; flex-flow: row wrap; align-items: center; justify-content: space-between; gap: .5rem 1rem }
 .banner .floating-panel { color: var(--foreground) }
 .banner a { color: inherit }
-#harmless, #damaging { scroll-margin-top: 4.5rem }
+#plan, #harmless, #damaging { scroll-margin-top: 4.5rem }
 .prospect.asked { border-color: var(--warning-mark) }
 .prospect > .actions:empty, .suggestion > .actions:empty { display: none }
 .prospect details { padding: 0; border: 0; font-size: .8125rem }

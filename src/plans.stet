@@ -110,7 +110,7 @@ fn unused(db: State, specimen_id: Str) -> List<Text> {
 
 // Rewording or retiring a test that still has its permission ends the whole plan. That's worked out
 // here, so that a curator's one edit doesn't have to rewrite every plan in the museum.
-fn is_revised(db: State, specimen_id: Str, plan: Plan) -> Bool {
+pub fn is_revised(db: State, specimen_id: Str, plan: Plan) -> Bool {
   plan.test_ids.any(test_id => {
     planned_revision(db, (specimen_id, test_id)) is some(revision)
       and db.tests.read(test_id, test => test.revision) != revision

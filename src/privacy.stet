@@ -14,6 +14,7 @@ import ./records { Description, Message }
 import ./specimens
 import ./state { State }
 import ./suggestions
+import ./turns
 
 // The exports that a member may call with a specimen's id, apart from the upload of a photo. Add a
 // case for each new one.
@@ -22,6 +23,7 @@ pub type Call =
   | examination
   | prospects
   | suggestion
+  | plan
   | history
   | describe(Edit<Description>)
   | send_message(Message)
@@ -58,6 +60,7 @@ pub fn refusal_of(
       :examination => _ = examination.of(user, db, id)
       :prospects => _ = prospects.list(user, now, db, id)
       :suggestion => _ = suggestions.of(user, db, id)
+      :plan => _ = turns.plan(user, now, db, id)
       :history => _ = history.list(user, db, id)
       :describe(change) => _ = specimens.describe(user, edit db, id, change)
       :send_message(text) => history.send_message(user, edit db, edit tx, id, text)

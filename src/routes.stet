@@ -22,6 +22,7 @@ import ./state { database }
 import ./suggestions
 import ./summaries
 import ./trials
+import ./turns
 
 // To keep one user from filling the server, add `calls_per_tenant` (`stet doc OVERLOAD`).
 pub fn config() -> http.Config {
@@ -49,6 +50,7 @@ pub fn add(edit router: backend.Router) {
   suggestions.add_routes(edit router)
   summaries.add_routes(edit router)
   trials.add_routes(edit router)
+  turns.add_routes(edit router)
   router.stream("GET /photos/:id", photos.send)
   backend.add_sign_out(edit router, database)
   router.background(() => account_mail.send_codes(database))

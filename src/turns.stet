@@ -1,8 +1,11 @@
 // A planned test is only started if it's needed, and nothing else should come first.
+import server/backend { Now, User }
 import ./access { Visible }
 import ./examination
+import ./mineral_tests
 import ./narrowing
 import ./plans
+import ./records { Plan }
 import ./reference { Mineral, Test }
 import ./state { State }
 import ./suggestions
@@ -14,6 +17,42 @@ pub type Turn =
   | after_result(test: Text)
   | after_free(tests: List<Text>)
   | after_earlier(test: Text)
+
+// A test has `lapsed` if its permission has ended or run out, or its attempt was struck out.
+pub type Status = planned(Turn) | under_way | done(result: Text) | lapsed | harmless
+
+pub data PlanStep { key test_id: Text, name: Text, status: Status }
+pub data ShownPlan { steps: List<PlanStep>, figure: Int?, is_revised: Bool }
+
+// The specimen's plan, if it has one.
+export query plan(user: User, now: Now, db: State, id: Text) -> ShownPlan? {
+  specimen = access.specimen(db, user, id)
+  saved = try db.plans.get(id)
+  if saved.test_ids.is_empty() { return none }
+  needed = needed_tests(db, specimen, db.minerals.all().values(), db.tests.all().values())
+  steps = saved.test_ids.map(test_id => {
+    test = mineral_tests.find(db, test_id)
+    status: Status = match plans.standing(db, id, test, now) {
+      :planned(_) => :planned(among(needed, db, specimen, test_id, now))
+      :not_needed => attempt_in(saved, db, id, test) else :harmless
+      else => attempt_in(saved, db, id, test) else :lapsed
+    }
+
+    PlanStep { test_id, name: test.terms.name, status }
+  })
+
+  ShownPlan { steps, figure: saved.figure, is_revised: plans.is_revised(db, id, saved) }
+}
+
+// An unclear attempt from before the plan doesn't count.
+fn attempt_in(saved: Plan, db: State, specimen_id: Str, test: Test) -> Status? {
+  trial = try db.trials.get((specimen_id, test.id))
+  match trial.progress {
+    :under_way => :under_way
+    :unclear if trial.id < saved.id => none
+    else => :done(trial.progress.in_words(test))
+  }
+}
 
 // Where a test that has its plan's permission stands now.
 pub fn of(db: State, specimen: Visible, test_id: Str, now: Moment) -> Turn {
@@ -57,12 +96,7 @@ fn among(needed: [Test], db: State, specimen: Visible, test_id: Str, now: Moment
 }
 
 // The tests that have a result which would rule out some of the candidates and keep others.
-fn needed_tests(
-  db: State,
-  specimen: Visible,
-  minerals: [Mineral],
-  tests: [Test],
-) -> List<Test> {
+fn needed_tests(db: State, specimen: Visible, minerals: [Mineral], tests: [Test]) -> List<Test> {
   possible = narrowing.positions_of_candidates(minerals, examination.findings(db, specimen))
   tests.filter(test => narrowing.tells_apart(test, minerals, possible))
 }

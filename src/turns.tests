@@ -1,7 +1,11 @@
-import server/scenarios
+import calls { Seen }
+import test_tabs { BrowserTab, css }
+import server/scenarios { becomes_true, kill, start, wait }
+import ./account { signed_in }
 import ./main { play }
+import ./minerals { ListedMineral, MineralDetails }
 import ./museum { agree, possible, results, told }
-import ./plans { Visit }
+import ./plans { Visit, at_streak }
 
 with scenarios
 
@@ -59,5 +63,118 @@ test "a test that isn't sure to help can still be planned, and started" {
     visit.start("Acid")
     visit.observe([("Acid", "No fizz")])
     expect possible(ann, id) == "Dolomite"
+  })
+}
+
+// ## Through the page
+
+// The owner's page and the curator's.
+fn Visit.pages(self) -> List<BrowserTab> {
+  [@ann, @museum.curator].map(viewer => viewer.open_tab("/specimens/{@id}"))
+}
+
+fn expect_plan(tabs: [BrowserTab], steps: [Text]) {
+  wait(15s)
+  for tab in tabs {
+    expect tab.texts(css(".plan strong, .turn")).chunks(2).map(it => it.join(" · ")) == steps
+  }
+}
+
+test "both pages follow the plan, and only the next test has a Start" with test_tabs {
+  play(() => {
+    visit = Visit()
+    tabs = visit.pages()
+    [home, bench] = tabs else never
+    expect_plan(tabs, [])
+    visit.allow(["Streak", "Cleavage"])
+    visit.observe([("Luster", "Metallic")])
+    expect_plan(tabs, ["Streak · Waiting for Heft, Magnet", "Cleavage · Waiting for Heft, Magnet"])
+    expect home.has_text(css(".plan"), "it was to leave 3 at worst")
+
+    visit.observe([("Heft", "Very heavy")])
+    expect_plan(tabs, ["Streak · Next", "Cleavage · Waiting for Streak"])
+    expect not bench.is_visible("Start Cleavage") and not home.is_visible("Start Streak")
+    bench.click("Start Streak")
+    expect bench.is_visible("The permission is current. Go ahead.")
+    expect_plan(tabs, ["Streak · Under way", "Cleavage · Waiting for the result of Streak"])
+    visit.observe([("Streak", "Yellow")])
+    expect_plan(tabs, ["Streak · Done: Yellow", "Cleavage · Not needed now"])
+
+    home.click("Allow Cleavage by itself")
+    expect home.has_text(css("dialog"), "even if it isn't needed")
+    home.click("Allow this test")
+    expect_plan(tabs, ["Streak · Done: Yellow"])
+    expect bench.is_visible("Start Cleavage") and not home.is_visible("Take the plan back")
+  })
+}
+
+test "a test that isn't needed keeps its permission, through a restart and for 30 days"
+    with test_tabs {
+  set_time_limit(2m)
+  is_late = each(false, true)
+  play(() => {
+    var visit = at_streak()
+    visit.start("Streak")
+    visit.observe([("Streak", "Yellow")])
+    kill()
+    wait(719h)
+    start([])
+    (visit.ann, visit.museum.curator) = (signed_in("ann"), signed_in("admin"))
+
+    Visit { museum, ann, id } = visit
+    tabs = visit.pages()
+    _ = museum.curator.send(Server.minerals.add(MineralDetails {
+      name: "A",
+      caption: "",
+      cells: [],
+    }))
+
+    expect possible(ann, id) == "A, Gold"
+    expect_plan(tabs, ["Streak · Done: Yellow", "Cleavage · Waiting for Magnet, UV light"])
+
+    museum.curator.send(Server.minerals.remove(Seen.of(ann.send(Server.minerals.list())[0])))
+    museum.strike_out(id, museum.streak)
+    expect_plan(tabs, ["Streak · Needs a new permission", "Cleavage · Next"])
+    expect visit.why_not("Streak") == "Don't start. The owner hasn't allowed that test."
+    for tab in tabs { tab.close() }
+    if is_late {
+      wait(1h)
+      expect visit.why_not("Cleavage") == "Don't start. The owner's permission has run out."
+    } else {
+      visit.start("Cleavage")
+    }
+  })
+}
+
+test "the pages say that a plan has ended, and count only its own attempts as done" with test_tabs {
+  play(() => {
+    visit = at_streak()
+    tabs = visit.pages()
+    visit.start("Streak")
+    visit.museum.enter(visit.id, visit.museum.streak, none)
+    expect_plan(tabs, ["Streak · Done: No clear result", "Cleavage · Next"])
+    visit.allow(["Cleavage", "Streak"])
+    expect_plan(tabs, ["Cleavage · Next", "Streak · Waiting for Cleavage"])
+    visit.museum.set_mark(visit.museum.id_of("Cleavage"), none)
+    expect_plan(tabs, ["Cleavage · Now called harmless", "Streak · Needs a new permission"])
+    expect tabs[0].has_text(css(".plan"), "This plan has ended")
+    expect tabs[0].texts(css(".standing")) == ["The plan that allowed this test has ended."]
+  })
+}
+
+test "an owner who takes a plan back is told of a test that had been started" with test_tabs {
+  play(() => {
+    visit = at_streak()
+    [home, bench] = visit.pages() else never
+    expect not bench.is_visible("Take the plan back")
+    home.set_network(:late_request(2s))
+    home.click("Take the plan back")
+    visit.start("Streak")
+    expect becomes_true(15s, () => {
+      home.is_visible("It was too late for Streak, which had been started.")
+    })
+
+    expect_plan([home, bench], [])
+    expect visit.standing("Cleavage") == :refused
   })
 }

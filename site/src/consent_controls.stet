@@ -7,7 +7,7 @@ import ../../share/permission { permission_days }
 import ../../src/consent { Standing }
 import ../../src/permissions
 import ../../src/prospects { Prospect }
-import ../../src/trials
+import ../../src/trials { Slot }
 import ./forecast { Branches, WorstCase }
 import ./results { ResultMenu }
 import ./terms { TermsText }
@@ -42,13 +42,18 @@ pub view StandingNote(prospect: Prospect) {
 pub view OwnerButtons(prospect: Prospect, has_alternative: Bool) {
   live slot = prospect.slot
   live is_allowed = prospect.standing is :allowed(_)
+  live is_planned = prospect.standing is :planned(_)
   var is_deciding = false
 
-  if not @is_allowed and prospect.standing != :not_needed {
+  if @is_planned {
+    <button aria-label="Allow {@slot.terms.name} by itself" on.click={@is_deciding = true}>
+      "Allow by itself…"
+    </button>
+  } else if not @is_allowed and prospect.standing != :not_needed {
     <button aria-label="Allow {@slot.terms.name}" on.click={@is_deciding = true}>"Allow…"</button>
   }
   if prospect.standing != :refused {
-    verb = if @is_allowed { "Take back" } else { "Refuse" }
+    verb = if @is_allowed or @is_planned { "Take back" } else { "Refuse" }
     <button
       aria-label="{verb} {@slot.terms.name}"
       on.click={await Server.permissions.refuse(@slot.specimen_id, @slot.test_id)}
@@ -81,6 +86,11 @@ view AllowDialog(prospect: Prospect, has_alternative: Bool, on.close) {
           "A harmless test might still narrow it down, so you may prefer to wait."
         </p>
       }
+      if prospect.standing is :planned(_) {
+        <p class="alert warning">
+          "This takes it out of your plan. It could then be started at any time, even if it isn't needed."
+        </p>
+      }
       <p>
         if prospect.slot.terms.mark is none {
           choice = if prospect.standing == :refused { "lift your refusal" } else { "allow it" }
@@ -107,23 +117,12 @@ view AllowDialog(prospect: Prospect, has_alternative: Bool, on.close) {
 
 pub view CuratorButtons(prospect: Prospect) {
   live slot = prospect.slot
-  live decision = calls.deciding_on(@slot)
 
   match prospect.standing {
     :not_needed => <ResultMenu slot={@slot} lacks_permission={false} verb="Enter result"/>
     :asked | :refused => {}
-    :allowed(_) | :planned(_) => {
-      <button
-        class="primary"
-        aria-label="Start {@slot.terms.name}"
-        on.click={
-          await Server.trials.start(@decision.seen)
-          toasts.show("The permission is current. Go ahead.", kind: :success)
-        }
-      >
-        "Start the test"
-      </button>
-    }
+    :allowed(_) => <StartButton slot={@slot}/>
+    :planned(_) => <a href="#plan">"See its turn in the plan"</a>
     :not_asked | :expired | :plan_ended | :revised => {
       <button
         aria-label="Ask the owner about {@slot.terms.name}"
@@ -133,4 +132,19 @@ pub view CuratorButtons(prospect: Prospect) {
       </button>
     }
   }
+}
+
+pub view StartButton(slot: Slot) {
+  live decision = calls.deciding_on(slot)
+
+  <button
+    class="primary"
+    aria-label="Start {slot.terms.name}"
+    on.click={
+      await Server.trials.start(@decision.seen)
+      toasts.show("The permission is current. Go ahead.", kind: :success)
+    }
+  >
+    "Start the test"
+  </button>
 }

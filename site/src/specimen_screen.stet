@@ -5,8 +5,10 @@ import ../../src/examination
 import ../../src/history
 import ../../src/prospects
 import ../../src/specimens { Overview }
+import ../../src/turns
 import ./candidates { Candidates }
 import ./closing_controls { ReportButton, ReportCard, WithdrawButton, WithdrawnNotice }
+import ./current_plan { CurrentPlan }
 import ./history_panel { History }
 import ./layout { Shell }
 import ./photo { PhotoPanel }
@@ -19,6 +21,7 @@ view SpecimenScreen(id: Text) at "/specimens/{id}" in Shell {
   live specimen = await Server.specimens.one(id)
   live exam = await Server.examination.of(id)
   live untried = await Server.prospects.list(id)
+  live plan = await Server.turns.plan(id)
   live lines = await Server.history.list(id)
   live is_curator = await Server.account.is_curator()
   live is_open = not @specimen.is_withdrawn and @specimen.report is none
@@ -47,6 +50,9 @@ view SpecimenScreen(id: Text) at "/specimens/{id}" in Shell {
     <div>
       <Candidates exam={@exam}/>
       <UnderWay steps={@exam.steps} is_curator={@is_curator}/>
+      if @plan is some(plan) {
+        <CurrentPlan specimen_id={id} plan={plan} untried={@untried} viewer={@viewer}/>
+      }
       if @is_open { <SuggestedPlan specimen_id={id} untried={@untried} viewer={@viewer}/> }
       <Untried untried={@untried} viewer={@viewer}/>
     </div>

@@ -1,0 +1,65 @@
+// The plan that the owner has allowed, and how far it has got.
+import widgets/toasts
+import ../../src/plans
+import ../../src/prospects { Prospect }
+import ../../src/turns { ShownPlan, Status }
+import ./consent_controls { StartButton }
+import ./untried { Viewer }
+
+pub view CurrentPlan(specimen_id: Str, plan: ShownPlan, untried: [Prospect], viewer: Viewer) {
+  live title = if viewer.is_owner { "Your plan" } else { "The owner's plan" }
+  live allowed_ids = plan.steps.filter(it => it.status is :planned(_)).map(it => it.test_id)
+
+  <section id="plan" class="card panel plan" aria-label={@title}>
+    <h2>{@title}</h2>
+    if plan.is_revised {
+      <p class="alert warning">"This plan has ended, since one of its tests has been revised."</p>
+    }
+    <ol>
+      for step in plan.steps {
+        <li>
+          <div class="row">
+            <strong>{step.name}</strong>
+            <span class="turn" class.next={step.status == :planned(:next)}>
+              {in_words(step.status)}
+            </span>
+            if viewer.is_curator
+                and step.status == :planned(:next)
+                and untried.first_where(it => it.slot.test_id == step.test_id) is some(prospect) {
+              <StartButton slot={prospect.slot}/>
+            }
+          </div>
+        </li>
+      }
+    </ol>
+    if plan.figure is some(figure) {
+      <p class="muted">"When it was allowed, it was to leave {figure} at worst."</p>
+    }
+    if viewer.is_owner and not @allowed_ids.is_empty() {
+      <div class="row">
+        <button on.click={await take_back(specimen_id, @allowed_ids)}>"Take the plan back"</button>
+      </div>
+    }
+  </section>
+}
+
+fn take_back(specimen_id: Text, shown_ids: List<Text>) {
+  started = await Server.plans.take_back(specimen_id, shown_ids)
+  if not started.is_empty() {
+    toasts.show("It was too late for {started.join(", ")}, which had been started.", kind: :error)
+  }
+}
+
+fn in_words(status: Status) -> Text {
+  match status {
+    :done(outcome) => "Done: {outcome}"
+    :under_way => "Under way"
+    :planned(:next) => "Next"
+    :planned(:not_needed) => "Not needed now"
+    :planned(:after_result(test)) => "Waiting for the result of {test}"
+    :planned(:after_free(tests)) => "Waiting for {tests.join(", ")}"
+    :planned(:after_earlier(test)) => "Waiting for {test}"
+    :lapsed => "Needs a new permission"
+    :harmless => "Now called harmless"
+  }
+}
