@@ -77,6 +77,10 @@ dialog.editor { width: 38rem }
 .plan li { margin: 0 }
 .turn { flex: 1; color: var(--muted-foreground) }
 .turn.next { color: var(--primary-text); font-weight: 600 }
+.choice { flex: 1; overflow-wrap: anywhere }
+.agreement[aria-busy=true] { opacity: .5 }
+.agreement > ol { display: grid; gap: .75rem }
+.agreement .panel { gap: .25rem }
 .figures { display: grid; gap: .75rem 1.5rem; grid-template-columns: repeat(auto-fit, minmax(min(12rem, 100%), 1fr)) }
 .figure p { margin: 0 0 .25rem }
 .banner { display: flex; flex-flow: row wrap; align-items: center; justify-content: space-between; gap: .5rem 1rem }
@@ -84,7 +88,7 @@ dialog.editor { width: 38rem }
 .banner a { color: inherit }
 #plan, #harmless, #damaging { scroll-margin-top: 4.5rem }
 .prospect.asked { border-color: var(--warning-mark) }
-.prospect > .actions:empty, .suggestion > .actions:empty { display: none }
+.prospect > .actions:empty, .suggestion .actions:empty { display: none }
 .prospect details { padding: 0; border: 0; font-size: .8125rem }
 .prospect summary { padding-block: .25rem; color: var(--muted-foreground) }
 

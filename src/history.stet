@@ -26,7 +26,8 @@ export mutation send_message(user: User, edit db: State, edit tx: Tx, id: Text, 
 }
 
 pub fn record(edit db: State, edit tx: Tx, specimen: Visible, take event: Event) {
-  // Nothing may keep an owner from saying no. Only repeating a no counts, which its mutation sees to.
+  // Nothing may keep an owner from saying no. Only repeating a no counts, which its mutation sees
+  // to.
   if event is not :refused(_) | :took_back_plan(_) | :withdrawn { allowance.spend(edit db, tx) }
   owner_mail.queue_if_wanted(edit tx, specimen, event)
   entry = Entry { at: tx.now, author_id: tx.user_id, event }

@@ -76,13 +76,12 @@ fn did_happen(before: State, after: State, id: Str, event: Event) -> Bool {
     :message(_) => true
     :registered => not before.specimens.has(id) and after.specimens.has(id)
     :asked(_) | :allowed(_) | :refused(_) => changes_word(before, after, id, event)
-    :asked_together(names) =>
-      names.all(name => changes_word(before, after, id, :asked(name)))
+    :asked_together(names) => names.all(name => changes_word(before, after, id, :asked(name)))
     :allowed_plan(tests, figure) => after.plans.get(id) is some(plan)
       and tells_of_plan(tests, figure, after, plan)
       and tests.all(terms => changes_word(before, after, id, :allowed(terms)))
-    :took_back_plan(names) => not after.plans.has(id)
-      and names.all(name => changes_word(before, after, id, :refused(name)))
+    :took_back_plan(names) =>
+      not after.plans.has(id) and names.all(name => changes_word(before, after, id, :refused(name)))
     :started(_) | :entered(_, _) | :corrected(_, _, _) | :struck_out(_) =>
       not after.trials.all_changes(before.trials, (key, old_trial, new_trial) => {
         not (key.0 == id and tells_of_trial(event, after, key.1, old_trial, new_trial))

@@ -24,9 +24,9 @@ Notices is jobs.Queue {
 
 table subject_for(event: Event) -> Str? {
   :asked(_) or :asked_together(_) => "May we mark your specimen?"
-  :message(_)  => "A curator has written about your specimen"
-  :reported(_) => "Your specimen's report is ready"
-  else         => none
+  :message(_)                     => "A curator has written about your specimen"
+  :reported(_)                    => "Your specimen's report is ready"
+  else                            => none
 }
 
 pub fn queue_if_wanted(edit tx: Tx, specimen: Visible, event: Event) {

@@ -1,6 +1,7 @@
 // The figures for the sample table are those that the museum gave when it asked for plans.
 import tasks
-import server/scenarios { TestClient }
+import test_tabs { BrowserTab, css }
+import server/scenarios { TestClient, becomes_true, wait }
 import ./account { joined }
 import ./closing
 import ./main { play }
@@ -27,6 +28,8 @@ pub fn at_streak() -> Visit {
 pub fn Visit.allow(self, names: [Str]) { @museum.allow_plan(@ann, @id, names) }
 pub fn Visit.observe(self, observed: [(Str, Str)]) { @museum.observe(@id, observed) }
 pub fn Visit.start(self, name: Str) { @museum.start(@id, @museum.id_of(name)) }
+
+pub fn Visit.page(self, viewer: TestClient) -> BrowserTab { viewer.open_tab("/specimens/{@id}") }
 
 pub fn Visit.refuse(self, name: Str) {
   @ann.send(Server.permissions.refuse(@id, @museum.id_of(name)))
@@ -278,5 +281,89 @@ test "if two curators start as the owner takes her plan back, at most its first 
       expect replies.map(reply => reply.status()) == [if is_started { 200 } else { 400 }, 400, 200]
       expect replies[2].contains("Streak") == is_started and visit.standing("Cleavage") == :refused
     })
+  })
+}
+
+// ## Through the page
+
+test "an owner allows the suggestion in one step that shows every mark" with test_tabs {
+  play(() => {
+    visit = Visit()
+    (home, bench) = (visit.page(visit.ann), visit.page(visit.museum.curator))
+    expect not bench.is_visible("Allow the suggestion…")
+      and not bench.is_visible("Make your own plan…")
+    bench.click("Ask for these tests")
+    wait(15s)
+    home.click("Refuse Scratch")
+    wait(1s)
+    home.click("Allow the suggestion…")
+    expect home.texts(css("dialog .figure strong")) == ["8 of 24", "3 of 24"]
+    expect home.texts(css("dialog h3, dialog .mark")) == [
+      "Streak",
+      "One corner is worn flat, by about the width of a pinhead.",
+      "Cleavage",
+      "A chip the size of a grain of rice is broken off.",
+    ]
+
+    home.click("Allow this plan")
+    expect home.count(css("dialog")) == 0
+      and home.texts(css(".plan strong")) == ["Streak", "Cleavage"]
+    expect home.texts(css(".asked h3")) == ["Acid"]
+  })
+}
+
+test "an owner sees the figure as she chooses her own plan and its order" with test_tabs {
+  play(() => {
+    visit = Visit()
+    visit.allow(["Scratch", "Streak"])
+    (home, figures) = (visit.page(visit.ann), css("dialog .figure strong"))
+    home.click("Make your own plan…")
+    expect home.texts(figures) == ["8 of 24"] and not home.is_visible("Allow this plan")
+    for (label, figure) in [
+      ("Add Streak", "8 of 24"),
+      ("Add Cleavage", "3 of 24"),
+      ("Remove Streak", "4 of 24"),
+      ("Add Streak", "3 of 24"),
+    ] {
+      home.click(label)
+      expect home.texts(figures) == ["8 of 24", figure]
+    }
+
+    expect home.has_text(css("dialog"), "and its permission for Scratch.")
+    home.focus(css("dialog li:nth-child(2) > button:not(.ghost)"))
+    for key in ["space", "up", "space"] { home.press(key) }
+    expect home.texts(css("dialog h3")) == ["Streak", "Cleavage"]
+    home.click("Allow this plan")
+    expect told(visit.ann, visit.id)[0] == "allowed a plan: Streak, then Cleavage"
+  })
+}
+
+test "a plan is stopped once if its figure changes while the owner is reading" with test_tabs {
+  play(() => {
+    visit = Visit()
+    home = visit.page(visit.ann)
+    home.click("Allow the suggestion…")
+    visit.observe([("Heft", "Very heavy")])
+    expect becomes_true(15s, () => home.texts(css("dialog .figure strong")).last() == "2 of 2")
+    wait(1s)
+    home.click("Allow this plan")
+    expect visit.standing("Acid") == :not_asked
+    home.click("Allow this plan")
+    expect visit.standing("Acid") is :planned(_)
+  })
+}
+
+test "an owner is told if a test that she has chosen is retired, and can take it out"
+    with test_tabs {
+  play(() => {
+    visit = Visit()
+    home = visit.page(visit.ann)
+    home.click("Allow the suggestion…")
+    visit.museum.curator.send(Server.mineral_tests.set_retired(visit.museum.acid, true))
+    expect becomes_true(15s, () => home.is_visible("Acid can no longer be in a plan."))
+    expect not home.is_visible("Allow this plan")
+    wait(1s)
+    for label in ["Remove Acid", "Allow this plan"] { home.click(label) }
+    expect told(visit.ann, visit.id)[0] == "allowed a plan: Scratch"
   })
 }

@@ -65,12 +65,12 @@ export mutation start(staff: Staff, edit db: State, edit tx: Tx, seen: Seen<Slot
 
 table why_not_start(standing: Standing) -> Str? {
   :allowed(_) or :planned(_) => none
-  :not_needed          => "That test leaves no mark, so just enter its result."
-  :not_asked or :asked => "Don't start. The owner hasn't allowed that test."
-  :refused             => "Don't start. The owner has refused that test."
-  :expired             => "Don't start. The owner's permission has run out."
-  :plan_ended => "Don't start. The plan that allowed that test has ended."
-  :revised             => "Don't start. That test has been revised since the owner allowed it."
+  :not_needed                => "That test leaves no mark, so just enter its result."
+  :not_asked or :asked       => "Don't start. The owner hasn't allowed that test."
+  :refused                   => "Don't start. The owner has refused that test."
+  :expired                   => "Don't start. The owner's permission has run out."
+  :plan_ended                => "Don't start. The plan that allowed that test has ended."
+  :revised                   => "Don't start. That test has been revised since the owner allowed it."
 }
 
 fn why_wait(turn: Turn) -> Text? {

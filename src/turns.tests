@@ -69,9 +69,7 @@ test "a test that isn't sure to help can still be planned, and started" {
 // ## Through the page
 
 // The owner's page and the curator's.
-fn Visit.pages(self) -> List<BrowserTab> {
-  [@ann, @museum.curator].map(viewer => viewer.open_tab("/specimens/{@id}"))
-}
+fn Visit.pages(self) -> List<BrowserTab> { [@ann, @museum.curator].map(viewer => @page(viewer)) }
 
 fn expect_plan(tabs: [BrowserTab], steps: [Text]) {
   wait(15s)

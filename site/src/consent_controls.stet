@@ -28,7 +28,8 @@ pub view StandingNote(prospect: Prospect) {
     :asked if prospect.slot.terms.mark is none =>
       "The museum now calls this test harmless, but it's still waiting for the owner's answer."
     :allowed(until) => "Allowed once, until {locale.date_time(until)}."
-    :planned(until) => "Allowed once, if it's needed when its turn comes, until {locale.date_time(until)}."
+    :planned(until) =>
+      "Allowed once, if it's needed when its turn comes, until {locale.date_time(until)}."
     :plan_ended => "The plan that allowed this test has ended."
     :expired => "The permission wasn't used within {permission_days} days."
     :revised => "This test has been revised since it was allowed."

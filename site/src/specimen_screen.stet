@@ -53,7 +53,9 @@ view SpecimenScreen(id: Text) at "/specimens/{id}" in Shell {
       if @plan is some(plan) {
         <CurrentPlan specimen_id={id} plan={plan} untried={@untried} viewer={@viewer}/>
       }
-      if @is_open { <SuggestedPlan specimen_id={id} untried={@untried} viewer={@viewer}/> }
+      if @is_open {
+        <SuggestedPlan specimen_id={id} untried={@untried} viewer={@viewer}/>
+      }
       <Untried untried={@untried} viewer={@viewer}/>
     </div>
     <div>

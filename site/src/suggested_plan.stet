@@ -2,11 +2,13 @@
 import ../../src/permissions
 import ../../src/prospects { Prospect }
 import ../../src/suggestions { Suggestion }
+import ./plan_dialog { Choice, PlanDialog }
 import ./plan_figures { PlanFigures }
 import ./untried { Viewer }
 
 pub view SuggestedPlan(specimen_id: Str, untried: [Prospect], viewer: Viewer) {
   var suggestion: Suggestion? = none
+  var first_choices: List<Choice>? = none  // This is there while the dialog is open.
 
   // This can take a second or two, so it doesn't hold up the screen or follow every save. Whatever
   // could change it also changes `untried`.
@@ -33,18 +35,36 @@ pub view SuggestedPlan(specimen_id: Str, untried: [Prospect], viewer: Viewer) {
         }
       </p>
       <PlanFigures figures={shown.figures} has_plan={not shown.tests.is_empty()}/>
-      test_ids = shown.tests.map(test => test.id)
-      <div class="row actions">
-        if viewer.is_curator and untried.any(it => test_ids.has(it.slot.test_id) and may_ask(it)) {
-          <button on.click={await Server.permissions.ask_together(specimen_id, test_ids)}>
-            "Ask for these tests"
-          </button>
-        }
-      </div>
     } else {
       <p class="muted">"Working it out…"</p>
+    }
+    choices = (@suggestion?.tests else []).map(it => Choice { id: it.id, name: it.terms.name })
+    test_ids = choices.map(choice => choice.id)
+    <div class="row actions">
+      if viewer.is_owner and not choices.is_empty() {
+        <button on.click={@first_choices = choices}>"Allow the suggestion…"</button>
+      }
+      if viewer.is_owner and untried.any(it => it.slot.terms.mark is not none) {
+        <button on.click={@first_choices = some([])}>"Make your own plan…"</button>
+      }
+      if viewer.is_curator and untried.any(it => test_ids.has(it.slot.test_id) and may_ask(it)) {
+        <button on.click={await Server.permissions.ask_together(specimen_id, test_ids)}>
+          "Ask for these tests"
+        </button>
+      }
+    </div>
+    if @first_choices is some(first_choices) {
+      <PlanDialog
+        specimen_id={specimen_id}
+        untried={untried}
+        first_choices={first_choices}
+        figures={@suggestion?.figures}
+        on.close={@first_choices = none}
+      />
     }
   </section>
 }
 
-fn may_ask(prospect: Prospect) -> Bool { prospect.standing is :not_asked | :expired | :plan_ended | :revised }
+fn may_ask(prospect: Prospect) -> Bool {
+  prospect.standing is :not_asked | :expired | :plan_ended | :revised
+}
