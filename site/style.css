@@ -60,6 +60,14 @@ dialog.editor { width: 38rem }
 .workspace section:not(.card) { padding: 0; border: 0 }
 @media (min-width: 60rem) { .workspace { grid-template-columns: 1fr 22rem } }
 
+/* In a single column, what has happened and what's next come before the long lists. */
+@media not (min-width: 60rem) {
+  .workspace { grid-template-columns: minmax(0, 1fr) }
+  .workspace > div { display: contents }
+  .workspace .banner, #results { order: -2 }
+  #plan { order: -1 }
+}
+
 .candidates > h2 { font: 600 1.5rem/1.2 var(--font-heading) }
 .tray { display: grid; gap: .5rem; grid-template-columns: repeat(auto-fill, minmax(9rem, 1fr)); margin: 0; padding: 0 }
 .tray > li { margin: 0; padding: .5rem .625rem; border-radius: var(--radius); background: var(--muted); line-height: 1.3 }
@@ -86,7 +94,7 @@ dialog.editor { width: 38rem }
 .banner { display: flex; flex-flow: row wrap; align-items: center; justify-content: space-between; gap: .5rem 1rem }
 .banner .floating-panel { color: var(--foreground) }
 .banner a { color: inherit }
-#plan, #harmless, #damaging { scroll-margin-top: 4.5rem }
+#plan, #suggestion, #harmless, #damaging, #messages { scroll-margin-top: 4.5rem }
 .prospect.asked { border-color: var(--warning-mark) }
 .prospect > .actions:empty, .suggestion .actions:empty { display: none }
 .prospect details { padding: 0; border: 0; font-size: .8125rem }

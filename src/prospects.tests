@@ -5,6 +5,8 @@ import ./account { joined }
 import ./main { play }
 import ./mineral_tests
 import ./museum { registered, small_museum }
+import ./permissions
+import ./plans { at_streak }
 
 with scenarios
 
@@ -40,5 +42,33 @@ test "a forecast counts only the candidates, and says when a test would be waste
     tab.reload()
     expect tab.texts(css(".prospect h3")) == ["Magnet", "Streak"]
     expect tab.texts(css(".worst-case small")) == ["Can't rule anything out", "Only a double check"]
+  })
+}
+
+test "a test that's asked about comes first in its group" with test_tabs {
+  play(() => {
+    (museum, ann) = (small_museum(), joined("ann"))
+    cube = registered(ann, "Cube")
+    museum.curator.send(Server.permissions.ask(cube, museum.acid))
+    for viewer in [ann, museum.curator] {
+      expect viewer.open_tab("/specimens/{cube}").texts(css(".prospect h3"))
+        == ["Luster", "Magnet", "Acid", "Streak"]
+    }
+  })
+}
+
+test "on a phone, the results and the plan come before the tests, with a link to the messages"
+    with test_tabs {
+  play(() => {
+    visit = at_streak()
+    home = visit.page(visit.ann)
+    home.resize(390, 800)
+    parts: List<Str> = ["#results", "#plan", ".suggestion", "#harmless", "#damaging", "#messages"]
+    tops = parts.map(part => home.bounding_box(css(part)).y)
+    expect every i in 1..tops.size { tops[i - 1] < tops[i] } and tops[1] < 800.0
+    expect not home.overflows_horizontally(css("html"))
+
+    home.click("Messages")
+    expect 0.0 <= home.bounding_box(css("#messages textarea")).y < 700.0
   })
 }

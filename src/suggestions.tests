@@ -55,6 +55,7 @@ test "a curator asks for the suggested tests together, with one mail" with test_
     wait(20s)
     expect since.outgoing_calls("MAIL ann@example.com").size == 1
     expect home.texts(css(".asked h3")) == ["Scratch", "Acid"]
+    expect home.attribute("Answer with a plan", "href") == "#suggestion"
     expect told(ann, cube) == ["asked permission for Scratch, Acid", "registered it"]
   })
 }

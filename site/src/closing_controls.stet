@@ -8,7 +8,6 @@ import ../../src/specimens { Overview }
 
 pub view WithdrawButton(specimen_id: Str) {
   <button
-    class="ghost"
     on.click={
       detail = "No more tests will be started, and any permissions that you've given will end."
       if await dialog.confirm("Withdraw this specimen?", detail, accept: "Withdraw it") {

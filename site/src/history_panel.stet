@@ -7,7 +7,7 @@ const recent_count = 6
 pub view History(specimen_id: Str, lines: [Line]) {
   var shows_all = false
 
-  <section class="card panel" aria-label="History and messages">
+  <section id="messages" class="card panel" aria-label="History and messages">
     <h2>"History and messages"</h2>
     <form
       class="panel"

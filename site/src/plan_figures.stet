@@ -4,7 +4,7 @@ import ./bar { Bar }
 
 pub view PlanFigures(figures: Figures, has_plan: Bool = true) {
   <div class="figures">
-    <Figure label="The harmless tests alone" left={figures.free} possible={figures.possible}/>
+    <Figure label="Untried harmless tests alone" left={figures.free} possible={figures.possible}/>
     if has_plan {
       <Figure label="With this plan too" left={figures.planned} possible={figures.possible}/>
     }

@@ -8,8 +8,8 @@ import ../../src/trials { Slot }
 import ./bar { Bar }
 
 pub view Results(exam: Examination, untried: [Prospect], may_change: Bool) {
-  <section class="card panel" aria-label="Results so far">
-    <h2>"Results so far"</h2>
+  <section id="results" class="card panel" aria-label="Results so far">
+    <div class="row"><h2>"Results so far"</h2><a class="end" href="#messages">"Messages"</a></div>
     <ol class="funnel">
       <li>
         <span class="step">"Before any test"</span>

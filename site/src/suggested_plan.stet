@@ -22,7 +22,7 @@ pub view SuggestedPlan(specimen_id: Str, untried: [Prospect], viewer: Viewer) {
     }
   }
 
-  <section class="card panel suggestion" aria-label="Suggested plan">
+  <section id="suggestion" class="card panel suggestion" aria-label="Suggested plan">
     <h2>"Suggested plan"</h2>
     if @suggestion is some(shown) {
       <p class="advice">

@@ -18,7 +18,10 @@ pub view OpenQuestions(untried: [Prospect]) {
   if @names.is_empty() { return }
   <div class="alert warning banner" role="status">
     <span>"A curator is asking for your permission: " <strong>{@names.join(", ")}</strong></span>
-    <a href="#{@section}">"See what it would tell us"</a>
+    <span class="row">
+      <a href="#{@section}">"See what it would tell us"</a>
+      if @section == "damaging" { <a href="#suggestion">"Answer with a plan"</a> }
+    </span>
   </div>
 }
 
@@ -65,7 +68,7 @@ view Group(
   <section class="panel" aria-label={title} ...>
     <h2>{title}</h2>
     <div class="cards">
-      for prospect in listed key prospect.slot.test_id {
+      for prospect in listed.sorted_by(it => it.standing != :asked) key prospect.slot.test_id {
         <ProspectCard prospect={prospect}>
           if viewer.is_owner and has_say(prospect) {
             <OwnerButtons prospect={prospect} has_alternative={has_alternative}/>
