@@ -30,6 +30,8 @@ pub spec fn has_test_under_way(db: State, specimen_id: Str) -> Bool {
 
 pub spec fn saved_minerals(db: State) -> List<Mineral> { db.minerals.entries().map(row => row.1) }
 
+pub spec fn saved_tests(db: State) -> List<Test> { db.tests.entries().map(row => row.1) }
+
 pub spec fn possible_minerals(db: State, specimen_id: Str) -> List<Mineral> {
   saved_minerals(db).filter(mineral => is_possible(db, specimen_id, mineral))
 }
@@ -48,6 +50,71 @@ pub spec fn names_of(listed: [Mineral]) -> List<Text> { listed.map(mineral => Te
 pub spec fn count_left(db: State, specimen_id: Str, test_id: Text, outcome_id: Int) -> Int {
   possible_minerals(db, specimen_id)
     .count(mineral => not narrowing.contradicts_table(Finding { test_id, outcome_id }, mineral))
+}
+
+// One of the test's results would rule out some of the candidates and keep others.
+pub spec fn is_needed(db: State, specimen_id: Str, test: Test) -> Bool {
+  any outcome in test.outcomes {
+    splits(db, specimen_id, Finding { test_id: test.id, outcome_id: outcome.id })
+  }
+}
+
+pub spec fn splits(db: State, specimen_id: Str, finding: Finding) -> Bool {
+  (any mineral in saved_minerals(db) {
+    is_possible(db, specimen_id, mineral) and narrowing.contradicts_table(finding, mineral)
+  })
+    and any mineral in saved_minerals(db) {
+      is_possible(db, specimen_id, mineral) and not narrowing.contradicts_table(finding, mineral)
+    }
+}
+
+pub spec fn is_free(db: State, specimen_id: Str, test: Test) -> Bool {
+  test.terms.mark is none
+    and not test.is_retired
+    and db.trials.row((specimen_id, test.id)) is none
+    and db.consents.row((specimen_id, test.id))?.stance is not some(:asked | :refused)
+}
+
+// The specimen's plan has this test, and none has been revised while it had its permission.
+pub spec fn is_in_plan(db: State, specimen_id: Str, test_id: Str) -> Bool {
+  db.plans.row(specimen_id) is some(plan)
+    and plan.test_ids.has(test_id)
+    and every id in plan.test_ids {
+      if db.consents.row((specimen_id, id)) is some(word)
+          and word.stance == :allowed
+          and word.is_planned {
+        db.tests.row(id)?.revision == word.test_revision
+      }
+    }
+}
+
+pub spec fn has_plans_permission(db: State, specimen_id: Str, test: Test, now: Moment) -> Bool {
+  test.terms.mark is not none
+    and is_in_plan(db, specimen_id, test.id)
+    and db.consents.row((specimen_id, test.id)) is some(word)
+    and word.stance == :allowed
+    and word.is_planned
+    and word.test_revision == test.revision
+    and now < word.at + 720h
+}
+
+pub spec fn is_earlier(db: State, specimen_id: Str, first_id: Str, second_id: Str) -> Bool {
+  db.plans.row(specimen_id) is some(plan) and any at in 0..plan.test_ids.size {
+    plan.test_ids[at] == first_id and every up_to in 0..=at { plan.test_ids[up_to] != second_id }
+  }
+}
+
+// The conditions for starting a planned test.
+pub spec fn is_turn(db: State, specimen_id: Str, test_id: Str, now: Moment) -> Bool {
+  (any test in saved_tests(db) { test.id == test_id and is_needed(db, specimen_id, test) })
+    and not has_test_under_way(db, specimen_id)
+    and every test in saved_tests(db) {
+      if is_needed(db, specimen_id, test) {
+        not is_free(db, specimen_id, test)
+          and not (is_earlier(db, specimen_id, test.id, test_id)
+            and has_plans_permission(db, specimen_id, test, now))
+      }
+    }
 }
 
 // Narrowing by a specimen's findings applies the brief's rule to its saved results.

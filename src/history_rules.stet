@@ -42,6 +42,11 @@ pub fn tells_of_each_change(before: State, after: State) -> Bool {
         event => tells_of_trial(event, after, key.1, old_trial, new_trial),
       )
     })
+    and after.plans.all_changes(before.plans, (id, old_plan, new_plan) => {
+      plan = new_plan else return true
+      only_drops_answered(before, after, id, old_plan, plan)
+        or adds_event(before, after, id, event => event is :allowed_plan(_, _))
+    })
     and after.reports.all_changes(before.reports, (id, _, row) => {
       adds_event(before, after, id, event => tells_of_report(event, row))
     })
@@ -52,6 +57,16 @@ pub fn tells_of_each_change(before: State, after: State) -> Bool {
         event is :withdrawn
       })
     })
+}
+
+// The plan is as it was, in the same order, but for tests that have a new answer of their own.
+fn only_drops_answered(before: State, after: State, id: Str, old_plan: Plan?, plan: Plan) -> Bool {
+  earlier = old_plan else return false
+  kept = earlier.test_ids.filter(test_id => {
+    after.consents.get((id, test_id)) == before.consents.get((id, test_id))
+  })
+
+  plan == Plan { ..earlier, test_ids: kept }
 }
 
 fn adds_event(before: State, after: State, specimen_id: Str, is_wanted: fn(Event) -> Bool) -> Bool {
@@ -79,7 +94,10 @@ fn did_happen(before: State, after: State, id: Str, event: Event) -> Bool {
     :asked_together(names) => names.all(name => changes_word(before, after, id, :asked(name)))
     :allowed_plan(tests, figure) => after.plans.get(id) is some(plan)
       and tells_of_plan(tests, figure, after, plan)
-      and tests.all(terms => changes_word(before, after, id, :allowed(terms)))
+      and plan.test_ids.all(test_id => {
+        word = after.consents.get((id, test_id))
+        word != before.consents.get((id, test_id)) and tells_of_word(event, after, test_id, word)
+      })
     :took_back_plan(names) =>
       not after.plans.has(id) and names.all(name => changes_word(before, after, id, :refused(name)))
     :started(_) | :entered(_, _) | :corrected(_, _, _) | :struck_out(_) =>
@@ -114,8 +132,10 @@ fn tells_of_word(event: Event, db: State, test_id: Str, word: Consent?) -> Bool 
   match event {
     :asked(name) => word?.stance == :asked and name == test.terms.name
     :asked_together(names) => word?.stance == :asked and names.has(test.terms.name)
-    :allowed(terms) => word?.stance == :allowed and terms == test.terms
-    :allowed_plan(tests, _) => word?.stance == :allowed and tests.has(test.terms)
+    :allowed(terms) =>
+      word?.stance == :allowed and word?.is_planned == false and terms == test.terms
+    :allowed_plan(tests, _) =>
+      word?.stance == :allowed and word?.is_planned == true and tests.has(test.terms)
     :took_back_plan(names) => word?.stance == :refused and names.has(test.terms.name)
     :refused(name) => word?.stance == :refused and name == test.terms.name
     else => false

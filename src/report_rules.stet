@@ -53,7 +53,7 @@ fn have_same_items(first: [Text], second: [Text]) -> Bool {
   a == b
 }
 
-fn fits_results(db: State, specimen_id: Str, mineral: Mineral) -> Bool {
+pub fn fits_results(db: State, specimen_id: Str, mineral: Mineral) -> Bool {
   claim result == evidence.is_possible(db, specimen_id, mineral)
 
   keys = db.trials.keys_in(:under(specimen_id))
@@ -77,7 +77,7 @@ fn fits_result(db: State, key: (Text, Text), mineral: Mineral) -> Bool {
   cell.is_empty() or cell.has(outcome_id)
 }
 
-fn has_test_under_way(db: State, specimen_id: Str) -> Bool {
+pub fn has_test_under_way(db: State, specimen_id: Str) -> Bool {
   claim result == evidence.has_test_under_way(db, specimen_id)
 
   db.trials.keys_in(:under(specimen_id)).any(key => db.trials.get(key)?.progress == :under_way)

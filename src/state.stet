@@ -8,6 +8,7 @@ import server/store
 import ./consent { Consent }
 import ./history_rules
 import ./lasting_permission
+import ./plan_rules
 import ./records { Entry, Plan, Report, Specimen, Trial }
 import ./reference { Mineral, Test }
 import ./report_rules
@@ -140,6 +141,18 @@ pub State is saved_state.Stored {
       rules.starts_with_permission(before, after, tx.now),
     )
     proved require kept_permission
+
+    kept_planners = tx.keeps_rule(
+      "only the owner makes or changes a plan",
+      plan_rules.only_owner_plans(before, after, tx.user_id),
+    )
+    proved require kept_planners
+
+    kept_turns = tx.keeps_rule(
+      "a planned test is only started when it's needed, in its turn",
+      plan_rules.starts_only_in_turn(before, after, tx.now),
+    )
+    proved require kept_turns
 
     kept_requests = tx.keeps_rule(
       "only an answer, a correction, a report or a withdrawal ends a request",

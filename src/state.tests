@@ -218,6 +218,86 @@ test "starting a damaging test uses up a current permission" {
   expect broken_by("cora", no_magnet, db => set_progress(edit db, "magnet", :gave(1))) == rule
 }
 
+// Ann has allowed Streak and then Scratch. Each would tell Iron from Lead, and a magnet wouldn't.
+fn with_plan() -> State {
+  var db = sample_state()
+  db.tests.put("streak", Test {
+    id: "streak",
+    terms: Terms { name: "streak", mark: "A worn corner" },
+    outcomes: yes_or_no,
+  })
+
+  for (id, outcome_id) in [("iron", 1), ("lead", 2)] {
+    cells = Map.of(["streak", "scratch"], test_id => (Text(test_id), [outcome_id].list()))
+    db.minerals.put(id, Mineral { id, name: id, cells })
+  }
+
+  allow_plan(edit db, ["streak", "scratch"])
+  db
+}
+
+fn allow_plan(edit db: State, test_ids: List<Text>, is_planned: Bool = true) {
+  id = "{db.history.size()}"
+  for test_id in test_ids {
+    word = Consent { id, stance: :allowed, test_revision: 1, at: now, is_planned }
+    db.consents.put(("cube", test_id), word)
+  }
+
+  db.plans.put("cube", Plan { id, test_ids, figure: 1 })
+  terms = test_ids.map(test_id => db.tests.get(test_id)?.terms else never)
+  add_entry(edit db, "ann", :allowed_plan(terms, 1))
+}
+
+fn set_order(edit db: State, test_ids: List<Text>) {
+  _ = db.plans.update("cube", plan => { plan.test_ids = test_ids })
+}
+
+test "only the owner makes or changes a plan" {
+  expect broken_by("ann", with_plan(), db => allow_plan(edit db, ["scratch", "streak"])) == ""
+  expect broken_by("cora", with_plan(), db => db.plans.remove("cube")) == ""
+  expect broken_by(each("cora", "bo"), with_plan(), db => set_order(edit db, ["scratch"]))
+    == "only the owner makes or changes a plan"
+}
+
+type Hindrance = earlier_test | free_test | under_way | not_needed | no_plan | left_out | revision
+
+test "a planned test is only started when it's needed, in its turn" {
+  var before = with_plan()
+  set_order(edit before, ["scratch", "streak"])
+  expect broken_by("cora", before, db => scratch(edit db)) == ""
+  match each(Hindrance.all) {
+    :earlier_test => set_order(edit before, ["streak", "scratch"])
+    :free_test => _ = before.minerals.update("iron", iron => { iron.cells["magnet"] = [1] })
+    :under_way => set_progress(edit before, "streak", :under_way)
+    :not_needed => set_progress(edit before, "streak", :gave(1))
+    :no_plan => before.plans.remove("cube")
+    :left_out => set_order(edit before, [])
+    :revision => _ = before.tests.update("streak", test => { test.revision = 2 })
+  }
+
+  expect broken_by("cora", before, db => scratch(edit db))
+    == "a planned test is only started when it's needed, in its turn"
+}
+
+test "a plan is as the history says, and its permissions have its conditions" {
+  untold = "each change to a specimen has an entry that says what it was"
+  expect broken_by("ann", with_plan(), db => allow_plan(edit db, ["scratch"], is_planned: false))
+    == untold
+  orders: List<List<Text>> = [["scratch", "streak"], ["scratch"]]
+  for order in orders {
+    expect broken_by("ann", with_plan(), db => set_order(edit db, order)) == untold
+  }
+
+  expect "an entry only tells of what happened" == broken_by("ann", with_plan(), db => {
+    allow_plan(edit db, ["streak", "scratch"])
+    if each(true, false) {
+      set_order(edit db, ["scratch", "streak"])
+    } else {
+      _ = db.plans.update("cube", plan => { plan.figure = 2 })
+    }
+  })
+}
+
 test "only an answer, a correction, a report or a withdrawal ends a request" {
   for stance in [Stance.allowed, Stance.refused] {
     expect broken_by("ann", with_stance(:asked), db => set_stance(edit db, stance)) == ""
