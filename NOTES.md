@@ -26,7 +26,7 @@ There are none.
 ### Plans
 A plan is one to four tests that leave a mark, in the owner's order. The free tests are the harmless ones that have no attempt yet, and aren't retired, refused or waiting for an answer. A test is needed if one of its results would rule out some of the candidates and keep others.
 - A plan's permissions follow all the rules above. A planned test is also only started while it's needed and no free test is, no test is under way on the specimen, and no earlier test of the plan is needed and still has its permission.
-- A plan's figure is the most candidates that any combination of clear results from the free tests and the plan's would leave. If the table stays as it is and the plan is followed with clear results, no more are left than that. A figure is exact, or there's none.
+- A plan's figure is the most candidates that any combination of clear results from the free tests and the plan's would leave. If the table stays as it is and the plan is followed with clear results, its free tests included, no more are left than that. A figure is exact, or there's none.
 - A plan is allowed whole or not at all, only by the owner, and only for the terms and figures that they saw. Its permissions take the place of any earlier request or answer for those tests.
 - A new plan ends the old one's unused permissions. So does taking the plan back, which counts as refusing those tests. Refusing one test takes only that one out. Allowing one by itself takes it out too, and gives a permission with no conditions.
 - Rewording or retiring a test that still has its permission ends the whole plan for good, whatever is then done about that test.
