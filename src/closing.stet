@@ -115,6 +115,14 @@ fn end_permissions(edit db: State, edit tx: Tx, specimen: Visible) {
       other.0 == specimen.id or identical(db.consents.row(other), original.row(other))
     }
 
+    invariant every id: Text {
+      if id == specimen.id {
+        db.plans.row(id) is none
+      } else {
+        identical(db.plans.row(id), (old db).plans.row(id))
+      }
+    }
+
     key = (specimen.id, test_id)
     if original.get(key)?.stance is some(:asked | :allowed) {
       permissions.set_stance(edit db, edit tx, key, mineral_tests.find(db, test_id), :ended)

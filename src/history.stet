@@ -5,7 +5,7 @@ import ./access { Visible }
 import ./account
 import ./allowance
 import ./owner_mail
-import ./records { Entry, Event, Message }
+import ./records { Entry, Event, Message, NamedTest }
 import ./reference { Terms }
 import ./state { State }
 
@@ -64,11 +64,11 @@ fn summary(event: Event) -> Text {
     :registered => "registered it"
     :message(_) => "wrote"
     :asked(test) => "asked permission for {test}"
-    :asked_together(tests) => "asked permission for {tests.join(", ")}"
+    :asked_together(tests) => "asked permission for {names(tests)}"
     :allowed(terms) => "allowed {terms.name}"
     :allowed_plan(tests, _) => "allowed a plan: {tests.map(it => it.name).join(", then ")}"
     :refused(test) => "refused {test}"
-    :took_back_plan(tests) => "took back the plan, and so refused {tests.join(", ")}"
+    :took_back_plan(tests) => "took back the plan, and so refused {names(tests)}"
     :started(test) => "started {test}"
     :entered(test, words) => "entered {test}: {words}"
     :corrected(test, was, words) => "changed {test} from {was} to {words}"
@@ -78,6 +78,8 @@ fn summary(event: Event) -> Text {
     :reopened => "reopened it"
   }
 }
+
+fn names(tests: [NamedTest]) -> Text { tests.map(test => test.name).join(", ") }
 
 fn quote(event: Event) -> Text? {
   match event {

@@ -42,11 +42,6 @@ pub fn tells_of_each_change(before: State, after: State) -> Bool {
         event => tells_of_trial(event, after, key.1, old_trial, new_trial),
       )
     })
-    and after.plans.all_changes(before.plans, (id, old_plan, new_plan) => {
-      plan = new_plan else return true
-      only_drops_answered(before, after, id, old_plan, plan)
-        or adds_event(before, after, id, event => event is :allowed_plan(_, _))
-    })
     and after.reports.all_changes(before.reports, (id, _, row) => {
       adds_event(before, after, id, event => tells_of_report(event, row))
     })
@@ -57,6 +52,15 @@ pub fn tells_of_each_change(before: State, after: State) -> Bool {
         event is :withdrawn
       })
     })
+}
+
+// A plan that goes has no entry of its own either.
+pub fn tells_of_each_plan(before: State, after: State) -> Bool {
+  after.plans.all_changes(before.plans, (id, old_plan, new_plan) => {
+    plan = new_plan else return true
+    only_drops_answered(before, after, id, old_plan, plan)
+      or adds_event(before, after, id, event => event is :allowed_plan(_, _))
+  })
 }
 
 // The plan is as it was, in the same order, but for tests that have a new answer of their own.
@@ -90,16 +94,19 @@ fn did_happen(before: State, after: State, id: Str, event: Event) -> Bool {
   match event {
     :message(_) => true
     :registered => not before.specimens.has(id) and after.specimens.has(id)
-    :asked(_) | :allowed(_) | :refused(_) => changes_word(before, after, id, event)
-    :asked_together(names) => names.all(name => changes_word(before, after, id, :asked(name)))
+    :asked(_) | :allowed(_) | :refused(_) => not after.consents.all_changes(
+      before.consents,
+      (key, _, word) => {
+        not (key.0 == id and tells_of_word(event, after, key.1, word))
+      },
+    )
+    :asked_together(tests) =>
+      tests.all(test => gives_word(before, after, (id, test.id), :asked(test.name)))
     :allowed_plan(tests, figure) => after.plans.get(id) is some(plan)
       and tells_of_plan(tests, figure, after, plan)
-      and plan.test_ids.all(test_id => {
-        word = after.consents.get((id, test_id))
-        word != before.consents.get((id, test_id)) and tells_of_word(event, after, test_id, word)
-      })
-    :took_back_plan(names) =>
-      not after.plans.has(id) and names.all(name => changes_word(before, after, id, :refused(name)))
+      and plan.test_ids.all(test_id => gives_word(before, after, (id, test_id), event))
+    :took_back_plan(tests) => not after.plans.has(id)
+      and tests.all(test => gives_word(before, after, (id, test.id), :refused(test.name)))
     :started(_) | :entered(_, _) | :corrected(_, _, _) | :struck_out(_) =>
       not after.trials.all_changes(before.trials, (key, old_trial, new_trial) => {
         not (key.0 == id and tells_of_trial(event, after, key.1, old_trial, new_trial))
@@ -111,10 +118,10 @@ fn did_happen(before: State, after: State, id: Str, event: Event) -> Bool {
   }
 }
 
-fn changes_word(before: State, after: State, id: Str, event: Event) -> Bool {
-  not after.consents.all_changes(before.consents, (key, _, word) => {
-    not (key.0 == id and tells_of_word(event, after, key.1, word))
-  })
+// The change gives this test a new word, of which the event tells.
+fn gives_word(before: State, after: State, key: (Text, Text), event: Event) -> Bool {
+  word = after.consents.get(key)
+  word != before.consents.get(key) and tells_of_word(event, after, key.1, word)
 }
 
 fn tells_of_plan(told: [Terms], figure: Int?, db: State, plan: Plan) -> Bool {
@@ -131,12 +138,12 @@ fn tells_of_word(event: Event, db: State, test_id: Str, word: Consent?) -> Bool 
   test = db.tests.get(test_id) else return false
   match event {
     :asked(name) => word?.stance == :asked and name == test.terms.name
-    :asked_together(names) => word?.stance == :asked and names.has(test.terms.name)
+    :asked_together(tests) => word?.stance == :asked and tests.any(it => it.id == test_id)
     :allowed(terms) =>
       word?.stance == :allowed and word?.is_planned == false and terms == test.terms
     :allowed_plan(tests, _) =>
       word?.stance == :allowed and word?.is_planned == true and tests.has(test.terms)
-    :took_back_plan(names) => word?.stance == :refused and names.has(test.terms.name)
+    :took_back_plan(tests) => word?.stance == :refused and tests.any(it => it.id == test_id)
     :refused(name) => word?.stance == :refused and name == test.terms.name
     else => false
   }

@@ -1,5 +1,6 @@
 // Two kinds of harm that an owner must never meet, whatever the rules say. `State.rules` has them
 // proved of every change. None of this is built.
+import ./evidence
 import ./state { State }
 
 // There's a yes to the test as it's worded now, which could be used if it hasn't run out.
@@ -35,6 +36,21 @@ pub proof fn new_museum_hides_no_yes() { claim hides_no_yes(State {}) }
 pub spec fn revives_no_yes(before: State, after: State, user_id: Str, now: Moment) -> Bool {
   every key: (Text, Text) {
     if has_yes(after, key) and not has_yes(before, key) {
+      before.specimens.row(key.0)?.owner == user_id and after.consents.row(key)?.at == now
+    }
+  }
+}
+
+spec fn has_yes_in_plan(db: State, key: (Text, Text)) -> Bool {
+  has_yes(db, key)
+    and db.consents.row(key)?.is_planned == true
+    and evidence.is_in_plan(db, key.0, key.1)
+}
+
+// Nor does a yes come back that ended with its plan.
+pub spec fn revives_no_plan(before: State, after: State, user_id: Str, now: Moment) -> Bool {
+  every key: (Text, Text) {
+    if has_yes_in_plan(after, key) and not has_yes_in_plan(before, key) {
       before.specimens.row(key.0)?.owner == user_id and after.consents.row(key)?.at == now
     }
   }

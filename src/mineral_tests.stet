@@ -61,7 +61,9 @@ export mutation set_retired(_staff: Staff, edit db: State, id: Text, is_retired:
 }
 
 pub fn find(db: State, id: Str) -> Test {
-  db.tests.get(id) else fail calls.not_found("There's no such test.")
+  test = db.tests.get(id) else fail calls.not_found("There's no such test.")
+  if test.id != id { panic("a test is saved under its own id") }
+  test
 }
 
 fn check_details(db: State, id: Str, details: TestDetails) {

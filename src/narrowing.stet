@@ -51,8 +51,18 @@ pub fn count_candidates(minerals: [Mineral], findings: [Finding]) -> Size {
 
 // This copies no minerals either.
 pub fn positions_of_candidates(minerals: [Mineral], findings: [Finding]) -> List<Size> {
+  claim every at in result { at < minerals.size }
+  claim every at, mineral in minerals {
+    result.has(at) == (not findings.any(finding => contradicts_table(finding, mineral)))
+  }
+
   var positions = List<Size>()
   for at, mineral in minerals {
+    invariant every earlier in positions { earlier < at }
+    invariant every i in 0..at {
+      positions.has(i) == (not findings.any(finding => contradicts_table(finding, minerals[i])))
+    }
+
     if not findings.any(finding => rules_out(finding, mineral)) { positions.push(at) }
   }
 

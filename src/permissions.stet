@@ -4,10 +4,12 @@ import server/backend { Staff, Tx, User }
 import ./access
 import ./allowance
 import ./consent { Consent, Stance }
+import ./evidence
 import ./history
 import ./mineral_tests
 import ./plans
 import ./prospects { Prospect }
+import ./records { NamedTest }
 import ./reference { Test }
 import ./state { State }
 import ./trials
@@ -38,23 +40,30 @@ export mutation ask_together(
   test_ids: List<Text>,
 ) {
   specimen = access.specimen(db, User.of_staff(staff), specimen_id)
-  var unasked = List<Test>()
-  for test in plans.checked_tests(db, specimen_id, test_ids) {
-    match plans.standing(db, specimen.id, test, tx.now) {
-      :asked | :allowed(_) | :planned(_) => {}
-      :refused => fail calls.invalid(
-        "The owner has refused {test.terms.name}, and only they can change that."
-      )
-      else => unasked.push(test)
+  tests = unasked(db, specimen.id, test_ids, tx.now)
+  if tests.is_empty() { return }
+  set_stances(edit db, edit tx, specimen.id, tests, :asked)
+  history.record(edit db, edit tx, specimen, :asked_together(tests.map(NamedTest.of)))
+}
+
+fn unasked(db: State, specimen_id: Str, test_ids: [Text], now: Moment) -> List<Test> {
+  claim if succeeds {
+    every test in result {
+      plans.may_be_planned(db, specimen_id, test)
+        and db.consents.row((specimen_id, test.id))?.stance != :refused
     }
   }
 
-  if unasked.is_empty() { return }
-  for test in unasked {
-    set_stance(edit db, edit tx, (specimen_id, test.id), test, :asked)
+  tests = plans.checked_tests(db, specimen_id, test_ids)
+  for test in tests {
+    if db.consents.get((specimen_id, test.id))?.stance == :refused {
+      fail calls.invalid("The owner has refused {test.terms.name}, and only they can change that.")
+    }
   }
 
-  history.record(edit db, edit tx, specimen, :asked_together(unasked.map(it => it.terms.name)))
+  tests.filter(test => {
+    plans.standing(db, specimen_id, test, now) is not :asked | :allowed(_) | :planned(_)
+  })
 }
 
 // The owner agrees to the terms and the figures that they saw, so it's refused if any has changed.
@@ -106,4 +115,49 @@ pub fn set_stance(
   if latest?.stance == :allowed and stance != :allowed { tx.allow_when_full() }
   plans.make_way(edit db, key, stance)
   db.consents.put(key, Consent { id, stance, test_revision: test.revision, at: tx.now, is_planned })
+}
+
+// Gives the same word on several of a specimen's tests.
+pub fn set_stances(
+  edit db: State,
+  edit tx: Tx,
+  specimen_id: Str,
+  tests: [Test],
+  stance: Stance,
+  is_planned: Bool = false,
+) {
+  original = copy db.consents
+  spec original_plans = db.plans
+  for done, test in tests {
+    invariant every i in 0..done {
+      db.consents.row((specimen_id, tests[i].id)) is some(word)
+        and word.id != original.row((specimen_id, tests[i].id))?.id
+        and word.stance == stance
+        and word.is_planned == is_planned
+    }
+
+    invariant every other: (Text, Text) {
+      identical(db.consents.row(other), original.row(other))
+        or (other.0 == specimen_id and db.consents.row(other) is some(word) and any i in 0..done {
+          tests[i].id == other.1 and tests[i].revision == word.test_revision and word.at == tx.now
+        })
+    }
+
+    invariant every id: Text {
+      identical(db.plans.row(id), original_plans.row(id))
+        or (id == specimen_id
+          and original_plans.row(id) is not none
+          and (db.plans.row(id) is none or stance is :allowed | :refused))
+    }
+
+    invariant every test_id: Text {
+      if evidence.is_in_plan(db, specimen_id, test_id) and stance == :asked {
+        evidence.is_in_plan(old db, specimen_id, test_id)
+      }
+    }
+
+    key: (Text, Text) = (specimen_id, test.id)
+    set_stance(edit db, edit tx, key, test, stance, is_planned)
+    if db.consents.get(key)?.id == original.get(key)?.id { panic("an id is never given twice") }
+  }
 }

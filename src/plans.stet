@@ -5,10 +5,11 @@ import ../share/plan_size { max_plan_size }
 import ./access { Visible }
 import ./allowance
 import ./consent { Stance, Standing }
+import ./evidence
 import ./history
 import ./mineral_tests
 import ./permissions
-import ./records { Plan }
+import ./records { NamedTest, Plan }
 import ./reference { Terms, Test }
 import ./state { State }
 import ./suggestions { Figures }
@@ -51,17 +52,7 @@ export mutation allow(user: User, edit db: State, edit tx: Tx, seen: Seen<Propos
   tests = checked_tests(db, specimen.id, test_ids)
   seen.check_unchanged(proposal(db, specimen, tests))
 
-  for test in tests {
-    permissions.set_stance(
-      edit db,
-      edit tx,
-      (specimen.id, test.id),
-      test,
-      :allowed,
-      is_planned: true,
-    )
-  }
-
+  permissions.set_stances(edit db, edit tx, specimen.id, tests, :allowed, is_planned: true)
   figure = seen.value.figures.planned
   db.plans.put(specimen.id, Plan { id: tx.new_id(), test_ids, figure })
   history.record(edit db, edit tx, specimen, :allowed_plan(tests.map(test => test.terms), figure))
@@ -78,24 +69,38 @@ export mutation take_back(
   shown_ids: List<Text>,
 ) -> List<Text> {
   specimen = access.own_specimen(db, user, id)
-  meant_ids = unused(db, id) + shown_ids
-  meant = db.tests.all().values().filter(test => meant_ids.has(test.id))
+  meant = tests_among(db, unused(db, id) + shown_ids)
   tests = meant.filter(test => trials.already_tried(db, id, test.id) is none)
   if not tests.is_empty() {
     is_repeat = tests.all(test => db.consents.get((id, test.id))?.stance == :refused)
     if is_repeat { allowance.spend(edit db, tx) }
     db.plans.remove(id)
-    for test in tests {
-      permissions.set_stance(edit db, edit tx, (id, test.id), test, :refused)
-    }
-
-    history.record(edit db, edit tx, specimen, :took_back_plan(tests.map(it => it.terms.name)))
+    permissions.set_stances(edit db, edit tx, id, tests, :refused)
+    history.record(edit db, edit tx, specimen, :took_back_plan(tests.map(NamedTest.of)))
   }
 
   meant.filter(test => trials.already_tried(db, id, test.id) is not none).map(it => it.terms.name)
 }
 
+// Each comes once, in the order of the Tests page.
+fn tests_among(db: State, test_ids: [Text]) -> List<Test> {
+  claim if succeeds {
+    every test in result { db.tests.row(test.id) == test }
+  }
+
+  var tests = List<Test>()
+  for id in db.tests.all().keys() {
+    invariant every test in tests { db.tests.row(test.id) == test }
+
+    if test_ids.has(id) { tests.push(mineral_tests.find(db, id)) }
+  }
+
+  tests
+}
+
 pub fn standing(db: State, specimen_id: Str, test: Test, now: Moment) -> Standing {
+  claim (result is :planned(_)) == evidence.has_plans_permission(db, specimen_id, test, now)
+
   latest = db.consents.get((specimen_id, test.id))
   is_in_plan = latest?.is_planned == true and unused(db, specimen_id).has(test.id)
   consent.standing(latest, test, is_in_plan, now)
@@ -139,12 +144,23 @@ pub fn make_way(edit db: State, key: (Text, Text), stance: Stance) {
 
 // The tests that have these ids, in the same order, if they could make a plan now.
 pub fn checked_tests(db: State, specimen_id: Str, test_ids: [Text]) -> List<Test> {
+  claim if succeeds { result.size == test_ids.size and 1 <= result.size <= 4 }
+  claim if succeeds {
+    every at, test in result {
+      test.id == test_ids[at] and may_be_planned(db, specimen_id, test)
+    }
+  }
+
   if not (1 <= test_ids.size <= max_plan_size) {
     fail calls.invalid("A plan has from 1 to {max_plan_size} tests.")
   }
 
   var tests = List<Test>()
   for at, test_id in test_ids {
+    invariant tests.size == at and every i, test in tests {
+      test.id == test_ids[i] and may_be_planned(db, specimen_id, test)
+    }
+
     if test_ids[..at].has(test_id) { fail calls.invalid("A plan can't have a test twice.") }
     test = mineral_tests.find(db, test_id)
     trials.check_can_try(db, specimen_id, test_id)
@@ -156,4 +172,10 @@ pub fn checked_tests(db: State, specimen_id: Str, test_ids: [Text]) -> List<Test
   }
 
   tests
+}
+
+pub spec fn may_be_planned(db: State, specimen_id: Str, test: Test) -> Bool {
+  db.tests.row(test.id) == test
+    and test.terms.mark is not none
+    and trials.obstacle(db, specimen_id, test.id) is none
 }

@@ -47,6 +47,10 @@ pub Report is Json
 pub type Message = Text
   where not it.is_blank() and it.char_count() <= 2_000, "Write a message of up to 2,000 characters."
 
+pub data NamedTest { id: Text, name: Text }
+
+pub fn NamedTest.of(test: Test) -> NamedTest { NamedTest { id: test.id, name: test.terms.name } }
+
 // An event keeps names and results in the words of the time, since the table may change later.
 pub type Event =
   | registered
@@ -61,8 +65,8 @@ pub type Event =
   | reported(Report)
   | withdrawn
   | reopened
-  | asked_together(tests: List<Text>)
+  | asked_together(tests: List<NamedTest>)
   | allowed_plan(tests: List<Terms>, figure: Int?)
-  | took_back_plan(tests: List<Text>)
+  | took_back_plan(tests: List<NamedTest>)
 
 pub data Entry { at: Moment, author_id: Text, event: Event }

@@ -246,6 +246,12 @@ pub State is saved_state.Stored {
     )
     proved require kept_told
 
+    kept_plans_told = tx.keeps_rule(
+      "a plan stays as its entry tells, but for tests that the owner takes out",
+      history_rules.tells_of_each_plan(before, after),
+    )
+    proved require kept_plans_told
+
     kept_true = tx.keeps_rule(
       "an entry only tells of what happened",
       history_rules.tells_only_of_changes(before, after),
@@ -256,6 +262,10 @@ pub State is saved_state.Stored {
       proved require if lasting_permission.hides_no_yes(before) {
         lasting_permission.hides_no_yes(after)
           and lasting_permission.revives_no_yes(before, after, tx.user_id, tx.now)
+      }
+
+      proved require if lasting_permission.hides_no_yes(before) {
+        lasting_permission.revives_no_plan(before, after, tx.user_id, tx.now)
       }
     }
   }

@@ -1,7 +1,7 @@
 // These tests break each rule in `State.rules` on purpose. The mutations never do, so nothing else
 // would notice if a rule were weakened or removed.
 import ./consent { Stance }
-import ./records { Description, Event, Progress, UnclearAttempt }
+import ./records { Description, Event, NamedTest, Progress, UnclearAttempt }
 import ./reference { Outcome, Terms }
 
 const now = Moment.epoch() + 1_000h
@@ -285,7 +285,8 @@ test "a plan is as the history says, and its permissions have its conditions" {
     == untold
   orders: List<List<Text>> = [["scratch", "streak"], ["scratch"]]
   for order in orders {
-    expect broken_by("ann", with_plan(), db => set_order(edit db, order)) == untold
+    expect broken_by("ann", with_plan(), db => set_order(edit db, order))
+      == "a plan stays as its entry tells, but for tests that the owner takes out"
   }
 
   expect "an entry only tells of what happened" == broken_by("ann", with_plan(), db => {
@@ -624,11 +625,11 @@ test "an entry only tells of what happened" {
   event = each(
     Event.registered,
     :asked("scratch"),
-    :asked_together(["scratch"]),
+    :asked_together([NamedTest { id: "scratch", name: "scratch" }]),
     :allowed(Terms { name: "scratch", mark: "A line" }),
     :allowed_plan([Terms { name: "scratch", mark: "A line" }], 1),
     :refused("scratch"),
-    :took_back_plan(["scratch"]),
+    :took_back_plan([NamedTest { id: "scratch", name: "scratch" }]),
     :started("scratch"),
     :entered("magnet", "Yes"),
     :corrected("magnet", "No", "Yes"),

@@ -2,6 +2,7 @@
 import server/backend { User }
 import ./access { Visible }
 import ./consent
+import ./evidence
 import ./examination
 import ./figures
 import ./reference { Test }
@@ -42,6 +43,8 @@ fn free_tests(db: State, specimen_id: Str) -> List<Test> {
 
 // It's harmless, has no attempt yet, and isn't retired, refused or waiting for an answer.
 pub fn is_free(db: State, specimen_id: Str, test: Test) -> Bool {
+  claim result == evidence.is_free(db, specimen_id, test)
+
   key: (Text, Text) = (specimen_id, test.id)
   not (test.is_retired or db.trials.has(key) or consent.is_needed(db.consents.get(key), test))
 }

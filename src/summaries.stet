@@ -83,6 +83,9 @@ fn stage(
   now: Moment,
   is_locked_out: fn(Str) -> Bool,
 ) -> Stage {
+  proved require identical(minerals, evidence.saved_minerals(db))
+  proved require identical(tests, evidence.saved_tests(db))
+
   if db.withdrawals.has(specimen.id) { return :withdrawn }
   if db.reports.has(specimen.id) { return :reported }
 

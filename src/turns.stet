@@ -1,6 +1,7 @@
 // A planned test is only started if it's needed, and nothing else should come first.
 import server/backend { Now, User }
 import ./access { Visible }
+import ./evidence
 import ./examination
 import ./mineral_tests
 import ./narrowing
@@ -56,6 +57,8 @@ fn attempt_in(saved: Plan, db: State, specimen_id: Str, test: Test) -> Status? {
 
 // Where a test that has its plan's permission stands now.
 pub fn of(db: State, specimen: Visible, test_id: Str, now: Moment) -> Turn {
+  claim (result == :next) == evidence.is_turn(db, specimen.id, test_id, now)
+
   needed = needed_tests(db, specimen, db.minerals.all().values(), db.tests.all().values())
   among(needed, db, specimen, test_id, now)
 }
@@ -68,6 +71,9 @@ pub fn has_next(
   tests: [Test],
   now: Moment,
 ) -> Bool {
+  proved require identical(minerals, evidence.saved_minerals(db))
+  proved require identical(tests, evidence.saved_tests(db))
+
   needed = needed_tests(db, specimen, minerals, tests)
   needed.any(test => {
     plans.standing(db, specimen.id, test, now) is :planned(_)
@@ -76,6 +82,9 @@ pub fn has_next(
 }
 
 fn among(needed: [Test], db: State, specimen: Visible, test_id: Str, now: Moment) -> Turn {
+  proved require are_needed(db, specimen.id, needed)
+  claim (result == :next) == evidence.is_turn(db, specimen.id, test_id, now)
+
   if not needed.any(test => test.id == test_id) { return :not_needed }
   if examination.has_test_under_way(db, specimen) {
     return :after_result(name_under_way(db, specimen))
@@ -84,12 +93,13 @@ fn among(needed: [Test], db: State, specimen: Visible, test_id: Str, now: Moment
   free = needed.filter(test => suggestions.is_free(db, specimen.id, test))
   if not free.is_empty() { return :after_free(free.map(test => test.terms.name)) }
 
-  for earlier_id in db.plans.get(specimen.id)?.test_ids else [] {
-    if earlier_id == test_id { break }
-    earlier = needed.first_where(test => test.id == earlier_id) else continue
-    if plans.standing(db, specimen.id, earlier, now) is :planned(_) {
-      return :after_earlier(earlier.terms.name)
-    }
+  order: List<Text> = db.plans.get(specimen.id)?.test_ids else []
+  for earlier_id in order[..order.find(test_id) else order.size] {
+    earlier = needed.first_where(test => {
+      test.id == earlier_id and plans.standing(db, specimen.id, test, now) is :planned(_)
+    }) else continue
+
+    return :after_earlier(earlier.terms.name)
   }
 
   :next
@@ -97,8 +107,37 @@ fn among(needed: [Test], db: State, specimen: Visible, test_id: Str, now: Moment
 
 // The tests that have a result which would rule out some of the candidates and keep others.
 fn needed_tests(db: State, specimen: Visible, minerals: [Mineral], tests: [Test]) -> List<Test> {
+  proved require identical(minerals, evidence.saved_minerals(db))
+  proved require identical(tests, evidence.saved_tests(db))
+  claim are_needed(db, specimen.id, result)
+
   possible = narrowing.positions_of_candidates(minerals, examination.findings(db, specimen))
-  tests.filter(test => narrowing.tells_apart(test, minerals, possible))
+  prove every at, mineral in minerals {
+    possible.has(at) == evidence.is_possible(db, specimen.id, mineral)
+  }
+
+  var needed = List<Test>()
+  for done, test in tests {
+    invariant every it in needed { tests.has(it) and evidence.is_needed(db, specimen.id, it) }
+    invariant every i in 0..done {
+      if evidence.is_needed(db, specimen.id, tests[i]) { needed.has(tests[i]) }
+    }
+
+    is_needed = narrowing.tells_apart(test, minerals, possible)
+    prove is_needed == evidence.is_needed(db, specimen.id, test)
+    if is_needed { needed.push(test) }
+  }
+
+  needed
+}
+
+spec fn are_needed(db: State, specimen_id: Str, needed: [Test]) -> Bool {
+  (every test in needed {
+    evidence.saved_tests(db).has(test) and evidence.is_needed(db, specimen_id, test)
+  })
+    and every test in evidence.saved_tests(db) {
+      if evidence.is_needed(db, specimen_id, test) { needed.has(test) }
+    }
 }
 
 fn name_under_way(db: State, specimen: Visible) -> Text {
