@@ -10,8 +10,9 @@ import ./reference { Mineral, Test }
 // tests of six results could give, on 300 candidates, takes 680 million steps and about 0.7 s.
 const steps_allowed = 1_400_000_000
 
-// There are about 100,000 plans of this many tests, and all are listed at once.
+// Forty options make about 100,000 plans. These keep the list of them within a request's memory.
 const max_options = 40
+const max_tests = 100
 
 // The candidates that each of a test's results would keep.
 type Column = List<Group>
@@ -28,6 +29,7 @@ type Search { possible: [Mineral], tests: [Test], everyone: Group, columns: List
 pub fn figure(possible: [Mineral], tests: [Test]) -> Int? {
   claim if result is some(most) { most == worst_of_all(possible, tests) }
 
+  if tests.size > max_tests { return none }
   var steps_left = steps_allowed
   search = Search(possible, tests)
   all: List<Size> = List.filled_by(tests.size, at => at)
@@ -35,7 +37,7 @@ pub fn figure(possible: [Mineral], tests: [Test]) -> Int? {
   {
     floor = search.first_try(all, edit steps_left)
     search.most_left(search.everyone, all, floor, Int.max_value(), edit steps_left)
-  } catch _ {
+  } catch TooLarge(_) {
     none
   }
 }
@@ -48,10 +50,10 @@ pub data BestPlan { tests: List<Test>, figure: Int }
 pub fn best_plan(possible: [Mineral], free: [Test], options: [Test]) -> BestPlan? {
   claim if result is some(plan) { plan.figure == worst_of_all(possible, free + plan.tests) }
 
-  if options.size > max_options { return none }
+  if options.size > max_options or free.size + options.size > max_tests { return none }
   plans = plans_in_order(free.size, options.size)
   tests = free + options
-  (best, lowest) = Search(possible, tests).lowest(plans) catch _ { return none }
+  (best, lowest) = Search(possible, tests).lowest(plans) catch TooLarge(_) { return none }
   chosen = plans[best].map(at => tests[at])
   prove identical(chosen, free + chosen[free.size..])
   BestPlan { tests: chosen[free.size..], figure: lowest }
@@ -177,8 +179,8 @@ fn Search.most_left(
   enough: Int,
   edit steps_left: Int,
 ) -> Int {
-  max_depth 500
   proved require groups.is_of(group, @possible), every at in chosen { at < @tests.size }, floor >= 0
+  claim terminates
   claim if succeeds { floor <= result <= max(floor, @worst(group, chosen)) }
   claim if succeeds { result >= enough or result >= @worst(group, chosen) }
 

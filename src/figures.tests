@@ -92,10 +92,11 @@ test "a plan has no more than four tests, however much a fifth would help" {
   expect best_plan(minerals_with(rows), [], tests) == BestPlan { tests: tests[..4], figure: 2 }
 }
 
-test "there's no suggestion among more than 40 tests, and no figure for more than 500" {
-  tests = List.filled_by(501, number => test_with(number, 2))
-  possible = minerals_with([List.filled(500, [0].list()) + [[0]], List.filled(500, []) + [[1]]])
-  expect best_plan(possible, [], tests[..40]) == BestPlan { tests: [], figure: 2 }
+test "there's no suggestion among more than 40 tests, and no figure for more than 100" {
+  tests = List.filled_by(101, number => test_with(number, 2))
+  possible = minerals_with([List.filled(100, [0].list()) + [[0]], List.filled(100, []) + [[1]]])
+  expect best_plan(possible, tests[40..100], tests[..40]) == BestPlan { tests: [], figure: 2 }
+  expect best_plan(possible, tests[40..], tests[..40]) is none
   expect best_plan(possible, [], tests[..41]) is none
   expect figure(possible, tests[1..]) == 1 and figure(possible, tests) is none
 }

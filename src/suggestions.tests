@@ -128,5 +128,16 @@ test "a table that's too large gets no figure, and the rest of the page works" w
       == ["There's no figure to suggest a plan by, since our table is too large.", "2 of 5"]
     for label in ["Allow Acid", "Allow this test"] { home.click(label) }
     expect home.texts(css(".prospect .badge")) == ["Allowed"]
+
+    // A hundred tests are the most that any figure is worked out for.
+    for number in 39..137 {
+      _ = museum.curator.send(Server.mineral_tests.add(details("{number}", none, ["Yes", "No"])))
+    }
+
+    home.reload()
+    for label in ["Make your own plan…", "Add Streak"] { home.click(label) }
+    expect home.texts(css("dialog .figure strong")) == ["2 of 5", "No figure"]
+    home.click("Allow this plan")
+    expect home.texts(css(".plan strong, .turn")) == ["Streak", "Waiting for Luster, Magnet"]
   })
 }

@@ -26,6 +26,13 @@ def allow_acid():
     return prospect["slot"]
 
 
+def plan_acid():
+    specimen_id = owner.call("specimens/register", description={"name": "Cube"})
+    slot = acid_on(specimen_id)["slot"]
+    owner.call("plans/allow", seen=owner.call("plans/propose", id=specimen_id, test_ids=[slot["test_id"]]))
+    return slot
+
+
 def add_large_specimen(_):
     return status_of(curator, "specimens/register", description={"name": "Filler", "notes": "💎" * 2000})
 
@@ -49,6 +56,7 @@ with running(STET_MEMORY="128M"):
     curator, owner = admin(), joined("ann")
     curator.call("sample_table/load")
     kept, slots = allow_acid(), {route: allow_acid() for route in WAYS_TO_SAY_NO}
+    planned = plan_acid()
     fill_server(kept["specimen_id"])
 
     # For each way, the status of the owner's no and then of the curator's start.
@@ -60,6 +68,9 @@ with running(STET_MEMORY="128M"):
         for route, slot in slots.items()
     }
     assert statuses == {route: (200, 400) for route in WAYS_TO_SAY_NO}, statuses
+
+    assert status_of(owner, "plans/take_back", id=planned["specimen_id"], shown_ids=[]) == 200
+    assert acid_on(planned["specimen_id"])["standing"] == "refused"
 
     # The server is still full for any other change by an owner, and still lets a curator start.
     assert status_of(owner, "history/send_message", id=kept["specimen_id"], text="Any news?") == 507

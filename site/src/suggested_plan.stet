@@ -8,6 +8,7 @@ import ./untried { Viewer }
 
 pub view SuggestedPlan(specimen_id: Str, untried: [Prospect], viewer: Viewer) {
   var suggestion: Suggestion? = none
+  var has_failed = false
   var first_choices: List<Choice>? = none  // This is there while the dialog is open.
 
   // This can take a second or two, so it doesn't hold up the screen or follow every save. Whatever
@@ -17,7 +18,8 @@ pub view SuggestedPlan(specimen_id: Str, untried: [Prospect], viewer: Viewer) {
 
     loop {
       @suggestion = await Server.suggestions.of(specimen_id) catch _ { none }
-      if @suggestion is not none { return }
+      @has_failed = @suggestion is none
+      if not @has_failed { return }
       await sleep(30s)
     }
   }
@@ -35,6 +37,8 @@ pub view SuggestedPlan(specimen_id: Str, untried: [Prospect], viewer: Viewer) {
         }
       </p>
       <PlanFigures figures={shown.figures} has_plan={not shown.tests.is_empty()}/>
+    } else if @has_failed {
+      <p class="muted">"There's no figure just now. We'll try again shortly."</p>
     } else {
       <p class="muted">"Working it out…"</p>
     }
