@@ -141,3 +141,18 @@ test "a table that's too large gets no figure, and the rest of the page works" w
     expect home.texts(css(".plan strong, .turn")) == ["Streak", "Waiting for Luster, Magnet"]
   })
 }
+
+test "the figure follows a correction when no test is left to try" with test_tabs {
+  play(() => {
+    (museum, ann) = (small_museum(), joined("ann"))
+    cube = registered(ann, "Cube")
+    for test_id in [museum.magnet, museum.streak, museum.acid] {
+      museum.curator.send(Server.mineral_tests.set_retired(test_id, true))
+    }
+
+    museum.observe(cube, [("Luster", "Metallic")])
+    home = ann.open_tab("/specimens/{cube}")
+    museum.observe(cube, [("Luster", "Glassy")])
+    expect becomes_true(15s, () => home.texts(css(".figure strong")) == ["2 of 2"])
+  })
+}

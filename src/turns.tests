@@ -176,3 +176,15 @@ test "an owner who takes a plan back is told of a test that had been started" wi
     expect visit.standing("Cleavage") == :refused
   })
 }
+
+test "striking out doesn't say that a new permission is needed if the plan has one" with test_tabs {
+  play(() => {
+    visit = at_streak()
+    visit.start("Streak")
+    visit.museum.enter(visit.id, visit.museum.streak, none)
+    visit.allow(["Streak"])
+    bench = visit.page(visit.museum.curator)
+    for label in ["Change: Streak", "It wasn't carried out"] { bench.click(label) }
+    expect bench.is_visible("This removes its latest result, “No clear result”.")
+  })
+}

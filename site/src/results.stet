@@ -23,7 +23,9 @@ pub view Results(exam: Examination, untried: [Prospect], may_change: Bool) {
             standing = untried.first_where(it => it.slot.test_id == step.slot.test_id)?.standing
             <ResultMenu
               slot={step.slot}
-              lacks_permission={step.needs_permission and standing is not some(:allowed(_))}
+              lacks_permission={
+                step.needs_permission and standing is not some(:allowed(_) | :planned(_))
+              }
               verb="Change"
               class="small link"
             />

@@ -54,7 +54,12 @@ view SpecimenScreen(id: Text) at "/specimens/{id}" in Shell {
         <CurrentPlan specimen_id={id} plan={plan} untried={@untried} viewer={@viewer}/>
       }
       if @is_open {
-        <SuggestedPlan specimen_id={id} untried={@untried} viewer={@viewer}/>
+        <SuggestedPlan
+          specimen_id={id}
+          untried={@untried}
+          possible={@exam.candidates.size}
+          viewer={@viewer}
+        />
       }
       <Untried untried={@untried} viewer={@viewer}/>
     </div>

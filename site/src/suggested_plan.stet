@@ -6,15 +6,15 @@ import ./plan_dialog { Choice, PlanDialog }
 import ./plan_figures { PlanFigures }
 import ./untried { Viewer }
 
-pub view SuggestedPlan(specimen_id: Str, untried: [Prospect], viewer: Viewer) {
+pub view SuggestedPlan(specimen_id: Str, untried: [Prospect], possible: Int, viewer: Viewer) {
   var suggestion: Suggestion? = none
   var has_failed = false
   var first_choices: List<Choice>? = none  // This is there while the dialog is open.
 
   // This can take a second or two, so it doesn't hold up the screen or follow every save. Whatever
-  // could change it also changes `untried`.
+  // could change it also changes one of these.
   task work_out {
-    restart on untried
+    restart on untried, possible
 
     loop {
       @suggestion = await Server.suggestions.of(specimen_id) catch _ { none }

@@ -37,7 +37,7 @@ pub view TestEditor(saved: Test?, on.close) {
       if saved?.terms.mark is not none {
         <p class="alert warning">
           if @draft.damage.is_on() {
-            "If you change any of the above, owners who have allowed this test will have to allow it again."
+            "If you change any of the above, owners who have allowed this test will have to allow it again, with the rest of any plan that it's in."
           } else {
             "This test will no longer need permission, except from owners who have refused it or have yet to answer a request."
           }
