@@ -1,6 +1,6 @@
 # May We Scratch It
 
-A museum's portal for identifying minerals. An owner registers a specimen, and watches the candidates narrow as a curator enters results. For each untried test they see how many minerals could be left at worst, and they allow or refuse the ones that leave a mark. The curator ends with a report. NOTES.md has the rules.
+A museum's portal for identifying minerals. An owner registers a specimen, and watches the candidates narrow as a curator enters results. For each untried test they see how many minerals could be left at worst, and they allow or refuse the ones that leave a mark. They can also allow a plan of up to four, whose marks are made in their order and only if they're needed. The curator ends with a report. NOTES.md has the rules.
 
 ## Starting it
 It's written in Stet. Its tests and `stet run --watch` need Node 22.15 or later, and the scripts in test/ need Chromium and Python 3.
@@ -27,6 +27,11 @@ Permission (src/rules.stet), where a test leaves a mark if the saved table says 
 - Rewording a test, retiring it, entering its result, withdrawing the specimen and reporting on it each end a permission.
 - Only the owner allows, refuses, edits or withdraws, and nobody else can lift a refusal. Only curators ask for permission, or change the table, the results and the reports.
 
+Plans (src/plan_rules.stet), whose permissions also follow all of the above:
+- A test that's allowed by a plan is only started if it's needed and no free test is, no test is under way on the specimen, and no earlier test of the plan is needed and still has its permission.
+- It isn't started once it has left the plan, or if any test that still has the plan's permission has been reworded or retired.
+- Only the owner makes or changes a plan, though other changes can end one.
+
 Attempts (src/rules.stet):
 - Striking out takes away a test's latest attempt and no other. The one before comes back as it was when the test was tried again, and the owner's answer stays as it is.
 - No other change loses an attempt, or alters any but the latest.
@@ -37,11 +42,20 @@ Reports (src/report_rules.stet):
 
 The history (src/history_rules.stet):
 - Each registration, request, answer, start, result, correction, striking out, report, withdrawal and reopening adds an entry that says what happened, with the test's name, the terms agreed to, the result or the report. Every entry but a message tells of such a change, and a new attempt is never told as a correction.
+- A plan's entry has its order, its terms and the figure that's saved with it, and each of those tests gets a permission with the plan's conditions. The plan then stays as told, but for tests that the owner answers again, until it's replaced or taken away.
 - An entry has the time of its change, and names the owner or the curator who made it. No entry is ever changed or removed. Turning entries into sentences is only tested.
 
-Two more are proved and not checked as it runs (src/lasting_permission.stet). They hold from an empty museum, or from any data of which the first is true:
+Three more are proved and not checked as it runs (src/lasting_permission.stet). They hold from an empty museum, or from any data of which the first is true:
 - A yes that could be used is always for a test that its owner is still offered. That their page has a button to take it back, and that the server saves their no, are only tested.
 - A yes that has ended in one of the ways above never comes back, unless the owner gives a new one.
+- Nor does a yes that has ended with its plan.
+
+### For a plan's figure
+These hold for any candidates and tests (src/figures.stet and src/combinations.stet):
+- If a figure is given, for a plan or for the suggestion, it's exactly the most that any combination of those tests' results would leave.
+- Once each of those tests has given a clear result or isn't needed, no more candidates are left than the figure, as long as the table is the same and only has results that their tests list.
+
+That the server gives the search the right candidates and tests, that the suggestion is the best plan, and that there's a figure at all are only tested.
 
 ### For what an owner is sent
 These hold of the server's replies, for any saved table and results (src/evidence.stet, and the claims in examination.stet, prospects.stet and summaries.stet):
@@ -54,7 +68,7 @@ Which minerals are named under each result, the count after each step, the notes
 ### For privacy
 - A specimen's description, photo, history and report can only be opened for its owner or a curator (src/access.stet), or by the rules above. Its results, answers and withdrawal have no such lock.
 - A member's list has only their own specimens.
-- A member who names someone else's specimen gets just the refusal that they'd get for one that doesn't exist (src/privacy.stet). That covers the eleven calls that are listed there, and not uploading or fetching a photo.
+- A member who names someone else's specimen gets just the refusal that they'd get for one that doesn't exist (src/privacy.stet). That covers the sixteen calls that are listed there, and not uploading or fetching a photo.
 
 That no other reply depends on someone else's specimen is only tested.
 
@@ -64,6 +78,8 @@ Before each change is saved, and on all the rows when a new release starts, the 
 ## What's only tested
 Everything else, including all of the page, the mail, the daily limit, and that names are unique.
 - **That a valid change is accepted.** Drawn runs of 200 moves compare the server with a model of the permission rules, through time, rewording, retirement, withdrawals, reports, corrections and striking out (src/permission_model.tests). They also check that a yes from before a no is never taken, and three shorter runs check the owner's buttons.
+- **That a plan's next test can be started,** and what refusing, replacing, taking back and revising do to a plan. Drawn runs of 300 moves compare the server's starts, the plan that it sends and "Test allowed" with a model, and drawn plans are followed to their figures (src/plan_model.tests).
+- **That a plan is only allowed as the owner saw it** (src/plans.tests), and that the suggestion and its ties agree with trying every plan (src/figures.tests).
 - **That striking out and Reopen only act on what the curator saw,** and that striking out asks first (src/trials.tests and src/closing.tests).
 - **That a damaging test isn't saved as harmless by accident,** with drawn edits in its form (src/mineral_tests.tests).
 - **That an owner can end a permission when the server's memory is full** (test/full_museum.py). They have to be signed in already, since a server that's fuller still refuses sign-ins.
@@ -75,15 +91,22 @@ Everything else, including all of the page, the mail, the daily limit, and that 
 
 The app can't know what happens at the bench. It relies on the curator to press Start before she touches the specimen, and not to pass off a second attempt as a correction.
 
+## How large a table gets a figure
+The combinations of results multiply with each test, so the search stops after a fixed amount of work. The page then says that there's no figure, and the rest of it works as usual. These times are from one 8-core machine (test/large_table.py).
+- With 300 candidates, six free tests and six others, of six results each, every plan gets its figure. The suggestion takes 0.01 s if a tenth of the cells are blank and the rest have one or two results. Tables that are mostly blank, or whose cells have most of the results, are slower. The slowest of about 200 that we tried took 1.3 s, and all had a suggestion.
+- The limit is 1.4 billion steps for each search, or about 2 s. A step is roughly one result tried on 64 candidates. With 300 candidates and six results, ten free tests still fit if the table tells minerals apart well, and don't if half of it is blank. Each attempt at a free test makes the search smaller.
+- There's no suggestion if more than 40 tests that leave a mark could be tried, and no figure for more than 100 tests in all.
+- Allowing a plan works its figures out again, and other saves wait for that. So on a table near the limit they can wait for a few seconds.
+
 ## How many specimens the bench takes
 The bench fetches a short line for every specimen, and searches, sorts and counts them in the browser. Notes, messages and remarks aren't sent, and long ones don't slow it. These figures are from one 8-core machine with the sample table, and leave out the network.
 - With 30,000 specimens that have short names and the longest notes, it fetches 7 MB before compression, and opens in half a second. A server with 1 GB can serve them.
 - It still grows with the number of specimens, and stops loading once the list needs more than a request's 256 MiB. If every specimen and owner has the longest name, in emoji, that's between 70,000 and 80,000 specimens. With short names, the server still listed 450,000, in a second.
-- Each specimen that has a result is compared with every mineral, so a much larger table is slower, and a request may take 10 seconds of processor time.
+- Each specimen that has a result is compared with every mineral, so a much larger table is slower, and a request may take 10 seconds of processor time. So is each that has a plan with permissions left. With 300 minerals and 30,000 such plans, the list takes 3.4 s.
 - All rows are in the server's memory, which has to hold about 8 KB for each of the longest notes. Nothing is deleted, so someone with enough accounts can still fill that, or stop the bench.
 
 ## Where things are
-- src/ is the server. Begin with reference.stet, records.stet and consent.stet for the data, and state.stet for its rules. routes.stet lists the files that the page calls.
+- src/ is the server. Begin with reference.stet, records.stet and consent.stet for the data, and state.stet for its rules. plans.stet, turns.stet and suggestions.stet have the plans. routes.stet lists the files that the page calls.
 - site/ is the page, which starts in site/src/app.stet. It uses Stet's look, data_table, sortable, zoomable, uploads, icons, dialog, menus, tabs and toasts.
 - We left out data_table's grid and combobox's MultiSelect for editing minerals, since a cell holds several of a few results, and checkboxes show them all at once. We left out tooltips, since what an owner needs for a decision should be in plain sight on a phone.
 

@@ -200,6 +200,7 @@ fn Search.most_left(
     most = if chosen.size == 1 {
       left
     } else {
+      // allow(deep-input): each call has one test fewer, and there are at most `max_tests`
       @most_left(@kept(group, at, outcome), chosen[1..], most, enough, edit steps_left)
     }
 
