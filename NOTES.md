@@ -63,7 +63,7 @@ A plan is one to four tests that leave a mark, in the owner's order. The free te
 - The lists say "Test allowed" only if a test can be started now, and so not while the owner's account is disabled.
 - A specimen's page has the results and the plan before the tests, and a link to the messages. A test that's asked about comes first in its group.
 - An owner who has been asked about a test, or has answered, can still refuse it after it's called harmless. Allowing a harmless test just lifts a refusal or answers a request, with no limit of time or attempts.
-- Anyone may join, and each member may add 1,000 history entries a day. Registering, writing, allowing a test or a plan, resubmitting and repeating a refusal count toward that. Their day is the 24 hours from the first of those. A new refusal, taking a plan back and a withdrawal are always taken, and curators have no limit.
+- Anyone may join, and each member may add 1,000 history entries a day. Registering, writing, allowing a test or a plan, resubmitting and repeating a refusal count toward that. Their day is the 24 hours from the first of those. A new refusal, even of a whole plan, and a withdrawal are always taken, and curators have no limit.
 - The owner and the curators can write messages in a specimen's history. There are no notes that the owner can't see.
 - A report or a withdrawal also ends any requests, and reopening doesn't bring them back. A test that was already under way at a withdrawal still gets its result.
 - A specimen can have one photo of up to 10 MB, and an owner 500 photos or 500 MB in all. A photo is kept as it came. Before an owner chooses one, the page says that curators can read anything that's saved in it, including where it was taken.

@@ -59,7 +59,7 @@ That the server gives the search the right candidates and tests, that the sugges
 
 ### For what an owner is sent
 These hold of the server's replies, for any saved table and results (src/evidence.stet, and the claims in examination.stet, prospects.stet and summaries.stet):
-- The candidates named are exactly the minerals that none of this specimen's clear results contradicts, and the rest are named as ruled out. A blank contradicts nothing, and a retired test's result still counts. The first screen's count is the number of those candidates.
+- The candidates named are exactly the minerals that none of this specimen's clear results contradicts, and the rest are named as ruled out. A blank contradicts nothing, and a retired test's result still counts. The first screen's count is the number of those candidates. That's proved of `summaries.of`, whose result the query only passes on.
 - Each test that could still be tried is listed, and no other. "At worst" is exactly the most that any of its listed results would leave, and each result has the right number of minerals under it.
 - An owner is never refused their own specimen's candidates or forecasts.
 
@@ -94,7 +94,7 @@ The app can't know what happens at the bench. It relies on the curator to press 
 ## How large a table gets a figure
 The combinations of results multiply with each test, so the search stops after a fixed amount of work. The page then says that there's no figure, and the rest of it works as usual. These times are from one 8-core machine (test/large_table.py).
 - With 300 candidates, six free tests and six others, of six results each, every plan gets its figure. The suggestion takes 0.01 s if a tenth of the cells are blank and the rest have one or two results. Tables that are mostly blank, or whose cells have most of the results, are slower. The slowest of about 200 that we tried took 1.3 s, and all had a suggestion.
-- The limit is 1.4 billion steps for each search, or about 2 s. A step is roughly one result tried on 64 candidates. With 300 candidates and six results, ten free tests still fit if the table tells minerals apart well, and don't if half of it is blank. Each attempt at a free test makes the search smaller.
+- The limit is 1.4 billion steps for each search, or about 2 s. A step is roughly one result tried on 64 candidates. With 300 candidates and six results, 20 free tests still fit in a table like the first, but only about ten if half of it is blank. Each attempt at a free test makes the search smaller.
 - There's no suggestion if more than 40 tests that leave a mark could be tried, and no figure for more than 100 tests in all.
 - Allowing a plan works its figures out again, and other saves wait for that. So on a table near the limit they can wait for a few seconds.
 
