@@ -84,7 +84,7 @@ Everything else, including all of the page, the mail, the daily limit, and that 
 - **That a damaging test isn't saved as harmless by accident,** with drawn edits in its form (src/mineral_tests.tests).
 - **That an owner can end a permission when the server's memory is full** (test/full_museum.py). They have to be signed in already, since a server that's fuller still refuses sign-ins.
 - **The narrowing in the replies** is compared with a plain model on drawn tables (src/evidence.tests). The reasons for ruling out have fixed examples.
-- **Secrets between owners.** Scenes are played in two worlds, which differ in whether another's specimen exists, or in its yes and result, refusal, messages, photo, withdrawal or report (src/access.tests). How long a reply takes isn't compared, and the first upload that a server ever gets takes a little longer.
+- **Secrets between owners.** Scenes are played in two worlds, which differ in whether another's specimen exists, or in its yes and result, refusal, plan, messages, photo, withdrawal or report (src/access.tests). How long a reply takes isn't compared, and the first upload that a server ever gets takes a little longer.
 - **Generated requests** look for a broken rule or a crash. They don't get as far as loading the sample table, withdrawing an invitation or resetting a password, which have scenes.
 - **That the bench loads with 30,000 specimens** that have the longest notes (test/crowded_bench.py).
 - **Several people at once,** with stale screens, races, lost replies and restarts. What's typed in a form has to outlast their changes (src/typing.tests).

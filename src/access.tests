@@ -67,7 +67,7 @@ test "nobody else can tell what an owner has allowed, or what their specimen gav
   })
 }
 
-type Secret = specimen | refusal | message | photo | withdrawal | report
+type Secret = specimen | refusal | plan | message | photo | withdrawal | report
 
 test "nobody else can tell that a specimen exists, or what's been done with it" with scenarios {
   set_time_limit(10m)
@@ -85,6 +85,7 @@ test "nobody else can tell that a specimen exists, or what's been done with it" 
     _ = worlds.secretly(owner: ann, outsiders: [copy bo, anonymous()], () => match secret {
       :specimen => ann.post_call(Server.specimens.register(Description { name: "Nugget" }))
       :refusal => ann.post_call(Server.permissions.refuse(cube, museum.acid))
+      :plan => ann.post_call(Server.plans.allow(Seen.of(museum.proposal(ann, cube, ["Acid"]))))
       :message => {
         museum.curator.send(Server.history.send_message(cube, "It may be gold."))
         ann.post_call(Server.history.send_message(cube, "Keep that quiet."))
@@ -126,6 +127,7 @@ fn set_up_users(name: Str) -> Customer {
   ((clerk, _), (leaver, leaver_id)) =
     (invited("clerk-{name}", :curator), invited("left-{name}", :curator))
   bring_in_specimen(user, admin, name)
+  bring_in_planned_specimen(user, admin, name)
   Customer {
     people: [user],
     staff: [copy admin, copy clerk],  // They may see every user's data.
@@ -153,6 +155,13 @@ fn bring_in_specimen(owner: TestClient, curator: TestClient, name: Str) {
   owner.send(Server.photos.set(id, tiny_photo()))
   agree(owner, id, acid)
   curator.send(Server.trials.start(Seen.of(prospect(curator, id, acid).slot)))
+}
+
+fn bring_in_planned_specimen(owner: TestClient, curator: TestClient, name: Str) {
+  test_ids = curator.send(Server.mineral_tests.list())[2..4].map(test => copy test.id)
+  id = registered(owner, "{name}'s slab")
+  curator.send(Server.permissions.ask_together(id, test_ids))
+  owner.send(Server.plans.allow(Seen.of(owner.send(Server.plans.propose(id, test_ids)))))
 }
 
 // The search seldom makes up a working `Seen` or `Edit`, so this sends each route one to replay.
