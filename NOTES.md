@@ -1,7 +1,7 @@
 # Notes
 
 ## Open questions
-There are none.
+- **Is it right that a blank wins in a merge?** The ticket doesn't say what a blank and a filled cell become. We leave the merged cell blank. Keeping the other row's results would rule out specimens that the blank row still fitted, and a blank must never do that. The curator is shown which cells that empties before she confirms, and can fill them in afterward.
 
 ## Rules that always hold
 ### Who may see and do what
@@ -37,6 +37,12 @@ A plan is one to four tests that leave a mark, in the owner's order. The free te
 - Whichever of its results a test gives, no more minerals are left than the "at worst" figure said, and one of its results leaves just that many. The figure doesn't allow for an attempt that gives no clear result.
 - The table and the specimens only have results that their test lists.
 
+### Merging
+- Only a curator merges two minerals, and never one into itself. There's no undo.
+- A merge happens whole or not at all, and only to the two rows as she saw them. If either is different or has been removed, nothing is merged, and she's told why.
+- A merged cell has each result of either row once, for retired tests too. It's blank if either row's was. So a specimen that could be either mineral can still be the merged one.
+- Every other mineral, and every report that has been written, stays as it was. No mail is sent, and no history gets an entry.
+
 ### The record
 - Every request, answer, start, result, correction, report, withdrawal and reopening goes in the specimen's history, which is never rewritten. An entry says what really happened, who did it and when.
 - Striking out takes away a test's latest attempt and no other, and never brings back a permission. The attempt before it comes back exactly as it stood, unless an earlier release overwrote it.
@@ -47,6 +53,8 @@ A plan is one to four tests that leave a mark, in the owner's order. The free te
 - One curator alone may call a test harmless, and nobody is told. It then needs no permission, except from owners who have refused it or have a request waiting. Both pages show such a request, and say that the museum now calls the test harmless.
 - Tests are retired and never deleted. A retired test isn't offered, but its results still count.
 - No two minerals, no two tests and no two results of one test have the same name.
+- "Merge into…" is in a mineral's form, and shows both rows and the merged one before the curator confirms. The mineral that she picks stays, with its caption and color. It keeps its name unless she types another, which may be that of the one that goes.
+- A merge uses the saved rows, and not what's unsaved in the form. An edit that has been undone again doesn't stop it.
 - A curator can correct a result, or strike out a test that wasn't really carried out. A test that gave no clear result can be tried again. A correction needs no permission, even after a refusal or a withdrawal or once the test is retired, and ends any that was given for a second attempt.
 - Striking out asks first, naming the test and the attempt, and says so if trying again would need a new permission. It's refused if that result has changed since the question was asked, even if it was changed back.
 - Striking out leaves a request or an unused permission for that test as it is.
@@ -55,6 +63,7 @@ A plan is one to four tests that leave a mark, in the owner's order. The free te
 - An owner can allow a test without being asked, and can take that back until the test is started. A yes only counts for the terms and figures that were on their screen, but a no counts even from a screen that's out of date. They can take a yes back, or withdraw a specimen that has one, even when the server is too full for their other changes.
 - A permission doesn't end when a later result makes its test less useful. Both people see the new figures. A planned test that isn't needed keeps its permission, since a correction or an edit to the table may make it needed.
 - Both pages suggest the plan with the lowest figure, leaving out refused tests. Ties go to the fewest tests, and then to those that come first on the Tests page, which also gives the order. If none beats the free tests alone, they say that no mark is sure to help.
+- If every suggested test has a current permission from the owner's plan, both pages say that the plan already allows the suggestion, and the owner isn't invited to allow it. The plan may have other tests too, or another order. A test that's allowed by itself doesn't count.
 - A curator can ask for the suggested tests together, with one mail. That passes over any that are already asked for or allowed, and is refused whole if the owner has refused one.
 - Where the table is too large to work out a figure, the page says that there's none. An owner can still allow a plan, and the history says that it had no figure.
 - A plan's figure counts on the results and the free tests of the time. It may not hold after a result is corrected or struck out, or a test is refused.
