@@ -1,12 +1,13 @@
 // The figures for the sample table are those that the museum gave when it asked for plans.
 import test_tabs { css }
 import server/scenarios { TestClient, becomes_true, checkpoint, wait }
-import ./account { joined }
+import ./account { joined, signed_in }
 import ./closing
 import ./main { play }
 import ./mineral_tests { details }
 import ./museum { Museum, agree, registered, sample_museum, small_museum, told }
 import ./permissions
+import ./plans { Visit }
 
 with scenarios
 
@@ -34,6 +35,42 @@ test "both pages show the suggestion, which leaves out a refused test" with test
 
     ann.send(Server.closing.withdraw(cube))
     expect becomes_true(15s, () => tabs[1].count(css(".suggestion")) == 0)
+  })
+}
+
+test "both pages say when the plan already allows the suggestion, in any order" with test_tabs {
+  play(() => {
+    visit = Visit()
+    (home, bench) = (visit.page(visit.ann), visit.page(visit.museum.curator))
+    said = css(".advice, .suggestion .status")
+    for label in ["Allow the suggestion…", "Allow this plan"] { home.click(label) }
+    for _ in 0..2 {
+      wait(15s)
+      expect home.texts(said) == ["Scratch, then Acid", "Your plan already allows this."]
+      expect bench.texts(said) == ["Scratch, then Acid", "The owner's plan already allows this."]
+      expect home.texts(css(".suggestion button")) == ["Make your own plan…"]
+      visit.allow(["Acid", "Streak", "Scratch"])
+    }
+  })
+}
+
+type Gap = left_out | allowed_alone | revised | expired
+
+test "an owner is still invited if her plan doesn't allow a suggested test now" with test_tabs {
+  gap = each(Gap.all)
+  play(() => {
+    visit = Visit()
+    visit.allow(["Scratch", "Acid", "Streak"])
+    match gap {
+      :left_out => visit.allow(["Scratch", "Streak"])
+      :allowed_alone => agree(visit.ann, visit.id, visit.museum.acid)
+      :revised => visit.museum.set_mark(visit.museum.streak, "A groove")
+      :expired => wait(721h)
+    }
+
+    home = visit.page(signed_in("ann"))
+    expect home.texts(css(".advice, .suggestion .status")) == ["Scratch, then Acid"]
+    expect home.is_visible("Allow the suggestion…")
   })
 }
 
@@ -87,6 +124,7 @@ test "both pages say when no mark is sure to help" with test_tabs {
     for viewer in [ann, museum.curator] {
       expect viewer.open_tab("/specimens/{cube}").texts(css(".advice, .figure strong"))
         == ["No mark is sure to help.", "2 of 2"]
+      expect viewer.open_tab("/specimens/{cube}").count(css(".suggestion .status")) == 0
     }
   })
 }

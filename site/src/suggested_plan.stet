@@ -10,6 +10,7 @@ pub view SuggestedPlan(specimen_id: Str, untried: [Prospect], possible: Int, vie
   var suggestion: Suggestion? = none
   var has_failed = false
   var first_choices: List<Choice>? = none  // This is there while the dialog is open.
+  live is_allowed = @suggestion is some(shown) and plan_allows(shown, untried)
 
   // This can take a second or two, so it doesn't hold up the screen or follow every save. Whatever
   // could change it also changes one of these.
@@ -37,6 +38,10 @@ pub view SuggestedPlan(specimen_id: Str, untried: [Prospect], possible: Int, vie
         }
       </p>
       <PlanFigures figures={shown.figures} has_plan={not shown.tests.is_empty()}/>
+      if @is_allowed {
+        whose = if viewer.is_owner { "Your" } else { "The owner's" }
+        <p class="status success">"{whose} plan already allows this."</p>
+      }
     } else if @has_failed {
       <p class="muted">"There's no figure just now. We'll try again shortly."</p>
     } else {
@@ -45,7 +50,7 @@ pub view SuggestedPlan(specimen_id: Str, untried: [Prospect], possible: Int, vie
     choices = (@suggestion?.tests else []).map(it => Choice { id: it.id, name: it.terms.name })
     test_ids = choices.map(choice => choice.id)
     <div class="row actions">
-      if viewer.is_owner and not choices.is_empty() {
+      if viewer.is_owner and not choices.is_empty() and not @is_allowed {
         <button on.click={@first_choices = choices}>"Allow the suggestion…"</button>
       }
       if viewer.is_owner and untried.any(it => it.slot.terms.mark is not none) {
@@ -67,6 +72,11 @@ pub view SuggestedPlan(specimen_id: Str, untried: [Prospect], possible: Int, vie
       />
     }
   </section>
+}
+
+fn plan_allows(suggestion: Suggestion, untried: [Prospect]) -> Bool {
+  planned_ids = untried.filter(it => it.standing is :planned(_)).map(it => copy it.slot.test_id)
+  not suggestion.tests.is_empty() and suggestion.tests.all(test => planned_ids.has(test.id))
 }
 
 fn may_ask(prospect: Prospect) -> Bool {
