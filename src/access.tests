@@ -7,6 +7,7 @@ import ./account { joined, signed_in }
 import ./closing
 import ./history
 import ./main { play }
+import ./merging
 import ./mineral_tests { details }
 import ./minerals { ListedMineral, MineralDetails }
 import ./museum { Museum, agree, prospect, registered, shortlist, shown_report, small_museum }
@@ -135,6 +136,7 @@ fn set_up_users(name: Str) -> Customer {
       "/_calls/people/*",
       "/_calls/closing/report",
       "/_calls/closing/reopen",
+      "/_calls/merging/*",
       "/_calls/permissions/ask",
       "/_calls/permissions/ask_together",
       "/_calls/sample_table/*",
@@ -218,6 +220,10 @@ fn edit_table(museum: Museum, name: Str) {
   added = MineralDetails { ..first.details, name: "{name}ite" }
   id = curator.send(Server.minerals.add(added))
   curator.send(Server.minerals.remove(Seen.of(ListedMineral { id, details: added })))
+
+  twin_id = curator.send(Server.minerals.add(added))
+  merge = curator.send(Server.merging.preview(twin_id, first.id))
+  curator.send(Server.merging.merge(Seen.of(merge), none))
 }
 
 fn edit_people(admin: TestClient, name: Str) {

@@ -47,7 +47,7 @@ pub fn by_name(db: State) -> List<Mineral> {
   db.minerals.all().values().sorted_by(mineral => unicode.name_key(mineral.name))
 }
 
-fn listed(db: State, mineral: Mineral) -> ListedMineral {
+pub fn listed(db: State, mineral: Mineral) -> ListedMineral {
   Mineral { id, name, caption, color, .. } = mineral
   cells = db.tests.all().keys().map(test_id => {
     Cell { test_id, outcome_ids: mineral.cells.get(test_id) else [] }
@@ -58,11 +58,7 @@ fn listed(db: State, mineral: Mineral) -> ListedMineral {
 
 fn checked_mineral(db: State, id: Str, details: MineralDetails) -> Mineral {
   MineralDetails { name, caption, color, .. } = details
-  name_key = unicode.name_key(name)
-  if db.minerals.all().values().any(it => it.id != id and unicode.name_key(it.name) == name_key) {
-    fail calls.invalid("That mineral is already in the table.")
-  }
-
+  check_name(db, name, own_ids: [id])
   filled = details.cells.filter(cell => not cell.outcome_ids.is_empty())
   cells = Map.of(filled, cell => (cell.test_id, cell.outcome_ids))
   mineral = Mineral { id, name, caption, color, cells }
@@ -71,4 +67,13 @@ fn checked_mineral(db: State, id: Str, details: MineralDetails) -> Mineral {
   }
 
   mineral
+}
+
+// Only the minerals that have `own_ids` may have this name already.
+pub fn check_name(db: State, name: Str, own_ids: [Text]) {
+  name_key = unicode.name_key(name)
+  saved = db.minerals.all().values()
+  if saved.any(it => not own_ids.has(it.id) and unicode.name_key(it.name) == name_key) {
+    fail calls.invalid("That mineral is already in the table.")
+  }
 }

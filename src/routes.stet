@@ -7,6 +7,7 @@ import ./account_mail
 import ./closing
 import ./examination
 import ./history
+import ./merging
 import ./mineral_tests
 import ./minerals
 import ./owner_mail
@@ -37,6 +38,7 @@ pub fn add(edit router: backend.Router) {
   closing.add_routes(edit router)
   examination.add_routes(edit router)
   history.add_routes(edit router)
+  merging.add_routes(edit router)
   mineral_tests.add_routes(edit router)
   minerals.add_routes(edit router)
   people.add_routes(edit router)

@@ -1,0 +1,229 @@
+// The numbered cases are those that the museum gave when it asked for merging.
+import calls { Edit }
+import tasks
+import test_tabs { css }
+import server/scenarios { TestClient, checkpoint, kill, start, wait }
+import ./account { joined }
+import ./closing
+import ./main { play }
+import ./mineral_tests
+import ./minerals { MineralDetails }
+import ./museum { Museum, agree, possible, sample_museum, shortlist, shown_report, told }
+import ./plans { Visit }
+import ./specimens
+import ./summaries
+
+with scenarios
+
+fn Museum.table(self) -> List<ListedMineral> { @curator.send(Server.minerals.list()) }
+
+fn Museum.mineral(self, name: Str) -> ListedMineral {
+  @table().first_where(it => it.details.name == name) else panic("there's no such mineral")
+}
+
+// The merge as the curator would see it now.
+pub fn previewed(museum: Museum, goes: Str, stays: Str) -> Seen<Merge> {
+  ids = [goes, stays].map(name => museum.mineral(name).id)
+  Seen.of(museum.curator.send(Server.merging.preview(ids[0], ids[1])))
+}
+
+fn Museum.merge(self, goes: Str, stays: Str, name: Name? = none) {
+  @curator.send(Server.merging.merge(previewed(self, goes, stays), name))
+}
+
+// A mineral's details with one of its cells replaced.
+fn Museum.with_cell(self, details: MineralDetails, test: Str, labels: [Str]) -> MineralDetails {
+  column = @named(test)
+  var edited = details
+  for edit cell in edited.cells {
+    if cell.test_id == column.id {
+      cell.outcome_ids = column.outcomes.filter(it => labels.has(it.label)).map(it => it.id)
+    }
+  }
+
+  edited
+}
+
+fn Museum.set_cell(self, name: Str, test: Str, labels: [Str]) {
+  ListedMineral { id, details } = @mineral(name)
+  _ = @curator.send(Server.minerals.update(id, Edit.of(details, @with_cell(details, test, labels))))
+}
+
+// A mineral's caption, color and cells. A result that was saved twice would be listed twice.
+fn Museum.row(self, name: Str) -> Text {
+  (details, tests) = (@mineral(name).details, @curator.send(Server.mineral_tests.list()))
+  cells = List.filled_by(tests.size, i => {
+    labels = details.cells[i].outcome_ids.sorted().map(id => tests[i].label_of(id))
+    if labels.is_empty() { "-" } else { labels.join("/") }
+  })
+
+  "{details.caption}, {details.color.name}: {cells.join(", ")}"
+}
+
+const fools_gold =
+  "FeS₂, yellow: Metallic, Heavy, No pull, Stays dark, Soft/Medium/Hard, Black, No fizz, None"
+
+test "1: a merge changes the candidates and no other mineral, tells nobody, and lasts" {
+  play(() => {
+    visit = Visit()
+    Visit { museum, ann, id } = visit
+    visit.observe([("Luster", "Metallic"), ("Heft", "Heavy")])
+    expect possible(ann, id) == "Chalcopyrite, Hematite, Magnetite, Pyrite"
+    others = museum.table().filter(it => not ["Chalcopyrite", "Pyrite"].has(it.details.name))
+    (history, since) = (told(ann, id), checkpoint())
+
+    museum.merge("Chalcopyrite", "Pyrite", name: "Fool's gold")
+    for _ in 0..2 {
+      wait(20s)
+      expect museum.row("Fool's gold") == fools_gold
+      expect museum.table().filter(it => it.details.name != "Fool's gold") == others
+      expect possible(ann, id) == "Fool's gold, Hematite, Magnetite"
+      expect told(ann, id) == history and since.outgoing_calls("MAIL ann@example.com").is_empty()
+      kill()
+      start([])
+    }
+  })
+}
+
+test "2: the merged mineral keeps its name, and can fit a specimen that neither did" {
+  play(() => {
+    visit = Visit()
+    Visit { museum, ann, id } = visit
+    electrum = MineralDetails { ..museum.mineral("Gold").details, name: "Electrum", color: :white }
+    _ = museum.curator.send(Server.minerals.add(electrum))
+    museum.set_cell("Electrum", "Scratch", ["Soft", "Medium"])
+    museum.set_cell("Electrum", "Streak", ["White"])
+    visit.observe([("Luster", "Metallic"), ("Heft", "Very heavy")])
+    for (test, label) in [("Scratch", "Medium"), ("Streak", "Yellow")] {
+      visit.carry_out(test, label)
+    }
+
+    expect possible(ann, id) == ""
+    museum.merge("Electrum", "Gold")
+    expect museum.row("Gold")
+      == "Au, yellow: Metallic, Very heavy, No pull, Stays dark, Soft/Medium, White/Yellow, No fizz, None"
+    expect possible(ann, id) == "Gold"
+  })
+}
+
+fn Visit.carry_out(self, test: Str, label: Str) {
+  agree(@ann, @id, @museum.id_of(test))
+  @start(test)
+  @observe([(test, label)])
+}
+
+test "3: a report stays as it was written" {
+  play(() => {
+    visit = Visit()
+    Visit { museum, ann, id } = visit
+    visit.observe([("Luster", "Metallic"), ("Heft", "Heavy")])
+    visit.carry_out("Scratch", "Soft")
+    museum.curator.send(Server.closing.report(shortlist(ann, id), "Chalcopyrite", ""))
+    written = ann.send(Server.specimens.one(id)).report
+
+    museum.merge("Chalcopyrite", "Pyrite", name: "Fool's gold")
+    expect ann.send(Server.specimens.one(id)).report == written
+      and written?.mineral == "Chalcopyrite"
+    expect museum.curator.send(Server.summaries.list())[0].reported_as == "Chalcopyrite"
+    museum.curator.send(Server.closing.reopen(shown_report(ann, id)))
+    expect possible(ann, id) == "Fool's gold"
+  })
+}
+
+test "4: a planned test that only told the two apart is no longer needed" with test_tabs {
+  play(() => {
+    visit = Visit()
+    visit.observe([("Luster", "Metallic"), ("Heft", "Heavy"), ("Magnet", "No pull")])
+    visit.carry_out("Streak", "Black")
+    expect possible(visit.ann, visit.id) == "Chalcopyrite, Pyrite"
+    visit.allow(["Scratch"])
+    (home, bench) = (visit.page(visit.ann), visit.page(visit.museum.curator))
+    shown = css(".turn, .advice, .suggestion .status")
+    expect home.texts(shown) == ["Next", "Scratch", "Your plan already allows this."]
+    expect bench.texts(shown) == ["Next", "Scratch", "The owner's plan already allows this."]
+
+    visit.museum.merge("Chalcopyrite", "Pyrite", name: "Fool's gold")
+    wait(15s)
+    for tab in [home, bench] {
+      expect tab.texts(shown) == ["Not needed now", "No mark is sure to help."]
+    }
+
+    expect visit.why_not("Scratch") == "Don't start. That test isn't needed now."
+  })
+}
+
+test "5: a retired test is merged too, and the name of the mineral that goes may be used" {
+  play(() => {
+    museum = sample_museum()
+    scratch = museum.id_of("Scratch")
+    museum.curator.send(Server.mineral_tests.set_retired(scratch, true))
+    museum.merge("Chalcopyrite", "Pyrite", name: "Chalcopyrite")
+    museum.curator.send(Server.mineral_tests.set_retired(scratch, false))
+    expect museum.row("Chalcopyrite") == fools_gold
+    expect museum.table().size == 23 and not museum.table().any(it => it.details.name == "Pyrite")
+  })
+}
+
+test "6: a merge into itself, under another mineral's name or by a member is refused" {
+  play(() => {
+    (museum, ann) = (sample_museum(), joined("ann"))
+    (table, seen) = (museum.table(), previewed(museum, "Chalcopyrite", "Pyrite"))
+    pyrite = seen.value.stays
+    itself = Seen.of(Merge { goes: pyrite, stays: pyrite, merged: pyrite })
+    expect museum.curator.send(Server.merging.merge(itself, none)) fails e
+      and e.message == "A mineral can't be merged into itself."
+    expect museum.curator.send(Server.merging.merge(seen, "gold")) fails e
+      and e.message == "That mineral is already in the table."
+    expect ann.send(Server.merging.merge(seen, none)) fails e and e.kind is :forbidden
+    expect museum.table() == table
+  })
+}
+
+test "7: a merge is refused if either mineral has been edited or removed since it was seen" {
+  (changed, is_removed) = (each("Chalcopyrite", "Pyrite"), each(false, true))
+  play(() => {
+    museum = sample_museum()
+    late = Server.merging.merge(previewed(museum, "Chalcopyrite", "Pyrite"), "Fool's gold")
+    if is_removed {
+      museum.curator.send(Server.minerals.remove(Seen.of(museum.mineral(changed))))
+    } else {
+      museum.set_cell(changed, "Luster", ["Metallic", "Dull"])
+    }
+
+    table = museum.table()
+    expect museum.curator.send(late) fails e
+      and e.message.contains(if is_removed { "has been removed" } else { "has changed" })
+    expect museum.table() == table
+  })
+}
+
+// Hematite's Magnet is blank, and Magnetite's is Pulls.
+test "a blank in either row stays blank, so a merge rules nothing out" {
+  (goes, stays) = each(("Hematite", "Magnetite"), ("Magnetite", "Hematite"))
+  play(() => {
+    visit = Visit()
+    visit.observe([("Luster", "Metallic"), ("Heft", "Heavy"), ("Magnet", "No pull")])
+    expect possible(visit.ann, visit.id) == "Chalcopyrite, Hematite, Pyrite"
+    visit.museum.merge(goes, stays, name: "Iron oxide")
+    expect visit.museum.row("Iron oxide")
+      .ends_with("Metallic/Dull, Heavy, -, Stays dark, Medium/Hard, Red-brown/Black, No fizz, None")
+    expect possible(visit.ann, visit.id) == "Chalcopyrite, Iron oxide, Pyrite"
+  })
+}
+
+test "of several merges at once that share a mineral, just one happens" {
+  play(() => {
+    museum = sample_museum()
+    pairs = [("Chalcopyrite", "Pyrite"), ("Pyrite", "Chalcopyrite"), ("Gold", "Pyrite")]
+    merges =
+      pairs.map(((goes, stays)) => { Server.merging.merge(previewed(museum, goes, stays), none) })
+
+    before = museum.table().map(it => it.details.name)
+    simulate(only: [], () => {
+      statuses = tasks.map_index(3, i => museum.curator.post_call(merges[i]).status())
+      expect statuses.count(it => it == 200) == 1
+      (gone, _) = pairs[statuses.find(200) else never]
+      expect museum.table().map(it => it.details.name) == before.filter(it => it != gone)
+    })
+  })
+}
