@@ -37,6 +37,10 @@ dialog.editor { width: 38rem }
 .editor form > footer { position: sticky; bottom: -1.5rem; padding-bottom: 1rem; background: var(--popover) }
 .editor form > footer:last-child { margin-bottom: -1.5rem }
 .editor .columns { --column-width: 9rem; --gap: .75rem }
+dialog.merge { width: 48rem }
+.merge form > p { max-width: none; margin-block: 0 }
+.merge .picker { display: grid; gap: .375rem }
+.merge .mineral { flex-wrap: wrap; row-gap: .125rem; overflow-wrap: anywhere }
 .choices { display: flex; flex-flow: row wrap; gap: .375rem 1.125rem }
 .outcome-field { display: grid; flex: 1; grid-template-columns: 1fr auto; gap: .25rem }
 .outcome-field input { width: 100% }

@@ -1,8 +1,8 @@
 // The numbered cases are those that the museum gave when it asked for merging.
 import calls { Edit }
 import tasks
-import test_tabs { css }
-import server/scenarios { TestClient, checkpoint, kill, start, wait }
+import test_tabs { BrowserTab, css }
+import server/scenarios { becomes_true, checkpoint, kill, start, wait }
 import ./account { joined }
 import ./closing
 import ./main { play }
@@ -225,5 +225,143 @@ test "of several merges at once that share a mineral, just one happens" {
       (gone, _) = pairs[statuses.find(200) else never]
       expect museum.table().map(it => it.details.name) == before.filter(it => it != gone)
     })
+  })
+}
+
+// ## Through the page
+
+fn Museum.open_merge(self, goes: Str, stays: Str) -> BrowserTab {
+  tab = @curator.open_tab("/minerals")
+  for label in ["Edit {goes}", "Merge into…"] { tab.click(label) }
+  pick(tab, stays)
+  tab
+}
+
+fn pick(tab: BrowserTab, stays: Str) {
+  tab.type("Mineral that stays", stays)
+  tab.click(css("[role=option]", text: stays))
+}
+
+// Each line has what goes, what stays and what's merged.
+fn compared(tab: BrowserTab) -> List<Text> {
+  tab.texts(css(".merge .mineral strong, .merge .results")).chunks(3).map(it => it.join(" | "))
+}
+
+test "a curator sees both rows and the merged one, and nothing is saved until she confirms"
+    with test_tabs {
+  play(() => {
+    visit = Visit()
+    visit.observe([("Luster", "Metallic"), ("Heft", "Heavy")])
+    (museum, home) = (visit.museum, visit.page(visit.ann))
+    (table, tab) = (museum.table(), museum.open_merge("Chalcopyrite", "Pyrite"))
+    expect compared(tab)[0] == "Chalcopyrite | Pyrite | Pyrite"
+    tab.type("New name (optional)", "Fool's gold")
+    tab.press("enter")
+    expect compared(tab) == [
+      "Chalcopyrite | Pyrite | Fool's gold",
+      "Metallic | Metallic | Metallic",
+      "Heavy | Heavy | Heavy",
+      "No pull | No pull | No pull",
+      "Stays dark | Stays dark | Stays dark",
+      "Soft / Medium | Hard | Soft / Medium / Hard",
+      "Black | Black | Black",
+      "No fizz | No fizz | No fizz",
+      "None | None | None",
+    ]
+
+    expect tab.texts(css(".merge .mineral small")) == ["CuFeS₂", "FeS₂", "FeS₂"]
+    expect tab.count(css(".merge .alert")) == 0 and museum.table() == table
+
+    tab.click("Merge them")
+    expect tab.count(css("dialog")) == 0 and museum.row("Fool's gold") == fools_gold
+    expect tab.is_visible("Edit Fool's gold") and not tab.is_visible("Edit Chalcopyrite")
+    expect becomes_true(15s, () => home.is_visible("3 of 23 minerals are still possible"))
+    expect home.texts(css(".tray strong")) == ["Fool's gold", "Hematite", "Magnetite"]
+  })
+}
+
+test "a curator can change her pick, and is told which cells a blank will empty" with test_tabs {
+  play(() => {
+    museum = sample_museum()
+    tab = museum.open_merge("Hematite", "Pyrite")
+    tab.type("Mineral that stays", "tite")
+    expect tab.texts(css("[role=option]")) == ["Apatite", "Biotite", "Magnetite"]
+    expect not tab.is_visible("Merge them")
+    tab.type("Mineral that stays", "pyrite")
+    tab.press("enter")
+    expect compared(tab)[0] == "Hematite | Pyrite | Pyrite"
+    pick(tab, "Magnetite")
+    expect compared(tab)[3] == "— | Pulls | —"
+    expect tab.texts(css(".merge .alert")) == [
+      "Magnet will be blank, since one of these minerals is blank there and could give any result.",
+    ]
+
+    tab.click("Merge them")
+    expect tab.is_visible("Edit Magnetite") and not tab.is_visible("Edit Hematite")
+  })
+}
+
+test "a name that's taken or too long is refused, and Cancel goes back to the form" with test_tabs {
+  play(() => {
+    museum = sample_museum()
+    (table, tab) = (museum.table(), museum.curator.open_tab("/minerals"))
+    tab.click("Edit Chalcopyrite")
+    tab.type("Formula or caption", "Not saved yet")
+    tab.click("Merge into…")
+    pick(tab, "Pyrite")
+    for (name, why) in [("gold", "already in the table"), ("g".repeat(81), "up to 80 characters")] {
+      tab.type("New name (optional)", name)
+      tab.click("Merge them")
+      expect tab.has_text(css(".merge"), why)
+    }
+
+    tab.click(css(".merge button", text: "Cancel"))
+    expect tab.value("Formula or caption") == "Not saved yet" and museum.table() == table
+  })
+}
+
+test "7: after a colleague's edit, she's stopped, looks again and confirms" with test_tabs {
+  has_page_heard = each(false, true)
+  play(() => {
+    museum = sample_museum()
+    tab = museum.open_merge("Chalcopyrite", "Pyrite")
+    tab.type("New name (optional)", "Fool's gold")
+    museum.set_cell("Chalcopyrite", "Luster", ["Metallic", "Dull"])
+    if has_page_heard { wait(15s) }
+    tab.click("Merge them")
+    expect tab.is_visible(rows_have_changed) and museum.table().size == 24
+
+    wait(1s)
+    expect compared(tab)[1] == "Metallic / Dull | Metallic | Metallic / Dull"
+    tab.click("Merge them")
+    expect museum.row("Fool's gold") == fools_gold.replace("Metallic", "Metallic/Dull")
+  })
+}
+
+test "7: she's told if a colleague has removed either mineral, and the other stays" with test_tabs {
+  removed = each("Chalcopyrite", "Pyrite")
+  play(() => {
+    museum = sample_museum()
+    tab = museum.open_merge("Chalcopyrite", "Pyrite")
+    tab.type("New name (optional)", "Fool's gold")
+    museum.curator.send(Server.minerals.remove(Seen.of(museum.mineral(removed))))
+    table = museum.table()
+    tab.click("Merge them")
+    wait(15s)
+    expect tab.texts(css(".merge .alert"))
+      == ["One of these minerals has been removed, so they can't be merged."]
+    expect not tab.is_visible("Merge them") and museum.table() == table
+    expect tab.value("New name (optional)") == "Fool's gold"
+  })
+}
+
+test "a merge whose reply is lost is still seen to have happened" with test_tabs {
+  play(() => {
+    museum = sample_museum()
+    tab = museum.open_merge("Chalcopyrite", "Pyrite")
+    tab.set_network(:lost_reply(1))
+    tab.click("Merge them")
+    wait(1m)
+    expect tab.count(css("dialog")) == 0 and museum.row("Pyrite") == fools_gold
   })
 }

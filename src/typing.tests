@@ -5,6 +5,7 @@ import server/scenarios { wait }
 import ./account { signed_in }
 import ./closing
 import ./main { play }
+import ./merging { previewed }
 import ./mineral_tests { details }
 import ./minerals
 import ./museum { Museum, registered, shortlist, small_museum }
@@ -20,7 +21,7 @@ table Form    | screen: Str | opener: Str        | field: Str {
   test        | "/tests"    | "Edit Acid"        | "How it's done"
 }
 
-type Change = withdraw | report | enter_result | remove_mineral | retire_test
+type Change = withdraw | report | enter_result | remove_mineral | merge_minerals | retire_test
 
 fn Change.make(self, museum: Museum, id: Str) {
   curator = museum.curator
@@ -30,6 +31,8 @@ fn Change.make(self, museum: Museum, id: Str) {
     :enter_result => museum.enter(id, museum.luster, 1)
     :remove_mineral =>
       curator.send(Server.minerals.remove(Seen.of(curator.send(Server.minerals.list())[0])))
+    :merge_minerals =>
+      curator.send(Server.merging.merge(previewed(museum, "Quartz", "Calcite"), "Glassy ones"))
     :retire_test => curator.send(Server.mineral_tests.set_retired(museum.acid, true))
   }
 }

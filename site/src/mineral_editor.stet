@@ -1,13 +1,14 @@
-// The form in which a curator adds a mineral to the table, edits its row or removes it.
+// The form in which a curator adds a mineral to the table, or edits, merges or removes its row.
 import calls
 import editing { Draft }
 import widgets/dialog
 import ../../src/minerals { Cell, ListedMineral }
 import ../../src/reference { Color, Test }
 import ./layout { Field }
+import ./merge_dialog { MergeDialog }
 
 // `saved` is none for a new mineral.
-pub view MineralEditor(saved: ListedMineral?, tests: [Test], on.close) {
+pub view MineralEditor(saved: ListedMineral?, listed: [ListedMineral], tests: [Test], on.close) {
   live title = if saved is none { "Add a mineral" } else { "Edit this mineral" }
   live details = saved.map(mineral => copy mineral.details)
   var draft = Draft.of(@details).preset((edit new) => {
@@ -15,6 +16,7 @@ pub view MineralEditor(saved: ListedMineral?, tests: [Test], on.close) {
       new.cells.set(tests.map(test => Cell { test_id: test.id, outcome_ids: [] }))
     }
   })
+  var is_merging = false
 
   <dialog.AlertDialog aria-label={@title} class="editor" on.close={on.close()}>
     <h2>{@title}</h2>
@@ -50,10 +52,22 @@ pub view MineralEditor(saved: ListedMineral?, tests: [Test], on.close) {
       <footer>
         <button class="primary">"Save"</button>
         <button type="button" on.click={on.close()}>"Cancel"</button>
-        if saved is some(mineral) { <RemoveButton mineral={mineral} on.remove={on.close()}/> }
+        if saved is some(mineral) {
+          <button type="button" class="ghost end" on.click={@is_merging = true}>"Merge into…"</button>
+          <RemoveButton mineral={mineral} on.remove={on.close()}/>
+        }
       </footer>
     </form>
   </dialog.AlertDialog>
+  if @is_merging and saved is some(mineral) {
+    <MergeDialog
+      goes={mineral}
+      listed={listed}
+      tests={tests}
+      on.merge={await on.close()}
+      on.close={@is_merging = false}
+    />
+  }
 }
 
 view CellFields(test: Test, edit cell: Draft<Cell>) {
@@ -82,7 +96,7 @@ view RemoveButton(mineral: ListedMineral, on.remove) {
 
   <button
     type="button"
-    class="ghost danger end"
+    class="ghost danger"
     on.click={
       question = "Remove {mineral.details.name} from the table?"
       detail = "It will no longer be a candidate for any specimen."

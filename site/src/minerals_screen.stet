@@ -35,12 +35,12 @@ view MineralsScreen() at "/minerals" in Shell {
     on.open={@opened = @listed.first_where(mineral => mineral.id == value)}
   />
   if @is_adding {
-    <MineralEditor saved={none} tests={@tests} on.close={@is_adding = false}/>
+    <MineralEditor saved={none} listed={@listed} tests={@tests} on.close={@is_adding = false}/>
   }
   if @opened is some(opened) {
     // The form stays if a colleague removes the mineral, so that its typing isn't lost.
     saved = @listed.first_where(mineral => mineral.id == opened.id) else opened
-    <MineralEditor saved={saved} tests={@tests} on.close={@opened = none}/>
+    <MineralEditor saved={saved} listed={@listed} tests={@tests} on.close={@opened = none}/>
   }
 }
 
@@ -104,12 +104,12 @@ fn columns(tests: [Test]) -> List<Column> {
   all
 }
 
-fn heading(test: Test) -> Text {
+pub fn heading(test: Test) -> Text {
   if test.is_retired { return "{test.terms.name} (retired)" }
   if test.terms.mark is none { test.terms.name } else { "{test.terms.name} (marks)" }
 }
 
-view Results(mineral: ListedMineral, test: Test) {
+pub view Results(mineral: ListedMineral, test: Test) {
   live cell = mineral.details.cells.first_where(it => it.test_id == test.id)
   live outcomes = test.outcomes.filter(it => @cell is some(cell) and cell.outcome_ids.has(it.id))
 
