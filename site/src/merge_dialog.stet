@@ -46,8 +46,14 @@ pub view MergeDialog(
             mode={:auto_highlight}
             text={@search}
             options={@matches[..min(@matches.size, most_options)]}
-            on.input={@search = value; @stays_id = none}
-            on.pick={@search = value.label; @stays_id = value.value}
+            on.input={
+              @search = value
+              @stays_id = none
+            }
+            on.pick={
+              @search = value.label
+              @stays_id = value.value
+            }
           >
             view row(option) { {option.label} }
           </Combobox>
@@ -156,7 +162,9 @@ view Comparison(merge: Merge, name: Str, tests: [Test]) {
         <div class="mineral">
           <Crystal color={mineral.details.color}/>
           <div>
-            <strong>if is_renamed { {name} } else { {mineral.details.name} }</strong>
+            <strong>
+              if is_renamed { {name} } else { {mineral.details.name} }
+            </strong>
             <small>{mineral.details.caption}</small>
           </div>
         </div>
@@ -166,6 +174,7 @@ view Comparison(merge: Merge, name: Str, tests: [Test]) {
 }
 
 fn columns() -> List<Column> {
-  [("heading", "Test"), ("goes", "Goes"), ("stays", "Stays"), ("merged", "Merged")]
-    .map(((field, label)) => data_table.column(field, label, cell_class: "wrap", has_data: false))
+  [("heading", "Test"), ("goes", "Goes"), ("stays", "Stays"), ("merged", "Merged")].map(
+    ((field, label)) => data_table.column(field, label, cell_class: "wrap", has_data: false)
+  )
 }

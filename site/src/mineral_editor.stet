@@ -16,6 +16,7 @@ pub view MineralEditor(saved: ListedMineral?, listed: [ListedMineral], tests: [T
       new.cells.set(tests.map(test => Cell { test_id: test.id, outcome_ids: [] }))
     }
   })
+
   var is_merging = false
 
   <dialog.AlertDialog aria-label={@title} class="editor" on.close={on.close()}>
@@ -53,7 +54,9 @@ pub view MineralEditor(saved: ListedMineral?, listed: [ListedMineral], tests: [T
         <button class="primary">"Save"</button>
         <button type="button" on.click={on.close()}>"Cancel"</button>
         if saved is some(mineral) {
-          <button type="button" class="ghost end" on.click={@is_merging = true}>"Merge into…"</button>
+          <button type="button" class="ghost end" on.click={@is_merging = true}>
+            "Merge into…"
+          </button>
           <RemoveButton mineral={mineral} on.remove={on.close()}/>
         }
       </footer>
