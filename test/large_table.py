@@ -1,6 +1,6 @@
 #!/usr/bin/env python3
 # Times the suggestion in the built server, with 300 minerals, six harmless tests and six others.
-# Then it makes the table too large for a figure, and checks that a plan still works.
+# Then it makes the table too large for a figure, and checks that a plan and a merge still work.
 import random, time
 from built_server import admin, joined, running
 
@@ -21,9 +21,9 @@ def fill_table(cell_for):
         curator.call("minerals/add", details={"name": f"Mineral {row}", "caption": "", "cells": cells})
 
 
-def timed(what, route, **arguments):
+def timed(what, route, caller=None, **arguments):
     started = time.monotonic()
-    reply = ann.call(route, **arguments)
+    reply = (caller or ann).call(route, **arguments)
     seconds = time.monotonic() - started
     print(f"{what} took {seconds:.2f} s.")
     return reply, seconds
@@ -65,3 +65,11 @@ with running():
     assert len(ann.call("turns/plan", id=cube)["steps"]) == 2
     assert len(timed("Listing the tests", "prospects/list", id=cube)[0]) == 32
     assert ann.call("history/list", id=cube)[0]["quote"].endswith("There was no figure.")
+
+    goes, stays = curator.call("minerals/list")[:2]
+    merge = curator.call("merging/preview", goes_id=goes["id"], stays_id=stays["id"])
+    timed("A merge", "merging/merge", caller=curator, seen=merge, name=None)
+    table = curator.call("minerals/list")
+    assert len(table) == 299 and table[0] == merge["merged"], table[0]
+    for merged, first, second in zip(*(row["details"]["cells"] for row in (table[0], goes, stays))):
+        assert sorted(merged["outcome_ids"]) == sorted({*first["outcome_ids"], *second["outcome_ids"]}), merged
