@@ -54,7 +54,7 @@ A plan is one to four tests that leave a mark, in the owner's order. The free te
 - Tests are retired and never deleted. A retired test isn't offered, but its results still count.
 - No two minerals, no two tests and no two results of one test have the same name.
 - "Merge into…" is in a mineral's form, and shows both rows and the merged one before the curator confirms. The mineral that she picks stays, with its caption and color. It keeps its name unless she types another, which may be that of the one that goes.
-- A merge uses the saved rows, and not what's unsaved in the form. An edit that has been undone again doesn't stop it.
+- A merge uses the saved rows, and not what's unsaved in the form. An edit that has been undone again doesn't stop it. A new test does, since it adds a cell to both rows.
 - A curator can correct a result, or strike out a test that wasn't really carried out. A test that gave no clear result can be tried again. A correction needs no permission, even after a refusal or a withdrawal or once the test is retired, and ends any that was given for a second attempt.
 - Striking out asks first, naming the test and the attempt, and says so if trying again would need a new permission. It's refused if that result has changed since the question was asked, even if it was changed back.
 - Striking out leaves a request or an unused permission for that test as it is.

@@ -1,6 +1,6 @@
 # May We Scratch It
 
-A museum's portal for identifying minerals. An owner registers a specimen, and watches the candidates narrow as a curator enters results. For each untried test they see how many minerals could be left at worst, and they allow or refuse the ones that leave a mark. They can also allow a plan of up to four, whose marks are made in their order and only if they're needed. The curator ends with a report. NOTES.md has the rules.
+A museum's portal for identifying minerals. An owner registers a specimen, and watches the candidates narrow as a curator enters results. For each untried test they see how many minerals could be left at worst, and they allow or refuse the ones that leave a mark. They can also allow a plan of up to four, whose marks are made in their order and only if they're needed. The curator ends with a report. She can also merge two of the table's minerals into one. NOTES.md has the rules.
 
 ## Starting it
 It's written in Stet. Its tests and `stet run --watch` need Node 22.15 or later, and the scripts in test/ need Chromium and Python 3.
@@ -57,6 +57,15 @@ These hold for any candidates and tests (src/figures.stet and src/combinations.s
 
 That the server gives the search the right candidates and tests, that the suggestion is the best plan, and that there's a figure at all are only tested.
 
+### For a merge
+These hold for any saved table (src/merging.stet):
+- A merge is only saved if the two minerals are different ones, and their names, captions, colors and cells are still those that were sent back as seen. One that's refused changes nothing.
+- One mineral goes. The other keeps its caption and color, and its name unless another is given. Each of its cells has every result of either row once and no other, or is blank if either row's was.
+- A specimen that could be either mineral can still be the merged one.
+- No other mineral changes, and nor does any specimen, report, history, permission or plan.
+
+That a valid merge is accepted, that the preview shows the row that's saved, that the name is free and that no mail is sent are only tested.
+
 ### For what an owner is sent
 These hold of the server's replies, for any saved table and results (src/evidence.stet, and the claims in examination.stet, prospects.stet and summaries.stet):
 - The candidates named are exactly the minerals that none of this specimen's clear results contradicts, and the rest are named as ruled out. A blank contradicts nothing, and a retired test's result still counts. The first screen's count is the number of those candidates. That's proved of `summaries.of`, whose result the query only passes on.
@@ -80,6 +89,7 @@ Everything else, including all of the page, the mail, the daily limit, and that 
 - **That a valid change is accepted.** Drawn runs of 200 moves compare the server with a model of the permission rules, through time, rewording, retirement, withdrawals, reports, corrections and striking out (src/permission_model.tests). They also check that a yes from before a no is never taken, and three shorter runs check the owner's buttons.
 - **That a plan's next test can be started,** and what refusing, replacing, taking back and revising do to a plan. Drawn runs of 300 moves compare the server's starts, the plan that it sends and "Test allowed" with a model, and drawn plans are followed to their figures (src/plan_model.tests).
 - **That a plan is only allowed as the owner saw it** (src/plans.tests), and that the suggestion and its ties agree with trying every plan (src/figures.tests).
+- **That the suggestion says when the plan already allows it** (src/suggestions.tests).
 - **That striking out and Reopen only act on what the curator saw,** and that striking out asks first (src/trials.tests and src/closing.tests).
 - **That a damaging test isn't saved as harmless by accident,** with drawn edits in its form (src/mineral_tests.tests).
 - **That an owner can end a permission when the server's memory is full** (test/full_museum.py). They have to be signed in already, since a server that's fuller still refuses sign-ins.
@@ -106,8 +116,8 @@ The bench fetches a short line for every specimen, and searches, sorts and count
 - All rows are in the server's memory, which has to hold about 8 KB for each of the longest notes. Nothing is deleted, so someone with enough accounts can still fill that, or stop the bench.
 
 ## Where things are
-- src/ is the server. Begin with reference.stet, records.stet and consent.stet for the data, and state.stet for its rules. plans.stet, turns.stet and suggestions.stet have the plans. routes.stet lists the files that the page calls.
-- site/ is the page, which starts in site/src/app.stet. It uses Stet's look, data_table, sortable, zoomable, uploads, icons, dialog, menus, tabs and toasts.
+- src/ is the server. Begin with reference.stet, records.stet and consent.stet for the data, and state.stet for its rules. plans.stet, turns.stet and suggestions.stet have the plans, and merging.stet merges minerals. routes.stet lists the files that the page calls.
+- site/ is the page, which starts in site/src/app.stet. It uses Stet's look, data_table, sortable, zoomable, uploads, icons, combobox, dialog, menus, tabs and toasts.
 - We left out data_table's grid and combobox's MultiSelect for editing minerals, since a cell holds several of a few results, and checkboxes show them all at once. We left out tooltips, since what an owner needs for a decision should be in plain sight on a phone.
 
 ## Accounts
