@@ -18,18 +18,23 @@ The proofs take Stet's store and its sign-in on trust.
 ### For every change that the server can make
 The server also checks these before it saves each change. They say nothing about rows that an earlier release saved.
 
-Permission (src/rules.stet), where a test leaves a mark if the saved table says so at the time:
+They leave two things to the curator:
+- **Whether a test leaves a mark.** One curator can call it harmless. It then needs no permission, unless the owner has refused it or has a request waiting.
+- **Whether a change is really a correction.** Correcting a result needs no permission, even after a refusal. If a test was started and gave no clear result, entering another without a new start counts as a correction.
+
+Permission (src/rules.stet):
 - A test that leaves a mark is only recorded as started if its owner's latest answer is a yes, given less than 30 days ago to the test as it's worded now. Starting uses that up.
 - Such a test gets no result without a start, even if it was unclear while it was harmless. The exception is correcting a clear result from that time.
-- No test is started, asked for, allowed or given a first result if it's retired, or if its specimen is withdrawn or reported on. A test that's already under way can still get its result. A test that's refused, or waiting for the owner's answer, is neither started nor given a first result, even if it's now called harmless. An unclear attempt that was never started counts as no result here.
+- No test is started, asked for, allowed or given a first result if it's retired, or if its specimen is withdrawn or reported on. A test that's already under way can still get its result.
+- A test that's refused, or waiting for the owner's answer, is neither started nor given a first result, even if it's now called harmless. In this rule and the last, an unclear attempt that was never started counts as no result.
 - A request waits until the owner answers, the test's result is corrected, or the specimen is withdrawn or reported on.
 - No test is started while its owner's account is disabled.
 - Rewording a test, retiring it, entering its result, withdrawing the specimen and reporting on it each end a permission.
 - Only the owner allows, refuses, edits or withdraws, and nobody else can lift a refusal. Only curators ask for permission, or change the table, the results and the reports.
 
-Plans (src/plan_rules.stet), whose permissions also follow all of the above:
+Plans (src/plan_rules.stet), whose permissions also follow all of the above. A test is *needed* if one of its results would rule out some candidates and keep others. It's *free* if it's harmless and untried, and isn't retired, refused or waiting for an answer.
 - A test that's allowed by a plan is only started if it's needed and no free test is, no test is under way on the specimen, and no earlier test of the plan is needed and still has its permission.
-- It isn't started once it has left the plan, or if any test that still has the plan's permission has been reworded or retired.
+- A plan's permission can't be used once its test has left the plan, or if any test that still has the plan's permission has been reworded or retired.
 - Only the owner makes or changes a plan, though other changes can end one.
 
 Attempts (src/rules.stet):
@@ -38,45 +43,45 @@ Attempts (src/rules.stet):
 
 Reports (src/report_rules.stet):
 - A report lists exactly the candidates of the time, and names one of them or none. It isn't written while a test is under way or the specimen is withdrawn.
-- Until it's reopened, it stays as written and its specimen's results don't change.
+- Until it's reopened, it stays as written and its specimen's results don't change. Renaming one of a test's results still renames it on that specimen's page.
 
 The history (src/history_rules.stet):
-- Each registration, request, answer, start, result, correction, striking out, report, withdrawal and reopening adds an entry that says what happened, with the test's name, the terms agreed to, the result or the report. Every entry but a message tells of such a change, and a new attempt is never told as a correction.
-- A plan's entry has its order, its terms and the figure that's saved with it, and each of those tests gets a permission with the plan's conditions. The plan then stays as told, but for tests that the owner answers again, until it's replaced or taken away.
+- Each registration, request, answer, start, result, correction, striking out, report, withdrawal and reopening adds an entry that says what happened, with the test's name, the terms agreed to, the result or the report. Every entry but a message tells of such a change.
+- A plan's entry has its order, its terms and the figure that's saved with it, and each of those tests gets a permission with the plan's conditions. Until the plan is replaced or taken away, it only changes by losing tests that the owner answers again.
 - An entry has the time of its change, and names the owner or the curator who made it. No entry is ever changed or removed. Turning entries into sentences is only tested.
 
-Three more are proved and not checked as it runs (src/lasting_permission.stet). They hold from an empty museum, or from any data of which the first is true:
+Three more are proved, but not checked as it runs (src/lasting_permission.stet). They hold for a museum that started empty, or whose data already followed the first of them:
 - A yes that could be used is always for a test that its owner is still offered. That their page has a button to take it back, and that the server saves their no, are only tested.
 - A yes that has ended in one of the ways above never comes back, unless the owner gives a new one.
 - Nor does a yes that has ended with its plan.
 
 ### For a plan's figure
 These hold for any candidates and tests (src/figures.stet and src/combinations.stet):
-- If a figure is given, for a plan or for the suggestion, it's exactly the most that any combination of those tests' results would leave.
-- Once each of those tests has given a clear result or isn't needed, no more candidates are left than the figure, as long as the table is the same and only has results that their tests list.
+- If a figure is given, for a plan or for the suggestion, it's exactly the most candidates that any combination of clear results from the free tests and the plan's would leave.
+- Once each of those tests has given a clear result or isn't needed, no more candidates are left than the figure. That holds as long as the table and the specimen's earlier results don't change, and the table only has results that their tests list.
 
 That the server gives the search the right candidates and tests, that the suggestion is the best plan, and that there's a figure at all are only tested.
 
 ### For a merge
 These hold for any saved table (src/merging.stet):
-- A merge is only saved if the two minerals are different ones, and their names, captions, colors and cells are still those that were sent back as seen. One that's refused changes nothing.
+- A merge is only saved if the two minerals are different ones, and their names, captions, colors and cells are still what the curator's page says that she saw. One that's refused changes nothing.
 - One mineral goes. The other keeps its caption and color, and its name unless another is given. Each of its cells has every result of either row once and no other, or is blank if either row's was.
 - A specimen that could be either mineral can still be the merged one.
 - No other mineral changes, and nor does any specimen, report, history, permission or plan.
 
-That a valid merge is accepted, that the preview shows the row that's saved, that the name is free and that no mail is sent are only tested.
+That a valid merge is accepted, that the page sends the rows that she saw, that the preview shows the row that's saved, that the name is free and that no mail is sent are only tested.
 
 ### For what an owner is sent
 These hold of the server's replies, for any saved table and results (src/evidence.stet, and the claims in examination.stet, prospects.stet and summaries.stet):
-- The candidates named are exactly the minerals that none of this specimen's clear results contradicts, and the rest are named as ruled out. A blank contradicts nothing, and a retired test's result still counts. The first screen's count is the number of those candidates. That's proved of `summaries.of`, whose result the query only passes on.
+- The candidates named are exactly the minerals that none of this specimen's clear results contradicts, and the rest are named as ruled out. A blank contradicts nothing, and a retired test's result still counts. The count that's worked out for the first screen is the number of those candidates.
 - Each test that could still be tried is listed, and no other. "At worst" is exactly the most that any of its listed results would leave, and each result has the right number of minerals under it.
-- An owner is never refused their own specimen's candidates or forecasts.
+- An owner always has the right to see their own specimen's candidates and "at worst" figures. A request can still run out of time or memory.
 
-Which minerals are named under each result, the count after each step, the notes on blanks and the reasons for ruling out are only tested.
+The rest of those replies is only tested: the results so far and the count after each, which minerals are named under an untried test's results, whether a test is shown as allowed, the notes on blanks, the reasons for ruling out, and passing the count on to the first screen.
 
 ### For privacy
-- A specimen's description, photo, history and report can only be opened for its owner or a curator (src/access.stet), or by the rules above. Its results, answers and withdrawal have no such lock.
-- A member's list has only their own specimens.
+- A specimen's description, photo, history and report can only be opened for its owner or a curator (src/access.stet), or by the rules above. Its results, answers, plan and withdrawal have no such lock.
+- A member's list has only their own specimens. That it has all of them is only tested.
 - A member who names someone else's specimen gets just the refusal that they'd get for one that doesn't exist (src/privacy.stet). That covers the sixteen calls that are listed there, and not uploading or fetching a photo.
 
 That no other reply depends on someone else's specimen is only tested.
