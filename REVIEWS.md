@@ -26,3 +26,25 @@ README.md or NOTES.md allows each of these. I tried them, and they could hurt so
 4. **Should renaming a result change what a reported specimen gave?** After Acid's two results had their names swapped, a specimen that had fizzed and been reported showed "No fizz". Nor does a renamed result stop a merge whose preview had the old name.
 5. **Should a blank win in a merge?** Merging Galena into Gold emptied Gold's Acid, with no undo. The dialog warns of such cells first. NOTES.md already asks this.
 6. **Should names that look the same count as the same?** A merge accepted "quartz" followed by a zero-width space, as pasted text may have, while Quartz was in the table.
+
+## 2027-01-08, at 54ca2f3
+I read the server and the page, and tried the built server where the last review hadn't, by its calls and in Chromium:
+- **A slow line:** saying no while a photo uploads, and a Start, a "Take back" and a result that each arrive too late.
+- **Accounts:** inviting an address that's taken or already invited, joining in place of accepting, demoting a curator whose page is open, and Back after signing out on a shared device.
+- **Forms and the bench:** two curators in one test's or mineral's form, adding and removing results, a report's choice as the candidates change, odd names in a report, the bench's search, and the longest names at a phone's width.
+- **The rest:** photos that are empty, cut short, too large or SVG, a relay that defers or refuses some owners' mail, data saved by the first release (420b9f4), a saved log that's cut short, a refusal during 30 slow plans, and the pages with 6,000 filled-in minerals.
+
+I didn't try out/backup, since `stet deploy docker` doesn't run on this machine. I found one bug. The code hasn't changed since the last review, so its two are still open.
+
+### 1. An owner's no waits behind her photo, and the test can be started meanwhile
+- **Input:** with the sample table, Ann allows Acid. On a line that uploads at 1 Mbit/s, she adds a 5 MB photo, and two seconds later presses "Take back" on Acid. Thirty seconds after that, a curator presses "Start the test".
+- **Right answer:** Acid is refused at once, and isn't started. SPEC.md asks for her current permission, and NOTES.md says that she can take it back until the test is started. Her connection was working: another request from that tab was answered in 20 ms during the upload, and without the photo her no is saved within a second.
+- **What it did:** her no wasn't sent until the photo had gone, 38 seconds after the press. Her page said "Waiting for the server. Please keep this page open." The curator was told "The permission is current. Go ahead." Ann was then told "That test has already been started.", and the history has no sign of her no. "Take the plan back" and "Withdraw" wait for a photo in the same way, and so do new results on her page.
+
+### For the owner to decide
+README.md or NOTES.md allows each of these, or doesn't speak of it. I tried them, and they could hurt someone.
+1. **Should a stranger be able to stop the bench for good?** From one machine, I joined 95 times and registered 1,000 specimens with the longest names each time, in two and a half minutes. The curators' first screen then said only "Something went wrong.", and disabling those accounts didn't help. README.md names this gap, but there's no way back from it in the app, and the bench is how curators find a specimen.
+2. **Should an owner be able to change what a report is about?** After her specimen was reported as Gold, Ann replaced its photo and renamed it "2 kg nugget". The museum's report stands beside those, and the history has no entry for either change.
+3. **Should a permission outlast lost data?** Ann allowed Acid and took that back. With the last 100 bytes cut from the saved log, the server started, said so in its own log, and had her yes without her no. Restoring a backup would lose a later no too. Neither README.md nor the page tells curators to ask again.
+4. **Should Retire ask first?** One press on "Retire" for Acid ended Ann's whole plan of Streak and Acid, and "Bring back" didn't restore it. The curator wasn't warned, as she is before rewording. Ann got no mail and no history entry, so she only finds out by opening that specimen's page.
+5. **Should a test be able to have a result called "No clear result"?** The test's form doesn't say that there's one already. Once a curator added it to Streak, the menu had those words twice. The first ruled out all seven of a metallic specimen's candidates, and the results and the history read just as they would for an unclear attempt.
