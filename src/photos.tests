@@ -1,9 +1,10 @@
 import codec
-import test_tabs { css }
-import server/scenarios { anonymous }
+import test_tabs { BrowserTab, css }
+import server/scenarios { anonymous, becomes_true, wait }
 import ./account { joined, signed_in }
 import ./main { play }
-import ./museum { registered }
+import ./museum { agree, registered, told }
+import ./plans { Visit }
 
 with scenarios
 
@@ -50,5 +51,36 @@ test "a photo has to be a picture, from the owner" {
     expect ann.send(Server.photos.set(cube, page)) fails e and e.message.contains("Choose a JPEG")
     expect signed_in("admin").send(Server.photos.set(cube, tiny_photo())) fails e
       and e.kind is :forbidden
+  })
+}
+
+// ## On a slow line
+
+// Chooses a photo that takes as long to arrive as 5 MB does at 1 Mbit/s.
+fn add_slow_photo(home: BrowserTab) {
+  home.add_file("cube.png", "image/png", tiny_photo().bytes)
+  home.set_network(:late_request(40s), only: "photos/set")
+  home.type(css("input[type=file]"), "cube.png")
+  wait(2s)
+}
+
+const shown_photo = "img[src^='/photos/']"
+
+test "an owner takes a permission back while her photo uploads, and goes on seeing results"
+    with test_tabs {
+  play(() => {
+    visit = Visit()
+    agree(visit.ann, visit.id, visit.museum.streak)
+    home = visit.page(visit.ann)
+    add_slow_photo(home)
+    home.click("Take back Streak")
+    wait(5s)
+    expect told(visit.ann, visit.id)[0] == "refused Streak"
+    expect visit.why_not("Streak") == "Don't start. The owner has refused that test."
+
+    visit.observe([("Luster", "Metallic")])
+    expect becomes_true(5s, () => home.texts(css(".funnel .left")) == ["24 minerals", "7 left"])
+    expect home.count(css(shown_photo)) == 0
+    expect becomes_true(40s, () => home.count(css(shown_photo)) == 1)
   })
 }
