@@ -4,7 +4,10 @@ import server/scenarios { anonymous, becomes_true, wait }
 import ./account { joined, signed_in }
 import ./main { play }
 import ./museum { agree, registered, told }
+import ./permissions
 import ./plans { Visit }
+import ./specimens
+import ./trials
 
 with scenarios
 
@@ -82,5 +85,59 @@ test "an owner takes a permission back while her photo uploads, and goes on seei
     expect becomes_true(5s, () => home.texts(css(".funnel .left")) == ["24 minerals", "7 left"])
     expect home.count(css(shown_photo)) == 0
     expect becomes_true(40s, () => home.count(css(shown_photo)) == 1)
+  })
+}
+
+// Each button that stops a test, and what the history then says.
+table No    | button: Str          | entry: Str {
+  refuse    | "Refuse Streak"      | "refused Streak"
+  take_back | "Take back Streak"   | "refused Streak"
+  plan      | "Take the plan back" | "took back the plan, and so refused Streak"
+  withdraw  | "Withdraw"           | "withdrew it"
+}
+
+type Upload = first_photo | replacement | for_another_specimen
+
+test "whatever an owner is uploading, each no is saved in two seconds, unasked, and the photo arrives"
+    with test_tabs {
+  set_time_limit(2m)
+  (no, upload) = (each(No.all), each(Upload.all))
+  play(() => {
+    visit = Visit()
+    Visit { museum, ann, id } = visit
+    visit.observe([
+      ("Luster", "Metallic"),
+      ("Heft", "Very heavy"),
+      ("Magnet", "No pull"),
+      ("UV light", "Stays dark"),
+    ])
+
+    match no {
+      :refuse => museum.curator.send(Server.permissions.ask(id, museum.streak))
+      :take_back | :withdraw => agree(ann, id, museum.streak)
+      :plan => visit.allow(["Streak"])
+    }
+
+    start = Server.trials.start(museum.slot(id, museum.streak))
+    pictured = if upload == :for_another_specimen { registered(ann, "Slab") } else { copy id }
+    if upload == :replacement { ann.send(Server.photos.set(pictured, tiny_photo())) }
+    old_photo = ann.send(Server.specimens.one(pictured)).photo_id
+    home = ann.open_tab("/specimens/{pictured}")
+    add_slow_photo(home)
+    if pictured != id {
+      for link in [css("a.brand"), css("a[href='/specimens/{id}']")] { home.click(link) }
+    }
+
+    home.click(no.button)
+    if no == :withdraw { home.click("Withdraw it") }
+    wait(2s)
+    expect told(ann, id)[0] == no.entry and home.browser_messages().is_empty()
+    expect museum.curator.send(start) fails e
+      and e.message.contains(if no == :withdraw { "has been withdrawn" } else { "has refused" })
+
+    expect ann.send(Server.specimens.one(pictured)).photo_id == old_photo
+    wait(40s)
+    expect ann.send(Server.specimens.one(pictured)).photo_id != old_photo
+    expect told(ann, id)[0] == no.entry
   })
 }
