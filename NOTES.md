@@ -1,7 +1,7 @@
 # Notes
 
 ## Open questions
-- **Is it right that a blank wins in a merge?** The ticket doesn't say what a blank and a filled cell become. We leave the merged cell blank. Keeping the other row's results would rule out specimens that the blank row still fitted, and a blank must never do that. The curator is shown which cells that empties before she confirms, and can fill them in afterward.
+None.
 
 ## Rules that always hold
 ### Who may see and do what
@@ -18,6 +18,7 @@
 - One permission is good for one attempt, at one test, on one specimen.
 - A permission ends for good if the test's name, method or mark is reworded, if the test is retired, or if the specimen is withdrawn or reported on.
 - No test is started while its owner's account is disabled. Their permission can be used again if they're let back in before it runs out.
+- Nothing that an owner is uploading holds up their no or their withdrawal, or puts a question in its way.
 - A yes that was sent before a no never undoes it.
 - A refusal stands until the owner changes it, even if the test is later called harmless. A curator can't ask again meanwhile.
 - A waiting request stands as a refusal does. That test isn't started on that specimen, or given a new attempt's result, until the owner allows it, even if it's later called harmless. Only their answer, a correction, a report or a withdrawal ends the request.
@@ -76,6 +77,7 @@ A plan is one to four tests that leave a mark, in the owner's order. The free te
 - The owner and the curators can write messages in a specimen's history. There are no notes that the owner can't see.
 - A report or a withdrawal also ends any requests, and reopening doesn't bring them back. A test that was already under way at a withdrawal still gets its result.
 - A specimen can have one photo of up to 10 MB, and an owner 500 photos or 500 MB in all. A photo is kept as it came. Before an owner chooses one, the page says that curators can read anything that's saved in it, including where it was taken.
+- A page goes on showing new results while a photo uploads, and the photo still arrives after a no or a withdrawal. Photos go one at a time, in the order that they were chosen. If someone allows a test or a plan meanwhile, or makes a curator's decision, the browser first asks whether to go on.
 - A specimen's label is eight random hexadecimal digits, and nothing stops two specimens from having the same one.
 - An owner is mailed a link when a curator asks for permission, writes a message or reports. Curators get no mail about specimens.
 - Renaming one of a test's results renames it everywhere but the history. A result that's in use can't be removed.

@@ -25,6 +25,9 @@ NewPhoto is backend_uploads.Change {
 
 // This replaces any earlier photo.
 export mutation set(_user: User, id: Text, photo: calls.Upload<10_000_000>) -> After<NewPhoto, ()> {
+  // Otherwise the owner's no would wait behind it, and so would her page's new results.
+  run in background
+
   After(NewPhoto { specimen_id: id, photo })
 }
 

@@ -141,3 +141,19 @@ test "whatever an owner is uploading, each no is saved in two seconds, unasked, 
     expect told(ann, id)[0] == no.entry
   })
 }
+
+test "the photo that's chosen last stays, even if the owner left the screen in between"
+    with test_tabs {
+  play(() => {
+    ann = joined("ann")
+    cube = registered(ann, "Cube")
+    home = ann.open_tab("/specimens/{cube}")
+    add_slow_photo(home)
+    for link in [css("a.brand"), css("a[href='/specimens/{cube}']")] { home.click(link) }
+    better = concat([tiny_photo().bytes, "better"])
+    home.add_file("better.png", "image/png", better)
+    home.type(css("input[type=file]"), "better.png")
+    wait(45s)
+    expect ann.get("/photos/{cube}").contains("better")
+  })
+}

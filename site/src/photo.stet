@@ -21,20 +21,22 @@ pub view PhotoPanel(specimen: Overview) {
   }
 }
 
+// The page has one queue, so that an earlier photo can't land on top of a later one even if the
+// owner leaves the screen in between. One file at a time also leaves room on the line for a no.
+action upload(specimen_id: Text, files: List<File>) {
+  queue if running
+
+  file = copy (files.first() else return)
+  _ = await uploads.send(file, () => await Server.photos.set(specimen_id, file))
+}
+
 view PhotoButtons(specimen_id: Str, photo_id: Text?) {
-  action upload(files: List<File>) {
-    queue if running
-
-    file = copy (files.first() else return)
-    _ = await uploads.send(file, () => await Server.photos.set(specimen_id, file))
-  }
-
   <p class="muted">
     "Curators can read anything that's saved in a photo, including where it was taken."
   </p>
-  <uploads.DropZone on.files={upload(value)}>
+  <uploads.DropZone on.files={upload(specimen_id, value)}>
     <div class="row">
-      <uploads.FileButton class="small" accept="image/*" multiple={false} on.files={upload(value)}>
+      <uploads.FileButton class="small" accept="image/*" multiple={false} on.files={upload(specimen_id, value)}>
         <Icon name={icons.camera}/>
         if photo_id is none { "Add a photo" } else { "Replace photo" }
       </uploads.FileButton>
