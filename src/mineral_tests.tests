@@ -2,6 +2,7 @@ import test_tabs { css }
 import server/scenarios
 import ./account { joined, signed_in }
 import ./main { play }
+import ./museum { agree, registered, results, sample_museum }
 
 with scenarios
 
@@ -144,5 +145,51 @@ test "whatever is typed, a test is only saved as harmless if the curator left it
     expected: Text? = if is_refused { saved } else if is_ticked { typed } else { none }
     expect curator.send(Server.mineral_tests.list())[0].terms.mark == expected
     expect tab.is_visible("Edit this test") == is_refused
+  })
+}
+
+// ## "No clear result"
+
+const already_there = "Every test already has “No clear result”, so it can't be one of its results."
+
+test "a curator can't give a test a result called “No clear result”, and keeps what she typed"
+    with test_tabs {
+  way = each("add", "rename", "new test")
+  play(() => {
+    museum = sample_museum()
+    saved = museum.curator.send(Server.mineral_tests.list())
+    tab = museum.curator.open_tab("/tests")
+    tab.click(if way == "new test" { "Add a test" } else { "Edit Streak" })
+    (field, typed) = match way {
+      "add" => {
+        tab.click("Add a result")
+        ("Result 7", "No clear result")
+      }
+      "rename" => ("Result 6", "no clear result")
+      else => {
+        tab.type("Name", "Heat")
+        tab.type("Result 1", "Glows")
+        ("Result 2", " No clear result ")
+      }
+    }
+
+    tab.type(field, typed)
+    tab.click("Save")
+    expect museum.curator.send(Server.mineral_tests.list()) == saved
+    expect tab.is_visible(already_there) and tab.value(field) == typed
+    expect tab.has_text(css("fieldset small"), "Every test already has “No clear result”")
+
+    tab.type(field, "No clear streak")
+    tab.click("Save")
+    edited = museum.named(if way == "new test" { "Heat" } else { "Streak" })
+    expect edited.outcomes.last()?.label == "No clear streak"
+
+    ann = joined("ann")
+    cube = registered(ann, "Cube")
+    museum.observe(cube, [("Luster", "Metallic")])
+    agree(ann, cube, museum.streak)
+    museum.start(cube, museum.streak)
+    museum.enter(cube, museum.streak, none)
+    expect results(ann, cube) == ("Luster: Metallic, Streak: No clear result", 7)
   })
 }
