@@ -1,6 +1,7 @@
 // What the museum keeps about each specimen. Only its owner and the curators may see any of it.
 import json { Json }
 import server/backend_uploads { SavedFile }
+import ../share/unclear { no_clear_result }
 import ./reference { Caption, Name, Paragraph, Terms, Test }
 
 // What the owner says about it.
@@ -15,7 +16,7 @@ pub type Progress = under_way | unclear | gave(Int)
 pub fn Progress.in_words(self, test: Test) -> Text {
   match self {
     :under_way => "Under way"
-    :unclear => "No clear result"
+    :unclear => no_clear_result
     :gave(outcome_id) => test.label_of(outcome_id)
   }
 }

@@ -1,9 +1,10 @@
 // The conditions that `State.rules` puts on every change. They're written apart from the checks
 // that the mutations make, so that a mistake in one is caught by the other.
+import unicode
 import server/members { Members }
 import ../share/permission { permission_days }
 import ./consent { Consent }
-import ./records { Trial, UnclearAttempt }
+import ./records { Progress, Trial, UnclearAttempt }
 import ./state { State }
 
 pub fn leaves_table_alone(before: State, after: State) -> Bool {
@@ -20,6 +21,18 @@ pub fn counts_revisions(before: State, after: State) -> Bool {
       or (edited.revision == previous.revision
         and edited.terms == previous.terms
         and edited.is_retired == previous.is_retired)
+  })
+}
+
+// A result rules minerals out and an unclear attempt doesn't, so the two must never read the same.
+// An earlier release may have saved such a result, which can stay as it is.
+pub fn tells_results_from_unclear(before: State, after: State) -> Bool {
+  after.tests.all_changes(before.tests, (_, old_test, new_test) => {
+    test = new_test else return true
+    unclear = unicode.name_key(Progress.unclear.in_words(test))
+    test.outcomes.all(outcome => {
+      unicode.name_key(outcome.label) != unclear or old_test?.outcomes.has(outcome) == true
+    })
   })
 }
 

@@ -113,6 +113,11 @@ pub State is saved_state.Stored {
     )
     proved require kept_revisions
 
+    tx.guard_rule(
+      "no result is given the name of an unclear attempt",
+      rules.tells_results_from_unclear(before, after),
+    )
+
     kept_owners = tx.keeps_rule(
       "a specimen stays its owner's, and only they edit it",
       rules.only_owner_edits(before, after, tx.user_id),

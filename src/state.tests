@@ -72,6 +72,25 @@ fn reword(edit db: State, revision: Int) {
   })
 }
 
+fn name_result(edit db: State, position: Size, label: Str) {
+  _ = db.tests.update("scratch", test => { test.outcomes[position].label = label })
+}
+
+test "no result is given the name of an unclear attempt" {
+  (rule, label) = (
+    "no result is given the name of an unclear attempt",
+    each("No clear result", " NO CLEAR RESULT"),
+  )
+  expect broken_by("cora", sample_state(), db => name_result(edit db, 0, label)) == rule
+  expect broken_by("cora", sample_state(), db => name_result(edit db, 0, "No clear line")) == ""
+
+  var from_earlier_release = sample_state()
+  name_result(edit from_earlier_release, 0, label)
+  expect broken_by("cora", from_earlier_release, db => reword(edit db, revision: 2)) == ""
+  expect broken_by("cora", from_earlier_release, db => name_result(edit db, 0, "Faint")) == ""
+  expect broken_by("cora", from_earlier_release, db => name_result(edit db, 1, label)) == rule
+}
+
 test "a specimen stays its owner's, and only they edit it" {
   (rule, before) = ("a specimen stays its owner's, and only they edit it", sample_state())
   expect broken_by("ann", before, db => db.specimens.put("cube", specimen_of("ann", "Die"))) == ""

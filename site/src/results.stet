@@ -2,6 +2,7 @@
 import calls { Seen }
 import widgets/dialog
 import widgets/menus
+import ../../share/unclear { no_clear_result }
 import ../../src/examination { Examination }
 import ../../src/prospects { Prospect }
 import ../../src/trials { Slot }
@@ -54,7 +55,7 @@ pub view ResultMenu(slot: Slot, lacks_permission: Bool, verb: Str, ...button) {
     }
     <hr/>
     <menus.MenuItem on.click={Server.trials.enter_result(@decision.seen, none)}>
-      "No clear result"
+      {no_clear_result}
     </menus.MenuItem>
     if slot.progress is not none {
       <menus.MenuItem on.click={strike_out(slot, lacks_permission)}>
@@ -73,7 +74,7 @@ action strike_out(slot: Slot, lacks_permission: Bool) {
       label = slot.outcomes.first_where(it => it.id == id)?.label else panic("a result is listed")
       "This removes its latest result, “{label}”."
     }
-    some(:unclear) => "This removes its latest result, “No clear result”."
+    some(:unclear) => "This removes its latest result, “{no_clear_result}”."
     some(:under_way) | none => "This removes the attempt that's under way."
   }
 
