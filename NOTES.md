@@ -36,6 +36,7 @@ A plan is one to four tests that leave a mark, in the owner's order. The free te
 ### Narrowing
 - A mineral is ruled out only by a result that contradicts the table, never by a blank in it. A cell lists every result that the mineral can give, and only a result outside that list contradicts it.
 - Whichever of its results a test gives, no more minerals are left than the "at worst" figure said, and one of its results leaves just that many. The figure doesn't allow for an attempt that gives no clear result.
+- No result is added as, or renamed to, "No clear result", which every test already has. That's compared as two results' names are. A test that was saved with such a result keeps it through other edits, and it rules minerals out like any other until a curator renames it.
 - The table and the specimens only have results that their test lists.
 
 ### Merging

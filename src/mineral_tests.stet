@@ -2,6 +2,7 @@
 import calls { Edit }
 import unicode
 import server/backend { Staff, Tx, User }
+import ../share/unclear { no_clear_result }
 import ./reference { Mark, Name, Outcome, Paragraph, Terms, Test }
 import ./state { State }
 
@@ -72,7 +73,15 @@ fn check_details(db: State, id: Str, details: TestDetails) {
     fail calls.invalid("There's already a test with that name.")
   }
 
+  // A result that an earlier release saved under this name can stay as it is.
   outcomes = details.outcomes
+  (reserved, saved) = (unicode.name_key(no_clear_result), db.tests.get(id)?.outcomes)
+  if outcomes.any(it => unicode.name_key(it.label) == reserved and saved?.has(it) != true) {
+    fail calls.invalid(
+      "Every test already has “{no_clear_result}”, so it can't be one of its results."
+    )
+  }
+
   if outcomes.size < 2 {
     fail calls.invalid("A test needs at least two possible results.")
   }

@@ -193,3 +193,27 @@ test "a curator can't give a test a result called “No clear result”, and kee
     expect results(ann, cube) == ("Luster: Metallic, Streak: No clear result", 7)
   })
 }
+
+test "a test that was saved with such a result keeps it, and it can be renamed" {
+  saved = details("Streak", "A worn corner", ["White", "No clear result"])
+  var db = State {}
+  db.tests.put("streak", Test { id: "streak", terms: saved.terms(), outcomes: saved.outcomes })
+  kept: List<List<Str>> = [["Pale", "No clear result", "Black"], ["White", "Faint"]]
+  for labels in kept {
+    expect check_details(db, "streak", details("Powder", "A scuff", labels)) succeeds
+  }
+
+  refused: List<List<Str>> = [
+    ["White", "no clear result"],
+    ["No clear result", "Faint"],
+    ["White", "No clear result", "No clear result"],
+  ]
+
+  for labels in refused {
+    expect check_details(db, "streak", details("Streak", "A worn corner", labels)) fails e
+      and e.message == already_there
+  }
+
+  expect check_details(db, "new", TestDetails { ..saved, name: "Heat" }) fails e
+    and e.message == already_there
+}

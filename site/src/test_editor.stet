@@ -3,6 +3,7 @@ import editing { Draft }
 import icons { Icon }
 import extra/sortable { Sortable }
 import widgets/dialog
+import ../../share/unclear { no_clear_result }
 import ../../src/mineral_tests { Damage, TestDetails }
 import ../../src/reference { Outcome, Terms, Test }
 import ./layout { Field }
@@ -75,7 +76,8 @@ view OutcomeFields(edit outcomes: Draft<List<Outcome>>) {
   <fieldset class="stack">
     <legend>"Possible results"</legend>
     <small class="muted">
-      "Renaming one renames it for every mineral and specimen that has it."
+      "Every test already has “{no_clear_result}”, which rules nothing out. "
+      "Renaming a result renames it for every mineral and specimen that has it."
     </small>
     <Sortable
       items={@ids}
