@@ -3,6 +3,7 @@ import server/scenarios { becomes_true, wait }
 import ./main { play }
 import ./museum { agree }
 import ./plans { Visit, at_streak }
+import ./prospects
 
 with scenarios, test_tabs
 
@@ -47,5 +48,80 @@ test "so is one who takes back a single test, but not if she stops its second at
     wait(10s)
     for label in ["Allow Acid", "Allow this test", "Take back Acid"] { home.click(label) }
     expect visit.standing("Acid") == :refused and not home.screen().contains("too late")
+  })
+}
+
+// What a curator does about Streak. Entering Yellow after an unclear attempt corrects that.
+type Move = start | enter_unclear | enter_yellow | strike_out
+
+const meanwhiles: List<List<Move>> = [
+  [],
+  [:start],
+  [:start, :enter_unclear],
+  [:start, :enter_yellow],
+  [:start, :strike_out],
+  [:start, :enter_unclear, :start, :strike_out],
+  [:enter_yellow],
+  [:strike_out],
+  [:strike_out, :start, :enter_unclear],
+]
+
+// Makes the moves that make sense. Returns whether they've left an attempt that wasn't there
+// before.
+fn leaves_new_attempt(visit: Visit, moves: [Move], earlier_attempts: Int) -> Bool {
+  Visit { museum, ann, id } = visit
+  var is_new = List.filled(earlier_attempts, false)
+  for move in moves {
+    match move {
+      :start => {
+        if visit.standing("Streak") == :not_asked { agree(ann, id, museum.streak) }
+        visit.start("Streak")
+        is_new.push(true)
+      }
+      _ if is_new.is_empty() => {}
+      :enter_unclear => museum.enter(id, museum.streak, none)
+      :enter_yellow => visit.observe([("Streak", "Yellow")])
+      :strike_out => {
+        museum.strike_out(id, museum.streak)
+        _ = is_new.pop()
+      }
+    }
+  }
+
+  is_new.has(true)
+}
+
+test "however an owner says no, she's told of just the tests that were tried behind her screen" {
+  set_time_limit(5m)
+  (button, is_planned) = each(
+    ("Take the plan back", true),
+    ("Take back Streak", false),
+    ("Withdraw", true),
+    ("Withdraw", false),
+  )
+
+  (earlier_attempts, moves) = (each(0, 1), each(meanwhiles))
+  play(() => {
+    visit = at_streak()
+    if earlier_attempts == 1 { try_unclearly(visit, "Streak") }
+    if is_planned {
+      visit.allow(["Streak", "Cleavage"])
+    } else {
+      agree(visit.ann, visit.id, visit.museum.streak)
+    }
+
+    home = visit.page(visit.ann)
+    home.set_network(:offline)
+    is_marked = leaves_new_attempt(visit, moves, earlier_attempts)
+    home.click(button)
+    if button == "Withdraw" { home.click("Withdraw it") }
+    reconnect(home)
+    expect home.screen().contains("It was too late for Streak") == is_marked
+    expect home.screen().contains("too late") == is_marked
+    expect not home.screen().contains("Streak, Cleavage, which")
+    untried = visit.ann.send(Server.prospects.list(visit.id))
+    expect not untried.any(it => {
+      it.slot.test_id == visit.museum.streak and it.standing is :allowed(_) | :planned(_)
+    })
   })
 }
