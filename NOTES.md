@@ -20,6 +20,7 @@ None.
 - No test is started while its owner's account is disabled. Their permission can be used again if they're let back in before it runs out.
 - Nothing that an owner is uploading holds up their no or their withdrawal, or puts a question in its way.
 - A yes that was sent before a no never undoes it.
+- An owner who refuses a test, takes a yes or a plan back, or withdraws a specimen is told which of the tests have been tried since their screen showed them as allowed, whatever those gave. An attempt that has been struck out doesn't count, and nor does a correction of one that the screen showed. After an unclear attempt, their no still stands against another.
 - A refusal stands until the owner changes it, even if the test is later called harmless. A curator can't ask again meanwhile.
 - A waiting request stands as a refusal does. That test isn't started on that specimen, or given a new attempt's result, until the owner allows it, even if it's later called harmless. Only their answer, a correction, a report or a withdrawal ends the request.
 - No test is started, asked for or allowed if it's retired, or if the specimen has been withdrawn or reported on.
@@ -70,7 +71,7 @@ A plan is one to four tests that leave a mark, in the owner's order. The free te
 - Where the table is too large to work out a figure, the page says that there's none. An owner can still allow a plan, and the history says that it had no figure.
 - A plan's figure counts on the results and the free tests of the time. It may not hold after a result is corrected or struck out, or a test is refused.
 - Both pages show the plan in order, and whether each test is done, under way, next, waiting, not needed now or in need of a new permission. A withdrawal or a report takes the plan away.
-- Taking a plan back from a screen that's out of date refuses the tests that it showed as allowed, and also those of any newer plan. A test that has been started is passed over, and the owner is told.
+- Taking a plan back from a screen that's out of date refuses the tests that it showed as allowed, and also those of any newer plan. A test that's under way or has a clear result is passed over.
 - The lists say "Test allowed" only if a test can be started now, and so not while the owner's account is disabled.
 - A specimen's page has the results and the plan before the tests, and a link to the messages. A test that's asked about comes first in its group.
 - An owner who has been asked about a test, or has answered, can still refuse it after it's called harmless. Allowing a harmless test just lifts a refusal or answers a request, with no limit of time or attempts.

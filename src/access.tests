@@ -189,14 +189,14 @@ fn examine_to_the_end(museum: Museum, owner: TestClient, id: Str) {
   museum.enter(id, museum.luster, none)
   museum.curator.send(Server.permissions.ask(id, museum.streak))
   museum.curator.send(Server.permissions.ask_together(id, [museum.streak, museum.acid]))
-  owner.send(Server.permissions.refuse(id, museum.streak))
+  _ = owner.send(Server.permissions.refuse(id, museum.streak))
   agree(owner, id, museum.acid)
   museum.allow_plan(owner, id, ["Streak", "Acid"])
   _ = owner.send(Server.plans.take_back(id, [museum.streak, museum.acid]))
   museum.allow_plan(owner, id, ["Acid"])
   museum.curator.send(Server.closing.report(shortlist(owner, id), "Quartz", ""))
   museum.curator.send(Server.closing.reopen(shown_report(owner, id)))
-  owner.send(Server.closing.withdraw(id))
+  _ = owner.send(Server.closing.withdraw(id))
   owner.send(Server.closing.resubmit(id))
 }
 

@@ -26,12 +26,12 @@ fn Habit.act(self, museum: Museum, owner: TestClient, id: Str) {
   match self {
     :write => owner.send(Server.history.send_message(id, "Any news?"))
     :allow => agree(owner, id, museum.acid)
-    :refuse => owner.send(Server.permissions.refuse(id, museum.acid))
+    :refuse => _ = owner.send(Server.permissions.refuse(id, museum.acid))
     :plan => museum.allow_plan(owner, id, ["Streak", "Acid"])
     :take_back_plan => _ = owner.send(Server.plans.take_back(id, [museum.streak, museum.acid]))
     :change_mind => for habit in [Habit.refuse, Habit.allow] { habit.act(museum, owner, id) }
     :withdraw_and_resubmit => {
-      owner.send(Server.closing.withdraw(id))
+      _ = owner.send(Server.closing.withdraw(id))
       owner.send(Server.closing.resubmit(id))
     }
   }
@@ -58,9 +58,9 @@ test "a member who has reached the limit can still say no, and starts afresh a d
     for id in [cube, shard] { agree(ann, id, museum.acid) }
     for _ in 4..1_000 { ann.send(Server.history.send_message(cube, "Any news?")) }
 
-    ann.send(Server.permissions.refuse(cube, museum.acid))
-    ann.send(Server.permissions.refuse(cube, museum.streak))
-    ann.send(Server.closing.withdraw(shard))
+    _ = ann.send(Server.permissions.refuse(cube, museum.acid))
+    _ = ann.send(Server.permissions.refuse(cube, museum.streak))
+    _ = ann.send(Server.closing.withdraw(shard))
     museum.curator.send(Server.history.send_message(cube, "Not yet."))
 
     kill()
@@ -79,7 +79,7 @@ test "a member who has reached the limit can still take a plan back, though part
     cube = registered(ann, "Cube")
     museum.allow_plan(ann, cube, ["Streak", "Acid"])
     for _ in 2..1_000 { ann.send(Server.history.send_message(cube, "Any news?")) }
-    ann.send(Server.permissions.refuse(cube, museum.streak))
+    _ = ann.send(Server.permissions.refuse(cube, museum.streak))
     expect ann.send(Server.plans.take_back(cube, [museum.streak, museum.acid])) succeeds
   })
 }

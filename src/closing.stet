@@ -12,6 +12,7 @@ import ./permissions
 import ./records { Report }
 import ./reference { Paragraph }
 import ./state { State }
+import ./too_late
 
 // The names of the candidates that the curator saw as she wrote her report.
 pub data Shortlist { specimen_id: Text, names: List<Text> }
@@ -65,12 +66,22 @@ export mutation reopen(staff: Staff, edit db: State, edit tx: Tx, seen: Seen<Sho
   history.record(edit db, edit tx, specimen, :reopened)
 }
 
-export mutation withdraw(user: User, edit db: State, edit tx: Tx, id: Text) {
+// `shown_ids` has the tests that the owner's screen showed as allowed. Returns the names of any
+// that have been tried since `last_seen`, the newest of their attempts on that screen.
+export mutation withdraw(
+  user: User,
+  edit db: State,
+  edit tx: Tx,
+  id: Text,
+  shown_ids: List<Text> = [],
+  last_seen: Text? = none,
+) -> List<Text> {
   specimen = access.own_specimen(db, user, id)
   check_is_open(db, id)
   db.withdrawals.insert(id, tx.now)
   history.record(edit db, edit tx, specimen, :withdrawn)
   end_permissions(edit db, edit tx, specimen)
+  too_late.tried_since(db, id, shown_ids, last_seen)
 }
 
 export mutation resubmit(user: User, edit db: State, edit tx: Tx, id: Text) {

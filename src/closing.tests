@@ -58,7 +58,7 @@ test "withdrawing a specimen ends its permissions, and keeps its refusals" with 
     (museum, ann) = (small_museum(), joined("ann"))
     cube = registered(ann, "Cube")
     agree(ann, cube, museum.acid)
-    ann.send(Server.permissions.refuse(cube, museum.streak))
+    _ = ann.send(Server.permissions.refuse(cube, museum.streak))
     late_calls = [
       Server.trials.start(museum.slot(cube, museum.acid)),
       Server.trials.enter_result(museum.slot(cube, museum.luster), 1),
@@ -83,7 +83,7 @@ test "a test that was under way when its specimen was withdrawn still gets its r
     cube = registered(ann, "Cube")
     agree(ann, cube, museum.acid)
     museum.start(cube, museum.acid)
-    ann.send(Server.closing.withdraw(cube))
+    _ = ann.send(Server.closing.withdraw(cube))
     museum.enter(cube, museum.acid, 1)
     expect possible(ann, cube) == "Calcite"
   })
@@ -96,7 +96,7 @@ test "a curator keeps her remarks if the specimen is withdrawn while she writes"
     bench = museum.curator.open_tab("/specimens/{cube}")
     bench.click("Write the report")
     bench.type("Remarks", "A long account.")
-    ann.send(Server.closing.withdraw(cube))
+    _ = ann.send(Server.closing.withdraw(cube))
     expect becomes_true(15s, () => bench.count(css(".prospect")) == 0)
     expect bench.is_visible("Report to the owner") and bench.value("Remarks") == "A long account."
     bench.click("Send the report")

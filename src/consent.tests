@@ -22,10 +22,10 @@ test "an attempt works exactly when there's an unused yes" (moves: [Move; 10]) {
       match move {
         :ask => _ = museum.curator.post_call(Server.permissions.ask(cube, museum.acid))
         :allow => agree(ann, cube, museum.acid)
-        :refuse => ann.send(Server.permissions.refuse(cube, museum.acid))
+        :refuse => _ = ann.send(Server.permissions.refuse(cube, museum.acid))
         :revise => revise_acid(museum)
         :withdraw_and_resubmit => {
-          ann.send(Server.closing.withdraw(cube))
+          _ = ann.send(Server.closing.withdraw(cube))
           ann.send(Server.closing.resubmit(cube))
         }
         :attempt if has_yes => {

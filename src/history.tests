@@ -16,7 +16,7 @@ test "the history has every answer, start, result and correction" with test_tabs
       museum.curator.send(Server.permissions.ask(cube, museum.acid))
     }
 
-    ann.send(Server.permissions.refuse(cube, museum.streak))
+    _ = ann.send(Server.permissions.refuse(cube, museum.streak))
     agree(ann, cube, museum.acid)
     museum.start(cube, museum.acid)
     for outcome_id in [1, 1, 2] { museum.enter(cube, museum.acid, outcome_id) }

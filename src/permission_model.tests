@@ -154,7 +154,7 @@ fn Bench.make(edit self, move: Move) {
     :ask => @curator.send(Server.permissions.ask(@id, @test_id))
     :allow => @owner.send(Server.permissions.allow(Seen.of(@offer)))
     :refuse => {
-      @owner.send(Server.permissions.refuse(@id, @test_id))
+      _ = @owner.send(Server.permissions.refuse(@id, @test_id))
       @offer_before_no = copy @offer
     }
     :start => @curator.send(Server.trials.start(@slot()))
@@ -167,7 +167,7 @@ fn Bench.make(edit self, move: Move) {
       @edit_test(it => it.damage = if it.damage is none { Damage { mark: "A spot" } } else { none })
     :retire | :bring_back =>
       @curator.send(Server.mineral_tests.set_retired(@test_id, move == :retire))
-    :withdraw => @owner.send(Server.closing.withdraw(@id))
+    :withdraw => _ = @owner.send(Server.closing.withdraw(@id))
     :resubmit => @owner.send(Server.closing.resubmit(@id))
     :report => @curator.send(Server.closing.report(shortlist(@curator, @id), none, ""))
     :reopen => @curator.send(Server.closing.reopen(shown_report(@curator, @id)))

@@ -12,6 +12,7 @@ import ./prospects { Prospect }
 import ./records { NamedTest }
 import ./reference { Test }
 import ./state { State }
+import ./too_late
 import ./trials
 
 export mutation ask(staff: Staff, edit db: State, edit tx: Tx, specimen_id: Text, test_id: Text) {
@@ -79,14 +80,27 @@ export mutation allow(user: User, edit db: State, edit tx: Tx, seen: Seen<Prospe
 
 // This also takes back a permission. It has no `Seen`, since a no has to count even if it comes
 // from a screen that's out of date. A repeated no is saved too, and so stops a yes that's on its
-// way.
-export mutation refuse(user: User, edit db: State, edit tx: Tx, specimen_id: Text, test_id: Text) {
+// way. Returns the test's name if it has been tried since `last_seen`, the screen's latest attempt.
+export mutation refuse(
+  user: User,
+  edit db: State,
+  edit tx: Tx,
+  specimen_id: Text,
+  test_id: Text,
+  last_seen: Text? = none,
+) -> List<Text> {
   specimen = access.own_specimen(db, user, specimen_id)
   test = mineral_tests.find(db, test_id)
-  if trials.already_tried(db, specimen_id, test_id) is some(reason) { fail calls.invalid(reason) }
+  started = too_late.tried_since(db, specimen_id, [test_id], last_seen)
+  if trials.already_tried(db, specimen_id, test_id) is some(reason) {
+    if started.is_empty() { fail calls.invalid(reason) }
+    fail calls.invalid("It was too late for {test.terms.name}. {reason}")
+  }
+
   if db.consents.get((specimen_id, test_id))?.stance == :refused { allowance.spend(edit db, tx) }
   set_stance(edit db, edit tx, (specimen_id, test_id), test, :refused)
   history.record(edit db, edit tx, specimen, :refused(test.terms.name))
+  started
 }
 
 fn check_is_open_question(db: State, specimen_id: Str, test_id: Str) {

@@ -40,10 +40,11 @@ test "nobody can answer for the owner" {
     (museum, ann, bo) = (small_museum(), joined("ann"), joined("bo"))
     cube = registered(ann, "Cube")
     yes = Server.permissions.allow(Seen.of(prospect(ann, cube, museum.acid)))
-    for answer in [yes, Server.permissions.refuse(cube, museum.acid)] {
-      expect museum.curator.send(answer) fails e and e.kind is :forbidden
-      expect bo.send(answer) fails e and e.kind is :not_found
-    }
+    no = Server.permissions.refuse(cube, museum.acid)
+    expect museum.curator.send(yes) fails e and e.kind is :forbidden
+    expect museum.curator.send(no) fails e and e.kind is :forbidden
+    expect bo.send(yes) fails e and e.kind is :not_found
+    expect bo.send(no) fails e and e.kind is :not_found
   })
 }
 
@@ -52,10 +53,10 @@ test "a permission that's taken back stays so, through a late yes and a restart"
     (museum, ann) = (small_museum(), joined("ann"))
     cube = registered(ann, "Cube")
     no = Server.permissions.refuse(cube, museum.acid)
-    ann.send(no)
+    _ = ann.send(no)
     late_yes = Server.permissions.allow(Seen.of(prospect(ann, cube, museum.acid)))
     agree(ann, cube, museum.acid)
-    ann.send(no)
+    _ = ann.send(no)
     kill()
     start([])
     expect ann.send(late_yes) fails e and e.code == "changed_elsewhere"
@@ -70,9 +71,9 @@ test "a yes that's delayed can't undo a later no, even if that repeats a refusal
     (museum, ann) = (small_museum(), joined("ann"))
     cube = registered(ann, "Cube")
     no = Server.permissions.refuse(cube, museum.acid)
-    ann.send(no)
+    _ = ann.send(no)
     late_yes = Server.permissions.allow(Seen.of(prospect(ann, cube, museum.acid)))
-    ann.send(no)
+    _ = ann.send(no)
     expect ann.send(late_yes) fails e and e.code == "changed_elsewhere"
     expect museum.start(cube, museum.acid) fails e and e.message.contains("has refused")
   })
@@ -131,7 +132,7 @@ test "calling a test harmless doesn't get round a refusal" {
   play(() => {
     (museum, ann) = (small_museum(), joined("ann"))
     cube = registered(ann, "Cube")
-    ann.send(Server.permissions.refuse(cube, museum.acid))
+    _ = ann.send(Server.permissions.refuse(cube, museum.acid))
     reword_acid(museum, "A dull spot", none)
     expect museum.enter(cube, museum.acid, 1) fails e and e.message.contains("owner's permission")
     agree(ann, cube, museum.acid)
@@ -158,12 +159,14 @@ test "if an owner says no just as the curator starts, exactly one of them succee
     (museum, ann) = (small_museum(), joined("ann"))
     cube = registered(ann, "Cube")
     agree(ann, cube, museum.acid)
-    rivals = [
-      (copy museum.curator, Server.trials.start(museum.slot(cube, museum.acid))),
-      (copy ann, Server.permissions.refuse(cube, museum.acid)),
-    ]
+    starting = Server.trials.start(museum.slot(cube, museum.acid))
     simulate(only: [], () => {
-      replies = tasks.map_index(2, i => rivals[i].0.post_call(rivals[i].1))
+      replies = tasks.map_index(2, i => if i == 0 {
+        museum.curator.post_call(starting)
+      } else {
+        ann.post_call(Server.permissions.refuse(cube, museum.acid))
+      })
+
       if museum.slot(cube, museum.acid).value.progress == :under_way {
         expect replies[0].status() == 200 and replies[1].contains("already been started")
       } else {
@@ -231,7 +234,8 @@ test "an owner who takes back a permission too late is told so" with test_tabs {
     home.set_network(:late_request(2s))
     home.click("Take back Acid")
     museum.start(cube, museum.acid)
-    expect becomes_true(15s, () => home.is_visible("That test has already been started."))
+    notice = "It was too late for Acid. That test has already been started."
+    expect becomes_true(15s, () => home.is_visible(notice))
   })
 }
 
@@ -240,7 +244,7 @@ test "an owner who lifts a refusal of a harmless test is told what that means, a
   play(() => {
     (museum, ann) = (small_museum(), joined("ann"))
     cube = registered(ann, "Cube")
-    ann.send(Server.permissions.refuse(cube, museum.acid))
+    _ = ann.send(Server.permissions.refuse(cube, museum.acid))
     reword_acid(museum, "A dull spot", none)
     home = ann.open_tab("/specimens/{cube}")
     home.click("Allow Acid")

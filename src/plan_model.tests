@@ -125,7 +125,7 @@ fn Model.make(edit self, visit: Visit, move: Move, t: Int, edit rng: random.Rng)
       @columns[t].answer = :yes
     }
     :refuse if column.is_untried() => {
-      ann.send(Server.permissions.refuse(id, test_id))
+      _ = ann.send(Server.permissions.refuse(id, test_id))
       @columns[t].answer = :no
     }
     :ask if column.may_be_planned() and column.answer == :nothing => {
@@ -161,7 +161,7 @@ fn Model.make(edit self, visit: Visit, move: Move, t: Int, edit rng: random.Rng)
       @revise(t)
     }
     :withdraw => {
-      ann.send(Server.closing.withdraw(id))
+      _ = ann.send(Server.closing.withdraw(id))
       ann.send(Server.closing.resubmit(id))
       for edit it in @columns {
         if it.answer != :no { it.answer = :nothing }

@@ -13,6 +13,7 @@ import ./records { NamedTest, Plan }
 import ./reference { Terms, Test }
 import ./state { State }
 import ./suggestions { Figures }
+import ./too_late
 import ./trials
 
 // `consent_id` keeps a yes that arrives late from undoing a newer no.
@@ -60,13 +61,14 @@ export mutation allow(user: User, edit db: State, edit tx: Tx, seen: Seen<Propos
 
 // Refuses the tests that the plan still allows. A no has to count even from a screen that's out of
 // date, so it also refuses those that the owner was shown. Returns the names of any of those that
-// have been started since.
+// have been tried since `last_seen`, the newest of their attempts on that screen.
 export mutation take_back(
   user: User,
   edit db: State,
   edit tx: Tx,
   id: Text,
   shown_ids: List<Text>,
+  last_seen: Text? = none,
 ) -> List<Text> {
   specimen = access.own_specimen(db, user, id)
   meant = tests_among(db, unused(db, id) + shown_ids)
@@ -79,7 +81,7 @@ export mutation take_back(
     history.record(edit db, edit tx, specimen, :took_back_plan(tests.map(NamedTest.of)))
   }
 
-  meant.filter(test => trials.already_tried(db, id, test.id) is not none).map(it => it.terms.name)
+  too_late.tried_since(db, id, shown_ids, last_seen)
 }
 
 // Each comes once, in the order of the Tests page.

@@ -32,7 +32,7 @@ pub fn Visit.start(self, name: Str) { @museum.start(@id, @museum.id_of(name)) }
 pub fn Visit.page(self, viewer: TestClient) -> BrowserTab { viewer.open_tab("/specimens/{@id}") }
 
 pub fn Visit.refuse(self, name: Str) {
-  @ann.send(Server.permissions.refuse(@id, @museum.id_of(name)))
+  _ = @ann.send(Server.permissions.refuse(@id, @museum.id_of(name)))
 }
 
 pub fn Visit.standing(self, name: Str) -> Standing {
@@ -258,7 +258,7 @@ test "taking a plan back from an old screen refuses what it showed, and any newe
 test "a plan doesn't come back with a specimen that was withdrawn" {
   play(() => {
     visit = at_streak()
-    visit.ann.send(Server.closing.withdraw(visit.id))
+    _ = visit.ann.send(Server.closing.withdraw(visit.id))
     visit.ann.send(Server.closing.resubmit(visit.id))
     expect ["Streak", "Cleavage"].all(name => visit.standing(name) == :not_asked)
   })

@@ -29,11 +29,11 @@ pub type Call =
   | send_message(Message)
   | remove_photo(photo_id: Text)
   | allow(Seen<Prospect>)
-  | refuse(test_id: Text)
+  | refuse(test_id: Text, last_seen: Text?)
   | propose_plan(test_ids: List<Text>)
   | allow_plan(Seen<Proposal>)
-  | take_back_plan(shown_ids: List<Text>)
-  | withdraw
+  | take_back_plan(shown_ids: List<Text>, last_seen: Text?)
+  | withdraw(shown_ids: List<Text>, last_seen: Text?)
   | resubmit
 
 pub type Refusal = by_app(CallError) | by_library(error.Error)
@@ -66,11 +66,11 @@ pub fn refusal_of(
       :send_message(text) => history.send_message(user, edit db, edit tx, id, text)
       :remove_photo(photo_id) => photos.remove(user, edit db, id, photo_id)
       :allow(seen) => permissions.allow(user, edit db, edit tx, seen)
-      :refuse(test_id) => permissions.refuse(user, edit db, edit tx, id, test_id)
+      :refuse(test_id, last_seen) => _ = permissions.refuse(user, edit db, edit tx, id, test_id, last_seen)
       :propose_plan(test_ids) => _ = plans.propose(user, db, id, test_ids)
       :allow_plan(seen) => plans.allow(user, edit db, edit tx, seen)
-      :take_back_plan(shown_ids) => _ = plans.take_back(user, edit db, edit tx, id, shown_ids)
-      :withdraw => closing.withdraw(user, edit db, edit tx, id)
+      :take_back_plan(shown_ids, last_seen) => _ = plans.take_back(user, edit db, edit tx, id, shown_ids, last_seen)
+      :withdraw(shown_ids, last_seen) => _ = closing.withdraw(user, edit db, edit tx, id, shown_ids, last_seen)
       :resubmit => closing.resubmit(user, edit db, edit tx, id)
     }
   } catch refusal {

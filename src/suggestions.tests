@@ -26,14 +26,14 @@ test "both pages show the suggestion, which leaves out a refused test" with test
       expect tab.texts(shown) == ["Scratch, then Acid", "8 of 24", "3 of 24"]
     }
 
-    ann.send(Server.permissions.refuse(cube, museum.id_of("Scratch")))
+    _ = ann.send(Server.permissions.refuse(cube, museum.id_of("Scratch")))
     for tab in tabs {
       expect becomes_true(15s, () => {
         tab.texts(shown) == ["Streak, then Cleavage", "8 of 24", "3 of 24"]
       })
     }
 
-    ann.send(Server.closing.withdraw(cube))
+    _ = ann.send(Server.closing.withdraw(cube))
     expect becomes_true(15s, () => tabs[1].count(css(".suggestion")) == 0)
   })
 }
@@ -102,7 +102,7 @@ test "asking together gets round no refusal, and ends no permission" {
     (museum, ann) = (small_museum(), joined("ann"))
     cube = registered(ann, "Cube")
     ask = Server.permissions.ask_together(cube, [museum.streak, museum.acid])
-    ann.send(Server.permissions.refuse(cube, museum.acid))
+    _ = ann.send(Server.permissions.refuse(cube, museum.acid))
     expect museum.curator.send(ask) fails e and e.message.contains("has refused Acid")
     expect told(ann, cube) == ["refused Acid", "registered it"]
 
@@ -141,7 +141,7 @@ test "a harmless test isn't free once it's tried, retired, refused or waiting fo
     match loss {
       :attempt => museum.enter(cube, museum.luster, none)
       :retirement => museum.curator.send(Server.mineral_tests.set_retired(museum.luster, true))
-      :refusal => ann.send(Server.permissions.refuse(cube, museum.luster))
+      :refusal => _ = ann.send(Server.permissions.refuse(cube, museum.luster))
       :request => {
         museum.set_mark(museum.luster, "A scuff")
         museum.curator.send(Server.permissions.ask(cube, museum.luster))

@@ -21,7 +21,7 @@ test "the first screen says how far each specimen has got" with scenarios, test_
     museum.enter(a, museum.luster, 3)
     shortlist = Seen.of(Shortlist { specimen_id: a, names: ["Hematite"] })
     curator.send(Server.closing.report(shortlist, "Hematite", ""))
-    ann.send(Server.closing.withdraw(b))
+    _ = ann.send(Server.closing.withdraw(b))
     museum.enter(c, museum.luster, 1)
     for id in [d, e] { curator.send(Server.permissions.ask(id, museum.streak)) }
     agree(ann, d, museum.acid)

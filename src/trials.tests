@@ -99,12 +99,12 @@ test "an unclear harmless test takes no result after a withdrawal, a refusal or 
       (registered(ann, "Cube"), registered(ann, "Shard"), registered(ann, "Pebble"))
     for id in [cube, shard, pebble] { museum.enter(id, museum.magnet, none) }
 
-    ann.send(Server.closing.withdraw(cube))
+    _ = ann.send(Server.closing.withdraw(cube))
     expect museum.enter(cube, museum.magnet, 1) fails e and e.message.contains("been withdrawn")
     ann.send(Server.closing.resubmit(cube))
     museum.enter(cube, museum.magnet, 1)
 
-    ann.send(Server.permissions.refuse(shard, museum.magnet))
+    _ = ann.send(Server.permissions.refuse(shard, museum.magnet))
     expect museum.enter(shard, museum.magnet, 1) fails e and e.message.contains("permission")
 
     museum.curator.send(Server.mineral_tests.set_retired(museum.magnet, true))
@@ -121,7 +121,7 @@ test "a clear result or a started attempt can be corrected without a permission"
     agree(ann, cube, museum.acid)
     museum.start(cube, museum.acid)
     museum.enter(cube, museum.acid, none)
-    ann.send(Server.closing.withdraw(cube))
+    _ = ann.send(Server.closing.withdraw(cube))
 
     museum.enter(cube, museum.magnet, 2)
     for outcome_id in [some(2), none, some(1)] { museum.enter(cube, museum.acid, outcome_id) }
@@ -254,7 +254,7 @@ fn Situation.set_up(self, museum: Museum, owner: TestClient, id: Str) {
   museum.enter(id, museum.streak, if @struck == "White" { 1 } else { none })
   if self is :allowed_again | :allowed_revised { agree(owner, id, museum.streak) }
   if self == :allowed_revised { museum.set_mark(museum.streak, "A flat corner") }
-  if self == :harmless_no { owner.send(Server.permissions.refuse(id, museum.streak)) }
+  if self == :harmless_no { _ = owner.send(Server.permissions.refuse(id, museum.streak)) }
   if self is :harmless | :harmless_offer | :harmless_no { museum.set_mark(museum.streak, none) }
 }
 

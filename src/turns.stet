@@ -22,7 +22,8 @@ pub type Turn =
 // A test has `lapsed` if its permission has ended or run out, or its attempt was struck out.
 pub type Status = planned(Turn) | under_way | done(result: Text) | lapsed | harmless
 
-pub data PlanStep { key test_id: Text, name: Text, status: Status }
+// `trial_id` is that of the test's latest attempt, even if it came before the plan.
+pub data PlanStep { key test_id: Text, name: Text, status: Status, trial_id: Text? }
 pub data ShownPlan { steps: List<PlanStep>, figure: Int?, is_revised: Bool }
 
 // The specimen's plan, if it has one.
@@ -39,7 +40,7 @@ export query plan(user: User, now: Now, db: State, id: Text) -> ShownPlan? {
       else => attempt_in(saved, db, id, test) else :lapsed
     }
 
-    PlanStep { test_id, name: test.terms.name, status }
+    PlanStep { test_id, name: test.terms.name, status, trial_id: db.trials.get((id, test_id))?.id }
   })
 
   ShownPlan { steps, figure: saved.figure, is_revised: plans.is_revised(db, id, saved) }

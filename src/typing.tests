@@ -26,7 +26,7 @@ type Change = withdraw | report | enter_result | remove_mineral | merge_minerals
 fn Change.make(self, museum: Museum, id: Str) {
   curator = museum.curator
   match self {
-    :withdraw => curator.send(Server.closing.withdraw(id))
+    :withdraw => _ = curator.send(Server.closing.withdraw(id))
     :report => curator.send(Server.closing.report(shortlist(curator, id), none, ""))
     :enter_result => museum.enter(id, museum.luster, 1)
     :remove_mineral =>

@@ -4,19 +4,22 @@ import widgets/dialog
 import ../../share/reopening { report_has_changed }
 import ../../src/closing { Shortlist, ShownReport }
 import ../../src/examination { Candidate }
+import ../../src/prospects { Prospect }
 import ../../src/specimens { Overview }
+import ./too_late { tell_if_too_late }
 
-pub view WithdrawButton(specimen_id: Str) {
-  <button
-    on.click={
-      detail = "No more tests will be started, and any permissions that you've given will end."
-      if await dialog.confirm("Withdraw this specimen?", detail, accept: "Withdraw it") {
-        await Server.closing.withdraw(specimen_id)
-      }
+pub view WithdrawButton(specimen_id: Str, untried: [Prospect]) {
+  // This goes by the screen as it was at the press, since the question then covers it.
+  fn withdraw() {
+    allowed = untried.filter(it => it.standing is :allowed(_) | :planned(_)).map(it => it.slot)
+    (shown_ids, last_seen) = (allowed.map(it => it.test_id), allowed.filter_map(it => it.trial_id).max())
+    detail = "No more tests will be started, and any permissions that you've given will end."
+    if await dialog.confirm("Withdraw this specimen?", detail, accept: "Withdraw it") {
+      tell_if_too_late(await Server.closing.withdraw(specimen_id, shown_ids, last_seen))
     }
-  >
-    "Withdraw"
-  </button>
+  }
+
+  <button on.click={await withdraw()}>"Withdraw"</button>
 }
 
 pub view WithdrawnNotice(specimen: Overview) {

@@ -11,6 +11,7 @@ import ../../src/trials { Slot }
 import ./forecast { Branches, WorstCase }
 import ./results { ResultMenu }
 import ./terms { TermsText }
+import ./too_late { tell_if_too_late }
 
 pub view StandingBadge(standing: Standing) {
   match standing {
@@ -57,7 +58,10 @@ pub view OwnerButtons(prospect: Prospect, has_alternative: Bool) {
     verb = if @is_allowed or @is_planned { "Take back" } else { "Refuse" }
     <button
       aria-label="{verb} {@slot.terms.name}"
-      on.click={await Server.permissions.refuse(@slot.specimen_id, @slot.test_id)}
+      on.click={
+        started = await Server.permissions.refuse(@slot.specimen_id, @slot.test_id, @slot.trial_id)
+        tell_if_too_late(started)
+      }
     >
       {verb}
     </button>

@@ -1,14 +1,14 @@
 // The plan that the owner has allowed, and how far it has got.
-import widgets/toasts
 import ../../src/plans
 import ../../src/prospects { Prospect }
-import ../../src/turns { ShownPlan, Status }
+import ../../src/turns { PlanStep, ShownPlan, Status }
 import ./consent_controls { StartButton }
+import ./too_late { tell_if_too_late }
 import ./untried { Viewer }
 
 pub view CurrentPlan(specimen_id: Str, plan: ShownPlan, untried: [Prospect], viewer: Viewer) {
   live title = if viewer.is_owner { "Your plan" } else { "The owner's plan" }
-  live allowed_ids = plan.steps.filter(it => it.status is :planned(_)).map(it => it.test_id)
+  live allowed = plan.steps.filter(it => it.status is :planned(_))
 
   <section id="plan" class="card panel plan" aria-label={@title}>
     <h2>{@title}</h2>
@@ -35,19 +35,17 @@ pub view CurrentPlan(specimen_id: Str, plan: ShownPlan, untried: [Prospect], vie
     if plan.figure is some(figure) {
       <p class="muted">"When it was allowed, it was to leave {figure} at worst."</p>
     }
-    if viewer.is_owner and not @allowed_ids.is_empty() {
+    if viewer.is_owner and not @allowed.is_empty() {
       <div class="row">
-        <button on.click={await take_back(specimen_id, @allowed_ids)}>"Take the plan back"</button>
+        <button on.click={await take_back(specimen_id, @allowed)}>"Take the plan back"</button>
       </div>
     }
   </section>
 }
 
-fn take_back(specimen_id: Text, shown_ids: List<Text>) {
-  started = await Server.plans.take_back(specimen_id, shown_ids)
-  if not started.is_empty() {
-    toasts.show("It was too late for {started.join(", ")}, which had been started.", kind: :error)
-  }
+fn take_back(specimen_id: Text, allowed: List<PlanStep>) {
+  (shown_ids, last_seen) = (allowed.map(it => it.test_id), allowed.filter_map(it => it.trial_id).max())
+  tell_if_too_late(await Server.plans.take_back(specimen_id, shown_ids, last_seen))
 }
 
 fn in_words(status: Status) -> Text {

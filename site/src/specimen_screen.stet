@@ -33,7 +33,7 @@ view SpecimenScreen(id: Text) at "/specimens/{id}" in Shell {
       <h1>{@specimen.description.name}</h1>
       <p>"Label {@specimen.label} · {@specimen.owner_name}"</p>
     </hgroup>
-    if @is_open and @specimen.is_mine { <WithdrawButton specimen_id={id}/> }
+    if @is_open and @specimen.is_mine { <WithdrawButton specimen_id={id} untried={@untried}/> }
     if @is_curator {
       <ReportButton specimen_id={id} candidates={@exam.candidates} is_open={@is_open}/>
     }
