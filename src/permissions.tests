@@ -5,6 +5,7 @@ import server/scenarios { becomes_true, kill, start, wait }
 import ./account { joined, signed_in }
 import ./main { play }
 import ./mineral_tests { details }
+import ./minerals { MineralDetails }
 import ./museum {
   Museum, agree, possible, prospect, registered, results, sample_museum, small_museum,
 }
@@ -303,5 +304,69 @@ test "calling a test harmless doesn't get round a request that's waiting" with t
     home.click("Allow this test")
     museum.enter(cube, museum.streak, 1)
     expect results(ann, cube) == ("Streak: White", 15)
+  })
+}
+
+// Each changes one thing in the question about Streak. The first three leave its figures alone.
+type Meanwhile = mineral_renamed | cells_swapped | result_renamed | mark_reworded | mineral_added
+
+fn Meanwhile.make(self, museum: Museum) {
+  curator = museum.curator
+  [calcite, hematite, ..] = curator.send(Server.minerals.list()) else never
+  match self {
+    :mineral_renamed => {
+      renamed = MineralDetails { ..calcite.details, name: "Calcspar" }
+      _ = curator.send(Server.minerals.update(calcite.id, Edit.of(calcite.details, renamed)))
+    }
+    :cells_swapped => for (edited, other) in [(calcite, hematite), (hematite, calcite)] {
+      swapped = MineralDetails { ..edited.details, cells: other.details.cells }
+      _ = curator.send(Server.minerals.update(edited.id, Edit.of(edited.details, swapped)))
+    }
+    :result_renamed => {
+      saved = details("Streak", "A worn corner", ["White", "Red", "Black"])
+      renamed = details("Streak", "A worn corner", ["White", "Red", "Gray"])
+      _ = curator.send(Server.mineral_tests.update(museum.streak, Edit.of(saved, renamed)))
+    }
+    :mark_reworded => museum.set_mark(museum.streak, "A gouge")
+    :mineral_added =>
+      _ = curator.send(Server.minerals.add(MineralDetails { name: "Opal", caption: "", cells: [] }))
+  }
+}
+
+test "a yes that's on its way is refused if anything that the owner was shown changes"
+    with test_tabs {
+  meanwhile = each(Meanwhile.all)
+  play(() => {
+    (museum, ann) = (small_museum(), joined("ann"))
+    cube = registered(ann, "Cube")
+    home = ann.open_tab("/specimens/{cube}")
+    home.click("Allow Streak")
+    home.set_network(:late_request(2s))
+    home.click("Allow this test")
+    meanwhile.make(museum)
+    wait(3s)
+    expect home.has_text(css("dialog"), "changed")
+    expect museum.start(cube, museum.streak) fails e and e.message.contains("hasn't allowed")
+    home.click("Allow this test")
+    museum.start(cube, museum.streak)
+  })
+}
+
+test "an owner allows a test whose question has megabytes of names" with test_tabs {
+  set_time_limit(2m)
+  play(() => {
+    (curator, ann) = (signed_in("admin"), joined("ann"))
+    labels = List.filled_by(100, n => "Color {n}")
+    flame = details("Flame", "A scorched edge", labels.map(label => label[..]))
+    flame_id = curator.send(Server.mineral_tests.add(flame))
+    for n in 0..80 {
+      mineral = MineralDetails { name: "{"💎".repeat(78)}{n}", caption: "", cells: [] }
+      _ = curator.send(Server.minerals.add(mineral))
+    }
+
+    cube = registered(ann, "Cube")
+    home = ann.open_tab("/specimens/{cube}")
+    for label in ["Allow Flame", "Allow this test"] { home.click(label) }
+    expect prospect(ann, cube, flame_id).standing is :allowed(_)
   })
 }

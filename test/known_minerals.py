@@ -1,7 +1,8 @@
 #!/usr/bin/env python3
 # Gives the built server about as many minerals as are known, and a test with 25 results that's blank
 # for most of them. An owner has to be able to allow that test, and only for the figures that she saw.
-import time
+# No decision about a specimen may send back the minerals, or some table would be too large for it.
+import json, time
 from urllib.error import HTTPError
 from built_server import admin, joined, running
 
@@ -16,12 +17,20 @@ def flame_on(specimen_id):
     return next(prospect for prospect in untried if prospect["slot"]["test_id"] == flame_id)
 
 
+def decide(client, route, **arguments):
+    size = len(json.dumps(arguments))
+    assert size < 2000, f"{route} sends {size} bytes."
+    started = time.monotonic()
+    client.call(route, **arguments)
+    print(f"{route} took {time.monotonic() - started:.2f} s.")
+
+
 def allow(prospect):
-    ann.call("permissions/allow", seen=prospect)
+    decide(ann, "permissions/allow", seen=prospect)
 
 
 def start(prospect):
-    curator.call("trials/start", seen=prospect["slot"])
+    decide(curator, "trials/start", seen=prospect["slot"])
 
 
 def refusal_of(act, prospect):
@@ -40,15 +49,18 @@ with running():
     flame_id = curator.call("mineral_tests/add", details=details)
     for number in range(6000):
         add_mineral(f"Mineral {number:04}", [] if number % 10 else [number // 10 % 25])
-    cube, slab = (ann.call("specimens/register", description={"name": name}) for name in ("Cube", "Slab"))
+    cube, slab, shard = (ann.call("specimens/register", description={"name": name}) for name in "ABC")
+
+    decide(ann, "plans/allow", seen=ann.call("plans/propose", id=shard, test_ids=[flame_id]))
+    names = [candidate["name"] for candidate in curator.call("examination/of", id=shard)["candidates"]]
+    decide(curator, "closing/report", seen={"specimen_id": shard, "names": names}, mineral="Gold", remarks="")
+    assert len(ann.call("specimens/one", id=shard)["report"]["possible"]) == 6024
 
     # Each result leaves 24 minerals of its own, and the 5,424 that are blank.
     curator.call("permissions/ask", specimen_id=cube, test_id=flame_id)
     shown = flame_on(cube)
     assert shown["forecast"]["worst_case"] == 5448
-    started = time.monotonic()
     allow(shown)
-    print(f"Allowing it took {time.monotonic() - started:.2f} s.")
     assert ann.call("history/list", id=cube)[0]["quote"] == "The mark agreed to: A scorched edge"
     start(shown)
 
@@ -60,3 +72,5 @@ with running():
     assert shown["forecast"]["worst_case"] == 5449
     allow(shown)
     start(shown)
+    decide(curator, "trials/enter_result", seen=curator.call("examination/of", id=slab)["steps"][0]["slot"], outcome_id=0)
+    assert len(ann.call("examination/of", id=slab)["candidates"]) == 5449
