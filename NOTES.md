@@ -15,6 +15,7 @@ None.
 - No test that leaves a mark is started without the owner's current permission. A permission is current if it's their latest answer, is less than 30 days old, hasn't been used, was given for the test as it's described now, and hasn't ended with its plan.
 - Such a test gets no result unless it was started first. The one exception is correcting a clear result that was entered while the test was harmless.
 - A harmless test gets no first result, and none in place of an unclear one that was never started, if it's retired, refused or waiting for an answer, or if the specimen has been withdrawn or reported on.
+- An owner can allow any test that their page can show, and a yes only counts for the terms and figures that were on their screen, on a table of any size.
 - One permission is good for one attempt, at one test, on one specimen.
 - A permission ends for good if the test's name, method or mark is reworded, if the test is retired, or if the specimen is withdrawn or reported on.
 - No test is started while its owner's account is disabled. Their permission can be used again if they're let back in before it runs out.
@@ -63,7 +64,7 @@ A plan is one to four tests that leave a mark, in the owner's order. The free te
 - Striking out leaves a request or an unused permission for that test as it is.
 - A result that follows "No clear result" is a correction if that attempt was started with a permission, and a second attempt if it was never started, even if it's unclear too. The history says "changed" of the one and "entered" of the other. An unclear result that was saved before the app kept track of this counts as never started.
 - Candidates always follow the table as it is now, so editing the table changes them for every specimen.
-- An owner can allow a test without being asked, and can take that back until the test is started. A yes only counts for the terms and figures that were on their screen, but a no counts even from a screen that's out of date. They can take a yes back, or withdraw a specimen that has one, even when the server is too full for their other changes.
+- An owner can allow a test without being asked, and can take that back until the test is started. A no counts even from a screen that's out of date. They can take a yes back, or withdraw a specimen that has one, even when the server is too full for their other changes.
 - A permission doesn't end when a later result makes its test less useful. Both people see the new figures. A planned test that isn't needed keeps its permission, since a correction or an edit to the table may make it needed.
 - Both pages suggest the plan with the lowest figure, leaving out refused tests. Ties go to the fewest tests, and then to those that come first on the Tests page, which also gives the order. If none beats the free tests alone, they say that no mark is sure to help.
 - If every suggested test has a current permission from the owner's plan, both pages say that the plan already allows the suggestion, and the owner isn't invited to allow it. The plan may have other tests too, or another order. A test that's allowed by itself doesn't count.

@@ -54,7 +54,7 @@ test "nobody else can tell what an owner has allowed, or what their specimen gav
   two_worlds.run(play, worlds => {
     (museum, ann, bo) = (small_museum(), joined("ann"), joined("bo"))
     (cube, _) = (registered(ann, "Cube"), registered(bo, "Pebble"))
-    yes = Server.permissions.allow(Seen.of(prospect(ann, cube, museum.acid)))
+    yes = Server.permissions.allow(Seen.of(prospect(ann, cube, museum.acid).offer))
     _ = worlds.secretly(owner: ann, outsiders: [copy bo], () => {
       reply = ann.post_call(yes)
       museum.start(cube, museum.acid)

@@ -5,7 +5,7 @@ import server/private_rows { Private }
 import ../share/reopening { report_has_changed }
 import ./access { Visible }
 import ./evidence
-import ./examination
+import ./examination { Shortlist }
 import ./history
 import ./mineral_tests
 import ./permissions
@@ -13,9 +13,6 @@ import ./records { Report }
 import ./reference { Paragraph }
 import ./state { State }
 import ./too_late
-
-// The names of the candidates that the curator saw as she wrote her report.
-pub data Shortlist { specimen_id: Text, names: List<Text> }
 
 // `mineral` is none if she can't say which it is.
 export mutation report(
@@ -33,7 +30,7 @@ export mutation report(
   }
 
   possible = candidate_names(db, specimen)
-  seen.check_unchanged(Shortlist { specimen_id: specimen.id, names: possible })
+  seen.check_unchanged(Shortlist.of(specimen, possible))
   if mineral is some(name) and not possible.has(name) {
     fail calls.invalid("That mineral isn't one of the candidates.")
   }

@@ -39,7 +39,7 @@ test "a report can't name a mineral that's ruled out, or go ahead of a result" {
     (museum, ann) = (small_museum(), joined("ann"))
     (shard, curator) = (registered(ann, "Shard"), museum.curator)
     museum.enter(shard, museum.luster, 2)
-    seen = Seen.of(Shortlist { specimen_id: shard, names: ["Calcite", "Quartz"] })
+    seen = shortlist(curator, shard)
     expect curator.send(Server.closing.report(seen, "Pyrite", "")) fails e
       and e.message == "That mineral isn't one of the candidates."
 

@@ -4,6 +4,7 @@ import server/backend { User }
 import ./access { Visible }
 import ./consent
 import ./evidence { contradicted, excluded_minerals, names_of, possible_minerals }
+import ./fingerprint
 import ./minerals
 import ./narrowing { Finding }
 import ./records { Trial }
@@ -21,11 +22,19 @@ pub data Candidate { key id: Text, name: Text, caption: Text, color: Color, blan
 // `reasons` has a sentence for each result that contradicts the table.
 pub data RuledOut { key id: Text, name: Text, color: Color, reasons: List<Text> }
 
+// What a report sends back, to say which candidates the curator saw as she wrote it.
+pub data Shortlist { specimen_id: Text, fingerprint: Text }
+
+pub fn Shortlist.of(specimen: Visible, names: List<Text>) -> Shortlist {
+  Shortlist { specimen_id: specimen.id, fingerprint: fingerprint.of(names) }
+}
+
 pub data Examination {
   mineral_count: Int,
   steps: List<Step>,
   candidates: List<Candidate>,
   ruled_out: List<RuledOut>,
+  shortlist: Shortlist,
 }
 
 export query of(user: User, db: State, id: Text) -> Examination {
@@ -50,6 +59,7 @@ export query of(user: User, db: State, id: Text) -> Examination {
     steps: steps(db, specimen, all),
     candidates: as_candidates(db, possible, found),
     ruled_out: ruled_out(db, all, found),
+    shortlist: Shortlist.of(specimen, possible.map(mineral => Text(mineral.name))),
   }
 }
 

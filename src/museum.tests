@@ -9,8 +9,8 @@
 import calls { Edit, Seen }
 import server/scenarios { TestClient }
 import ./account { signed_in }
-import ./closing { Shortlist, ShownReport }
-import ./examination
+import ./closing { ShownReport }
+import ./examination { Shortlist }
 import ./history
 import ./mineral_tests { Damage, TestDetails, details, details_of }
 import ./minerals { Cell, MineralDetails }
@@ -126,7 +126,7 @@ pub fn prospect(viewer: TestClient, specimen_id: Str, test_id: Str) -> Prospect 
 }
 
 pub fn agree(owner: TestClient, specimen_id: Str, test_id: Str) {
-  owner.send(Server.permissions.allow(Seen.of(prospect(owner, specimen_id, test_id))))
+  owner.send(Server.permissions.allow(Seen.of(prospect(owner, specimen_id, test_id).offer)))
 }
 
 // A plan of the tests that have these names, as its owner would see it now.
@@ -140,8 +140,7 @@ pub fn Museum.allow_plan(self, owner: TestClient, specimen_id: Str, names: [Str]
 
 // A specimen's candidates, as the form for its report would show them now.
 pub fn shortlist(viewer: TestClient, specimen_id: Str) -> Seen<Shortlist> {
-  names = viewer.send(Server.examination.of(specimen_id)).candidates.map(it => it.name)
-  Seen.of(Shortlist { specimen_id, names })
+  Seen.of(viewer.send(Server.examination.of(specimen_id)).shortlist)
 }
 
 pub fn shown_report(viewer: TestClient, specimen_id: Str) -> Seen<ShownReport> {

@@ -1,10 +1,10 @@
 import calls { Seen }
 import server/scenarios { checkpoint, last_as_reply, wait }
 import ./account { joined }
-import ./closing { Shortlist }
+import ./closing
 import ./history
 import ./main { play }
-import ./museum { registered, small_museum }
+import ./museum { registered, shortlist, small_museum }
 import ./permissions
 
 test "an owner is mailed about a request, a message and a report, and nothing else" with scenarios {
@@ -13,11 +13,11 @@ test "an owner is mailed about a request, a message and a report, and nothing el
     (cube, since) = (registered(ann, "Cube"), checkpoint())
     museum.enter(cube, museum.luster, 3)
     ann.send(Server.history.send_message(cube, "Any news?"))
-    shortlist = Seen.of(Shortlist { specimen_id: cube, names: ["Hematite"] })
+    seen = shortlist(ann, cube)
     for (call, subject) in [
       (Server.permissions.ask(cube, museum.acid), "May we mark your specimen?"),
       (Server.history.send_message(cube, "Soon."), "A curator has written about your specimen"),
-      (Server.closing.report(shortlist, none, ""), "Your specimen's report is ready"),
+      (Server.closing.report(seen, none, ""), "Your specimen's report is ready"),
     ] {
       museum.curator.send(call)
       wait(20s)

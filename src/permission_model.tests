@@ -152,7 +152,7 @@ fn Bench.test(self) -> Test {
 fn Bench.make(edit self, move: Move) {
   match move {
     :ask => @curator.send(Server.permissions.ask(@id, @test_id))
-    :allow => @owner.send(Server.permissions.allow(Seen.of(@offer)))
+    :allow => @owner.send(Server.permissions.allow(Seen.of(@offer.offer)))
     :refuse => {
       _ = @owner.send(Server.permissions.refuse(@id, @test_id))
       @offer_before_no = copy @offer
@@ -189,7 +189,7 @@ fn Bench.edit_test(self, change: fn(edit TestDetails)) {
 
 fn Bench.compare(edit self, model: Model) {
   if @offer_before_no is some(older) {
-    expect @owner.send(Server.permissions.allow(Seen.of(older))) fails e
+    expect @owner.send(Server.permissions.allow(Seen.of(older.offer))) fails e
       and (e.code == "changed_elsewhere" or e.kind is :invalid)
   }
 

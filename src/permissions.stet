@@ -8,7 +8,7 @@ import ./evidence
 import ./history
 import ./mineral_tests
 import ./plans
-import ./prospects { Prospect }
+import ./prospects { Offer }
 import ./records { NamedTest }
 import ./reference { Test }
 import ./state { State }
@@ -68,12 +68,12 @@ fn unasked(db: State, specimen_id: Str, test_ids: [Text], now: Moment) -> List<T
 }
 
 // The owner agrees to the terms and the figures that they saw, so it's refused if any has changed.
-export mutation allow(user: User, edit db: State, edit tx: Tx, seen: Seen<Prospect>) {
-  (specimen_id, test_id) = (seen.value.slot.specimen_id, seen.value.slot.test_id)
+export mutation allow(user: User, edit db: State, edit tx: Tx, seen: Seen<Offer>) {
+  Offer { specimen_id, test_id, .. } = seen.value
   specimen = access.own_specimen(db, user, specimen_id)
   test = mineral_tests.find(db, test_id)
   check_is_open_question(db, specimen_id, test_id)
-  seen.check_unchanged(prospects.one(db, specimen, test, tx.now))
+  seen.check_unchanged(prospects.one(db, specimen, test, tx.now).offer)
   set_stance(edit db, edit tx, (specimen_id, test_id), test, :allowed)
   history.record(edit db, edit tx, specimen, :allowed(test.terms))
 }

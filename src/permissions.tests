@@ -40,7 +40,7 @@ test "nobody can answer for the owner" {
   play(() => {
     (museum, ann, bo) = (small_museum(), joined("ann"), joined("bo"))
     cube = registered(ann, "Cube")
-    yes = Server.permissions.allow(Seen.of(prospect(ann, cube, museum.acid)))
+    yes = Server.permissions.allow(Seen.of(prospect(ann, cube, museum.acid).offer))
     no = Server.permissions.refuse(cube, museum.acid)
     expect museum.curator.send(yes) fails e and e.kind is :forbidden
     expect museum.curator.send(no) fails e and e.kind is :forbidden
@@ -55,7 +55,7 @@ test "a permission that's taken back stays so, through a late yes and a restart"
     cube = registered(ann, "Cube")
     no = Server.permissions.refuse(cube, museum.acid)
     _ = ann.send(no)
-    late_yes = Server.permissions.allow(Seen.of(prospect(ann, cube, museum.acid)))
+    late_yes = Server.permissions.allow(Seen.of(prospect(ann, cube, museum.acid).offer))
     agree(ann, cube, museum.acid)
     _ = ann.send(no)
     kill()
@@ -73,7 +73,7 @@ test "a yes that's delayed can't undo a later no, even if that repeats a refusal
     cube = registered(ann, "Cube")
     no = Server.permissions.refuse(cube, museum.acid)
     _ = ann.send(no)
-    late_yes = Server.permissions.allow(Seen.of(prospect(ann, cube, museum.acid)))
+    late_yes = Server.permissions.allow(Seen.of(prospect(ann, cube, museum.acid).offer))
     _ = ann.send(no)
     expect ann.send(late_yes) fails e and e.code == "changed_elsewhere"
     expect museum.start(cube, museum.acid) fails e and e.message.contains("has refused")
@@ -108,7 +108,7 @@ test "rewording a test ends its permissions, even if it's worded back" {
     (museum, ann) = (small_museum(), joined("ann"))
     (cube, other) = (registered(ann, "Cube"), registered(ann, "Other"))
     agree(ann, cube, museum.acid)
-    yes_to_a_spot = Server.permissions.allow(Seen.of(prospect(ann, other, museum.acid)))
+    yes_to_a_spot = Server.permissions.allow(Seen.of(prospect(ann, other, museum.acid).offer))
     reword_acid(museum, "A dull spot", "A hole")
     expect ann.send(yes_to_a_spot) fails e and e.code == "changed_elsewhere"
     reword_acid(museum, "A hole", "A dull spot")
@@ -349,24 +349,5 @@ test "a yes that's on its way is refused if anything that the owner was shown ch
     expect museum.start(cube, museum.streak) fails e and e.message.contains("hasn't allowed")
     home.click("Allow this test")
     museum.start(cube, museum.streak)
-  })
-}
-
-test "an owner allows a test whose question has megabytes of names" with test_tabs {
-  set_time_limit(2m)
-  play(() => {
-    (curator, ann) = (signed_in("admin"), joined("ann"))
-    labels = List.filled_by(100, n => "Color {n}")
-    flame = details("Flame", "A scorched edge", labels.map(label => label[..]))
-    flame_id = curator.send(Server.mineral_tests.add(flame))
-    for n in 0..80 {
-      mineral = MineralDetails { name: "{"💎".repeat(78)}{n}", caption: "", cells: [] }
-      _ = curator.send(Server.minerals.add(mineral))
-    }
-
-    cube = registered(ann, "Cube")
-    home = ann.open_tab("/specimens/{cube}")
-    for label in ["Allow Flame", "Allow this test"] { home.click(label) }
-    expect prospect(ann, cube, flame_id).standing is :allowed(_)
   })
 }

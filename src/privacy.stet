@@ -9,7 +9,7 @@ import ./history
 import ./permissions
 import ./photos
 import ./plans { Proposal }
-import ./prospects { Prospect }
+import ./prospects { Offer }
 import ./records { Description, Message }
 import ./specimens
 import ./state { State }
@@ -28,7 +28,7 @@ pub type Call =
   | describe(Edit<Description>)
   | send_message(Message)
   | remove_photo(photo_id: Text)
-  | allow(Seen<Prospect>)
+  | allow(Seen<Offer>)
   | refuse(test_id: Text, last_seen: Text?)
   | propose_plan(test_ids: List<Text>)
   | allow_plan(Seen<Proposal>)
@@ -49,7 +49,7 @@ pub fn refusal_of(
   // This doesn't use access.stet, or a mistake there would change the rule along with the code.
   spec is_missing_or_anothers = user.role <= 0 and (old db).specimens.row(id)?.owner != user.id
   claim if is_missing_or_anothers
-      and (if call is :allow(seen) { seen.value.slot.specimen_id == id })
+      and (if call is :allow(seen) { seen.value.specimen_id == id })
       and (if call is :allow_plan(seen) { seen.value.specimen_id == id }) {
     identical(result, some(Refusal.by_app(calls.not_found("We can't find that specimen."))))
   }
@@ -66,11 +66,14 @@ pub fn refusal_of(
       :send_message(text) => history.send_message(user, edit db, edit tx, id, text)
       :remove_photo(photo_id) => photos.remove(user, edit db, id, photo_id)
       :allow(seen) => permissions.allow(user, edit db, edit tx, seen)
-      :refuse(test_id, last_seen) => _ = permissions.refuse(user, edit db, edit tx, id, test_id, last_seen)
+      :refuse(test_id, last_seen) =>
+        _ = permissions.refuse(user, edit db, edit tx, id, test_id, last_seen)
       :propose_plan(test_ids) => _ = plans.propose(user, db, id, test_ids)
       :allow_plan(seen) => plans.allow(user, edit db, edit tx, seen)
-      :take_back_plan(shown_ids, last_seen) => _ = plans.take_back(user, edit db, edit tx, id, shown_ids, last_seen)
-      :withdraw(shown_ids, last_seen) => _ = closing.withdraw(user, edit db, edit tx, id, shown_ids, last_seen)
+      :take_back_plan(shown_ids, last_seen) =>
+        _ = plans.take_back(user, edit db, edit tx, id, shown_ids, last_seen)
+      :withdraw(shown_ids, last_seen) =>
+        _ = closing.withdraw(user, edit db, edit tx, id, shown_ids, last_seen)
       :resubmit => closing.resubmit(user, edit db, edit tx, id)
     }
   } catch refusal {

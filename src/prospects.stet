@@ -1,9 +1,11 @@
 // The tests that could still be tried on a specimen, and what each might tell us.
+import json { Json }
 import server/backend { Now, User }
 import ./access { Visible }
 import ./consent { Standing }
 import ./evidence { count_left, possible_minerals }
 import ./examination
+import ./fingerprint
 import ./narrowing
 import ./plans
 import ./reference { Mineral, Test }
@@ -16,8 +18,19 @@ pub data Branch { key outcome_id: Int, label: Text, names: List<Text> }
 // `blanks` names the candidates that no result can rule out, since the table is blank there.
 pub data Forecast { possible: Int, worst_case: Int, branches: List<Branch>, blanks: List<Text> }
 
+// What an owner's yes sends back. Its fingerprint covers all the rest of its Prospect.
+pub data Offer { specimen_id: Text, test_id: Text, fingerprint: Text }
+
 // `consent_id` keeps a yes that arrives late from undoing a newer no.
-pub data Prospect { slot: Slot, forecast: Forecast, standing: Standing, consent_id: Text? }
+pub data Prospect {
+  slot: Slot,
+  forecast: Forecast,
+  standing: Standing,
+  consent_id: Text?,
+  offer: Offer,
+}
+
+pub Prospect is Json
 
 // Its figures are those that the saved table and the specimen's saved results give.
 spec fn has_true_figures(db: State, specimen_id: Str, test: Test, shown: Forecast) -> Bool {
@@ -97,12 +110,16 @@ fn prospect(
   }
 
   latest = db.consents.get((specimen.id, test.id))
-  Prospect {
+  var shown = Prospect {
     slot: trials.slot(db, specimen, test),
     forecast: forecast(possible, test),
     standing: plans.standing(db, specimen.id, test, now),
     consent_id: latest?.id,
+    offer: Offer { specimen_id: specimen.id, test_id: test.id, fingerprint: "" },
   }
+
+  shown.offer.fingerprint = fingerprint.of(shown)
+  shown
 }
 
 fn forecast(possible: [Mineral], test: Test) -> Forecast {

@@ -2,10 +2,10 @@ import calls { Seen }
 import test_tabs { BrowserTab, css }
 import server/scenarios { becomes_true, wait }
 import ./account { joined }
-import ./closing { Shortlist }
+import ./closing
 import ./history
 import ./main { play }
-import ./museum { agree, registered, shortlist, small_museum }
+import ./museum { agree, registered, shortlist, shortlist, small_museum }
 import ./people { invited }
 import ./permissions
 import ./plans { Visit }
@@ -19,8 +19,7 @@ test "the first screen says how far each specimen has got" with scenarios, test_
     [a, b, c, d] = ["A", "B", "C", "D"].map(name => registered(ann, name)) else never
     [e, f, _, _] = ["E", "F", "G", "H"].map(name => registered(bo, name)) else never
     museum.enter(a, museum.luster, 3)
-    shortlist = Seen.of(Shortlist { specimen_id: a, names: ["Hematite"] })
-    curator.send(Server.closing.report(shortlist, "Hematite", ""))
+    curator.send(Server.closing.report(shortlist(curator, a), "Hematite", ""))
     _ = ann.send(Server.closing.withdraw(b))
     museum.enter(c, museum.luster, 1)
     for id in [d, e] { curator.send(Server.permissions.ask(id, museum.streak)) }

@@ -28,8 +28,9 @@ with running():
 
     # The rules work a report's candidates out again before it's saved.
     specimen_id = listed[0]["id"]
-    names = [candidate["name"] for candidate in call("examination/of", id=specimen_id)["candidates"]]
+    exam = call("examination/of", id=specimen_id)
+    names = [candidate["name"] for candidate in exam["candidates"]]
     started = time.monotonic()
-    call("closing/report", seen={"specimen_id": specimen_id, "names": names}, mineral=names[-1], remarks="")
+    call("closing/report", seen=exam["shortlist"], mineral=names[-1], remarks="")
     print(f"Writing a report took {time.monotonic() - started:.3f} s.")
     assert len(names) == 283 and call("specimens/one", id=specimen_id)["report"]["possible"] == names

@@ -22,7 +22,7 @@ def acid_on(specimen_id):
 def allow_acid():
     specimen_id = owner.call("specimens/register", description={"name": "Cube"})
     prospect = acid_on(specimen_id)
-    owner.call("permissions/allow", seen=prospect)
+    owner.call("permissions/allow", seen=prospect["offer"])
     return prospect["slot"]
 
 

@@ -26,7 +26,7 @@ def decide(client, route, **arguments):
 
 
 def allow(prospect):
-    decide(ann, "permissions/allow", seen=prospect)
+    decide(ann, "permissions/allow", seen=prospect["offer"])
 
 
 def start(prospect):
@@ -52,8 +52,8 @@ with running():
     cube, slab, shard = (ann.call("specimens/register", description={"name": name}) for name in "ABC")
 
     decide(ann, "plans/allow", seen=ann.call("plans/propose", id=shard, test_ids=[flame_id]))
-    names = [candidate["name"] for candidate in curator.call("examination/of", id=shard)["candidates"]]
-    decide(curator, "closing/report", seen={"specimen_id": shard, "names": names}, mineral="Gold", remarks="")
+    shortlist = curator.call("examination/of", id=shard)["shortlist"]
+    decide(curator, "closing/report", seen=shortlist, mineral="Gold", remarks="")
     assert len(ann.call("specimens/one", id=shard)["report"]["possible"]) == 6024
 
     # Each result leaves 24 minerals of its own, and the 5,424 that are blank.

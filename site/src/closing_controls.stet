@@ -2,8 +2,8 @@
 import calls
 import widgets/dialog
 import ../../share/reopening { report_has_changed }
-import ../../src/closing { Shortlist, ShownReport }
-import ../../src/examination { Candidate }
+import ../../src/closing { ShownReport }
+import ../../src/examination { Examination }
 import ../../src/prospects { Prospect }
 import ../../src/specimens { Overview }
 import ./too_late { tell_if_too_late }
@@ -12,7 +12,8 @@ pub view WithdrawButton(specimen_id: Str, untried: [Prospect]) {
   // This goes by the screen as it was at the press, since the question then covers it.
   fn withdraw() {
     allowed = untried.filter(it => it.standing is :allowed(_) | :planned(_)).map(it => it.slot)
-    (shown_ids, last_seen) = (allowed.map(it => it.test_id), allowed.filter_map(it => it.trial_id).max())
+    (shown_ids, last_seen) =
+      (allowed.map(it => it.test_id), allowed.filter_map(it => it.trial_id).max())
     detail = "No more tests will be started, and any permissions that you've given will end."
     if await dialog.confirm("Withdraw this specimen?", detail, accept: "Withdraw it") {
       tell_if_too_late(await Server.closing.withdraw(specimen_id, shown_ids, last_seen))
@@ -32,20 +33,20 @@ pub view WithdrawnNotice(specimen: Overview) {
 }
 
 // The form stays if someone else closes the specimen, so that its remarks aren't lost.
-pub view ReportButton(specimen_id: Str, candidates: [Candidate], is_open: Bool) {
-  live shortlist = Shortlist { specimen_id, names: candidates.map(candidate => candidate.name) }
+pub view ReportButton(exam: Examination, is_open: Bool) {
   var is_writing = false
 
   if is_open {
     <button on.click={@is_writing = true}>"Write the report"</button>
   }
   if @is_writing {
-    <ReportForm shortlist={@shortlist} on.close={@is_writing = false}/>
+    <ReportForm exam={exam} on.close={@is_writing = false}/>
   }
 }
 
-view ReportForm(shortlist: Shortlist, on.close) {
-  live decision = calls.deciding_on(shortlist)
+view ReportForm(exam: Examination, on.close) {
+  live decision = calls.deciding_on(exam.shortlist)
+  live names = exam.candidates.map(candidate => candidate.name)
 
   <dialog.AlertDialog aria-label="Report" on.close={on.close()}>
     <h2>"Report to the owner"</h2>
@@ -57,9 +58,9 @@ view ReportForm(shortlist: Shortlist, on.close) {
     >
       <label>
         "What is it?"
-        <select name="mineral" value={if shortlist.names is [only] { only } else { "" }}>
+        <select name="mineral" value={if @names is [only] { only } else { "" }}>
           <option value="">"We can't say for certain"</option>
-          for name in shortlist.names { <option value={name}>{name}</option> }
+          for name in @names { <option value={name}>{name}</option> }
         </select>
       </label>
       <div><label>"Remarks" <textarea name="remarks"></textarea></label></div>

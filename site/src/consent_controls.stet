@@ -77,7 +77,7 @@ pub view OwnerButtons(prospect: Prospect, has_alternative: Bool) {
 
 // This shows all that the decision rests on, so only a change after it opens has to stop a yes.
 view AllowDialog(prospect: Prospect, has_alternative: Bool, on.close) {
-  live decision = calls.deciding_on(prospect)
+  live decision = calls.deciding_on(prospect.offer)
 
   <dialog.Dialog aria-label="Allow this test?" class="editor" on.close={on.close()}>
     <div class="panel">

@@ -44,7 +44,8 @@ pub view CurrentPlan(specimen_id: Str, plan: ShownPlan, untried: [Prospect], vie
 }
 
 fn take_back(specimen_id: Text, allowed: List<PlanStep>) {
-  (shown_ids, last_seen) = (allowed.map(it => it.test_id), allowed.filter_map(it => it.trial_id).max())
+  (shown_ids, last_seen) =
+    (allowed.map(it => it.test_id), allowed.filter_map(it => it.trial_id).max())
   tell_if_too_late(await Server.plans.take_back(specimen_id, shown_ids, last_seen))
 }
 

@@ -36,7 +36,12 @@ view PhotoButtons(specimen_id: Str, photo_id: Text?) {
   </p>
   <uploads.DropZone on.files={upload(specimen_id, value)}>
     <div class="row">
-      <uploads.FileButton class="small" accept="image/*" multiple={false} on.files={upload(specimen_id, value)}>
+      <uploads.FileButton
+        class="small"
+        accept="image/*"
+        multiple={false}
+        on.files={upload(specimen_id, value)}
+      >
         <Icon name={icons.camera}/>
         if photo_id is none { "Add a photo" } else { "Replace photo" }
       </uploads.FileButton>

@@ -35,7 +35,7 @@ view SpecimenScreen(id: Text) at "/specimens/{id}" in Shell {
     </hgroup>
     if @is_open and @specimen.is_mine { <WithdrawButton specimen_id={id} untried={@untried}/> }
     if @is_curator {
-      <ReportButton specimen_id={id} candidates={@exam.candidates} is_open={@is_open}/>
+      <ReportButton exam={@exam} is_open={@is_open}/>
     }
   </header>
   if @specimen.is_mine and @is_open and @exam.steps.is_empty() {
