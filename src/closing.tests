@@ -167,3 +167,27 @@ test "Reopen takes down just the report that it was pressed for" with test_tabs 
     expect told(ann, cube).count(line => line == "reopened it") == 1
   })
 }
+
+const newer_withdrawal =
+  "You've withdrawn this specimen again since this page showed it, so it stays withdrawn."
+
+test "a “Submit it again” that arrives late doesn't undo a newer withdrawal" with test_tabs {
+  play(() => {
+    (_, ann) = (sample_museum(), joined("ann"))
+    cube = registered(ann, "Cube")
+    _ = ann.send(Server.closing.withdraw(cube))
+    (home, phone) =
+      (ann.open_tab("/specimens/{cube}"), ann.open_tab("/specimens/{cube}", browser: "phone"))
+    home.set_network(:offline)
+    home.click("Submit it again")
+    for label in ["Submit it again", "Withdraw", "Withdraw it"] { phone.click(label) }
+    wait(5s)
+    home.set_network(:ok)
+    wait(2s)
+    expect told(ann, cube) == ["withdrew it", "reopened it", "withdrew it", "registered it"]
+    expect ann.send(Server.specimens.one(cube)).is_withdrawn and home.is_visible(newer_withdrawal)
+
+    home.click("Submit it again")
+    expect not ann.send(Server.specimens.one(cube)).is_withdrawn
+  })
+}
