@@ -191,3 +191,55 @@ test "a “Submit it again” that arrives late doesn't undo a newer withdrawal"
     expect not ann.send(Server.specimens.one(cube)).is_withdrawn
   })
 }
+
+const ways_to_go_ahead: List<List<Text>> = [
+  ["Allow Acid", "Allow this test"],
+  ["Make your own plan…", "Add Acid", "Allow this plan"],
+  ["Submit it again"],
+]
+
+// What an owner does on another device. She may withdraw from a screen that's out of date.
+type Elsewhere = withdraw | resubmit
+
+const errands: List<List<Elsewhere>> = [
+  [],
+  [:withdraw],
+  [:resubmit],
+  [:withdraw, :resubmit],
+  [:resubmit, :withdraw],
+  [:resubmit, :withdraw, :resubmit],
+  [:resubmit, :withdraw, :resubmit, :withdraw],
+]
+
+test "what an owner sent counts when it arrives, unless she has withdrawn the specimen since"
+    with test_tabs {
+  set_time_limit(5m)
+  (presses, steps) = (each(ways_to_go_ahead), each(errands))
+  play(() => {
+    (museum, ann) = (small_museum(), joined("ann"))
+    cube = registered(ann, "Cube")
+    is_yes = presses.size > 1
+    if not is_yes { _ = ann.send(Server.closing.withdraw(cube)) }
+    home = ann.open_tab("/specimens/{cube}")
+    home.set_network(:late_request(20s))
+    for label in presses { home.click(label) }
+
+    var is_withdrawn = not is_yes
+    for step in steps {
+      if step == :withdraw {
+        _ = ann.send(Server.closing.withdraw(cube))
+      } else if is_withdrawn {
+        ann.open_tab("/specimens/{cube}", browser: "phone").click("Submit it again")
+      }
+
+      is_withdrawn = step == :withdraw
+    }
+
+    history = told(ann, cube)
+    wait(21s)
+    counts = not steps.has(:withdraw) and (is_yes or is_withdrawn)
+    expect told(ann, cube).size == history.size + (if counts { 1 } else { 0 })
+    expect ann.send(Server.specimens.one(cube)).is_withdrawn == (is_withdrawn and not counts)
+    expect home.is_visible(newer_withdrawal) == (is_withdrawn and not counts and not is_yes)
+  })
+}
