@@ -20,7 +20,7 @@ None.
 - A permission ends for good if the test's name, method or mark is reworded, if the test is retired, or if the specimen is withdrawn or reported on.
 - No test is started while its owner's account is disabled. Their permission can be used again if they're let back in before it runs out.
 - Nothing that an owner is uploading holds up their no or their withdrawal, or puts a question in its way.
-- A yes that was sent before a no never undoes it.
+- Nothing that an owner sent before a no or a withdrawal undoes it. A yes from before a withdrawal is refused even if the specimen has been submitted again.
 - An owner who refuses a test, takes a yes or a plan back, or withdraws a specimen is told which of the tests have been tried since their screen showed them as allowed, whatever those gave. An attempt that has been struck out doesn't count, and nor does a correction of one that the screen showed. After an unclear attempt, their no still stands against another.
 - A refusal stands until the owner changes it, even if the test is later called harmless. A curator can't ask again meanwhile.
 - A waiting request stands as a refusal does. That test isn't started on that specimen, or given a new attempt's result, until the owner allows it, even if it's later called harmless. Only their answer, a correction, a report or a withdrawal ends the request.
@@ -51,6 +51,7 @@ A plan is one to four tests that leave a mark, in the owner's order. The free te
 - Every request, answer, start, result, correction, report, withdrawal and reopening goes in the specimen's history, which is never rewritten. An entry says what really happened, who did it and when.
 - Striking out takes away a test's latest attempt and no other, and never brings back a permission. The attempt before it comes back exactly as it stood, unless an earlier release overwrote it.
 - A report names one of the remaining candidates, or none. It can't be written while a test is under way, and it stays as written if the table changes. Its results can't be corrected until a curator reopens it.
+- "Submit it again" only undoes the withdrawal that the owner saw. If a newer one has replaced it, the specimen stays withdrawn and they're told why. If it isn't withdrawn, nothing happens.
 - Reopen only takes down the report that the curator saw. If another has replaced it, even in the same words, she's told that it has changed. If there's none, it does nothing.
 
 ## Other rules that a user would notice
@@ -86,4 +87,4 @@ A plan is one to four tests that leave a mark, in the owner's order. The free te
 - Renaming one of a test's results renames it everywhere but the history. A result that's in use can't be removed.
 - A curator can register a specimen of her own, and then answers for it as its owner.
 - The bench opens with 30,000 specimens, and long notes don't slow it. Its search, sorting, filter and four counts cover every specimen.
-- Specimens are withdrawn and never deleted.
+- Specimens are withdrawn and never deleted. Withdrawing one again, from a screen that's out of date, counts as a newer withdrawal but adds nothing to the history.

@@ -10,7 +10,9 @@ import ./main { play }
 import ./merging
 import ./mineral_tests { details }
 import ./minerals { ListedMineral, MineralDetails }
-import ./museum { Museum, agree, prospect, registered, shortlist, shown_report, small_museum }
+import ./museum {
+  Museum, agree, prospect, registered, shortlist, shown_report, small_museum, submit_again,
+}
 import ./people { invited }
 import ./permissions
 import ./photos { tiny_photo }
@@ -197,7 +199,7 @@ fn examine_to_the_end(museum: Museum, owner: TestClient, id: Str) {
   museum.curator.send(Server.closing.report(shortlist(owner, id), "Quartz", ""))
   museum.curator.send(Server.closing.reopen(shown_report(owner, id)))
   _ = owner.send(Server.closing.withdraw(id))
-  owner.send(Server.closing.resubmit(id))
+  submit_again(owner, id)
 }
 
 // This puts everything back as it was, so that its requests still fit when they're replayed.

@@ -3,7 +3,7 @@ import ./account { joined, signed_in }
 import ./closing
 import ./history
 import ./main { play }
-import ./museum { Museum, agree, registered, small_museum }
+import ./museum { Museum, agree, registered, small_museum, submit_again }
 import ./permissions
 import ./plans
 
@@ -32,7 +32,7 @@ fn Habit.act(self, museum: Museum, owner: TestClient, id: Str) {
     :change_mind => for habit in [Habit.refuse, Habit.allow] { habit.act(museum, owner, id) }
     :withdraw_and_resubmit => {
       _ = owner.send(Server.closing.withdraw(id))
-      owner.send(Server.closing.resubmit(id))
+      submit_again(owner, id)
     }
   }
 }

@@ -74,16 +74,32 @@ export mutation withdraw(
   last_seen: Text? = none,
 ) -> List<Text> {
   specimen = access.own_specimen(db, user, id)
-  check_is_open(db, id)
-  db.withdrawals.insert(id, tx.now)
-  history.record(edit db, edit tx, specimen, :withdrawn)
-  end_permissions(edit db, edit tx, specimen)
+  if not db.withdrawals.has(id) {
+    check_is_open(db, id)
+    db.withdrawals.insert(id, tx.now)
+    history.record(edit db, edit tx, specimen, :withdrawn)
+    end_permissions(edit db, edit tx, specimen)
+  }
+
+  // A repeated withdrawal is counted too, and so stops a resubmission that's on its way.
+  db.withdrawal_counts.put(id, db.times_withdrawn(id) + 1)
   too_late.tried_since(db, id, shown_ids, last_seen)
 }
 
-export mutation resubmit(user: User, edit db: State, edit tx: Tx, id: Text) {
+// Undoes the withdrawal that the owner saw, which `times_withdrawn` tells from any later one.
+export mutation resubmit(user: User, edit db: State, edit tx: Tx, id: Text, times_withdrawn: Int) {
+  claim if times_withdrawn != (old db).times_withdrawn(id) {
+    db.withdrawals.row(id) == (old db).withdrawals.row(id)
+  }
+
   specimen = access.own_specimen(db, user, id)
   if not db.withdrawals.has(id) { return }
+  if times_withdrawn != db.times_withdrawn(id) {
+    fail calls.invalid(
+      "You've withdrawn this specimen again since this page showed it, so it stays withdrawn."
+    )
+  }
+
   db.withdrawals.remove(id)
   history.record(edit db, edit tx, specimen, :reopened)
 }

@@ -3,7 +3,7 @@ import server/scenarios { TestClient, becomes_true, wait }
 import ./account { joined }
 import ./main { play }
 import ./museum {
-  agree, possible, prospect, registered, sample_museum, shortlist, small_museum, told,
+  agree, possible, prospect, registered, sample_museum, shortlist, small_museum, submit_again, told,
 }
 import ./people { invited }
 import ./trials
@@ -70,7 +70,7 @@ test "withdrawing a specimen ends its permissions, and keeps its refusals" with 
       expect museum.curator.send(call) fails e and e.message.contains("has been withdrawn")
     }
 
-    expect museum.curator.send(Server.closing.resubmit(cube)) fails e and e.kind is :forbidden
+    expect museum.curator.send(Server.closing.resubmit(cube, 1)) fails e and e.kind is :forbidden
     home.click("Submit it again")
     expect prospect(ann, cube, museum.acid).standing == :not_asked
     expect prospect(ann, cube, museum.streak).standing == :refused
@@ -102,7 +102,7 @@ test "a curator keeps her remarks if the specimen is withdrawn while she writes"
     bench.click("Send the report")
     expect bench.is_visible("This specimen has been withdrawn by its owner.")
 
-    ann.send(Server.closing.resubmit(cube))
+    submit_again(ann, cube)
     bench.click("Send the report")
     expect ann.send(Server.specimens.one(cube)).report?.remarks == "A long account."
     expect bench.count(css("dialog")) == 0

@@ -4,7 +4,7 @@ import ./account { joined }
 import ./closing
 import ./main { play }
 import ./mineral_tests
-import ./museum { Museum, agree, registered, small_museum }
+import ./museum { Museum, agree, registered, small_museum, submit_again }
 import ./permissions
 
 with scenarios
@@ -26,7 +26,7 @@ test "an attempt works exactly when there's an unused yes" (moves: [Move; 10]) {
         :revise => revise_acid(museum)
         :withdraw_and_resubmit => {
           _ = ann.send(Server.closing.withdraw(cube))
-          ann.send(Server.closing.resubmit(cube))
+          submit_again(ann, cube)
         }
         :attempt if has_yes => {
           museum.start(cube, museum.acid)

@@ -147,3 +147,9 @@ pub fn shown_report(viewer: TestClient, specimen_id: Str) -> Seen<ShownReport> {
   report_id = viewer.send(Server.specimens.one(specimen_id)).report?.id
   Seen.of(ShownReport { specimen_id, report_id })
 }
+
+// Undoes the withdrawal that the owner's screen would show now.
+pub fn submit_again(owner: TestClient, specimen_id: Str) {
+  times_withdrawn = owner.send(Server.specimens.one(specimen_id)).times_withdrawn
+  owner.send(Server.closing.resubmit(specimen_id, times_withdrawn))
+}

@@ -10,7 +10,7 @@ import ./closing
 import ./examination
 import ./main { play }
 import ./mineral_tests { Damage, TestDetails, details_of }
-import ./museum { prospect, registered, shortlist, shown_report, small_museum, told }
+import ./museum { prospect, registered, shortlist, shown_report, small_museum, submit_again, told }
 import ./permissions
 import ./prospects { Prospect }
 import ./records { Progress }
@@ -71,7 +71,7 @@ fn Model.accepts(self, move: Move) -> Bool {
       not @is_reported
     }
     :strike_out => @attempts.is_empty() or not @is_reported
-    :withdraw => @is_open()
+    :withdraw => not @is_reported
     :report => @is_open() and @progress() != :under_way
     else => true
   }
@@ -168,7 +168,7 @@ fn Bench.make(edit self, move: Move) {
     :retire | :bring_back =>
       @curator.send(Server.mineral_tests.set_retired(@test_id, move == :retire))
     :withdraw => _ = @owner.send(Server.closing.withdraw(@id))
-    :resubmit => @owner.send(Server.closing.resubmit(@id))
+    :resubmit => submit_again(@owner, @id)
     :report => @curator.send(Server.closing.report(shortlist(@curator, @id), none, ""))
     :reopen => @curator.send(Server.closing.reopen(shown_report(@curator, @id)))
     :wait_15_days => {

@@ -6,7 +6,7 @@ import ./closing
 import ./main { play }
 import ./mineral_tests
 import ./minerals
-import ./museum { agree, registered, results }
+import ./museum { agree, registered, results, submit_again }
 import ./permissions
 import ./plans { Visit }
 import ./prospects
@@ -162,7 +162,7 @@ fn Model.make(edit self, visit: Visit, move: Move, t: Int, edit rng: random.Rng)
     }
     :withdraw => {
       _ = ann.send(Server.closing.withdraw(id))
-      ann.send(Server.closing.resubmit(id))
+      submit_again(ann, id)
       for edit it in @columns {
         if it.answer != :no { it.answer = :nothing }
       }

@@ -20,12 +20,13 @@ import ./trials
 pub data ProposedTest { key id: Text, terms: Terms, consent_id: Text? }
 
 // All that an owner's decision on a plan rests on. `replaced` names the tests that their present
-// plan still allows.
+// plan still allows. `times_withdrawn` keeps a late yes from outlasting a withdrawal.
 pub data Proposal {
   specimen_id: Text,
   tests: List<ProposedTest>,
   figures: Figures,
   replaced: List<Text>,
+  times_withdrawn: Int,
 }
 
 export query propose(user: User, db: State, id: Text, test_ids: List<Text>) -> Proposal {
@@ -43,6 +44,7 @@ fn proposal(db: State, specimen: Visible, tests: [Test]) -> Proposal {
     }),
     figures: suggestions.figures_for(db, specimen, tests.map(test => test.id)),
     replaced: unused(db, specimen.id).map(id => mineral_tests.find(db, id).terms.name),
+    times_withdrawn: db.times_withdrawn(specimen.id),
   }
 }
 

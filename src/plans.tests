@@ -5,7 +5,7 @@ import server/scenarios { TestClient, becomes_true, wait }
 import ./account { joined }
 import ./closing
 import ./main { play }
-import ./museum { Museum, agree, prospect, registered, sample_museum, told }
+import ./museum { Museum, agree, prospect, registered, sample_museum, submit_again, told }
 
 with scenarios
 
@@ -259,7 +259,7 @@ test "a plan doesn't come back with a specimen that was withdrawn" {
   play(() => {
     visit = at_streak()
     _ = visit.ann.send(Server.closing.withdraw(visit.id))
-    visit.ann.send(Server.closing.resubmit(visit.id))
+    submit_again(visit.ann, visit.id)
     expect ["Streak", "Cleavage"].all(name => visit.standing(name) == :not_asked)
   })
 }

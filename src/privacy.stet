@@ -34,7 +34,7 @@ pub type Call =
   | allow_plan(Seen<Proposal>)
   | take_back_plan(shown_ids: List<Text>, last_seen: Text?)
   | withdraw(shown_ids: List<Text>, last_seen: Text?)
-  | resubmit
+  | resubmit(times_withdrawn: Int)
 
 pub type Refusal = by_app(CallError) | by_library(error.Error)
 
@@ -74,7 +74,7 @@ pub fn refusal_of(
         _ = plans.take_back(user, edit db, edit tx, id, shown_ids, last_seen)
       :withdraw(shown_ids, last_seen) =>
         _ = closing.withdraw(user, edit db, edit tx, id, shown_ids, last_seen)
-      :resubmit => closing.resubmit(user, edit db, edit tx, id)
+      :resubmit(times) => closing.resubmit(user, edit db, edit tx, id, times)
     }
   } catch refusal {
     return match refusal {

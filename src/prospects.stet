@@ -21,12 +21,13 @@ pub data Forecast { possible: Int, worst_case: Int, branches: List<Branch>, blan
 // What an owner's yes sends back. Its fingerprint covers all the rest of its Prospect.
 pub data Offer { specimen_id: Text, test_id: Text, fingerprint: Text }
 
-// `consent_id` keeps a yes that arrives late from undoing a newer no.
+// `consent_id` and `times_withdrawn` keep a yes that arrives late from undoing a newer no.
 pub data Prospect {
   slot: Slot,
   forecast: Forecast,
   standing: Standing,
   consent_id: Text?,
+  times_withdrawn: Int,
   offer: Offer,
 }
 
@@ -115,6 +116,7 @@ fn prospect(
     forecast: forecast(possible, test),
     standing: plans.standing(db, specimen.id, test, now),
     consent_id: latest?.id,
+    times_withdrawn: db.times_withdrawn(specimen.id),
     offer: Offer { specimen_id: specimen.id, test_id: test.id, fingerprint: "" },
   }
 

@@ -110,6 +110,16 @@ pub fn closed_by_right_person(before: State, after: State, user_id: Str, is_cura
     )
 }
 
+// A late call is known by its count, so an earlier one must never come back.
+pub fn counts_withdrawals(before: State, after: State) -> Bool {
+  after.withdrawals.all_changes(before.withdrawals, (id, _, withdrawal) => {
+    withdrawal is none or after.times_withdrawn(id) > before.times_withdrawn(id)
+  })
+    and after.withdrawal_counts.all_changes(before.withdrawal_counts, (id, _, _) => {
+      after.times_withdrawn(id) > before.times_withdrawn(id)
+    })
+}
+
 pub fn starts_only_while_open(before: State, after: State) -> Bool {
   after.trials.all_changes(before.trials, (key, old_trial, new_trial) => {
     not is_new_attempt(old_trial, new_trial) or (is_open(before, key) and is_open(after, key))

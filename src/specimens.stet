@@ -17,6 +17,7 @@ pub data Overview {
   is_mine: Bool,
   registered_at: Moment,
   is_withdrawn: Bool,
+  times_withdrawn: Int,
   report: Report?,
 }
 
@@ -32,6 +33,7 @@ export query one(user: User, db: State, id: Text) -> Overview {
     is_mine: specimen.is_mine,
     registered_at: saved.registered_at,
     is_withdrawn: db.withdrawals.has(specimen.id),
+    times_withdrawn: db.times_withdrawn(specimen.id),
     report: access.read_report(db, user, specimen, it => copy it),
   }
 }

@@ -30,6 +30,7 @@ pub type State {
   pub specimens: store.Table<Text, Private<Specimen>, store.InMemory, ByOwner> = store.Table(),
   pub reports: store.Table<Text, Private<Report>> = store.Table(),
   pub withdrawals: store.Table<Text, Moment> = store.Table(),
+  pub withdrawal_counts: store.Table<Text, Int> = store.Table(),
   pub plans: store.Table<Text, Plan> = store.Table(),
 
   // These go by the specimen's id and the test's.
@@ -95,6 +96,7 @@ pub State is saved_state.Stored {
       history: _,
       reports: _,
       withdrawals: _,
+      withdrawal_counts: _,
       plans: _,
     } = after
 
@@ -186,6 +188,12 @@ pub State is saved_state.Stored {
       rules.closed_by_right_person(before, after, tx.user_id, is_curator),
     )
     proved require kept_closers
+
+    kept_counts = tx.keeps_rule(
+      "each withdrawal raises its specimen's count, which never goes down",
+      rules.counts_withdrawals(before, after),
+    )
+    proved require kept_counts
 
     kept_closed = tx.keeps_rule(
       "no test is started on a closed specimen, or once it's retired",
@@ -304,6 +312,12 @@ pub State is saved_state.Stored {
 
     checks.guard_rule("a result that's in use stays listed", keeps_used_results)
   }
+}
+
+// A call that was sent before a withdrawal has a lower count than this. An earlier release's
+// withdrawals weren't counted.
+pub fn State.times_withdrawn(self, specimen_id: Str) -> Int {
+  @withdrawal_counts.get(specimen_id) else 0
 }
 
 pub fn State.lists_result(self, test_id: Str, outcome_id: Int) -> Bool {

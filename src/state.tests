@@ -437,8 +437,22 @@ fn close(edit db: State, by_report: Bool) {
     write_report(edit db, none, [])
   } else {
     db.withdrawals.put("cube", now)
+    db.withdrawal_counts.put("cube", db.times_withdrawn("cube") + 1)
     add_entry(edit db, "ann", :withdrawn)
   }
+}
+
+test "each withdrawal raises its specimen's count, which never goes down" {
+  rule = "each withdrawal raises its specimen's count, which never goes down"
+  expect rule == broken_by("ann", sample_state(), db => {
+    close(edit db, false)
+    db.withdrawal_counts.remove("cube")
+  })
+
+  var withdrawn = sample_state()
+  close(edit withdrawn, false)
+  expect broken_by("ann", withdrawn, db => db.withdrawal_counts.put("cube", 2)) == ""
+  expect broken_by("ann", withdrawn, db => db.withdrawal_counts.remove("cube")) == rule
 }
 
 test "only a curator reports, and only the owner withdraws" {
@@ -455,7 +469,7 @@ type Obstacle = report | withdrawal | retirement
 fn obstruct(edit db: State, obstacle: Obstacle) {
   match obstacle {
     :report => close(edit db, by_report: true)
-    :withdrawal => close(edit db, by_report: false)
+    :withdrawal => close(edit db, false)
     :retirement => set_retired(edit db, true, revision: 1)
   }
 }
@@ -549,7 +563,7 @@ test "a report names a remaining candidate or none, once no test is under way" {
 
   var busy = copy before, withdrawn = copy before
   scratch(edit busy)
-  close(edit withdrawn, by_report: false)
+  close(edit withdrawn, false)
   for unready in [busy, withdrawn] {
     expect broken_by("cora", unready, db => write_report(edit db, none, ["Iron", "Tin"])) == rule
   }

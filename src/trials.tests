@@ -6,7 +6,9 @@ import ./account { joined }
 import ./closing
 import ./main { play }
 import ./mineral_tests { details }
-import ./museum { Museum, agree, possible, registered, results, sample_museum, small_museum, told }
+import ./museum {
+  Museum, agree, possible, registered, results, sample_museum, small_museum, submit_again, told,
+}
 import ./people { invited }
 import ./permissions
 
@@ -101,7 +103,7 @@ test "an unclear harmless test takes no result after a withdrawal, a refusal or 
 
     _ = ann.send(Server.closing.withdraw(cube))
     expect museum.enter(cube, museum.magnet, 1) fails e and e.message.contains("been withdrawn")
-    ann.send(Server.closing.resubmit(cube))
+    submit_again(ann, cube)
     museum.enter(cube, museum.magnet, 1)
 
     _ = ann.send(Server.permissions.refuse(shard, museum.magnet))

@@ -27,7 +27,9 @@ pub view WithdrawnNotice(specimen: Overview) {
   <div class="alert banner" role="status">
     <span>"This specimen has been withdrawn, so no test will be started."</span>
     if specimen.is_mine {
-      <button on.click={await Server.closing.resubmit(specimen.id)}>"Submit it again"</button>
+      <button on.click={await Server.closing.resubmit(specimen.id, specimen.times_withdrawn)}>
+        "Submit it again"
+      </button>
     }
   </div>
 }
