@@ -37,6 +37,10 @@ Plans (src/plan_rules.stet), whose permissions also follow all of the above. A t
 - A plan's permission can't be used once its test has left the plan, or if any test that still has the plan's permission has been reworded or retired.
 - Only the owner makes or changes a plan, though other changes can end one.
 
+Withdrawals (src/rules.stet):
+- Each withdrawal of an open specimen raises its count of withdrawals, which never goes down.
+- "Submit it again" with any other count leaves the specimen withdrawn. That's a claim in src/closing.stet, and not one of the rules. That the page sends the count that it showed, and that the right one opens the specimen, are only tested.
+
 Attempts (src/rules.stet):
 - Striking out takes away a test's latest attempt and no other. The one before comes back as it was when the test was tried again, and the owner's answer stays as it is.
 - No other change loses an attempt, or alters any but the latest.
@@ -87,12 +91,16 @@ The rest of those replies is only tested: the results so far and the count after
 That no other reply depends on someone else's specimen is only tested.
 
 ## What's checked as it runs
-Before each change is saved, and on all the rows when a new release starts, the server checks that the table and the specimens only have results that their test lists, and that each test and mineral is saved under its own id. It also checks each change so that only a curator sets someone else's name.
+Before each change is saved, and on all the rows when a new release starts, the server checks that the table and the specimens only have results that their test lists, and that each test and mineral is saved under its own id. It also checks each change so that only a curator sets someone else's name, and so that no result is added as, or renamed to, "No clear result".
 
 ## What's only tested
 Everything else, including all of the page, the mail, the daily limit, and that names are unique.
 - **That a valid change is accepted.** Drawn runs of 200 moves compare the server with a model of the permission rules, through time, rewording, retirement, withdrawals, reports, corrections and striking out (src/permission_model.tests). They also check that a yes from before a no is never taken, and three shorter runs check the owner's buttons.
 - **That a plan's next test can be started,** and what refusing, replacing, taking back and revising do to a plan. Drawn runs of 300 moves compare the server's starts, the plan that it sends and "Test allowed" with a model, and drawn plans are followed to their figures (src/plan_model.tests).
+- **That a no doesn't wait for a photo,** for each of the four buttons, and that the photo still arrives (src/photos.tests).
+- **That an owner is told when their no came too late,** and only then (src/too_late.tests).
+- **That a yes, a plan or a resubmission from before a withdrawal changes nothing** (src/closing.tests).
+- **That a test is only allowed as the owner saw it** (src/permissions.tests). A yes sends a SHA-256 fingerprint of the question, and a report one of its candidates, so both stay small with 6,000 minerals (test/known_minerals.py).
 - **That a plan is only allowed as the owner saw it** (src/plans.tests), and that the suggestion and its ties agree with trying every plan (src/figures.tests).
 - **That the suggestion says when the plan already allows it** (src/suggestions.tests).
 - **That striking out and Reopen only act on what the curator saw,** and that striking out asks first (src/trials.tests and src/closing.tests).
