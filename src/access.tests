@@ -157,6 +157,8 @@ fn bring_in_specimen(owner: TestClient, curator: TestClient, name: Str) {
   acid = copy curator.send(Server.mineral_tests.list())[3].id
   id = registered(owner, "{name}'s cube")
   owner.send(Server.photos.set(id, tiny_photo()))
+  owner.send(Server.photos.remove(id, owner.send(Server.specimens.one(id)).photo_id else never))
+  owner.send(Server.photos.set(id, tiny_photo()))
   agree(owner, id, acid)
   curator.send(Server.trials.start(Seen.of(prospect(curator, id, acid).slot)))
 }
