@@ -8,8 +8,7 @@ import ./closing
 import ./main { play }
 import ./mineral_tests
 import ./minerals { MineralDetails }
-import ./museum { Museum, agree, possible, sample_museum, shortlist, shown_report, told }
-import ./plans { Visit }
+import ./museum { Museum, Visit, agree, possible, sample_museum, shortlist, shown_report, told }
 import ./specimens
 import ./summaries
 
@@ -65,20 +64,20 @@ const fools_gold =
 
 test "1: a merge changes the candidates and no other mineral, tells nobody, and lasts" {
   play(() => {
-    visit = Visit()
-    Visit { museum, ann, id } = visit
+    visit = Visit(sample_museum())
+    Visit { museum, owner, id } = visit
     visit.observe([("Luster", "Metallic"), ("Heft", "Heavy")])
-    expect possible(ann, id) == "Chalcopyrite, Hematite, Magnetite, Pyrite"
+    expect possible(owner, id) == "Chalcopyrite, Hematite, Magnetite, Pyrite"
     others = museum.table().filter(it => not ["Chalcopyrite", "Pyrite"].has(it.details.name))
-    (history, since) = (told(ann, id), checkpoint())
+    (history, since) = (told(owner, id), checkpoint())
 
     museum.merge("Chalcopyrite", "Pyrite", name: "Fool's gold")
     for _ in 0..2 {
       wait(20s)
       expect museum.row("Fool's gold") == fools_gold
       expect museum.table().filter(it => it.details.name != "Fool's gold") == others
-      expect possible(ann, id) == "Fool's gold, Hematite, Magnetite"
-      expect told(ann, id) == history and since.outgoing_calls("MAIL ann@example.com").is_empty()
+      expect possible(owner, id) == "Fool's gold, Hematite, Magnetite"
+      expect told(owner, id) == history and since.outgoing_calls("MAIL ann@example.com").is_empty()
       kill()
       start([])
     }
@@ -87,57 +86,51 @@ test "1: a merge changes the candidates and no other mineral, tells nobody, and 
 
 test "2: the merged mineral keeps its name, and can fit a specimen that neither did" {
   play(() => {
-    visit = Visit()
-    Visit { museum, ann, id } = visit
+    visit = Visit(sample_museum())
+    Visit { museum, owner, id } = visit
     electrum = MineralDetails { ..museum.mineral("Gold").details, name: "Electrum", color: :white }
     _ = museum.curator.send(Server.minerals.add(electrum))
     museum.set_cell("Electrum", "Scratch", ["Soft", "Medium"])
     museum.set_cell("Electrum", "Streak", ["White"])
     visit.observe([("Luster", "Metallic"), ("Heft", "Very heavy")])
     for (test, label) in [("Scratch", "Medium"), ("Streak", "Yellow")] {
-      visit.carry_out(test, label)
+      visit.allow_and_attempt(test, label)
     }
 
-    expect possible(ann, id) == ""
+    expect possible(owner, id) == ""
     museum.merge("Electrum", "Gold")
     expect museum.row("Gold")
       == "Au, yellow: Metallic, Very heavy, No pull, Stays dark, Soft/Medium, White/Yellow, No fizz, None"
-    expect possible(ann, id) == "Gold"
+    expect possible(owner, id) == "Gold"
   })
-}
-
-fn Visit.carry_out(self, test: Str, label: Str) {
-  agree(@ann, @id, @museum.id_of(test))
-  @start(test)
-  @observe([(test, label)])
 }
 
 test "3: a report stays as it was written" {
   play(() => {
-    visit = Visit()
-    Visit { museum, ann, id } = visit
+    visit = Visit(sample_museum())
+    Visit { museum, owner, id } = visit
     visit.observe([("Luster", "Metallic"), ("Heft", "Heavy")])
-    visit.carry_out("Scratch", "Soft")
-    museum.curator.send(Server.closing.report(shortlist(ann, id), "Chalcopyrite", ""))
-    written = ann.send(Server.specimens.one(id)).report
+    visit.allow_and_attempt("Scratch", "Soft")
+    museum.curator.send(Server.closing.report(shortlist(owner, id), "Chalcopyrite", ""))
+    written = owner.send(Server.specimens.one(id)).report
 
     museum.merge("Chalcopyrite", "Pyrite", name: "Fool's gold")
-    expect ann.send(Server.specimens.one(id)).report == written
+    expect owner.send(Server.specimens.one(id)).report == written
       and written?.mineral == "Chalcopyrite"
     expect museum.curator.send(Server.summaries.list())[0].reported_as == "Chalcopyrite"
-    museum.curator.send(Server.closing.reopen(shown_report(ann, id)))
-    expect possible(ann, id) == "Fool's gold"
+    museum.curator.send(Server.closing.reopen(shown_report(owner, id)))
+    expect possible(owner, id) == "Fool's gold"
   })
 }
 
 test "4: a planned test that only told the two apart is no longer needed" with test_tabs {
   play(() => {
-    visit = Visit()
+    visit = Visit(sample_museum())
     visit.observe([("Luster", "Metallic"), ("Heft", "Heavy"), ("Magnet", "No pull")])
-    visit.carry_out("Streak", "Black")
-    expect possible(visit.ann, visit.id) == "Chalcopyrite, Pyrite"
-    visit.allow(["Scratch"])
-    (home, bench) = (visit.page(visit.ann), visit.page(visit.museum.curator))
+    visit.allow_and_attempt("Streak", "Black")
+    expect possible(visit.owner, visit.id) == "Chalcopyrite, Pyrite"
+    visit.allow_plan(["Scratch"])
+    (home, bench) = (visit.page(visit.owner), visit.page(visit.museum.curator))
     shown = css(".turn, .advice, .suggestion .status")
     expect home.texts(shown) == ["Next", "Scratch", "Your plan already allows this."]
     expect bench.texts(shown) == ["Next", "Scratch", "The owner's plan already allows this."]
@@ -201,13 +194,13 @@ test "7: a merge is refused if either mineral has been edited or removed since i
 test "a blank in either row stays blank, so a merge rules nothing out" {
   (goes, stays) = each(("Hematite", "Magnetite"), ("Magnetite", "Hematite"))
   play(() => {
-    visit = Visit()
+    visit = Visit(sample_museum())
     visit.observe([("Luster", "Metallic"), ("Heft", "Heavy"), ("Magnet", "No pull")])
-    expect possible(visit.ann, visit.id) == "Chalcopyrite, Hematite, Pyrite"
+    expect possible(visit.owner, visit.id) == "Chalcopyrite, Hematite, Pyrite"
     visit.museum.merge(goes, stays, name: "Iron oxide")
     expect visit.museum.row("Iron oxide")
       .ends_with("Metallic/Dull, Heavy, -, Stays dark, Medium/Hard, Red-brown/Black, No fizz, None")
-    expect possible(visit.ann, visit.id) == "Chalcopyrite, Iron oxide, Pyrite"
+    expect possible(visit.owner, visit.id) == "Chalcopyrite, Iron oxide, Pyrite"
   })
 }
 
@@ -250,9 +243,9 @@ fn compared(tab: BrowserTab) -> List<Text> {
 test "a curator sees both rows and the merged one, and nothing is saved until she confirms"
     with test_tabs {
   play(() => {
-    visit = Visit()
+    visit = Visit(sample_museum())
     visit.observe([("Luster", "Metallic"), ("Heft", "Heavy")])
-    (museum, home) = (visit.museum, visit.page(visit.ann))
+    (museum, home) = (visit.museum, visit.page(visit.owner))
     (table, tab) = (museum.table(), museum.open_merge("Chalcopyrite", "Pyrite"))
     expect compared(tab)[0] == "Chalcopyrite | Pyrite | Pyrite"
     tab.type("New name (optional)", "Fool's gold")

@@ -7,9 +7,11 @@
 //     Pyrite     Metallic         No pull   Black            No fizz
 //     Quartz     Glassy           No pull   -                No fizz
 import calls { Edit, Seen }
+import test_tabs { BrowserTab }
 import server/scenarios { TestClient }
-import ./account { signed_in }
+import ./account { joined, signed_in }
 import ./closing { ShownReport }
+import ./consent { Standing }
 import ./examination { Shortlist }
 import ./history
 import ./mineral_tests { Damage, TestDetails, details, details_of }
@@ -78,6 +80,14 @@ pub fn Museum.named(self, name: Str) -> Test {
 }
 
 pub fn Museum.id_of(self, name: Str) -> Text { @named(name).id }
+
+// It's none for "No clear result".
+pub fn Museum.outcome_id(self, test: Str, result: Str) -> Int? {
+  if result == "No clear result" { return none }
+  outcome =
+    @named(test).outcomes.first_where(it => it.label == result) else panic("it isn't listed")
+  outcome.id
+}
 
 // Enters results, each by its test's name and its own.
 pub fn Museum.observe(self, specimen_id: Str, observed: [(Str, Str)]) {
@@ -152,4 +162,86 @@ pub fn shown_report(viewer: TestClient, specimen_id: Str) -> Seen<ShownReport> {
 pub fn submit_again(owner: TestClient, specimen_id: Str) {
   times_withdrawn = owner.send(Server.specimens.one(specimen_id)).times_withdrawn
   owner.send(Server.closing.resubmit(specimen_id, times_withdrawn))
+}
+
+// ## One specimen
+// Tests and results go by their names. The owner or the curator acts, as the step calls for, on
+// what their screen would show now.
+
+pub data Visit { museum: Museum, owner: TestClient, id: Text }
+
+pub fn Museum.visit(self, owner: TestClient, name: Str) -> Visit {
+  Visit { museum: self, id: registered(owner, name), owner }
+}
+
+// Ann joins, and registers a cube.
+pub fn Visit.new(museum: Museum) -> Visit { museum.visit(joined("ann"), "Cube") }
+
+// With the sample table, Ann has allowed Streak and then Cleavage. Galena and Gold are left, and
+// Streak is next.
+pub fn at_streak() -> Visit {
+  visit = Visit(sample_museum())
+  visit.allow_plan(["Streak", "Cleavage"])
+  visit.observe([("Luster", "Metallic"), ("Heft", "Very heavy")])
+  visit
+}
+
+pub fn Visit.page(self, viewer: TestClient) -> BrowserTab { viewer.open_tab("/specimens/{@id}") }
+
+// The owner's page and the curator's.
+pub fn Visit.pages(self) -> List<BrowserTab> {
+  [@owner, @museum.curator].map(viewer => @page(viewer))
+}
+
+pub fn Visit.prospect(self, test: Str) -> Prospect {
+  untried = @owner.send(Server.prospects.list(@id))
+  untried.first_where(it => it.slot.terms.name == test) else panic("it isn't offered")
+}
+
+pub fn Visit.standing(self, test: Str) -> Standing { @prospect(test).standing }
+
+// ### What the owner does
+
+pub fn Visit.allow(self, test: Str) {
+  @owner.send(Server.permissions.allow(Seen.of(@prospect(test).offer)))
+}
+
+pub fn Visit.allow_plan(self, tests: [Str]) { @museum.allow_plan(@owner, @id, tests) }
+
+pub fn Visit.refuse(self, test: Str) {
+  _ = @owner.send(Server.permissions.refuse(@id, @museum.id_of(test)))
+}
+
+// Returns the tests that it was too late for.
+pub fn Visit.take_plan_back(self, shown: [Str]) -> List<Text> {
+  @owner.send(Server.plans.take_back(@id, shown.map(test => @museum.id_of(test))))
+}
+
+// ### What the curator does
+
+pub fn Visit.start(self, test: Str) { @museum.start(@id, @museum.id_of(test)) }
+
+// Why Start is refused.
+pub fn Visit.why_not(self, test: Str) -> Text {
+  @start(test) catch calls.CallError(refusal) { return refusal.message }
+  "It was started."
+}
+
+pub fn Visit.enter(self, test: Str, result: Str) {
+  @museum.enter(@id, @museum.id_of(test), @museum.outcome_id(test, result))
+}
+
+pub fn Visit.observe(self, observed: [(Str, Str)]) {
+  for (test, result) in observed { @enter(test, result) }
+}
+
+// Starts a test that's allowed, and enters its result.
+pub fn Visit.attempt(self, test: Str, result: Str) {
+  @start(test)
+  @enter(test, result)
+}
+
+pub fn Visit.allow_and_attempt(self, test: Str, result: Str) {
+  @allow(test)
+  @attempt(test, result)
 }

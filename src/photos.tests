@@ -3,9 +3,8 @@ import test_tabs { BrowserTab, css }
 import server/scenarios { anonymous, becomes_true, wait }
 import ./account { joined, signed_in }
 import ./main { play }
-import ./museum { agree, registered, told }
+import ./museum { Visit, agree, registered, sample_museum, told }
 import ./permissions
-import ./plans { Visit }
 import ./specimens
 import ./trials
 
@@ -72,13 +71,13 @@ const shown_photo = "img[src^='/photos/']"
 test "an owner takes a permission back while her photo uploads, and goes on seeing results"
     with test_tabs {
   play(() => {
-    visit = Visit()
-    agree(visit.ann, visit.id, visit.museum.streak)
-    home = visit.page(visit.ann)
+    visit = Visit(sample_museum())
+    agree(visit.owner, visit.id, visit.museum.streak)
+    home = visit.page(visit.owner)
     add_slow_photo(home)
     home.click("Take back Streak")
     wait(5s)
-    expect told(visit.ann, visit.id)[0] == "refused Streak"
+    expect told(visit.owner, visit.id)[0] == "refused Streak"
     expect visit.why_not("Streak") == "Don't start. The owner has refused that test."
 
     visit.observe([("Luster", "Metallic")])
@@ -103,8 +102,8 @@ test "whatever an owner is uploading, each no is saved in two seconds, unasked, 
   set_time_limit(2m)
   (no, upload) = (each(No.all), each(Upload.all))
   play(() => {
-    visit = Visit()
-    Visit { museum, ann, id } = visit
+    visit = Visit(sample_museum())
+    Visit { museum, owner, id } = visit
     visit.observe([
       ("Luster", "Metallic"),
       ("Heft", "Very heavy"),
@@ -114,15 +113,15 @@ test "whatever an owner is uploading, each no is saved in two seconds, unasked, 
 
     match no {
       :refuse => museum.curator.send(Server.permissions.ask(id, museum.streak))
-      :take_back | :withdraw => agree(ann, id, museum.streak)
-      :plan => visit.allow(["Streak"])
+      :take_back | :withdraw => agree(owner, id, museum.streak)
+      :plan => visit.allow_plan(["Streak"])
     }
 
     start = Server.trials.start(museum.slot(id, museum.streak))
-    pictured = if upload == :for_another_specimen { registered(ann, "Slab") } else { copy id }
-    if upload == :replacement { ann.send(Server.photos.set(pictured, tiny_photo())) }
-    old_photo = ann.send(Server.specimens.one(pictured)).photo_id
-    home = ann.open_tab("/specimens/{pictured}")
+    pictured = if upload == :for_another_specimen { registered(owner, "Slab") } else { copy id }
+    if upload == :replacement { owner.send(Server.photos.set(pictured, tiny_photo())) }
+    old_photo = owner.send(Server.specimens.one(pictured)).photo_id
+    home = owner.open_tab("/specimens/{pictured}")
     add_slow_photo(home)
     if pictured != id {
       for link in [css("a.brand"), css("a[href='/specimens/{id}']")] { home.click(link) }
@@ -131,14 +130,14 @@ test "whatever an owner is uploading, each no is saved in two seconds, unasked, 
     home.click(no.button)
     if no == :withdraw { home.click("Withdraw it") }
     wait(2s)
-    expect told(ann, id)[0] == no.entry and home.browser_messages().is_empty()
+    expect told(owner, id)[0] == no.entry and home.browser_messages().is_empty()
     expect museum.curator.send(start) fails e
       and e.message.contains(if no == :withdraw { "has been withdrawn" } else { "has refused" })
 
-    expect ann.send(Server.specimens.one(pictured)).photo_id == old_photo
+    expect owner.send(Server.specimens.one(pictured)).photo_id == old_photo
     wait(40s)
-    expect ann.send(Server.specimens.one(pictured)).photo_id != old_photo
-    expect told(ann, id)[0] == no.entry
+    expect owner.send(Server.specimens.one(pictured)).photo_id != old_photo
+    expect told(owner, id)[0] == no.entry
   })
 }
 

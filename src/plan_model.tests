@@ -6,14 +6,14 @@ import ./closing
 import ./main { play }
 import ./mineral_tests
 import ./minerals
-import ./museum { agree, registered, results, submit_again }
+import ./museum { Visit, agree, registered, results, sample_museum, submit_again }
 import ./permissions
-import ./plans { Visit }
 import ./prospects
 import ./records { Progress }
 import ./reference { Test }
 import ./summaries
 import ./turns
+import ./plans
 
 with scenarios
 
@@ -27,8 +27,8 @@ data Model { columns: List<Column>, rows: List<List<List<Int>>>, order: List<Int
 
 fn Model.new(visit: Visit) -> Model {
   Model {
-    columns: visit.ann.send(Server.mineral_tests.list()).map(test => Column { test }),
-    rows: visit.ann.send(Server.minerals.list())
+    columns: visit.owner.send(Server.mineral_tests.list()).map(test => Column { test }),
+    rows: visit.owner.send(Server.minerals.list())
       .map(mineral => mineral.details.cells.map(cell => copy cell.outcome_ids)),
   }
 }
@@ -102,7 +102,7 @@ table Move  | weight: Int {
 
 // Makes the move on test `t` in both, if it makes sense now.
 fn Model.make(edit self, visit: Visit, move: Move, t: Int, edit rng: random.Rng) {
-  Visit { museum, ann, id } = visit
+  Visit { museum, owner, id } = visit
   column = copy @columns[t]
   test_id = copy column.test.id
   match move {
@@ -110,22 +110,22 @@ fn Model.make(edit self, visit: Visit, move: Move, t: Int, edit rng: random.Rng)
       order = @drawn_plan(edit rng)
       if order.is_empty() { return }
       names = order.map(it => copy @columns[it].test.terms.name)
-      visit.allow(names.map(name => name[..]))
+      visit.allow_plan(names.map(name => name[..]))
       @end_plan(:nothing)
       for planned in order { @columns[planned].answer = :yes_in_plan }
       @order = order
     }
     :take_back => {
-      _ = ann.send(Server.plans.take_back(id, []))
+      _ = owner.send(Server.plans.take_back(id, []))
       @end_plan(:no)
     }
     :allow
         if column.is_offered() and (column.test.leaves_mark() or column.answer is :no | :asked) => {
-      agree(ann, id, test_id)
+      agree(owner, id, test_id)
       @columns[t].answer = :yes
     }
     :refuse if column.is_untried() => {
-      _ = ann.send(Server.permissions.refuse(id, test_id))
+      _ = owner.send(Server.permissions.refuse(id, test_id))
       @columns[t].answer = :no
     }
     :ask if column.may_be_planned() and column.answer == :nothing => {
@@ -161,8 +161,8 @@ fn Model.make(edit self, visit: Visit, move: Move, t: Int, edit rng: random.Rng)
       @revise(t)
     }
     :withdraw => {
-      _ = ann.send(Server.closing.withdraw(id))
-      submit_again(ann, id)
+      _ = owner.send(Server.closing.withdraw(id))
+      submit_again(owner, id)
       for edit it in @columns {
         if it.answer != :no { it.answer = :nothing }
       }
@@ -175,8 +175,8 @@ fn Model.make(edit self, visit: Visit, move: Move, t: Int, edit rng: random.Rng)
 }
 
 fn Model.compare(self, visit: Visit) {
-  Visit { museum, ann, id } = visit
-  steps = ann.send(Server.turns.plan(id))?.steps else []
+  Visit { museum, owner, id } = visit
+  steps = owner.send(Server.turns.plan(id))?.steps else []
   planned = @order.filter(t => @columns[t].answer == :yes_in_plan)
   expect steps
       .filter(it => it.status is :planned(_))
@@ -196,7 +196,7 @@ fn Model.compare(self, visit: Visit) {
 test "the server starts just the tests that the rules for plans allow" (seed: u32) {
   set_time_limit(5m)
   play(() => {
-    visit = Visit()
+    visit = Visit(sample_museum())
     var rng = random.new(seed), model = Model(visit)
     bag = Move.all.flat_map(move => List.filled(move.weight, move))
     for _ in 0..300 {
@@ -209,10 +209,10 @@ test "the server starts just the tests that the rules for plans allow" (seed: u3
 // Tries a free test that's needed, or else the plan's next, and draws a result that keeps a
 // candidate. Returns false if there's nothing left to try.
 fn follow_plan(visit: Visit, edit rng: random.Rng) -> Bool {
-  Visit { museum, ann, id } = visit
-  steps = ann.send(Server.turns.plan(id))?.steps else never
+  Visit { museum, owner, id } = visit
+  steps = owner.send(Server.turns.plan(id))?.steps else never
   next_id = steps.first_where(it => it.status == :planned(:next))?.test_id
-  tried = ann.send(Server.prospects.list(id)).first_where(it => {
+  tried = owner.send(Server.prospects.list(id)).first_where(it => {
     is_needed = it.forecast.branches.any(branch => 0 < branch.names.size < it.forecast.possible)
     it.slot.test_id == next_id or (it.slot.terms.mark is none and is_needed)
   }) else return false
@@ -226,15 +226,15 @@ fn follow_plan(visit: Visit, edit rng: random.Rng) -> Bool {
 test "following a plan with clear results leaves no more than its figure" (seed: u32) {
   set_time_limit(5m)
   play(() => {
-    var visit = Visit(), rng = random.new(seed)
+    var visit = Visit(sample_museum()), rng = random.new(seed)
     model = Model(visit)
     for _ in 0..5 {
-      visit.id = registered(visit.ann, "Find")
+      visit.id = registered(visit.owner, "Find")
       names = model.drawn_plan(edit rng).map(t => copy model.columns[t].test.terms.name)
-      visit.allow(names.map(name => name[..]))
+      visit.allow_plan(names.map(name => name[..]))
       while follow_plan(visit, edit rng) {}
-      figure = visit.ann.send(Server.turns.plan(visit.id))?.figure else never
-      expect results(visit.ann, visit.id).1 <= figure
+      figure = visit.owner.send(Server.turns.plan(visit.id))?.figure else never
+      expect results(visit.owner, visit.id).1 <= figure
     }
   })
 }

@@ -5,66 +5,32 @@ import server/scenarios { TestClient, becomes_true, wait }
 import ./account { joined }
 import ./closing
 import ./main { play }
-import ./museum { Museum, agree, prospect, registered, sample_museum, submit_again, told }
+import ./museum {
+  Museum, Visit, agree, at_streak, prospect, registered, sample_museum, submit_again, told,
+}
 
 with scenarios
 
-// A new specimen of Ann's, with the sample table.
-pub data Visit { museum: Museum, ann: TestClient, id: Text }
-
-pub fn Visit.new() -> Visit {
-  (museum, ann) = (sample_museum(), joined("ann"))
-  Visit { museum, id: registered(ann, "Cube"), ann }
-}
-
-// Ann has allowed Streak and then Cleavage. Galena and Gold are left, and Streak is next.
-pub fn at_streak() -> Visit {
-  visit = Visit()
-  visit.allow(["Streak", "Cleavage"])
-  visit.observe([("Luster", "Metallic"), ("Heft", "Very heavy")])
-  visit
-}
-
-pub fn Visit.allow(self, names: [Str]) { @museum.allow_plan(@ann, @id, names) }
-pub fn Visit.observe(self, observed: [(Str, Str)]) { @museum.observe(@id, observed) }
-pub fn Visit.start(self, name: Str) { @museum.start(@id, @museum.id_of(name)) }
-
-pub fn Visit.page(self, viewer: TestClient) -> BrowserTab { viewer.open_tab("/specimens/{@id}") }
-
-pub fn Visit.refuse(self, name: Str) {
-  _ = @ann.send(Server.permissions.refuse(@id, @museum.id_of(name)))
-}
-
-pub fn Visit.standing(self, name: Str) -> Standing {
-  prospect(@ann, @id, @museum.id_of(name)).standing
-}
-
-// Why Start is refused.
-pub fn Visit.why_not(self, name: Str) -> Text {
-  @start(name) catch calls.CallError(refusal) { return refusal.message }
-  "It was started."
-}
-
 test "an owner sees each plan's figure, beside that of the free tests alone" {
   play(() => {
-    Visit { museum, ann, id } = Visit()
+    Visit { museum, owner, id } = Visit(sample_museum())
     plans: List<List<Str>> = [["Streak"], ["Cleavage"], ["Cleavage", "Acid", "Streak", "Scratch"]]
-    expect plans.map(names => museum.proposal(ann, id, names).figures)
+    expect plans.map(names => museum.proposal(owner, id, names).figures)
       == [8, 4, 3].map(planned => Figures { possible: 24, free: 8, planned })
   })
 }
 
 test "a plan takes the place of its own tests' answers and requests, and no others" {
   play(() => {
-    visit = Visit()
+    visit = Visit(sample_museum())
     asked = ["Scratch", "Acid", "Streak"].map(name => visit.museum.id_of(name))
     visit.museum.curator.send(Server.permissions.ask_together(visit.id, asked))
     for name in ["Scratch", "Cleavage"] { visit.refuse(name) }
-    visit.allow(["Streak", "Cleavage"])
+    visit.allow_plan(["Streak", "Cleavage"])
     expect ["Streak", "Cleavage"].all(name => visit.standing(name) is :planned(_))
     expect visit.standing("Acid") == :asked and visit.standing("Scratch") == :refused
 
-    line = copy visit.ann.send(Server.history.list(visit.id))[0]
+    line = copy visit.owner.send(Server.history.list(visit.id))[0]
     expect line.summary == "allowed a plan: Streak, then Cleavage"
     expect line.quote == """
       The marks agreed to, if they're needed:
@@ -78,24 +44,24 @@ test "a plan takes the place of its own tests' answers and requests, and no othe
 test "a plan is refused whole if an answer, a mark or its figure has changed since it was seen" {
   meanwhile = each("refusal", "rewording", "result")
   play(() => {
-    visit = Visit()
-    late_yes = Seen.of(visit.museum.proposal(visit.ann, visit.id, ["Streak", "Cleavage"]))
+    visit = Visit(sample_museum())
+    late_yes = Seen.of(visit.museum.proposal(visit.owner, visit.id, ["Streak", "Cleavage"]))
     match meanwhile {
       "refusal" => visit.refuse("Cleavage")
       "rewording" => visit.museum.set_mark(visit.museum.id_of("Cleavage"), "It's split in two.")
       else => visit.observe([("Heft", "Very heavy")])
     }
 
-    expect visit.ann.send(Server.plans.allow(late_yes)) fails e and e.code == "changed_elsewhere"
+    expect visit.owner.send(Server.plans.allow(late_yes)) fails e and e.code == "changed_elsewhere"
     expect visit.standing("Streak") == :not_asked
-    expect not told(visit.ann, visit.id).any(line => line.contains("plan"))
+    expect not told(visit.owner, visit.id).any(line => line.contains("plan"))
   })
 }
 
 test "nobody else can allow a plan, and a stranger can't get a figure" {
   play(() => {
-    (Visit { museum, ann, id }, bo) = (Visit(), joined("bo"))
-    yes = Server.plans.allow(Seen.of(museum.proposal(ann, id, ["Streak"])))
+    (Visit { museum, owner, id }, bo) = (Visit(sample_museum()), joined("bo"))
+    yes = Server.plans.allow(Seen.of(museum.proposal(owner, id, ["Streak"])))
     expect museum.curator.send(yes) fails e and e.kind is :forbidden
     expect bo.send(yes) fails e and e.kind is :not_found
     for unseen in [id, "missing"] {
@@ -108,8 +74,8 @@ test "nobody else can allow a plan, and a stranger can't get a figure" {
 
 test "a plan has one to four different tests that leave a mark and could be tried" {
   play(() => {
-    Visit { museum, ann, id } = Visit()
-    valid = museum.proposal(ann, id, ["Streak"])
+    Visit { museum, owner, id } = Visit(sample_museum())
+    valid = museum.proposal(owner, id, ["Streak"])
     museum.set_mark(museum.luster, "A scuff")
     museum.set_mark(museum.magnet, "A scuff")
     museum.curator.send(Server.mineral_tests.set_retired(museum.magnet, true))
@@ -122,11 +88,11 @@ test "a plan has one to four different tests that leave a mark and could be trie
     ]
 
     for (names, reason) in cases {
-      expect museum.proposal(ann, id, names) fails e and e.message == reason
+      expect museum.proposal(owner, id, names) fails e and e.message == reason
       tests = names
         .map(name => museum.named(name))
         .map(test => ProposedTest { id: test.id, terms: test.terms, consent_id: none })
-      expect ann.send(Server.plans.allow(Seen.of(Proposal { ..valid, tests }))) fails e
+      expect owner.send(Server.plans.allow(Seen.of(Proposal { ..valid, tests }))) fails e
         and e.message == reason
     }
   })
@@ -156,7 +122,7 @@ test "a test that's refused, or gives no clear result, makes way for the next" {
 test "a test that's allowed by itself has no conditions, and holds up no other" {
   play(() => {
     visit = at_streak()
-    agree(visit.ann, visit.id, visit.museum.id_of("Cleavage"))
+    agree(visit.owner, visit.id, visit.museum.id_of("Cleavage"))
     visit.start("Streak")
     visit.observe([("Streak", "Yellow")])
     visit.start("Cleavage")
@@ -164,7 +130,7 @@ test "a test that's allowed by itself has no conditions, and holds up no other" 
 
   play(() => {
     visit = at_streak()
-    agree(visit.ann, visit.id, visit.museum.streak)
+    agree(visit.owner, visit.id, visit.museum.streak)
     visit.start("Cleavage")
     visit.start("Streak")
   })
@@ -173,7 +139,7 @@ test "a test that's allowed by itself has no conditions, and holds up no other" 
 test "a new plan ends the old one's permissions" {
   play(() => {
     visit = at_streak()
-    visit.allow(["Scratch"])
+    visit.allow_plan(["Scratch"])
     for name in ["Streak", "Cleavage"] { expect visit.why_not(name) == plan_has_ended }
     visit.start("Scratch")
   })
@@ -195,7 +161,7 @@ test "revising a test that has its permission ends the whole plan, whatever come
   (revision, sequel) = (each(Revision.all), each("refuse", "allow", "ask"))
   play(() => {
     visit = at_streak()
-    Visit { museum, ann, id } = visit
+    Visit { museum, owner, id } = visit
     revision.make(museum, museum.streak)
     expect visit.why_not("Streak").starts_with("Don't start. That test has been revised")
       or (revision == :calling_harmless and visit.standing("Streak") == :not_needed)
@@ -203,7 +169,7 @@ test "revising a test that has its permission ends the whole plan, whatever come
     match (sequel, revision) {
       ("refuse", _) => visit.refuse("Streak")
       (_, :calling_harmless) => museum.enter(id, museum.streak, none)
-      ("allow", _) => agree(ann, id, museum.streak)
+      ("allow", _) => agree(owner, id, museum.streak)
       else => museum.curator.send(Server.permissions.ask(id, museum.streak))
     }
 
@@ -227,20 +193,16 @@ test "revising a test that's been used or taken out leaves the plan alone" {
   })
 }
 
-fn Visit.take_back(self, shown: [Str]) -> List<Text> {
-  @ann.send(Server.plans.take_back(@id, shown.map(name => @museum.id_of(name))))
-}
-
 test "taking a plan back refuses its tests, and stops a plan that's on its way" {
   play(() => {
     visit = at_streak()
-    Visit { museum, ann, id } = visit
-    late_yes = Seen.of(museum.proposal(ann, id, ["Scratch"]))
+    Visit { museum, owner, id } = visit
+    late_yes = Seen.of(museum.proposal(owner, id, ["Scratch"]))
     expect museum.curator.send(Server.plans.take_back(id, [])) fails e and e.kind is :forbidden
-    expect visit.take_back(["Streak", "Cleavage"]).is_empty()
+    expect visit.take_plan_back(["Streak", "Cleavage"]).is_empty()
     expect ["Streak", "Cleavage"].all(name => visit.standing(name) == :refused)
-    expect ann.send(Server.plans.allow(late_yes)) fails e and e.code == "changed_elsewhere"
-    expect told(ann, id)[0] == "took back the plan, and so refused Streak, Cleavage"
+    expect owner.send(Server.plans.allow(late_yes)) fails e and e.code == "changed_elsewhere"
+    expect told(owner, id)[0] == "took back the plan, and so refused Streak, Cleavage"
   })
 }
 
@@ -248,9 +210,9 @@ test "taking a plan back from an old screen refuses what it showed, and any newe
   play(() => {
     visit = at_streak()
     visit.start("Streak")
-    visit.allow(["Scratch"])
-    agree(visit.ann, visit.id, visit.museum.id_of("Cleavage"))
-    expect visit.take_back(["Streak", "Cleavage"]) == ["Streak"]
+    visit.allow_plan(["Scratch"])
+    agree(visit.owner, visit.id, visit.museum.id_of("Cleavage"))
+    expect visit.take_plan_back(["Streak", "Cleavage"]) == ["Streak"]
     expect ["Scratch", "Cleavage"].all(name => visit.standing(name) == :refused)
   })
 }
@@ -258,8 +220,8 @@ test "taking a plan back from an old screen refuses what it showed, and any newe
 test "a plan doesn't come back with a specimen that was withdrawn" {
   play(() => {
     visit = at_streak()
-    _ = visit.ann.send(Server.closing.withdraw(visit.id))
-    submit_again(visit.ann, visit.id)
+    _ = visit.owner.send(Server.closing.withdraw(visit.id))
+    submit_again(visit.owner, visit.id)
     expect ["Streak", "Cleavage"].all(name => visit.standing(name) == :not_asked)
   })
 }
@@ -267,14 +229,14 @@ test "a plan doesn't come back with a specimen that was withdrawn" {
 test "if two curators start as the owner takes her plan back, at most its first test is started" {
   play(() => {
     visit = at_streak()
-    Visit { museum, ann, id } = visit
+    Visit { museum, owner, id } = visit
     ids = [museum.streak, museum.id_of("Cleavage")]
     starts = ids.map(test_id => Server.trials.start(museum.slot(id, test_id)))
     simulate(only: [], () => {
       replies = tasks.map_index(3, i => if i < 2 {
         museum.curator.post_call(starts[i])
       } else {
-        ann.post_call(Server.plans.take_back(id, ids))
+        owner.post_call(Server.plans.take_back(id, ids))
       })
 
       is_started = museum.slot(id, museum.streak).value.progress == :under_way
@@ -288,8 +250,8 @@ test "if two curators start as the owner takes her plan back, at most its first 
 
 test "an owner allows the suggestion in one step that shows every mark" with test_tabs {
   play(() => {
-    visit = Visit()
-    (home, bench) = (visit.page(visit.ann), visit.page(visit.museum.curator))
+    visit = Visit(sample_museum())
+    (home, bench) = (visit.page(visit.owner), visit.page(visit.museum.curator))
     expect not bench.is_visible("Allow the suggestion…")
       and not bench.is_visible("Make your own plan…")
     bench.click("Ask for these tests")
@@ -314,9 +276,9 @@ test "an owner allows the suggestion in one step that shows every mark" with tes
 
 test "an owner sees the figure as she chooses her own plan and its order" with test_tabs {
   play(() => {
-    visit = Visit()
-    visit.allow(["Scratch", "Streak"])
-    (home, figures) = (visit.page(visit.ann), css("dialog .figure strong"))
+    visit = Visit(sample_museum())
+    visit.allow_plan(["Scratch", "Streak"])
+    (home, figures) = (visit.page(visit.owner), css("dialog .figure strong"))
     home.click("Make your own plan…")
     expect home.texts(figures) == ["8 of 24"] and not home.is_visible("Allow this plan")
     for (label, figure) in [
@@ -334,14 +296,14 @@ test "an owner sees the figure as she chooses her own plan and its order" with t
     for key in ["space", "up", "space"] { home.press(key) }
     expect home.texts(css("dialog h3")) == ["Streak", "Cleavage"]
     home.click("Allow this plan")
-    expect told(visit.ann, visit.id)[0] == "allowed a plan: Streak, then Cleavage"
+    expect told(visit.owner, visit.id)[0] == "allowed a plan: Streak, then Cleavage"
   })
 }
 
 test "a plan is stopped once if its figure changes while the owner is reading" with test_tabs {
   play(() => {
-    visit = Visit()
-    home = visit.page(visit.ann)
+    visit = Visit(sample_museum())
+    home = visit.page(visit.owner)
     home.click("Allow the suggestion…")
     visit.observe([("Heft", "Very heavy")])
     expect becomes_true(15s, () => home.texts(css("dialog .figure strong")).last() == "2 of 2")
@@ -356,14 +318,14 @@ test "a plan is stopped once if its figure changes while the owner is reading" w
 test "an owner is told if a test that she has chosen is retired, and can take it out"
     with test_tabs {
   play(() => {
-    visit = Visit()
-    home = visit.page(visit.ann)
+    visit = Visit(sample_museum())
+    home = visit.page(visit.owner)
     home.click("Allow the suggestion…")
     visit.museum.curator.send(Server.mineral_tests.set_retired(visit.museum.acid, true))
     expect becomes_true(15s, () => home.is_visible("Acid can no longer be in a plan."))
     expect not home.is_visible("Allow this plan")
     wait(1s)
     for label in ["Remove Acid", "Allow this plan"] { home.click(label) }
-    expect told(visit.ann, visit.id)[0] == "allowed a plan: Scratch"
+    expect told(visit.owner, visit.id)[0] == "allowed a plan: Scratch"
   })
 }

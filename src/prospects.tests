@@ -4,9 +4,8 @@ import server/scenarios
 import ./account { joined }
 import ./main { play }
 import ./mineral_tests
-import ./museum { registered, small_museum }
+import ./museum { at_streak, registered, small_museum }
 import ./permissions
-import ./plans { at_streak }
 
 with scenarios
 
@@ -61,7 +60,7 @@ test "on a phone, the results and the plan come before the tests, with a link to
     with test_tabs {
   play(() => {
     visit = at_streak()
-    home = visit.page(visit.ann)
+    home = visit.page(visit.owner)
     home.resize(390, 800)
     parts: List<Str> = ["#results", "#plan", ".suggestion", "#harmless", "#damaging", "#messages"]
     tops = parts.map(part => home.bounding_box(css(part)).y)

@@ -5,9 +5,8 @@ import ./account { joined, signed_in }
 import ./closing
 import ./main { play }
 import ./mineral_tests { details }
-import ./museum { Museum, agree, registered, sample_museum, small_museum, told }
+import ./museum { Museum, Visit, agree, registered, sample_museum, small_museum, told }
 import ./permissions
-import ./plans { Visit }
 
 with scenarios
 
@@ -40,8 +39,8 @@ test "both pages show the suggestion, which leaves out a refused test" with test
 
 test "both pages say when the plan already allows the suggestion, in any order" with test_tabs {
   play(() => {
-    visit = Visit()
-    (home, bench) = (visit.page(visit.ann), visit.page(visit.museum.curator))
+    visit = Visit(sample_museum())
+    (home, bench) = (visit.page(visit.owner), visit.page(visit.museum.curator))
     said = css(".advice, .suggestion .status")
     for label in ["Allow the suggestion…", "Allow this plan"] { home.click(label) }
     for _ in 0..2 {
@@ -49,7 +48,7 @@ test "both pages say when the plan already allows the suggestion, in any order" 
       expect home.texts(said) == ["Scratch, then Acid", "Your plan already allows this."]
       expect bench.texts(said) == ["Scratch, then Acid", "The owner's plan already allows this."]
       expect home.texts(css(".suggestion button")) == ["Make your own plan…"]
-      visit.allow(["Acid", "Streak", "Scratch"])
+      visit.allow_plan(["Acid", "Streak", "Scratch"])
     }
   })
 }
@@ -59,11 +58,11 @@ type Gap = left_out | allowed_alone | revised | expired
 test "an owner is still invited if her plan doesn't allow a suggested test now" with test_tabs {
   gap = each(Gap.all)
   play(() => {
-    visit = Visit()
-    visit.allow(["Scratch", "Acid", "Streak"])
+    visit = Visit(sample_museum())
+    visit.allow_plan(["Scratch", "Acid", "Streak"])
     match gap {
-      :left_out => visit.allow(["Scratch", "Streak"])
-      :allowed_alone => agree(visit.ann, visit.id, visit.museum.acid)
+      :left_out => visit.allow_plan(["Scratch", "Streak"])
+      :allowed_alone => agree(visit.owner, visit.id, visit.museum.acid)
       :revised => visit.museum.set_mark(visit.museum.streak, "A groove")
       :expired => wait(721h)
     }

@@ -5,10 +5,9 @@ import ./account { joined }
 import ./closing
 import ./history
 import ./main { play }
-import ./museum { agree, registered, shortlist, shortlist, small_museum }
+import ./museum { Visit, agree, registered, sample_museum, shortlist, small_museum }
 import ./people { invited }
 import ./permissions
-import ./plans { Visit }
 import ./records { Description }
 import ./specimens
 
@@ -93,9 +92,9 @@ test "the bench counts and finds a specimen that isn't on its first page"
 test "the lists only say that a planned test is allowed while it can be started"
     with scenarios, test_tabs {
   play(() => {
-    visit = Visit()
-    tabs = [visit.museum.curator, visit.ann].map(viewer => viewer.open_tab("/"))
-    visit.allow(["Streak", "Cleavage"])
+    visit = Visit(sample_museum())
+    tabs = [visit.museum.curator, visit.owner].map(viewer => viewer.open_tab("/"))
+    visit.allow_plan(["Streak", "Cleavage"])
     expect_stage(tabs, "Not yet examined")
     visit.observe([("Luster", "Metallic")])
     expect_stage(tabs, "Being examined")

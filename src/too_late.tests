@@ -1,16 +1,10 @@
 import test_tabs { BrowserTab, css }
 import server/scenarios { becomes_true, wait }
 import ./main { play }
-import ./museum { agree }
-import ./plans { Visit, at_streak }
+import ./museum { Visit, agree, at_streak, sample_museum }
 import ./prospects
 
 with scenarios, test_tabs
-
-fn try_unclearly(visit: Visit, name: Str) {
-  visit.start(name)
-  visit.museum.enter(visit.id, visit.museum.id_of(name), none)
-}
 
 fn reconnect(home: BrowserTab) {
   home.set_network(:ok)
@@ -20,9 +14,9 @@ fn reconnect(home: BrowserTab) {
 test "an owner who takes her plan back after an unclear attempt is told that it was too late" {
   play(() => {
     visit = at_streak()
-    home = visit.page(visit.ann)
+    home = visit.page(visit.owner)
     home.set_network(:offline)
-    try_unclearly(visit, "Streak")
+    visit.attempt("Streak", "No clear result")
     home.click("Take the plan back")
     reconnect(home)
     expect home.is_visible("It was too late for Streak, which had been started.")
@@ -35,11 +29,11 @@ test "an owner who takes her plan back after an unclear attempt is told that it 
 
 test "so is one who takes back a single test, but not if she stops its second attempt in time" {
   play(() => {
-    visit = Visit()
-    agree(visit.ann, visit.id, visit.museum.acid)
-    home = visit.page(visit.ann)
+    visit = Visit(sample_museum())
+    agree(visit.owner, visit.id, visit.museum.acid)
+    home = visit.page(visit.owner)
     home.set_network(:offline)
-    try_unclearly(visit, "Acid")
+    visit.attempt("Acid", "No clear result")
     home.click("Take back Acid")
     reconnect(home)
     expect home.is_visible("It was too late for Acid, which had been started.")
@@ -69,12 +63,12 @@ const meanwhiles: List<List<Move>> = [
 // Makes the moves that make sense. Returns whether they've left an attempt that wasn't there
 // before.
 fn leaves_new_attempt(visit: Visit, moves: [Move], earlier_attempts: Int) -> Bool {
-  Visit { museum, ann, id } = visit
+  Visit { museum, owner, id } = visit
   var is_new = List.filled(earlier_attempts, false)
   for move in moves {
     match move {
       :start => {
-        if visit.standing("Streak") == :not_asked { agree(ann, id, museum.streak) }
+        if visit.standing("Streak") == :not_asked { agree(owner, id, museum.streak) }
         visit.start("Streak")
         is_new.push(true)
       }
@@ -103,14 +97,14 @@ test "however an owner says no, she's told of just the tests that were tried beh
   (earlier_attempts, moves) = (each(0, 1), each(meanwhiles))
   play(() => {
     visit = at_streak()
-    if earlier_attempts == 1 { try_unclearly(visit, "Streak") }
+    if earlier_attempts == 1 { visit.attempt("Streak", "No clear result") }
     if is_planned {
-      visit.allow(["Streak", "Cleavage"])
+      visit.allow_plan(["Streak", "Cleavage"])
     } else {
-      agree(visit.ann, visit.id, visit.museum.streak)
+      agree(visit.owner, visit.id, visit.museum.streak)
     }
 
-    home = visit.page(visit.ann)
+    home = visit.page(visit.owner)
     home.set_network(:offline)
     is_marked = leaves_new_attempt(visit, moves, earlier_attempts)
     home.click(button)
@@ -119,7 +113,7 @@ test "however an owner says no, she's told of just the tests that were tried beh
     expect home.screen().contains("It was too late for Streak") == is_marked
     expect home.screen().contains("too late") == is_marked
     expect not home.screen().contains("Streak, Cleavage, which")
-    untried = visit.ann.send(Server.prospects.list(visit.id))
+    untried = visit.owner.send(Server.prospects.list(visit.id))
     expect not untried.any(it => {
       it.slot.test_id == visit.museum.streak and it.standing is :allowed(_) | :planned(_)
     })

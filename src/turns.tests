@@ -4,72 +4,68 @@ import server/scenarios { becomes_true, kill, start, wait }
 import ./account { signed_in }
 import ./main { play }
 import ./minerals { ListedMineral, MineralDetails }
-import ./museum { agree, possible, results, told }
-import ./plans { Visit, at_streak }
+import ./museum { Visit, agree, at_streak, possible, results, sample_museum, told }
 
 with scenarios
 
 test "a planned test waits for the free tests, the earlier ones and any that's under way" {
   play(() => {
-    visit = Visit()
-    visit.allow(["Streak", "Cleavage"])
+    visit = Visit(sample_museum())
+    visit.allow_plan(["Streak", "Cleavage"])
     for name in ["Streak", "Cleavage"] {
       expect visit.why_not(name)
         == "Don't start. The harmless tests come first: Luster, Heft, Magnet, UV light."
     }
 
     visit.observe([("Luster", "Metallic"), ("Heft", "Very heavy")])
-    expect possible(visit.ann, visit.id) == "Galena, Gold"
+    expect possible(visit.owner, visit.id) == "Galena, Gold"
     expect visit.why_not("Cleavage") == "Don't start. Streak comes first in the owner's plan."
     visit.start("Streak")
     expect visit.why_not("Cleavage") == "Don't start. Streak is under way."
     visit.observe([("Streak", "Yellow")])
-    expect possible(visit.ann, visit.id) == "Gold"
+    expect possible(visit.owner, visit.id) == "Gold"
     expect visit.why_not("Cleavage") == "Don't start. That test isn't needed now."
   })
 }
 
 test "a test that isn't needed is passed over, and so is a free one that gave no clear result" {
   play(() => {
-    visit = Visit()
-    Visit { museum, ann, id } = visit
-    expect museum.proposal(ann, id, ["Acid", "Scratch", "Streak"]).figures.planned == 3
-    visit.allow(["Acid", "Scratch", "Streak"])
+    visit = Visit(sample_museum())
+    Visit { museum, owner, id } = visit
+    expect museum.proposal(owner, id, ["Acid", "Scratch", "Streak"]).figures.planned == 3
+    visit.allow_plan(["Acid", "Scratch", "Streak"])
     visit.observe([("Luster", "Metallic"), ("Heft", "Heavy")])
-    expect results(ann, id).1 == 4
+    expect results(owner, id).1 == 4
     expect visit.why_not("Scratch") == "Don't start. The harmless tests come first: Magnet."
     museum.enter(id, museum.magnet, none)
     expect visit.why_not("Acid") == "Don't start. That test isn't needed now."
     visit.start("Scratch")
     visit.observe([("Scratch", "Hard")])
-    expect possible(ann, id) == "Hematite, Magnetite, Pyrite"
+    expect possible(owner, id) == "Hematite, Magnetite, Pyrite"
     visit.start("Streak")
     visit.observe([("Streak", "Red-brown")])
-    expect possible(ann, id) == "Hematite" and not told(ann, id).has("started Acid")
+    expect possible(owner, id) == "Hematite" and not told(owner, id).has("started Acid")
   })
 }
 
 test "a test that isn't sure to help can still be planned, and started" {
   play(() => {
-    visit = Visit()
-    Visit { museum, ann, id } = visit
+    visit = Visit(sample_museum())
+    Visit { museum, owner, id } = visit
     visit.observe([("Luster", "Pearly"), ("Heft", "Medium")])
-    agree(ann, id, museum.id_of("Cleavage"))
+    agree(owner, id, museum.id_of("Cleavage"))
     visit.start("Cleavage")
     visit.observe([("Cleavage", "Rhombs")])
-    expect possible(ann, id) == "Calcite, Dolomite"
-    expect museum.proposal(ann, id, ["Acid"]).figures.planned == 2
-    visit.allow(["Acid"])
+    expect possible(owner, id) == "Calcite, Dolomite"
+    expect museum.proposal(owner, id, ["Acid"]).figures.planned == 2
+    visit.allow_plan(["Acid"])
     visit.start("Acid")
     visit.observe([("Acid", "No fizz")])
-    expect possible(ann, id) == "Dolomite"
+    expect possible(owner, id) == "Dolomite"
   })
 }
 
 // ## Through the page
-
-// The owner's page and the curator's.
-fn Visit.pages(self) -> List<BrowserTab> { [@ann, @museum.curator].map(viewer => @page(viewer)) }
 
 fn expect_plan(tabs: [BrowserTab], steps: [Text]) {
   wait(15s)
@@ -80,11 +76,11 @@ fn expect_plan(tabs: [BrowserTab], steps: [Text]) {
 
 test "both pages follow the plan, and only the next test has a Start" with test_tabs {
   play(() => {
-    visit = Visit()
+    visit = Visit(sample_museum())
     tabs = visit.pages()
     [home, bench] = tabs else never
     expect_plan(tabs, [])
-    visit.allow(["Streak", "Cleavage"])
+    visit.allow_plan(["Streak", "Cleavage"])
     visit.observe([("Luster", "Metallic")])
     expect_plan(tabs, ["Streak · Waiting for Heft, Magnet", "Cleavage · Waiting for Heft, Magnet"])
     expect home.has_text(css(".plan"), "it was to leave 3 at worst")
@@ -117,9 +113,9 @@ test "a test that isn't needed keeps its permission, through a restart and for 3
     kill()
     wait(719h)
     start([])
-    (visit.ann, visit.museum.curator) = (signed_in("ann"), signed_in("admin"))
+    (visit.owner, visit.museum.curator) = (signed_in("ann"), signed_in("admin"))
 
-    Visit { museum, ann, id } = visit
+    Visit { museum, owner, id } = visit
     tabs = visit.pages()
     _ = museum.curator.send(Server.minerals.add(MineralDetails {
       name: "A",
@@ -127,10 +123,10 @@ test "a test that isn't needed keeps its permission, through a restart and for 3
       cells: [],
     }))
 
-    expect possible(ann, id) == "A, Gold"
+    expect possible(owner, id) == "A, Gold"
     expect_plan(tabs, ["Streak · Done: Yellow", "Cleavage · Waiting for Magnet, UV light"])
 
-    museum.curator.send(Server.minerals.remove(Seen.of(ann.send(Server.minerals.list())[0])))
+    museum.curator.send(Server.minerals.remove(Seen.of(owner.send(Server.minerals.list())[0])))
     museum.strike_out(id, museum.streak)
     expect_plan(tabs, ["Streak · Needs a new permission", "Cleavage · Next"])
     expect visit.why_not("Streak") == "Don't start. The owner hasn't allowed that test."
@@ -151,7 +147,7 @@ test "the pages say that a plan has ended, and count only its own attempts as do
     visit.start("Streak")
     visit.museum.enter(visit.id, visit.museum.streak, none)
     expect_plan(tabs, ["Streak · Done: No clear result", "Cleavage · Next"])
-    visit.allow(["Cleavage", "Streak"])
+    visit.allow_plan(["Cleavage", "Streak"])
     expect_plan(tabs, ["Cleavage · Next", "Streak · Waiting for Cleavage"])
     visit.museum.set_mark(visit.museum.id_of("Cleavage"), none)
     expect_plan(tabs, ["Cleavage · Now called harmless", "Streak · Needs a new permission"])
@@ -182,7 +178,7 @@ test "striking out doesn't say that a new permission is needed if the plan has o
     visit = at_streak()
     visit.start("Streak")
     visit.museum.enter(visit.id, visit.museum.streak, none)
-    visit.allow(["Streak"])
+    visit.allow_plan(["Streak"])
     bench = visit.page(visit.museum.curator)
     for label in ["Change: Streak", "It wasn't carried out"] { bench.click(label) }
     expect bench.is_visible("This removes its latest result, “No clear result”.")
