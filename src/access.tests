@@ -8,7 +8,7 @@ import ./closing
 import ./history
 import ./main { play }
 import ./merging
-import ./mineral_tests { details }
+import ./mineral_tests
 import ./minerals { ListedMineral, MineralDetails }
 import ./museum {
   Museum, agree, prospect, registered, shortlist, shown_report, small_museum, submit_again,
@@ -206,15 +206,10 @@ fn examine_to_the_end(museum: Museum, owner: TestClient, id: Str) {
 
 // This puts everything back as it was, so that its requests still fit when they're replayed.
 fn edit_table(museum: Museum, name: Str) {
-  (curator, labels) = (museum.curator, ["Pulls", "No pull"])
-  (harmless, marking) = (details("Magnet", none, labels), details("Magnet", "A scuff", labels))
-  for change in [Edit.of(harmless, marking), Edit.of(marking, harmless)] {
-    _ = curator.send(Server.mineral_tests.update(museum.magnet, change))
-  }
-
-  for is_retired in [true, false] {
-    curator.send(Server.mineral_tests.set_retired(museum.streak, is_retired))
-  }
+  curator = museum.curator
+  museum.set_mark("Magnet", "A scuff")
+  museum.set_mark("Magnet", none)
+  museum.retire_and_bring_back("Streak")
 
   first = copy curator.send(Server.minerals.list())[0]
   captioned = MineralDetails { ..first.details, caption: "Common" }

@@ -3,7 +3,6 @@ import server/scenarios
 import ./account { joined }
 import ./closing
 import ./main { play }
-import ./mineral_tests
 import ./museum { Museum, agree, registered, small_museum, submit_again }
 import ./permissions
 
@@ -23,7 +22,7 @@ test "an attempt works exactly when there's an unused yes" (moves: [Move; 10]) {
         :ask => _ = museum.curator.post_call(Server.permissions.ask(cube, museum.acid))
         :allow => agree(ann, cube, museum.acid)
         :refuse => _ = ann.send(Server.permissions.refuse(cube, museum.acid))
-        :revise => revise_acid(museum)
+        :revise => museum.retire_and_bring_back("Acid")
         :withdraw_and_resubmit => {
           _ = ann.send(Server.closing.withdraw(cube))
           submit_again(ann, cube)
@@ -41,18 +40,12 @@ test "an attempt works exactly when there's an unused yes" (moves: [Move; 10]) {
   })
 }
 
-fn revise_acid(museum: Museum) {
-  for is_retired in [true, false] {
-    museum.curator.send(Server.mineral_tests.set_retired(museum.acid, is_retired))
-  }
-}
-
 test "an owner is shown that a permission has lapsed, and can give it again" with test_tabs {
   play(() => {
     (museum, ann) = (small_museum(), joined("ann"))
     cube = registered(ann, "Cube")
     agree(ann, cube, museum.acid)
-    revise_acid(museum)
+    museum.retire_and_bring_back("Acid")
     tab = ann.open_tab("/specimens/{cube}")
     expect tab.texts(css(".prospect .badge, .standing"))
       == ["Permission lapsed", "This test has been revised since it was allowed."]

@@ -148,10 +148,9 @@ test "4: a planned test that only told the two apart is no longer needed" with t
 test "5: a retired test is merged too, and the name of the mineral that goes may be used" {
   play(() => {
     museum = sample_museum()
-    scratch = museum.id_of("Scratch")
-    museum.curator.send(Server.mineral_tests.set_retired(scratch, true))
+    museum.set_retired("Scratch", true)
     museum.merge("Chalcopyrite", "Pyrite", name: "Chalcopyrite")
-    museum.curator.send(Server.mineral_tests.set_retired(scratch, false))
+    museum.set_retired("Scratch", false)
     expect museum.row("Chalcopyrite") == fools_gold
     expect museum.table().size == 23 and not museum.table().any(it => it.details.name == "Pyrite")
   })

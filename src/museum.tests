@@ -89,6 +89,35 @@ pub fn Museum.outcome_id(self, test: Str, result: Str) -> Int? {
   outcome.id
 }
 
+pub fn Museum.edit_test(self, test: Str, change: fn(edit TestDetails)) {
+  saved = @named(test)
+  var edited = details_of(saved)
+  change(edit edited)
+  _ = @curator.send(Server.mineral_tests.update(saved.id, Edit.of(details_of(saved), edited)))
+}
+
+// Makes a test leave this mark, or calls it harmless.
+pub fn Museum.set_mark(self, test: Str, mark: Str?) {
+  @edit_test(test, it => it.damage = mark.map(words => Damage { mark: words }))
+}
+
+pub fn Museum.rename_result(self, test: Str, from: Str, to: Str) {
+  @edit_test(
+    test,
+    it => for edit outcome in it.outcomes {
+      if outcome.label == from { outcome.label = to }
+    },
+  )
+}
+
+pub fn Museum.set_retired(self, test: Str, is_retired: Bool) {
+  @curator.send(Server.mineral_tests.set_retired(@id_of(test), is_retired))
+}
+
+pub fn Museum.retire_and_bring_back(self, test: Str) {
+  for is_retired in [true, false] { @set_retired(test, is_retired) }
+}
+
 // Enters results, each by its test's name and its own.
 pub fn Museum.observe(self, specimen_id: Str, observed: [(Str, Str)]) {
   for (name, label) in observed {
@@ -100,14 +129,6 @@ pub fn Museum.observe(self, specimen_id: Str, observed: [(Str, Str)]) {
 
 pub fn Museum.strike_out(self, specimen_id: Str, test_id: Str) {
   @curator.send(Server.trials.strike_out(@slot(specimen_id, test_id)))
-}
-
-// Makes a test leave this mark, or calls it harmless.
-pub fn Museum.set_mark(self, test_id: Str, mark: Str?) {
-  test = @curator.send(Server.mineral_tests.list()).first_where(it => it.id == test_id) else never
-  saved = details_of(test)
-  edited = TestDetails { ..saved, damage: mark.map(it => Damage { mark: it }) }
-  _ = @curator.send(Server.mineral_tests.update(test_id, Edit.of(saved, edited)))
 }
 
 // A specimen's results, and how many candidates they leave.

@@ -4,7 +4,6 @@ import test_tabs { css }
 import server/scenarios { becomes_true, kill, start, wait }
 import ./account { joined, signed_in }
 import ./main { play }
-import ./mineral_tests { details }
 import ./minerals { MineralDetails }
 import ./museum {
   Museum, agree, possible, prospect, registered, results, sample_museum, small_museum,
@@ -97,21 +96,15 @@ test "a permission runs out after 30 days" {
   })
 }
 
-fn reword_acid(museum: Museum, from: Str?, to: Str?) {
-  change =
-    Edit.of(details("Acid", from, ["Fizz", "No fizz"]), details("Acid", to, ["Fizz", "No fizz"]))
-  _ = museum.curator.send(Server.mineral_tests.update(museum.acid, change))
-}
-
 test "rewording a test ends its permissions, even if it's worded back" {
   play(() => {
     (museum, ann) = (small_museum(), joined("ann"))
     (cube, other) = (registered(ann, "Cube"), registered(ann, "Other"))
     agree(ann, cube, museum.acid)
     yes_to_a_spot = Server.permissions.allow(Seen.of(prospect(ann, other, museum.acid).offer))
-    reword_acid(museum, "A dull spot", "A hole")
+    museum.set_mark("Acid", "A hole")
     expect ann.send(yes_to_a_spot) fails e and e.code == "changed_elsewhere"
-    reword_acid(museum, "A hole", "A dull spot")
+    museum.set_mark("Acid", "A dull spot")
     expect museum.start(cube, museum.acid) fails e and e.message.contains("has been revised")
   })
 }
@@ -121,10 +114,7 @@ test "bringing back a retired test doesn't bring back its permissions" {
     (museum, ann) = (small_museum(), joined("ann"))
     cube = registered(ann, "Cube")
     agree(ann, cube, museum.acid)
-    for is_retired in [true, false] {
-      museum.curator.send(Server.mineral_tests.set_retired(museum.acid, is_retired))
-    }
-
+    museum.retire_and_bring_back("Acid")
     expect museum.start(cube, museum.acid) fails e and e.message.contains("has been revised")
   })
 }
@@ -134,7 +124,7 @@ test "calling a test harmless doesn't get round a refusal" {
     (museum, ann) = (small_museum(), joined("ann"))
     cube = registered(ann, "Cube")
     _ = ann.send(Server.permissions.refuse(cube, museum.acid))
-    reword_acid(museum, "A dull spot", none)
+    museum.set_mark("Acid", none)
     expect museum.enter(cube, museum.acid, 1) fails e and e.message.contains("owner's permission")
     agree(ann, cube, museum.acid)
     museum.enter(cube, museum.acid, 1)
@@ -246,7 +236,7 @@ test "an owner who lifts a refusal of a harmless test is told what that means, a
     (museum, ann) = (small_museum(), joined("ann"))
     cube = registered(ann, "Cube")
     _ = ann.send(Server.permissions.refuse(cube, museum.acid))
-    reword_acid(museum, "A dull spot", none)
+    museum.set_mark("Acid", none)
     home = ann.open_tab("/specimens/{cube}")
     home.click("Allow Acid")
     expect not home.has_text(css("dialog"), "one attempt")
@@ -280,7 +270,7 @@ test "calling a test harmless doesn't get round a request that's waiting" with t
     (museum, ann, bo) = (sample_museum(), joined("ann"), joined("bo"))
     (cube, pebble) = (registered(ann, "Cube"), registered(bo, "Pebble"))
     museum.curator.send(Server.permissions.ask(cube, museum.streak))
-    museum.set_mark(museum.streak, none)
+    museum.set_mark("Streak", none)
     expect museum.enter(cube, museum.streak, 1) fails e
       and e.message == "That test is still waiting for the owner's permission."
     museum.enter(pebble, museum.streak, 1)
@@ -322,12 +312,8 @@ fn Meanwhile.make(self, museum: Museum) {
       swapped = MineralDetails { ..edited.details, cells: other.details.cells }
       _ = curator.send(Server.minerals.update(edited.id, Edit.of(edited.details, swapped)))
     }
-    :result_renamed => {
-      saved = details("Streak", "A worn corner", ["White", "Red", "Black"])
-      renamed = details("Streak", "A worn corner", ["White", "Red", "Gray"])
-      _ = curator.send(Server.mineral_tests.update(museum.streak, Edit.of(saved, renamed)))
-    }
-    :mark_reworded => museum.set_mark(museum.streak, "A gouge")
+    :result_renamed => museum.rename_result("Streak", "Black", "Gray")
+    :mark_reworded => museum.set_mark("Streak", "A gouge")
     :mineral_added =>
       _ = curator.send(Server.minerals.add(MineralDetails { name: "Opal", caption: "", cells: [] }))
   }

@@ -104,7 +104,7 @@ table Move  | weight: Int {
 fn Model.make(edit self, visit: Visit, move: Move, t: Int, edit rng: random.Rng) {
   Visit { museum, owner, id } = visit
   column = copy @columns[t]
-  test_id = copy column.test.id
+  (test_id, test) = (copy column.test.id, copy column.test.terms.name)
   match move {
     :plan => {
       order = @drawn_plan(edit rng)
@@ -149,15 +149,15 @@ fn Model.make(edit self, visit: Visit, move: Move, t: Int, edit rng: random.Rng)
       _ = @columns[t].attempts.pop()
     }
     :reword if column.test.leaves_mark() => {
-      museum.set_mark(test_id, "Mark {column.test.revision}")
+      museum.set_mark(test, "Mark {column.test.revision}")
       @revise(t)
     }
     :unmark => {
-      museum.set_mark(test_id, if column.test.leaves_mark() { none } else { "A spot" })
+      museum.set_mark(test, if column.test.leaves_mark() { none } else { "A spot" })
       @revise(t)
     }
     :retire | :restore if column.test.is_retired == (move == :restore) => {
-      museum.curator.send(Server.mineral_tests.set_retired(test_id, move == :retire))
+      museum.set_retired(test, move == :retire)
       @revise(t)
     }
     :withdraw => {
@@ -170,7 +170,7 @@ fn Model.make(edit self, visit: Visit, move: Move, t: Int, edit rng: random.Rng)
     else => return
   }
 
-  @columns[t].test = museum.named(column.test.terms.name)
+  @columns[t].test = museum.named(test)
   @compare(visit)
 }
 

@@ -48,7 +48,7 @@ test "a plan is refused whole if an answer, a mark or its figure has changed sin
     late_yes = Seen.of(visit.museum.proposal(visit.owner, visit.id, ["Streak", "Cleavage"]))
     match meanwhile {
       "refusal" => visit.refuse("Cleavage")
-      "rewording" => visit.museum.set_mark(visit.museum.id_of("Cleavage"), "It's split in two.")
+      "rewording" => visit.museum.set_mark("Cleavage", "It's split in two.")
       else => visit.observe([("Heft", "Very heavy")])
     }
 
@@ -76,9 +76,9 @@ test "a plan has one to four different tests that leave a mark and could be trie
   play(() => {
     Visit { museum, owner, id } = Visit(sample_museum())
     valid = museum.proposal(owner, id, ["Streak"])
-    museum.set_mark(museum.luster, "A scuff")
-    museum.set_mark(museum.magnet, "A scuff")
-    museum.curator.send(Server.mineral_tests.set_retired(museum.magnet, true))
+    museum.set_mark("Luster", "A scuff")
+    museum.set_mark("Magnet", "A scuff")
+    museum.set_retired("Magnet", true)
     cases: List<(List<Str>, Str)> = [
       ([], "A plan has from 1 to 4 tests."),
       (["Luster", "Scratch", "Streak", "Acid", "Cleavage"], "A plan has from 1 to 4 tests."),
@@ -147,13 +147,11 @@ test "a new plan ends the old one's permissions" {
 
 type Revision = rewording | calling_harmless | retirement
 
-fn Revision.make(self, museum: Museum, test_id: Str) {
+fn Revision.make(self, museum: Museum, test: Str) {
   match self {
-    :rewording => museum.set_mark(test_id, "A gouge")
-    :calling_harmless => museum.set_mark(test_id, none)
-    :retirement => for is_retired in [true, false] {
-      museum.curator.send(Server.mineral_tests.set_retired(test_id, is_retired))
-    }
+    :rewording => museum.set_mark(test, "A gouge")
+    :calling_harmless => museum.set_mark(test, none)
+    :retirement => museum.retire_and_bring_back(test)
   }
 }
 
@@ -162,7 +160,7 @@ test "revising a test that has its permission ends the whole plan, whatever come
   play(() => {
     visit = at_streak()
     Visit { museum, owner, id } = visit
-    revision.make(museum, museum.streak)
+    revision.make(museum, "Streak")
     expect visit.why_not("Streak").starts_with("Don't start. That test has been revised")
       or (revision == :calling_harmless and visit.standing("Streak") == :not_needed)
     expect visit.why_not("Cleavage") == plan_has_ended
@@ -188,7 +186,7 @@ test "revising a test that's been used or taken out leaves the plan alone" {
       visit.refuse("Streak")
     }
 
-    revision.make(visit.museum, visit.museum.streak)
+    revision.make(visit.museum, "Streak")
     visit.start("Cleavage")
   })
 }
@@ -321,7 +319,7 @@ test "an owner is told if a test that she has chosen is retired, and can take it
     visit = Visit(sample_museum())
     home = visit.page(visit.owner)
     home.click("Allow the suggestion…")
-    visit.museum.curator.send(Server.mineral_tests.set_retired(visit.museum.acid, true))
+    visit.museum.set_retired("Acid", true)
     expect becomes_true(15s, () => home.is_visible("Acid can no longer be in a plan."))
     expect not home.is_visible("Allow this plan")
     wait(1s)

@@ -3,7 +3,6 @@ import test_tabs { css }
 import server/scenarios
 import ./account { joined }
 import ./main { play }
-import ./mineral_tests
 import ./museum { at_streak, registered, small_museum }
 import ./permissions
 
@@ -37,7 +36,7 @@ test "a forecast counts only the candidates, and says when a test would be waste
       == ["Can't tell them apart", "Tells them all apart", "May rule nothing out"]
 
     museum.enter(shard, museum.luster, 3)
-    museum.curator.send(Server.mineral_tests.set_retired(museum.acid, true))
+    museum.set_retired("Acid", true)
     tab.reload()
     expect tab.texts(css(".prospect h3")) == ["Magnet", "Streak"]
     expect tab.texts(css(".worst-case small")) == ["Can't rule anything out", "Only a double check"]

@@ -63,7 +63,7 @@ test "an owner is still invited if her plan doesn't allow a suggested test now" 
     match gap {
       :left_out => visit.allow_plan(["Scratch", "Streak"])
       :allowed_alone => agree(visit.owner, visit.id, visit.museum.acid)
-      :revised => visit.museum.set_mark(visit.museum.streak, "A groove")
+      :revised => visit.museum.set_mark("Streak", "A groove")
       :expired => wait(721h)
     }
 
@@ -139,12 +139,12 @@ test "a harmless test isn't free once it's tried, retired, refused or waiting fo
     expect suggested(ann, cube).1 == 2
     match loss {
       :attempt => museum.enter(cube, museum.luster, none)
-      :retirement => museum.curator.send(Server.mineral_tests.set_retired(museum.luster, true))
+      :retirement => museum.set_retired("Luster", true)
       :refusal => _ = ann.send(Server.permissions.refuse(cube, museum.luster))
       :request => {
-        museum.set_mark(museum.luster, "A scuff")
+        museum.set_mark("Luster", "A scuff")
         museum.curator.send(Server.permissions.ask(cube, museum.luster))
-        museum.set_mark(museum.luster, none)
+        museum.set_mark("Luster", none)
       }
     }
 
@@ -183,10 +183,7 @@ test "the figure follows a correction when no test is left to try" with test_tab
   play(() => {
     (museum, ann) = (small_museum(), joined("ann"))
     cube = registered(ann, "Cube")
-    for test_id in [museum.magnet, museum.streak, museum.acid] {
-      museum.curator.send(Server.mineral_tests.set_retired(test_id, true))
-    }
-
+    for test in ["Magnet", "Streak", "Acid"] { museum.set_retired(test, true) }
     museum.observe(cube, [("Luster", "Metallic")])
     home = ann.open_tab("/specimens/{cube}")
     museum.observe(cube, [("Luster", "Glassy")])

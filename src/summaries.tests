@@ -60,7 +60,7 @@ test "the first screen is sent none of the long texts that are saved with a spec
     _ = ann.send(Server.specimens.register(Description { name: "A", found_at: long, notes: long }))
     [b, c, d] = ["B", "C", "D"].map(name => registered(ann, name)) else never
     ann.send(Server.history.send_message(b, long))
-    museum.set_mark(museum.acid, long)
+    museum.set_mark("Acid", long)
     agree(ann, c, museum.acid)
     museum.curator.send(Server.closing.report(shortlist(ann, d), none, long))
     for viewer in [museum.curator, ann] {

@@ -43,7 +43,7 @@ test "a result is refused from an owner, or if it isn't listed, or for a test th
     expect museum.enter(cube, museum.streak, 1) fails e and e.message.contains("start it first")
 
     entering = Server.trials.enter_result(museum.slot(cube, museum.magnet), 1)
-    museum.curator.send(Server.mineral_tests.set_retired(museum.magnet, true))
+    museum.set_retired("Magnet", true)
     expect museum.curator.send(entering) fails e
       and e.message == "The museum no longer offers that test."
   })
@@ -78,7 +78,7 @@ test "an unclear harmless test needs a permission for its result once it leaves 
     (museum, ann) = (small_museum(), joined("ann"))
     cube = registered(ann, "Cube")
     museum.enter(cube, museum.magnet, none)
-    mark_magnet(museum)
+    museum.set_mark("Magnet", "A scuff")
     expect museum.enter(cube, museum.magnet, 1) fails e and e.message.contains("start it first")
     agree(ann, cube, museum.magnet)
     expect museum.enter(cube, museum.magnet, 1) fails e and e.message.contains("start it first")
@@ -86,12 +86,6 @@ test "an unclear harmless test needs a permission for its result once it leaves 
     museum.enter(cube, museum.magnet, 1)
     expect possible(ann, cube) == "Hematite, Magnetite"
   })
-}
-
-fn mark_magnet(museum: Museum) {
-  labels = ["Pulls", "No pull"]
-  change = Edit.of(details("Magnet", none, labels), details("Magnet", "A scuff", labels))
-  _ = museum.curator.send(Server.mineral_tests.update(museum.magnet, change))
 }
 
 test "an unclear harmless test takes no result after a withdrawal, a refusal or its retirement" {
@@ -109,7 +103,7 @@ test "an unclear harmless test takes no result after a withdrawal, a refusal or 
     _ = ann.send(Server.permissions.refuse(shard, museum.magnet))
     expect museum.enter(shard, museum.magnet, 1) fails e and e.message.contains("permission")
 
-    museum.curator.send(Server.mineral_tests.set_retired(museum.magnet, true))
+    museum.set_retired("Magnet", true)
     expect museum.enter(pebble, museum.magnet, 1) fails e and e.message.contains("no longer offers")
   })
 }
@@ -119,7 +113,7 @@ test "a clear result or a started attempt can be corrected without a permission"
     (museum, ann) = (small_museum(), joined("ann"))
     cube = registered(ann, "Cube")
     museum.enter(cube, museum.magnet, 1)
-    mark_magnet(museum)
+    museum.set_mark("Magnet", "A scuff")
     agree(ann, cube, museum.acid)
     museum.start(cube, museum.acid)
     museum.enter(cube, museum.acid, none)
@@ -195,7 +189,7 @@ test "an attempt that was never started doesn't come back as one that was" {
     (museum, ann) = (sample_museum(), joined("ann"))
     cube = registered(ann, "Cube")
     museum.enter(cube, museum.luster, none)
-    museum.set_mark(museum.luster, "A polished patch")
+    museum.set_mark("Luster", "A polished patch")
     agree(ann, cube, museum.luster)
     museum.start(cube, museum.luster)
     museum.strike_out(cube, museum.luster)
@@ -255,9 +249,9 @@ fn Situation.set_up(self, museum: Museum, owner: TestClient, id: Str) {
   if self == :under_way { return }
   museum.enter(id, museum.streak, if @struck == "White" { 1 } else { none })
   if self is :allowed_again | :allowed_revised { agree(owner, id, museum.streak) }
-  if self == :allowed_revised { museum.set_mark(museum.streak, "A flat corner") }
+  if self == :allowed_revised { museum.set_mark("Streak", "A flat corner") }
   if self == :harmless_no { _ = owner.send(Server.permissions.refuse(id, museum.streak)) }
-  if self is :harmless | :harmless_offer | :harmless_no { museum.set_mark(museum.streak, none) }
+  if self is :harmless | :harmless_offer | :harmless_no { museum.set_mark("Streak", none) }
 }
 
 test "every menu asks before striking out, and warns just when the test then needs a permission"

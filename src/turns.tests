@@ -149,7 +149,7 @@ test "the pages say that a plan has ended, and count only its own attempts as do
     expect_plan(tabs, ["Streak · Done: No clear result", "Cleavage · Next"])
     visit.allow_plan(["Cleavage", "Streak"])
     expect_plan(tabs, ["Cleavage · Next", "Streak · Waiting for Cleavage"])
-    visit.museum.set_mark(visit.museum.id_of("Cleavage"), none)
+    visit.museum.set_mark("Cleavage", none)
     expect_plan(tabs, ["Cleavage · Now called harmless", "Streak · Needs a new permission"])
     expect tabs[0].has_text(css(".plan"), "This plan has ended")
     expect tabs[0].texts(css(".standing")) == ["The plan that allowed this test has ended."]

@@ -33,7 +33,7 @@ fn Change.make(self, museum: Museum, id: Str) {
       curator.send(Server.minerals.remove(Seen.of(curator.send(Server.minerals.list())[0])))
     :merge_minerals =>
       curator.send(Server.merging.merge(previewed(museum, "Quartz", "Calcite"), "Glassy ones"))
-    :retire_test => curator.send(Server.mineral_tests.set_retired(museum.acid, true))
+    :retire_test => museum.set_retired("Acid", true)
   }
 }
 
