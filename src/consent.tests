@@ -1,9 +1,8 @@
 import test_tabs { css }
 import server/scenarios
 import ./account { joined }
-import ./closing
 import ./main { play }
-import ./museum { Museum, agree, registered, small_museum, submit_again }
+import ./museum { Visit, small_museum }
 import ./permissions
 
 with scenarios
@@ -15,24 +14,20 @@ test "an attempt works exactly when there's an unused yes" (moves: [Move; 10]) {
   set_time_limit(5m)
   play(() => {
     (museum, ann) = (small_museum(), joined("ann"))
-    cube = registered(ann, "Cube")
+    cube = museum.visit(ann, "Cube")
     var has_yes = false
     for move in moves {
       match move {
-        :ask => _ = museum.curator.post_call(Server.permissions.ask(cube, museum.acid))
-        :allow => agree(ann, cube, museum.acid)
-        :refuse => _ = ann.send(Server.permissions.refuse(cube, museum.acid))
+        :ask => _ = museum.curator.post_call(Server.permissions.ask(cube.id, museum.id_of("Acid")))
+        :allow => cube.allow("Acid")
+        :refuse => cube.refuse("Acid")
         :revise => museum.retire_and_bring_back("Acid")
         :withdraw_and_resubmit => {
-          _ = ann.send(Server.closing.withdraw(cube))
-          submit_again(ann, cube)
+          cube.withdraw()
+          cube.submit_again()
         }
-        :attempt if has_yes => {
-          museum.start(cube, museum.acid)
-          museum.enter(cube, museum.acid, none)
-        }
-        :attempt =>
-          expect museum.start(cube, museum.acid) fails e and e.message.starts_with("Don't start.")
+        :attempt if has_yes => { cube.attempt("Acid", "No clear result") }
+        :attempt => expect cube.start("Acid") fails e and e.message.starts_with("Don't start.")
       }
 
       if move != :ask { has_yes = move == :allow }
@@ -43,27 +38,24 @@ test "an attempt works exactly when there's an unused yes" (moves: [Move; 10]) {
 test "an owner is shown that a permission has lapsed, and can give it again" with test_tabs {
   play(() => {
     (museum, ann) = (small_museum(), joined("ann"))
-    cube = registered(ann, "Cube")
-    agree(ann, cube, museum.acid)
+    cube = museum.visit(ann, "Cube")
+    cube.allow("Acid")
     museum.retire_and_bring_back("Acid")
-    tab = ann.open_tab("/specimens/{cube}")
+    tab = cube.page(ann)
     expect tab.texts(css(".prospect .badge, .standing"))
       == ["Permission lapsed", "This test has been revised since it was allowed."]
     for label in ["Allow Acid", "Allow this test"] { tab.click(label) }
-    museum.start(cube, museum.acid)
+    cube.start("Acid")
   })
 }
 
 test "a yes to a second attempt ends if the first one's result is corrected instead" {
   play(() => {
-    (museum, ann) = (small_museum(), joined("ann"))
-    cube = registered(ann, "Cube")
-    agree(ann, cube, museum.acid)
-    museum.start(cube, museum.acid)
-    museum.enter(cube, museum.acid, none)
-    agree(ann, cube, museum.acid)
-    museum.enter(cube, museum.acid, 1)
-    museum.enter(cube, museum.acid, none)
-    expect museum.start(cube, museum.acid) fails e and e.message.contains("hasn't allowed")
+    cube = Visit(small_museum())
+    cube.allow_and_attempt("Acid", "No clear result")
+    cube.allow("Acid")
+    cube.enter("Acid", "Fizz")
+    cube.enter("Acid", "No clear result")
+    expect cube.start("Acid") fails e and e.message.contains("hasn't allowed")
   })
 }

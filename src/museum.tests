@@ -6,7 +6,7 @@
 //     Magnetite  Metallic         Pulls     Black            No fizz
 //     Pyrite     Metallic         No pull   Black            No fizz
 //     Quartz     Glassy           No pull   -                No fizz
-import calls { Edit, Seen }
+import calls { Edit, ExportCall, Seen }
 import test_tabs { BrowserTab }
 import server/scenarios { TestClient }
 import ./account { joined, signed_in }
@@ -22,7 +22,7 @@ import ./prospects { Prospect }
 import ./records { Description }
 import ./reference { Test }
 import ./sample_table
-import ./specimens
+import ./specimens { Overview }
 import ./trials { Slot }
 
 // The admin, who is a curator too, and the ids of the tests.
@@ -214,6 +214,24 @@ pub fn Visit.pages(self) -> List<BrowserTab> {
   [@owner, @museum.curator].map(viewer => @page(viewer))
 }
 
+pub fn Visit.overview(self) -> Overview { @owner.send(Server.specimens.one(@id)) }
+
+// Its results, and how many candidates they leave.
+pub fn Visit.results(self) -> (Text, Int) {
+  exam = @owner.send(Server.examination.of(@id))
+  (exam.steps.map(it => "{it.slot.terms.name}: {it.result}").join(", "), exam.candidates.size)
+}
+
+// The names of its candidates.
+pub fn Visit.possible(self) -> Text {
+  @owner.send(Server.examination.of(@id)).candidates.map(it => it.name).join(", ")
+}
+
+// What its history says, with the newest first.
+pub fn Visit.told(self) -> List<Text> {
+  @owner.send(Server.history.list(@id)).map(line => line.summary)
+}
+
 pub fn Visit.prospect(self, test: Str) -> Prospect {
   untried = @owner.send(Server.prospects.list(@id))
   untried.first_where(it => it.slot.terms.name == test) else panic("it isn't offered")
@@ -221,13 +239,29 @@ pub fn Visit.prospect(self, test: Str) -> Prospect {
 
 pub fn Visit.standing(self, test: Str) -> Standing { @prospect(test).standing }
 
+pub fn Visit.proposal(self, tests: [Str]) -> Proposal {
+  @owner.send(Server.plans.propose(@id, tests.map(test => @museum.id_of(test))))
+}
+
+pub fn Visit.slot(self, test: Str) -> Seen<Slot> {
+  tried = @museum.curator.send(Server.examination.of(@id)).steps.map(it => it.slot)
+  untried = @museum.curator.send(Server.prospects.list(@id)).map(it => it.slot)
+  Seen.of((tried + untried).first_where(it => it.terms.name == test) else panic("it isn't shown"))
+}
+
+pub fn Visit.shortlist(self) -> Seen<Shortlist> {
+  Seen.of(@museum.curator.send(Server.examination.of(@id)).shortlist)
+}
+
 // ### What the owner does
 
 pub fn Visit.allow(self, test: Str) {
   @owner.send(Server.permissions.allow(Seen.of(@prospect(test).offer)))
 }
 
-pub fn Visit.allow_plan(self, tests: [Str]) { @museum.allow_plan(@owner, @id, tests) }
+pub fn Visit.allow_plan(self, tests: [Str]) {
+  @owner.send(Server.plans.allow(Seen.of(@proposal(tests))))
+}
 
 pub fn Visit.refuse(self, test: Str) {
   _ = @owner.send(Server.permissions.refuse(@id, @museum.id_of(test)))
@@ -238,9 +272,19 @@ pub fn Visit.take_plan_back(self, shown: [Str]) -> List<Text> {
   @owner.send(Server.plans.take_back(@id, shown.map(test => @museum.id_of(test))))
 }
 
+pub fn Visit.withdraw(self) { _ = @owner.send(Server.closing.withdraw(@id)) }
+
+pub fn Visit.submit_again(self) {
+  @owner.send(Server.closing.resubmit(@id, @overview().times_withdrawn))
+}
+
 // ### What the curator does
 
-pub fn Visit.start(self, test: Str) { @museum.start(@id, @museum.id_of(test)) }
+pub fn Visit.ask(self, test: Str) {
+  @museum.curator.send(Server.permissions.ask(@id, @museum.id_of(test)))
+}
+
+pub fn Visit.start(self, test: Str) { @museum.curator.send(Server.trials.start(@slot(test))) }
 
 // Why Start is refused.
 pub fn Visit.why_not(self, test: Str) -> Text {
@@ -248,9 +292,12 @@ pub fn Visit.why_not(self, test: Str) -> Text {
   "It was started."
 }
 
-pub fn Visit.enter(self, test: Str, result: Str) {
-  @museum.enter(@id, @museum.id_of(test), @museum.outcome_id(test, result))
+// The call that enters a result, for a scene that sends it later or as someone else.
+pub fn Visit.entering(self, test: Str, result: Str) -> ExportCall<()> {
+  Server.trials.enter_result(@slot(test), @museum.outcome_id(test, result))
 }
+
+pub fn Visit.enter(self, test: Str, result: Str) { @museum.curator.send(@entering(test, result)) }
 
 pub fn Visit.observe(self, observed: [(Str, Str)]) {
   for (test, result) in observed { @enter(test, result) }
@@ -265,4 +312,26 @@ pub fn Visit.attempt(self, test: Str, result: Str) {
 pub fn Visit.allow_and_attempt(self, test: Str, result: Str) {
   @allow(test)
   @attempt(test, result)
+}
+
+pub fn Visit.strike_out(self, test: Str) {
+  @museum.curator.send(Server.trials.strike_out(@slot(test)))
+}
+
+pub fn Visit.report(self, mineral: Text?) {
+  @museum.curator.send(Server.closing.report(@shortlist(), mineral, ""))
+}
+
+pub fn Visit.reopen(self) {
+  shown = ShownReport { specimen_id: @id, report_id: @overview().report?.id }
+  @museum.curator.send(Server.closing.reopen(Seen.of(shown)))
+}
+
+// Lets this much time pass while the server is down. That outlasts a session, so both sign in
+// again.
+pub fn Visit.come_back_after(edit self, time: Duration) {
+  scenarios.kill()
+  scenarios.wait(time)
+  scenarios.start([])
+  (@museum.curator, @owner) = (signed_in("admin"), signed_in("ann"))
 }

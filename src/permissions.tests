@@ -5,9 +5,7 @@ import server/scenarios { becomes_true, kill, start, wait }
 import ./account { joined, signed_in }
 import ./main { play }
 import ./minerals { MineralDetails }
-import ./museum {
-  Museum, agree, possible, prospect, registered, results, sample_museum, small_museum,
-}
+import ./museum { Museum, Visit, sample_museum, small_museum }
 import ./people { invited }
 
 with scenarios
@@ -15,32 +13,30 @@ with scenarios
 test "a permission is good for one attempt, at one test, on one specimen" {
   play(() => {
     (museum, ann) = (small_museum(), joined("ann"))
-    (cube, other) = (registered(ann, "Cube"), registered(ann, "Other"))
+    (cube, other) = (museum.visit(ann, "Cube"), museum.visit(ann, "Other"))
     not_allowed = "Don't start. The owner hasn't allowed that test."
-    museum.curator.send(Server.permissions.ask(cube, museum.streak))
-    expect museum.start(cube, museum.streak) fails e and e.message == not_allowed
+    cube.ask("Streak")
+    expect cube.start("Streak") fails e and e.message == not_allowed
 
-    agree(ann, cube, museum.streak)
-    expect museum.start(other, museum.streak) fails e and e.message == not_allowed
-    expect museum.start(cube, museum.acid) fails e and e.message == not_allowed
-    museum.start(cube, museum.streak)
-    expect museum.start(cube, museum.streak) fails e and e.message.contains("already been started")
-    museum.enter(cube, museum.streak, none)
-    expect museum.start(cube, museum.streak) fails e and e.message == not_allowed
+    cube.allow("Streak")
+    expect other.start("Streak") fails e and e.message == not_allowed
+    expect cube.start("Acid") fails e and e.message == not_allowed
+    cube.start("Streak")
+    expect cube.start("Streak") fails e and e.message.contains("already been started")
+    cube.enter("Streak", "No clear result")
+    expect cube.start("Streak") fails e and e.message == not_allowed
 
-    agree(ann, cube, museum.streak)
-    museum.start(cube, museum.streak)
-    museum.enter(cube, museum.streak, 2)
-    expect possible(ann, cube) == "Hematite, Quartz"
+    cube.allow_and_attempt("Streak", "Red")
+    expect cube.possible() == "Hematite, Quartz"
   })
 }
 
 test "nobody can answer for the owner" {
   play(() => {
     (museum, ann, bo) = (small_museum(), joined("ann"), joined("bo"))
-    cube = registered(ann, "Cube")
-    yes = Server.permissions.allow(Seen.of(prospect(ann, cube, museum.acid).offer))
-    no = Server.permissions.refuse(cube, museum.acid)
+    cube = museum.visit(ann, "Cube")
+    yes = Server.permissions.allow(Seen.of(cube.prospect("Acid").offer))
+    no = Server.permissions.refuse(cube.id, museum.id_of("Acid"))
     expect museum.curator.send(yes) fails e and e.kind is :forbidden
     expect museum.curator.send(no) fails e and e.kind is :forbidden
     expect bo.send(yes) fails e and e.kind is :not_found
@@ -51,114 +47,109 @@ test "nobody can answer for the owner" {
 test "a permission that's taken back stays so, through a late yes and a restart" {
   play(() => {
     (museum, ann) = (small_museum(), joined("ann"))
-    cube = registered(ann, "Cube")
-    no = Server.permissions.refuse(cube, museum.acid)
+    cube = museum.visit(ann, "Cube")
+    no = Server.permissions.refuse(cube.id, museum.id_of("Acid"))
     _ = ann.send(no)
-    late_yes = Server.permissions.allow(Seen.of(prospect(ann, cube, museum.acid).offer))
-    agree(ann, cube, museum.acid)
+    late_yes = Server.permissions.allow(Seen.of(cube.prospect("Acid").offer))
+    cube.allow("Acid")
     _ = ann.send(no)
     kill()
     start([])
     expect ann.send(late_yes) fails e and e.code == "changed_elsewhere"
-    expect museum.start(cube, museum.acid) fails e and e.message.contains("has refused")
-    expect museum.curator.send(Server.permissions.ask(cube, museum.acid)) fails e
-      and e.message.contains("only they can change that")
+    expect cube.start("Acid") fails e and e.message.contains("has refused")
+    expect cube.ask("Acid") fails e and e.message.contains("only they can change that")
   })
 }
 
 test "a yes that's delayed can't undo a later no, even if that repeats a refusal" {
   play(() => {
     (museum, ann) = (small_museum(), joined("ann"))
-    cube = registered(ann, "Cube")
-    no = Server.permissions.refuse(cube, museum.acid)
+    cube = museum.visit(ann, "Cube")
+    no = Server.permissions.refuse(cube.id, museum.id_of("Acid"))
     _ = ann.send(no)
-    late_yes = Server.permissions.allow(Seen.of(prospect(ann, cube, museum.acid).offer))
+    late_yes = Server.permissions.allow(Seen.of(cube.prospect("Acid").offer))
     _ = ann.send(no)
     expect ann.send(late_yes) fails e and e.code == "changed_elsewhere"
-    expect museum.start(cube, museum.acid) fails e and e.message.contains("has refused")
+    expect cube.start("Acid") fails e and e.message.contains("has refused")
   })
 }
 
 test "a permission runs out after 30 days" {
   set_time_limit(2m)
   play(() => {
-    var museum = small_museum()
-    ann = joined("ann")
-    cube = registered(ann, "Cube")
-    for test_id in [museum.streak, museum.acid] { agree(ann, cube, test_id) }
-    kill()
-    wait(719h)
-    start([])
-    museum.curator = signed_in("admin")
-    museum.start(cube, museum.streak)
+    var cube = Visit(small_museum())
+    for test in ["Streak", "Acid"] { cube.allow(test) }
+    cube.come_back_after(719h)
+    cube.start("Streak")
     wait(1h)
-    expect museum.start(cube, museum.acid) fails e and e.message.contains("has run out")
+    expect cube.start("Acid") fails e and e.message.contains("has run out")
   })
 }
 
 test "rewording a test ends its permissions, even if it's worded back" {
   play(() => {
     (museum, ann) = (small_museum(), joined("ann"))
-    (cube, other) = (registered(ann, "Cube"), registered(ann, "Other"))
-    agree(ann, cube, museum.acid)
-    yes_to_a_spot = Server.permissions.allow(Seen.of(prospect(ann, other, museum.acid).offer))
+    (cube, other) = (museum.visit(ann, "Cube"), museum.visit(ann, "Other"))
+    cube.allow("Acid")
+    yes_to_a_spot = Server.permissions.allow(Seen.of(other.prospect("Acid").offer))
     museum.set_mark("Acid", "A hole")
     expect ann.send(yes_to_a_spot) fails e and e.code == "changed_elsewhere"
     museum.set_mark("Acid", "A dull spot")
-    expect museum.start(cube, museum.acid) fails e and e.message.contains("has been revised")
+    expect cube.start("Acid") fails e and e.message.contains("has been revised")
   })
 }
 
 test "bringing back a retired test doesn't bring back its permissions" {
   play(() => {
     (museum, ann) = (small_museum(), joined("ann"))
-    cube = registered(ann, "Cube")
-    agree(ann, cube, museum.acid)
+    cube = museum.visit(ann, "Cube")
+    cube.allow("Acid")
     museum.retire_and_bring_back("Acid")
-    expect museum.start(cube, museum.acid) fails e and e.message.contains("has been revised")
+    expect cube.start("Acid") fails e and e.message.contains("has been revised")
   })
 }
 
 test "calling a test harmless doesn't get round a refusal" {
   play(() => {
     (museum, ann) = (small_museum(), joined("ann"))
-    cube = registered(ann, "Cube")
-    _ = ann.send(Server.permissions.refuse(cube, museum.acid))
+    cube = museum.visit(ann, "Cube")
+    cube.refuse("Acid")
     museum.set_mark("Acid", none)
-    expect museum.enter(cube, museum.acid, 1) fails e and e.message.contains("owner's permission")
-    agree(ann, cube, museum.acid)
-    museum.enter(cube, museum.acid, 1)
+    expect cube.enter("Acid", "Fizz") fails e and e.message.contains("owner's permission")
+    cube.allow("Acid")
+    cube.enter("Acid", "Fizz")
   })
 }
 
 test "a permission can't be used while its owner is locked out, and so can't take it back" {
   play(() => {
     (museum, (ann, ann_id)) = (small_museum(), invited("ann"))
-    cube = registered(ann, "Cube")
-    agree(ann, cube, museum.acid)
+    cube = museum.visit(ann, "Cube")
+    cube.allow("Acid")
     museum.curator.send(Server.people.set_disabled(ann_id, true))
-    expect ann.send(Server.permissions.refuse(cube, museum.acid)) fails e and e.kind is :signed_out
-    expect museum.start(cube, museum.acid) fails e and e.message.contains("account is disabled")
+    expect ann.send(Server.permissions.refuse(cube.id, museum.id_of("Acid"))) fails e
+      and e.kind is :signed_out
+    expect cube.start("Acid") fails e and e.message.contains("account is disabled")
 
     museum.curator.send(Server.people.set_disabled(ann_id, false))
-    museum.start(cube, museum.acid)
+    cube.start("Acid")
   })
 }
 
 test "if an owner says no just as the curator starts, exactly one of them succeeds" {
   play(() => {
     (museum, ann) = (small_museum(), joined("ann"))
-    cube = registered(ann, "Cube")
-    agree(ann, cube, museum.acid)
-    starting = Server.trials.start(museum.slot(cube, museum.acid))
+    cube = museum.visit(ann, "Cube")
+    cube.allow("Acid")
+    starting = Server.trials.start(cube.slot("Acid"))
     simulate(only: [], () => {
       replies = tasks.map_index(2, i => if i == 0 {
         museum.curator.post_call(starting)
       } else {
-        ann.post_call(Server.permissions.refuse(cube, museum.acid))
+        ann.post_call(Server.permissions.refuse(cube.id, museum.id_of("Acid")))
       })
 
-      if museum.slot(cube, museum.acid).value.progress == :under_way {
+      if cube.slot("Acid").value.progress == :under_way {
         expect replies[0].status() == 200 and replies[1].contains("already been started")
       } else {
         expect replies[0].contains("has refused") and replies[1].status() == 200
@@ -173,7 +164,7 @@ test "a curator asks, the owner allows one test and refuses another, and she run
     with test_tabs {
   play(() => {
     (museum, ann) = (small_museum(), joined("ann"))
-    address = "/specimens/{registered(ann, "Cube")}"
+    address = "/specimens/{museum.visit(ann, "Cube").id}"
     (home, bench) = (ann.open_tab(address), museum.curator.open_tab(address))
     for name in ["Streak", "Acid"] { bench.click("Ask the owner about {name}") }
     expect not bench.is_visible("Start Acid") and not bench.is_visible("Allow Acid")
@@ -201,10 +192,9 @@ test "a curator asks, the owner allows one test and refuses another, and she run
 test "a curator whose screen is behind is told not to start" with test_tabs {
   play(() => {
     (museum, ann) = (small_museum(), joined("ann"))
-    cube = registered(ann, "Cube")
-    agree(ann, cube, museum.acid)
-    (home, bench) =
-      (ann.open_tab("/specimens/{cube}"), museum.curator.open_tab("/specimens/{cube}"))
+    cube = museum.visit(ann, "Cube")
+    cube.allow("Acid")
+    (home, bench) = (cube.page(ann), cube.page(museum.curator))
     bench.set_network(:late_request(2s))
     bench.click("Start Acid")
     home.click("Take back Acid")
@@ -219,12 +209,12 @@ test "a curator whose screen is behind is told not to start" with test_tabs {
 test "an owner who takes back a permission too late is told so" with test_tabs {
   play(() => {
     (museum, ann) = (small_museum(), joined("ann"))
-    cube = registered(ann, "Cube")
-    agree(ann, cube, museum.acid)
-    home = ann.open_tab("/specimens/{cube}")
+    cube = museum.visit(ann, "Cube")
+    cube.allow("Acid")
+    home = cube.page(ann)
     home.set_network(:late_request(2s))
     home.click("Take back Acid")
-    museum.start(cube, museum.acid)
+    cube.start("Acid")
     notice = "It was too late for Acid. That test has already been started."
     expect becomes_true(15s, () => home.is_visible(notice))
   })
@@ -234,10 +224,10 @@ test "an owner who lifts a refusal of a harmless test is told what that means, a
     with test_tabs {
   play(() => {
     (museum, ann) = (small_museum(), joined("ann"))
-    cube = registered(ann, "Cube")
-    _ = ann.send(Server.permissions.refuse(cube, museum.acid))
+    cube = museum.visit(ann, "Cube")
+    cube.refuse("Acid")
     museum.set_mark("Acid", none)
-    home = ann.open_tab("/specimens/{cube}")
+    home = cube.page(ann)
     home.click("Allow Acid")
     expect not home.has_text(css("dialog"), "one attempt")
     expect home.has_text(css("dialog"), "they won't need to ask you again")
@@ -245,40 +235,39 @@ test "an owner who lifts a refusal of a harmless test is told what that means, a
     expect not home.is_visible("Allow Acid")
 
     home.click("Refuse Acid")
-    expect museum.enter(cube, museum.acid, 1) fails e and e.message.contains("owner's permission")
+    expect cube.enter("Acid", "Fizz") fails e and e.message.contains("owner's permission")
   })
 }
 
 test "a yes is stopped once if the figures change while the owner is reading" with test_tabs {
   play(() => {
     (museum, ann) = (small_museum(), joined("ann"))
-    cube = registered(ann, "Cube")
-    home = ann.open_tab("/specimens/{cube}")
+    cube = museum.visit(ann, "Cube")
+    home = cube.page(ann)
     home.click("Allow Acid")
-    museum.enter(cube, museum.luster, 2)
+    cube.enter("Luster", "Glassy")
     expect becomes_true(15s, () => home.texts(css("dialog .worst-case strong")) == ["1 of 2"])
     expect not home.has_text(css("dialog"), "you may prefer to wait")
     home.click("Allow this test")
-    expect prospect(ann, cube, museum.acid).standing == :not_asked
+    expect cube.standing("Acid") == :not_asked
     home.click("Allow this test")
-    expect prospect(ann, cube, museum.acid).standing is :allowed(_)
+    expect cube.standing("Acid") is :allowed(_)
   })
 }
 
 test "calling a test harmless doesn't get round a request that's waiting" with test_tabs {
   play(() => {
     (museum, ann, bo) = (sample_museum(), joined("ann"), joined("bo"))
-    (cube, pebble) = (registered(ann, "Cube"), registered(bo, "Pebble"))
-    museum.curator.send(Server.permissions.ask(cube, museum.streak))
+    (cube, pebble) = (museum.visit(ann, "Cube"), museum.visit(bo, "Pebble"))
+    cube.ask("Streak")
     museum.set_mark("Streak", none)
-    expect museum.enter(cube, museum.streak, 1) fails e
+    expect cube.enter("Streak", "White") fails e
       and e.message == "That test is still waiting for the owner's permission."
-    museum.enter(pebble, museum.streak, 1)
+    pebble.enter("Streak", "White")
     expect ann.open_tab("/").texts(css(".badge")) == ["Needs your answer"]
     expect museum.curator.open_tab("/").is_visible("Waiting for owner")
 
-    (home, bench) =
-      (ann.open_tab("/specimens/{cube}"), museum.curator.open_tab("/specimens/{cube}"))
+    (home, bench) = (cube.page(ann), cube.page(museum.curator))
     for tab in [home, bench] {
       expect tab.texts(css(".prospect .badge, .standing")) == [
         "Permission requested",
@@ -292,8 +281,8 @@ test "calling a test harmless doesn't get round a request that's waiting" with t
     home.click("Allow Streak")
     expect home.has_text(css("dialog"), "If you allow it, they won't need to ask you again.")
     home.click("Allow this test")
-    museum.enter(cube, museum.streak, 1)
-    expect results(ann, cube) == ("Streak: White", 15)
+    cube.enter("Streak", "White")
+    expect cube.results() == ("Streak: White", 15)
   })
 }
 
@@ -324,16 +313,16 @@ test "a yes that's on its way is refused if anything that the owner was shown ch
   meanwhile = each(Meanwhile.all)
   play(() => {
     (museum, ann) = (small_museum(), joined("ann"))
-    cube = registered(ann, "Cube")
-    home = ann.open_tab("/specimens/{cube}")
+    cube = museum.visit(ann, "Cube")
+    home = cube.page(ann)
     home.click("Allow Streak")
     home.set_network(:late_request(2s))
     home.click("Allow this test")
     meanwhile.make(museum)
     wait(3s)
     expect home.has_text(css("dialog"), "changed")
-    expect museum.start(cube, museum.streak) fails e and e.message.contains("hasn't allowed")
+    expect cube.start("Streak") fails e and e.message.contains("hasn't allowed")
     home.click("Allow this test")
-    museum.start(cube, museum.streak)
+    cube.start("Streak")
   })
 }
