@@ -2,32 +2,29 @@ import test_tabs { css }
 import server/scenarios { TestClient, becomes_true, wait }
 import ./account { joined }
 import ./main { play }
-import ./museum {
-  agree, possible, prospect, registered, sample_museum, shortlist, small_museum, submit_again, told,
-}
+import ./museum { Visit, sample_museum, small_museum }
 import ./people { invited }
 import ./trials
-import ./specimens
 
 with scenarios
 
 test "the owner reads a curator's report, and reopening it revives no permission" with test_tabs {
   play(() => {
     (museum, ann) = (small_museum(), joined("ann"))
-    shard = registered(ann, "Shard")
-    museum.enter(shard, museum.luster, 2)
-    agree(ann, shard, museum.acid)
-    bench = museum.curator.open_tab("/specimens/{shard}")
+    shard = museum.visit(ann, "Shard")
+    shard.enter("Luster", "Glassy")
+    shard.allow("Acid")
+    bench = shard.page(museum.curator)
     bench.click("Write the report")
     bench.type("What is it?", "Quartz")
     bench.type("Remarks", "Its six sides give it away.")
     bench.click("Send the report")
 
-    home = ann.open_tab("/specimens/{shard}")
+    home = shard.page(ann)
     expect home.texts(css(".report h2, .report p"))
       == ["Quartz", "Its six sides give it away.", "The tests didn't rule out Calcite."]
     expect home.count(css(".prospect")) == 0 and not home.is_visible("Reopen")
-    expect museum.enter(shard, museum.luster, 1) fails e and e.message.contains("Reopen it first")
+    expect shard.enter("Luster", "Metallic") fails e and e.message.contains("Reopen it first")
 
     bench.click("Reopen")
     expect bench.is_visible("Ask the owner about Acid")
@@ -37,18 +34,17 @@ test "the owner reads a curator's report, and reopening it revives no permission
 test "a report can't name a mineral that's ruled out, or go ahead of a result" {
   play(() => {
     (museum, ann) = (small_museum(), joined("ann"))
-    (shard, curator) = (registered(ann, "Shard"), museum.curator)
-    museum.enter(shard, museum.luster, 2)
-    seen = shortlist(curator, shard)
-    expect curator.send(Server.closing.report(seen, "Pyrite", "")) fails e
+    (shard, curator) = (museum.visit(ann, "Shard"), museum.curator)
+    shard.enter("Luster", "Glassy")
+    expect shard.report("Pyrite") fails e
       and e.message == "That mineral isn't one of the candidates."
 
-    quartz = Server.closing.report(seen, "Quartz", "")
+    quartz = shard.reporting("Quartz")
     expect ann.send(quartz) fails e and e.kind is :forbidden
-    agree(ann, shard, museum.acid)
-    museum.start(shard, museum.acid)
+    shard.allow("Acid")
+    shard.start("Acid")
     expect curator.send(quartz) fails e and e.message.contains("under way")
-    museum.enter(shard, museum.acid, 1)
+    shard.enter("Acid", "Fizz")
     expect curator.send(quartz) fails e and e.code == "changed_elsewhere"
   })
 }
@@ -56,77 +52,71 @@ test "a report can't name a mineral that's ruled out, or go ahead of a result" {
 test "withdrawing a specimen ends its permissions, and keeps its refusals" with test_tabs {
   play(() => {
     (museum, ann) = (small_museum(), joined("ann"))
-    cube = registered(ann, "Cube")
-    agree(ann, cube, museum.acid)
-    _ = ann.send(Server.permissions.refuse(cube, museum.streak))
+    cube = museum.visit(ann, "Cube")
+    cube.allow("Acid")
+    cube.refuse("Streak")
     late_calls = [
-      Server.trials.start(museum.slot(cube, museum.acid)),
-      Server.trials.enter_result(museum.slot(cube, museum.luster), 1),
+      Server.trials.start(cube.slot("Acid")),
+      cube.entering("Luster", "Metallic"),
     ]
 
-    home = ann.open_tab("/specimens/{cube}")
+    home = cube.page(ann)
     for label in ["Withdraw", "Withdraw it"] { home.click(label) }
     for call in late_calls {
       expect museum.curator.send(call) fails e and e.message.contains("has been withdrawn")
     }
 
-    expect museum.curator.send(Server.closing.resubmit(cube, 1)) fails e and e.kind is :forbidden
+    expect museum.curator.send(Server.closing.resubmit(cube.id, 1)) fails e and e.kind is :forbidden
     home.click("Submit it again")
-    expect prospect(ann, cube, museum.acid).standing == :not_asked
-    expect prospect(ann, cube, museum.streak).standing == :refused
+    expect cube.standing("Acid") == :not_asked
+    expect cube.standing("Streak") == :refused
   })
 }
 
 test "a test that was under way when its specimen was withdrawn still gets its result" {
   play(() => {
-    (museum, ann) = (small_museum(), joined("ann"))
-    cube = registered(ann, "Cube")
-    agree(ann, cube, museum.acid)
-    museum.start(cube, museum.acid)
-    _ = ann.send(Server.closing.withdraw(cube))
-    museum.enter(cube, museum.acid, 1)
-    expect possible(ann, cube) == "Calcite"
+    cube = Visit(small_museum())
+    cube.allow("Acid")
+    cube.start("Acid")
+    cube.withdraw()
+    cube.enter("Acid", "Fizz")
+    expect cube.possible() == "Calcite"
   })
 }
 
 test "a curator keeps her remarks if the specimen is withdrawn while she writes" with test_tabs {
   play(() => {
     (museum, ann) = (small_museum(), joined("ann"))
-    cube = registered(ann, "Cube")
-    bench = museum.curator.open_tab("/specimens/{cube}")
+    cube = museum.visit(ann, "Cube")
+    bench = cube.page(museum.curator)
     bench.click("Write the report")
     bench.type("Remarks", "A long account.")
-    _ = ann.send(Server.closing.withdraw(cube))
+    cube.withdraw()
     expect becomes_true(15s, () => bench.count(css(".prospect")) == 0)
     expect bench.is_visible("Report to the owner") and bench.value("Remarks") == "A long account."
     bench.click("Send the report")
     expect bench.is_visible("This specimen has been withdrawn by its owner.")
 
-    submit_again(ann, cube)
+    cube.submit_again()
     bench.click("Send the report")
-    expect ann.send(Server.specimens.one(cube)).report?.remarks == "A long account."
+    expect cube.overview().report?.remarks == "A long account."
     expect bench.count(css("dialog")) == 0
   })
-}
-
-fn send_report(curator: TestClient, id: Str, mineral: Text?, remarks: Str = "") {
-  curator.send(Server.closing.report(shortlist(curator, id), mineral, remarks))
 }
 
 test "a Reopen that arrives late doesn't take down a colleague's newer report" with test_tabs {
   play(() => {
     (museum, ann, (cora, _)) = (sample_museum(), joined("ann"), invited("cora", :curator))
-    cube = registered(ann, "Cube")
-    send_report(cora, cube, "Apatite")
-    (bench, other_bench) =
-      (museum.curator.open_tab("/specimens/{cube}"), cora.open_tab("/specimens/{cube}"))
+    cube = museum.visit(ann, "Cube")
+    cora.send(cube.reporting("Apatite"))
+    (bench, other_bench) = (cube.page(museum.curator), cube.page(cora))
     bench.set_network(:late_request(5s))
     bench.click("Reopen")
     other_bench.click("Reopen")
-    send_report(cora, cube, "Azurite")
+    cora.send(cube.reporting("Azurite"))
     wait(6s)
-    expect ann.send(Server.specimens.one(cube)).report?.mineral == "Azurite"
-    expect told(ann, cube).count(line => line == "reopened it") == 1
+    expect cube.overview().report?.mineral == "Azurite"
+    expect cube.told().count(line => line == "reopened it") == 1
     expect bench.screen().contains("The report has changed")
   })
 }
@@ -137,10 +127,9 @@ test "Reopen takes down just the report that it was pressed for" with test_tabs 
   (sequel, is_pressed_first) = (each(Sequel.all), each(true, false))
   play(() => {
     (museum, ann, (cora, _)) = (small_museum(), joined("ann"), invited("cora", :curator))
-    cube = registered(ann, "Cube")
-    send_report(cora, cube, "Pyrite")
-    (bench, other_bench) =
-      (museum.curator.open_tab("/specimens/{cube}"), cora.open_tab("/specimens/{cube}"))
+    cube = museum.visit(ann, "Cube")
+    cora.send(cube.reporting("Pyrite"))
+    (bench, other_bench) = (cube.page(museum.curator), cube.page(cora))
     if is_pressed_first {
       bench.set_network(:late_request(5s))
       bench.click("Reopen")
@@ -149,9 +138,9 @@ test "Reopen takes down just the report that it was pressed for" with test_tabs 
     if sequel != :nothing { other_bench.click("Reopen") }
     match sequel {
       :nothing | :reopened => {}
-      :other_mineral => send_report(cora, cube, "Quartz")
-      :other_remarks => send_report(cora, cube, "Pyrite", "I've checked.")
-      :same_words => send_report(cora, cube, "Pyrite")
+      :other_mineral => cora.send(cube.reporting("Quartz"))
+      :other_remarks => cora.send(cube.reporting("Pyrite", "I've checked."))
+      :same_words => cora.send(cube.reporting("Pyrite"))
     }
 
     // Otherwise the new report comes onto her screen just as she presses.
@@ -162,9 +151,9 @@ test "Reopen takes down just the report that it was pressed for" with test_tabs 
 
     wait(6s)
     is_replaced = sequel is not :nothing | :reopened
-    expect (ann.send(Server.specimens.one(cube)).report is not none) == is_replaced
+    expect (cube.overview().report is not none) == is_replaced
     expect bench.screen().contains("The report has changed") == is_replaced
-    expect told(ann, cube).count(line => line == "reopened it") == 1
+    expect cube.told().count(line => line == "reopened it") == 1
   })
 }
 
@@ -173,22 +162,21 @@ const newer_withdrawal =
 
 test "a “Submit it again” that arrives late doesn't undo a newer withdrawal" with test_tabs {
   play(() => {
-    (_, ann) = (sample_museum(), joined("ann"))
-    cube = registered(ann, "Cube")
-    _ = ann.send(Server.closing.withdraw(cube))
-    (home, phone) =
-      (ann.open_tab("/specimens/{cube}"), ann.open_tab("/specimens/{cube}", browser: "phone"))
+    (museum, ann) = (sample_museum(), joined("ann"))
+    cube = museum.visit(ann, "Cube")
+    cube.withdraw()
+    (home, phone) = (cube.page(ann), ann.open_tab("/specimens/{cube.id}", browser: "phone"))
     home.set_network(:offline)
     home.click("Submit it again")
     for label in ["Submit it again", "Withdraw", "Withdraw it"] { phone.click(label) }
     wait(5s)
     home.set_network(:ok)
     wait(2s)
-    expect told(ann, cube) == ["withdrew it", "reopened it", "withdrew it", "registered it"]
-    expect ann.send(Server.specimens.one(cube)).is_withdrawn and home.is_visible(newer_withdrawal)
+    expect cube.told() == ["withdrew it", "reopened it", "withdrew it", "registered it"]
+    expect cube.overview().is_withdrawn and home.is_visible(newer_withdrawal)
 
     home.click("Submit it again")
-    expect not ann.send(Server.specimens.one(cube)).is_withdrawn
+    expect not cube.overview().is_withdrawn
   })
 }
 
@@ -217,29 +205,29 @@ test "what an owner sent counts when it arrives, unless she has withdrawn the sp
   (presses, steps) = (each(ways_to_go_ahead), each(errands))
   play(() => {
     (museum, ann) = (small_museum(), joined("ann"))
-    cube = registered(ann, "Cube")
+    cube = museum.visit(ann, "Cube")
     is_yes = presses.size > 1
-    if not is_yes { _ = ann.send(Server.closing.withdraw(cube)) }
-    home = ann.open_tab("/specimens/{cube}")
+    if not is_yes { cube.withdraw() }
+    home = cube.page(ann)
     home.set_network(:late_request(20s))
     for label in presses { home.click(label) }
 
     var is_withdrawn = not is_yes
     for step in steps {
       if step == :withdraw {
-        _ = ann.send(Server.closing.withdraw(cube))
+        cube.withdraw()
       } else if is_withdrawn {
-        ann.open_tab("/specimens/{cube}", browser: "phone").click("Submit it again")
+        ann.open_tab("/specimens/{cube.id}", browser: "phone").click("Submit it again")
       }
 
       is_withdrawn = step == :withdraw
     }
 
-    history = told(ann, cube)
+    history = cube.told()
     wait(21s)
     counts = not steps.has(:withdraw) and (is_yes or is_withdrawn)
-    expect told(ann, cube).size == history.size + (if counts { 1 } else { 0 })
-    expect ann.send(Server.specimens.one(cube)).is_withdrawn == (is_withdrawn and not counts)
+    expect cube.told().size == history.size + (if counts { 1 } else { 0 })
+    expect cube.overview().is_withdrawn == (is_withdrawn and not counts)
     expect home.is_visible(newer_withdrawal) == (is_withdrawn and not counts and not is_yes)
   })
 }

@@ -292,7 +292,7 @@ pub fn Visit.why_not(self, test: Str) -> Text {
   "It was started."
 }
 
-// The call that enters a result, for a scene that sends it later or as someone else.
+// This and `reporting` give the call, for a scene that sends it later or as someone else.
 pub fn Visit.entering(self, test: Str, result: Str) -> ExportCall<()> {
   Server.trials.enter_result(@slot(test), @museum.outcome_id(test, result))
 }
@@ -318,9 +318,11 @@ pub fn Visit.strike_out(self, test: Str) {
   @museum.curator.send(Server.trials.strike_out(@slot(test)))
 }
 
-pub fn Visit.report(self, mineral: Text?) {
-  @museum.curator.send(Server.closing.report(@shortlist(), mineral, ""))
+pub fn Visit.reporting(self, mineral: Text?, remarks: Str = "") -> ExportCall<()> {
+  Server.closing.report(@shortlist(), mineral, remarks)
 }
+
+pub fn Visit.report(self, mineral: Text?) { @museum.curator.send(@reporting(mineral)) }
 
 pub fn Visit.reopen(self) {
   shown = ShownReport { specimen_id: @id, report_id: @overview().report?.id }

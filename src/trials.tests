@@ -3,46 +3,43 @@ import tasks
 import test_tabs { css }
 import server/scenarios { TestClient, becomes_true, kill, start, wait }
 import ./account { joined }
-import ./closing
 import ./main { play }
 import ./mineral_tests { details }
-import ./museum {
-  Museum, agree, possible, registered, results, sample_museum, small_museum, submit_again, told,
-}
+import ./museum { Visit, sample_museum, small_museum }
 import ./people { invited }
-import ./permissions
 
 with scenarios
 
 test "each result narrows the candidates, and a correction brings them back" {
   play(() => {
     (museum, ann) = (small_museum(), joined("ann"))
-    (cube, other) = (registered(ann, "Cube"), registered(ann, "Other"))
-    museum.enter(cube, museum.luster, 1)
-    expect possible(ann, cube) == "Hematite, Magnetite, Pyrite"
-    museum.enter(cube, museum.magnet, 1)
-    expect possible(ann, cube) == "Hematite, Magnetite"
-    museum.enter(cube, museum.magnet, 2)
-    expect possible(ann, cube) == "Hematite, Pyrite"
-    museum.enter(cube, museum.luster, none)
-    expect possible(ann, cube) == "Calcite, Hematite, Pyrite, Quartz"
-    expect possible(ann, other) == "Calcite, Hematite, Magnetite, Pyrite, Quartz"
-    museum.curator.send(Server.trials.strike_out(museum.slot(cube, museum.magnet)))
-    expect possible(ann, cube) == possible(ann, other)
+    (cube, other) = (museum.visit(ann, "Cube"), museum.visit(ann, "Other"))
+    cube.enter("Luster", "Metallic")
+    expect cube.possible() == "Hematite, Magnetite, Pyrite"
+    cube.enter("Magnet", "Pulls")
+    expect cube.possible() == "Hematite, Magnetite"
+    cube.enter("Magnet", "No pull")
+    expect cube.possible() == "Hematite, Pyrite"
+    cube.enter("Luster", "No clear result")
+    expect cube.possible() == "Calcite, Hematite, Pyrite, Quartz"
+    expect other.possible() == "Calcite, Hematite, Magnetite, Pyrite, Quartz"
+    cube.strike_out("Magnet")
+    expect cube.possible() == other.possible()
   })
 }
 
 test "a result is refused from an owner, or if it isn't listed, or for a test that can't be run" {
   play(() => {
     (museum, ann) = (small_museum(), joined("ann"))
-    cube = registered(ann, "Cube")
-    by_owner = Server.trials.enter_result(museum.slot(cube, museum.luster), 1)
+    cube = museum.visit(ann, "Cube")
+    by_owner = cube.entering("Luster", "Metallic")
     expect ann.send(by_owner) fails e and e.kind is :forbidden
-    expect museum.enter(cube, museum.magnet, 3) fails e
+    unlisted = Server.trials.enter_result(cube.slot("Magnet"), 3)  // It has only two.
+    expect museum.curator.send(unlisted) fails e
       and e.message == "That isn't one of this test's results."
-    expect museum.enter(cube, museum.streak, 1) fails e and e.message.contains("start it first")
+    expect cube.enter("Streak", "White") fails e and e.message.contains("start it first")
 
-    entering = Server.trials.enter_result(museum.slot(cube, museum.magnet), 1)
+    entering = cube.entering("Magnet", "Pulls")
     museum.set_retired("Magnet", true)
     expect museum.curator.send(entering) fails e
       and e.message == "The museum no longer offers that test."
@@ -52,10 +49,10 @@ test "a result is refused from an owner, or if it isn't listed, or for a test th
 test "of two curators who enter a result at once, one is told of the other's" {
   play(() => {
     (museum, ann, (cora, _)) = (small_museum(), joined("ann"), invited("cora", :curator))
-    seen = museum.slot(registered(ann, "Cube"), museum.magnet)
+    cube = museum.visit(ann, "Cube")
+    entries = ["Pulls", "No pull"].map(result => cube.entering("Magnet", result))
     curators = [copy museum.curator, cora]
-    replies =
-      tasks.map_index(2, i => curators[i].post_call(Server.trials.enter_result(seen, i + 1)))
+    replies = tasks.map_index(2, i => curators[i].post_call(entries[i]))
     expect replies.count(reply => reply.status() == 200) == 1
     expect replies.count(reply => reply.contains("changed_elsewhere")) == 1
   })
@@ -66,7 +63,7 @@ test "a result that a specimen gave can't be removed from its test" {
     (museum, ann) = (small_museum(), joined("ann"))
     smell = details("Smell", none, ["None", "Clay", "Eggs"])
     id = museum.curator.send(Server.mineral_tests.add(smell))
-    museum.enter(registered(ann, "Cube"), id, 3)
+    museum.visit(ann, "Cube").enter("Smell", "Eggs")
     without_eggs = Edit.of(smell, details("Smell", none, ["None", "Clay"]))
     expect museum.curator.send(Server.mineral_tests.update(id, without_eggs)) fails e
       and e.message == "“Eggs” can't be removed, since a specimen gave it."
@@ -76,15 +73,14 @@ test "a result that a specimen gave can't be removed from its test" {
 test "an unclear harmless test needs a permission for its result once it leaves a mark" {
   play(() => {
     (museum, ann) = (small_museum(), joined("ann"))
-    cube = registered(ann, "Cube")
-    museum.enter(cube, museum.magnet, none)
+    cube = museum.visit(ann, "Cube")
+    cube.enter("Magnet", "No clear result")
     museum.set_mark("Magnet", "A scuff")
-    expect museum.enter(cube, museum.magnet, 1) fails e and e.message.contains("start it first")
-    agree(ann, cube, museum.magnet)
-    expect museum.enter(cube, museum.magnet, 1) fails e and e.message.contains("start it first")
-    museum.start(cube, museum.magnet)
-    museum.enter(cube, museum.magnet, 1)
-    expect possible(ann, cube) == "Hematite, Magnetite"
+    expect cube.enter("Magnet", "Pulls") fails e and e.message.contains("start it first")
+    cube.allow("Magnet")
+    expect cube.enter("Magnet", "Pulls") fails e and e.message.contains("start it first")
+    cube.attempt("Magnet", "Pulls")
+    expect cube.possible() == "Hematite, Magnetite"
   })
 }
 
@@ -92,142 +88,133 @@ test "an unclear harmless test takes no result after a withdrawal, a refusal or 
   play(() => {
     (museum, ann) = (small_museum(), joined("ann"))
     (cube, shard, pebble) =
-      (registered(ann, "Cube"), registered(ann, "Shard"), registered(ann, "Pebble"))
-    for id in [cube, shard, pebble] { museum.enter(id, museum.magnet, none) }
+      (museum.visit(ann, "Cube"), museum.visit(ann, "Shard"), museum.visit(ann, "Pebble"))
+    for visit in [cube, shard, pebble] { visit.enter("Magnet", "No clear result") }
 
-    _ = ann.send(Server.closing.withdraw(cube))
-    expect museum.enter(cube, museum.magnet, 1) fails e and e.message.contains("been withdrawn")
-    submit_again(ann, cube)
-    museum.enter(cube, museum.magnet, 1)
+    cube.withdraw()
+    expect cube.enter("Magnet", "Pulls") fails e and e.message.contains("been withdrawn")
+    cube.submit_again()
+    cube.enter("Magnet", "Pulls")
 
-    _ = ann.send(Server.permissions.refuse(shard, museum.magnet))
-    expect museum.enter(shard, museum.magnet, 1) fails e and e.message.contains("permission")
+    shard.refuse("Magnet")
+    expect shard.enter("Magnet", "Pulls") fails e and e.message.contains("permission")
 
     museum.set_retired("Magnet", true)
-    expect museum.enter(pebble, museum.magnet, 1) fails e and e.message.contains("no longer offers")
+    expect pebble.enter("Magnet", "Pulls") fails e and e.message.contains("no longer offers")
   })
 }
 
 test "a clear result or a started attempt can be corrected without a permission" {
   play(() => {
     (museum, ann) = (small_museum(), joined("ann"))
-    cube = registered(ann, "Cube")
-    museum.enter(cube, museum.magnet, 1)
+    cube = museum.visit(ann, "Cube")
+    cube.enter("Magnet", "Pulls")
     museum.set_mark("Magnet", "A scuff")
-    agree(ann, cube, museum.acid)
-    museum.start(cube, museum.acid)
-    museum.enter(cube, museum.acid, none)
-    _ = ann.send(Server.closing.withdraw(cube))
+    cube.allow_and_attempt("Acid", "No clear result")
+    cube.withdraw()
 
-    museum.enter(cube, museum.magnet, 2)
-    for outcome_id in [some(2), none, some(1)] { museum.enter(cube, museum.acid, outcome_id) }
-    expect possible(ann, cube) == "Calcite"
+    cube.enter("Magnet", "No pull")
+    for result in ["No fizz", "No clear result", "Fizz"] { cube.enter("Acid", result) }
+    expect cube.possible() == "Calcite"
   })
 }
 
 // ## Striking out
-// In the sample table, outcome 1 is Streak's White and Luster's Metallic, and 2 is Luster's Glassy.
-
-fn attempt_streak(museum: Museum, owner: TestClient, id: Str, outcome_id: Int?) {
-  agree(owner, id, museum.streak)
-  museum.start(id, museum.streak)
-  museum.enter(id, museum.streak, outcome_id)
-}
 
 test "striking out a second attempt brings back the first, and not its permission" with test_tabs {
   play(() => {
     (museum, ann) = (sample_museum(), joined("ann"))
-    cube = registered(ann, "Cube")
-    attempt_streak(museum, ann, cube, none)
-    agree(ann, cube, museum.streak)
-    museum.start(cube, museum.streak)
-    museum.strike_out(cube, museum.streak)
-    expect results(ann, cube) == ("Streak: No clear result", 24)
+    cube = museum.visit(ann, "Cube")
+    cube.allow_and_attempt("Streak", "No clear result")
+    cube.allow("Streak")
+    cube.start("Streak")
+    cube.strike_out("Streak")
+    expect cube.results() == ("Streak: No clear result", 24)
     expect ann.open_tab("/").texts(css(".badge")) == ["Being examined"]
-    expect museum.start(cube, museum.streak) fails e and e.message.contains("hasn't allowed")
+    expect cube.start("Streak") fails e and e.message.contains("hasn't allowed")
 
-    museum.enter(cube, museum.streak, 1)
-    expect results(ann, cube) == ("Streak: White", 15)
-    expect told(ann, cube)[0] == "changed Streak from No clear result to White"
+    cube.enter("Streak", "White")
+    expect cube.results() == ("Streak: White", 15)
+    expect cube.told()[0] == "changed Streak from No clear result to White"
   })
 }
 
 test "three attempts are struck out one at a time, even after a restart" {
   play(() => {
-    (museum, ann) = (sample_museum(), joined("ann"))
-    cube = registered(ann, "Cube")
-    for outcome_id in [none, none, some(1)] { attempt_streak(museum, ann, cube, outcome_id) }
+    cube = Visit(sample_museum())
+    for result in ["No clear result", "No clear result", "White"] {
+      cube.allow_and_attempt("Streak", result)
+    }
+
     kill()
     start([])
     for left in ["Streak: No clear result", "Streak: No clear result", ""] {
-      museum.strike_out(cube, museum.streak)
-      expect results(ann, cube) == (left, 24)
+      cube.strike_out("Streak")
+      expect cube.results() == (left, 24)
     }
 
     for line in ["started Streak", "noted that Streak wasn't carried out"] {
-      expect told(ann, cube).count(it => it == line) == 3
+      expect cube.told().count(it => it == line) == 3
     }
   })
 }
 
 test "a result after an unclear attempt that was never started is a second attempt" {
   play(() => {
-    (museum, ann) = (sample_museum(), joined("ann"))
-    cube = registered(ann, "Cube")
-    for outcome_id in [none, some(1)] { museum.enter(cube, museum.luster, outcome_id) }
-    expect results(ann, cube) == ("Luster: Metallic", 7)
-    expect told(ann, cube)[0] == "entered Luster: Metallic"
-    museum.enter(cube, museum.luster, 2)
-    expect told(ann, cube)[0] == "changed Luster from Metallic to Glassy"
-    museum.strike_out(cube, museum.luster)
-    expect results(ann, cube) == ("Luster: No clear result", 24)
+    cube = Visit(sample_museum())
+    for result in ["No clear result", "Metallic"] { cube.enter("Luster", result) }
+    expect cube.results() == ("Luster: Metallic", 7)
+    expect cube.told()[0] == "entered Luster: Metallic"
+    cube.enter("Luster", "Glassy")
+    expect cube.told()[0] == "changed Luster from Metallic to Glassy"
+    cube.strike_out("Luster")
+    expect cube.results() == ("Luster: No clear result", 24)
   })
 }
 
 test "an attempt that was never started doesn't come back as one that was" {
   play(() => {
     (museum, ann) = (sample_museum(), joined("ann"))
-    cube = registered(ann, "Cube")
-    museum.enter(cube, museum.luster, none)
+    cube = museum.visit(ann, "Cube")
+    cube.enter("Luster", "No clear result")
     museum.set_mark("Luster", "A polished patch")
-    agree(ann, cube, museum.luster)
-    museum.start(cube, museum.luster)
-    museum.strike_out(cube, museum.luster)
-    expect results(ann, cube) == ("Luster: No clear result", 24)
-    expect museum.enter(cube, museum.luster, 1) fails e and e.message.contains("start it first")
+    cube.allow("Luster")
+    cube.start("Luster")
+    cube.strike_out("Luster")
+    expect cube.results() == ("Luster: No clear result", 24)
+    expect cube.enter("Luster", "Metallic") fails e and e.message.contains("start it first")
   })
 }
 
 test "an attempt comes back to its place among the results" {
   play(() => {
-    (museum, ann) = (small_museum(), joined("ann"))
-    cube = registered(ann, "Cube")
-    museum.enter(cube, museum.luster, none)
-    museum.enter(cube, museum.magnet, 1)
-    museum.enter(cube, museum.luster, 1)
-    expect results(ann, cube).0 == "Magnet: Pulls, Luster: Metallic"
-    museum.strike_out(cube, museum.luster)
-    expect results(ann, cube).0 == "Luster: No clear result, Magnet: Pulls"
+    cube = Visit(small_museum())
+    cube.enter("Luster", "No clear result")
+    cube.enter("Magnet", "Pulls")
+    cube.enter("Luster", "Metallic")
+    expect cube.results().0 == "Magnet: Pulls, Luster: Metallic"
+    cube.strike_out("Luster")
+    expect cube.results().0 == "Luster: No clear result, Magnet: Pulls"
   })
 }
 
 test "striking out asks first, and cancelling changes nothing" with test_tabs {
   play(() => {
     (museum, ann) = (sample_museum(), joined("ann"))
-    cube = registered(ann, "Cube")
-    attempt_streak(museum, ann, cube, 1)
-    (bench, history) = (museum.curator.open_tab("/specimens/{cube}"), told(ann, cube))
+    cube = museum.visit(ann, "Cube")
+    cube.allow_and_attempt("Streak", "White")
+    (bench, history) = (cube.page(museum.curator), cube.told())
     for label in ["Change: Streak", "It wasn't carried out"] { bench.click(label) }
-    expect results(ann, cube) == ("Streak: White", 15)
+    expect cube.results() == ("Streak: White", 15)
     expect bench.texts(css("dialog h2, dialog p")) == [
       "Strike out Streak?",
       "This removes its latest result, “White”. Trying again would need a new permission from the owner.",
     ]
 
     bench.click("Cancel")
-    expect results(ann, cube) == ("Streak: White", 15) and told(ann, cube) == history
+    expect cube.results() == ("Streak: White", 15) and cube.told() == history
     for label in ["Change: Streak", "It wasn't carried out", "Strike it out"] { bench.click(label) }
-    expect results(ann, cube) == ("", 24)
+    expect cube.results() == ("", 24)
   })
 }
 
@@ -243,14 +230,15 @@ table Situation   | menu: Str              | struck: Str {
   harmless_no     | "Change: Streak"       | "No clear result"
 }
 
-fn Situation.set_up(self, museum: Museum, owner: TestClient, id: Str) {
-  agree(owner, id, museum.streak)
-  museum.start(id, museum.streak)
+fn Situation.set_up(self, visit: Visit) {
+  museum = visit.museum
+  visit.allow("Streak")
+  visit.start("Streak")
   if self == :under_way { return }
-  museum.enter(id, museum.streak, if @struck == "White" { 1 } else { none })
-  if self is :allowed_again | :allowed_revised { agree(owner, id, museum.streak) }
+  visit.enter("Streak", @struck)
+  if self is :allowed_again | :allowed_revised { visit.allow("Streak") }
   if self == :allowed_revised { museum.set_mark("Streak", "A flat corner") }
-  if self == :harmless_no { _ = owner.send(Server.permissions.refuse(id, museum.streak)) }
+  if self == :harmless_no { visit.refuse("Streak") }
   if self is :harmless | :harmless_offer | :harmless_no { museum.set_mark("Streak", none) }
 }
 
@@ -259,30 +247,29 @@ test "every menu asks before striking out, and warns just when the test then nee
   situation = each(Situation.all)
   play(() => {
     (museum, ann) = (small_museum(), joined("ann"))
-    cube = registered(ann, "Cube")
-    situation.set_up(museum, ann, cube)
-    (bench, history) = (museum.curator.open_tab("/specimens/{cube}"), told(ann, cube))
+    cube = museum.visit(ann, "Cube")
+    situation.set_up(cube)
+    (bench, history) = (cube.page(museum.curator), cube.told())
     for label in [situation.menu, "It wasn't carried out"] { bench.click(label) }
-    expect told(ann, cube) == history
+    expect cube.told() == history
     expect bench.has_text(css("dialog"), "Streak")
       and bench.has_text(css("dialog"), situation.struck)
     was_warned = bench.has_text(css("dialog"), "new permission")
     bench.click("Strike it out")
-    expect results(ann, cube).0 == ""
+    expect cube.results().0 == ""
 
-    slot = museum.slot(cube, museum.streak)
-    tries = [Server.trials.start(slot), Server.trials.enter_result(slot, 1)]
+    tries = [Server.trials.start(cube.slot("Streak")), cube.entering("Streak", "White")]
     expect was_warned == tries.all(call => museum.curator.post_call(call).status() == 400)
   })
 }
 
 type Meddling = correct | correct_and_undo | strike_out | replace
 
-fn Meddling.act(self, museum: Museum, owner: TestClient, id: Str) {
-  if self is :correct | :correct_and_undo { museum.enter(id, museum.streak, 2) }
-  if self == :correct_and_undo { museum.enter(id, museum.streak, 1) }
-  if self is :strike_out | :replace { museum.strike_out(id, museum.streak) }
-  if self == :replace { attempt_streak(museum, owner, id, 1) }
+fn Meddling.act(self, visit: Visit) {
+  if self is :correct | :correct_and_undo { visit.enter("Streak", "Red") }
+  if self == :correct_and_undo { visit.enter("Streak", "White") }
+  if self is :strike_out | :replace { visit.strike_out("Streak") }
+  if self == :replace { visit.allow_and_attempt("Streak", "White") }
 }
 
 test "confirming is refused if a colleague has changed the result, whether or not that's on screen"
@@ -291,17 +278,17 @@ test "confirming is refused if a colleague has changed the result, whether or no
     (each(Situation.under_way, Situation.clear), each(Meddling.all), each(true, false))
   play(() => {
     (museum, ann, (cora, _)) = (small_museum(), joined("ann"), invited("cora", :curator))
-    cube = registered(ann, "Cube")
-    situation.set_up(museum, ann, cube)
-    bench = cora.open_tab("/specimens/{cube}")
+    cube = museum.visit(ann, "Cube")
+    situation.set_up(cube)
+    bench = cube.page(cora)
     for label in [situation.menu, "It wasn't carried out"] { bench.click(label) }
     if not is_on_screen {
       bench.set_network(:late_request(5s))
       bench.click("Strike it out")
     }
 
-    meddling.act(museum, ann, cube)
-    history = told(ann, cube)
+    meddling.act(cube)
+    history = cube.told()
     if is_on_screen {
       wait(15s)
       bench.click("Strike it out")
@@ -309,6 +296,6 @@ test "confirming is refused if a colleague has changed the result, whether or no
 
     expect becomes_true(15s, () => bench.screen().contains("so nothing was struck out"))
     wait(5s)  // for the late request
-    expect told(ann, cube) == history
+    expect cube.told() == history
   })
 }
