@@ -4,12 +4,10 @@ import tasks
 import test_tabs { BrowserTab, css }
 import server/scenarios { becomes_true, checkpoint, kill, start, wait }
 import ./account { joined }
-import ./closing
 import ./main { play }
 import ./mineral_tests
 import ./minerals { MineralDetails }
-import ./museum { Museum, Visit, agree, possible, sample_museum, shortlist, shown_report, told }
-import ./specimens
+import ./museum { Museum, Visit, sample_museum }
 import ./summaries
 
 with scenarios
@@ -65,19 +63,19 @@ const fools_gold =
 test "1: a merge changes the candidates and no other mineral, tells nobody, and lasts" {
   play(() => {
     visit = Visit(sample_museum())
-    Visit { museum, owner, id } = visit
+    museum = visit.museum
     visit.observe([("Luster", "Metallic"), ("Heft", "Heavy")])
-    expect possible(owner, id) == "Chalcopyrite, Hematite, Magnetite, Pyrite"
+    expect visit.possible() == "Chalcopyrite, Hematite, Magnetite, Pyrite"
     others = museum.table().filter(it => not ["Chalcopyrite", "Pyrite"].has(it.details.name))
-    (history, since) = (told(owner, id), checkpoint())
+    (history, since) = (visit.told(), checkpoint())
 
     museum.merge("Chalcopyrite", "Pyrite", name: "Fool's gold")
     for _ in 0..2 {
       wait(20s)
       expect museum.row("Fool's gold") == fools_gold
       expect museum.table().filter(it => it.details.name != "Fool's gold") == others
-      expect possible(owner, id) == "Fool's gold, Hematite, Magnetite"
-      expect told(owner, id) == history and since.outgoing_calls("MAIL ann@example.com").is_empty()
+      expect visit.possible() == "Fool's gold, Hematite, Magnetite"
+      expect visit.told() == history and since.outgoing_calls("MAIL ann@example.com").is_empty()
       kill()
       start([])
     }
@@ -87,7 +85,7 @@ test "1: a merge changes the candidates and no other mineral, tells nobody, and 
 test "2: the merged mineral keeps its name, and can fit a specimen that neither did" {
   play(() => {
     visit = Visit(sample_museum())
-    Visit { museum, owner, id } = visit
+    museum = visit.museum
     electrum = MineralDetails { ..museum.mineral("Gold").details, name: "Electrum", color: :white }
     _ = museum.curator.send(Server.minerals.add(electrum))
     museum.set_cell("Electrum", "Scratch", ["Soft", "Medium"])
@@ -97,29 +95,28 @@ test "2: the merged mineral keeps its name, and can fit a specimen that neither 
       visit.allow_and_attempt(test, label)
     }
 
-    expect possible(owner, id) == ""
+    expect visit.possible() == ""
     museum.merge("Electrum", "Gold")
     expect museum.row("Gold")
       == "Au, yellow: Metallic, Very heavy, No pull, Stays dark, Soft/Medium, White/Yellow, No fizz, None"
-    expect possible(owner, id) == "Gold"
+    expect visit.possible() == "Gold"
   })
 }
 
 test "3: a report stays as it was written" {
   play(() => {
     visit = Visit(sample_museum())
-    Visit { museum, owner, id } = visit
+    museum = visit.museum
     visit.observe([("Luster", "Metallic"), ("Heft", "Heavy")])
     visit.allow_and_attempt("Scratch", "Soft")
-    museum.curator.send(Server.closing.report(shortlist(owner, id), "Chalcopyrite", ""))
-    written = owner.send(Server.specimens.one(id)).report
+    visit.report("Chalcopyrite")
+    written = visit.overview().report
 
     museum.merge("Chalcopyrite", "Pyrite", name: "Fool's gold")
-    expect owner.send(Server.specimens.one(id)).report == written
-      and written?.mineral == "Chalcopyrite"
+    expect visit.overview().report == written and written?.mineral == "Chalcopyrite"
     expect museum.curator.send(Server.summaries.list())[0].reported_as == "Chalcopyrite"
-    museum.curator.send(Server.closing.reopen(shown_report(owner, id)))
-    expect possible(owner, id) == "Fool's gold"
+    visit.reopen()
+    expect visit.possible() == "Fool's gold"
   })
 }
 
@@ -128,7 +125,7 @@ test "4: a planned test that only told the two apart is no longer needed" with t
     visit = Visit(sample_museum())
     visit.observe([("Luster", "Metallic"), ("Heft", "Heavy"), ("Magnet", "No pull")])
     visit.allow_and_attempt("Streak", "Black")
-    expect possible(visit.owner, visit.id) == "Chalcopyrite, Pyrite"
+    expect visit.possible() == "Chalcopyrite, Pyrite"
     visit.allow_plan(["Scratch"])
     (home, bench) = (visit.page(visit.owner), visit.page(visit.museum.curator))
     shown = css(".turn, .advice, .suggestion .status")
@@ -195,11 +192,11 @@ test "a blank in either row stays blank, so a merge rules nothing out" {
   play(() => {
     visit = Visit(sample_museum())
     visit.observe([("Luster", "Metallic"), ("Heft", "Heavy"), ("Magnet", "No pull")])
-    expect possible(visit.owner, visit.id) == "Chalcopyrite, Hematite, Pyrite"
+    expect visit.possible() == "Chalcopyrite, Hematite, Pyrite"
     visit.museum.merge(goes, stays, name: "Iron oxide")
     expect visit.museum.row("Iron oxide")
       .ends_with("Metallic/Dull, Heavy, -, Stays dark, Medium/Hard, Red-brown/Black, No fizz, None")
-    expect possible(visit.owner, visit.id) == "Chalcopyrite, Iron oxide, Pyrite"
+    expect visit.possible() == "Chalcopyrite, Iron oxide, Pyrite"
   })
 }
 

@@ -2,18 +2,15 @@
 // NOTES.md. The server has to start exactly the tests that the model would.
 import random
 import server/scenarios
-import ./closing
 import ./main { play }
 import ./mineral_tests
 import ./minerals
-import ./museum { Visit, agree, registered, results, sample_museum, submit_again }
-import ./permissions
+import ./museum { Visit, sample_museum }
 import ./prospects
 import ./records { Progress }
 import ./reference { Test }
 import ./summaries
 import ./turns
-import ./plans
 
 with scenarios
 
@@ -102,9 +99,9 @@ table Move  | weight: Int {
 
 // Makes the move on test `t` in both, if it makes sense now.
 fn Model.make(edit self, visit: Visit, move: Move, t: Int, edit rng: random.Rng) {
-  Visit { museum, owner, id } = visit
+  museum = visit.museum
   column = copy @columns[t]
-  (test_id, test) = (copy column.test.id, copy column.test.terms.name)
+  test = copy column.test.terms.name
   match move {
     :plan => {
       order = @drawn_plan(edit rng)
@@ -116,36 +113,36 @@ fn Model.make(edit self, visit: Visit, move: Move, t: Int, edit rng: random.Rng)
       @order = order
     }
     :take_back => {
-      _ = owner.send(Server.plans.take_back(id, []))
+      _ = visit.take_plan_back([])
       @end_plan(:no)
     }
     :allow
         if column.is_offered() and (column.test.leaves_mark() or column.answer is :no | :asked) => {
-      agree(owner, id, test_id)
+      visit.allow(test)
       @columns[t].answer = :yes
     }
     :refuse if column.is_untried() => {
-      _ = owner.send(Server.permissions.refuse(id, test_id))
+      visit.refuse(test)
       @columns[t].answer = :no
     }
     :ask if column.may_be_planned() and column.answer == :nothing => {
-      museum.curator.send(Server.permissions.ask(id, test_id))
+      visit.ask(test)
       @columns[t].answer = :asked
     }
     :start if @may_start(t) => {
-      museum.start(id, test_id)
+      visit.start(test)
       @columns[t].attempts.push(:under_way)
       @columns[t].answer = :nothing
     }
     :enter if column.is_free() or column.attempts.last() == :under_way => {
-      outcome_id = if rng.below(3) == 0 { none } else { rng.choice(column.test.outcomes)?.id }
-      museum.enter(id, test_id, outcome_id)
+      outcome = if rng.below(3) == 0 { none } else { rng.choice(column.test.outcomes) }
+      visit.enter(test, outcome?.label else "No clear result")
       _ = @columns[t].attempts.pop()
-      @columns[t].attempts.push(outcome_id.map(it => Progress.gave(it)) else :unclear)
+      @columns[t].attempts.push(outcome.map(it => Progress.gave(it.id)) else :unclear)
       if column.answer != :no { @columns[t].answer = :nothing }
     }
     :strike if not column.attempts.is_empty() => {
-      museum.strike_out(id, test_id)
+      visit.strike_out(test)
       _ = @columns[t].attempts.pop()
     }
     :reword if column.test.leaves_mark() => {
@@ -161,8 +158,8 @@ fn Model.make(edit self, visit: Visit, move: Move, t: Int, edit rng: random.Rng)
       @revise(t)
     }
     :withdraw => {
-      _ = owner.send(Server.closing.withdraw(id))
-      submit_again(owner, id)
+      visit.withdraw()
+      visit.submit_again()
       for edit it in @columns {
         if it.answer != :no { it.answer = :nothing }
       }
@@ -185,7 +182,7 @@ fn Model.compare(self, visit: Visit) {
 
   for t, column in @columns {
     if column.may_be_planned() and not @may_start(t) {
-      expect museum.start(id, column.test.id) fails e and e.message.starts_with("Don't start.")
+      expect visit.start(column.test.terms.name) fails e and e.message.starts_with("Don't start.")
     }
   }
 
@@ -209,7 +206,7 @@ test "the server starts just the tests that the rules for plans allow" (seed: u3
 // Tries a free test that's needed, or else the plan's next, and draws a result that keeps a
 // candidate. Returns false if there's nothing left to try.
 fn follow_plan(visit: Visit, edit rng: random.Rng) -> Bool {
-  Visit { museum, owner, id } = visit
+  Visit { owner, id, .. } = visit
   steps = owner.send(Server.turns.plan(id))?.steps else never
   next_id = steps.first_where(it => it.status == :planned(:next))?.test_id
   tried = owner.send(Server.prospects.list(id)).first_where(it => {
@@ -217,9 +214,9 @@ fn follow_plan(visit: Visit, edit rng: random.Rng) -> Bool {
     it.slot.test_id == next_id or (it.slot.terms.mark is none and is_needed)
   }) else return false
 
-  if tried.slot.test_id == next_id { museum.start(id, tried.slot.test_id) }
-  drawn = rng.choice(tried.forecast.branches.filter(it => not it.names.is_empty()))?.outcome_id
-  museum.enter(id, tried.slot.test_id, drawn else never)
+  if tried.slot.test_id == next_id { visit.start(tried.slot.terms.name) }
+  drawn = rng.choice(tried.forecast.branches.filter(it => not it.names.is_empty()))?.label
+  visit.enter(tried.slot.terms.name, drawn else never)
   true
 }
 
@@ -229,12 +226,12 @@ test "following a plan with clear results leaves no more than its figure" (seed:
     var visit = Visit(sample_museum()), rng = random.new(seed)
     model = Model(visit)
     for _ in 0..5 {
-      visit.id = registered(visit.owner, "Find")
+      visit = visit.museum.visit(visit.owner, "Find")
       names = model.drawn_plan(edit rng).map(t => copy model.columns[t].test.terms.name)
       visit.allow_plan(names.map(name => name[..]))
       while follow_plan(visit, edit rng) {}
       figure = visit.owner.send(Server.turns.plan(visit.id))?.figure else never
-      expect results(visit.owner, visit.id).1 <= figure
+      expect visit.results().1 <= figure
     }
   })
 }

@@ -3,19 +3,16 @@ import tasks
 import test_tabs { BrowserTab, css }
 import server/scenarios { TestClient, becomes_true, wait }
 import ./account { joined }
-import ./closing
 import ./main { play }
-import ./museum {
-  Museum, Visit, agree, at_streak, prospect, registered, sample_museum, submit_again, told,
-}
+import ./museum { Museum, Visit, at_streak, sample_museum }
 
 with scenarios
 
 test "an owner sees each plan's figure, beside that of the free tests alone" {
   play(() => {
-    Visit { museum, owner, id } = Visit(sample_museum())
+    visit = Visit(sample_museum())
     plans: List<List<Str>> = [["Streak"], ["Cleavage"], ["Cleavage", "Acid", "Streak", "Scratch"]]
-    expect plans.map(names => museum.proposal(owner, id, names).figures)
+    expect plans.map(names => visit.proposal(names).figures)
       == [8, 4, 3].map(planned => Figures { possible: 24, free: 8, planned })
   })
 }
@@ -45,27 +42,28 @@ test "a plan is refused whole if an answer, a mark or its figure has changed sin
   meanwhile = each("refusal", "rewording", "result")
   play(() => {
     visit = Visit(sample_museum())
-    late_yes = Seen.of(visit.museum.proposal(visit.owner, visit.id, ["Streak", "Cleavage"]))
+    late_yes = Seen.of(visit.proposal(["Streak", "Cleavage"]))
     match meanwhile {
       "refusal" => visit.refuse("Cleavage")
       "rewording" => visit.museum.set_mark("Cleavage", "It's split in two.")
-      else => visit.observe([("Heft", "Very heavy")])
+      else => visit.enter("Heft", "Very heavy")
     }
 
     expect visit.owner.send(Server.plans.allow(late_yes)) fails e and e.code == "changed_elsewhere"
     expect visit.standing("Streak") == :not_asked
-    expect not told(visit.owner, visit.id).any(line => line.contains("plan"))
+    expect not visit.told().any(line => line.contains("plan"))
   })
 }
 
 test "nobody else can allow a plan, and a stranger can't get a figure" {
   play(() => {
-    (Visit { museum, owner, id }, bo) = (Visit(sample_museum()), joined("bo"))
-    yes = Server.plans.allow(Seen.of(museum.proposal(owner, id, ["Streak"])))
+    (visit, bo) = (Visit(sample_museum()), joined("bo"))
+    Visit { museum, id, .. } = visit
+    yes = Server.plans.allow(Seen.of(visit.proposal(["Streak"])))
     expect museum.curator.send(yes) fails e and e.kind is :forbidden
     expect bo.send(yes) fails e and e.kind is :not_found
     for unseen in [id, "missing"] {
-      expect museum.proposal(bo, unseen, ["Streak"]) fails e
+      expect bo.send(Server.plans.propose(unseen, [museum.id_of("Streak")])) fails e
         and e.kind is :not_found
         and e.message == "We can't find that specimen."
     }
@@ -74,8 +72,9 @@ test "nobody else can allow a plan, and a stranger can't get a figure" {
 
 test "a plan has one to four different tests that leave a mark and could be tried" {
   play(() => {
-    Visit { museum, owner, id } = Visit(sample_museum())
-    valid = museum.proposal(owner, id, ["Streak"])
+    visit = Visit(sample_museum())
+    Visit { museum, owner, .. } = visit
+    valid = visit.proposal(["Streak"])
     museum.set_mark("Luster", "A scuff")
     museum.set_mark("Magnet", "A scuff")
     museum.set_retired("Magnet", true)
@@ -88,7 +87,7 @@ test "a plan has one to four different tests that leave a mark and could be trie
     ]
 
     for (names, reason) in cases {
-      expect museum.proposal(owner, id, names) fails e and e.message == reason
+      expect visit.proposal(names) fails e and e.message == reason
       tests = names
         .map(name => museum.named(name))
         .map(test => ProposedTest { id: test.id, terms: test.terms, consent_id: none })
@@ -110,8 +109,7 @@ test "a test that's refused, or gives no clear result, makes way for the next" {
       visit.refuse("Streak")
       expect visit.why_not("Streak") == "Don't start. The owner has refused that test."
     } else {
-      visit.start("Streak")
-      visit.museum.enter(visit.id, visit.museum.streak, none)
+      visit.attempt("Streak", "No clear result")
       expect visit.why_not("Streak") == "Don't start. The owner hasn't allowed that test."
     }
 
@@ -122,15 +120,14 @@ test "a test that's refused, or gives no clear result, makes way for the next" {
 test "a test that's allowed by itself has no conditions, and holds up no other" {
   play(() => {
     visit = at_streak()
-    agree(visit.owner, visit.id, visit.museum.id_of("Cleavage"))
-    visit.start("Streak")
-    visit.observe([("Streak", "Yellow")])
+    visit.allow("Cleavage")
+    visit.attempt("Streak", "Yellow")
     visit.start("Cleavage")
   })
 
   play(() => {
     visit = at_streak()
-    agree(visit.owner, visit.id, visit.museum.streak)
+    visit.allow("Streak")
     visit.start("Cleavage")
     visit.start("Streak")
   })
@@ -159,16 +156,16 @@ test "revising a test that has its permission ends the whole plan, whatever come
   (revision, sequel) = (each(Revision.all), each("refuse", "allow", "ask"))
   play(() => {
     visit = at_streak()
-    Visit { museum, owner, id } = visit
+    museum = visit.museum
     revision.make(museum, "Streak")
     expect visit.why_not("Streak").starts_with("Don't start. That test has been revised")
       or (revision == :calling_harmless and visit.standing("Streak") == :not_needed)
     expect visit.why_not("Cleavage") == plan_has_ended
     match (sequel, revision) {
       ("refuse", _) => visit.refuse("Streak")
-      (_, :calling_harmless) => museum.enter(id, museum.streak, none)
-      ("allow", _) => agree(owner, id, museum.streak)
-      else => museum.curator.send(Server.permissions.ask(id, museum.streak))
+      (_, :calling_harmless) => visit.enter("Streak", "No clear result")
+      ("allow", _) => visit.allow("Streak")
+      else => visit.ask("Streak")
     }
 
     expect visit.why_not("Cleavage") == plan_has_ended
@@ -179,12 +176,7 @@ test "revising a test that's been used or taken out leaves the plan alone" {
   (revision, is_used) = (each(Revision.all), each(true, false))
   play(() => {
     visit = at_streak()
-    if is_used {
-      visit.start("Streak")
-      visit.museum.enter(visit.id, visit.museum.streak, none)
-    } else {
-      visit.refuse("Streak")
-    }
+    if is_used { visit.attempt("Streak", "No clear result") } else { visit.refuse("Streak") }
 
     revision.make(visit.museum, "Streak")
     visit.start("Cleavage")
@@ -195,12 +187,12 @@ test "taking a plan back refuses its tests, and stops a plan that's on its way" 
   play(() => {
     visit = at_streak()
     Visit { museum, owner, id } = visit
-    late_yes = Seen.of(museum.proposal(owner, id, ["Scratch"]))
+    late_yes = Seen.of(visit.proposal(["Scratch"]))
     expect museum.curator.send(Server.plans.take_back(id, [])) fails e and e.kind is :forbidden
     expect visit.take_plan_back(["Streak", "Cleavage"]).is_empty()
     expect ["Streak", "Cleavage"].all(name => visit.standing(name) == :refused)
     expect owner.send(Server.plans.allow(late_yes)) fails e and e.code == "changed_elsewhere"
-    expect told(owner, id)[0] == "took back the plan, and so refused Streak, Cleavage"
+    expect visit.told()[0] == "took back the plan, and so refused Streak, Cleavage"
   })
 }
 
@@ -209,7 +201,7 @@ test "taking a plan back from an old screen refuses what it showed, and any newe
     visit = at_streak()
     visit.start("Streak")
     visit.allow_plan(["Scratch"])
-    agree(visit.owner, visit.id, visit.museum.id_of("Cleavage"))
+    visit.allow("Cleavage")
     expect visit.take_plan_back(["Streak", "Cleavage"]) == ["Streak"]
     expect ["Scratch", "Cleavage"].all(name => visit.standing(name) == :refused)
   })
@@ -218,8 +210,8 @@ test "taking a plan back from an old screen refuses what it showed, and any newe
 test "a plan doesn't come back with a specimen that was withdrawn" {
   play(() => {
     visit = at_streak()
-    _ = visit.owner.send(Server.closing.withdraw(visit.id))
-    submit_again(visit.owner, visit.id)
+    visit.withdraw()
+    visit.submit_again()
     expect ["Streak", "Cleavage"].all(name => visit.standing(name) == :not_asked)
   })
 }
@@ -228,8 +220,8 @@ test "if two curators start as the owner takes her plan back, at most its first 
   play(() => {
     visit = at_streak()
     Visit { museum, owner, id } = visit
-    ids = [museum.streak, museum.id_of("Cleavage")]
-    starts = ids.map(test_id => Server.trials.start(museum.slot(id, test_id)))
+    ids = ["Streak", "Cleavage"].map(test => museum.id_of(test))
+    starts = ["Streak", "Cleavage"].map(test => Server.trials.start(visit.slot(test)))
     simulate(only: [], () => {
       replies = tasks.map_index(3, i => if i < 2 {
         museum.curator.post_call(starts[i])
@@ -237,7 +229,7 @@ test "if two curators start as the owner takes her plan back, at most its first 
         owner.post_call(Server.plans.take_back(id, ids))
       })
 
-      is_started = museum.slot(id, museum.streak).value.progress == :under_way
+      is_started = visit.slot("Streak").value.progress == :under_way
       expect replies.map(reply => reply.status()) == [if is_started { 200 } else { 400 }, 400, 200]
       expect replies[2].contains("Streak") == is_started and visit.standing("Cleavage") == :refused
     })
@@ -294,7 +286,7 @@ test "an owner sees the figure as she chooses her own plan and its order" with t
     for key in ["space", "up", "space"] { home.press(key) }
     expect home.texts(css("dialog h3")) == ["Streak", "Cleavage"]
     home.click("Allow this plan")
-    expect told(visit.owner, visit.id)[0] == "allowed a plan: Streak, then Cleavage"
+    expect visit.told()[0] == "allowed a plan: Streak, then Cleavage"
   })
 }
 
@@ -303,7 +295,7 @@ test "a plan is stopped once if its figure changes while the owner is reading" w
     visit = Visit(sample_museum())
     home = visit.page(visit.owner)
     home.click("Allow the suggestion…")
-    visit.observe([("Heft", "Very heavy")])
+    visit.enter("Heft", "Very heavy")
     expect becomes_true(15s, () => home.texts(css("dialog .figure strong")).last() == "2 of 2")
     wait(1s)
     home.click("Allow this plan")
@@ -324,6 +316,6 @@ test "an owner is told if a test that she has chosen is retired, and can take it
     expect not home.is_visible("Allow this plan")
     wait(1s)
     for label in ["Remove Acid", "Allow this plan"] { home.click(label) }
-    expect told(visit.owner, visit.id)[0] == "allowed a plan: Scratch"
+    expect visit.told()[0] == "allowed a plan: Scratch"
   })
 }

@@ -1,7 +1,7 @@
 import test_tabs { BrowserTab, css }
 import server/scenarios { becomes_true, wait }
 import ./main { play }
-import ./museum { Visit, agree, at_streak, sample_museum }
+import ./museum { Visit, at_streak, sample_museum }
 import ./prospects
 
 with scenarios, test_tabs
@@ -30,7 +30,7 @@ test "an owner who takes her plan back after an unclear attempt is told that it 
 test "so is one who takes back a single test, but not if she stops its second attempt in time" {
   play(() => {
     visit = Visit(sample_museum())
-    agree(visit.owner, visit.id, visit.museum.acid)
+    visit.allow("Acid")
     home = visit.page(visit.owner)
     home.set_network(:offline)
     visit.attempt("Acid", "No clear result")
@@ -63,20 +63,19 @@ const meanwhiles: List<List<Move>> = [
 // Makes the moves that make sense. Returns whether they've left an attempt that wasn't there
 // before.
 fn leaves_new_attempt(visit: Visit, moves: [Move], earlier_attempts: Int) -> Bool {
-  Visit { museum, owner, id } = visit
   var is_new = List.filled(earlier_attempts, false)
   for move in moves {
     match move {
       :start => {
-        if visit.standing("Streak") == :not_asked { agree(owner, id, museum.streak) }
+        if visit.standing("Streak") == :not_asked { visit.allow("Streak") }
         visit.start("Streak")
         is_new.push(true)
       }
       _ if is_new.is_empty() => {}
-      :enter_unclear => museum.enter(id, museum.streak, none)
-      :enter_yellow => visit.observe([("Streak", "Yellow")])
+      :enter_unclear => visit.enter("Streak", "No clear result")
+      :enter_yellow => visit.enter("Streak", "Yellow")
       :strike_out => {
-        museum.strike_out(id, museum.streak)
+        visit.strike_out("Streak")
         _ = is_new.pop()
       }
     }
@@ -98,11 +97,7 @@ test "however an owner says no, she's told of just the tests that were tried beh
   play(() => {
     visit = at_streak()
     if earlier_attempts == 1 { visit.attempt("Streak", "No clear result") }
-    if is_planned {
-      visit.allow_plan(["Streak", "Cleavage"])
-    } else {
-      agree(visit.owner, visit.id, visit.museum.streak)
-    }
+    if is_planned { visit.allow_plan(["Streak", "Cleavage"]) } else { visit.allow("Streak") }
 
     home = visit.page(visit.owner)
     home.set_network(:offline)
@@ -115,7 +110,7 @@ test "however an owner says no, she's told of just the tests that were tried beh
     expect not home.screen().contains("Streak, Cleavage, which")
     untried = visit.owner.send(Server.prospects.list(visit.id))
     expect not untried.any(it => {
-      it.slot.test_id == visit.museum.streak and it.standing is :allowed(_) | :planned(_)
+      it.slot.test_id == visit.museum.id_of("Streak") and it.standing is :allowed(_) | :planned(_)
     })
   })
 }

@@ -1,10 +1,9 @@
 import calls { Seen }
 import test_tabs { BrowserTab, css }
 import server/scenarios { becomes_true, kill, start, wait }
-import ./account { signed_in }
 import ./main { play }
 import ./minerals { ListedMineral, MineralDetails }
-import ./museum { Visit, agree, at_streak, possible, results, sample_museum, told }
+import ./museum { Visit, at_streak, sample_museum }
 
 with scenarios
 
@@ -18,12 +17,12 @@ test "a planned test waits for the free tests, the earlier ones and any that's u
     }
 
     visit.observe([("Luster", "Metallic"), ("Heft", "Very heavy")])
-    expect possible(visit.owner, visit.id) == "Galena, Gold"
+    expect visit.possible() == "Galena, Gold"
     expect visit.why_not("Cleavage") == "Don't start. Streak comes first in the owner's plan."
     visit.start("Streak")
     expect visit.why_not("Cleavage") == "Don't start. Streak is under way."
-    visit.observe([("Streak", "Yellow")])
-    expect possible(visit.owner, visit.id) == "Gold"
+    visit.enter("Streak", "Yellow")
+    expect visit.possible() == "Gold"
     expect visit.why_not("Cleavage") == "Don't start. That test isn't needed now."
   })
 }
@@ -31,37 +30,30 @@ test "a planned test waits for the free tests, the earlier ones and any that's u
 test "a test that isn't needed is passed over, and so is a free one that gave no clear result" {
   play(() => {
     visit = Visit(sample_museum())
-    Visit { museum, owner, id } = visit
-    expect museum.proposal(owner, id, ["Acid", "Scratch", "Streak"]).figures.planned == 3
+    expect visit.proposal(["Acid", "Scratch", "Streak"]).figures.planned == 3
     visit.allow_plan(["Acid", "Scratch", "Streak"])
     visit.observe([("Luster", "Metallic"), ("Heft", "Heavy")])
-    expect results(owner, id).1 == 4
+    expect visit.results().1 == 4
     expect visit.why_not("Scratch") == "Don't start. The harmless tests come first: Magnet."
-    museum.enter(id, museum.magnet, none)
+    visit.enter("Magnet", "No clear result")
     expect visit.why_not("Acid") == "Don't start. That test isn't needed now."
-    visit.start("Scratch")
-    visit.observe([("Scratch", "Hard")])
-    expect possible(owner, id) == "Hematite, Magnetite, Pyrite"
-    visit.start("Streak")
-    visit.observe([("Streak", "Red-brown")])
-    expect possible(owner, id) == "Hematite" and not told(owner, id).has("started Acid")
+    visit.attempt("Scratch", "Hard")
+    expect visit.possible() == "Hematite, Magnetite, Pyrite"
+    visit.attempt("Streak", "Red-brown")
+    expect visit.possible() == "Hematite" and not visit.told().has("started Acid")
   })
 }
 
 test "a test that isn't sure to help can still be planned, and started" {
   play(() => {
     visit = Visit(sample_museum())
-    Visit { museum, owner, id } = visit
     visit.observe([("Luster", "Pearly"), ("Heft", "Medium")])
-    agree(owner, id, museum.id_of("Cleavage"))
-    visit.start("Cleavage")
-    visit.observe([("Cleavage", "Rhombs")])
-    expect possible(owner, id) == "Calcite, Dolomite"
-    expect museum.proposal(owner, id, ["Acid"]).figures.planned == 2
+    visit.allow_and_attempt("Cleavage", "Rhombs")
+    expect visit.possible() == "Calcite, Dolomite"
+    expect visit.proposal(["Acid"]).figures.planned == 2
     visit.allow_plan(["Acid"])
-    visit.start("Acid")
-    visit.observe([("Acid", "No fizz")])
-    expect possible(owner, id) == "Dolomite"
+    visit.attempt("Acid", "No fizz")
+    expect visit.possible() == "Dolomite"
   })
 }
 
@@ -81,17 +73,17 @@ test "both pages follow the plan, and only the next test has a Start" with test_
     [home, bench] = tabs else never
     expect_plan(tabs, [])
     visit.allow_plan(["Streak", "Cleavage"])
-    visit.observe([("Luster", "Metallic")])
+    visit.enter("Luster", "Metallic")
     expect_plan(tabs, ["Streak · Waiting for Heft, Magnet", "Cleavage · Waiting for Heft, Magnet"])
     expect home.has_text(css(".plan"), "it was to leave 3 at worst")
 
-    visit.observe([("Heft", "Very heavy")])
+    visit.enter("Heft", "Very heavy")
     expect_plan(tabs, ["Streak · Next", "Cleavage · Waiting for Streak"])
     expect not bench.is_visible("Start Cleavage") and not home.is_visible("Start Streak")
     bench.click("Start Streak")
     expect bench.is_visible("The permission is current. Go ahead.")
     expect_plan(tabs, ["Streak · Under way", "Cleavage · Waiting for the result of Streak"])
-    visit.observe([("Streak", "Yellow")])
+    visit.enter("Streak", "Yellow")
     expect_plan(tabs, ["Streak · Done: Yellow", "Cleavage · Not needed now"])
 
     home.click("Allow Cleavage by itself")
@@ -108,14 +100,10 @@ test "a test that isn't needed keeps its permission, through a restart and for 3
   is_late = each(false, true)
   play(() => {
     var visit = at_streak()
-    visit.start("Streak")
-    visit.observe([("Streak", "Yellow")])
-    kill()
-    wait(719h)
-    start([])
-    (visit.owner, visit.museum.curator) = (signed_in("ann"), signed_in("admin"))
+    visit.attempt("Streak", "Yellow")
+    visit.come_back_after(719h)
 
-    Visit { museum, owner, id } = visit
+    Visit { museum, owner, .. } = visit
     tabs = visit.pages()
     _ = museum.curator.send(Server.minerals.add(MineralDetails {
       name: "A",
@@ -123,11 +111,11 @@ test "a test that isn't needed keeps its permission, through a restart and for 3
       cells: [],
     }))
 
-    expect possible(owner, id) == "A, Gold"
+    expect visit.possible() == "A, Gold"
     expect_plan(tabs, ["Streak · Done: Yellow", "Cleavage · Waiting for Magnet, UV light"])
 
     museum.curator.send(Server.minerals.remove(Seen.of(owner.send(Server.minerals.list())[0])))
-    museum.strike_out(id, museum.streak)
+    visit.strike_out("Streak")
     expect_plan(tabs, ["Streak · Needs a new permission", "Cleavage · Next"])
     expect visit.why_not("Streak") == "Don't start. The owner hasn't allowed that test."
     for tab in tabs { tab.close() }
@@ -144,8 +132,7 @@ test "the pages say that a plan has ended, and count only its own attempts as do
   play(() => {
     visit = at_streak()
     tabs = visit.pages()
-    visit.start("Streak")
-    visit.museum.enter(visit.id, visit.museum.streak, none)
+    visit.attempt("Streak", "No clear result")
     expect_plan(tabs, ["Streak · Done: No clear result", "Cleavage · Next"])
     visit.allow_plan(["Cleavage", "Streak"])
     expect_plan(tabs, ["Cleavage · Next", "Streak · Waiting for Cleavage"])
@@ -176,8 +163,7 @@ test "an owner who takes a plan back is told of a test that had been started" wi
 test "striking out doesn't say that a new permission is needed if the plan has one" with test_tabs {
   play(() => {
     visit = at_streak()
-    visit.start("Streak")
-    visit.museum.enter(visit.id, visit.museum.streak, none)
+    visit.attempt("Streak", "No clear result")
     visit.allow_plan(["Streak"])
     bench = visit.page(visit.museum.curator)
     for label in ["Change: Streak", "It wasn't carried out"] { bench.click(label) }
