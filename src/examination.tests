@@ -4,15 +4,13 @@ import test_tabs { css }
 import server/scenarios { becomes_true }
 import ./account { joined }
 import ./main { play }
-import ./museum { possible, registered, small_museum }
+import ./museum { Visit, registered, small_museum }
 
 with scenarios
 
 test "an owner watches the candidates narrow as a curator enters results" with test_tabs {
   play(() => {
-    (museum, ann) = (small_museum(), joined("ann"))
-    address = "/specimens/{registered(ann, "Cube")}"
-    (home, bench) = (ann.open_tab(address), museum.curator.open_tab(address))
+    [home, bench] = Visit(small_museum()).pages() else never
     expect home.is_visible("5 of 5 minerals are still possible")
     expect not home.is_visible("Enter result: Magnet")
 
@@ -41,11 +39,10 @@ test "an owner watches the candidates narrow as a curator enters results" with t
 
 test "when nothing fits, a curator can correct a result or strike it out" with test_tabs {
   play(() => {
-    museum = small_museum()
-    cube = registered(joined("ann"), "Cube")
-    museum.enter(cube, museum.luster, 2)
-    museum.enter(cube, museum.magnet, 1)
-    bench = museum.curator.open_tab("/specimens/{cube}")
+    cube = Visit(small_museum())
+    cube.enter("Luster", "Glassy")
+    cube.enter("Magnet", "Pulls")
+    bench = cube.page(cube.museum.curator)
     expect bench.is_visible("Nothing in our table fits")
     for label in ["Change: Luster", "Dull"] { bench.click(label) }
     expect bench.is_visible("Only Hematite is still possible")
@@ -57,13 +54,13 @@ test "when nothing fits, a curator can correct a result or strike it out" with t
 test "blanking a cell brings back the mineral that it ruled out" {
   play(() => {
     (museum, ann) = (small_museum(), joined("ann"))
-    cube = registered(ann, "Cube")
-    museum.enter(cube, museum.luster, 3)
+    cube = museum.visit(ann, "Cube")
+    cube.enter("Luster", "Dull")
     calcite = copy ann.send(Server.minerals.list())[0]
     var blanked = copy calcite.details
     blanked.cells[0].outcome_ids.clear()
     _ = museum.curator.send(Server.minerals.update(calcite.id, Edit.of(calcite.details, blanked)))
-    expect possible(ann, cube) == "Calcite, Hematite"
+    expect cube.possible() == "Calcite, Hematite"
   })
 }
 

@@ -2,8 +2,7 @@ import test_tabs { css }
 import server/scenarios { becomes_true }
 import ./account { joined, signed_in }
 import ./main { play }
-import ./museum { agree, registered, small_museum }
-import ./permissions
+import ./museum { registered, small_museum }
 import ./trials
 
 with scenarios
@@ -11,18 +10,16 @@ with scenarios
 test "the history has every answer, start, result and correction" with test_tabs {
   play(() => {
     (museum, ann) = (small_museum(), joined("ann"))
-    (cube, _) = (registered(ann, "Cube"), registered(ann, "Other"))
-    for _ in 0..2 {
-      museum.curator.send(Server.permissions.ask(cube, museum.acid))
-    }
+    (cube, _) = (museum.visit(ann, "Cube"), museum.visit(ann, "Other"))
+    for _ in 0..2 { cube.ask("Acid") }
 
-    _ = ann.send(Server.permissions.refuse(cube, museum.streak))
-    agree(ann, cube, museum.acid)
-    museum.start(cube, museum.acid)
-    for outcome_id in [1, 1, 2] { museum.enter(cube, museum.acid, outcome_id) }
-    museum.curator.send(Server.trials.strike_out(museum.slot(cube, museum.acid)))
+    cube.refuse("Streak")
+    cube.allow("Acid")
+    cube.start("Acid")
+    for result in ["Fizz", "Fizz", "No fizz"] { cube.enter("Acid", result) }
+    cube.strike_out("Acid")
 
-    tab = ann.open_tab("/specimens/{cube}")
+    tab = cube.page(ann)
     tab.click("Show all 8")
     expect tab.texts(css(".history p")) == [
       "Admin noted that Acid wasn't carried out",
@@ -56,13 +53,12 @@ test "a curator reads an owner's message, and a stranger can't join in" with tes
 test "a start is saved once, even if the server crashes or its disk fails" {
   play(() => {
     (museum, ann) = (small_museum(), joined("ann"))
-    cube = registered(ann, "Cube")
-    agree(ann, cube, museum.acid)
-    starting = Server.trials.start(museum.slot(cube, museum.acid))
+    cube = museum.visit(ann, "Cube")
+    cube.allow("Acid")
+    starting = Server.trials.start(cube.slot("Acid"))
     same_call = museum.curator.with_header("idempotency-key", "start-acid")
     _ = simulate(() => same_call.post_call(starting))
     same_call.send(starting)
-    expect ann.send(Server.history.list(cube)).map(line => line.summary)
-      == ["started Acid", "allowed Acid", "registered it"]
+    expect cube.told() == ["started Acid", "allowed Acid", "registered it"]
   })
 }

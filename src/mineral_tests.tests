@@ -2,7 +2,7 @@ import test_tabs { css }
 import server/scenarios
 import ./account { joined, signed_in }
 import ./main { play }
-import ./museum { agree, registered, results, sample_museum }
+import ./museum { sample_museum }
 
 with scenarios
 
@@ -185,12 +185,10 @@ test "a curator can't give a test a result called “No clear result”, and kee
     expect edited.outcomes.last()?.label == "No clear streak"
 
     ann = joined("ann")
-    cube = registered(ann, "Cube")
-    museum.observe(cube, [("Luster", "Metallic")])
-    agree(ann, cube, museum.streak)
-    museum.start(cube, museum.streak)
-    museum.enter(cube, museum.streak, none)
-    expect results(ann, cube) == ("Luster: Metallic, Streak: No clear result", 7)
+    cube = museum.visit(ann, "Cube")
+    cube.enter("Luster", "Metallic")
+    cube.allow_and_attempt("Streak", "No clear result")
+    expect cube.results() == ("Luster: Metallic, Streak: No clear result", 7)
   })
 }
 

@@ -52,7 +52,7 @@ test "a curator adds a mineral, edits its cells and removes it" with test_tabs {
 test "the table never has a result that its test doesn't list" {
   play(() => {
     museum = small_museum()
-    cell = Cell { test_id: each(museum.magnet, "no such test"), outcome_ids: [3] }
+    cell = Cell { test_id: each(museum.id_of("Magnet"), "no such test"), outcome_ids: [3] }
     gold = MineralDetails { name: "Gold", caption: "", cells: [cell] }
     expect museum.curator.send(Server.minerals.add(gold)) fails e
       and e.message == "One of those results is no longer listed for its test."
@@ -61,8 +61,9 @@ test "the table never has a result that its test doesn't list" {
       details("Luster", none, ["Metallic", "Glassy", "Dull"]),
       details("Luster", none, ["Metallic", "Glassy"]),
     )
-    expect museum.curator.send(Server.mineral_tests.update(museum.luster, without_dull)) fails e
-      and e.message == "“Dull” can't be removed, since the table has it for Hematite."
+    expect museum.curator.send(
+      Server.mineral_tests.update(museum.id_of("Luster"), without_dull)
+    ) fails e and e.message == "“Dull” can't be removed, since the table has it for Hematite."
   })
 }
 

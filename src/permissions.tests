@@ -163,9 +163,7 @@ test "if an owner says no just as the curator starts, exactly one of them succee
 test "a curator asks, the owner allows one test and refuses another, and she runs it"
     with test_tabs {
   play(() => {
-    (museum, ann) = (small_museum(), joined("ann"))
-    address = "/specimens/{museum.visit(ann, "Cube").id}"
-    (home, bench) = (ann.open_tab(address), museum.curator.open_tab(address))
+    [home, bench] = Visit(small_museum()).pages() else never
     for name in ["Streak", "Acid"] { bench.click("Ask the owner about {name}") }
     expect not bench.is_visible("Start Acid") and not bench.is_visible("Allow Acid")
     expect becomes_true(15s, () => home.texts(css(".banner strong")) == ["Streak, Acid"])

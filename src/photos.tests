@@ -3,8 +3,7 @@ import test_tabs { BrowserTab, css }
 import server/scenarios { anonymous, becomes_true, wait }
 import ./account { joined, signed_in }
 import ./main { play }
-import ./museum { Visit, agree, registered, sample_museum, told }
-import ./permissions
+import ./museum { Visit, registered, sample_museum }
 import ./specimens
 import ./trials
 
@@ -72,15 +71,15 @@ test "an owner takes a permission back while her photo uploads, and goes on seei
     with test_tabs {
   play(() => {
     visit = Visit(sample_museum())
-    agree(visit.owner, visit.id, visit.museum.streak)
+    visit.allow("Streak")
     home = visit.page(visit.owner)
     add_slow_photo(home)
     home.click("Take back Streak")
     wait(5s)
-    expect told(visit.owner, visit.id)[0] == "refused Streak"
+    expect visit.told()[0] == "refused Streak"
     expect visit.why_not("Streak") == "Don't start. The owner has refused that test."
 
-    visit.observe([("Luster", "Metallic")])
+    visit.enter("Luster", "Metallic")
     expect becomes_true(5s, () => home.texts(css(".funnel .left")) == ["24 minerals", "7 left"])
     expect home.count(css(shown_photo)) == 0
     expect becomes_true(40s, () => home.count(css(shown_photo)) == 1)
@@ -112,12 +111,12 @@ test "whatever an owner is uploading, each no is saved in two seconds, unasked, 
     ])
 
     match no {
-      :refuse => museum.curator.send(Server.permissions.ask(id, museum.streak))
-      :take_back | :withdraw => agree(owner, id, museum.streak)
+      :refuse => visit.ask("Streak")
+      :take_back | :withdraw => visit.allow("Streak")
       :plan => visit.allow_plan(["Streak"])
     }
 
-    start = Server.trials.start(museum.slot(id, museum.streak))
+    start = Server.trials.start(visit.slot("Streak"))
     pictured = if upload == :for_another_specimen { registered(owner, "Slab") } else { copy id }
     if upload == :replacement { owner.send(Server.photos.set(pictured, tiny_photo())) }
     old_photo = owner.send(Server.specimens.one(pictured)).photo_id
@@ -130,14 +129,14 @@ test "whatever an owner is uploading, each no is saved in two seconds, unasked, 
     home.click(no.button)
     if no == :withdraw { home.click("Withdraw it") }
     wait(2s)
-    expect told(owner, id)[0] == no.entry and home.browser_messages().is_empty()
+    expect visit.told()[0] == no.entry and home.browser_messages().is_empty()
     expect museum.curator.send(start) fails e
       and e.message.contains(if no == :withdraw { "has been withdrawn" } else { "has refused" })
 
     expect owner.send(Server.specimens.one(pictured)).photo_id == old_photo
     wait(40s)
     expect owner.send(Server.specimens.one(pictured)).photo_id != old_photo
-    expect told(owner, id)[0] == no.entry
+    expect visit.told()[0] == no.entry
   })
 }
 

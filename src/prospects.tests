@@ -3,15 +3,14 @@ import test_tabs { css }
 import server/scenarios
 import ./account { joined }
 import ./main { play }
-import ./museum { at_streak, registered, small_museum }
-import ./permissions
+import ./museum { Visit, at_streak, small_museum }
 
 with scenarios
 
 test "each untried test shows its worst case, in which blanks count" with test_tabs {
   play(() => {
-    (_, ann) = (small_museum(), joined("ann"))
-    tab = ann.open_tab("/specimens/{registered(ann, "Cube")}")
+    cube = Visit(small_museum())
+    tab = cube.page(cube.owner)
     expect tab.texts(css(".prospect h3")) == ["Luster", "Magnet", "Streak", "Acid"]
     expect tab.texts(css(".worst-case strong")) == ["3 of 5", "4 of 5", "3 of 5", "4 of 5"]
     expect tab.attribute(css("[aria-label=Streak] .bar rect"), "width") == "60%"
@@ -27,15 +26,15 @@ test "each untried test shows its worst case, in which blanks count" with test_t
 test "a forecast counts only the candidates, and says when a test would be wasted" with test_tabs {
   play(() => {
     (museum, ann) = (small_museum(), joined("ann"))
-    shard = registered(ann, "Shard")
-    museum.enter(shard, museum.luster, 2)
-    tab = ann.open_tab("/specimens/{shard}")
+    shard = museum.visit(ann, "Shard")
+    shard.enter("Luster", "Glassy")
+    tab = shard.page(ann)
     expect tab.texts(css(".prospect h3")) == ["Magnet", "Acid", "Streak"]
     expect tab.texts(css(".worst-case strong")) == ["2 of 2", "1 of 2", "2 of 2"]
     expect tab.texts(css(".worst-case small"))
       == ["Can't tell them apart", "Tells them all apart", "May rule nothing out"]
 
-    museum.enter(shard, museum.luster, 3)
+    shard.enter("Luster", "Dull")
     museum.set_retired("Acid", true)
     tab.reload()
     expect tab.texts(css(".prospect h3")) == ["Magnet", "Streak"]
@@ -46,11 +45,10 @@ test "a forecast counts only the candidates, and says when a test would be waste
 test "a test that's asked about comes first in its group" with test_tabs {
   play(() => {
     (museum, ann) = (small_museum(), joined("ann"))
-    cube = registered(ann, "Cube")
-    museum.curator.send(Server.permissions.ask(cube, museum.acid))
+    cube = museum.visit(ann, "Cube")
+    cube.ask("Acid")
     for viewer in [ann, museum.curator] {
-      expect viewer.open_tab("/specimens/{cube}").texts(css(".prospect h3"))
-        == ["Luster", "Magnet", "Acid", "Streak"]
+      expect cube.page(viewer).texts(css(".prospect h3")) == ["Luster", "Magnet", "Acid", "Streak"]
     }
   })
 }

@@ -2,37 +2,30 @@
 import test_tabs { css }
 import server/scenarios { TestClient, becomes_true, checkpoint, wait }
 import ./account { joined, signed_in }
-import ./closing
 import ./main { play }
 import ./mineral_tests { details }
-import ./museum { Museum, Visit, agree, registered, sample_museum, small_museum, told }
+import ./museum { Visit, sample_museum, small_museum }
 import ./permissions
 
 with scenarios
 
-fn suggested(viewer: TestClient, id: Str) -> (Text, Int?, Int?) {
-  Suggestion { tests, figures } = viewer.send(Server.suggestions.of(id))
-  (tests.map(test => test.terms.name).join(", "), figures.free, figures.planned)
-}
-
 test "both pages show the suggestion, which leaves out a refused test" with test_tabs {
   play(() => {
-    (museum, ann) = (sample_museum(), joined("ann"))
-    cube = registered(ann, "Cube")
-    tabs = [ann, museum.curator].map(viewer => viewer.open_tab("/specimens/{cube}"))
+    cube = Visit(sample_museum())
+    tabs = cube.pages()
     shown = css(".suggestion strong")
     for tab in tabs {
       expect tab.texts(shown) == ["Scratch, then Acid", "8 of 24", "3 of 24"]
     }
 
-    _ = ann.send(Server.permissions.refuse(cube, museum.id_of("Scratch")))
+    cube.refuse("Scratch")
     for tab in tabs {
       expect becomes_true(15s, () => {
         tab.texts(shown) == ["Streak, then Cleavage", "8 of 24", "3 of 24"]
       })
     }
 
-    _ = ann.send(Server.closing.withdraw(cube))
+    cube.withdraw()
     expect becomes_true(15s, () => tabs[1].count(css(".suggestion")) == 0)
   })
 }
@@ -62,7 +55,7 @@ test "an owner is still invited if her plan doesn't allow a suggested test now" 
     visit.allow_plan(["Scratch", "Acid", "Streak"])
     match gap {
       :left_out => visit.allow_plan(["Scratch", "Streak"])
-      :allowed_alone => agree(visit.owner, visit.id, visit.museum.acid)
+      :allowed_alone => visit.allow("Acid")
       :revised => visit.museum.set_mark("Streak", "A groove")
       :expired => wait(721h)
     }
@@ -76,56 +69,59 @@ test "an owner is still invited if her plan doesn't allow a suggested test now" 
 test "a curator asks for the suggested tests together, with one mail" with test_tabs {
   play(() => {
     (museum, ann) = (sample_museum(), joined("ann"))
-    (cube, since) = (registered(ann, "Cube"), checkpoint())
-    (home, bench) =
-      (ann.open_tab("/specimens/{cube}"), museum.curator.open_tab("/specimens/{cube}"))
+    (cube, since) = (museum.visit(ann, "Cube"), checkpoint())
+    (home, bench) = (cube.page(ann), cube.page(museum.curator))
     expect not home.is_visible("Ask for these tests")
     bench.click("Ask for these tests")
     expect not bench.is_visible("Ask for these tests")
 
     // A colleague's screen may be behind.
-    museum.curator.send(Server.permissions.ask_together(cube, [
+    museum.curator.send(Server.permissions.ask_together(cube.id, [
       museum.id_of("Scratch"),
-      museum.acid,
+      museum.id_of("Acid"),
     ]))
     wait(20s)
     expect since.outgoing_calls("MAIL ann@example.com").size == 1
     expect home.texts(css(".asked h3")) == ["Scratch", "Acid"]
     expect home.attribute("Answer with a plan", "href") == "#suggestion"
-    expect told(ann, cube) == ["asked permission for Scratch, Acid", "registered it"]
+    expect cube.told() == ["asked permission for Scratch, Acid", "registered it"]
   })
 }
 
 test "asking together gets round no refusal, and ends no permission" {
   play(() => {
     (museum, ann) = (small_museum(), joined("ann"))
-    cube = registered(ann, "Cube")
-    ask = Server.permissions.ask_together(cube, [museum.streak, museum.acid])
-    _ = ann.send(Server.permissions.refuse(cube, museum.acid))
+    cube = museum.visit(ann, "Cube")
+    ask = Server.permissions.ask_together(cube.id, [museum.id_of("Streak"), museum.id_of("Acid")])
+    cube.refuse("Acid")
     expect museum.curator.send(ask) fails e and e.message.contains("has refused Acid")
-    expect told(ann, cube) == ["refused Acid", "registered it"]
+    expect cube.told() == ["refused Acid", "registered it"]
 
-    agree(ann, cube, museum.acid)
+    cube.allow("Acid")
     museum.curator.send(ask)
-    expect told(ann, cube)[0] == "asked permission for Streak"
-    museum.start(cube, museum.acid)
+    expect cube.told()[0] == "asked permission for Streak"
+    cube.start("Acid")
   })
 }
 
 test "both pages say when no mark is sure to help" with test_tabs {
   play(() => {
     (museum, ann) = (sample_museum(), joined("ann"))
-    cube = registered(ann, "Cube")
-    museum.observe(cube, [("Luster", "Pearly"), ("Heft", "Medium")])
-    agree(ann, cube, museum.id_of("Cleavage"))
-    museum.start(cube, museum.id_of("Cleavage"))
-    museum.observe(cube, [("Cleavage", "Rhombs")])
+    cube = museum.visit(ann, "Cube")
+    cube.observe([("Luster", "Pearly"), ("Heft", "Medium")])
+    cube.allow_and_attempt("Cleavage", "Rhombs")
     for viewer in [ann, museum.curator] {
-      expect viewer.open_tab("/specimens/{cube}").texts(css(".advice, .figure strong"))
+      expect cube.page(viewer).texts(css(".advice, .figure strong"))
         == ["No mark is sure to help.", "2 of 2"]
-      expect viewer.open_tab("/specimens/{cube}").count(css(".suggestion .status")) == 0
+      expect cube.page(viewer).count(css(".suggestion .status")) == 0
     }
   })
+}
+
+// The suggested tests, and the figures without them and with them.
+fn suggested(visit: Visit) -> (Text, Int?, Int?) {
+  Suggestion { tests, figures } = visit.owner.send(Server.suggestions.of(visit.id))
+  (tests.map(test => test.terms.name).join(", "), figures.free, figures.planned)
 }
 
 type Loss = attempt | retirement | refusal | request
@@ -135,20 +131,20 @@ test "a harmless test isn't free once it's tried, retired, refused or waiting fo
   loss = each(Loss.all)
   play(() => {
     (museum, ann) = (small_museum(), joined("ann"))
-    cube = registered(ann, "Cube")
-    expect suggested(ann, cube).1 == 2
+    cube = museum.visit(ann, "Cube")
+    expect suggested(cube).1 == 2
     match loss {
-      :attempt => museum.enter(cube, museum.luster, none)
+      :attempt => cube.enter("Luster", "No clear result")
       :retirement => museum.set_retired("Luster", true)
-      :refusal => _ = ann.send(Server.permissions.refuse(cube, museum.luster))
+      :refusal => cube.refuse("Luster")
       :request => {
         museum.set_mark("Luster", "A scuff")
-        museum.curator.send(Server.permissions.ask(cube, museum.luster))
+        cube.ask("Luster")
         museum.set_mark("Luster", none)
       }
     }
 
-    expect suggested(ann, cube) == ("Streak", some(4), some(2))
+    expect suggested(cube) == ("Streak", some(4), some(2))
   })
 }
 
@@ -160,7 +156,7 @@ test "a table that's too large gets no figure, and the rest of the page works" w
       _ = museum.curator.send(Server.mineral_tests.add(details("{number}", "A dot", ["Yes", "No"])))
     }
 
-    home = ann.open_tab("/specimens/{registered(ann, "Cube")}")
+    home = museum.visit(ann, "Cube").page(ann)
     expect home.texts(css(".advice, .figure strong"))
       == ["There's no figure to suggest a plan by, since our table is too large.", "2 of 5"]
     for label in ["Allow Acid", "Allow this test"] { home.click(label) }
@@ -182,11 +178,11 @@ test "a table that's too large gets no figure, and the rest of the page works" w
 test "the figure follows a correction when no test is left to try" with test_tabs {
   play(() => {
     (museum, ann) = (small_museum(), joined("ann"))
-    cube = registered(ann, "Cube")
+    cube = museum.visit(ann, "Cube")
     for test in ["Magnet", "Streak", "Acid"] { museum.set_retired(test, true) }
-    museum.observe(cube, [("Luster", "Metallic")])
-    home = ann.open_tab("/specimens/{cube}")
-    museum.observe(cube, [("Luster", "Glassy")])
+    cube.enter("Luster", "Metallic")
+    home = cube.page(ann)
+    cube.enter("Luster", "Glassy")
     expect becomes_true(15s, () => home.texts(css(".figure strong")) == ["2 of 2"])
   })
 }

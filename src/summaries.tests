@@ -2,12 +2,10 @@ import calls { Seen }
 import test_tabs { BrowserTab, css }
 import server/scenarios { becomes_true, wait }
 import ./account { joined }
-import ./closing
 import ./history
 import ./main { play }
-import ./museum { Visit, agree, registered, sample_museum, shortlist, small_museum }
+import ./museum { Visit, sample_museum, small_museum }
 import ./people { invited }
-import ./permissions
 import ./records { Description }
 import ./specimens
 
@@ -15,16 +13,16 @@ test "the first screen says how far each specimen has got" with scenarios, test_
   play(() => {
     (museum, ann, bo) = (small_museum(), joined("ann"), joined("bo"))
     curator = museum.curator
-    [a, b, c, d] = ["A", "B", "C", "D"].map(name => registered(ann, name)) else never
-    [e, f, _, _] = ["E", "F", "G", "H"].map(name => registered(bo, name)) else never
-    museum.enter(a, museum.luster, 3)
-    curator.send(Server.closing.report(shortlist(curator, a), "Hematite", ""))
-    _ = ann.send(Server.closing.withdraw(b))
-    museum.enter(c, museum.luster, 1)
-    for id in [d, e] { curator.send(Server.permissions.ask(id, museum.streak)) }
-    agree(ann, d, museum.acid)
-    agree(bo, f, museum.acid)
-    museum.start(f, museum.acid)
+    [a, b, c, d] = ["A", "B", "C", "D"].map(name => museum.visit(ann, name)) else never
+    [e, f, _, _] = ["E", "F", "G", "H"].map(name => museum.visit(bo, name)) else never
+    a.enter("Luster", "Dull")
+    a.report("Hematite")
+    b.withdraw()
+    c.enter("Luster", "Metallic")
+    for visit in [d, e] { visit.ask("Streak") }
+    d.allow("Acid")
+    f.allow("Acid")
+    f.start("Acid")
 
     bench = curator.open_tab("/")
     expect bench.texts(css(".stats dd")) == ["1", "1", "2", "1"]
@@ -58,11 +56,11 @@ test "the first screen is sent none of the long texts that are saved with a spec
     (museum, ann) = (small_museum(), joined("ann"))
     long = "Unshown"
     _ = ann.send(Server.specimens.register(Description { name: "A", found_at: long, notes: long }))
-    [b, c, d] = ["B", "C", "D"].map(name => registered(ann, name)) else never
-    ann.send(Server.history.send_message(b, long))
+    [b, c, d] = ["B", "C", "D"].map(name => museum.visit(ann, name)) else never
+    ann.send(Server.history.send_message(b.id, long))
     museum.set_mark("Acid", long)
-    agree(ann, c, museum.acid)
-    museum.curator.send(Server.closing.report(shortlist(ann, d), none, long))
+    c.allow("Acid")
+    museum.curator.send(d.reporting(none, long))
     for viewer in [museum.curator, ann] {
       received = viewer.open_tab("/").received_text()
       expect received.contains("registered it") and not received.contains(long)
@@ -79,10 +77,10 @@ test "the bench counts and finds a specimen that isn't on its first page"
       _ = bo.send(Server.specimens.register(Description { name: "Find", notes }))
     }
 
-    cube = ann.send(Server.specimens.register(Description { name: "Cube", notes }))
+    cube_id = ann.send(Server.specimens.register(Description { name: "Cube", notes }))
     bench = museum.curator.open_tab("/")
     expect bench.texts(css(".stats dd")) == ["0", "0", "31", "0"] and not bench.is_visible("Cube")
-    bench.type(css("input[type=search]"), ann.send(Server.specimens.one(cube)).label)
+    bench.type(css("input[type=search]"), ann.send(Server.specimens.one(cube_id)).label)
     expect becomes_true(5s, () => bench.texts(css(".row-link")) == ["Cube"])
     bench.click("Cube")
     expect bench.texts(css(".facts .prose")) == [notes]
@@ -96,13 +94,13 @@ test "the lists only say that a planned test is allowed while it can be started"
     tabs = [visit.museum.curator, visit.owner].map(viewer => viewer.open_tab("/"))
     visit.allow_plan(["Streak", "Cleavage"])
     expect_stage(tabs, "Not yet examined")
-    visit.observe([("Luster", "Metallic")])
+    visit.enter("Luster", "Metallic")
     expect_stage(tabs, "Being examined")
-    visit.observe([("Heft", "Very heavy")])
+    visit.enter("Heft", "Very heavy")
     expect_stage(tabs, "Test allowed")
     visit.start("Streak")
     expect_stage(tabs, "Test under way")
-    visit.observe([("Streak", "Yellow")])
+    visit.enter("Streak", "Yellow")
     expect_stage(tabs, "Being examined")
   })
 }
@@ -116,7 +114,7 @@ test "the bench doesn't say that a test is allowed while its owner is locked out
     with scenarios, test_tabs {
   play(() => {
     (museum, (ann, ann_id)) = (small_museum(), invited("ann"))
-    agree(ann, registered(ann, "Cube"), museum.acid)
+    museum.visit(ann, "Cube").allow("Acid")
     bench = museum.curator.open_tab("/")
     for (is_disabled, label) in [(true, "Not yet examined"), (false, "Test allowed")] {
       museum.curator.send(Server.people.set_disabled(ann_id, is_disabled))

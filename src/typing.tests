@@ -3,12 +3,11 @@ import calls { Edit, Seen }
 import test_tabs { css }
 import server/scenarios { wait }
 import ./account { signed_in }
-import ./closing
 import ./main { play }
 import ./merging { previewed }
 import ./mineral_tests { details }
 import ./minerals
-import ./museum { Museum, registered, shortlist, small_museum }
+import ./museum { Visit, small_museum }
 
 with scenarios, test_tabs
 
@@ -23,12 +22,13 @@ table Form    | screen: Str | opener: Str        | field: Str {
 
 type Change = withdraw | report | enter_result | remove_mineral | merge_minerals | retire_test
 
-fn Change.make(self, museum: Museum, id: Str) {
+fn Change.make(self, visit: Visit) {
+  museum = visit.museum
   curator = museum.curator
   match self {
-    :withdraw => _ = curator.send(Server.closing.withdraw(id))
-    :report => curator.send(Server.closing.report(shortlist(curator, id), none, ""))
-    :enter_result => museum.enter(id, museum.luster, 1)
+    :withdraw => visit.withdraw()
+    :report => visit.report(none)
+    :enter_result => visit.enter("Luster", "Metallic")
     :remove_mineral =>
       curator.send(Server.minerals.remove(Seen.of(curator.send(Server.minerals.list())[0])))
     :merge_minerals =>
@@ -41,12 +41,12 @@ test "what's typed in a form stays, whatever is changed elsewhere" {
   (opened, change) = (each(Form.all), each(Change.all))
   play(() => {
     museum = small_museum()
-    id = registered(museum.curator, "Cube")
-    address: Text = if opened.screen == "specimen" { "/specimens/{id}" } else { opened.screen }
+    cube = museum.visit(museum.curator, "Cube")
+    address: Text = if opened.screen == "specimen" { "/specimens/{cube.id}" } else { opened.screen }
     tab = museum.curator.open_tab(address)
     tab.click(opened.opener)
     tab.type(opened.field, "Hard to write twice")
-    change.make(museum, id)
+    change.make(cube)
     wait(15s)
     expect tab.value(opened.field) == "Hard to write twice"
   })
