@@ -8,18 +8,14 @@ import ./closing
 import ./history
 import ./main { play }
 import ./merging
-import ./mineral_tests
 import ./minerals { ListedMineral, MineralDetails }
-import ./museum {
-  Museum, agree, prospect, registered, shortlist, shown_report, small_museum, submit_again,
-}
+import ./museum { Museum, Visit, small_museum }
 import ./people { invited }
 import ./permissions
 import ./photos { tiny_photo }
 import ./records { Description }
 import ./roles { Role }
 import ./specimens
-import ./trials
 import ./plans
 
 // This fails if a user can see or change what's another's, or use what's only for staff. It finds
@@ -55,18 +51,18 @@ test "nobody else can tell what an owner has allowed, or what their specimen gav
   set_time_limit(10m)
   two_worlds.run(play, worlds => {
     (museum, ann, bo) = (small_museum(), joined("ann"), joined("bo"))
-    (cube, _) = (registered(ann, "Cube"), registered(bo, "Pebble"))
-    yes = Server.permissions.allow(Seen.of(prospect(ann, cube, museum.acid).offer))
+    (cube, _) = (museum.visit(ann, "Cube"), museum.visit(bo, "Pebble"))
+    yes = Server.permissions.allow(Seen.of(cube.prospect("Acid").offer))
     _ = worlds.secretly(owner: ann, outsiders: [copy bo], () => {
       reply = ann.post_call(yes)
-      museum.start(cube, museum.acid)
-      museum.enter(cube, museum.acid, 1)
+      cube.attempt("Acid", "Fizz")
       reply
     })
 
     expect bo.send(yes) fails e and e.kind is :not_found
-    expect bo.send(Server.permissions.ask(cube, museum.acid)) fails e and e.kind is :forbidden
-    expect bo.send(Server.photos.set(cube, tiny_photo())) fails e and e.kind is :not_found
+    expect bo.send(Server.permissions.ask(cube.id, museum.id_of("Acid"))) fails e
+      and e.kind is :forbidden
+    expect bo.send(Server.photos.set(cube.id, tiny_photo())) fails e and e.kind is :not_found
   })
 }
 
@@ -77,36 +73,35 @@ test "nobody else can tell that a specimen exists, or what's been done with it" 
   secret = each(Secret.all)
   two_worlds.run(play, worlds => {
     (museum, ann, bo) = (small_museum(), joined("ann"), joined("bo"))
-    (cube, pebble) = (registered(ann, "Cube"), registered(bo, "Pebble"))
+    (cube, pebble) = (museum.visit(ann, "Cube"), museum.visit(bo, "Pebble"))
 
     // A server's first upload takes a few milliseconds longer, whatever is in it, and that would
     // shift every later time in one world. So both begin with a different picture from Ann's.
     var earlier = tiny_photo()
     earlier.bytes.push(0)
-    bo.send(Server.photos.set(pebble, earlier))
+    bo.send(Server.photos.set(pebble.id, earlier))
 
     _ = worlds.secretly(owner: ann, outsiders: [copy bo, anonymous()], () => match secret {
       :specimen => ann.post_call(Server.specimens.register(Description { name: "Nugget" }))
-      :refusal => ann.post_call(Server.permissions.refuse(cube, museum.acid))
-      :plan => ann.post_call(Server.plans.allow(Seen.of(museum.proposal(ann, cube, ["Acid"]))))
+      :refusal => ann.post_call(Server.permissions.refuse(cube.id, museum.id_of("Acid")))
+      :plan => ann.post_call(Server.plans.allow(Seen.of(cube.proposal(["Acid"]))))
       :message => {
-        museum.curator.send(Server.history.send_message(cube, "It may be gold."))
-        ann.post_call(Server.history.send_message(cube, "Keep that quiet."))
+        museum.curator.send(Server.history.send_message(cube.id, "It may be gold."))
+        ann.post_call(Server.history.send_message(cube.id, "Keep that quiet."))
       }
-      :photo => ann.post_call(Server.photos.set(cube, tiny_photo()))
-      :withdrawal => ann.post_call(Server.closing.withdraw(cube))
-      :report => museum.curator.post_call(
-        Server.closing.report(shortlist(ann, cube), "Pyrite", "Fool's gold.")
-      )
+      :photo => ann.post_call(Server.photos.set(cube.id, tiny_photo()))
+      :withdrawal => ann.post_call(Server.closing.withdraw(cube.id))
+      :report => museum.curator.post_call(cube.reporting("Pyrite", "Fool's gold."))
     })
 
     // Bo does the same things, which would show a shared counter, name, answer or file.
-    _ = registered(bo, "Nugget")
-    bo.send(Server.photos.set(pebble, tiny_photo()))
-    agree(bo, pebble, museum.acid)
-    expect bo.send(Server.photos.set(cube, tiny_photo())) fails e and e.kind is :not_found
-    expect bo.send(Server.permissions.ask(cube, museum.acid)) fails e and e.kind is :forbidden
-    worlds.also_get(["/photos/{cube}", "/photos/{pebble}"])
+    _ = museum.visit(bo, "Nugget")
+    bo.send(Server.photos.set(pebble.id, tiny_photo()))
+    pebble.allow("Acid")
+    expect bo.send(Server.photos.set(cube.id, tiny_photo())) fails e and e.kind is :not_found
+    expect bo.send(Server.permissions.ask(cube.id, museum.id_of("Acid"))) fails e
+      and e.kind is :forbidden
+    worlds.also_get(["/photos/{cube.id}", "/photos/{pebble.id}"])
   })
 }
 
@@ -129,8 +124,9 @@ fn set_up_users(name: Str) -> Customer {
   expect signed_out.post("/_calls/sign_out", "").status() == 204
   ((clerk, _), (leaver, leaver_id)) =
     (invited("clerk-{name}", :curator), invited("left-{name}", :curator))
-  bring_in_specimen(user, admin, name)
-  bring_in_planned_specimen(user, admin, name)
+  museum = Museum { curator: admin }
+  start_on_specimen(museum.visit(user, "{name}'s cube"))
+  plan_for_specimen(museum.visit(user, "{name}'s slab"))
   Customer {
     people: [user],
     staff: [copy admin, copy clerk],  // They may see every user's data.
@@ -153,55 +149,51 @@ fn set_up_users(name: Str) -> Customer {
 
 // The specimen gets one test that's under way and one that's untried, so that each route has
 // something to work on.
-fn bring_in_specimen(owner: TestClient, curator: TestClient, name: Str) {
-  acid = copy curator.send(Server.mineral_tests.list())[3].id
-  id = registered(owner, "{name}'s cube")
+fn start_on_specimen(visit: Visit) {
+  Visit { owner, id, .. } = visit
   owner.send(Server.photos.set(id, tiny_photo()))
-  owner.send(Server.photos.remove(id, owner.send(Server.specimens.one(id)).photo_id else never))
+  owner.send(Server.photos.remove(id, visit.overview().photo_id else never))
   owner.send(Server.photos.set(id, tiny_photo()))
-  agree(owner, id, acid)
-  curator.send(Server.trials.start(Seen.of(prospect(curator, id, acid).slot)))
+  visit.allow("Acid")
+  visit.start("Acid")
 }
 
-fn bring_in_planned_specimen(owner: TestClient, curator: TestClient, name: Str) {
-  test_ids = curator.send(Server.mineral_tests.list())[2..4].map(test => copy test.id)
-  id = registered(owner, "{name}'s slab")
-  curator.send(Server.permissions.ask_together(id, test_ids))
-  owner.send(Server.plans.allow(Seen.of(owner.send(Server.plans.propose(id, test_ids)))))
+fn plan_for_specimen(visit: Visit) {
+  visit.ask_together(["Streak", "Acid"])
+  visit.allow_plan(["Streak", "Acid"])
 }
 
 // The search seldom makes up a working `Seen` or `Edit`, so this sends each route one to replay.
 fn set_up_for_search(name: Str) -> Customer {
   customer = set_up_users(name)
-  (owner, curator) = (customer.people[0], signed_in("admin"))
-  ids = curator.send(Server.mineral_tests.list()).map(it => it.id)
-  museum = Museum { curator, luster: ids[0], magnet: ids[1], streak: ids[2], acid: ids[3] }
-  examine_to_the_end(museum, owner, registered(owner, "{name}'s shard"))
+  museum = Museum { curator: signed_in("admin") }
+  examine_to_the_end(museum.visit(customer.people[0], "{name}'s shard"))
   edit_table(museum, name)
   edit_people(museum.curator, name)
   customer
 }
 
-fn examine_to_the_end(museum: Museum, owner: TestClient, id: Str) {
-  described = owner.send(Server.specimens.one(id)).description
+fn examine_to_the_end(visit: Visit) {
+  Visit { owner, id, .. } = visit
+  described = visit.overview().description
   _ = owner.send(Server.specimens.describe(id, Edit.of(described, Description { name: "Chip" })))
   owner.send(Server.history.send_message(id, "Please be gentle."))
   owner.send(Server.photos.set(id, tiny_photo()))
-  owner.send(Server.photos.remove(id, owner.send(Server.specimens.one(id)).photo_id else never))
-  museum.enter(id, museum.magnet, 1)
-  museum.curator.send(Server.trials.strike_out(museum.slot(id, museum.magnet)))
-  museum.enter(id, museum.luster, none)
-  museum.curator.send(Server.permissions.ask(id, museum.streak))
-  museum.curator.send(Server.permissions.ask_together(id, [museum.streak, museum.acid]))
-  _ = owner.send(Server.permissions.refuse(id, museum.streak))
-  agree(owner, id, museum.acid)
-  museum.allow_plan(owner, id, ["Streak", "Acid"])
-  _ = owner.send(Server.plans.take_back(id, [museum.streak, museum.acid]))
-  museum.allow_plan(owner, id, ["Acid"])
-  museum.curator.send(Server.closing.report(shortlist(owner, id), "Quartz", ""))
-  museum.curator.send(Server.closing.reopen(shown_report(owner, id)))
-  _ = owner.send(Server.closing.withdraw(id))
-  submit_again(owner, id)
+  owner.send(Server.photos.remove(id, visit.overview().photo_id else never))
+  visit.enter("Magnet", "Pulls")
+  visit.strike_out("Magnet")
+  visit.enter("Luster", "No clear result")
+  visit.ask("Streak")
+  visit.ask_together(["Streak", "Acid"])
+  visit.refuse("Streak")
+  visit.allow("Acid")
+  visit.allow_plan(["Streak", "Acid"])
+  _ = visit.take_plan_back(["Streak", "Acid"])
+  visit.allow_plan(["Acid"])
+  visit.report("Quartz")
+  visit.reopen()
+  visit.withdraw()
+  visit.submit_again()
 }
 
 // This puts everything back as it was, so that its requests still fit when they're replayed.

@@ -1,4 +1,7 @@
-// The small museum that most scenes start from. A dash is a blank.
+// The helpers that scenes share. A `Museum` edits the table, and a `Visit` follows one specimen.
+// Minerals, tests and results all go by their names.
+//
+// Most scenes start from this small museum. A dash is a blank.
 //
 //                Luster           Magnet    Streak (marks)   Acid (marks)
 //     Calcite    Glassy           No pull   White            Fizz
@@ -25,8 +28,10 @@ import ./sample_table
 import ./specimens { Overview }
 import ./trials { Slot }
 
-// The admin, who is a curator too, and the ids of the tests.
-pub data Museum { curator: TestClient, luster: Text, magnet: Text, streak: Text, acid: Text }
+// ## The table
+
+// The curator is the admin.
+pub data Museum { curator: TestClient }
 
 pub fn small_museum() -> Museum {
   curator = signed_in("admin")
@@ -42,36 +47,19 @@ pub fn small_museum() -> Museum {
   add_mineral(curator, "Hematite", ids, [[1, 3], [], [2], [2]])
   add_mineral(curator, "Magnetite", ids, [[1], [1], [3], [2]])
   add_mineral(curator, "Pyrite", ids, [[1], [2], [3], [2]])
-  Museum { curator, luster: ids[0], magnet: ids[1], streak: ids[2], acid: ids[3] }
+  Museum { curator }
 }
 
 // The app's sample table, which has 24 minerals.
 pub fn sample_museum() -> Museum {
   curator = signed_in("admin")
   curator.send(Server.sample_table.load())
-  ids = curator.send(Server.mineral_tests.list()).map(test => test.id)
-  Museum { curator, luster: ids[0], magnet: ids[2], streak: ids[5], acid: ids[6] }
+  Museum { curator }
 }
 
 fn add_mineral(curator: TestClient, name: Str, test_ids: [Text], row: [List<Int>]) {
   cells = List.filled_by(row.size, i => Cell { test_id: test_ids[i], outcome_ids: row[i] })
   _ = curator.send(Server.minerals.add(MineralDetails { name, caption: "", cells }))
-}
-
-// Returns the new specimen's id.
-pub fn registered(owner: TestClient, name: Str) -> Text {
-  owner.send(Server.specimens.register(Description { name }))
-}
-
-// One test on one specimen, as the curator's screen would show it now.
-pub fn Museum.slot(self, specimen_id: Str, test_id: Str) -> Seen<Slot> {
-  tried = @curator.send(Server.examination.of(specimen_id)).steps.map(it => it.slot)
-  untried = @curator.send(Server.prospects.list(specimen_id)).map(it => it.slot)
-  Seen.of((tried + untried).first_where(it => it.test_id == test_id) else panic("it isn't shown"))
-}
-
-pub fn Museum.enter(self, specimen_id: Str, test_id: Str, outcome_id: Int?) {
-  @curator.send(Server.trials.enter_result(@slot(specimen_id, test_id), outcome_id))
 }
 
 pub fn Museum.named(self, name: Str) -> Test {
@@ -118,76 +106,13 @@ pub fn Museum.retire_and_bring_back(self, test: Str) {
   for is_retired in [true, false] { @set_retired(test, is_retired) }
 }
 
-// Enters results, each by its test's name and its own.
-pub fn Museum.observe(self, specimen_id: Str, observed: [(Str, Str)]) {
-  for (name, label) in observed {
-    test = @named(name)
-    outcome = test.outcomes.first_where(it => it.label == label) else panic("it isn't listed")
-    @enter(specimen_id, test.id, outcome.id)
-  }
-}
-
-pub fn Museum.strike_out(self, specimen_id: Str, test_id: Str) {
-  @curator.send(Server.trials.strike_out(@slot(specimen_id, test_id)))
-}
-
-// A specimen's results, and how many candidates they leave.
-pub fn results(viewer: TestClient, specimen_id: Str) -> (Text, Int) {
-  exam = viewer.send(Server.examination.of(specimen_id))
-  (exam.steps.map(it => "{it.slot.terms.name}: {it.result}").join(", "), exam.candidates.size)
-}
-
-// What a specimen's history says, with the newest first.
-pub fn told(viewer: TestClient, specimen_id: Str) -> List<Text> {
-  viewer.send(Server.history.list(specimen_id)).map(line => line.summary)
-}
-
-// The names of a specimen's candidates.
-pub fn possible(viewer: TestClient, specimen_id: Str) -> Text {
-  viewer.send(Server.examination.of(specimen_id)).candidates.map(it => it.name).join(", ")
-}
-
-pub fn Museum.start(self, specimen_id: Str, test_id: Str) {
-  @curator.send(Server.trials.start(@slot(specimen_id, test_id)))
-}
-
-pub fn prospect(viewer: TestClient, specimen_id: Str, test_id: Str) -> Prospect {
-  untried = viewer.send(Server.prospects.list(specimen_id))
-  untried.first_where(it => it.slot.test_id == test_id) else panic("it isn't offered")
-}
-
-pub fn agree(owner: TestClient, specimen_id: Str, test_id: Str) {
-  owner.send(Server.permissions.allow(Seen.of(prospect(owner, specimen_id, test_id).offer)))
-}
-
-// A plan of the tests that have these names, as its owner would see it now.
-pub fn Museum.proposal(self, owner: TestClient, specimen_id: Str, names: [Str]) -> Proposal {
-  owner.send(Server.plans.propose(specimen_id, names.map(name => @id_of(name))))
-}
-
-pub fn Museum.allow_plan(self, owner: TestClient, specimen_id: Str, names: [Str]) {
-  owner.send(Server.plans.allow(Seen.of(@proposal(owner, specimen_id, names))))
-}
-
-// A specimen's candidates, as the form for its report would show them now.
-pub fn shortlist(viewer: TestClient, specimen_id: Str) -> Seen<Shortlist> {
-  Seen.of(viewer.send(Server.examination.of(specimen_id)).shortlist)
-}
-
-pub fn shown_report(viewer: TestClient, specimen_id: Str) -> Seen<ShownReport> {
-  report_id = viewer.send(Server.specimens.one(specimen_id)).report?.id
-  Seen.of(ShownReport { specimen_id, report_id })
-}
-
-// Undoes the withdrawal that the owner's screen would show now.
-pub fn submit_again(owner: TestClient, specimen_id: Str) {
-  times_withdrawn = owner.send(Server.specimens.one(specimen_id)).times_withdrawn
-  owner.send(Server.closing.resubmit(specimen_id, times_withdrawn))
-}
-
 // ## One specimen
-// Tests and results go by their names. The owner or the curator acts, as the step calls for, on
-// what their screen would show now.
+// The owner or the curator acts, as the step calls for, on what their screen would show now.
+
+// Returns the new specimen's id, for a scene that needs no table.
+pub fn registered(owner: TestClient, name: Str) -> Text {
+  owner.send(Server.specimens.register(Description { name }))
+}
 
 pub data Visit { museum: Museum, owner: TestClient, id: Text }
 
@@ -284,6 +209,11 @@ pub fn Visit.ask(self, test: Str) {
   @museum.curator.send(Server.permissions.ask(@id, @museum.id_of(test)))
 }
 
+pub fn Visit.ask_together(self, tests: [Str]) {
+  test_ids = tests.map(test => @museum.id_of(test))
+  @museum.curator.send(Server.permissions.ask_together(@id, test_ids))
+}
+
 pub fn Visit.start(self, test: Str) { @museum.curator.send(Server.trials.start(@slot(test))) }
 
 // Why Start is refused.
@@ -329,8 +259,7 @@ pub fn Visit.reopen(self) {
   @museum.curator.send(Server.closing.reopen(Seen.of(shown)))
 }
 
-// Lets this much time pass while the server is down. That outlasts a session, so both sign in
-// again.
+// Lets this much time pass while the server is down. Ann and the curator then sign in again.
 pub fn Visit.come_back_after(edit self, time: Duration) {
   scenarios.kill()
   scenarios.wait(time)

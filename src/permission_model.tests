@@ -1,21 +1,17 @@
 // Plays drawn moves on one test and one specimen, against the server and against a model that's
 // written from NOTES.md. The server has to accept exactly the moves that the model does, so this
 // also fails if it refuses too much.
-import calls { Edit, Seen }
+import calls { Seen }
 import random
 import test_tabs
-import server/scenarios { TestClient, kill, start, wait }
-import ./account { joined, signed_in }
-import ./closing
+import server/scenarios
 import ./examination
 import ./main { play }
-import ./mineral_tests { Damage, TestDetails, details_of }
-import ./museum { prospect, registered, shortlist, shown_report, small_museum, submit_again, told }
+import ./museum { Visit, small_museum }
 import ./permissions
 import ./prospects { Prospect }
 import ./records { Progress }
 import ./trials { Slot }
-import ./reference { Test }
 
 type Move =
   | ask
@@ -121,79 +117,72 @@ fn Model.enter(edit self, progress: Progress) {
   @attempts.push(Attempt { ..latest, progress })
 }
 
+// The moves are all about Acid.
 data Bench {
-  curator: TestClient,
-  owner: TestClient,
-  id: Text,
-  test_id: Text,
+  visit: Visit,
   // The test as the owner last saw it, which is all that they have once it isn't offered.
   offer: Prospect,
   // The test as they saw it before their latest no. A yes to that is older than the no.
   offer_before_no: Prospect? = none,
 }
 
+fn Bench.new() -> Bench {
+  visit = Visit(small_museum())
+  Bench { offer: visit.prospect("Acid"), visit }
+}
+
+// Unlike `Visit.slot`, this has one even if no screen shows the test, so any move can be tried.
 fn Bench.slot(self) -> Seen<Slot> {
-  tried = @curator.send(Server.examination.of(@id)).steps.first()
+  tried = @visit.museum.curator.send(Server.examination.of(@visit.id)).steps.first()
   if tried is some(step) { return Seen.of(step.slot) }
   Seen.of(Slot {
     ..@offer.slot,
-    terms: @test().terms,
+    terms: @visit.museum.named("Acid").terms,
     trial_id: none,
     revision: none,
     progress: none,
   })
 }
 
-fn Bench.test(self) -> Test {
-  listed = @curator.send(Server.mineral_tests.list())
-  listed.first_where(it => it.id == @test_id) else panic("a test is never deleted")
+fn Bench.enter(self, result: Str) {
+  museum = @visit.museum
+  museum.curator.send(Server.trials.enter_result(@slot(), museum.outcome_id("Acid", result)))
 }
 
 fn Bench.make(edit self, move: Move) {
+  Visit { museum, owner, .. } = copy @visit
   match move {
-    :ask => @curator.send(Server.permissions.ask(@id, @test_id))
-    :allow => @owner.send(Server.permissions.allow(Seen.of(@offer.offer)))
+    :ask => @visit.ask("Acid")
+    :allow => owner.send(Server.permissions.allow(Seen.of(@offer.offer)))
     :refuse => {
-      _ = @owner.send(Server.permissions.refuse(@id, @test_id))
+      @visit.refuse("Acid")
       @offer_before_no = copy @offer
     }
-    :start => @curator.send(Server.trials.start(@slot()))
-    :enter_first => @curator.send(Server.trials.enter_result(@slot(), 1))
-    :enter_second => @curator.send(Server.trials.enter_result(@slot(), 2))
-    :enter_unclear => @curator.send(Server.trials.enter_result(@slot(), none))
-    :strike_out => @curator.send(Server.trials.strike_out(@slot()))
-    :reword => @edit_test(it => it.method = "{it.method}.")
+    :start => museum.curator.send(Server.trials.start(@slot()))
+    :enter_first => @enter("Fizz")
+    :enter_second => @enter("No fizz")
+    :enter_unclear => @enter("No clear result")
+    :strike_out => museum.curator.send(Server.trials.strike_out(@slot()))
+    :reword => museum.edit_test("Acid", it => it.method = "{it.method}.")
     :switch_mark =>
-      @edit_test(it => it.damage = if it.damage is none { Damage { mark: "A spot" } } else { none })
-    :retire | :bring_back =>
-      @curator.send(Server.mineral_tests.set_retired(@test_id, move == :retire))
-    :withdraw => _ = @owner.send(Server.closing.withdraw(@id))
-    :resubmit => submit_again(@owner, @id)
-    :report => @curator.send(Server.closing.report(shortlist(@curator, @id), none, ""))
-    :reopen => @curator.send(Server.closing.reopen(shown_report(@curator, @id)))
-    :wait_15_days => {
-      kill()
-      wait(24h * 15)
-      start([])
-      (@curator, @owner) = (signed_in("admin"), signed_in("ann"))
-    }
+      museum.set_mark("Acid", if museum.named("Acid").leaves_mark() { none } else { "A spot" })
+    :retire | :bring_back => museum.set_retired("Acid", move == :retire)
+    :withdraw => @visit.withdraw()
+    :resubmit => @visit.submit_again()
+    :report => @visit.report(none)
+    :reopen => @visit.reopen()
+    :wait_15_days => @visit.come_back_after(24h * 15)
   }
-}
-
-fn Bench.edit_test(self, change: fn(edit TestDetails)) {
-  saved = details_of(@test())
-  var edited = copy saved
-  change(edit edited)
-  _ = @curator.send(Server.mineral_tests.update(@test_id, Edit.of(saved, edited)))
 }
 
 fn Bench.compare(edit self, model: Model) {
+  Visit { owner, id, .. } = copy @visit
   if @offer_before_no is some(older) {
-    expect @owner.send(Server.permissions.allow(Seen.of(older.offer))) fails e
+    expect owner.send(Server.permissions.allow(Seen.of(older.offer))) fails e
       and (e.code == "changed_elsewhere" or e.kind is :invalid)
   }
 
-  offer = @owner.send(Server.prospects.list(@id)).first_where(it => it.slot.test_id == @test_id)
+  offer = owner.send(Server.prospects.list(id)).first_where(it => it.slot.terms.name == "Acid")
   expect (offer is not none) == model.is_offered()
   if offer is some(shown) {
     expect (shown.standing is :allowed(_)) == model.may_start()
@@ -203,8 +192,8 @@ fn Bench.compare(edit self, model: Model) {
     @offer = shown
   }
 
-  expect @owner.send(Server.examination.of(@id)).steps.first()?.slot.progress == model.progress()
-  lines = told(@owner, @id)
+  expect owner.send(Server.examination.of(id)).steps.first()?.slot.progress == model.progress()
+  lines = @visit.told()
   expect lines.size == model.history_size
   expect lines.count(line => line.starts_with("changed")) == model.corrections
 }
@@ -217,12 +206,6 @@ table weight(move: Move) -> Int {
   :switch_mark                            => 4
   :refuse or :wait_15_days                => 2
   else                                    => 1
-}
-
-fn Bench.new() -> Bench {
-  (museum, owner) = (small_museum(), joined("ann"))
-  (id, test_id) = (registered(owner, "Cube"), copy museum.acid)
-  Bench { curator: museum.curator, owner, id, test_id, offer: prospect(owner, id, test_id) }
 }
 
 fn drawn_moves(seed: u32, count: Size) -> List<Move> {
@@ -262,7 +245,7 @@ test "once an owner has had a say in a test, their page lets them refuse it for 
       bench.compare(model)
       if move is :ask | :allow | :refuse { has_had_say = true }
 
-      home = bench.owner.open_tab("/specimens/{bench.id}")
+      home = bench.visit.page(bench.visit.owner)
       may_refuse = model.is_offered() and model.answer != :no and (model.leaves_mark or has_had_say)
       expect may_refuse == (home.is_visible("Refuse Acid") or home.is_visible("Take back Acid"))
       home.close()

@@ -20,8 +20,7 @@ test "an owner sees each plan's figure, beside that of the free tests alone" {
 test "a plan takes the place of its own tests' answers and requests, and no others" {
   play(() => {
     visit = Visit(sample_museum())
-    asked = ["Scratch", "Acid", "Streak"].map(name => visit.museum.id_of(name))
-    visit.museum.curator.send(Server.permissions.ask_together(visit.id, asked))
+    visit.ask_together(["Scratch", "Acid", "Streak"])
     for name in ["Scratch", "Cleavage"] { visit.refuse(name) }
     visit.allow_plan(["Streak", "Cleavage"])
     expect ["Streak", "Cleavage"].all(name => visit.standing(name) is :planned(_))

@@ -76,10 +76,7 @@ test "a curator asks for the suggested tests together, with one mail" with test_
     expect not bench.is_visible("Ask for these tests")
 
     // A colleague's screen may be behind.
-    museum.curator.send(Server.permissions.ask_together(cube.id, [
-      museum.id_of("Scratch"),
-      museum.id_of("Acid"),
-    ]))
+    cube.ask_together(["Scratch", "Acid"])
     wait(20s)
     expect since.outgoing_calls("MAIL ann@example.com").size == 1
     expect home.texts(css(".asked h3")) == ["Scratch", "Acid"]
