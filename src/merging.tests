@@ -1,66 +1,19 @@
-// The numbered cases are those that the museum gave when it asked for merging.
 import calls { Edit }
 import tasks
 import test_tabs { BrowserTab, css }
 import server/scenarios { becomes_true, checkpoint, kill, start, wait }
 import ./account { joined }
 import ./main { play }
-import ./mineral_tests
 import ./minerals { MineralDetails }
 import ./museum { Museum, Visit, sample_museum }
 import ./summaries
 
 with scenarios
 
-fn Museum.table(self) -> List<ListedMineral> { @curator.send(Server.minerals.list()) }
-
-fn Museum.mineral(self, name: Str) -> ListedMineral {
-  @table().first_where(it => it.details.name == name) else panic("there's no such mineral")
-}
-
-// The merge as the curator would see it now.
-pub fn previewed(museum: Museum, goes: Str, stays: Str) -> Seen<Merge> {
-  ids = [goes, stays].map(name => museum.mineral(name).id)
-  Seen.of(museum.curator.send(Server.merging.preview(ids[0], ids[1])))
-}
-
-fn Museum.merge(self, goes: Str, stays: Str, name: Name? = none) {
-  @curator.send(Server.merging.merge(previewed(self, goes, stays), name))
-}
-
-// A mineral's details with one of its cells replaced.
-fn Museum.with_cell(self, details: MineralDetails, test: Str, labels: [Str]) -> MineralDetails {
-  column = @named(test)
-  var edited = details
-  for edit cell in edited.cells {
-    if cell.test_id == column.id {
-      cell.outcome_ids = column.outcomes.filter(it => labels.has(it.label)).map(it => it.id)
-    }
-  }
-
-  edited
-}
-
-fn Museum.set_cell(self, name: Str, test: Str, labels: [Str]) {
-  ListedMineral { id, details } = @mineral(name)
-  _ = @curator.send(Server.minerals.update(id, Edit.of(details, @with_cell(details, test, labels))))
-}
-
-// A mineral's caption, color and cells. A result that was saved twice would be listed twice.
-fn Museum.row(self, name: Str) -> Text {
-  (details, tests) = (@mineral(name).details, @curator.send(Server.mineral_tests.list()))
-  cells = List.filled_by(tests.size, i => {
-    labels = details.cells[i].outcome_ids.sorted().map(id => tests[i].label_of(id))
-    if labels.is_empty() { "-" } else { labels.join("/") }
-  })
-
-  "{details.caption}, {details.color.name}: {cells.join(", ")}"
-}
-
 const fools_gold =
   "FeS₂, yellow: Metallic, Heavy, No pull, Stays dark, Soft/Medium/Hard, Black, No fizz, None"
 
-test "1: a merge changes the candidates and no other mineral, tells nobody, and lasts" {
+test "a merge changes the candidates and no other mineral, tells nobody, and lasts" {
   play(() => {
     visit = Visit(sample_museum())
     museum = visit.museum
@@ -82,7 +35,7 @@ test "1: a merge changes the candidates and no other mineral, tells nobody, and 
   })
 }
 
-test "2: the merged mineral keeps its name, and can fit a specimen that neither did" {
+test "the merged mineral keeps its name, and can fit a specimen that neither did" {
   play(() => {
     visit = Visit(sample_museum())
     museum = visit.museum
@@ -103,7 +56,7 @@ test "2: the merged mineral keeps its name, and can fit a specimen that neither 
   })
 }
 
-test "3: a report stays as it was written" {
+test "a report stays as it was written" {
   play(() => {
     visit = Visit(sample_museum())
     museum = visit.museum
@@ -120,7 +73,7 @@ test "3: a report stays as it was written" {
   })
 }
 
-test "4: a planned test that only told the two apart is no longer needed" with test_tabs {
+test "a planned test that only told the two apart is no longer needed" with test_tabs {
   play(() => {
     visit = Visit(sample_museum())
     visit.observe([("Luster", "Metallic"), ("Heft", "Heavy"), ("Magnet", "No pull")])
@@ -142,7 +95,7 @@ test "4: a planned test that only told the two apart is no longer needed" with t
   })
 }
 
-test "5: a retired test is merged too, and the name of the mineral that goes may be used" {
+test "a retired test is merged too, and the name of the mineral that goes may be used" {
   play(() => {
     museum = sample_museum()
     museum.set_retired("Scratch", true)
@@ -153,10 +106,10 @@ test "5: a retired test is merged too, and the name of the mineral that goes may
   })
 }
 
-test "6: a merge into itself, under another mineral's name or by a member is refused" {
+test "a merge into itself, under another mineral's name or by a member is refused" {
   play(() => {
     (museum, ann) = (sample_museum(), joined("ann"))
-    (table, seen) = (museum.table(), previewed(museum, "Chalcopyrite", "Pyrite"))
+    (table, seen) = (museum.table(), museum.preview("Chalcopyrite", "Pyrite"))
     pyrite = seen.value.stays
     itself = Seen.of(Merge { goes: pyrite, stays: pyrite, merged: pyrite })
     expect museum.curator.send(Server.merging.merge(itself, none)) fails e
@@ -168,13 +121,13 @@ test "6: a merge into itself, under another mineral's name or by a member is ref
   })
 }
 
-test "7: a merge is refused if either mineral has been edited or removed since it was seen" {
+test "a merge is refused if either mineral has been edited or removed since it was seen" {
   (changed, is_removed) = (each("Chalcopyrite", "Pyrite"), each(false, true))
   play(() => {
     museum = sample_museum()
-    late = Server.merging.merge(previewed(museum, "Chalcopyrite", "Pyrite"), "Fool's gold")
+    late = Server.merging.merge(museum.preview("Chalcopyrite", "Pyrite"), "Fool's gold")
     if is_removed {
-      museum.curator.send(Server.minerals.remove(Seen.of(museum.mineral(changed))))
+      museum.remove(changed)
     } else {
       museum.set_cell(changed, "Luster", ["Metallic", "Dull"])
     }
@@ -205,7 +158,7 @@ test "of several merges at once that share a mineral, just one happens" {
     museum = sample_museum()
     pairs = [("Chalcopyrite", "Pyrite"), ("Pyrite", "Chalcopyrite"), ("Gold", "Pyrite")]
     merges =
-      pairs.map(((goes, stays)) => { Server.merging.merge(previewed(museum, goes, stays), none) })
+      pairs.map(((goes, stays)) => { Server.merging.merge(museum.preview(goes, stays), none) })
 
     before = museum.table().map(it => it.details.name)
     simulate(only: [], () => {
@@ -219,8 +172,8 @@ test "of several merges at once that share a mineral, just one happens" {
 
 // ## Through the page
 
-fn Museum.open_merge(self, goes: Str, stays: Str) -> BrowserTab {
-  tab = @curator.open_tab("/minerals")
+fn open_merge(museum: Museum, goes: Str, stays: Str) -> BrowserTab {
+  tab = museum.curator.open_tab("/minerals")
   for label in ["Edit {goes}", "Merge into…"] { tab.click(label) }
   pick(tab, stays)
   tab
@@ -242,7 +195,7 @@ test "a curator sees both rows and the merged one, and nothing is saved until sh
     visit = Visit(sample_museum())
     visit.observe([("Luster", "Metallic"), ("Heft", "Heavy")])
     (museum, home) = (visit.museum, visit.page(visit.owner))
-    (table, tab) = (museum.table(), museum.open_merge("Chalcopyrite", "Pyrite"))
+    (table, tab) = (museum.table(), open_merge(museum, "Chalcopyrite", "Pyrite"))
     expect compared(tab)[0] == "Chalcopyrite | Pyrite | Pyrite"
     tab.type("New name (optional)", "Fool's gold")
     tab.press("enter")
@@ -272,7 +225,7 @@ test "a curator sees both rows and the merged one, and nothing is saved until sh
 test "a curator can change her pick, and is told which cells a blank will empty" with test_tabs {
   play(() => {
     museum = sample_museum()
-    tab = museum.open_merge("Hematite", "Pyrite")
+    tab = open_merge(museum, "Hematite", "Pyrite")
     tab.type("Mineral that stays", "tite")
     expect tab.texts(css("[role=option]")) == ["Apatite", "Biotite", "Magnetite"]
     expect not tab.is_visible("Merge them")
@@ -309,11 +262,11 @@ test "a name that's taken or too long is refused, and Cancel goes back to the fo
   })
 }
 
-test "7: after a colleague's edit, she's stopped, looks again and confirms" with test_tabs {
+test "after a colleague's edit, she's stopped, looks again and confirms" with test_tabs {
   has_page_heard = each(false, true)
   play(() => {
     museum = sample_museum()
-    tab = museum.open_merge("Chalcopyrite", "Pyrite")
+    tab = open_merge(museum, "Chalcopyrite", "Pyrite")
     tab.type("New name (optional)", "Fool's gold")
     museum.set_cell("Chalcopyrite", "Luster", ["Metallic", "Dull"])
     if has_page_heard { wait(15s) }
@@ -327,13 +280,13 @@ test "7: after a colleague's edit, she's stopped, looks again and confirms" with
   })
 }
 
-test "7: she's told if a colleague has removed either mineral, and the other stays" with test_tabs {
+test "she's told if a colleague has removed either mineral, and the other stays" with test_tabs {
   removed = each("Chalcopyrite", "Pyrite")
   play(() => {
     museum = sample_museum()
-    tab = museum.open_merge("Chalcopyrite", "Pyrite")
+    tab = open_merge(museum, "Chalcopyrite", "Pyrite")
     tab.type("New name (optional)", "Fool's gold")
-    museum.curator.send(Server.minerals.remove(Seen.of(museum.mineral(removed))))
+    museum.remove(removed)
     table = museum.table()
     tab.click("Merge them")
     wait(15s)
@@ -347,7 +300,7 @@ test "7: she's told if a colleague has removed either mineral, and the other sta
 test "a merge whose reply is lost is still seen to have happened" with test_tabs {
   play(() => {
     museum = sample_museum()
-    tab = museum.open_merge("Chalcopyrite", "Pyrite")
+    tab = open_merge(museum, "Chalcopyrite", "Pyrite")
     tab.set_network(:lost_reply(1))
     tab.click("Merge them")
     wait(1m)

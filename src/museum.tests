@@ -17,13 +17,14 @@ import ./closing { ShownReport }
 import ./consent { Standing }
 import ./examination { Shortlist }
 import ./history
+import ./merging { Merge }
 import ./mineral_tests { Damage, TestDetails, details, details_of }
-import ./minerals { Cell, MineralDetails }
+import ./minerals { Cell, ListedMineral, MineralDetails }
 import ./permissions
 import ./plans { Proposal }
 import ./prospects { Prospect }
 import ./records { Description }
-import ./reference { Test }
+import ./reference { Name, Test }
 import ./sample_table
 import ./specimens { Overview }
 import ./trials { Slot }
@@ -104,6 +105,48 @@ pub fn Museum.set_retired(self, test: Str, is_retired: Bool) {
 
 pub fn Museum.retire_and_bring_back(self, test: Str) {
   for is_retired in [true, false] { @set_retired(test, is_retired) }
+}
+
+pub fn Museum.table(self) -> List<ListedMineral> { @curator.send(Server.minerals.list()) }
+
+pub fn Museum.mineral(self, name: Str) -> ListedMineral {
+  @table().first_where(it => it.details.name == name) else panic("there's no such mineral")
+}
+
+// A mineral's caption, color and cells. A result that was saved twice would be listed twice.
+pub fn Museum.row(self, name: Str) -> Text {
+  (details, tests) = (@mineral(name).details, @curator.send(Server.mineral_tests.list()))
+  cells = List.filled_by(tests.size, i => {
+    labels = details.cells[i].outcome_ids.sorted().map(id => tests[i].label_of(id))
+    if labels.is_empty() { "-" } else { labels.join("/") }
+  })
+
+  "{details.caption}, {details.color.name}: {cells.join(", ")}"
+}
+
+pub fn Museum.set_cell(self, mineral: Str, test: Str, results: [Str]) {
+  (saved, column) = (@mineral(mineral), @named(test))
+  var edited = copy saved.details
+  for edit cell in edited.cells {
+    if cell.test_id == column.id {
+      cell.outcome_ids = column.outcomes.filter(it => results.has(it.label)).map(it => it.id)
+    }
+  }
+
+  _ = @curator.send(Server.minerals.update(saved.id, Edit.of(saved.details, edited)))
+}
+
+pub fn Museum.remove(self, mineral: Str) {
+  @curator.send(Server.minerals.remove(Seen.of(@mineral(mineral))))
+}
+
+// The merge as the curator would see it now.
+pub fn Museum.preview(self, goes: Str, stays: Str) -> Seen<Merge> {
+  Seen.of(@curator.send(Server.merging.preview(@mineral(goes).id, @mineral(stays).id)))
+}
+
+pub fn Museum.merge(self, goes: Str, stays: Str, name: Name? = none) {
+  @curator.send(Server.merging.merge(@preview(goes, stays), name))
 }
 
 // ## One specimen

@@ -103,7 +103,7 @@ test "a test that isn't needed keeps its permission, through a restart and for 3
     visit.attempt("Streak", "Yellow")
     visit.come_back_after(719h)
 
-    Visit { museum, owner, .. } = visit
+    museum = visit.museum
     tabs = visit.pages()
     _ = museum.curator.send(Server.minerals.add(MineralDetails {
       name: "A",
@@ -114,7 +114,7 @@ test "a test that isn't needed keeps its permission, through a restart and for 3
     expect visit.possible() == "A, Gold"
     expect_plan(tabs, ["Streak · Done: Yellow", "Cleavage · Waiting for Magnet, UV light"])
 
-    museum.curator.send(Server.minerals.remove(Seen.of(owner.send(Server.minerals.list())[0])))
+    museum.remove("A")
     visit.strike_out("Streak")
     expect_plan(tabs, ["Streak · Needs a new permission", "Cleavage · Next"])
     expect visit.why_not("Streak") == "Don't start. The owner hasn't allowed that test."

@@ -4,9 +4,7 @@ import test_tabs { css }
 import server/scenarios { wait }
 import ./account { signed_in }
 import ./main { play }
-import ./merging { previewed }
 import ./mineral_tests { details }
-import ./minerals
 import ./museum { Visit, small_museum }
 
 with scenarios, test_tabs
@@ -24,15 +22,12 @@ type Change = withdraw | report | enter_result | remove_mineral | merge_minerals
 
 fn Change.make(self, visit: Visit) {
   museum = visit.museum
-  curator = museum.curator
   match self {
     :withdraw => visit.withdraw()
     :report => visit.report(none)
     :enter_result => visit.enter("Luster", "Metallic")
-    :remove_mineral =>
-      curator.send(Server.minerals.remove(Seen.of(curator.send(Server.minerals.list())[0])))
-    :merge_minerals =>
-      curator.send(Server.merging.merge(previewed(museum, "Quartz", "Calcite"), "Glassy ones"))
+    :remove_mineral => museum.remove("Calcite")
+    :merge_minerals => museum.merge("Quartz", "Calcite", name: "Glassy ones")
     :retire_test => museum.set_retired("Acid", true)
   }
 }
