@@ -204,20 +204,6 @@ test "a curator whose screen is behind is told not to start" with test_tabs {
   })
 }
 
-test "an owner who takes back a permission too late is told so" with test_tabs {
-  play(() => {
-    (museum, ann) = (small_museum(), joined("ann"))
-    cube = museum.visit(ann, "Cube")
-    cube.allow("Acid")
-    home = cube.page(ann)
-    home.set_network(:late_request(2s))
-    home.click("Take back Acid")
-    cube.start("Acid")
-    notice = "It was too late for Acid. That test has already been started."
-    expect becomes_true(15s, () => home.is_visible(notice))
-  })
-}
-
 test "an owner who lifts a refusal of a harmless test is told what that means, and can undo it"
     with test_tabs {
   play(() => {

@@ -1,7 +1,8 @@
+// An owner whose no comes from a screen that's out of date is told what it was too late for.
 import test_tabs { BrowserTab, css }
 import server/scenarios { becomes_true, wait }
 import ./main { play }
-import ./museum { Visit, at_streak, sample_museum }
+import ./museum { Visit, at_streak, sample_museum, small_museum }
 import ./prospects
 
 with scenarios, test_tabs
@@ -9,6 +10,37 @@ with scenarios, test_tabs
 fn reconnect(home: BrowserTab) {
   home.set_network(:ok)
   wait(2s)
+}
+
+test "an owner who takes back a permission too late is told so" {
+  play(() => {
+    cube = Visit(small_museum())
+    cube.allow("Acid")
+    home = cube.page(cube.owner)
+    home.set_network(:late_request(2s))
+    home.click("Take back Acid")
+    cube.start("Acid")
+    notice = "It was too late for Acid. That test has already been started."
+    expect becomes_true(15s, () => home.is_visible(notice))
+  })
+}
+
+test "an owner who takes a plan back is told of a test that had been started" {
+  play(() => {
+    visit = at_streak()
+    [home, bench] = visit.pages() else never
+    expect not bench.is_visible("Take the plan back")
+    home.set_network(:late_request(2s))
+    home.click("Take the plan back")
+    visit.start("Streak")
+    expect becomes_true(15s, () => {
+      home.is_visible("It was too late for Streak, which had been started.")
+    })
+
+    wait(15s)
+    for tab in [home, bench] { expect tab.count(css(".plan strong, .turn")) == 0 }
+    expect visit.standing("Cleavage") == :refused
+  })
 }
 
 test "an owner who takes her plan back after an unclear attempt is told that it was too late" {

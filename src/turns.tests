@@ -143,23 +143,6 @@ test "the pages say that a plan has ended, and count only its own attempts as do
   })
 }
 
-test "an owner who takes a plan back is told of a test that had been started" with test_tabs {
-  play(() => {
-    visit = at_streak()
-    [home, bench] = visit.pages() else never
-    expect not bench.is_visible("Take the plan back")
-    home.set_network(:late_request(2s))
-    home.click("Take the plan back")
-    visit.start("Streak")
-    expect becomes_true(15s, () => {
-      home.is_visible("It was too late for Streak, which had been started.")
-    })
-
-    expect_plan([home, bench], [])
-    expect visit.standing("Cleavage") == :refused
-  })
-}
-
 test "striking out doesn't say that a new permission is needed if the plan has one" with test_tabs {
   play(() => {
     visit = at_streak()
