@@ -190,6 +190,11 @@ fn Bench.compare(edit self, model: Model) {
     expect (shown.standing == :asked) == (model.answer == :asked)
     expect (shown.standing == :not_needed) == (not model.needs_permission())
     @offer = shown
+
+    // Start is tried after every move, since a drawn one seldom comes just after a yes has ended.
+    if model.leaves_mark and not model.may_start() {
+      expect @visit.start("Acid") fails e and e.message.starts_with("Don't start.")
+    }
   }
 
   expect owner.send(Server.examination.of(id)).steps.first()?.slot.progress == model.progress()
