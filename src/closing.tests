@@ -31,6 +31,35 @@ test "the owner reads a curator's report, and reopening it revives no permission
   })
 }
 
+test "a report that can't say for certain names the minerals that are left" with test_tabs {
+  play(() => {
+    cube = Visit(sample_museum())
+    cube.observe([("Luster", "Metallic"), ("Heft", "Very heavy")])
+    bench = cube.page(cube.museum.curator)
+    bench.click("Write the report")
+    bench.type("What is it?", "We can't say for certain")
+    bench.click("Send the report")
+
+    expect cube.page(cube.owner).texts(css(".report h2, .report p"))
+      == ["Not identified for certain", "The tests didn't rule out Galena, Gold."]
+    expect cube.told()[0] == "reported it as not identified"
+    expect cube.owner.open_tab("/").texts(css(".badge, .answer"))
+      == ["Reported", "2 of 24 possible"]
+  })
+}
+
+test "a report still names a mineral that has been removed from the table" with test_tabs {
+  play(() => {
+    cube = Visit(sample_museum())
+    cube.observe([("Luster", "Metallic"), ("Heft", "Very heavy")])
+    cube.report("Gold")
+    cube.museum.remove("Gold")
+    home = cube.page(cube.owner)
+    expect home.texts(css(".report h2, .report p")) == ["Gold", "The tests didn't rule out Galena."]
+    expect home.texts(css(".tray strong")) == ["Galena"]
+  })
+}
+
 test "a report can't name a mineral that's ruled out, or go ahead of a result" {
   play(() => {
     (museum, ann) = (small_museum(), joined("ann"))

@@ -2,7 +2,7 @@ import test_tabs { css }
 import server/scenarios
 import ./account { joined, signed_in }
 import ./main { play }
-import ./museum { sample_museum }
+import ./museum { Visit, sample_museum }
 
 with scenarios
 
@@ -214,4 +214,20 @@ test "a test that was saved with such a result keeps it, and it can be renamed" 
 
   expect check_details(db, "new", TestDetails { ..saved, name: "Heat" }) fails e
     and e.message == already_there
+}
+
+// ## Renaming a result
+
+test "a result is renamed everywhere but the history, and that ends no permission" with test_tabs {
+  play(() => {
+    cube = Visit(sample_museum())
+    cube.enter("Luster", "Metallic")
+    cube.allow("Streak")
+    cube.museum.rename_result("Luster", "Metallic", "Shiny")
+    cube.museum.rename_result("Streak", "Black", "Sooty")
+    expect cube.page(cube.owner).texts(css(".funnel .step, .funnel .left"))
+      == ["Before any test", "24 minerals", "Luster: Shiny", "7 left"]
+    expect cube.told() == ["allowed Streak", "entered Luster: Metallic", "registered it"]
+    cube.attempt("Streak", "Sooty")
+  })
 }

@@ -1,7 +1,7 @@
 import calls { Edit }
 import tasks
 import test_tabs { css }
-import server/scenarios { becomes_true, kill, start, wait }
+import server/scenarios { becomes_true, checkpoint, kill, start, wait }
 import ./account { joined, signed_in }
 import ./main { play }
 import ./minerals { MineralDetails }
@@ -184,6 +184,23 @@ test "a curator asks, the owner allows one test and refuses another, and she run
     expect becomes_true(15s, () => home.is_visible("Acid is under way."))
     for label in ["Enter result: Acid", "Fizz"] { bench.click(label) }
     expect becomes_true(15s, () => home.is_visible("Only Calcite is still possible"))
+  })
+}
+
+test "a curator who owns a specimen asks, allows and starts on one page, and gets no mail"
+    with test_tabs {
+  play(() => {
+    museum = sample_museum()
+    (cube, since) = (museum.visit(museum.curator, "Cube"), checkpoint())
+    tab = cube.page(museum.curator)
+    for label in ["Ask the owner about Acid", "Allow Acid", "Allow this test", "Start Acid"] {
+      tab.click(label)
+    }
+
+    wait(20s)
+    expect cube.told()
+      == ["started Acid", "allowed Acid", "asked permission for Acid", "registered it"]
+    expect since.outgoing_calls("MAIL admin@example.com").is_empty()
   })
 }
 

@@ -77,6 +77,22 @@ test "so is one who takes back a single test, but not if she stops its second at
   })
 }
 
+test "an owner who withdraws is told of each test that had been started, in the museum's order" {
+  play(() => {
+    cube = Visit(sample_museum())
+    for test in ["Acid", "Scratch", "Streak"] { cube.allow(test) }
+    home = cube.page(cube.owner)
+    home.set_network(:offline)
+    cube.attempt("Acid", "Fizzes")
+    cube.start("Scratch")
+    for label in ["Withdraw", "Withdraw it"] { home.click(label) }
+    reconnect(home)
+    expect home.is_visible("It was too late for Scratch, Acid, which had been started.")
+    expect cube.overview().is_withdrawn
+    expect cube.results() == ("Acid: Fizzes, Scratch: Under way", 5)
+  })
+}
+
 // What a curator does about Streak. Entering Yellow after an unclear attempt corrects that.
 type Move = start | enter_unclear | enter_yellow | strike_out
 
