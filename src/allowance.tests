@@ -1,4 +1,4 @@
-import server/scenarios { TestClient, kill, start, wait }
+import server/scenarios { kill, start, wait }
 import ./account { joined, signed_in }
 import ./history
 import ./main { play }

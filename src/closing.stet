@@ -9,6 +9,7 @@ import ./examination { Shortlist }
 import ./history
 import ./mineral_tests
 import ./permissions
+import ./readiness
 import ./records { Report }
 import ./reference { Paragraph }
 import ./state { State }
@@ -24,7 +25,7 @@ export mutation report(
   remarks: Paragraph,
 ) {
   specimen = access.specimen(db, User.of_staff(staff), seen.value.specimen_id)
-  check_is_open(db, specimen.id)
+  readiness.check_is_open(db, specimen.id)
   if examination.has_test_under_way(db, specimen) {
     fail calls.invalid("A test is under way. Enter its result first.")
   }
@@ -75,7 +76,7 @@ export mutation withdraw(
 ) -> List<Text> {
   specimen = access.own_specimen(db, user, id)
   if not db.withdrawals.has(id) {
-    check_is_open(db, id)
+    readiness.check_is_open(db, id)
     db.withdrawals.insert(id, tx.now)
     history.record(edit db, edit tx, specimen, :withdrawn)
     end_permissions(edit db, edit tx, specimen)
@@ -102,16 +103,6 @@ export mutation resubmit(user: User, edit db: State, edit tx: Tx, id: Text, time
 
   db.withdrawals.remove(id)
   history.record(edit db, edit tx, specimen, :reopened)
-}
-
-pub fn why_closed(db: State, specimen_id: Str) -> Text? {
-  if db.withdrawals.has(specimen_id) { return "This specimen has been withdrawn by its owner." }
-  if db.reports.has(specimen_id) { return "This specimen's report has already been written." }
-  none
-}
-
-fn check_is_open(db: State, specimen_id: Str) {
-  if why_closed(db, specimen_id) is some(reason) { fail calls.invalid(reason) }
 }
 
 // Otherwise, reopening a specimen would revive a permission that its owner thought was over.

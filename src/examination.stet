@@ -9,8 +9,8 @@ import ./minerals
 import ./narrowing { Finding }
 import ./records { Trial }
 import ./reference { Color, Mineral, Test }
+import ./slots { Slot }
 import ./state { State }
-import ./trials { Slot }
 
 // A test that has been tried, and how many minerals were left after it and those before it.
 // `needs_permission` is about another attempt.
@@ -106,7 +106,7 @@ fn steps(db: State, specimen: Visible, all: [Mineral]) -> List<Step> {
     if as_finding(test_id, trial) is some(finding) { so_far.push(finding) }
     test = tried_test(db, test_id)
     taken.push(Step {
-      slot: trials.slot(db, specimen, test),
+      slot: Slot.of(db, specimen, test),
       result: trial.progress.in_words(test),
       left: narrowing.candidates(all, so_far).size,
       needs_permission: consent.is_needed(db.consents.get((specimen.id, test_id)), test),

@@ -26,8 +26,9 @@ import ./prospects { Prospect }
 import ./records { Description }
 import ./reference { Name, Test }
 import ./sample_table
+import ./slots { Slot }
 import ./specimens { Overview }
-import ./trials { Slot }
+import ./trials
 
 // ## The table
 

@@ -1,4 +1,3 @@
-import calls { Seen }
 import server/scenarios { checkpoint, last_as_reply, wait }
 import ./account { joined }
 import ./history

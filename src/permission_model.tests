@@ -11,7 +11,8 @@ import ./museum { Visit, small_museum }
 import ./permissions
 import ./prospects { Prospect }
 import ./records { Progress }
-import ./trials { Slot }
+import ./slots { Slot }
+import ./trials
 
 type Move =
   | ask

@@ -9,17 +9,17 @@ import ./history
 import ./mineral_tests
 import ./plans
 import ./prospects { Offer }
+import ./readiness
 import ./records { NamedTest }
 import ./reference { Test }
 import ./state { State }
 import ./too_late
-import ./trials
 
 export mutation ask(staff: Staff, edit db: State, edit tx: Tx, specimen_id: Text, test_id: Text) {
   specimen = access.specimen(db, User.of_staff(staff), specimen_id)
   test = mineral_tests.find(db, test_id)
   check_is_open_question(db, specimen_id, test_id)
-  match plans.standing(db, specimen.id, test, tx.now) {
+  match readiness.standing(db, specimen.id, test, tx.now) {
     :asked => return
     :allowed(_) | :planned(_) => fail calls.invalid("The owner has already allowed that test.")
     :refused =>
@@ -63,7 +63,7 @@ fn unasked(db: State, specimen_id: Str, test_ids: [Text], now: Moment) -> List<T
   }
 
   tests.filter(test => {
-    plans.standing(db, specimen_id, test, now) is not :asked | :allowed(_) | :planned(_)
+    readiness.standing(db, specimen_id, test, now) is not :asked | :allowed(_) | :planned(_)
   })
 }
 
@@ -92,7 +92,7 @@ export mutation refuse(
   specimen = access.own_specimen(db, user, specimen_id)
   test = mineral_tests.find(db, test_id)
   started = too_late.tried_since(db, specimen_id, [test_id], last_seen)
-  if trials.already_tried(db, specimen_id, test_id) is some(reason) {
+  if readiness.already_tried(db, specimen_id, test_id) is some(reason) {
     if started.is_empty() { fail calls.invalid(reason) }
     fail calls.invalid("It was too late for {test.terms.name}. {reason}")
   }
@@ -104,7 +104,7 @@ export mutation refuse(
 }
 
 fn check_is_open_question(db: State, specimen_id: Str, test_id: Str) {
-  trials.check_can_try(db, specimen_id, test_id)
+  readiness.check_can_try(db, specimen_id, test_id)
   if not consent.is_needed(
     db.consents.get((specimen_id, test_id)),
     mineral_tests.find(db, test_id),

@@ -2,11 +2,12 @@ import calls { Edit }
 import tasks
 import test_tabs { css }
 import server/scenarios { becomes_true, checkpoint, kill, start, wait }
-import ./account { joined, signed_in }
+import ./account { joined }
 import ./main { play }
 import ./minerals { MineralDetails }
 import ./museum { Museum, Visit, sample_museum, small_museum }
 import ./people { invited }
+import ./trials
 
 with scenarios
 

@@ -4,17 +4,16 @@ import server/backend { Tx, User }
 import ../share/plan_size { max_plan_size }
 import ./access { Visible }
 import ./allowance
-import ./consent { Stance, Standing }
-import ./evidence
+import ./consent { Stance }
 import ./history
 import ./mineral_tests
 import ./permissions
+import ./readiness
 import ./records { NamedTest, Plan }
 import ./reference { Terms, Test }
 import ./state { State }
 import ./suggestions { Figures }
 import ./too_late
-import ./trials
 
 // `consent_id` keeps a yes that arrives late from undoing a newer no.
 pub data ProposedTest { key id: Text, terms: Terms, consent_id: Text? }
@@ -43,7 +42,8 @@ fn proposal(db: State, specimen: Visible, tests: [Test]) -> Proposal {
       consent_id: db.consents.get((specimen.id, test.id))?.id,
     }),
     figures: suggestions.figures_for(db, specimen, tests.map(test => test.id)),
-    replaced: unused(db, specimen.id).map(id => mineral_tests.find(db, id).terms.name),
+    replaced: readiness.unused_in_plan(db, specimen.id)
+      .map(id => mineral_tests.find(db, id).terms.name),
     times_withdrawn: db.times_withdrawn(specimen.id),
   }
 }
@@ -73,8 +73,8 @@ export mutation take_back(
   last_seen: Text? = none,
 ) -> List<Text> {
   specimen = access.own_specimen(db, user, id)
-  meant = tests_among(db, unused(db, id) + shown_ids)
-  tests = meant.filter(test => trials.already_tried(db, id, test.id) is none)
+  meant = tests_among(db, readiness.unused_in_plan(db, id) + shown_ids)
+  tests = meant.filter(test => readiness.already_tried(db, id, test.id) is none)
   if not tests.is_empty() {
     is_repeat = tests.all(test => db.consents.get((id, test.id))?.stance == :refused)
     if is_repeat { allowance.spend(edit db, tx) }
@@ -102,36 +102,6 @@ fn tests_among(db: State, test_ids: [Text]) -> List<Test> {
   tests
 }
 
-pub fn standing(db: State, specimen_id: Str, test: Test, now: Moment) -> Standing {
-  claim (result is :planned(_)) == evidence.has_plans_permission(db, specimen_id, test, now)
-
-  latest = db.consents.get((specimen_id, test.id))
-  is_in_plan = latest?.is_planned == true and unused(db, specimen_id).has(test.id)
-  consent.standing(latest, test, is_in_plan, now)
-}
-
-// The ids of the tests whose permissions from the specimen's plan haven't been used or ended.
-fn unused(db: State, specimen_id: Str) -> List<Text> {
-  plan = db.plans.get(specimen_id) else return []
-  if is_revised(db, specimen_id, plan) { return [] }
-  plan.test_ids.filter(test_id => planned_revision(db, (specimen_id, test_id)) is not none)
-}
-
-// Rewording or retiring a test that still has its permission ends the whole plan. That's worked out
-// here, so that a curator's one edit doesn't have to rewrite every plan in the museum.
-pub fn is_revised(db: State, specimen_id: Str, plan: Plan) -> Bool {
-  plan.test_ids.any(test_id => {
-    planned_revision(db, (specimen_id, test_id)) is some(revision)
-      and db.tests.read(test_id, test => test.revision) != revision
-  })
-}
-
-// The revision of a test that a plan's yes was given for, if that yes is the latest word on it.
-fn planned_revision(db: State, key: (Text, Text)) -> Int? {
-  word = try db.consents.get(key)
-  if word.stance == :allowed and word.is_planned { word.test_revision } else { none }
-}
-
 // Keeps the specimen's plan in step, just before a test's latest word is replaced.
 pub fn make_way(edit db: State, key: (Text, Text), stance: Stance) {
   (specimen_id, test_id) = key
@@ -139,7 +109,7 @@ pub fn make_way(edit db: State, key: (Text, Text), stance: Stance) {
   if not plan.test_ids.has(test_id) { return }
 
   // The word that's going may be all that shows that the plan has ended.
-  if is_revised(db, specimen_id, plan) {
+  if readiness.is_plan_revised(db, specimen_id, plan) {
     db.plans.remove(specimen_id)
   } else if stance is :allowed | :refused {
     db.plans.put(specimen_id, Plan { ..plan, test_ids: plan.test_ids.filter(id => id != test_id) })
@@ -167,7 +137,7 @@ pub fn checked_tests(db: State, specimen_id: Str, test_ids: [Text]) -> List<Test
 
     if test_ids[..at].has(test_id) { fail calls.invalid("A plan can't have a test twice.") }
     test = mineral_tests.find(db, test_id)
-    trials.check_can_try(db, specimen_id, test_id)
+    readiness.check_can_try(db, specimen_id, test_id)
     if not test.leaves_mark() {
       fail calls.invalid("{test.terms.name} leaves no mark, so it can't be in a plan.")
     }
@@ -181,5 +151,5 @@ pub fn checked_tests(db: State, specimen_id: Str, test_ids: [Text]) -> List<Test
 pub spec fn may_be_planned(db: State, specimen_id: Str, test: Test) -> Bool {
   db.tests.row(test.id) == test
     and test.terms.mark is not none
-    and trials.obstacle(db, specimen_id, test.id) is none
+    and readiness.obstacle(db, specimen_id, test.id) is none
 }

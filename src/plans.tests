@@ -1,10 +1,11 @@
 // The figures for the sample table are those that the museum gave when it asked for plans.
 import tasks
-import test_tabs { BrowserTab, css }
-import server/scenarios { TestClient, becomes_true, wait }
+import test_tabs { css }
+import server/scenarios { becomes_true, wait }
 import ./account { joined }
 import ./main { play }
 import ./museum { Museum, Visit, at_streak, sample_museum }
+import ./trials
 
 with scenarios
 

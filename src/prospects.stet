@@ -7,10 +7,10 @@ import ./evidence { count_left, possible_minerals }
 import ./examination
 import ./fingerprint
 import ./narrowing
-import ./plans
+import ./readiness
 import ./reference { Mineral, Test }
+import ./slots { Slot }
 import ./state { State }
-import ./trials { Slot }
 
 // The minerals that one of a test's results would leave.
 pub data Branch { key outcome_id: Int, label: Text, names: List<Text> }
@@ -66,14 +66,14 @@ export query list(user: User, now: Now, db: State, id: Text) -> List<Prospect> {
   claim if succeeds {
     every shown in result {
       any test in saved_tests {
-        trials.obstacle(db, id, test.id) is none and describes(db, id, test, shown)
+        readiness.obstacle(db, id, test.id) is none and describes(db, id, test, shown)
       }
     }
   }
 
   claim if succeeds {
     every test in saved_tests {
-      if trials.obstacle(db, id, test.id) is none {
+      if readiness.obstacle(db, id, test.id) is none {
         any shown in result { describes(db, id, test, shown) }
       }
     }
@@ -81,7 +81,7 @@ export query list(user: User, now: Now, db: State, id: Text) -> List<Prospect> {
 
   specimen = access.specimen(db, user, id)
   possible = examination.candidates(db, specimen)
-  tests = db.tests.all().values().filter(test => trials.obstacle(db, id, test.id) is none)
+  tests = db.tests.all().values().filter(test => readiness.obstacle(db, id, test.id) is none)
   tests
     .map(test => prospect(db, specimen, test, possible, now))
     .sorted_by(it => it.forecast.worst_case)
@@ -112,9 +112,9 @@ fn prospect(
 
   latest = db.consents.get((specimen.id, test.id))
   var shown = Prospect {
-    slot: trials.slot(db, specimen, test),
+    slot: Slot.of(db, specimen, test),
     forecast: forecast(possible, test),
-    standing: plans.standing(db, specimen.id, test, now),
+    standing: readiness.standing(db, specimen.id, test, now),
     consent_id: latest?.id,
     times_withdrawn: db.times_withdrawn(specimen.id),
     offer: Offer { specimen_id: specimen.id, test_id: test.id, fingerprint: "" },

@@ -1,13 +1,11 @@
 // The plan that would leave the fewest of a specimen's candidates.
 import server/backend { User }
 import ./access { Visible }
-import ./consent
-import ./evidence
 import ./examination
 import ./figures
+import ./readiness
 import ./reference { Test }
 import ./state { State }
-import ./trials
 
 // How many of the candidates could be left after the free tests alone, and after a plan as well.
 // Either is none if the table is too large to tell.
@@ -38,20 +36,12 @@ pub fn figures_for(db: State, specimen: Visible, test_ids: [Text]) -> Figures {
 }
 
 fn free_tests(db: State, specimen_id: Str) -> List<Test> {
-  db.tests.all().values().filter(test => is_free(db, specimen_id, test))
-}
-
-// It's harmless, has no attempt yet, and isn't retired, refused or waiting for an answer.
-pub fn is_free(db: State, specimen_id: Str, test: Test) -> Bool {
-  claim result == evidence.is_free(db, specimen_id, test)
-
-  key: (Text, Text) = (specimen_id, test.id)
-  not (test.is_retired or db.trials.has(key) or consent.is_needed(db.consents.get(key), test))
+  db.tests.all().values().filter(test => readiness.is_free(db, specimen_id, test))
 }
 
 // The tests that leave a mark and could be tried now, in the order of the Tests page.
 fn marking_tests(db: State, specimen_id: Str) -> List<Test> {
   db.tests.all()
     .values()
-    .filter(test => test.leaves_mark() and trials.obstacle(db, specimen_id, test.id) is none)
+    .filter(test => test.leaves_mark() and readiness.obstacle(db, specimen_id, test.id) is none)
 }

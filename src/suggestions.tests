@@ -1,6 +1,6 @@
 // The figures for the sample table are those that the museum gave when it asked for plans.
 import test_tabs { css }
-import server/scenarios { TestClient, becomes_true, checkpoint, wait }
+import server/scenarios { becomes_true, checkpoint, wait }
 import ./account { joined, signed_in }
 import ./main { play }
 import ./mineral_tests { details }

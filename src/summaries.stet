@@ -7,12 +7,11 @@ import ./evidence
 import ./examination
 import ./history { Latest }
 import ./narrowing
-import ./plans
+import ./readiness
 import ./reference { Mineral, Test }
 import ./specimens
 import ./state { State, database }
 import ./trials
-import ./turns
 
 // These are in the order that a curator should attend to them.
 pub type Stage = under_way | allowed | new | examining | asked | reported | withdrawn
@@ -95,7 +94,7 @@ fn stage(
   if examination.has_test_under_way(db, specimen) { return :under_way }
   has_turn = open.any(standing => standing is :allowed(_))
     or (open.any(standing => standing is :planned(_))
-      and turns.has_next(db, specimen, minerals, tests, now))
+      and readiness.has_next_turn(db, specimen, minerals, tests, now))
   if has_turn and not is_locked_out(specimen.owner_id) { return :allowed }
   if open.has(:asked) { return :asked }
   if db.trials.count_under(specimen.id) == 0 { :new } else { :examining }
@@ -105,7 +104,7 @@ fn stage(
 fn standings(db: State, specimen: Visible, tests: [Test], now: Moment) -> List<Standing> {
   tests.filter_map(test => {
     if not db.consents.has((specimen.id, test.id)) { return none }
-    if trials.obstacle(db, specimen.id, test.id) is not none { return none }
-    plans.standing(db, specimen.id, test, now)
+    if readiness.obstacle(db, specimen.id, test.id) is not none { return none }
+    readiness.standing(db, specimen.id, test, now)
   })
 }

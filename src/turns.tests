@@ -1,8 +1,7 @@
-import calls { Seen }
 import test_tabs { BrowserTab, css }
-import server/scenarios { becomes_true, kill, start, wait }
+import server/scenarios { wait }
 import ./main { play }
-import ./minerals { ListedMineral, MineralDetails }
+import ./minerals { MineralDetails }
 import ./museum { Visit, at_streak, sample_museum }
 
 with scenarios

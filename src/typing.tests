@@ -1,5 +1,5 @@
 // Screens follow other people's changes, which mustn't cost anyone what they're typing.
-import calls { Edit, Seen }
+import calls { Edit }
 import test_tabs { css }
 import server/scenarios { wait }
 import ./account { signed_in }

@@ -7,7 +7,8 @@ import ../../share/permission { permission_days }
 import ../../src/consent { Standing }
 import ../../src/permissions
 import ../../src/prospects { Prospect }
-import ../../src/trials { Slot }
+import ../../src/slots { Slot }
+import ../../src/trials
 import ./forecast { Branches, WorstCase }
 import ./results { ResultMenu }
 import ./terms { TermsText }

@@ -5,7 +5,8 @@ import widgets/menus
 import ../../share/unclear { no_clear_result }
 import ../../src/examination { Examination }
 import ../../src/prospects { Prospect }
-import ../../src/trials { Slot }
+import ../../src/slots { Slot }
+import ../../src/trials
 import ./bar { Bar }
 
 pub view Results(exam: Examination, untried: [Prospect], may_change: Bool) {
