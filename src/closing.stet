@@ -7,11 +7,10 @@ import ./access { Visible }
 import ./evidence
 import ./examination { Shortlist }
 import ./history
-import ./mineral_tests
-import ./permissions
 import ./readiness
 import ./records { Report }
 import ./reference { Paragraph }
+import ./stances
 import ./state { State }
 import ./too_late
 
@@ -37,7 +36,7 @@ export mutation report(
   }
 
   written = Report { id: tx.new_id(), mineral, remarks, possible }
-  end_permissions(edit db, edit tx, specimen)
+  stances.end_all(edit db, edit tx, specimen)
   db.reports.insert(specimen.id, Private(specimen.owner_id, written))
   history.record(edit db, edit tx, specimen, :reported(written))
 }
@@ -79,7 +78,7 @@ export mutation withdraw(
     readiness.check_is_open(db, id)
     db.withdrawals.insert(id, tx.now)
     history.record(edit db, edit tx, specimen, :withdrawn)
-    end_permissions(edit db, edit tx, specimen)
+    stances.end_all(edit db, edit tx, specimen)
   }
 
   // A repeated withdrawal is counted too, and so stops a resubmission that's on its way.
@@ -103,44 +102,4 @@ export mutation resubmit(user: User, edit db: State, edit tx: Tx, id: Text, time
 
   db.withdrawals.remove(id)
   history.record(edit db, edit tx, specimen, :reopened)
-}
-
-// Otherwise, reopening a specimen would revive a permission that its owner thought was over.
-fn end_permissions(edit db: State, edit tx: Tx, specimen: Visible) {
-  claim if succeeds {
-    every key: (Text, Text) {
-      if key.0 == specimen.id { db.consents.row(key)?.stance is not some(:asked | :allowed) }
-    }
-  }
-
-  db.plans.remove(specimen.id)
-  original = copy db.consents  // Reading from this shows the prover that no refusal is ended.
-  keys = original.keys_in(:under(specimen.id))
-  for done, (_, test_id) in keys {
-    invariant every i in 0..done {
-      db.consents.row(keys[i])?.stance is not some(:asked | :allowed)
-    }
-
-    invariant every other: (Text, Text) {
-      identical(db.consents.row(other), original.row(other))
-        or db.consents.row(other)?.stance == :ended
-    }
-
-    invariant every other: (Text, Text) {
-      other.0 == specimen.id or identical(db.consents.row(other), original.row(other))
-    }
-
-    invariant every id: Text {
-      if id == specimen.id {
-        db.plans.row(id) is none
-      } else {
-        identical(db.plans.row(id), (old db).plans.row(id))
-      }
-    }
-
-    key = (specimen.id, test_id)
-    if original.get(key)?.stance is some(:asked | :allowed) {
-      permissions.set_stance(edit db, edit tx, key, mineral_tests.find(db, test_id), :ended)
-    }
-  }
 }

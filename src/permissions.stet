@@ -3,8 +3,7 @@ import calls { Seen }
 import server/backend { Staff, Tx, User }
 import ./access
 import ./allowance
-import ./consent { Consent, Stance }
-import ./evidence
+import ./consent
 import ./history
 import ./mineral_tests
 import ./plans
@@ -12,6 +11,7 @@ import ./prospects { Offer }
 import ./readiness
 import ./records { NamedTest }
 import ./reference { Test }
+import ./stances
 import ./state { State }
 import ./too_late
 
@@ -27,7 +27,7 @@ export mutation ask(staff: Staff, edit db: State, edit tx: Tx, specimen_id: Text
     else => {}
   }
 
-  set_stance(edit db, edit tx, (specimen_id, test_id), test, :asked)
+  stances.set(edit db, edit tx, (specimen_id, test_id), test, :asked)
   history.record(edit db, edit tx, specimen, :asked(test.terms.name))
 }
 
@@ -43,7 +43,7 @@ export mutation ask_together(
   specimen = access.specimen(db, User.of_staff(staff), specimen_id)
   tests = unasked(db, specimen.id, test_ids, tx.now)
   if tests.is_empty() { return }
-  set_stances(edit db, edit tx, specimen.id, tests, :asked)
+  stances.set_each(edit db, edit tx, specimen.id, tests, :asked)
   history.record(edit db, edit tx, specimen, :asked_together(tests.map(NamedTest.of)))
 }
 
@@ -74,7 +74,7 @@ export mutation allow(user: User, edit db: State, edit tx: Tx, seen: Seen<Offer>
   test = mineral_tests.find(db, test_id)
   check_is_open_question(db, specimen_id, test_id)
   seen.check_unchanged(prospects.one(db, specimen, test, tx.now).offer)
-  set_stance(edit db, edit tx, (specimen_id, test_id), test, :allowed)
+  stances.set(edit db, edit tx, (specimen_id, test_id), test, :allowed)
   history.record(edit db, edit tx, specimen, :allowed(test.terms))
 }
 
@@ -98,7 +98,7 @@ export mutation refuse(
   }
 
   if db.consents.get((specimen_id, test_id))?.stance == :refused { allowance.spend(edit db, tx) }
-  set_stance(edit db, edit tx, (specimen_id, test_id), test, :refused)
+  stances.set(edit db, edit tx, (specimen_id, test_id), test, :refused)
   history.record(edit db, edit tx, specimen, :refused(test.terms.name))
   started
 }
@@ -110,68 +110,5 @@ fn check_is_open_question(db: State, specimen_id: Str, test_id: Str) {
     mineral_tests.find(db, test_id),
   ) {
     fail calls.invalid("That test leaves no mark, so it needs no permission.")
-  }
-}
-
-pub fn set_stance(
-  edit db: State,
-  edit tx: Tx,
-  key: (Text, Text),
-  test: Test,
-  stance: Stance,
-  is_planned: Bool = false,
-) {
-  id = tx.new_id()
-  latest = db.consents.get(key)
-  if latest?.id == id { panic("an id is never given twice") }
-
-  // A full server still lets a curator start a test, so it has to let the owner stop her.
-  if latest?.stance == :allowed and stance != :allowed { tx.allow_when_full() }
-  plans.make_way(edit db, key, stance)
-  db.consents.put(key, Consent { id, stance, test_revision: test.revision, at: tx.now, is_planned })
-}
-
-// Gives the same word on several of a specimen's tests.
-pub fn set_stances(
-  edit db: State,
-  edit tx: Tx,
-  specimen_id: Str,
-  tests: [Test],
-  stance: Stance,
-  is_planned: Bool = false,
-) {
-  original = copy db.consents
-  spec original_plans = db.plans
-  for done, test in tests {
-    invariant every i in 0..done {
-      db.consents.row((specimen_id, tests[i].id)) is some(word)
-        and word.id != original.row((specimen_id, tests[i].id))?.id
-        and word.stance == stance
-        and word.is_planned == is_planned
-    }
-
-    invariant every other: (Text, Text) {
-      identical(db.consents.row(other), original.row(other))
-        or (other.0 == specimen_id and db.consents.row(other) is some(word) and any i in 0..done {
-          tests[i].id == other.1 and tests[i].revision == word.test_revision and word.at == tx.now
-        })
-    }
-
-    invariant every id: Text {
-      identical(db.plans.row(id), original_plans.row(id))
-        or (id == specimen_id
-          and original_plans.row(id) is not none
-          and (db.plans.row(id) is none or stance is :allowed | :refused))
-    }
-
-    invariant every test_id: Text {
-      if evidence.is_in_plan(db, specimen_id, test_id) and stance == :asked {
-        evidence.is_in_plan(old db, specimen_id, test_id)
-      }
-    }
-
-    key: (Text, Text) = (specimen_id, test.id)
-    set_stance(edit db, edit tx, key, test, stance, is_planned)
-    if db.consents.get(key)?.id == original.get(key)?.id { panic("an id is never given twice") }
   }
 }

@@ -4,13 +4,12 @@ import server/backend { Tx, User }
 import ../share/plan_size { max_plan_size }
 import ./access { Visible }
 import ./allowance
-import ./consent { Stance }
 import ./history
 import ./mineral_tests
-import ./permissions
 import ./readiness
 import ./records { NamedTest, Plan }
 import ./reference { Terms, Test }
+import ./stances
 import ./state { State }
 import ./suggestions { Figures }
 import ./too_late
@@ -55,7 +54,7 @@ export mutation allow(user: User, edit db: State, edit tx: Tx, seen: Seen<Propos
   tests = checked_tests(db, specimen.id, test_ids)
   seen.check_unchanged(proposal(db, specimen, tests))
 
-  permissions.set_stances(edit db, edit tx, specimen.id, tests, :allowed, is_planned: true)
+  stances.set_each(edit db, edit tx, specimen.id, tests, :allowed, is_planned: true)
   figure = seen.value.figures.planned
   db.plans.put(specimen.id, Plan { id: tx.new_id(), test_ids, figure })
   history.record(edit db, edit tx, specimen, :allowed_plan(tests.map(test => test.terms), figure))
@@ -79,7 +78,7 @@ export mutation take_back(
     is_repeat = tests.all(test => db.consents.get((id, test.id))?.stance == :refused)
     if is_repeat { allowance.spend(edit db, tx) }
     db.plans.remove(id)
-    permissions.set_stances(edit db, edit tx, id, tests, :refused)
+    stances.set_each(edit db, edit tx, id, tests, :refused)
     history.record(edit db, edit tx, specimen, :took_back_plan(tests.map(NamedTest.of)))
   }
 
@@ -100,20 +99,6 @@ fn tests_among(db: State, test_ids: [Text]) -> List<Test> {
   }
 
   tests
-}
-
-// Keeps the specimen's plan in step, just before a test's latest word is replaced.
-pub fn make_way(edit db: State, key: (Text, Text), stance: Stance) {
-  (specimen_id, test_id) = key
-  plan = db.plans.get(specimen_id) else return
-  if not plan.test_ids.has(test_id) { return }
-
-  // The word that's going may be all that shows that the plan has ended.
-  if readiness.is_plan_revised(db, specimen_id, plan) {
-    db.plans.remove(specimen_id)
-  } else if stance is :allowed | :refused {
-    db.plans.put(specimen_id, Plan { ..plan, test_ids: plan.test_ids.filter(id => id != test_id) })
-  }
 }
 
 // The tests that have these ids, in the same order, if they could make a plan now.

@@ -5,11 +5,11 @@ import ./access
 import ./consent
 import ./history
 import ./mineral_tests
-import ./permissions
 import ./readiness
 import ./records { Event, Progress, Trial, UnclearAttempt }
 import ./reference { Test }
 import ./slots { Slot }
+import ./stances
 import ./state { State }
 
 // The curator does this before she touches the specimen. It uses up the owner's permission.
@@ -21,7 +21,7 @@ export mutation start(staff: Staff, edit db: State, edit tx: Tx, seen: Seen<Slot
   seen.check_unchanged(Slot.of(db, specimen, test))
 
   add_attempt(edit db, edit tx, (specimen_id, test_id), :under_way)
-  permissions.set_stance(edit db, edit tx, (specimen_id, test_id), test, :ended)
+  stances.set(edit db, edit tx, (specimen_id, test_id), test, :ended)
   history.record(edit db, edit tx, specimen, :started(test.terms.name))
 }
 
@@ -63,7 +63,7 @@ export mutation enter_result(
 
   // The owner is no longer offered this test, so couldn't take back a yes to a second attempt.
   if db.consents.get(key)?.stance is some(:asked | :allowed) {
-    permissions.set_stance(edit db, edit tx, key, test, :ended)
+    stances.set(edit db, edit tx, key, test, :ended)
   }
 }
 
