@@ -29,6 +29,19 @@ pub fn check_can_start(db: State, tx: Tx, specimen: Visible, test: Test) {
   }
 }
 
+// The same question for a test that's carried out by just entering its result.
+pub fn check_needs_no_start(db: State, specimen_id: Str, test: Test) {
+  check_can_try(db, specimen_id, test.id)
+  latest = db.consents.get((specimen_id, test.id))
+  if not test.leaves_mark() and latest?.stance == :asked {
+    fail calls.invalid("That test is still waiting for the owner's permission.")
+  }
+
+  if consent.is_needed(latest, test) {
+    fail calls.invalid("That test needs the owner's permission, so start it first.")
+  }
+}
+
 table why_not_start(current: Standing) -> Str? {
   :allowed(_) or :planned(_) => none
   :not_needed                => "That test leaves no mark, so just enter its result."

@@ -1,8 +1,7 @@
 // What a curator does at the bench: starting tests, entering results, and correcting her mistakes.
 import calls { Seen }
 import server/backend { Staff, Tx, User }
-import ./access
-import ./consent
+import ./access { Visible }
 import ./history
 import ./mineral_tests
 import ./readiness
@@ -38,32 +37,10 @@ export mutation enter_result(
   test = mineral_tests.find(db, test_id)
   seen.check_unchanged(Slot.of(db, specimen, test))
 
-  key = (specimen_id, test_id)
-  if db.trials.get(key) is some(trial) and takes_result(trial) {
-    check_has_no_report(db, specimen_id)
-    progress = as_progress(test, outcome_id)
-    if trial.progress == progress { return }
-    was_started = trial.was_started or trial.progress == :under_way
-    db.trials.put(key, Trial { ..trial, progress, was_started, revision: trial.revision + 1 })
-    history.record(edit db, edit tx, specimen, result_event(test, trial.progress, progress))
+  if db.trials.get((specimen_id, test_id)) is some(trial) and takes_result(trial) {
+    set_result(edit db, edit tx, specimen, test, trial, outcome_id)
   } else {
-    readiness.check_can_try(db, specimen_id, test_id)
-    if not test.leaves_mark() and db.consents.get(key)?.stance == :asked {
-      fail calls.invalid("That test is still waiting for the owner's permission.")
-    }
-
-    if consent.is_needed(db.consents.get(key), test) {
-      fail calls.invalid("That test needs the owner's permission, so start it first.")
-    }
-
-    progress = as_progress(test, outcome_id)
-    add_attempt(edit db, edit tx, key, progress)
-    history.record(edit db, edit tx, specimen, :entered(test.terms.name, progress.in_words(test)))
-  }
-
-  // The owner is no longer offered this test, so couldn't take back a yes to a second attempt.
-  if db.consents.get(key)?.stance is some(:asked | :allowed) {
-    stances.set(edit db, edit tx, key, test, :ended)
+    add_harmless_attempt(edit db, edit tx, specimen, test, outcome_id)
   }
 }
 
@@ -71,7 +48,50 @@ export mutation enter_result(
 // second attempt, so it's taken as one.
 fn takes_result(trial: Trial) -> Bool { trial.was_started or trial.progress != :unclear }
 
-// Any latest attempt has to be an unclear one, as `check_can_try` makes sure.
+// Gives a started attempt its result, or corrects one. That needs no permission, since the specimen
+// isn't touched again.
+fn set_result(
+  edit db: State,
+  edit tx: Tx,
+  specimen: Visible,
+  test: Test,
+  trial: Trial,
+  outcome_id: Int?,
+) {
+  check_has_no_report(db, specimen.id)
+  progress = as_progress(test, outcome_id)
+  if trial.progress == progress { return }
+  was_started = trial.was_started or trial.progress == :under_way
+  edited = Trial { ..trial, progress, was_started, revision: trial.revision + 1 }
+  db.trials.put((specimen.id, test.id), edited)
+  history.record(edit db, edit tx, specimen, result_event(test, trial.progress, progress))
+  end_permission(edit db, edit tx, specimen, test)
+}
+
+// A harmless test has no start, so its result is a new attempt.
+fn add_harmless_attempt(
+  edit db: State,
+  edit tx: Tx,
+  specimen: Visible,
+  test: Test,
+  outcome_id: Int?,
+) {
+  readiness.check_needs_no_start(db, specimen.id, test)
+  progress = as_progress(test, outcome_id)
+  add_attempt(edit db, edit tx, (specimen.id, test.id), progress)
+  history.record(edit db, edit tx, specimen, :entered(test.terms.name, progress.in_words(test)))
+  end_permission(edit db, edit tx, specimen, test)
+}
+
+// The owner is no longer offered a test that has its result, so couldn't take back a yes to it.
+fn end_permission(edit db: State, edit tx: Tx, specimen: Visible, test: Test) {
+  key: (Text, Text) = (specimen.id, test.id)
+  if db.consents.get(key)?.stance is some(:asked | :allowed) {
+    stances.set(edit db, edit tx, key, test, :ended)
+  }
+}
+
+// Any latest attempt has to be an unclear one, as `readiness.check_can_try` makes sure.
 fn add_attempt(edit db: State, edit tx: Tx, key: (Text, Text), progress: Progress) {
   var trial = Trial { id: tx.new_id(), progress, was_started: progress == :under_way }
   if db.trials.get(key) is some(latest) {
