@@ -109,7 +109,7 @@ fn steps(db: State, specimen: Visible, all: [Mineral]) -> List<Step> {
       slot: Slot.of(db, specimen, test),
       result: trial.progress.in_words(test),
       left: narrowing.candidates(all, so_far).size,
-      needs_permission: consent.is_needed(db.consents.get((specimen.id, test_id)), test),
+      needs_permission: consent.requires_permission(db.consents.get((specimen.id, test_id)), test),
     })
   }
 

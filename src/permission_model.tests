@@ -189,7 +189,7 @@ fn Bench.compare(edit self, model: Model) {
     expect (shown.standing is :allowed(_)) == model.may_start()
     expect (shown.standing == :refused) == (model.answer == :no)
     expect (shown.standing == :asked) == (model.answer == :asked)
-    expect (shown.standing == :not_needed) == (not model.needs_permission())
+    expect (shown.standing == :exempt) == (not model.needs_permission())
     @offer = shown
 
     // Start is tried after every move, since a drawn one seldom comes just after a yes has ended.

@@ -105,7 +105,7 @@ export mutation refuse(
 
 fn check_is_open_question(db: State, specimen_id: Str, test_id: Str) {
   readiness.check_can_try(db, specimen_id, test_id)
-  if not consent.is_needed(
+  if not consent.requires_permission(
     db.consents.get((specimen_id, test_id)),
     mineral_tests.find(db, test_id),
   ) {

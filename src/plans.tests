@@ -159,7 +159,7 @@ test "revising a test that has its permission ends the whole plan, whatever come
     museum = visit.museum
     revision.make(museum, "Streak")
     expect visit.why_not("Streak").starts_with("Don't start. That test has been revised")
-      or (revision == :calling_harmless and visit.standing("Streak") == :not_needed)
+      or (revision == :calling_harmless and visit.standing("Streak") == :exempt)
     expect visit.why_not("Cleavage") == plan_has_ended
     match (sequel, revision) {
       ("refuse", _) => visit.refuse("Streak")

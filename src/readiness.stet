@@ -37,14 +37,14 @@ pub fn check_needs_no_start(db: State, specimen_id: Str, test: Test) {
     fail calls.invalid("That test is still waiting for the owner's permission.")
   }
 
-  if consent.is_needed(latest, test) {
+  if consent.requires_permission(latest, test) {
     fail calls.invalid("That test needs the owner's permission, so start it first.")
   }
 }
 
 table why_not_start(current: Standing) -> Str? {
   :allowed(_) or :planned(_) => none
-  :not_needed                => "That test leaves no mark, so just enter its result."
+  :exempt                    => "That test leaves no mark, so just enter its result."
   :not_asked or :asked       => "Don't start. The owner hasn't allowed that test."
   :refused                   => "Don't start. The owner has refused that test."
   :expired                   => "Don't start. The owner's permission has run out."
@@ -137,11 +137,14 @@ pub fn is_free(db: State, specimen_id: Str, test: Test) -> Bool {
   claim result == evidence.is_free(db, specimen_id, test)
 
   key: (Text, Text) = (specimen_id, test.id)
-  not (test.is_retired or db.trials.has(key) or consent.is_needed(db.consents.get(key), test))
+  not (test.is_retired
+    or db.trials.has(key)
+    or consent.requires_permission(db.consents.get(key), test))
 }
 
 // ## Is it its turn?
 
+// A test is *needed* if one of its results would rule out some of the candidates and keep others.
 // Those that wait have the names of the tests that they're waiting for.
 pub type Turn =
   | next

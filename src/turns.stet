@@ -25,7 +25,7 @@ export query plan(user: User, now: Now, db: State, id: Text) -> ShownPlan? {
     test = mineral_tests.find(db, test_id)
     status: Status = match readiness.standing(db, id, test, now) {
       :planned(_) => :planned(readiness.turn_among(needed, db, specimen, test_id, now))
-      :not_needed => attempt_in(saved, db, id, test) else :harmless
+      :exempt => attempt_in(saved, db, id, test) else :harmless
       else => attempt_in(saved, db, id, test) else :lapsed
     }
 

@@ -16,7 +16,7 @@ import ./too_late { tell_if_too_late }
 
 pub view StandingBadge(standing: Standing) {
   match standing {
-    :not_needed | :not_asked => {}
+    :exempt | :not_asked => {}
     :asked => <span class="badge warning">"Permission requested"</span>
     :allowed(_) => <span class="badge success">"Allowed"</span>
     :planned(_) => <span class="badge success">"In the plan"</span>
@@ -52,7 +52,7 @@ pub view OwnerButtons(prospect: Prospect, has_alternative: Bool) {
     <button aria-label="Allow {@slot.terms.name} by itself" on.click={@is_deciding = true}>
       "Allow by itself…"
     </button>
-  } else if not @is_allowed and prospect.standing != :not_needed {
+  } else if not @is_allowed and prospect.standing != :exempt {
     <button aria-label="Allow {@slot.terms.name}" on.click={@is_deciding = true}>"Allow…"</button>
   }
   if prospect.standing != :refused {
@@ -125,7 +125,7 @@ pub view CuratorButtons(prospect: Prospect) {
   live slot = prospect.slot
 
   match prospect.standing {
-    :not_needed => <ResultMenu slot={@slot} lacks_permission={false} verb="Enter result"/>
+    :exempt => <ResultMenu slot={@slot} lacks_permission={false} verb="Enter result"/>
     :asked | :refused => {}
     :allowed(_) => <StartButton slot={@slot}/>
     :planned(_) => <a href="#plan">"See its turn in the plan"</a>

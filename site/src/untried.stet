@@ -82,7 +82,7 @@ view Group(
 
 // An owner who has been asked or has answered keeps their say if the test is later called harmless.
 fn has_say(prospect: Prospect) -> Bool {
-  prospect.standing != :not_needed or prospect.consent_id is not none
+  prospect.standing != :exempt or prospect.consent_id is not none
 }
 
 // Its children are its buttons.
