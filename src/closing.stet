@@ -3,6 +3,7 @@ import calls { Seen }
 import server/backend { Staff, Tx, User }
 import server/private_rows { Private }
 import ../share/reopening { report_has_changed }
+import ../share/too_late { Shown }
 import ./access { Visible }
 import ./evidence
 import ./examination { Shortlist }
@@ -10,9 +11,9 @@ import ./history
 import ./readiness
 import ./records { Report }
 import ./reference { Paragraph }
+import ./saying_no
 import ./stances
 import ./state { State }
-import ./too_late
 
 // `mineral` is none if she can't say which it is.
 export mutation report(
@@ -63,8 +64,7 @@ export mutation reopen(staff: Staff, edit db: State, edit tx: Tx, seen: Seen<Sho
   history.record(edit db, edit tx, specimen, :reopened)
 }
 
-// `shown_ids` has the tests that the owner's screen showed as allowed. Returns the names of any
-// that have been tried since `last_seen`, the newest of their attempts on that screen.
+// This is a no, as saying_no.stet explains.
 export mutation withdraw(
   user: User,
   edit db: State,
@@ -77,13 +77,13 @@ export mutation withdraw(
   if not db.withdrawals.has(id) {
     readiness.check_is_open(db, id)
     db.withdrawals.insert(id, tx.now)
-    history.record(edit db, edit tx, specimen, :withdrawn)
+    saying_no.record(edit db, edit tx, specimen, :withdrawn)
     stances.end_all(edit db, edit tx, specimen)
   }
 
   // A repeated withdrawal is counted too, and so stops a resubmission that's on its way.
   db.withdrawal_counts.put(id, db.times_withdrawn(id) + 1)
-  too_late.tried_since(db, id, shown_ids, last_seen)
+  saying_no.tried_since(db, id, Shown { test_ids: shown_ids, last_seen })
 }
 
 // Undoes the withdrawal that the owner saw, which `times_withdrawn` tells from any later one.

@@ -49,3 +49,5 @@ test "a yes to a second attempt ends if the first one's result is corrected inst
     expect cube.start("Acid") fails e and e.message.contains("hasn't allowed")
   })
 }
+
+expect json.encode(Standing.exempt) == `"not_needed"`

@@ -25,10 +25,15 @@ export mutation send_message(user: User, edit db: State, edit tx: Tx, id: Text, 
   record(edit db, edit tx, access.specimen(db, user, id), :message(text))
 }
 
-pub fn record(edit db: State, edit tx: Tx, specimen: Visible, take event: Event) {
-  // Nothing may keep an owner from saying no. Only repeating a no counts, which its mutation sees
-  // to.
-  if event is not :refused(_) | :took_back_plan(_) | :withdrawn { allowance.spend(edit db, tx) }
+// An entry counts toward its author's daily limit, unless saying_no.stet lets it off.
+pub fn record(
+  edit db: State,
+  edit tx: Tx,
+  specimen: Visible,
+  take event: Event,
+  is_counted: Bool = true,
+) {
+  if is_counted { allowance.spend(edit db, tx) }
   owner_mail.queue_if_wanted(edit tx, specimen, event)
   entry = Entry { at: tx.now, author_id: tx.user_id, event }
   db.history.insert((specimen.id, tx.new_id()), Private(specimen.owner_id, entry))

@@ -1,8 +1,8 @@
 // Asking for permission to mark a specimen, and giving or refusing it.
 import calls { Seen }
 import server/backend { Staff, Tx, User }
+import ../share/too_late { Shown }
 import ./access
-import ./allowance
 import ./consent
 import ./history
 import ./mineral_tests
@@ -11,9 +11,9 @@ import ./prospects { Offer }
 import ./readiness
 import ./records { NamedTest }
 import ./reference { Test }
+import ./saying_no
 import ./stances
 import ./state { State }
-import ./too_late
 
 export mutation ask(staff: Staff, edit db: State, edit tx: Tx, specimen_id: Text, test_id: Text) {
   specimen = access.specimen(db, User.of_staff(staff), specimen_id)
@@ -78,9 +78,7 @@ export mutation allow(user: User, edit db: State, edit tx: Tx, seen: Seen<Offer>
   history.record(edit db, edit tx, specimen, :allowed(test.terms))
 }
 
-// This also takes back a permission. It has no `Seen`, since a no has to count even if it comes
-// from a screen that's out of date. A repeated no is saved too, and so stops a yes that's on its
-// way. Returns the test's name if it has been tried since `last_seen`, the screen's latest attempt.
+// This also takes back a permission. It's a no, as saying_no.stet explains.
 export mutation refuse(
   user: User,
   edit db: State,
@@ -91,16 +89,10 @@ export mutation refuse(
 ) -> List<Text> {
   specimen = access.own_specimen(db, user, specimen_id)
   test = mineral_tests.find(db, test_id)
-  started = too_late.tried_since(db, specimen_id, [test_id], last_seen)
-  if readiness.already_tried(db, specimen_id, test_id) is some(reason) {
-    if started.is_empty() { fail calls.invalid(reason) }
-    fail calls.invalid("It was too late for {test.terms.name}. {reason}")
-  }
-
-  if db.consents.get((specimen_id, test_id))?.stance == :refused { allowance.spend(edit db, tx) }
-  stances.set(edit db, edit tx, (specimen_id, test_id), test, :refused)
-  history.record(edit db, edit tx, specimen, :refused(test.terms.name))
-  started
+  shown = Shown { test_ids: [test_id], last_seen }
+  saying_no.check_can_refuse(db, specimen_id, test_id, shown)
+  saying_no.refuse(edit db, edit tx, specimen, [test], :refused(test.terms.name))
+  saying_no.tried_since(db, specimen_id, shown)
 }
 
 fn check_is_open_question(db: State, specimen_id: Str, test_id: Str) {

@@ -2,17 +2,17 @@
 import calls { Seen }
 import server/backend { Tx, User }
 import ../share/plan_size { max_plan_size }
+import ../share/too_late { Shown }
 import ./access { Visible }
-import ./allowance
 import ./history
 import ./mineral_tests
 import ./readiness
 import ./records { NamedTest, Plan }
 import ./reference { Terms, Test }
+import ./saying_no
 import ./stances
 import ./state { State }
 import ./suggestions { Figures }
-import ./too_late
 
 // `consent_id` keeps a yes that arrives late from undoing a newer no.
 pub data ProposedTest { key id: Text, terms: Terms, consent_id: Text? }
@@ -60,9 +60,8 @@ export mutation allow(user: User, edit db: State, edit tx: Tx, seen: Seen<Propos
   history.record(edit db, edit tx, specimen, :allowed_plan(tests.map(test => test.terms), figure))
 }
 
-// Refuses the tests that the plan still allows. A no has to count even from a screen that's out of
-// date, so it also refuses those that the owner was shown. Returns the names of any of those that
-// have been tried since `last_seen`, the newest of their attempts on that screen.
+// Refuses the tests that the plan still allows, and those that the owner was shown as allowed. It's
+// a no, as saying_no.stet explains.
 export mutation take_back(
   user: User,
   edit db: State,
@@ -75,14 +74,11 @@ export mutation take_back(
   meant = tests_among(db, readiness.unused_in_plan(db, id) + shown_ids)
   tests = meant.filter(test => readiness.already_tried(db, id, test.id) is none)
   if not tests.is_empty() {
-    is_repeat = tests.all(test => db.consents.get((id, test.id))?.stance == :refused)
-    if is_repeat { allowance.spend(edit db, tx) }
     db.plans.remove(id)
-    stances.set_each(edit db, edit tx, id, tests, :refused)
-    history.record(edit db, edit tx, specimen, :took_back_plan(tests.map(NamedTest.of)))
+    saying_no.refuse(edit db, edit tx, specimen, tests, :took_back_plan(tests.map(NamedTest.of)))
   }
 
-  too_late.tried_since(db, id, shown_ids, last_seen)
+  saying_no.tried_since(db, id, Shown { test_ids: shown_ids, last_seen })
 }
 
 // Each comes once, in the order of the Tests page.

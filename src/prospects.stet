@@ -120,6 +120,8 @@ fn prospect(
     offer: Offer { specimen_id: specimen.id, test_id: test.id, fingerprint: "" },
   }
 
+  // A fingerprint can't cover itself, so it's taken while its own field is still empty. Taking it
+  // of the whole Prospect means that a field which is added later is covered too.
   shown.offer.fingerprint = fingerprint.of(shown)
   shown
 }

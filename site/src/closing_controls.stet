@@ -6,21 +6,10 @@ import ../../src/closing { ShownReport }
 import ../../src/examination { Examination }
 import ../../src/prospects { Prospect }
 import ../../src/specimens { Overview }
-import ./too_late { tell_if_too_late }
+import ./saying_no
 
 pub view WithdrawButton(specimen_id: Str, untried: [Prospect]) {
-  // This goes by the screen as it was at the press, since the question then covers it.
-  fn withdraw() {
-    allowed = untried.filter(it => it.standing is :allowed(_) | :planned(_)).map(it => it.slot)
-    (shown_ids, last_seen) =
-      (allowed.map(it => it.test_id), allowed.filter_map(it => it.trial_id).max())
-    detail = "No more tests will be started, and any permissions that you've given will end."
-    if await dialog.confirm("Withdraw this specimen?", detail, accept: "Withdraw it") {
-      tell_if_too_late(await Server.closing.withdraw(specimen_id, shown_ids, last_seen))
-    }
-  }
-
-  <button on.click={await withdraw()}>"Withdraw"</button>
+  <button on.click={await saying_no.withdraw(specimen_id, untried)}>"Withdraw"</button>
 }
 
 pub view WithdrawnNotice(specimen: Overview) {

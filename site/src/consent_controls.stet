@@ -11,8 +11,8 @@ import ../../src/slots { Slot }
 import ../../src/trials
 import ./forecast { Branches, WorstCase }
 import ./results { ResultMenu }
+import ./saying_no
 import ./terms { TermsText }
-import ./too_late { tell_if_too_late }
 
 pub view StandingBadge(standing: Standing) {
   match standing {
@@ -57,13 +57,7 @@ pub view OwnerButtons(prospect: Prospect, has_alternative: Bool) {
   }
   if prospect.standing != :refused {
     verb = if @is_allowed or @is_planned { "Take back" } else { "Refuse" }
-    <button
-      aria-label="{verb} {@slot.terms.name}"
-      on.click={
-        started = await Server.permissions.refuse(@slot.specimen_id, @slot.test_id, @slot.trial_id)
-        tell_if_too_late(started)
-      }
-    >
+    <button aria-label="{verb} {@slot.terms.name}" on.click={await saying_no.refuse(@slot)}>
       {verb}
     </button>
   }

@@ -1,9 +1,8 @@
 // The plan that the owner has allowed, and how far it has got.
-import ../../src/plans
 import ../../src/prospects { Prospect }
-import ../../src/turns { PlanStep, ShownPlan, Status }
+import ../../src/turns { ShownPlan, Status }
 import ./consent_controls { StartButton }
-import ./too_late { tell_if_too_late }
+import ./saying_no
 import ./untried { Viewer }
 
 pub view CurrentPlan(specimen_id: Str, plan: ShownPlan, untried: [Prospect], viewer: Viewer) {
@@ -37,16 +36,12 @@ pub view CurrentPlan(specimen_id: Str, plan: ShownPlan, untried: [Prospect], vie
     }
     if viewer.is_owner and not @allowed.is_empty() {
       <div class="row">
-        <button on.click={await take_back(specimen_id, @allowed)}>"Take the plan back"</button>
+        <button on.click={await saying_no.take_plan_back(specimen_id, @allowed)}>
+          "Take the plan back"
+        </button>
       </div>
     }
   </section>
-}
-
-fn take_back(specimen_id: Text, allowed: List<PlanStep>) {
-  (shown_ids, last_seen) =
-    (allowed.map(it => it.test_id), allowed.filter_map(it => it.trial_id).max())
-  tell_if_too_late(await Server.plans.take_back(specimen_id, shown_ids, last_seen))
 }
 
 fn in_words(status: Status) -> Text {

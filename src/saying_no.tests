@@ -1,9 +1,11 @@
 // An owner whose no comes from a screen that's out of date is told what it was too late for.
+import json
 import test_tabs { BrowserTab, css }
 import server/scenarios { becomes_true, wait }
 import ./main { play }
 import ./museum { Visit, at_streak, sample_museum, small_museum }
 import ./prospects
+import ./slots { Slot }
 
 with scenarios, test_tabs
 
@@ -160,5 +162,30 @@ test "however an owner says no, she's told of just the tests that were tried beh
     expect not untried.any(it => {
       it.slot.test_id == visit.museum.id_of("Streak") and it.standing is :allowed(_) | :planned(_)
     })
+  })
+}
+
+table No    | address: Str         | entry: Str {
+  refuse    | "permissions/refuse" | "refused Streak"
+  take_back | "plans/take_back"    | "took back the plan, and so refused Streak"
+  withdraw  | "closing/withdraw"   | "withdrew it"
+}
+
+// This is written out as such a page sends it. `stet-names` says which records the page knows of.
+test "a page that was opened before the last release still has its no taken" {
+  call = each(No.all)
+  play(() => {
+    visit = at_streak()
+    visit.attempt("Streak", "No clear result")
+    visit.allow_plan(["Streak"])
+    Slot { specimen_id, test_id, trial_id, .. } = visit.slot("Streak").value
+    body = if call == :refuse {
+      json.fill(`{"specimen_id":?,"test_id":?,"last_seen":?}`, specimen_id, test_id, trial_id)
+    } else {
+      json.fill(`{"id":?,"shown_ids":[?],"last_seen":?}`, specimen_id, test_id, trial_id)
+    }
+
+    reply = visit.owner.post("/_calls/{call.address}?stet-names=0b6d99.329a14.f325dc", body)
+    expect reply.status() == 200 and reply.body == "[]" and visit.told()[0] == call.entry
   })
 }
