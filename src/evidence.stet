@@ -1,8 +1,11 @@
-// What the saved rows say that a specimen could be. None of this is built. It's the measure that
-// the claims on the replies and on the reports hold the code to.
+// What the saved rows say that a specimen could be, and whose turn it is in its plan. None of this
+// is built. It's the measure that the claims on the replies, on a Start and on the rules for
+// reports and plans hold the code to.
 import ./narrowing { Finding }
 import ./reference { Mineral, Test }
 import ./state { State }
+
+// ## Candidates
 
 // The brief's rule, in terms of the saved rows: none of this specimen's clear results contradicts
 // the table. It doesn't matter whether the test has been retired.
@@ -51,6 +54,8 @@ pub spec fn count_left(db: State, specimen_id: Str, test_id: Text, outcome_id: I
   possible_minerals(db, specimen_id)
     .count(mineral => not narrowing.contradicts_table(Finding { test_id, outcome_id }, mineral))
 }
+
+// ## A plan's turns
 
 // One of the test's results would rule out some of the candidates and keep others.
 pub spec fn is_needed(db: State, specimen_id: Str, test: Test) -> Bool {
@@ -116,6 +121,8 @@ pub spec fn is_turn(db: State, specimen_id: Str, test_id: Str, now: Moment) -> B
       }
     }
 }
+
+// ## Lemmas about the candidates
 
 // Narrowing by a specimen's findings applies the brief's rule to its saved results.
 pub proof fn narrowed_by(db: State, specimen_id: Str, all: [Mineral], found: [Finding]) {

@@ -4,7 +4,7 @@ import server/private_rows { Private, read_as }
 import ./consent { Consent }
 import ./records { Event, Plan, Progress, Report, Trial }
 import ./reference { Terms, Test }
-import ./rules { is_new_attempt, is_striking_out }
+import ./rule_facts { is_new_attempt, is_striking_out }
 import ./state { State }
 
 pub fn only_grows(before: State, after: State) -> Bool {

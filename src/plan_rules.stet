@@ -1,10 +1,8 @@
-// The conditions that `State.rules` puts on plans. Like those in rules.stet, they're written apart
-// from the checks that the mutations make.
+// The conditions that `State.rules` puts on plans.
 import ../share/permission { permission_days }
 import ./evidence
 import ./reference { Mineral, Test }
-import ./report_rules
-import ./rules { is_new_attempt }
+import ./rule_facts { fits_results, has_test_under_way, is_new_attempt }
 import ./state { State }
 
 // Taking a plan away only ends permissions, so a curator's change may do that.
@@ -42,7 +40,7 @@ fn is_turn(db: State, specimen_id: Str, test_id: Str, now: Moment) -> Bool {
   earlier = order[..order.find(test_id) else order.size]
   tests = db.tests.all().values()
   tests.any(test => test.id == test_id and is_needed(db, specimen_id, test))
-    and not report_rules.has_test_under_way(db, specimen_id)
+    and not has_test_under_way(db, specimen_id)
     and not tests.any(test => {
       comes_first(db, specimen_id, test, earlier, now) and is_needed(db, specimen_id, test)
     })
@@ -70,7 +68,7 @@ fn comes_first(db: State, specimen_id: Str, test: Test, earlier: [Text], now: Mo
 fn is_needed(db: State, specimen_id: Str, test: Test) -> Bool {
   claim result == evidence.is_needed(db, specimen_id, test)
 
-  left = db.minerals.all().values().filter(it => report_rules.fits_results(db, specimen_id, it))
+  left = db.minerals.all().values().filter(it => fits_results(db, specimen_id, it))
   test.outcomes.any(outcome => {
     left.any(it => would_stay(it, test, outcome.id))
       and left.any(it => not would_stay(it, test, outcome.id))

@@ -1,8 +1,7 @@
 // The conditions that `State.rules` puts on reports.
 import server/private_rows { read_as }
 import ./evidence
-import ./narrowing { Finding }
-import ./reference { Mineral }
+import ./rule_facts { fits_results, has_test_under_way }
 import ./state { State }
 
 pub fn follow_from_results(before: State, after: State) -> Bool {
@@ -51,34 +50,4 @@ fn have_same_items(first: [Text], second: [Text]) -> Bool {
   prove if is_permutation(first, second) { a == b } by { permutation_sorted(a, b, (x, y) => x < y) }
 
   a == b
-}
-
-pub fn fits_results(db: State, specimen_id: Str, mineral: Mineral) -> Bool {
-  claim result == evidence.is_possible(db, specimen_id, mineral)
-
-  keys = db.trials.keys_in(:under(specimen_id))
-  prove every finding: Finding {
-    if evidence.gave(db, specimen_id, finding) { keys.has((specimen_id, finding.test_id)) }
-  }
-
-  keys.all(key => fits_result(db, key, mineral))
-}
-
-fn fits_result(db: State, key: (Text, Text), mineral: Mineral) -> Bool {
-  claim result == every finding: Finding {
-    if finding.test_id == key.1 and evidence.gave(db, key.0, finding) {
-      not narrowing.contradicts_table(finding, mineral)
-    }
-  }
-
-  some(:gave(outcome_id)) = db.trials.get(key)?.progress else return true
-  prove evidence.gave(db, key.0, Finding { test_id: key.1, outcome_id })
-  cell = mineral.cells.get(key.1) else return true
-  cell.is_empty() or cell.has(outcome_id)
-}
-
-pub fn has_test_under_way(db: State, specimen_id: Str) -> Bool {
-  claim result == evidence.has_test_under_way(db, specimen_id)
-
-  db.trials.keys_in(:under(specimen_id)).any(key => db.trials.get(key)?.progress == :under_way)
 }

@@ -5,15 +5,19 @@ import server/members
 import server/private_rows { Private }
 import server/saved_state
 import server/store
+import ./attempt_rules
+import ./closing_rules
 import ./consent { Consent }
 import ./history_rules
 import ./lasting_permission
+import ./owner_rules
+import ./permission_rules
 import ./plan_rules
 import ./records { Entry, Plan, Report, Specimen, Trial }
 import ./reference { Mineral, Test }
 import ./report_rules
 import ./roles { Role }
-import ./rules
+import ./table_rules
 
 // A form shows the message that follows each `where`.
 pub type UserName = Text
@@ -82,7 +86,9 @@ pub State is saved_state.Stored {
   staff_role = Role.curator.rank()  // The lowest rank for an export that takes `Staff`.
 
   // This runs after every change, whichever mutation, job or sign-up made it. If a rule is broken,
-  // nothing is saved.
+  // nothing is saved. A `keeps_rule` is also proved of every such change, by the `proved require`
+  // after it, while a `guard_rule` says why it isn't. The conditions are in the *_rules.stet files,
+  // apart from the checks that the mutations make, so that a mistake in one is caught by the other.
   fn rules(before: State, after: State, edit tx: saved_state.Tx) {
     // A new table won't compile until it's listed here.
     State {
@@ -102,175 +108,201 @@ pub State is saved_state.Stored {
 
     is_curator = tx.role >= Role.curator.rank()
 
+    // ## Names
+
+    // This is only checked as it runs. Joining and the first admin save a name from inside the
+    // library's own changes, where a proof doesn't know who `tx.user_id` is.
     only_own_name = names.all_changes(before.names, (member_id, _, _) => member_id == tx.user_id)
     tx.guard_rule("only a curator sets someone else's name", is_curator or only_own_name)
 
-    may_edit_table = is_curator or rules.leaves_table_alone(before, after)
-    kept_table = tx.keeps_rule("only a curator changes the table", may_edit_table)
-    proved require kept_table
+    // ## The table
 
-    kept_revisions = tx.keeps_rule(
+    may_edit_table = is_curator or table_rules.leaves_table_alone(before, after)
+    curators_edit_table = tx.keeps_rule("only a curator changes the table", may_edit_table)
+    proved require curators_edit_table
+
+    revisions_go_up = tx.keeps_rule(
       "a test is only reworded, retired or brought back by a new revision",
-      rules.counts_revisions(before, after),
+      table_rules.counts_revisions(before, after),
     )
-    proved require kept_revisions
+    proved require revisions_go_up
 
+    // This is only checked as it runs too. It compares names by `unicode.name_key`, which the
+    // prover can't see into.
     tx.guard_rule(
       "no result is given the name of an unclear attempt",
-      rules.tells_results_from_unclear(before, after),
+      table_rules.tells_results_from_unclear(before, after),
     )
 
-    kept_owners = tx.keeps_rule(
+    // ## Owners
+
+    owners_keep_specimens = tx.keeps_rule(
       "a specimen stays its owner's, and only they edit it",
-      rules.only_owner_edits(before, after, tx.user_id),
+      owner_rules.only_owner_edits(before, after, tx.user_id),
     )
-    proved require kept_owners
+    proved require owners_keep_specimens
 
-    kept_filing = tx.keeps_rule(
+    records_are_owners = tx.keeps_rule(
       "a history or a report belongs to its specimen's owner",
-      rules.files_under_owner(before, after),
+      owner_rules.files_under_owner(before, after),
     )
-    proved require kept_filing
+    proved require records_are_owners
 
-    kept_answers = tx.keeps_rule(
+    // ## Permission
+
+    owners_answer = tx.keeps_rule(
       "only the owner allows or refuses a test",
-      rules.only_owner_answers(before, after, tx.user_id, tx.now),
+      permission_rules.only_owner_answers(before, after, tx.user_id, tx.now),
     )
-    proved require kept_answers
+    proved require owners_answer
 
     only_curators_ask =
       consents.all_changes(before.consents, (_, _, word) => is_curator or word?.stance != :asked)
-    kept_askers = tx.keeps_rule("only a curator asks for permission", only_curators_ask)
-    proved require kept_askers
+    curators_ask = tx.keeps_rule("only a curator asks for permission", only_curators_ask)
+    proved require curators_ask
 
-    kept_permission = tx.keeps_rule(
+    starts_use_permission = tx.keeps_rule(
       "starting a damaging test uses up a current permission",
-      rules.starts_with_permission(before, after, tx.now),
+      permission_rules.starts_with_permission(before, after, tx.now),
     )
-    proved require kept_permission
+    proved require starts_use_permission
 
-    kept_planners = tx.keeps_rule(
+    requests_wait = tx.keeps_rule(
+      "only an answer, a correction, a report or a withdrawal ends a request",
+      permission_rules.keeps_requests_waiting(before, after),
+    )
+    proved require requests_wait
+
+    lockout_stops_starts = tx.keeps_rule(
+      "no test is started while its owner is locked out",
+      permission_rules.starts_only_while_owner_can_answer(before, after, tx.members),
+    )
+    proved require lockout_stops_starts
+
+    questions_are_open = tx.keeps_rule(
+      "only a test that could be tried is asked for or allowed",
+      permission_rules.asks_and_allows_only_while_open(before, after),
+    )
+    proved require questions_are_open
+
+    results_end_permissions = tx.keeps_rule(
+      "a result or a correction ends any permission for that test",
+      permission_rules.results_end_permissions(before, after),
+    )
+    proved require results_end_permissions
+
+    // ## Plans
+
+    owners_make_plans = tx.keeps_rule(
       "only the owner makes or changes a plan",
       plan_rules.only_owner_plans(before, after, tx.user_id),
     )
-    proved require kept_planners
+    proved require owners_make_plans
 
-    kept_turns = tx.keeps_rule(
+    plans_go_in_turn = tx.keeps_rule(
       "a planned test is only started when it's needed, in its turn",
       plan_rules.starts_only_in_turn(before, after, tx.now),
     )
-    proved require kept_turns
+    proved require plans_go_in_turn
 
-    kept_requests = tx.keeps_rule(
-      "only an answer, a correction, a report or a withdrawal ends a request",
-      rules.keeps_requests_waiting(before, after),
-    )
-    proved require kept_requests
+    // ## Closing
 
-    kept_say = tx.keeps_rule(
-      "no test is started while its owner is locked out",
-      rules.starts_only_while_owner_can_answer(before, after, tx.members),
-    )
-    proved require kept_say
-
-    kept_starts = tx.keeps_rule(
-      "an attempt only counts as started if it was",
-      rules.notes_only_real_starts(before, after),
-    )
-    proved require kept_starts
-
-    only_curators = trials.all_changes(before.trials, (_, _, _) => is_curator)
-    kept_trials = tx.keeps_rule("only a curator starts a test or enters a result", only_curators)
-    proved require kept_trials
-
-    kept_closers = tx.keeps_rule(
+    right_person_closes = tx.keeps_rule(
       "only a curator reports, and only the owner withdraws",
-      rules.closed_by_right_person(before, after, tx.user_id, is_curator),
+      closing_rules.closed_by_right_person(before, after, tx.user_id, is_curator),
     )
-    proved require kept_closers
+    proved require right_person_closes
 
-    kept_counts = tx.keeps_rule(
+    withdrawals_are_counted = tx.keeps_rule(
       "each withdrawal raises its specimen's count, which never goes down",
-      rules.counts_withdrawals(before, after),
+      closing_rules.counts_withdrawals(before, after),
     )
-    proved require kept_counts
+    proved require withdrawals_are_counted
 
-    kept_closed = tx.keeps_rule(
+    closing_stops_starts = tx.keeps_rule(
       "no test is started on a closed specimen, or once it's retired",
-      rules.starts_only_while_open(before, after),
+      closing_rules.starts_only_while_open(before, after),
     )
-    proved require kept_closed
+    proved require closing_stops_starts
 
-    kept_questions = tx.keeps_rule(
-      "only a test that could be tried is asked for or allowed",
-      rules.asks_and_allows_only_while_open(before, after),
-    )
-    proved require kept_questions
-
-    kept_results_end = tx.keeps_rule(
-      "a result or a correction ends any permission for that test",
-      rules.results_end_permissions(before, after),
-    )
-    proved require kept_results_end
-
-    kept_closing_ends = tx.keeps_rule(
+    closing_ends_permissions = tx.keeps_rule(
       "a report or a withdrawal ends the specimen's requests and permissions",
-      rules.closing_ends_permissions(before, after),
+      closing_rules.closing_ends_permissions(before, after),
     )
-    proved require kept_closing_ends
+    proved require closing_ends_permissions
 
-    kept_reports =
+    // ## Reports
+
+    reports_stay_as_written =
       tx.keeps_rule("a report stays as written", report_rules.stay_as_written(before, after))
-    proved require kept_reports
+    proved require reports_stay_as_written
 
-    kept_conclusions = tx.keeps_rule(
+    reports_follow_results = tx.keeps_rule(
       "a report names a remaining candidate or none, once no test is under way",
       report_rules.follow_from_results(before, after),
     )
-    proved require kept_conclusions
+    proved require reports_follow_results
 
-    kept_frozen = tx.keeps_rule(
+    reports_freeze_results = tx.keeps_rule(
       "a specimen's results don't change while it has a report",
       report_rules.freeze_results(before, after),
     )
-    proved require kept_frozen
+    proved require reports_freeze_results
 
-    kept_attempts = tx.keeps_rule(
-      "only striking out takes an attempt away, and then just the latest",
-      rules.keeps_other_attempts(before, after),
+    // ## Attempts
+
+    starts_are_real = tx.keeps_rule(
+      "an attempt only counts as started if it was",
+      attempt_rules.notes_only_real_starts(before, after),
     )
-    proved require kept_attempts
+    proved require starts_are_real
 
-    kept_history = tx.keeps_rule(
+    only_curators = trials.all_changes(before.trials, (_, _, _) => is_curator)
+    curators_run_tests =
+      tx.keeps_rule("only a curator starts a test or enters a result", only_curators)
+    proved require curators_run_tests
+
+    no_attempt_is_lost = tx.keeps_rule(
+      "only striking out takes an attempt away, and then just the latest",
+      attempt_rules.keeps_other_attempts(before, after),
+    )
+    proved require no_attempt_is_lost
+
+    // ## The history
+
+    history_only_grows = tx.keeps_rule(
       "the history is complete, and is never rewritten",
       history_rules.only_grows(before, after),
     )
-    proved require kept_history
+    proved require history_only_grows
 
-    kept_authors = tx.keeps_rule(
+    entries_are_signed = tx.keeps_rule(
       "an entry has the time, and names the owner or the curator who made it",
       history_rules.is_signed(before, after, tx.user_id, is_curator, tx.now),
     )
-    proved require kept_authors
+    proved require entries_are_signed
 
-    kept_told = tx.keeps_rule(
+    changes_have_entries = tx.keeps_rule(
       "each change to a specimen has an entry that says what it was",
       history_rules.tells_of_each_change(before, after),
     )
-    proved require kept_told
+    proved require changes_have_entries
 
-    kept_plans_told = tx.keeps_rule(
+    plans_match_entries = tx.keeps_rule(
       "a plan stays as its entry tells, but for tests that the owner takes out",
       history_rules.tells_of_each_plan(before, after),
     )
-    proved require kept_plans_told
+    proved require plans_match_entries
 
-    kept_true = tx.keeps_rule(
+    entries_are_true = tx.keeps_rule(
       "an entry only tells of what happened",
       history_rules.tells_only_of_changes(before, after),
     )
-    proved require kept_true
+    proved require entries_are_true
 
+    // ## Harm that must never happen
+
+    // These speak of every row, and not just those that changed, so they're proved and never run.
     if not tx.skips_proof {
       proved require if lasting_permission.hides_no_yes(before) {
         lasting_permission.hides_no_yes(after)
