@@ -2,27 +2,10 @@
 import calls { Edit }
 import unicode
 import server/backend { Staff, Tx, User }
+import ../share/test_details { TestDetails, details_of }
 import ../share/unclear { no_clear_result }
-import ./reference { Mark, Name, Outcome, Paragraph, Terms, Test }
+import ./reference { Outcome, Test }
 import ./state { State }
-
-// A form turns a bare `Mark?` into none when its field is emptied, which would make the test
-// harmless. This record is there until its box is unticked.
-pub data Damage { mark: Mark }
-
-pub data TestDetails {
-  name: Name,
-  method: Paragraph = "",
-  damage: Damage?,
-  outcomes: List<Outcome>,
-}
-
-fn TestDetails.terms(self) -> Terms { Terms { name: @name, method: @method, mark: @damage?.mark } }
-
-pub fn details_of(test: Test) -> TestDetails {
-  Terms { name, method, mark } = test.terms
-  TestDetails { name, method, damage: mark.map(it => Damage { mark: it }), outcomes: test.outcomes }
-}
 
 // Gives the oldest first.
 export query list(_user: User, db: State) -> List<Test> { db.tests.all().values() }

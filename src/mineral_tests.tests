@@ -1,5 +1,6 @@
 import test_tabs { css }
 import server/scenarios
+import ../share/test_details { Damage }
 import ./account { joined, signed_in }
 import ./main { play }
 import ./museum { Visit, sample_museum }

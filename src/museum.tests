@@ -12,13 +12,14 @@
 import calls { Edit, ExportCall, Seen }
 import test_tabs { BrowserTab }
 import server/scenarios { TestClient }
+import ../share/test_details { Damage, TestDetails, details_of }
 import ./account { joined, signed_in }
 import ./closing { ShownReport }
 import ./consent { Standing }
 import ./examination { Shortlist }
 import ./history
 import ./merging { Merge }
-import ./mineral_tests { Damage, TestDetails, details, details_of }
+import ./mineral_tests { details }
 import ./minerals { Cell, ListedMineral, MineralDetails }
 import ./permissions
 import ./plans { Proposal }

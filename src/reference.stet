@@ -1,4 +1,5 @@
-// The museum's reference table, which everyone who is signed in may read.
+// The museum's reference table, which everyone who is signed in may read. The page shares this
+// file, so it has only types and their methods.
 import json { Json }
 
 // A form shows the message that follows each `where`.

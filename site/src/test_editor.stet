@@ -3,9 +3,10 @@ import editing { Draft }
 import icons { Icon }
 import extra/sortable { Sortable }
 import widgets/dialog
+import ../../share/test_details { Damage, details_of }
 import ../../share/unclear { no_clear_result }
-import ../../src/mineral_tests { Damage, TestDetails }
-import ../../src/reference { Outcome, Terms, Test }
+import ../../src/mineral_tests
+import ../../src/reference { Outcome, Test }
 import ./layout { Field }
 
 // `saved` is none for a new test.
@@ -51,11 +52,6 @@ pub view TestEditor(saved: Test?, on.close) {
       </footer>
     </form>
   </dialog.AlertDialog>
-}
-
-fn details_of(test: Test) -> TestDetails {
-  Terms { name, method, mark } = test.terms
-  TestDetails { name, method, damage: mark.map(it => Damage { mark: it }), outcomes: test.outcomes }
 }
 
 view DamageFields(edit damage: Draft<Damage?>) {
