@@ -2,7 +2,7 @@
 import calls { Seen }
 import server/backend { Staff, Tx, User }
 import server/private_rows { Private }
-import ../share/reopening { report_has_changed }
+import ../share/changed_elsewhere { report_has_changed }
 import ../share/too_late { Shown }
 import ./access { Visible }
 import ./evidence

@@ -1,7 +1,7 @@
 // Merging two of the table's minerals into one.
 import calls { Seen }
 import server/backend { Staff }
-import ../share/changed_rows { rows_have_changed }
+import ../share/changed_elsewhere { rows_have_changed }
 import ./evidence
 import ./minerals { ListedMineral }
 import ./reference { Mineral, Name }

@@ -1,11 +1,12 @@
 // Writing a report or withdrawing a specimen, and what's shown afterward.
 import calls
 import widgets/dialog
-import ../../share/reopening { report_has_changed }
+import ../../share/changed_elsewhere { report_has_changed }
 import ../../src/closing { ShownReport }
 import ../../src/examination { Examination }
 import ../../src/prospects { Prospect }
 import ../../src/specimens { Overview }
+import ./rewording
 import ./saying_no
 
 pub view WithdrawButton(specimen_id: Str, untried: [Prospect]) {
@@ -71,7 +72,7 @@ pub view ReportCard(specimen: Overview, is_curator: Bool) {
 
   fn reopen() {
     await Server.closing.reopen(@decision.seen) catch e {
-      fail if e.code == "changed_elsewhere" { calls.invalid(report_has_changed) } else { e }
+      fail rewording.if_changed_elsewhere(e, report_has_changed)
     }
   }
 

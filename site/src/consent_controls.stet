@@ -115,15 +115,19 @@ view AllowDialog(prospect: Prospect, has_alternative: Bool, on.close) {
   </dialog.Dialog>
 }
 
+// There's no request, refusal or current permission.
+pub fn may_ask(prospect: Prospect) -> Bool {
+  prospect.standing is :not_asked | :expired | :plan_ended | :revised
+}
+
 pub view CuratorButtons(prospect: Prospect) {
   live slot = prospect.slot
 
   match prospect.standing {
     :exempt => <ResultMenu slot={@slot} lacks_permission={false} verb="Enter result"/>
-    :asked | :refused => {}
     :allowed(_) => <StartButton slot={@slot}/>
     :planned(_) => <a href="#plan">"See its turn in the plan"</a>
-    :not_asked | :expired | :plan_ended | :revised => {
+    else => if may_ask(prospect) {
       <button
         aria-label="Ask the owner about {@slot.terms.name}"
         on.click={await Server.permissions.ask(@slot.specimen_id, @slot.test_id)}

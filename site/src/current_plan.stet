@@ -3,7 +3,7 @@ import ../../src/prospects { Prospect }
 import ../../src/turns { ShownPlan, Status }
 import ./consent_controls { StartButton }
 import ./saying_no
-import ./untried { Viewer }
+import ./viewer { Viewer }
 
 pub view CurrentPlan(specimen_id: Str, plan: ShownPlan, untried: [Prospect], viewer: Viewer) {
   live title = if viewer.is_owner { "Your plan" } else { "The owner's plan" }

@@ -6,13 +6,14 @@ import unicode
 import extra/data_table { Column }
 import widgets/combobox { Combobox, Option }
 import widgets/dialog
-import ../../share/changed_rows { rows_have_changed }
+import ../../share/changed_elsewhere { rows_have_changed }
 import ../../src/merging { Merge }
 import ../../src/minerals { ListedMineral }
 import ../../src/reference { Test }
 import ./crystal { Crystal }
 import ./layout { Field }
-import ./minerals_screen { Results, heading }
+import ./rewording
+import ./table_cells { TableCell, heading }
 
 // The list draws every option, so typing has to find the rest.
 const most_options = 100
@@ -110,7 +111,7 @@ view Confirmation(merge: Merge, name: Str, tests: [Test], on.merge, on.close) {
   <form
     on.submit={
       await Server.merging.merge(@decision.seen, form) catch e {
-        fail if e.code == "changed_elsewhere" { calls.invalid(rows_have_changed) } else { e }
+        fail rewording.if_changed_elsewhere(e, rows_have_changed)
       }
       await on.merge()
     }
@@ -156,7 +157,7 @@ view Comparison(merge: Merge, name: Str, tests: [Test]) {
       if field == "heading" {
         {line.heading}
       } else if tests.first_where(test => test.id == line.id) is some(test) {
-        <Results mineral={mineral} test={test}/>
+        <TableCell mineral={mineral} test={test}/>
       } else {
         is_renamed = field == "merged" and not name.is_blank()
         <div class="mineral">

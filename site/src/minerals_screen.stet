@@ -9,6 +9,7 @@ import ../../src/sample_table
 import ./crystal { Crystal }
 import ./layout { Shell }
 import ./mineral_editor { MineralEditor }
+import ./table_cells { TableCell, heading }
 
 view MineralsScreen() at "/minerals" in Shell {
   live listed = await Server.minerals.list()
@@ -75,7 +76,7 @@ view MineralTable(listed: [ListedMineral], tests: [Test], may_edit: Bool, on.ope
     view cell(row, field) {
       mineral = listed.get(row.position) else return
       if tests.first_where(test => test.id == field) is some(test) {
-        <Results mineral={mineral} test={test}/>
+        <TableCell mineral={mineral} test={test}/>
       } else {
         <div class="mineral">
           <Crystal color={mineral.details.color}/>
@@ -102,20 +103,4 @@ fn columns(tests: [Test]) -> List<Column> {
   }
 
   all
-}
-
-pub fn heading(test: Test) -> Text {
-  if test.is_retired { return "{test.terms.name} (retired)" }
-  if test.terms.mark is none { test.terms.name } else { "{test.terms.name} (marks)" }
-}
-
-pub view Results(mineral: ListedMineral, test: Test) {
-  live cell = mineral.details.cells.first_where(it => it.test_id == test.id)
-  live outcomes = test.outcomes.filter(it => @cell is some(cell) and cell.outcome_ids.has(it.id))
-
-  if @outcomes.is_empty() {
-    <span class="results muted" role="img" aria-label="Blank">"—"</span>
-  } else {
-    <span class="results">{@outcomes.map(outcome => outcome.label).join(" / ")}</span>
-  }
 }

@@ -15,7 +15,8 @@ import ./photo { PhotoPanel }
 import ./results { Results }
 import ./specimen_editor { SpecimenEditor }
 import ./suggested_plan { SuggestedPlan }
-import ./untried { OpenQuestions, UnderWay, Untried, Viewer }
+import ./untried { OpenQuestions, UnderWay, Untried }
+import ./viewer { Viewer }
 
 view SpecimenScreen(id: Text) at "/specimens/{id}" in Shell {
   live specimen = await Server.specimens.one(id)

@@ -2,9 +2,10 @@
 import ../../src/permissions
 import ../../src/prospects { Prospect }
 import ../../src/suggestions { Suggestion }
+import ./consent_controls { may_ask }
 import ./plan_dialog { Choice, PlanDialog }
 import ./plan_figures { PlanFigures }
-import ./untried { Viewer }
+import ./viewer { Viewer }
 
 pub view SuggestedPlan(specimen_id: Str, untried: [Prospect], possible: Int, viewer: Viewer) {
   var suggestion: Suggestion? = none
@@ -77,8 +78,4 @@ pub view SuggestedPlan(specimen_id: Str, untried: [Prospect], possible: Int, vie
 fn plan_allows(suggestion: Suggestion, untried: [Prospect]) -> Bool {
   planned_ids = untried.filter(it => it.standing is :planned(_)).map(it => copy it.slot.test_id)
   not suggestion.tests.is_empty() and suggestion.tests.all(test => planned_ids.has(test.id))
-}
-
-fn may_ask(prospect: Prospect) -> Bool {
-  prospect.standing is :not_asked | :expired | :plan_ended | :revised
 }

@@ -5,9 +5,7 @@ import ./consent_controls { CuratorButtons, OwnerButtons, StandingBadge, Standin
 import ./forecast { Branches, WorstCase, can_tell_apart }
 import ./results { ResultMenu }
 import ./terms { TermsText }
-
-// A curator may own a specimen herself, and then has both sides' buttons.
-pub data Viewer { is_owner: Bool, is_curator: Bool }
+import ./viewer { Viewer }
 
 // Tells an owner that there are questions for them further down.
 pub view OpenQuestions(untried: [Prospect]) {
