@@ -110,10 +110,10 @@ pub State is saved_state.Stored {
 
     // ## Names
 
-    // This is only checked as it runs. Joining and the first admin save a name from inside the
-    // library's own changes, where a proof doesn't know who `tx.user_id` is.
     only_own_name = names.all_changes(before.names, (member_id, _, _) => member_id == tx.user_id)
-    tx.guard_rule("only a curator sets someone else's name", is_curator or only_own_name)
+    members_name_themselves =
+      tx.keeps_rule("only a curator sets someone else's name", is_curator or only_own_name)
+    proved require members_name_themselves
 
     // ## The table
 
@@ -127,8 +127,8 @@ pub State is saved_state.Stored {
     )
     proved require revisions_go_up
 
-    // This is only checked as it runs too. It compares names by `unicode.name_key`, which the
-    // prover can't see into.
+    // This is only checked as it runs. `sample_table.load` saves the names that it reads from a
+    // text file without testing them, so there's nothing to prove it from for that change.
     tx.guard_rule(
       "no result is given the name of an unclear attempt",
       table_rules.tells_results_from_unclear(before, after),
