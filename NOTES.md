@@ -49,7 +49,7 @@ A *plan* is one to four tests that leave a mark, in the owner's order. The *free
 - Every request, answer, start, result, correction, report, withdrawal and reopening goes in the specimen's history, which is never rewritten. An entry says what really happened, who did it and when. A plan's has its order, its marks and its figure.
 - Striking out takes away a test's latest attempt and no other, and neither brings back nor ends a permission or a request. The attempt before it comes back exactly as it stood, unless an earlier release overwrote it.
 - A report names one of the remaining candidates, or none. It can't be written while a test is under way, and it stays as written if the table changes. Its results can't be corrected until a curator reopens it.
-- Reopen only takes down the report that the curator saw. If another has replaced it, even in the same words, she's told that it has changed.
+- Reopen only takes down the report that the curator saw. If another has replaced it, even in the same words, she's told that it has changed. On a specimen that's already open, Reopen and "Submit it again" do nothing.
 
 ## Other rules that a user would notice
 ### The table
