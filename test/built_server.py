@@ -1,5 +1,5 @@
 # What the scripts here use to start the built server and call it.
-import contextlib, json, os, pathlib, re, subprocess, time, urllib.request, uuid
+import contextlib, fcntl, json, os, pathlib, re, subprocess, time, urllib.request, uuid
 
 URL = os.environ["URL"]
 PASSWORD = "a-long-password"
@@ -35,6 +35,8 @@ def wait_for(what, attempt):
 
 @contextlib.contextmanager
 def running(**settings):
+    turn = open(__file__)
+    fcntl.flock(turn, fcntl.LOCK_SH)  # These scripts run beside each other, but not beside play.sh.
     with LOG.open("w") as log:
         server = subprocess.Popen(os.environ["PROGRAM"], env=os.environ | SETTINGS | settings, stderr=log)
     try:
@@ -43,6 +45,7 @@ def running(**settings):
     finally:
         server.terminate()
         server.wait()
+        turn.close()
 
 
 def admin():
